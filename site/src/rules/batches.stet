@@ -1,0 +1,111 @@
+// Splits the servings of one dish into potfuls.
+import ./plan { Pot, Recipe }
+
+// A dish that would take more potfuls than this is flagged, since nobody could cook from its cards.
+pub const max_batches = 200
+
+type Whole = Decimal(0)
+
+// `turn` counts the potfuls, of any dish, that pots of this size cook before this one.
+pub data Batch { pot: Pot, turn: Size, servings: Int }
+
+pub type Obstacle = no_pot | too_many_batches
+
+// How many potfuls each size of pot has been given so far, by its id.
+pub type Turns = Map<Int, Size>
+
+// The food is measured at its fullest, before any of it is lost in cooking. Both sides are
+// multiplied out, so nothing is rounded.
+pub spec fn fits(servings: Int, recipe: Recipe, pot: Pot) -> Bool {
+  pot_ml = pot.litres.units * 100
+  servings * recipe.portion_ml * 100 * 100 <= pot_ml * pot.fill_line * (100 - recipe.cooking_loss)
+}
+
+pub spec fn is_safe(batch: Batch, recipe: Recipe, pots: [Pot]) -> Bool {
+  is_hers = pots.has(batch.pot) and batch.pot.count > 0
+  is_hers and batch.pot.vessel == recipe.vessel and fits(batch.servings, recipe, batch.pot)
+}
+
+// The most servings that one potful can make.
+pub fn capacity(pot: Pot, recipe: Recipe) -> Size {
+  claim fits(result, recipe, pot) and not fits(result + 1, recipe, pot)
+
+  pot.litres.units * pot.fill_line * (100 - recipe.cooking_loss) / (recipe.portion_ml * 100)
+}
+
+fn can_cook(pot: Pot, recipe: Recipe) -> Bool {
+  pot.count > 0 and pot.vessel == recipe.vessel and capacity(pot, recipe) > 0
+}
+
+// Chooses the pots, and then fills them evenly, so that the last doesn't get a scraping that burns.
+pub fn split(recipe: Recipe, servings: Size, pots: [Pot], turns: Turns) -> List<Batch> {
+  claim if succeeds { result.sum(batch => batch.servings) == servings }
+  claim if succeeds {
+    every batch in result { is_safe(batch, recipe, pots) }
+  }
+
+  if servings == 0 { return [] }
+  full = full_batches(recipe, servings, pots.filter(pot => can_cook(pot, recipe)), turns)
+  shares = share_out(servings, full.map(batch => batch.servings))
+  List.filled_by(full.size, at => Batch { ..full[at], servings: shares[at] })
+}
+
+fn share_out(servings: Size, capacities: [Int]) -> List<Int> {
+  require 0 < servings <= capacities.sum() and capacities.all(room => room >= 0)
+  claim result.size == capacities.size and result.sum() == servings
+  claim every at, share in result { share <= capacities[at] }
+
+  shares = Whole.units(servings).split_by_weights(capacities) else panic("the pots have no room")
+  shares.map(share => share.units)
+}
+
+// Returns enough full pots for the servings. It finishes in the earliest round that it can, and
+// then prefers few potfuls, ending with the smallest pot that takes what's left.
+fn full_batches(recipe: Recipe, servings: Size, pots: [Pot], earlier: Turns) -> List<Batch> {
+  claim if succeeds { result.sum(batch => batch.servings) >= servings }
+  claim if succeeds {
+    every batch in result {
+      pots.has(batch.pot) and batch.servings == capacity(batch.pot, recipe)
+    }
+  }
+
+  if pots.is_empty() { fail Obstacle.no_pot }
+  rounds = rounds_needed(recipe, servings, pots, earlier)
+  var batches = List<Batch>(), turns = copy earlier, left: Int = servings
+  while left > 0 {
+    if batches.size == max_batches { fail Obstacle.too_many_batches }
+    free = pots.filter(pot => free_turns(pot, rounds, turns) > 0)
+    pot = best_fit(free, recipe, left) else panic("there were too few rounds")
+    batches.push(Batch { pot, turn: turns.get(pot.id) else 0, servings: capacity(pot, recipe) })
+    turns.get_or_insert(pot.id, 0) += 1
+    left -= capacity(pot, recipe)
+  }
+
+  batches
+}
+
+fn best_fit(pots: [Pot], recipe: Recipe, servings: Int) -> Pot? {
+  pots.min_by(pot => {
+    spare = capacity(pot, recipe) - servings
+    (spare < 0, spare.abs())
+  })
+}
+
+fn rounds_needed(recipe: Recipe, servings: Size, pots: [Pot], turns: Turns) -> Int {
+  plenty = servings + turns.values().sum()
+  plenty.partition_point(rounds => {
+    pots.sum(pot => free_turns(pot, rounds, turns) * capacity(pot, recipe)) < servings
+  })
+}
+
+fn free_turns(pot: Pot, rounds: Int, turns: Turns) -> Int {
+  max(0, rounds * pot.count - (turns.get(pot.id) else 0))
+}
+
+// Every pot can be on the fire once in each round. Rounds are numbered from 1.
+pub fn Batch.round(self) -> Int { @turn / @pot.count + 1 }
+
+// Pots of the same size are told apart by a number, as in "Iron pot 2".
+pub fn Batch.pot_name(self) -> Text {
+  if @pot.count == 1 { @pot.name } else { "{@pot.name} {@turn % @pot.count + 1}" }
+}

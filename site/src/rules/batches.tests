@@ -1,0 +1,61 @@
+const big = Pot { id: 1, name: "Big", litres: 100, count: 2 }
+const small = Pot { id: 2, name: "Small", litres: 25 }
+
+// A serving takes 500 ml in the pot, so the big pot holds 160 and the small one 40.
+const rice = Recipe { cooking_loss: 20, portion_ml: 400 }
+
+fn described(servings: Size, turns: Turns = Map()) -> List<Text> {
+  split(rice, servings, [small, big], turns)
+    .map(batch => "{batch.servings} in {batch.pot_name()}, round {batch.round()}")
+}
+
+test "a dish takes the smallest pot that holds it" {
+  expect described(0) == []
+  expect described(40) == ["40 in Small, round 1"]
+  expect described(41) == ["41 in Big 1, round 1"]
+}
+
+test "one serving too many fills two pots evenly" {
+  expect described(160) == ["160 in Big 1, round 1"]
+  expect described(161) == ["129 in Big 1, round 1", "32 in Small, round 1"]
+}
+
+test "a busy pot is used again in the next round" {
+  var turns = Turns()
+  turns[big.id] = 2
+  expect described(40, turns) == ["40 in Small, round 1"]
+  expect described(100, turns) == ["100 in Big 1, round 2"]
+}
+
+test "a dish that no pot suits is refused" {
+  unsuitable =
+    each(Pot { ..big, count: 0 }, Pot { ..big, vessel: :pan }, Pot { ..big, litres: 0.6 })
+  expect split(rice, 1, [unsuitable], Map()) fails :no_pot
+}
+
+test "there's a limit to a dish's potfuls" {
+  expect split(rice, 8000, [small], Map()).size == 200
+  expect split(rice, 8001, [small], Map()) fails :too_many_batches
+}
+
+test "no potful is empty, or could be done without" (
+  recipe: Recipe,
+  servings: u16,
+  drawn: List<Pot>,
+) {
+  pots = List.filled_by(drawn.size, at => Pot { ..drawn[at], id: at })
+  usable = pots.filter(pot => can_cook(pot, recipe))
+  batches = split(recipe, servings, pots, Map()) catch obstacle {
+    match obstacle {
+      :no_pot => { expect usable.is_empty() }
+      :too_many_batches => {
+        expect usable.any(pot => capacity(pot, recipe) * 200 < servings)
+      }
+    }
+
+    return
+  }
+
+  room = batches.sum(batch => capacity(batch.pot, recipe))
+  expect batches.all(batch => batch.servings > 0 and room - capacity(batch.pot, recipe) < servings)
+}
