@@ -1,7 +1,10 @@
 // Divides the servings of a course among the dishes that compete for them.
-import ./plan { Course, Dish, Group }
+import ./plan { Course, Dish, Group, Plan }
 
 type Whole = Decimal(0)
+
+// A dish, and how much of it the kitchen has to cook.
+pub data Order { dish: Dish, servings: Size }
 
 // The servings planned for a group. The dishes have no part in this, which is why a third rice
 // doesn't make anyone eat more rice.
@@ -53,6 +56,7 @@ pub fn group_shares(course: Course, group: Group) -> List<Int> {
 pub fn dish_totals(course: Course, groups: [Group]) -> List<Int> {
   claim result.size == course.dishes.size
   claim if course.is_served() { result.sum() == groups.sum(group => planned(course, group)) }
+  claim if not course.is_served() { result.sum() == 0 }
   claim every at, total in result {
     total == groups.sum(group => group_shares(course, group)[at])
   }
@@ -69,4 +73,27 @@ fn add_each(edit totals: List<Int>, shares: [Int]) {
   claim every at, share in shares { totals[at] == (old totals)[at] + share }
 
   for at, share in shares { totals[at] += share }
+}
+
+// Returns every dish that someone will eat, in the order of the menu.
+pub fn orders(plan: Plan) -> List<Order> {
+  claim result.sum(order => order.servings) == plan.courses.sum(course => {
+    if course.is_served() { plan.groups.sum(group => planned(course, group)) } else { 0 }
+  })
+
+  var found = List<Order>()
+  for course in plan.courses { found.append(course_orders(course, plan.groups)) }
+
+  found
+}
+
+fn course_orders(course: Course, groups: [Group]) -> List<Order> {
+  claim result.sum(order => order.servings) == dish_totals(course, groups).sum()
+
+  var found = List<Order>()
+  for at, servings in dish_totals(course, groups) {
+    if servings != 0 { found.push(Order { dish: course.dishes[at], servings }) }
+  }
+
+  found
 }

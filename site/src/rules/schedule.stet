@@ -1,0 +1,50 @@
+// Shares the pots among all the dishes.
+import ./batches { Batch, Obstacle, Turns }
+import ./plan { Pot }
+import ./servings { Order }
+
+// How one dish is cooked. If it has an obstacle, it has no batches.
+pub data Cooking { order: Order, batches: List<Batch> = [], obstacle: Obstacle? = none }
+
+// What goes on one card. It's the dish's potful `number`, from 1, out of `total`.
+pub data Potful { order: Order, batch: Batch, number: Int, total: Int }
+
+spec fn is_sound(cooking: Cooking, pots: [Pot]) -> Bool {
+  cooked = cooking.batches.sum(batch => batch.servings)
+  (cooking.obstacle is not none or cooked == cooking.order.servings)
+    and every batch in cooking.batches { batches.is_safe(batch, cooking.order.dish.recipe, pots) }
+}
+
+// The dishes choose their pots in the order of the menu.
+pub fn schedule(orders: [Order], pots: [Pot]) -> List<Cooking> {
+  claim result.size == orders.size
+  claim every at, cooking in result { identical(cooking.order, orders[at]) }
+  claim every cooking in result { is_sound(cooking, pots) }
+
+  var cookings = List<Cooking>(), turns = Turns()
+  for order in orders {
+    cooking = cook(order, pots, turns)
+    for batch in cooking.batches { turns.get_or_insert(batch.pot.id, 0) += 1 }
+    cookings.push(cooking)
+  }
+
+  cookings
+}
+
+fn cook(order: Order, pots: [Pot], turns: Turns) -> Cooking {
+  claim identical(result.order, order) and is_sound(result, pots)
+
+  split = batches.split(order.dish.recipe, order.servings, pots, turns) catch obstacle {
+    return Cooking { order, obstacle }
+  }
+
+  Cooking { order, batches: split }
+}
+
+// Returns the dish's cards, numbered in the order that they go on the fire.
+pub fn Cooking.potfuls(self) -> List<Potful> {
+  in_order = @batches.sorted_by(batch => batch.round())
+  List.filled_by(in_order.size, at => {
+    Potful { order: @order, batch: in_order[at], number: at + 1, total: in_order.size }
+  })
+}

@@ -1,0 +1,31 @@
+import ./plan { Dish, Recipe }
+
+// These hold 80 and 40 servings of any dish here.
+const kitchen = [
+  Pot { id: 1, name: "Big", litres: 100 },
+  Pot { id: 2, name: "Small", litres: 50, count: 2 },
+]
+
+fn cards(amounts: [u8]) -> List<Potful> {
+  dish = Dish { id: 3, name: "Soup", recipe: Recipe { cooking_loss: 0, portion_ml: 1000 } }
+  orders = amounts.map(amount => Order { dish, servings: amount })
+  schedule(orders, kitchen).flat_map(cooking => cooking.potfuls())
+}
+
+test "a later dish waits for the pots that an earlier one took" {
+  described = cards([70, 160]).map(card => {
+    "{card.number}/{card.total}: {card.batch.servings}, {card.batch.pot_name()}, round {card.batch.round()}"
+  })
+
+  expect described == [
+    "1/1: 70, Big, round 1",
+    "1/3: 40, Small 1, round 1",
+    "2/3: 40, Small 2, round 1",
+    "3/3: 80, Big, round 2",
+  ]
+}
+
+test "no pot cooks two things in one round" (amounts: List<u8>) {
+  slots = cards(amounts).map(card => (card.batch.pot_name(), card.batch.round()))
+  expect Set.of(slots).size == slots.size
+}
