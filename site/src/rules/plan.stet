@@ -2,6 +2,7 @@
 //
 // The upper limits are far beyond any real party. They catch a slipped finger, and they keep the
 // arithmetic within 128 bits.
+import ./words { is_same_word }
 
 pub type Guests = Int where 0 <= it <= 50_000, "Enter from 0 to 50,000 guests."
 pub type Helpings = Decimal(2) where 0 <= it <= 10, "Enter from 0 to 10 servings."
@@ -11,12 +12,16 @@ pub type Portion = Int where 1 <= it <= 2000, "Enter from 1 to 2,000 ml."
 pub type Loss = Int where 0 <= it <= 90, "Enter from 0 to 90%."
 pub type FillLine = Int where 10 <= it <= 100, "Enter from 10 to 100%."
 pub type PotCount = Int where 0 <= it <= 99, "Enter from 0 to 99."
+pub type Amount = Decimal(3) where 0 < it <= 10_000, "Enter more than 0, and up to 10,000."
+pub type Stock = Decimal(3) where 0 <= it <= 100_000, "Enter from 0 to 100,000."
+pub type Naira = Int where 0 <= it <= 100_000_000, "Enter a price in whole naira."
 
 pub data Plan {
   title: Text = "",
   groups: List<Group> = [],
   courses: List<Course> = [],
   pots: List<Pot> = [],
+  ingredients: List<Ingredient> = [],
 }
 
 pub data Group { key id: Int, name: Text, guests: Guests }
@@ -47,7 +52,11 @@ pub data Recipe {
   litres: Litres = 10,
   cooking_loss: Loss = 10,
   portion_ml: Portion = 300,
+  lines: List<Line> = [],
 }
+
+// What goes in the pot, after trimming. `measure` is any word that she likes, such as "handful".
+pub data Line { key id: Int, ingredient_id: Int, amount: Amount, measure: Text }
 
 pub table Vessel | label: Str {
   pot            | "pot"
@@ -64,8 +73,55 @@ pub data Pot {
   count: PotCount = 1,
 }
 
+// `trim_loss` is the percentage that's peeled or picked off. `in_store` is counted before that.
+pub data Ingredient {
+  key id: Int,
+  name: Text,
+  stall: Stall = :other,
+  unit: Unit = :kg,
+  trim_loss: Loss = 0,
+  in_store: Stock = 0,
+  measures: List<Measure> = [],
+}
+
+// Each ingredient has its own measures, since a derica of rice outweighs a derica of egusi. `size`
+// is in the ingredient's unit.
+pub data Measure {
+  key id: Int,
+  name: Text,
+  size: Amount? = none,
+  is_sold: Bool = false,
+  price: Naira? = none,
+}
+
+// What an ingredient is added up in.
+pub table Unit | label: Str {
+  kg           | "kg"
+  litre        | "litres"
+  piece        | "pieces"
+}
+
+pub table Stall | label: Str {
+  grains        | "Grains and flour"
+  produce       | "Pepper and vegetables"
+  meat          | "Meat and fish"
+  provisions    | "Oil and provisions"
+  other         | "Elsewhere"
+}
+
+pub fn Plan.ingredient(self, id: Int) -> edit Ingredient? {
+  @ingredients.first_where(it => it.id == id)
+}
+
 pub fn Course.helpings_for(self, group: Group) -> Helpings { @helpings.get(group.id) else 1 }
 
 pub fn Course.is_served(self) -> Bool { @dishes.any(dish => dish.is_served) }
 
 pub fn Dish.appetite_of(self, group: Group) -> Appetite { @appetites.get(group.id) else 5 }
+
+// What's left of the recipe, as written, once it's cooked.
+pub fn Recipe.served_ml(self) -> Int { @litres.units * (100 - @cooking_loss) }
+
+pub fn Ingredient.measure_named(self, name: Str) -> edit Measure? {
+  @measures.first_where(measure => is_same_word(measure.name, name))
+}

@@ -88,7 +88,8 @@ pub fn orders(plan: Plan) -> List<Order> {
 }
 
 fn course_orders(course: Course, groups: [Group]) -> List<Order> {
-  claim result.sum(order => order.servings) == dish_totals(course, groups).sum()
+  spec total = if course.is_served() { groups.sum(group => planned(course, group)) } else { 0 }
+  claim result.sum(order => order.servings) == total
 
   var found = List<Order>()
   for at, servings in dish_totals(course, groups) {

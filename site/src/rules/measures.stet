@@ -1,0 +1,50 @@
+// Converts the measures of a recipe to the unit of their ingredient.
+import ./plan { Amount, Ingredient, Measure, Unit }
+import ./words { is_same_word }
+
+data Standard { names: List<Text>, unit: Unit, size: Amount }
+
+// These are the same in every kitchen. A cup isn't, so it's left for her to define.
+const standards = [
+  Standard { names: ["kg", "kgs", "kilo", "kilogram"], unit: :kg, size: 1 },
+  Standard { names: ["g", "gram"], unit: :kg, size: 0.001 },
+  Standard { names: ["litre", "liter", "l"], unit: :litre, size: 1 },
+  Standard { names: ["cl"], unit: :litre, size: 0.01 },
+  Standard { names: ["ml"], unit: :litre, size: 0.001 },
+  Standard { names: ["tbsp", "tablespoon"], unit: :litre, size: 0.015 },
+  Standard { names: ["tsp", "teaspoon"], unit: :litre, size: 0.005 },
+  Standard { names: ["piece"], unit: :piece, size: 1 },
+]
+
+// A volume never converts to a weight here, since that would be a guess.
+pub fn standard_size(name: Str, unit: Unit) -> Amount? {
+  standards.first_where(
+    it => it.unit == unit and it.names.any(known => is_same_word(known, name))
+  )?.size
+}
+
+// How much of the ingredient one of this measure holds, or none if it has no conversion.
+pub fn size_of(ingredient: Ingredient, name: Str) -> Amount? {
+  // A size is never made up. It's the standard one, or she gave it for this ingredient.
+  claim result is none
+    or result == standard_size(name, ingredient.unit)
+    or ingredient.measures.any(it => is_same_word(it.name, name) and it.size == result)
+
+  if standard_size(name, ingredient.unit) is some(size) { return size }
+  (try ingredient.measure_named(name)).size
+}
+
+// The measures to suggest for an ingredient, with her own first.
+pub fn suggestions(ingredient: Ingredient) -> List<Text> {
+  usual = standards.filter(it => it.unit == ingredient.unit).map(it => it.names[0])
+  ingredient.measures.map(it => it.name)
+    + usual.filter(name => ingredient.measure_named(name) is none)
+}
+
+test "a measure converts only if it's standard, or she has sized it" {
+  measures = [Measure { id: 1, name: "derica", size: 0.8 }, Measure { id: 2, name: "cup" }]
+  rice = Ingredient { id: 3, name: "Rice", measures }
+  expect size_of(rice, "Dericas") == 0.8 and size_of(rice, "grams") == 0.001
+  expect size_of(rice, each("cup", "handful", "litre", "tbsp", "piece", "")) is none
+  expect suggestions(rice) == ["derica", "cup", "kg", "g"]
+}

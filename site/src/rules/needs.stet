@@ -1,0 +1,74 @@
+// Scales the recipes, and adds up each ingredient across all the dishes.
+import ./measures { size_of }
+import ./plan { Amount, Ingredient, Line, Recipe }
+import ./servings { Order }
+
+// Quantities are counted in millionths of a unit, such as milligrams. They're rounded down to that,
+// so that three thirds of a bag can never come to more than one bag.
+pub type Millionths = i128
+
+pub const one: Millionths = 1_000_000
+
+// One line of a recipe, in a dish that's being cooked.
+pub data Use { order: Order, line: Line }
+
+// What the whole party needs of an ingredient. `unconverted` has the uses that it leaves out.
+pub data Need { in_pots: Millionths, unconverted: List<Use> }
+
+pub fn millionths(amount: Amount) -> Millionths { i128(amount.units) * 1000 }
+
+// Scales a quantity in the recipe as written to make these servings, after the cooking loss.
+pub fn scale(quantity: Millionths, recipe: Recipe, servings: Int) -> Millionths {
+  spec wanted_ml = servings * recipe.portion_ml
+  spec yield_ml = recipe.litres.units * (100 - recipe.cooking_loss)
+  claim result * yield_ml <= quantity * wanted_ml < (result + 1) * yield_ml
+
+  (quantity * servings * recipe.portion_ml).floor_div(recipe.served_ml())
+}
+
+// How much goes in the pots, in the ingredient's unit, or none if the measure has no conversion.
+pub fn Use.quantity(self, ingredient: Ingredient) -> Millionths? {
+  claim (result is none) == (size_of(ingredient, @line.measure) is none)
+
+  size = try size_of(ingredient, @line.measure)
+  scale(i128(@line.amount.units) * size.units, @order.dish.recipe, @order.servings)
+}
+
+pub fn uses_of(ingredient: Ingredient, orders: [Order]) -> List<Use> {
+  claim every order in orders {
+    every line in order.dish.recipe.lines {
+      if line.ingredient_id == ingredient.id { result.has(Use { order, line }) }
+    }
+  }
+
+  orders.flat_map(order => {
+    order.dish.recipe.lines
+      .filter(line => line.ingredient_id == ingredient.id)
+      .map(line => Use { order, line })
+  })
+}
+
+// Every use is either added in or flagged.
+pub fn add_up(ingredient: Ingredient, uses: [Use]) -> Need {
+  claim result.in_pots == uses.sum(it => it.quantity(ingredient) else 0)
+  claim result.unconverted == uses.filter(it => size_of(ingredient, it.line.measure) is none)
+
+  var in_pots: Millionths = 0, unconverted = List<Use>()
+  for use in uses {
+    if use.quantity(ingredient) is some(quantity) {
+      in_pots += quantity
+    } else {
+      unconverted.push(use)
+    }
+  }
+
+  Need { in_pots, unconverted }
+}
+
+// How much it takes to be left with `trimmed`. A loss of a fifth takes a quarter more.
+pub fn before_trimming(ingredient: Ingredient, trimmed: Millionths) -> Millionths {
+  spec kept = 100 - ingredient.trim_loss
+  claim result * kept <= trimmed * 100 < (result + 1) * kept
+
+  (trimmed * 100).floor_div(100 - ingredient.trim_loss)
+}
