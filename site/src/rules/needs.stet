@@ -34,24 +34,42 @@ pub fn Use.quantity(self, ingredient: Ingredient) -> Millionths? {
   scale(i128(@line.amount.units) * size.units, @order.dish.recipe, @order.servings)
 }
 
-pub fn uses_of(ingredient: Ingredient, orders: [Order]) -> List<Use> {
-  claim every order in orders {
-    every line in order.dish.recipe.lines {
-      if line.ingredient_id == ingredient.id { result.has(Use { order, line }) }
-    }
-  }
+pub spec fn in_dish(ingredient: Ingredient, order: Order) -> Int {
+  order.dish.recipe.lines_for(ingredient)
+    .sum(line => Use { order, line }.quantity(ingredient) else 0)
+}
 
-  orders.flat_map(order => {
-    order.dish.recipe.lines
-      .filter(line => line.ingredient_id == ingredient.id)
-      .map(line => Use { order, line })
-  })
+pub spec fn unconverted_in(ingredient: Ingredient, order: Order) -> Int {
+  order.dish.recipe.lines_for(ingredient).count(line => size_of(ingredient, line.measure) is none)
+}
+
+pub fn uses_of(ingredient: Ingredient, orders: [Order]) -> List<Use> {
+  claim result.sum(it => it.quantity(ingredient) else 0)
+    == orders.sum(order => in_dish(ingredient, order))
+  claim result.count(it => size_of(ingredient, it.line.measure) is none)
+    == orders.sum(order => unconverted_in(ingredient, order))
+
+  var uses = List<Use>()
+  for order in orders { uses.append(uses_in(order, ingredient)) }
+
+  uses
+}
+
+fn uses_in(order: Order, ingredient: Ingredient) -> List<Use> {
+  claim result.sum(it => it.quantity(ingredient) else 0) == in_dish(ingredient, order)
+  claim result.count(it => size_of(ingredient, it.line.measure) is none)
+    == unconverted_in(ingredient, order)
+
+  order.dish.recipe.lines_for(ingredient).map(line => Use { order, line })
 }
 
 // Every use is either added in or flagged.
 pub fn add_up(ingredient: Ingredient, uses: [Use]) -> Need {
   claim result.in_pots == uses.sum(it => it.quantity(ingredient) else 0)
-  claim result.unconverted == uses.filter(it => size_of(ingredient, it.line.measure) is none)
+  claim identical(
+    result.unconverted,
+    uses.filter(it => size_of(ingredient, it.line.measure) is none),
+  )
 
   var in_pots: Millionths = 0, unconverted = List<Use>()
   for use in uses {

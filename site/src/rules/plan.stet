@@ -125,3 +125,11 @@ pub fn Recipe.served_ml(self) -> Int { @litres.units * (100 - @cooking_loss) }
 pub fn Ingredient.measure_named(self, name: Str) -> edit Measure? {
   @measures.first_where(measure => is_same_word(measure.name, name))
 }
+
+pub fn Dish.calls_for(self, ingredient_id: Int) -> Bool {
+  @recipe.lines.any(line => line.ingredient_id == ingredient_id)
+}
+
+pub fn Recipe.lines_for(self, ingredient: Ingredient) -> List<Line> {
+  @lines.filter(line => line.ingredient_id == ingredient.id)
+}
