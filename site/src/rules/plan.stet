@@ -12,8 +12,9 @@ pub type Portion = Int where 1 <= it <= 2000, "Enter from 1 to 2,000 ml."
 pub type Loss = Int where 0 <= it <= 90, "Enter from 0 to 90%."
 pub type FillLine = Int where 10 <= it <= 100, "Enter from 10 to 100%."
 pub type PotCount = Int where 0 <= it <= 99, "Enter from 0 to 99."
-pub type Amount = Decimal(3) where 0 < it <= 10_000, "Enter more than 0, and up to 10,000."
-pub type Stock = Decimal(3) where 0 <= it <= 100_000, "Enter from 0 to 100,000."
+pub type Quantity = Decimal(3)
+pub type Amount = Quantity where 0 < it <= 10_000, "Enter more than 0, and up to 10,000."
+pub type Stock = Quantity where 0 <= it <= 100_000, "Enter from 0 to 100,000."
 pub type Naira = Int where 0 <= it <= 100_000_000, "Enter a price in whole naira."
 
 pub data Plan {
