@@ -2,6 +2,7 @@
 //
 // The upper limits are far beyond any real party. They catch a slipped finger, and they keep the
 // arithmetic within 128 bits.
+import json { Json }
 import ./words { is_same_word }
 
 pub type Guests = Int where 0 <= it <= 50_000, "Enter from 0 to 50,000 guests."
@@ -24,6 +25,8 @@ pub data Plan {
   pots: List<Pot> = [],
   ingredients: List<Ingredient> = [],
 }
+
+Plan is Json
 
 pub data Group { key id: Int, name: Text, guests: Guests }
 
@@ -134,3 +137,15 @@ pub fn Dish.calls_for(self, ingredient_id: Int) -> Bool {
 pub fn Recipe.lines_for(self, ingredient: Ingredient) -> List<Line> {
   @lines.filter(line => line.ingredient_id == ingredient.id)
 }
+
+pub fn Plan.guest_count(self) -> Int { @groups.sum(group => group.guests) }
+
+pub fn Plan.course(self, id: Int) -> edit Course? { @courses.first_where(it => it.id == id) }
+
+pub fn Plan.dish(self, id: Int) -> edit Dish? {
+  at = try @courses.find_where(course => course.dishes.any(it => it.id == id))
+  @courses[at].dishes.first_where(it => it.id == id)
+}
+
+// Which of the style sheet's twelve colors the dish has.
+pub fn Dish.color(self) -> Int { @id.floor_mod(12) }

@@ -1,0 +1,152 @@
+// The grid of dishes and guest groups. Each course has a row, with its dishes under it.
+import fields
+import extra/data_table { Column }
+import ../parts/tables
+import ../party
+import ../rules/plan { Course, Dish, Group }
+import ../rules/servings
+
+// A course's own row has no `dish_id`.
+pub data GridRow { name: Text, course_id: Int, dish_id: Int? = none }
+pub GridRow is fields.Fields
+
+fn rows_of(course: Course) -> List<GridRow> {
+  var rows =
+    course.dishes.map(dish => GridRow { name: dish.name, course_id: course.id, dish_id: dish.id })
+  rows.insert(0, GridRow { name: course.name, course_id: course.id })
+  rows
+}
+
+fn GridRow.id(self) -> Text { "{@course_id}-{@dish_id else 0}" }
+
+fn field_of(group: Group) -> Text { "group-{group.id}" }
+
+fn columns_for(groups: [Group]) -> List<Column> {
+  var columns: List<Column> = [data_table.column("name", "Course and dish", sortable: false)]
+  for group in groups {
+    columns.push(data_table.column(field_of(group), group.name, has_data: false))
+  }
+
+  columns.push(data_table.column("total", "Servings", numeric: true, has_data: false))
+  columns
+}
+
+pub view Grid() {
+  live rows = party.plan.courses.flat_map(rows_of)
+  live table =
+    data_table.table(@rows, row => row.id(), columns_for(party.plan.groups), tables.all_rows)
+
+  <data_table.Table
+    table={@table}
+    label="Appetites"
+    class="appetites ledger pin-first"
+    cards={false}
+    empty="There are no courses yet."
+  >
+    view row(index, row) {
+      <data_table.TableRow
+        table={@table}
+        index={index}
+        row={row}
+        cell={Cell}
+        data-kind={if row.record.dish_id is none { "course" } else { "dish" }}
+      />
+    }
+  </data_table.Table>
+}
+
+view Cell(row: GridRow, field: Text) {
+  course = party.plan.course(row.course_id) else return
+  group = party.plan.groups.first_where(it => field_of(it) == field)
+
+  if course.dishes.find_where(it => it.id == row.dish_id) is some(at) {
+    if group is some(guests) { <AppetiteCell course={course} at={at} group={guests}/> }
+    if field == "name" { <DishName dish={course.dishes[at]}/> }
+    if field == "total" { <DishTotal course={course} at={at}/> }
+  } else {
+    if group is some(guests) { <HelpingsCell course={course} group={guests}/> }
+    if field == "name" { <h3>{course.name}</h3> }
+    if field == "total" { <CourseTotal course={course}/> }
+  }
+}
+
+view HelpingsCell(course: Course, group: Group) {
+  <div class="cell">
+    <span class="input helpings">
+      <input
+        inputmode="decimal"
+        aria-label="{course.name} per guest for {group.name}"
+        value={course.helpings_for(group)}
+        on.change={party.change_course(course.id, it => it.helpings[group.id] = value)}
+      />
+      "each"
+    </span>
+    <b class="planned">{servings.planned(course, group).with_commas()}</b>
+  </div>
+}
+
+view CourseTotal(course: Course) {
+  totals = servings.dish_totals(course, party.plan.groups)
+
+  <div class="total">
+    <div class="bar" aria-hidden="true">
+      for at, dish in course.dishes if totals[at] > 0 {
+        <span class="dish-{dish.color()}" style.flex-grow={totals[at]}></span>
+      }
+    </div>
+    <b class="course-total">
+      {party.plan.groups.sum(group => servings.planned(course, group)).with_commas()}
+    </b>
+  </div>
+}
+
+view DishName(dish: Dish) {
+  <label class="dish-name" class.muted={not dish.is_served}>
+    <input
+      type="checkbox"
+      aria-label="Serve {dish.name}"
+      checked={dish.is_served}
+      on.change={party.change_dish(dish.id, it => it.is_served = checked)}
+    />
+    {dish.name}
+  </label>
+}
+
+view AppetiteCell(course: Course, at: Size, group: Group) {
+  dish = course.dishes.get(at) else return
+  appetite = dish.appetite_of(group)
+
+  <div
+    class="cell dish-{dish.color()}"
+    style.--appetite={if dish.is_served { appetite } else { 0 }}
+  >
+    <input
+      class="appetite"
+      type="number"
+      min="0"
+      max="10"
+      aria-label="Appetite of {group.name} for {dish.name}"
+      value={appetite}
+      on.change={party.change_dish(dish.id, it => it.appetites[group.id] = value)}
+    />
+    <span class="share muted">
+      if dish.is_served { {servings.group_shares(course, group)[at].with_commas()} } else { "–" }
+    </span>
+  </div>
+}
+
+view DishTotal(course: Course, at: Size) {
+  dish = course.dishes.get(at) else return
+  totals = servings.dish_totals(course, party.plan.groups)
+
+  <div class="total">
+    <div class="bar thin" aria-hidden="true">
+      <span class="gap" style.flex-grow={totals[..at].sum()}></span>
+      <span class="dish-{dish.color()}" style.flex-grow={totals[at]}></span>
+      <span class="gap" style.flex-grow={totals[at + 1..].sum()}></span>
+    </div>
+    <span class="dish-total">
+      if dish.is_served { {totals[at].with_commas()} } else { "–" }
+    </span>
+  </div>
+}
