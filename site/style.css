@@ -26,6 +26,9 @@ hgroup p { max-width: none }
 .shell > header nav a { color: #dfe2fa }
 .shell > header nav a:hover { background: #ffffff1f }
 .shell > header nav a[aria-current] { background: #fdf1dc; color: var(--indigo) }
+.tools { --gap: 0.25rem }
+.tools > button { color: #fff }
+.tools > button:is(:hover, [aria-expanded="true"]) { background: #ffffff1f }
 .brand { font: 700 1.3rem var(--font-heading); color: #ffc98a }
 
 /* A data table that sits in a box of its own. */
@@ -40,6 +43,8 @@ hgroup p { max-width: none }
 
 .ledger :is(td, th) { padding-inline: 0.75rem }
 .ledger td { padding-block: 0.3rem }
+
+.add-tile { height: auto; min-height: 3rem; border: 1px dashed var(--input); background: none; box-shadow: none }
 
 /* Each dish keeps its color on every screen. */
 .dish-0 { --dish: #4a5aa8 }

@@ -1,16 +1,31 @@
 // The plan that's saved in this browser, and all that follows from it.
 import storage
+import extra/undo
 import ./example
-import ./rules/plan { Course, Dish, Plan }
+import ./rules/plan { Course, Dish, Group, Plan }
 import ./rules/servings
+import ./rules/warnings
 
-live saved = storage.slot("party-pots", example.party())
+var history = undo.History<Plan>.new(max_steps: 200)
+
+// Undo mustn't erase what another tab has done.
+live saved = storage.slot("party-pots", example.party(), on.outside_change: @history.clear())
+
+pub live can_undo = @history.can_undo()
+pub live can_redo = @history.can_redo()
 
 pub live plan = @saved.value
 pub live orders = servings.orders(@plan)
+pub live menu_warnings = @plan.courses.flat_map(it => warnings.about_course(it, @plan.groups))
 
-// Every change to the plan comes through here.
-pub fn change(make_change: fn(edit Plan)) {
+// Every change to the plan comes through here, and is one step to undo.
+pub fn change(make_change: fn(edit Plan)) { save(it => @history.change(edit it, make_change)) }
+
+pub fn step_back() { save(it => @history.undo(edit it)) }
+
+pub fn step_forward() { save(it => @history.redo(edit it)) }
+
+fn save(make_change: fn(edit Plan)) {
   // Another tab may have saved a moment ago.
   @saved.read_again()
   var changed = copy @saved.value
@@ -19,6 +34,10 @@ pub fn change(make_change: fn(edit Plan)) {
 }
 
 // These do nothing if another tab has just removed the thing to change.
+
+pub fn change_group(id: Int, make_change: fn(edit Group)) {
+  change(it => if edit it.group(id) is some(found) { make_change(edit found) })
+}
 
 pub fn change_course(id: Int, make_change: fn(edit Course)) {
   change(it => if edit it.course(id) is some(found) { make_change(edit found) })

@@ -140,6 +140,10 @@ pub fn Recipe.lines_for(self, ingredient: Ingredient) -> List<Line> {
 
 pub fn Plan.guest_count(self) -> Int { @groups.sum(group => group.guests) }
 
+pub fn Plan.dishes(self) -> List<Dish> { @courses.flat_map(course => course.dishes) }
+
+pub fn Plan.group(self, id: Int) -> edit Group? { @groups.first_where(it => it.id == id) }
+
 pub fn Plan.course(self, id: Int) -> edit Course? { @courses.first_where(it => it.id == id) }
 
 pub fn Plan.dish(self, id: Int) -> edit Dish? {

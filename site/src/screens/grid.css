@@ -1,7 +1,5 @@
 .appetites :global(tr[data-kind="course"] > *) { background: var(--band) }
 
-h3 { margin: 0; font-size: 1.15rem }
-
 .cell, .total { display: flex; align-items: center; gap: 0.6rem; font-variant-numeric: tabular-nums }
 .helpings, .appetite { width: 5.6rem; flex: none }
 .helpings { gap: 0; padding-inline-end: 0.5rem; color: var(--muted-foreground); background: var(--card) }

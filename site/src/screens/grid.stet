@@ -5,6 +5,7 @@ import ../parts/tables
 import ../party
 import ../rules/plan { Course, Dish, Group }
 import ../rules/servings
+import ./grid_names { CourseName, DishName, RemoveCourse, RemoveDish }
 
 // A course's own row has no `dish_id`.
 pub data GridRow { name: Text, course_id: Int, dish_id: Int? = none }
@@ -28,6 +29,7 @@ fn columns_for(groups: [Group]) -> List<Column> {
   }
 
   columns.push(data_table.column("total", "Servings", numeric: true, has_data: false))
+  columns.push(data_table.actions_column("Remove"))
   columns
 }
 
@@ -62,10 +64,12 @@ view Cell(row: GridRow, field: Text) {
   if course.dishes.find_where(it => it.id == row.dish_id) is some(at) {
     if group is some(guests) { <AppetiteCell course={course} at={at} group={guests}/> }
     if field == "name" { <DishName dish={course.dishes[at]}/> }
+    if field == "actions" { <RemoveDish dish={course.dishes[at]}/> }
     if field == "total" { <DishTotal course={course} at={at}/> }
   } else {
     if group is some(guests) { <HelpingsCell course={course} group={guests}/> }
-    if field == "name" { <h3>{course.name}</h3> }
+    if field == "name" { <CourseName course={course}/> }
+    if field == "actions" { <RemoveCourse course={course}/> }
     if field == "total" { <CourseTotal course={course}/> }
   }
 }
@@ -98,18 +102,6 @@ view CourseTotal(course: Course) {
       {party.plan.groups.sum(group => servings.planned(course, group)).with_commas()}
     </b>
   </div>
-}
-
-view DishName(dish: Dish) {
-  <label class="dish-name" class.muted={not dish.is_served}>
-    <input
-      type="checkbox"
-      aria-label="Serve {dish.name}"
-      checked={dish.is_served}
-      on.change={party.change_dish(dish.id, it => it.is_served = checked)}
-    />
-    {dish.name}
-  </label>
 }
 
 view AppetiteCell(course: Course, at: Size, group: Group) {

@@ -1,7 +1,11 @@
 // The first screen: who's coming, and what they'll eat.
 import ../frame { Frame }
+import ../parts/controls { Flag }
+import ../parts/naming { AddButton, NameField }
 import ../party
+import ../rules/edits
 import ./grid { Grid }
+import ./guests { Guests }
 
 view Menu() at "/" in Frame {
   live serving_count = party.orders.sum(order => order.servings)
@@ -9,12 +13,19 @@ view Menu() at "/" in Frame {
   <title>"Menu · Party Pots"</title>
   <header>
     <hgroup>
-      <h1>{party.plan.title}</h1>
+      <h1>
+        <NameField
+          aria-label="Name of the party"
+          current={party.plan.title}
+          on.rename={party.change(it => it.title = copy value)}
+        />
+      </h1>
       <p class="summary">
         "{party.plan.guest_count().with_noun("guest")} · {@serving_count.with_noun("serving")}"
       </p>
     </hgroup>
   </header>
+  <Guests/>
   <section>
     <hgroup>
       <h2>"Who eats what"</h2>
@@ -24,5 +35,15 @@ view Menu() at "/" in Frame {
       </p>
     </hgroup>
     <Grid/>
+    for at, warning in party.menu_warnings key at { <Flag>{warning}</Flag> }
+    <AddButton
+      class="add-tile"
+      question="Add a course"
+      example="Small chops"
+      taken={party.plan.courses.map(it => it.name)}
+      on.add={party.change(it => edits.add_course(edit it, value))}
+    >
+      "Add a course"
+    </AddButton>
   </section>
 }

@@ -1,4 +1,5 @@
 import test_tabs { css, open_tab }
+import ./steps { add_named, enter }
 
 with test_tabs
 
@@ -33,4 +34,61 @@ test "an appetite that isn't from 0 to 10 changes nothing" {
   tab.press("tab")
   expect tab.texts(css(".dish-total"))[0] == "352"
   expect tab.value("Appetite of Elders for Party jollof") == "6"
+}
+
+test "a new group doesn't inherit the tastes of one that was removed" {
+  tab = open_tab("/")
+  tab.click("Remove Children")
+  add_named(tab, "Add guests", "Drivers")
+  enter(tab, "Guests in Drivers", "30")
+  expect tab.texts(css(".dish-total"))[..2] == ["336", "214"]
+  expect tab.has_text(css(".summary"), "550 guests · 2,087 servings")
+}
+
+test "a new course is flagged until it has a dish" {
+  tab = open_tab("/")
+  add_named(tab, "Add a course", "Small chops")
+  expect tab.has_text(css(".flag"), "Small chops has no dish on the menu")
+  add_named(tab, "Add a dish to Small chops", "Puff-puff")
+  expect tab.count(css(".flag")) == 0 and tab.texts(css(".dish-total")).last() == "600"
+}
+
+test "guests with no appetite are still fed, and the page says how" {
+  tab = open_tab("/")
+  enter(tab, "Appetite of Elders for Party jollof", "0")
+  enter(tab, "Appetite of Elders for Fried rice", "0")
+  expect tab.texts(css(".share"))[0] == "42"
+  expect tab.texts(css(".flag"))
+    == ["No dish in Rice tempts Elders, so their servings are shared equally."]
+}
+
+test "a blank or repeated name is turned down" {
+  tab = open_tab("/")
+  enter(tab, "Name of Amala", " ")
+  expect tab.value("Name of Amala") == "Amala" and tab.is_visible("It needs a name.")
+  enter(tab, "Name of Amala", "Eba ")
+  add_named(tab, "Add a dish to Rice", "eba")
+  expect tab.is_visible("There's already one called Eba.")
+  tab.click("Cancel")
+  expect tab.count(css(".dish-total")) == 11
+}
+
+test "removals can be undone and redone" {
+  tab = open_tab("/")
+  tab.click("Remove Fried rice")
+  expect tab.texts(css(".dish-total"))[0] == "568"
+  tab.click("Remove Rice")
+  tab.click("Undo")
+  tab.press("control+z")
+  expect tab.texts(css(".dish-total"))[0] == "352" and tab.is_disabled("Undo")
+  tab.click("Redo")
+  expect tab.texts(css(".dish-total"))[0] == "568"
+}
+
+test "two tabs keep each other's changes" {
+  (first, second) = (open_tab("/"), open_tab("/"))
+  first.type("Guests in Elders", "20")
+  enter(second, "Guests in Children", "10")
+  first.press("enter")
+  expect second.has_text(css(".summary"), "430 guests") and second.is_disabled("Undo")
 }

@@ -1,0 +1,44 @@
+import ../parts/controls { RemoveButton }
+import ../parts/naming { AddButton, NameField }
+import ../party
+import ../rules/edits
+
+pub view Guests() {
+  live names = party.plan.groups.map(it => it.name)
+
+  <div class="groups">
+    for group in party.plan.groups {
+      <div class="card group">
+        <NameField
+          aria-label="Name of {group.name}"
+          current={group.name}
+          taken={@names}
+          on.rename={party.change_group(group.id, it => it.name = copy value)}
+        />
+        <RemoveButton
+          what={group.name}
+          on.remove={party.change(it => edits.remove_group(edit it, group.id))}
+        />
+        <span class="input headcount">
+          <input
+            type="number"
+            min="0"
+            aria-label="Guests in {group.name}"
+            value={group.guests}
+            on.change={party.change_group(group.id, it => it.guests = value)}
+          />
+          <span>"guests"</span>
+        </span>
+      </div>
+    }
+    <AddButton
+      class="add-tile"
+      question="Add a guest group"
+      example="In-laws"
+      taken={@names}
+      on.add={party.change(it => edits.add_group(edit it, value))}
+    >
+      "Add guests"
+    </AddButton>
+  </div>
+}
