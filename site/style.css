@@ -14,11 +14,15 @@
   body, .shell { background: var(--paper) }
 }
 
+@media print {
+  .screen-only, .shell > header { display: none }
+}
+
 h2, h3 { font-family: var(--font-heading) }
 h1 { font-size: 2.1rem }
 h2 { font-size: 1.4rem }
 main.flow { max-width: 80rem }
-main.flow > section { margin-block: 0; padding-block: 0; border: 0 }
+main.flow > section { margin-block: 0.75rem 0; padding-block: 0; border: 0 }
 hgroup p { max-width: none }
 
 /* The top bar is a strip of indigo adire cloth. */
@@ -26,10 +30,15 @@ hgroup p { max-width: none }
 .shell > header nav a { color: #dfe2fa }
 .shell > header nav a:hover { background: #ffffff1f }
 .shell > header nav a[aria-current] { background: #fdf1dc; color: var(--indigo) }
+.flag-count { min-width: 1.2rem; border-radius: 1rem; background: #ffc53d; color: #3b2500; font: 700 0.75rem/1.2rem var(--font-sans); text-align: center }
 .tools { --gap: 0.25rem }
 .tools > button { color: #fff }
 .tools > button:is(:hover, [aria-expanded="true"]) { background: #ffffff1f }
 .brand { font: 700 1.3rem var(--font-heading); color: #ffc98a }
+
+@media (width > 80rem) {
+  .shell > header { padding-inline: calc(50% - 37.5rem) }
+}
 
 /* A data table that sits in a box of its own. */
 .ledger {

@@ -1,6 +1,7 @@
 // Party Pots turns a guest list into potfuls and a market list.
 import calls { CallError }
 import ./frame { Frame }
+import ./screens/cooking
 import ./screens/menu
 
 view NotFound(error: CallError) at else in Frame {

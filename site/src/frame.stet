@@ -1,5 +1,6 @@
 // The bar and the navigation around every screen.
 import icons { Icon }
+import router
 import widgets/shortcuts { Command }
 import widgets/toasts
 import widgets/tooltips
@@ -21,7 +22,15 @@ pub view Frame(children: view()) {
   >
     <header>
       <a class="brand" href="/"><Icon name={icons.cooking_pot}/>"Party Pots"</a>
-      <div class="row tools">
+      <nav>
+        <NavLink screen="" flags={party.menu_warnings.size}>
+          <Icon name={icons.users}/>"Menu"
+        </NavLink>
+        <NavLink screen="cards" flags={party.pot_warnings.size}>
+          <Icon name={icons.flame}/>"Pot cards"
+        </NavLink>
+      </nav>
+      <div class="row tools screen-only">
         <button
           class="ghost icon"
           aria-label="Undo"
@@ -46,6 +55,17 @@ pub view Frame(children: view()) {
     <toasts.ToastList/>
     <tooltips.Tooltips/>
   </div>
+}
+
+view NavLink(screen: Str, flags: Int = 0, children: view()) {
+  address: Href = if screen == "" { "/" } else { "/{screen}" }
+
+  <a href={address} aria-current={if (router.segments().first() else "") == screen { "page" }}>
+    children()
+    if flags > 0 {
+      <span class="flag-count" role="img" aria-label="with {flags.with_noun("flag")}">{flags}</span>
+    }
+  </a>
 }
 
 fn run(shortcut: Shortcut) {

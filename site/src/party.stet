@@ -3,6 +3,7 @@ import storage
 import extra/undo
 import ./example
 import ./rules/plan { Course, Dish, Group, Plan }
+import ./rules/schedule
 import ./rules/servings
 import ./rules/warnings
 
@@ -16,6 +17,10 @@ pub live can_redo = @history.can_redo()
 
 pub live plan = @saved.value
 pub live orders = servings.orders(@plan)
+live cookings = schedule.schedule(@orders, @plan.pots)
+pub live potfuls = @cookings.flat_map(it => it.potfuls())
+
+pub live pot_warnings = @cookings.filter_map(warnings.about_cooking)
 pub live menu_warnings = @plan.courses.flat_map(it => warnings.about_course(it, @plan.groups))
 
 // Every change to the plan comes through here, and is one step to undo.

@@ -26,6 +26,11 @@ pub fn scale(quantity: Millionths, recipe: Recipe, servings: Int) -> Millionths 
   (quantity * servings * recipe.portion_ml).floor_div(recipe.served_ml())
 }
 
+// How much goes in the pots, in the line's own measure.
+pub fn Use.amount(self) -> Millionths {
+  scale(millionths(@line.amount), @order.dish.recipe, @order.servings)
+}
+
 // How much goes in the pots, in the ingredient's unit, or none if the measure has no conversion.
 pub fn Use.quantity(self, ingredient: Ingredient) -> Millionths? {
   claim (result is none) == (size_of(ingredient, @line.measure) is none)

@@ -1,5 +1,6 @@
 // Shares the pots among all the dishes.
 import ./batches { Batch, Obstacle, Turns }
+import ./needs { Millionths, one }
 import ./plan { Pot }
 import ./servings { Order }
 
@@ -48,3 +49,13 @@ pub fn Cooking.potfuls(self) -> List<Potful> {
     Potful { order: @order, batch: in_order[at], number: at + 1, total: in_order.size }
   })
 }
+
+// The room that the food takes at its fullest.
+pub fn Potful.litres(self) -> Millionths {
+  recipe = @order.dish.recipe
+  needs.scale(one * recipe.litres.units / 10, recipe, @batch.servings)
+}
+
+pub fn Potful.pot_litres(self) -> Millionths { one * @batch.pot.litres.units / 10 }
+
+pub fn Potful.percent_full(self) -> Int { Int(@litres() * 100 / @pot_litres()) }

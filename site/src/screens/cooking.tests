@@ -1,0 +1,35 @@
+import test_tabs { css, open_tab }
+import ./steps { enter }
+
+with test_tabs
+
+// 176 servings of 350 ml, with 15% to lose, take 72.47 litres. That's 4.529 times the recipe.
+test "a card has the recipe scaled to its own pot" {
+  tab = open_tab("/cards")
+  expect tab.texts(css("[aria-label='Party jollof 2'] .facts li"))
+    == ["176 servings", "Big iron pot 2", "72.5 of 100 litres", "Serve 350 ml each"]
+  expect tab.texts(css("[aria-label='Party jollof 2'] .lines li")) == [
+    "Long-grain rice 18.1 kg 22.6 dericas", "Tomatoes 9.06 kg", "Tatashe 4.53 kg", "Ata rodo 679 g",
+    "Onions 3.4 kg 22.6 bulbs", "Groundnut oil 3.4 litres 4.53 bottles", "Stock cubes 54.4 cubes",
+  ]
+}
+
+test "the drawing is as full as the pot" {
+  tab = open_tab("/cards")
+  expect tab.attribute(css("[aria-label='Party jollof 1'] .food"), "style") == "--full: 72;"
+  expect tab.attribute(css("[aria-label='Party jollof 1'] .fill-line"), "y1") == "48"
+}
+
+test "the cards add up to the servings on the menu" {
+  tab = open_tab("/")
+  enter(tab, "Guests in Elders", "1120")
+  tab.click("Pot cards")
+  servings = tab.texts(css(".servings")).filter_map(text => text.cut(' ').0.to_int())
+  expect servings.sum() == 2141 + 3400
+}
+
+test "a measure with no conversion is still scaled, and is flagged" {
+  tab = open_tab("/cards")
+  expect tab.texts(css("[aria-label='Efo riro 1'] .lines li"))
+    .has("Crayfish no conversion 9.24 handfuls")
+}

@@ -1,0 +1,63 @@
+// The card that a cook is handed for one potful.
+import icons { Icon }
+import ../party
+import ../rules/figures
+import ../rules/measures
+import ../rules/needs { Use }
+import ../rules/schedule { Potful }
+import ../rules/servings { Order }
+import ./pot_drawing { PotDrawing }
+
+pub view PotCard(potful: Potful) {
+  (dish, batch) = (potful.order.dish, potful.batch)
+
+  <article class="card pot-card dish-{dish.color()}" aria-label="{dish.name} {potful.number}">
+    <header>
+      <h3>{dish.name}</h3>
+      <span class="badge">"{potful.number} of {potful.total}"</span>
+    </header>
+    <div class="vessel">
+      <PotDrawing pot={batch.pot} percent_full={potful.percent_full()}/>
+      <ul class="facts">
+        <li><b class="servings">{batch.servings.with_noun("serving")}</b></li>
+        <li><b>{batch.pot_name()}</b></li>
+        <li class="muted">
+          "{figures.number(potful.litres())} of {figures.counted(potful.pot_litres(), "litre")}"
+        </li>
+        <li class="muted">"Serve {dish.recipe.portion_ml} ml each"</li>
+      </ul>
+    </div>
+    <ul class="lines">
+      for line in dish.recipe.lines {
+        <CardLine use={Use { order: Order { dish, servings: batch.servings }, line }}/>
+      }
+      if dish.recipe.lines.is_empty() {
+        <li class="warning">"Its recipe has no ingredients yet."</li>
+      }
+    </ul>
+  </article>
+}
+
+// Her own measures stay as she wrote them, with the weight beside them for a cook who has scales.
+view CardLine(use: Use) {
+  ingredient = party.plan.ingredient(use.line.ingredient_id) else return
+  as_written = figures.counted(use.amount(), use.line.measure)
+
+  <li>
+    <span>"{ingredient.name} "</span>
+    match use.quantity(ingredient) {
+      none => {
+        <small class="warning"><Icon name={icons.flag}/>"no conversion "</small>
+        <b>{as_written}</b>
+      }
+      some(quantity) => if measures.standard_size(use.line.measure, ingredient.unit) is none {
+        if quantity != use.amount() {
+          <small class="muted">"{figures.quantity(quantity, ingredient.unit)} "</small>
+        }
+        <b>{as_written}</b>
+      } else {
+        <b>{figures.quantity(quantity, ingredient.unit)}</b>
+      }
+    }
+  </li>
+}
