@@ -22,7 +22,7 @@ h2, h3 { font-family: var(--font-heading) }
 h1 { font-size: 2.1rem }
 h2 { font-size: 1.4rem }
 main.flow { max-width: 80rem }
-main.flow > section { margin-block: 0.75rem 0; padding-block: 0; border: 0 }
+main.flow > section { margin-block: 0; padding-block: 0.9rem 0; border: 0 }
 hgroup p { max-width: none }
 
 /* The top bar is a strip of indigo adire cloth. */

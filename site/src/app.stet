@@ -3,6 +3,7 @@ import calls { CallError }
 import ./frame { Frame }
 import ./screens/cooking
 import ./screens/menu
+import ./screens/shopping
 
 view NotFound(error: CallError) at else in Frame {
   <title>"Not found · Party Pots"</title>

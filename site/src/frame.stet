@@ -29,6 +29,7 @@ pub view Frame(children: view()) {
         <NavLink screen="cards" flags={party.pot_warnings.size}>
           <Icon name={icons.flame}/>"Pot cards"
         </NavLink>
+        <NavLink screen="market"><Icon name={icons.shopping_basket}/>"Market"</NavLink>
       </nav>
       <div class="row tools screen-only">
         <button

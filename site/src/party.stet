@@ -2,6 +2,7 @@
 import storage
 import extra/undo
 import ./example
+import ./rules/market
 import ./rules/plan { Course, Dish, Group, Plan }
 import ./rules/schedule
 import ./rules/servings
@@ -19,6 +20,7 @@ pub live plan = @saved.value
 pub live orders = servings.orders(@plan)
 live cookings = schedule.schedule(@orders, @plan.pots)
 pub live potfuls = @cookings.flat_map(it => it.potfuls())
+pub live items = market.shopping_list(@plan.ingredients, @orders)
 
 pub live pot_warnings = @cookings.filter_map(warnings.about_cooking)
 pub live menu_warnings = @plan.courses.flat_map(it => warnings.about_course(it, @plan.groups))

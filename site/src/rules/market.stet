@@ -67,4 +67,12 @@ pub fn Item.is_flagged(self) -> Bool {
   @lacks_market_measure() or not @unknown_measures().is_empty()
 }
 
+// Whether she has to look for it at market.
+pub fn Item.is_errand(self) -> Bool { @to_buy > 0 or not @need.unconverted.is_empty() }
+
+// Whether the cost of its lots is all that it will cost.
+pub fn Item.is_costed(self) -> Bool {
+  buying.is_priced(@lots) and @need.unconverted.is_empty() and not @lacks_market_measure()
+}
+
 pub fn total_cost(items: [Item]) -> i128 { items.sum(item => buying.cost(item.lots)) }

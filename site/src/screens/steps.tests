@@ -1,5 +1,5 @@
 // Steps that the page tests share.
-import test_tabs { BrowserTab }
+import test_tabs { BrowserTab, css }
 
 pub fn enter(tab: BrowserTab, field: Str, text: Str) {
   tab.type(field, text)
@@ -9,4 +9,8 @@ pub fn enter(tab: BrowserTab, field: Str, text: Str) {
 pub fn add_named(tab: BrowserTab, button: Str, name: Str) {
   tab.click(button)
   enter(tab, "Name", name)
+}
+
+pub fn to_buy(tab: BrowserTab, ingredient: Str) -> List<Text> {
+  tab.texts(css("[aria-label='{ingredient} to buy'] li"))
 }

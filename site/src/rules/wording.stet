@@ -1,0 +1,61 @@
+// The shopping list in words.
+import ./buying { Lot }
+import ./figures
+import ./market { Item }
+import ./needs { Use, one }
+import ./plan { Ingredient, Stall }
+
+pub fn lot(bought: Lot) -> Text { figures.counted(bought.count * one, bought.offer.name) }
+
+pub fn purchase(item: Item) -> Text {
+  if item.lacks_market_measure() { return figures.quantity(item.to_buy, item.ingredient.unit) }
+  if item.lots.is_empty() { "Nothing" } else { item.lots.map(lot).join(" + ") }
+}
+
+// Everything to bring home, including what couldn't be converted.
+pub fn errand(item: Item) -> Text {
+  var parts = item.need.unconverted.map(it => "{use(it, item.ingredient)} (no conversion)")
+  if item.to_buy > 0 or parts.is_empty() { parts.insert(0, purchase(item)) }
+  parts.join(" + ")
+}
+
+// What one dish takes, in the ingredient's unit if it can be converted.
+pub fn use(taken: Use, ingredient: Ingredient) -> Text {
+  converted =
+    taken.quantity(ingredient) else return figures.counted(taken.amount(), taken.line.measure)
+  figures.quantity(converted, ingredient.unit)
+}
+
+// The steps from what goes in the pots to what's left over, each with its quantity.
+pub fn working(item: Item) -> List<(Text, Text)> {
+  ingredient = item.ingredient
+  unit = ingredient.unit
+  var steps = item.uses.map(it => (it.order.dish.name, use(it, ingredient)))
+  if ingredient.trim_loss > 0 {
+    trimmings = figures.quantity(item.untrimmed - item.need.in_pots, unit)
+    steps.push(("Lost in trimming ({ingredient.trim_loss}%)", "+ {trimmings}"))
+  }
+
+  if ingredient.in_store > 0 {
+    steps.push(("In the store", "− {figures.quantity(ingredient.in_store.units * 1000, unit)}"))
+  }
+
+  spare = buying.contents(item.lots) - item.to_buy
+  if spare > 0 {
+    steps.push(("Spare after rounding up", figures.quantity(spare, unit)))
+  }
+
+  steps
+}
+
+// The list as a chat message, where asterisks make a line bold.
+pub fn message(title: Str, items: [Item]) -> Text {
+  var text = "*Market list: {title}*"
+  for stall in Stall.all {
+    at_stall = items.filter(item => item.ingredient.stall == stall and item.is_errand())
+    if not at_stall.is_empty() { text.add("\n\n*{stall.label}*") }
+    for item in at_stall { text.add("\n{item.ingredient.name}: {errand(item)}") }
+  }
+
+  text
+}

@@ -1,0 +1,45 @@
+import test_tabs { css, open_tab }
+import ./steps { to_buy }
+
+with test_tabs
+
+// Jollof is 9.059 times its recipe and fried rice is 5.6 times, and each recipe has 4 kg of rice.
+test "rice is added up across its dishes, and then rounded up" {
+  tab = open_tab("/market")
+  tab.click(css("summary", text: "59.8 kg for 2 dishes"))
+  expect tab.texts(css("[aria-label='Working for Long-grain rice'] li")) == [
+    "Party jollof 36.2 kg",
+    "Fried rice 22.4 kg",
+    "Lost in trimming (2%) + 1.2 kg",
+    "Spare after rounding up 568 g",
+  ]
+  expect to_buy(tab, "Long-grain rice") == ["1 bag", "2 paint buckets", "3 dericas"]
+  expect tab.texts(css(".cost"))[0] == "₦96,500"
+}
+
+test "a dish that's off the menu isn't shopped for" {
+  tab = open_tab("/market")
+  expect to_buy(tab, "Ofada rice") == []
+  tab.click("Menu")
+  tab.click("Serve Ofada rice")
+  tab.back()
+  expect to_buy(tab, "Ofada rice") == ["4 paint buckets"]
+}
+
+test "the copied message has the purchases, and what couldn't be converted" {
+  tab = open_tab("/market")
+  tab.click("Copy as a message")
+  message = tab.copied() else panic("nothing was copied")
+  expect message.starts_with(
+    "*Market list: Mama Funke's 70th*\n\n*Grains and flour*\nLong-grain rice: 1 bag + 2 paint buckets + 3 dericas\n"
+  )
+  expect message.contains("\nCrayfish: 1 paint bucket + 9.24 handfuls (no conversion)\n")
+}
+
+// These were worked out apart from this program, in exact fractions.
+test "the budget adds up by stall and by guest, and admits what it leaves out" {
+  tab = open_tab("/market")
+  expect tab.texts(css(".subtotal")) == ["₦150,700", "₦332,200", "₦536,900", "₦115,400"]
+  expect tab.texts(css(".stats dd"))[..3]
+    == ["₦1,135,200", "and more, for 1 item not fully priced", "₦1,892"]
+}

@@ -1,0 +1,103 @@
+// What to buy at one stall.
+import icons { Icon }
+import extra/data_table
+import ../parts/tables { Named }
+import ../rules/buying
+import ../rules/figures
+import ../rules/market { Item }
+import ../rules/plan { Stall }
+import ../rules/wording
+
+pub view StallList(stall: Stall, items: List<Item>) {
+  live columns = [
+    data_table.column("name", "Ingredient", sortable: false, width: 240, cell_class: "wrap"),
+    data_table.column("buy", "Buy", width: 480, cell_class: "wrap", has_data: false),
+    data_table.column("needed", "Needed", width: 300, cell_class: "wrap", has_data: false),
+    data_table.column("cost", "Cost", width: 130, numeric: true, has_data: false),
+  ]
+
+  live rows = items.map(item => Named { id: item.ingredient.id, name: item.ingredient.name })
+  live table = data_table.table(@rows, row => "{row.id}", @columns, tables.all_rows)
+
+  <section>
+    <header>
+      <h2>{stall.label}</h2><b class="subtotal">{figures.naira(market.total_cost(items))}</b>
+    </header>
+    <data_table.Table table={@table} label={stall.label} class="ledger stall">
+      view cell(row, field) {
+        item = items.first_where(it => it.ingredient.id == row.id) else return
+        match field {
+          "name" => <b>{row.name}</b>
+          "buy" => <Lots item={item}/>
+          "needed" => <Working item={item}/>
+          else => <Cost item={item}/>
+        }
+      }
+    </data_table.Table>
+  </section>
+}
+
+view Lots(item: Item) {
+  <ul class="lots" aria-label="{item.ingredient.name} to buy">
+    for at, lot in item.lots key at {
+      <li><MeasureIcon measure={lot.offer.name}/>{wording.lot(lot)}</li>
+    }
+    if item.lacks_market_measure() {
+      <li class="unsure"><Icon name={icons.flag}/>{wording.purchase(item)}</li>
+    }
+    for at, use in item.need.unconverted key at {
+      <li class="unsure">
+        <Icon name={icons.flag}/>"{wording.use(use, item.ingredient)}, no conversion"
+      </li>
+    }
+    if not item.is_errand() {
+      <li class="covered"><Icon name={icons.warehouse}/>"Enough in the store"</li>
+    }
+  </ul>
+}
+
+view MeasureIcon(measure: Str) {
+  <Icon
+    name={match measure.lower_ascii().words().list().last() else "" {
+      "bag" | "sack" => icons.shopping_bag
+      "basket" => icons.shopping_basket
+      "bucket" | "paint" | "rubber" => icons.paint_bucket
+      "derica" | "tin" | "cup" | "mudu" | "congo" => icons.cylinder
+      "keg" | "gallon" => icons.barrel
+      "bottle" | "litre" => icons.milk
+      "bunch" => icons.banana
+      "bundle" => icons.leafy_green
+      "heap" => icons.mountain
+      "tuber" => icons.bean
+      "kg" | "kilo" => icons.weight
+      else => icons.package
+    }}
+  />
+}
+
+view Working(item: Item) {
+  dish_count = Set.of(item.uses.map(it => it.order.dish.id)).size
+
+  <details aria-label="Working for {item.ingredient.name}">
+    <summary>
+      "{figures.quantity(item.to_buy, item.ingredient.unit)} for {dish_count.with_noun("dish", "dishes")}"
+    </summary>
+    <ul class="working">
+      for at, step in wording.working(item) key at { <li><span>"{step.0} "</span>{step.1}</li> }
+    </ul>
+  </details>
+}
+
+view Cost(item: Item) {
+  cost = buying.cost(item.lots)
+
+  <span class="cost" class.warning={not item.is_costed()}>
+    if item.is_costed() {
+      {figures.naira(cost)}
+    } else if cost > 0 {
+      "{figures.naira(cost)} +"
+    } else {
+      "No price"
+    }
+  </span>
+}
