@@ -2,6 +2,7 @@
 import calls { CallError }
 import ./frame { Frame }
 import ./screens/cooking
+import ./screens/kitchen
 import ./screens/menu
 import ./screens/shopping
 

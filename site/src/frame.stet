@@ -26,6 +26,7 @@ pub view Frame(children: view()) {
         <NavLink screen="" flags={party.menu_warnings.size}>
           <Icon name={icons.users}/>"Menu"
         </NavLink>
+        <NavLink screen="kitchen"><Icon name={icons.cooking_pot}/>"Kitchen"</NavLink>
         <NavLink screen="cards" flags={party.pot_warnings.size}>
           <Icon name={icons.flame}/>"Pot cards"
         </NavLink>

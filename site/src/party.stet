@@ -3,7 +3,7 @@ import storage
 import extra/undo
 import ./example
 import ./rules/market
-import ./rules/plan { Course, Dish, Group, Plan }
+import ./rules/plan { Course, Dish, Group, Plan, Pot }
 import ./rules/schedule
 import ./rules/servings
 import ./rules/warnings
@@ -52,4 +52,8 @@ pub fn change_course(id: Int, make_change: fn(edit Course)) {
 
 pub fn change_dish(id: Int, make_change: fn(edit Dish)) {
   change(it => if edit it.dish(id) is some(found) { make_change(edit found) })
+}
+
+pub fn change_pot(id: Int, make_change: fn(edit Pot)) {
+  change(it => if edit it.pot(id) is some(found) { make_change(edit found) })
 }

@@ -23,3 +23,12 @@ pub view RemoveButton(what: Str, on.remove) {
 pub view Flag(children: view()) {
   <div class="flag"><Icon name={icons.flag}/><div>children()</div></div>
 }
+
+// A label around an input, with its unit inside the box.
+pub view Field(label: Str, unit: Str, hint: Str = "", children: view()) {
+  <label>
+    {label}
+    <span class="input">children()<span>{unit}</span></span>
+    if hint != "" { <small>{hint}</small> }
+  </label>
+}

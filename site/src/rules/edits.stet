@@ -1,5 +1,5 @@
 // Adds things to a plan and removes them, without leaving anything that refers to what's gone.
-import ./plan { Course, Dish, Group, Plan }
+import ./plan { Course, Dish, Group, Plan, Pot }
 
 fn next_id(ids: [Int]) -> Int {
   claim not ids.has(result)
@@ -31,4 +31,8 @@ pub fn add_dish(edit plan: Plan, course_id: Int, name: Str) {
 
 pub fn remove_dish(edit plan: Plan, id: Int) {
   for edit course in plan.courses { course.dishes.retain(it => it.id != id) }
+}
+
+pub fn add_pot(edit plan: Plan, name: Str) {
+  plan.pots.push(Pot { id: next_id(plan.pots.map(it => it.id)), name, litres: 50 })
 }

@@ -144,6 +144,8 @@ pub fn Plan.dishes(self) -> List<Dish> { @courses.flat_map(course => course.dish
 
 pub fn Plan.group(self, id: Int) -> edit Group? { @groups.first_where(it => it.id == id) }
 
+pub fn Plan.pot(self, id: Int) -> edit Pot? { @pots.first_where(it => it.id == id) }
+
 pub fn Plan.course(self, id: Int) -> edit Course? { @courses.first_where(it => it.id == id) }
 
 pub fn Plan.dish(self, id: Int) -> edit Dish? {

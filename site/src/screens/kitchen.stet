@@ -1,0 +1,12 @@
+// What she has to cook with, whichever party it is.
+import ../frame { Frame }
+import ./pots { Pots }
+
+view Kitchen() at "/kitchen" in Frame {
+  <title>"Kitchen · Party Pots"</title>
+  <hgroup>
+    <h1>"Your kitchen"</h1>
+    <p>"The pots that you own, and the measures that your market sells in."</p>
+  </hgroup>
+  <Pots/>
+}
