@@ -5,6 +5,7 @@ import widgets/shortcuts { Command }
 import widgets/toasts
 import widgets/tooltips
 import ./party
+import ./screens/ingredient_dialog { IngredientDialog }
 
 type Shortcut = undo | redo
 
@@ -54,6 +55,7 @@ pub view Frame(children: view()) {
       </div>
     </header>
     <main class="flow">children()</main>
+    <IngredientDialog/>
     <toasts.ToastList/>
     <tooltips.Tooltips/>
   </div>

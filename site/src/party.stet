@@ -3,7 +3,7 @@ import storage
 import extra/undo
 import ./example
 import ./rules/market
-import ./rules/plan { Course, Dish, Group, Plan, Pot }
+import ./rules/plan { Course, Dish, Group, Ingredient, Plan, Pot }
 import ./rules/schedule
 import ./rules/servings
 import ./rules/warnings
@@ -56,4 +56,8 @@ pub fn change_dish(id: Int, make_change: fn(edit Dish)) {
 
 pub fn change_pot(id: Int, make_change: fn(edit Pot)) {
   change(it => if edit it.pot(id) is some(found) { make_change(edit found) })
+}
+
+pub fn change_ingredient(id: Int, make_change: fn(edit Ingredient)) {
+  change(it => if edit it.ingredient(id) is some(found) { make_change(edit found) })
 }

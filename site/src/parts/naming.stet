@@ -3,11 +3,11 @@ import icons { Icon }
 import unicode
 import widgets/dialog
 import widgets/toasts
-import ../rules/words { is_same_name }
+import ../rules/words { is_same_word }
 
 fn objection(name: Str, taken: [Text]) -> Text? {
   if name.is_empty() { return "It needs a name." }
-  twin = try taken.first_where(other => is_same_name(other, name))
+  twin = try taken.first_where(other => is_same_word(other, name))
   "There's already one called {twin}."
 }
 

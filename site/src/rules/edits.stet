@@ -1,5 +1,7 @@
 // Adds things to a plan and removes them, without leaving anything that refers to what's gone.
-import ./plan { Course, Dish, Group, Plan, Pot }
+import ./measures { standard_size }
+import ./plan { Course, Dish, Group, Ingredient, Measure, Plan, Pot, Unit }
+import ./words { is_same_word }
 
 fn next_id(ids: [Int]) -> Int {
   claim not ids.has(result)
@@ -35,4 +37,56 @@ pub fn remove_dish(edit plan: Plan, id: Int) {
 
 pub fn add_pot(edit plan: Plan, name: Str) {
   plan.pots.push(Pot { id: next_id(plan.pots.map(it => it.id)), name, litres: 50 })
+}
+
+// Returns the id of the ingredient with this name, adding it if need be. There's only ever one, or
+// its dishes would be rounded up apart.
+pub fn find_or_add_ingredient(edit plan: Plan, name: Str) -> ignorable Int {
+  if plan.ingredient_named(name) is some(found) { return found.id }
+  id = next_id(plan.ingredients.map(it => it.id))
+  plan.ingredients.push(Ingredient { id, name })
+  id
+}
+
+// Does nothing while a recipe still calls for it.
+pub fn remove_ingredient(edit plan: Plan, id: Int) {
+  if not plan.dishes().any(dish => dish.calls_for(id)) {
+    plan.ingredients.retain(it => it.id != id)
+  }
+}
+
+// A 50 kg bag isn't a 50 litre bag, so the sizes are forgotten, and are flagged until she gives
+// them.
+pub fn change_unit(edit ingredient: Ingredient, unit: Unit) {
+  if unit == ingredient.unit { return }
+  ingredient.unit = unit
+  ingredient.in_store = 0
+  for edit measure in ingredient.measures { measure.size = none }
+}
+
+pub fn add_market_measure(edit ingredient: Ingredient, name: Str) {
+  ingredient.measures.push(Measure {
+    id: next_id(ingredient.measures.map(it => it.id)),
+    name,
+    is_sold: true,
+  })
+}
+
+// The recipes that use the measure follow its new name, unless either name is standard. Renaming
+// "kg" to "bag" mustn't turn ten kilos into ten bags.
+pub fn rename_measure(edit plan: Plan, ingredient_id: Int, old_name: Str, new_name: Str) {
+  edit ingredient = plan.ingredient(ingredient_id) else return
+  unit = ingredient.unit
+  if edit ingredient.measure_named(old_name) is some(measure) { measure.name = new_name }
+  if [old_name, new_name].any(name => standard_size(name, unit) is not none) { return }
+
+  for edit course in plan.courses {
+    for edit dish in course.dishes {
+      for edit line in dish.recipe.lines {
+        if line.ingredient_id == ingredient_id and is_same_word(line.measure, old_name) {
+          line.measure = new_name
+        }
+      }
+    }
+  }
 }

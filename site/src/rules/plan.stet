@@ -146,6 +146,10 @@ pub fn Plan.group(self, id: Int) -> edit Group? { @groups.first_where(it => it.i
 
 pub fn Plan.pot(self, id: Int) -> edit Pot? { @pots.first_where(it => it.id == id) }
 
+pub fn Plan.ingredient_named(self, name: Str) -> read Ingredient? {
+  @ingredients.first_where(it => is_same_word(it.name, name))
+}
+
 pub fn Plan.course(self, id: Int) -> edit Course? { @courses.first_where(it => it.id == id) }
 
 pub fn Plan.dish(self, id: Int) -> edit Dish? {

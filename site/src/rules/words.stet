@@ -1,10 +1,10 @@
 // Compares and inflects the names that people type.
 import unicode
 
-pub fn is_same_name(a: Str, b: Str) -> Bool { unicode.name_key(a) == unicode.name_key(b) }
-
-// Whether two words name the same measure, as "Derica" and "dericas" do.
-pub fn is_same_word(a: Str, b: Str) -> Bool { is_same_name(plural(a), plural(b)) }
+// Whether two words name the same thing, as "Derica" and "dericas" do.
+pub fn is_same_word(a: Str, b: Str) -> Bool {
+  unicode.name_key(plural(a)) == unicode.name_key(plural(b))
+}
 
 pub fn plural(name: Str) -> Text {
   (noun, rest) = name.trim().cut_text(" of ")
@@ -14,7 +14,7 @@ pub fn plural(name: Str) -> Text {
 fn plural_noun(noun: Str) -> Text {
   word = noun.lower_ascii()
   if word is "" | "g" | "kg" | "ml" | "cl" | "l" | "tsp" | "tbsp" { return noun }
-  if ["ch", "sh", "ss", "x"].any(ending => word.ends_with(ending)) { return "{noun}es" }
+  if ["ch", "sh", "ss", "x", "ato"].any(ending => word.ends_with(ending)) { return "{noun}es" }
   if noun.strip_suffix("af") is some(stem) { return "{stem}aves" }
   if word.ends_with("s") or word.ends_with(")") { noun } else { "{noun}s" }
 }
@@ -23,4 +23,4 @@ expect ["bag", "bunch", "glass", "leaf", "kg", "cups", "tin of 400 g"].map(plura
   == ["bags", "bunches", "glasses", "leaves", "kg", "cups", "tins of 400 g"]
 
 expect is_same_word("Paint Bucket ", "paint buckets") and is_same_word("BUNCH", "bunches")
-expect not is_same_word("basket", "small basket")
+expect is_same_word("tomato", "Tomatoes") and not is_same_word("basket", "small basket")

@@ -1,5 +1,6 @@
 // What she has to cook with, whichever party it is.
 import ../frame { Frame }
+import ./pantry { Pantry }
 import ./pots { Pots }
 
 view Kitchen() at "/kitchen" in Frame {
@@ -9,4 +10,5 @@ view Kitchen() at "/kitchen" in Frame {
     <p>"The pots that you own, and the measures that your market sells in."</p>
   </hgroup>
   <Pots/>
+  <Pantry/>
 }

@@ -7,6 +7,7 @@ import ../rules/figures
 import ../rules/market { Item }
 import ../rules/plan { Stall }
 import ../rules/wording
+import ./ingredient_dialog { IngredientButton }
 
 pub view StallList(stall: Stall, items: List<Item>) {
   live columns = [
@@ -27,7 +28,7 @@ pub view StallList(stall: Stall, items: List<Item>) {
       view cell(row, field) {
         item = items.first_where(it => it.ingredient.id == row.id) else return
         match field {
-          "name" => <b>{row.name}</b>
+          "name" => <IngredientButton ingredient={item.ingredient}/>
           "buy" => <Lots item={item}/>
           "needed" => <Working item={item}/>
           else => <Cost item={item}/>

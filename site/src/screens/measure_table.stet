@@ -1,0 +1,95 @@
+// An ingredient's own measures, with what each holds and costs.
+import extra/data_table
+import ../parts/amounts { AmountField }
+import ../parts/controls { RemoveButton }
+import ../parts/naming { AddButton, NameField }
+import ../parts/tables { Named }
+import ../party { change_ingredient }
+import ../rules/edits
+import ../rules/measures { size_of, standard_size }
+import ../rules/plan { Ingredient, Measure }
+
+pub view MeasureTable(ingredient: Ingredient) {
+  live columns = [
+    data_table.column("name", "Measure", sortable: false),
+    data_table.column("size", "Holds", has_data: false),
+    data_table.column("is_sold", "Buy in this", has_data: false),
+    data_table.column("price", "Price", has_data: false),
+    data_table.actions_column("Remove"),
+  ]
+
+  live rows = ingredient.measures.map(it => Named { id: it.id, name: it.name })
+  live table = data_table.table(@rows, row => "{row.id}", @columns, tables.all_rows)
+
+  <data_table.Table
+    table={@table}
+    label="Measures"
+    class="ledger"
+    empty="Add a measure that it's sold in, such as a bag or a kg."
+  >
+    view cell(row, field) {
+      measure = ingredient.measures.first_where(it => it.id == row.id) else return
+      <MeasureCell ingredient={ingredient} measure={measure} field={field}/>
+    }
+  </data_table.Table>
+  <AddButton
+    question="Add a measure"
+    example="basket"
+    taken={@rows.map(it => it.name)}
+    on.add={change_ingredient(ingredient.id, it => edits.add_market_measure(edit it, value))}
+  >
+    "Add a measure"
+  </AddButton>
+}
+
+view MeasureCell(ingredient: Ingredient, measure: Measure, field: Str) {
+  fn change(make_change: fn(edit Measure)) {
+    change_ingredient(ingredient.id, it => if edit it.measure_named(measure.name) is some(found) {
+      make_change(edit found)
+    })
+  }
+
+  match field {
+    "name" => <NameField
+      aria-label="Name of {measure.name}"
+      current={measure.name}
+      taken={ingredient.measures.map(it => it.name)}
+      on.rename={party.change(
+        it => edits.rename_measure(edit it, ingredient.id, measure.name, value)
+      )}
+    />
+    "size" => <span class="input">
+      <AmountField
+        aria-label="Size of {measure.name}"
+        placeholder="?"
+        disabled={standard_size(measure.name, ingredient.unit) is not none}
+        amount={size_of(ingredient, measure.name)}
+        on.amount={change(it => it.size = value)}
+      />
+      <span>{ingredient.unit.label}</span>
+    </span>
+    "is_sold" => <input
+      type="checkbox"
+      aria-label="Buy by the {measure.name}"
+      checked={measure.is_sold}
+      on.change={change(it => it.is_sold = checked)}
+    />
+    "price" => <span class="input">
+      <span>"₦"</span>
+      <input
+        inputmode="numeric"
+        aria-label="Price of {measure.name}"
+        disabled={not measure.is_sold}
+        value={measure.price}
+        on.change={change(it => it.price = value)}
+      />
+    </span>
+    else => <RemoveButton
+      what={measure.name}
+      on.remove={change_ingredient(
+        ingredient.id,
+        it => it.measures.retain(other => other.id != measure.id),
+      )}
+    />
+  }
+}

@@ -1,0 +1,65 @@
+import test_tabs { css, open_tab }
+import ./steps { add_named, enter, to_buy }
+
+with test_tabs
+
+// The party needs 59.83 kg of rice.
+test "her own measure is used once it has a size, and is costed once it has a price" {
+  tab = open_tab("/market")
+  tab.click("Edit Long-grain rice")
+  tab.click("Buy by the bag")
+  add_named(tab, "Add a measure", "half bag")
+  expect to_buy(tab, "Long-grain rice") == ["15 paint buckets"]
+  enter(tab, "Size of half bag", "24 1/2")
+  expect to_buy(tab, "Long-grain rice") == ["2 half bags", "2 paint buckets", "4 dericas"]
+  expect tab.texts(css(".cost"))[0] == "₦20,000 +"
+  enter(tab, "Price of half bag", "40,000")
+  tab.click("Done")
+  expect tab.texts(css(".cost"))[0] == "₦100,000"
+}
+
+test "trimming adds to the list, and the store takes from it" {
+  tab = open_tab("/market")
+  tab.click("Edit Yam")
+  enter(tab, "Lost in trimming", "50")
+  (stock, expected) = each(("", "22 tubers"), ("6", "20 tubers"), ("66", "Enough in the store"))
+  tab.type("Already in the store", stock)
+  tab.click("Done")
+  expect to_buy(tab, "Yam") == [expected]
+}
+
+test "recipes follow a renamed measure, unless it was a standard one" {
+  tab = open_tab("/kitchen")
+  tab.click("Edit Long-grain rice")
+  enter(tab, "Name of derica", "tin")
+  tab.click("Done")
+  tab.click("Edit Beef")
+  enter(tab, "Name of kg", "lap")
+  enter(tab, "Size of lap", "12")
+  tab.visit("/cards")
+  expect tab.texts(css(".lines li"))[0] == "Long-grain rice 18.1 kg 22.6 tins"
+  tab.visit("/market")
+  expect to_buy(tab, "Beef") == ["3 laps"]
+}
+
+test "kilos never turn into litres" {
+  tab = open_tab("/kitchen")
+  tab.type("Search", "flour")
+  expect tab.texts(css(".badge")).last() == "paint bucket 2.5 kg"
+  tab.click("Edit Yam flour")
+  tab.type("Added up in", "litres")
+  tab.visit("/market")
+  expect to_buy(tab, "Yam flour") == ["3.07 paint buckets, no conversion"]
+}
+
+test "only an ingredient that no recipe uses can be removed" {
+  tab = open_tab("/kitchen")
+  tab.click("Edit Ofada rice")
+  expect not tab.is_visible("Remove this ingredient")
+  tab.click("Done")
+  add_named(tab, "Add an ingredient", "Ponmo")
+  tab.click("Remove this ingredient")
+  expect not tab.is_visible("Edit Ponmo")
+  tab.click("Undo")
+  expect tab.is_visible("Edit Ponmo") and not tab.is_visible("Done")
+}
