@@ -5,6 +5,7 @@ import widgets/shortcuts { Command }
 import widgets/toasts
 import widgets/tooltips
 import ./party
+import ./screens/flags
 import ./screens/ingredient_dialog { IngredientDialog }
 
 type Shortcut = undo | redo
@@ -24,14 +25,16 @@ pub view Frame(children: view()) {
     <header>
       <a class="brand" href="/"><Icon name={icons.cooking_pot}/>"Party Pots"</a>
       <nav>
-        <NavLink screen="" flags={party.menu_warnings.size}>
+        <NavLink screen="" flag_count={party.menu_warnings.size}>
           <Icon name={icons.users}/>"Menu"
         </NavLink>
         <NavLink screen="kitchen"><Icon name={icons.cooking_pot}/>"Kitchen"</NavLink>
-        <NavLink screen="cards" flags={party.pot_warnings.size}>
+        <NavLink screen="cards" flag_count={party.pot_warnings.size}>
           <Icon name={icons.flame}/>"Pot cards"
         </NavLink>
-        <NavLink screen="market"><Icon name={icons.shopping_basket}/>"Market"</NavLink>
+        <NavLink screen="market" flag_count={flags.count}>
+          <Icon name={icons.shopping_basket}/>"Market"
+        </NavLink>
       </nav>
       <div class="row tools screen-only">
         <button
@@ -61,13 +64,15 @@ pub view Frame(children: view()) {
   </div>
 }
 
-view NavLink(screen: Str, flags: Int = 0, children: view()) {
+view NavLink(screen: Str, flag_count: Int = 0, children: view()) {
   address: Href = if screen == "" { "/" } else { "/{screen}" }
 
   <a href={address} aria-current={if (router.segments().first() else "") == screen { "page" }}>
     children()
-    if flags > 0 {
-      <span class="flag-count" role="img" aria-label="with {flags.with_noun("flag")}">{flags}</span>
+    if flag_count > 0 {
+      <span class="flag-count" role="img" aria-label="with {flag_count.with_noun("flag")}">
+        {flag_count}
+      </span>
     }
   </a>
 }

@@ -1,6 +1,6 @@
 // Adds things to a plan and removes them, without leaving anything that refers to what's gone.
 import ./measures { standard_size }
-import ./plan { Course, Dish, Group, Ingredient, Measure, Plan, Pot, Unit }
+import ./plan { Amount, Course, Dish, Group, Ingredient, Measure, Plan, Pot, Unit }
 import ./words { is_same_word }
 
 fn next_id(ids: [Int]) -> Int {
@@ -88,5 +88,17 @@ pub fn rename_measure(edit plan: Plan, ingredient_id: Int, old_name: Str, new_na
         }
       }
     }
+  }
+}
+
+pub fn set_conversion(edit ingredient: Ingredient, name: Str, size: Amount) {
+  if edit ingredient.measure_named(name) is some(measure) {
+    measure.size = size
+  } else {
+    ingredient.measures.push(Measure {
+      id: next_id(ingredient.measures.map(it => it.id)),
+      name,
+      size,
+    })
   }
 }

@@ -7,6 +7,7 @@ import ../rules/figures
 import ../rules/market
 import ../rules/plan { Stall }
 import ../rules/wording
+import ./flags { MarketFlags }
 import ./stall { StallList }
 
 action copy_list() {
@@ -44,6 +45,7 @@ view Shopping() at "/market" in Frame {
   } else {
     <Budget/>
   }
+  <MarketFlags/>
   for stall in Stall.all {
     items = party.items.filter(item => item.ingredient.stall == stall)
     if not items.is_empty() { <StallList stall={stall} items={items}/> }

@@ -1,5 +1,5 @@
 import test_tabs { css, open_tab }
-import ./steps { to_buy }
+import ./steps { add_named, enter, to_buy }
 
 with test_tabs
 
@@ -42,4 +42,33 @@ test "the budget adds up by stall and by guest, and admits what it leaves out" {
   expect tab.texts(css(".subtotal")) == ["₦150,700", "₦332,200", "₦536,900", "₦115,400"]
   expect tab.texts(css(".stats dd"))[..3]
     == ["₦1,135,200", "and more, for 1 item not fully priced", "₦1,892"]
+}
+
+// 9.24 handfuls of 30 g add 277 g to the 771 g that was counted.
+test "a flagged measure is counted once it has a conversion" {
+  tab = open_tab("/market")
+  enter(tab, "One handful of Crayfish", "0")
+  expect tab.has_text(css(".flag"), "Enter an amount") and tab.texts(css(".flag-count")) == ["1"]
+  enter(tab, "One handful of Crayfish", "0.03")
+  expect to_buy(tab, "Crayfish") == ["1 paint bucket", "5 cups"]
+  expect tab.count(css(".flag, .flag-count")) == 0
+}
+
+test "an ingredient that has no market measure is listed by weight, and flagged" {
+  tab = open_tab("/market")
+  tab.click("Edit Yam flour")
+  tab.click("Remove paint bucket")
+  tab.click("Done")
+  enter(tab, "One paint bucket of Yam flour", "2.5")
+  expect to_buy(tab, "Yam flour") == ["7.66 kg"] and tab.texts(css(".cost"))[2] == "No price"
+  tab.click("Say how Yam flour is sold")
+  add_named(tab, "Add a measure", "kilo")
+  expect to_buy(tab, "Yam flour") == ["8 kilos"]
+}
+
+test "a dish with no ingredients is flagged" {
+  tab = open_tab("/")
+  add_named(tab, "Add a dish to Soup", "Ewedu")
+  tab.visit("/market")
+  expect tab.texts(css(".flag"))[0] == "Ewedu has no ingredients yet, so nothing is listed for it."
 }

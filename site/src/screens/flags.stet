@@ -1,0 +1,72 @@
+// What the market list is missing, each with the way to mend it.
+import ../parts/amounts { amount_help, read_amount }
+import ../parts/controls { Flag }
+import ../party
+import ../rules/edits
+import ../rules/plan { Ingredient }
+import ./ingredient_dialog
+
+live unwritten = party.orders.filter(order => order.dish.recipe.lines.is_empty())
+live flagged = party.items.filter(item => item.is_flagged())
+
+pub live count = @unwritten.size + @flagged.size
+
+pub view MarketFlags() {
+  for order in @unwritten key order.dish.id {
+    <Flag><b>{order.dish.name}</b>" has no ingredients yet, so nothing is listed for it."</Flag>
+  }
+  for item in @flagged key item.ingredient.id {
+    for measure in item.unknown_measures() {
+      <ConversionFlag ingredient={item.ingredient} measure={measure}/>
+    }
+    if item.lacks_market_measure() {
+      <Flag>
+        <div class="row mend">
+          <span><b>{item.ingredient.name}</b>" has no market measure to be rounded up to."</span>
+          <button
+            class="screen-only"
+            aria-label="Say how {item.ingredient.name} is sold"
+            on.click={ingredient_dialog.open(item.ingredient.id)}
+          >
+            "Say how it's sold"
+          </button>
+        </div>
+      </Flag>
+    }
+  }
+}
+
+pub view ConversionFlag(ingredient: Ingredient, measure: Str) {
+  var typed = ""
+  var is_refused = false
+
+  fn save() {
+    size = read_amount(@typed) else {
+      @is_refused = true
+      return
+    }
+
+    party.change_ingredient(ingredient.id, it => edits.set_conversion(edit it, measure, size))
+  }
+
+  <Flag>
+    <div class="row mend">
+      <span>
+        <b>{ingredient.name}</b>" has no conversion for “{measure}”, so that isn't counted."
+      </span>
+      <form class="conversion screen-only" on.submit={save()}>
+        "1 {measure} ="
+        <span class="input">
+          <input
+            inputmode="decimal"
+            aria-label="One {measure} of {ingredient.name}"
+            value={edit @typed}
+          />
+          <span>{ingredient.unit.label}</span>
+        </span>
+        <button aria-label="Save the {measure} of {ingredient.name}">"Save"</button>
+      </form>
+    </div>
+    if @is_refused { <small class="danger" role="alert">{amount_help}</small> }
+  </Flag>
+}
