@@ -102,3 +102,7 @@ pub fn set_conversion(edit ingredient: Ingredient, name: Str, size: Amount) {
     })
   }
 }
+
+pub fn clear_ticks(edit plan: Plan) {
+  for edit ingredient in plan.ingredients { ingredient.ticked_as = none }
+}

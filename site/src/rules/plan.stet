@@ -78,6 +78,7 @@ pub data Pot {
 }
 
 // `trim_loss` is the percentage that's peeled or picked off. `in_store` is counted before that.
+// `ticked_as` is what the market list said when she ticked it off.
 pub data Ingredient {
   key id: Int,
   name: Text,
@@ -86,6 +87,7 @@ pub data Ingredient {
   trim_loss: Loss = 0,
   in_store: Stock = 0,
   measures: List<Measure> = [],
+  ticked_as: Text? = none,
 }
 
 // Each ingredient has its own measures, since a derica of rice outweighs a derica of egusi. `size`

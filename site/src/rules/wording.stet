@@ -19,6 +19,9 @@ pub fn errand(item: Item) -> Text {
   parts.join(" + ")
 }
 
+// A tick holds only while the list asks for what she ticked.
+pub fn is_ticked(item: Item) -> Bool { item.ingredient.ticked_as == errand(item) }
+
 // What one dish takes, in the ingredient's unit if it can be converted.
 pub fn use(taken: Use, ingredient: Ingredient) -> Text {
   converted =

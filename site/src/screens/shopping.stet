@@ -3,6 +3,7 @@ import icons { Icon }
 import widgets/toasts
 import ../frame { Frame }
 import ../party
+import ../rules/edits
 import ../rules/figures
 import ../rules/market
 import ../rules/plan { Stall }
@@ -56,6 +57,7 @@ view Budget() {
   live total = market.total_cost(party.items)
   live uncosted = party.items.count(item => not item.is_costed())
   live guests = party.plan.guest_count()
+  live left = party.items.filter(item => item.is_errand() and not wording.is_ticked(item))
 
   <dl class="stats">
     <div>
@@ -68,5 +70,15 @@ view Budget() {
     if @total.div_round(@guests, :up) is some(each_guest) {
       <div><dt>"For each guest"</dt><dd>{figures.naira(each_guest)}</dd></div>
     }
+    <div class="screen-only">
+      <dt>"Still to buy"</dt>
+      <dd class="left">{figures.naira(market.total_cost(@left))}</dd>
+      <dd>
+        <span class="left">"{@left.size.with_noun("item")} "</span>
+        if party.plan.ingredients.any(it => it.ticked_as is not none) {
+          <button class="link" on.click={party.change(edits.clear_ticks)}>"Clear the ticks"</button>
+        }
+      </dd>
+    </div>
   </dl>
 }

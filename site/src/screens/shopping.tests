@@ -72,3 +72,21 @@ test "a dish with no ingredients is flagged" {
   tab.visit("/market")
   expect tab.texts(css(".flag"))[0] == "Ewedu has no ingredients yet, so nothing is listed for it."
 }
+
+test "a tick comes off what's still to buy, until the ticks are cleared" {
+  tab = open_tab("/market")
+  tab.click("Bought Yam")
+  tab.reload()
+  expect tab.texts(css(".left")) == ["₦1,079,200", "17 items"]
+  tab.click("Clear the ticks")
+  expect tab.texts(css(".left")) == ["₦1,135,200", "18 items"]
+}
+
+test "a tick lapses when more guests need more than she bought" {
+  tab = open_tab("/market")
+  tab.click("Bought Yam")
+  tab.click("Menu")
+  enter(tab, "Guests in Elders", "300")
+  tab.back()
+  expect not tab.is_checked("Bought Yam") and tab.is_visible("Changed since you ticked 14 tubers")
+}

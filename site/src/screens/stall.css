@@ -3,6 +3,10 @@ li { margin: 0 }
 header { break-after: avoid }
 .subtotal { margin-inline: auto 0.8rem; font-size: 1rem }
 
+.tick { display: flex; align-items: center; gap: 0.7rem }
+.tick input { width: 1.3rem; height: 1.3rem; flex: none }
+.tick small { display: block }
+
 .lots { display: flex; flex-wrap: wrap; gap: 0.35rem; padding-block: 0.15rem }
 
 .lots li {
@@ -18,6 +22,7 @@ header { break-after: avoid }
 }
 
 .lots .unsure { background: var(--warning-soft); color: var(--warning) }
+.lots.bought li { background: var(--secondary); color: var(--muted-foreground); text-decoration: line-through }
 .lots .covered { background: var(--success-soft); color: var(--success) }
 
 details { margin: 0; padding: 0; border: 0 }

@@ -2,6 +2,7 @@
 import icons { Icon }
 import extra/data_table
 import ../parts/tables { Named }
+import ../party
 import ../rules/buying
 import ../rules/figures
 import ../rules/market { Item }
@@ -28,7 +29,7 @@ pub view StallList(stall: Stall, items: List<Item>) {
       view cell(row, field) {
         item = items.first_where(it => it.ingredient.id == row.id) else return
         match field {
-          "name" => <IngredientButton ingredient={item.ingredient}/>
+          "name" => <Tick item={item}/>
           "buy" => <Lots item={item}/>
           "needed" => <Working item={item}/>
           else => <Cost item={item}/>
@@ -38,8 +39,37 @@ pub view StallList(stall: Stall, items: List<Item>) {
   </section>
 }
 
+view Tick(item: Item) {
+  fn tick(is_bought: Bool) {
+    ticked_as: Text? = if is_bought { wording.errand(item) } else { none }
+    party.change_ingredient(item.ingredient.id, it => it.ticked_as = copy ticked_as)
+  }
+
+  <div class="tick">
+    <input
+      type="checkbox"
+      aria-label="Bought {item.ingredient.name}"
+      disabled={not item.is_errand()}
+      checked={wording.is_ticked(item)}
+      on.change={tick(checked)}
+    />
+    <div>
+      <IngredientButton ingredient={item.ingredient}/>
+      if item.is_errand()
+          and not wording.is_ticked(item)
+          and item.ingredient.ticked_as is some(earlier) {
+        <small class="warning">"Changed since you ticked {earlier}"</small>
+      }
+    </div>
+  </div>
+}
+
 view Lots(item: Item) {
-  <ul class="lots" aria-label="{item.ingredient.name} to buy">
+  <ul
+    class="lots"
+    class.bought={wording.is_ticked(item)}
+    aria-label="{item.ingredient.name} to buy"
+  >
     for at, lot in item.lots key at {
       <li><MeasureIcon measure={lot.offer.name}/>{wording.lot(lot)}</li>
     }
