@@ -4,6 +4,7 @@ import ./frame { Frame }
 import ./screens/cooking
 import ./screens/kitchen
 import ./screens/menu
+import ./screens/recipes
 import ./screens/shopping
 
 view NotFound(error: CallError) at else in Frame {

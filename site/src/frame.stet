@@ -28,6 +28,7 @@ pub view Frame(children: view()) {
         <NavLink screen="" flag_count={party.menu_warnings.size}>
           <Icon name={icons.users}/>"Menu"
         </NavLink>
+        <NavLink screen="recipes"><Icon name={icons.book_open}/>"Recipes"</NavLink>
         <NavLink screen="kitchen"><Icon name={icons.cooking_pot}/>"Kitchen"</NavLink>
         <NavLink screen="cards" flag_count={party.pot_warnings.size}>
           <Icon name={icons.flame}/>"Pot cards"

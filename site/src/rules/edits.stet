@@ -1,6 +1,6 @@
 // Adds things to a plan and removes them, without leaving anything that refers to what's gone.
 import ./measures { standard_size }
-import ./plan { Amount, Course, Dish, Group, Ingredient, Measure, Plan, Pot, Unit }
+import ./plan { Amount, Course, Dish, Group, Ingredient, Line, Measure, Plan, Pot, Unit }
 import ./words { is_same_word }
 
 fn next_id(ids: [Int]) -> Int {
@@ -35,16 +35,32 @@ pub fn remove_dish(edit plan: Plan, id: Int) {
   for edit course in plan.courses { course.dishes.retain(it => it.id != id) }
 }
 
+pub fn move_dish(edit plan: Plan, id: Int, course_id: Int) {
+  dish = copy (plan.dish(id) else return)
+  at = plan.courses.find_where(it => it.id == course_id) else return
+  remove_dish(edit plan, id)
+  plan.courses[at].dishes.push(dish)
+}
+
+// A new ingredient that's measured in ml is added up in litres, and so on.
+pub fn add_line(edit plan: Plan, dish_id: Int, name: Str, amount: Amount, measure: Str) {
+  unit = Unit.all.first_where(it => standard_size(measure, it) is not none) else Unit.kg
+  ingredient_id = find_or_add_ingredient(edit plan, name, unit)
+  edit dish = plan.dish(dish_id) else return
+  id = next_id(dish.recipe.lines.map(it => it.id))
+  dish.recipe.lines.push(Line { id, ingredient_id, amount, measure })
+}
+
 pub fn add_pot(edit plan: Plan, name: Str) {
   plan.pots.push(Pot { id: next_id(plan.pots.map(it => it.id)), name, litres: 50 })
 }
 
 // Returns the id of the ingredient with this name, adding it if need be. There's only ever one, or
 // its dishes would be rounded up apart.
-pub fn find_or_add_ingredient(edit plan: Plan, name: Str) -> ignorable Int {
+pub fn find_or_add_ingredient(edit plan: Plan, name: Str, unit: Unit = :kg) -> ignorable Int {
   if plan.ingredient_named(name) is some(found) { return found.id }
   id = next_id(plan.ingredients.map(it => it.id))
-  plan.ingredients.push(Ingredient { id, name })
+  plan.ingredients.push(Ingredient { id, name, unit })
   id
 }
 

@@ -13,7 +13,10 @@ pub live count = @unwritten.size + @flagged.size
 
 pub view MarketFlags() {
   for order in @unwritten key order.dish.id {
-    <Flag><b>{order.dish.name}</b>" has no ingredients yet, so nothing is listed for it."</Flag>
+    <Flag>
+      <a href="/recipes?dish={order.dish.id}"><b>{order.dish.name}</b></a>
+      " has no ingredients yet, so nothing is listed for it."
+    </Flag>
   }
   for item in @flagged key item.ingredient.id {
     for measure in item.unknown_measures() {

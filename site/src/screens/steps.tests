@@ -14,3 +14,9 @@ pub fn add_named(tab: BrowserTab, button: Str, name: Str) {
 pub fn to_buy(tab: BrowserTab, ingredient: Str) -> List<Text> {
   tab.texts(css("[aria-label='{ingredient} to buy'] li"))
 }
+
+pub fn add_line(tab: BrowserTab, ingredient: Str, amount: Str, measure: Str) {
+  tab.type("New ingredient", ingredient)
+  tab.type("New amount", amount)
+  enter(tab, "New measure", measure)
+}

@@ -1,0 +1,118 @@
+// The recipe book: a list of the dishes, beside the one that's open.
+import ../frame { Frame }
+import ../parts/controls { Field }
+import ../party { change_dish }
+import ../rules/edits
+import ../rules/figures
+import ../rules/needs { one }
+import ../rules/plan { Dish, Vessel }
+import ./recipe_lines { RecipeLines }
+
+view Recipes(dish: Int? = none) at "/recipes" in Frame {
+  live dishes = party.plan.dishes()
+  live shown = @dishes.get(@dishes.find_where(it => it.id == dish) else 0)
+
+  <title>"Recipes · Party Pots"</title>
+  <hgroup>
+    <h1>"Recipes"</h1>
+    <p>"Write each one at the size that you know by heart, in any measures that you like."</p>
+  </hgroup>
+  if @shown is some(open) {
+    <div class="book">
+      <DishList open_id={open.id}/>
+      <article key={open.id} class="card stack dish-{open.color()}">
+        <h2>{open.name}</h2>
+        <Settings dish={open}/>
+        <Yield dish={open}/>
+        <RecipeLines dish={open}/>
+      </article>
+    </div>
+  } else {
+    <p class="empty">"There are no dishes yet." <a href="/">"Add one to the menu"</a></p>
+  }
+}
+
+view DishList(open_id: Int) {
+  <nav aria-label="Dishes">
+    for course in party.plan.courses if not course.dishes.is_empty() {
+      <small class="muted">{course.name}</small>
+      for dish in course.dishes {
+        <a
+          class="dish-{dish.color()}"
+          href="/recipes?dish={dish.id}"
+          aria-current={if dish.id == open_id { "page" }}
+        >
+          {dish.name}
+        </a>
+      }
+    }
+  </nav>
+}
+
+view Settings(dish: Dish) {
+  course =
+    party.plan.courses.first_where(it => it.dishes.any(other => other.id == dish.id)) else return
+
+  <div class="settings">
+    <label>
+      "Course"
+      <select
+        aria-label="Course"
+        value={course.id}
+        on.change={party.change(it => edits.move_dish(edit it, dish.id, value))}
+      >
+        for choice in party.plan.courses { <option value="{choice.id}">{choice.name}</option> }
+      </select>
+      <small>"What it competes in."</small>
+    </label>
+    <label>
+      "Cooked in a"
+      <select
+        value={dish.recipe.vessel}
+        on.change={change_dish(dish.id, it => it.recipe.vessel = value)}
+      >
+        for vessel in Vessel.all { <option value={vessel.name}>{vessel.label}</option> }
+      </select>
+    </label>
+    <Field label="Room in the pot" unit="litres" hint="At its fullest, with water.">
+      <input
+        inputmode="decimal"
+        aria-label="Room in the pot"
+        value={dish.recipe.litres}
+        on.change={change_dish(dish.id, it => it.recipe.litres = value)}
+      />
+    </Field>
+    <Field label="Lost in cooking" unit="%" hint="Steam and bottom-pot.">
+      <input
+        inputmode="numeric"
+        aria-label="Lost in cooking"
+        value={dish.recipe.cooking_loss}
+        on.change={change_dish(dish.id, it => it.recipe.cooking_loss = value)}
+      />
+    </Field>
+    <Field label="One serving" unit="ml" hint="On the plate.">
+      <input
+        inputmode="numeric"
+        aria-label="One serving"
+        value={dish.recipe.portion_ml}
+        on.change={change_dish(dish.id, it => it.recipe.portion_ml = value)}
+      />
+    </Field>
+  </div>
+}
+
+view Yield(dish: Dish) {
+  recipe = dish.recipe
+
+  <p class="yield">
+    "As written, it makes "
+    <b>{figures.counted(one * recipe.served_ml() / recipe.portion_ml, "serving")}</b>
+    if party.orders.first_where(it => it.dish.id == dish.id) is some(order) {
+      ". The party needs {order.servings.with_commas()}, which is "
+      <b>"the recipe × {figures.number(needs.scale(one, recipe, order.servings))}"</b>
+      "."
+    } else {
+      ". It isn't being cooked for this party."
+    }
+  </p>
+}

@@ -1,0 +1,64 @@
+import test_tabs { css, open_tab, role }
+import ./steps { add_line, enter, to_buy }
+
+with test_tabs
+
+test "the yield follows the room, the loss and the serving" {
+  tab = open_tab("/recipes")
+  enter(tab, "Room in the pot", "20")
+  enter(tab, "Lost in cooking", "20")
+  enter(tab, "One serving", "500")
+  expect tab.texts(css(".yield"))
+    == ["As written, it makes 32 servings. The party needs 352, which is the recipe × 11."]
+}
+
+// Pounded yam is 4.4 times its recipe, and a fifth of a yam is peel.
+test "a changed line reaches the market list" {
+  tab = open_tab("/recipes")
+  tab.click("Pounded yam")
+  enter(tab, "Amount of Yam", "2")
+  enter(tab, "Amount of Yam", "plenty")
+  expect tab.value("Amount of Yam") == "2"
+  tab.type("Measure of Yam", "tuber")
+  tab.visit("/market")
+  expect to_buy(tab, "Yam") == ["11 tubers"]
+}
+
+test "an ingredient that's spelled a little differently joins the same total" {
+  tab = open_tab("/recipes?dish=4")
+  tab.click("Remove Yam")
+  add_line(tab, " onion", "1", "Kilos")
+  tab.visit("/market")
+  expect to_buy(tab, "Yam") == [] and tab.is_visible("29.2 kg for 8 dishes")
+}
+
+test "a measure with no conversion is flagged as soon as it's written" {
+  tab = open_tab("/recipes")
+  add_line(tab, "Thyme", "1/2", "sachet")
+  expect tab.has_text(css(".flag"), "Thyme has no conversion for “sachet”")
+}
+
+test "a half-filled line isn't added, and doesn't follow her to another dish" {
+  tab = open_tab("/recipes")
+  enter(tab, "New ingredient", "Curry")
+  expect tab.has_text(css("article"), "Enter an amount") and not tab.is_visible("Edit Curry")
+  tab.click("Amala")
+  expect tab.value("New ingredient") == ""
+}
+
+test "what's typed is kept for the right dish when she moves on" {
+  tab = open_tab("/recipes")
+  tab.type("One serving", "400")
+  tab.click("Fried rice")
+  expect tab.value("One serving") == "350"
+  tab.back()
+  expect tab.value("One serving") == "400"
+}
+
+test "a dish that's moved competes in its new course" {
+  tab = open_tab("/recipes?dish=2")
+  tab.type("Course", "Sides")
+  tab.visit("/")
+  totals = tab.texts(css(".dish-total"))
+  expect totals[0] == "568" and totals[8..].filter_map(it => it.to_int()).sum() == 440
+}
