@@ -23,6 +23,8 @@ pub live potfuls = @cookings.flat_map(it => it.potfuls())
 pub live items = market.shopping_list(@plan.ingredients, @orders)
 
 pub live pot_warnings = @cookings.filter_map(warnings.about_cooking)
+  + @orders.filter_map(it => warnings.about_room(it.dish, @plan))
+
 pub live menu_warnings = @plan.courses.flat_map(it => warnings.about_course(it, @plan.groups))
 
 // Every change to the plan comes through here, and is one step to undo.

@@ -1,6 +1,9 @@
 // Says in words what's wrong with a plan.
 import ./batches { max_batches }
-import ./plan { Course, Group }
+import ./figures
+import ./measures { size_of }
+import ./needs { Millionths, one }
+import ./plan { Course, Dish, Group, Plan }
 import ./schedule { Cooking }
 import ./servings
 
@@ -24,4 +27,19 @@ pub fn about_cooking(cooking: Cooking) -> Text? {
     :no_pot => "{dish.name} has no cards, since you have no {vessel} that holds a serving of it."
     :too_many_batches => "{dish.name} has no cards, since it would take over {max_batches} potfuls. It needs a bigger {vessel}."
   }
+}
+
+// The pots are filled by the room that a recipe says it takes, so too small a figure would overfill
+// them. Food is much like water, and a litre of it doesn't weigh a kilo and a half.
+pub fn about_room(dish: Dish, plan: Plan) -> Text? {
+  var bulk: Millionths = 0
+  for line in dish.recipe.lines {
+    ingredient = plan.ingredient(line.ingredient_id) else continue
+    size = size_of(ingredient, line.measure) else continue
+    if ingredient.unit != :piece { bulk += line.amount.units * size.units }
+  }
+
+  room = one * dish.recipe.litres.units / 10
+  if bulk * 2 <= room * 3 { return none }
+  "{dish.name} has about {figures.quantity(bulk, :kg)} of ingredients in {figures.quantity(room, :litre)}. Check its recipe's room in the pot, or its pots may overflow."
 }

@@ -1,11 +1,12 @@
 // The recipe book: a list of the dishes, beside the one that's open.
 import ../frame { Frame }
-import ../parts/controls { Field }
+import ../parts/controls { Field, Flag }
 import ../party { change_dish }
 import ../rules/edits
 import ../rules/figures
 import ../rules/needs { one }
 import ../rules/plan { Dish, Vessel }
+import ../rules/warnings
 import ./recipe_lines { RecipeLines }
 
 view Recipes(dish: Int? = none) at "/recipes" in Frame {
@@ -24,6 +25,7 @@ view Recipes(dish: Int? = none) at "/recipes" in Frame {
         <h2>{open.name}</h2>
         <Settings dish={open}/>
         <Yield dish={open}/>
+        if warnings.about_room(open, party.plan) is some(warning) { <Flag>{warning}</Flag> }
         <RecipeLines dish={open}/>
       </article>
     </div>

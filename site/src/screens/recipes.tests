@@ -62,3 +62,12 @@ test "a dish that's moved competes in its new course" {
   totals = tab.texts(css(".dish-total"))
   expect totals[0] == "568" and totals[8..].filter_map(it => it.to_int()).sum() == 440
 }
+
+test "a recipe that can't fit the room that it claims is flagged on the cards" {
+  tab = open_tab("/recipes?dish=4")
+  enter(tab, "Amount of Yam", "15")
+  expect tab.count(css(".flag")) == 0
+  enter(tab, "Amount of Yam", "16")
+  tab.visit("/cards")
+  expect tab.has_text(css(".flag"), "Pounded yam has about 16 kg of ingredients in 10 litres.")
+}
