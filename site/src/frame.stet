@@ -1,9 +1,12 @@
 // The bar and the navigation around every screen.
 import icons { Icon }
 import router
+import widgets/dialog
 import widgets/shortcuts { Command }
 import widgets/toasts
 import widgets/tooltips
+import ./file_menu { FileMenu, OpenDialog }
+import ./parts/controls { Flag }
 import ./party
 import ./screens/flags
 import ./screens/ingredient_dialog { IngredientDialog }
@@ -56,10 +59,18 @@ pub view Frame(children: view()) {
         >
           <Icon name={icons.redo_2}/>
         </button>
+        <FileMenu/>
       </div>
     </header>
-    <main class="flow">children()</main>
+    <main class="flow">
+      if party.is_unreadable {
+        <Flag>"The plan saved in this browser couldn't be read, so this is the example."</Flag>
+      }
+      children()
+    </main>
     <IngredientDialog/>
+    <OpenDialog/>
+    <dialog.ConfirmDialog/>
     <toasts.ToastList/>
     <tooltips.Tooltips/>
   </div>

@@ -4,6 +4,7 @@ import extra/undo
 import ./example
 import ./rules/market
 import ./rules/plan { Course, Dish, Group, Ingredient, Plan, Pot }
+import ./rules/reading
 import ./rules/schedule
 import ./rules/servings
 import ./rules/warnings
@@ -11,8 +12,14 @@ import ./rules/warnings
 var history = undo.History<Plan>.new(max_steps: 200)
 
 // Undo mustn't erase what another tab has done.
-live saved = storage.slot("party-pots", example.party(), on.outside_change: @history.clear())
+live saved = storage.slot(
+  "party-pots",
+  example.party(),
+  from_text: reading.read_plan,
+  on.outside_change: @history.clear(),
+)
 
+pub live is_unreadable = @saved.is_unreadable
 pub live can_undo = @history.can_undo()
 pub live can_redo = @history.can_redo()
 

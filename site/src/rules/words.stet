@@ -2,9 +2,9 @@
 import unicode
 
 // Whether two words name the same thing, as "Derica" and "dericas" do.
-pub fn is_same_word(a: Str, b: Str) -> Bool {
-  unicode.name_key(plural(a)) == unicode.name_key(plural(b))
-}
+pub fn is_same_word(a: Str, b: Str) -> Bool { key(a) == key(b) }
+
+pub fn key(name: Str) -> Text { unicode.name_key(plural(name)) }
 
 pub fn plural(name: Str) -> Text {
   (noun, rest) = name.trim().cut_text(" of ")

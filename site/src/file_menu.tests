@@ -1,0 +1,89 @@
+import test_tabs { BrowserTab, css, open_tab }
+import ./screens/steps { add_line, add_named, enter, to_buy }
+
+with test_tabs
+
+fn choose(tab: BrowserTab, item: Str) {
+  tab.click("File")
+  tab.click(item)
+}
+
+fn open_text(tab: BrowserTab, text: Str) {
+  choose(tab, "Open a file")
+  tab.add_file("plan.json", "application/json", text.bytes)
+  tab.drop_files(css(".drop-zone"), ["plan.json"])
+}
+
+test "a saved file has the whole plan, and opens again" {
+  tab = open_tab("/")
+  enter(tab, "Name of the party", "Wedding")
+  choose(tab, "Save to a file")
+  saved = json.encode(Plan { ..example.party(), title: "Wedding" })
+  expect tab.downloads().map(it => it.body.utf8_lossy()) == [saved]
+  phone = open_tab("/market", browser: "phone")
+  open_text(phone, saved)
+  expect phone.value("Name of the party") == "Wedding"
+}
+
+test "a file that isn't a sound plan changes nothing" {
+  good = json.encode(example.party())
+  tab = open_tab("/")
+  open_text(
+    tab,
+    each(
+      "rice",
+      `{}`,
+      good.replace(`"guests":120`, `"guests":-1`),
+      good.replace(`"ingredient_id":5`, `"ingredient_id":55`),
+      good.replace(`"id":11`, `"id":10`),
+      good.replace("Tatashe", "onion"),
+    ),
+  )
+
+  expect tab.has_text(css(".toast"), "isn't a Party Pots plan") and tab.is_disabled("Undo")
+}
+
+test "the page says when what was saved can't be read" {
+  tab = open_tab("/")
+  tab.store(:local, "party-pots", "[")
+  tab.reload()
+  expect tab.has_text(css(".flag"), "couldn't be read")
+}
+
+test "a new party keeps the kitchen, and emptying that takes a yes" {
+  tab = open_tab("/")
+  choose(tab, "New party, same kitchen")
+  choose(tab, "New party, empty kitchen")
+  tab.click("Cancel")
+  expect tab.count(css(".group")) == 0 and tab.count(css(".dish-total")) == 11
+}
+
+// A new recipe makes 30 servings, and a new pot holds 120 of them.
+test "a party can be planned from nothing" {
+  tab = open_tab("/")
+  choose(tab, "New party, empty kitchen")
+  tab.click("Replace")
+  for screen in ["Recipes", "Kitchen", "Pot cards", "Market"] {
+    tab.click(screen)
+    expect tab.count(css("p.empty")) > 0
+  }
+
+  tab.click("Menu")
+  add_named(tab, "Add guests", "Everyone")
+  enter(tab, "Guests in Everyone", "300")
+  add_named(tab, "Add a course", "Main")
+  add_named(tab, "Add a dish to Main", "Ewa")
+  tab.click("Recipes")
+  add_line(tab, "Beans", "3", "kg")
+  tab.click("Edit Beans")
+  add_named(tab, "Add a measure", "mudu")
+  enter(tab, "Size of mudu", "1.3")
+  tab.click("Done")
+  tab.click("Kitchen")
+  add_named(tab, "Add a pot", "Old faithful")
+  tab.click("Pot cards")
+  expect tab.texts(css(".servings")) == ["100 servings", "100 servings", "100 servings"]
+  expect tab.texts(css("h2")) == ["Round 1", "Round 2", "Round 3"]
+  tab.click("Market")
+  expect to_buy(tab, "Beans") == ["24 mudus"]
+}

@@ -1,0 +1,37 @@
+// Reads a plan that was saved, and that may have been edited by hand since.
+import json
+import ./plan { Plan }
+import ./words
+
+pub fn read_plan(text: Str) -> Plan? {
+  found = try json.try_decode<Plan>(text)
+  if is_sound(found) { found } else { none }
+}
+
+// The page's own edits keep all of this true. The title tells a plan from any other JSON object.
+fn is_sound(found: Plan) -> Bool {
+  lines = found.dishes().flat_map(dish => dish.recipe.lines)
+  not found.title.is_blank()
+    and has_distinct_ids(found)
+    and has_distinct_names(found)
+    and lines.all(line => found.ingredient(line.ingredient_id) is not none)
+}
+
+fn has_distinct_ids(found: Plan) -> Bool {
+  are_distinct(found.groups.map(it => it.id))
+    and are_distinct(found.courses.map(it => it.id))
+    and are_distinct(found.dishes().map(it => it.id))
+    and are_distinct(found.pots.map(it => it.id))
+    and are_distinct(found.ingredients.map(it => it.id))
+    and found.dishes().all(dish => are_distinct(dish.recipe.lines.map(it => it.id)))
+    and found.ingredients.all(ingredient => are_distinct(ingredient.measures.map(it => it.id)))
+}
+
+fn has_distinct_names(found: Plan) -> Bool {
+  are_distinct(found.ingredients.map(it => words.key(it.name)))
+    and found.ingredients.all(
+      ingredient => are_distinct(ingredient.measures.map(it => words.key(it.name)))
+    )
+}
+
+fn are_distinct<T: Key + Copy + Owned>(values: [T]) -> Bool { Set.of(values).size == values.size }
