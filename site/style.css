@@ -40,9 +40,19 @@ hgroup p { max-width: none }
   .shell > header { padding-inline: calc(50% - 37.5rem) }
 }
 
+@media (48rem <= width < 60rem) {
+  .shell > header nav svg { display: none }
+}
+
+/* On a phone, the nav is a bar of its own along the bottom. */
+@media (width < 48rem) {
+  .shell > header nav { background: var(--indigo) }
+  .shell > header nav a { position: relative }
+  .flag-count { position: absolute; inset: 0.15rem auto auto calc(50% + 0.6rem) }
+}
+
 /* A data table that sits in a box of its own. */
 .ledger {
-  --background: var(--card);
   margin-inline: 0;
   padding-inline: 0;
   border: 1px solid var(--border);

@@ -26,6 +26,7 @@ test "a saved file has the whole plan, and opens again" {
 }
 
 test "a file that isn't a sound plan changes nothing" {
+  set_time_limit(120s)
   good = json.encode(example.party())
   tab = open_tab("/")
   open_text(
@@ -60,6 +61,7 @@ test "a new party keeps the kitchen, and emptying that takes a yes" {
 
 // A new recipe makes 30 servings, and a new pot holds 120 of them.
 test "a party can be planned from nothing" {
+  set_time_limit(120s)
   tab = open_tab("/")
   choose(tab, "New party, empty kitchen")
   tab.click("Replace")

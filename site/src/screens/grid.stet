@@ -83,7 +83,7 @@ view HelpingsCell(course: Course, group: Group) {
         value={course.helpings_for(group)}
         on.change={party.change_course(course.id, it => it.helpings[group.id] = value)}
       />
-      "each"
+      <span class="each">"each"</span>
     </span>
     <b class="planned">{servings.planned(course, group).with_commas()}</b>
   </div>

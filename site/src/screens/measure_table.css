@@ -1,1 +1,1 @@
-.input { width: 8rem }
+.input { width: min(8rem, 26vw) }

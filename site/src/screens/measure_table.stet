@@ -13,7 +13,7 @@ pub view MeasureTable(ingredient: Ingredient) {
   live columns = [
     data_table.column("name", "Measure", sortable: false),
     data_table.column("size", "Holds", has_data: false),
-    data_table.column("is_sold", "Buy in this", has_data: false),
+    data_table.column("is_sold", "For sale", has_data: false),
     data_table.column("price", "Price", has_data: false),
     data_table.actions_column("Remove"),
   ]
@@ -70,7 +70,7 @@ view MeasureCell(ingredient: Ingredient, measure: Measure, field: Str) {
     </span>
     "is_sold" => <input
       type="checkbox"
-      aria-label="Buy by the {measure.name}"
+      aria-label="For sale by the {measure.name}"
       checked={measure.is_sold}
       on.change={change(it => it.is_sold = checked)}
     />

@@ -24,7 +24,7 @@ pub view Pantry() {
   live columns = [
     data_table.column("name", "Ingredient"),
     data_table.column("measures", "Measures", cell_class: "wrap", has_data: false),
-    data_table.column("stall", "Stall", cell_class: "wide-only"),
+    data_table.column("stall", "Stall"),
     data_table.column("trim_loss", "Trimming"),
     data_table.column("in_store", "In the store", numeric: true, has_data: false),
   ]
@@ -58,6 +58,7 @@ pub view Pantry() {
       table={@table}
       label="Ingredients"
       class="ledger"
+      cards={false}
       empty="Ingredients appear here as you write your recipes."
     >
       view cell(row, field) {

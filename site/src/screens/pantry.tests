@@ -7,7 +7,7 @@ with test_tabs
 test "her own measure is used once it has a size, and is costed once it has a price" {
   tab = open_tab("/market")
   tab.click("Edit Long-grain rice")
-  tab.click("Buy by the bag")
+  tab.click("For sale by the bag")
   add_named(tab, "Add a measure", "half bag")
   expect to_buy(tab, "Long-grain rice") == ["15 paint buckets"]
   enter(tab, "Size of half bag", "24 1/2")

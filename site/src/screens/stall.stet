@@ -12,10 +12,10 @@ import ./ingredient_dialog { IngredientButton }
 
 pub view StallList(stall: Stall, items: List<Item>) {
   live columns = [
-    data_table.column("name", "Ingredient", sortable: false, width: 240, cell_class: "wrap"),
-    data_table.column("buy", "Buy", width: 480, cell_class: "wrap", has_data: false),
-    data_table.column("needed", "Needed", width: 300, cell_class: "wrap", has_data: false),
-    data_table.column("cost", "Cost", width: 130, numeric: true, has_data: false),
+    data_table.column("name", "Ingredient", sortable: false, cell_class: "wrap"),
+    data_table.column("buy", "Buy", cell_class: "wrap", has_data: false),
+    data_table.column("needed", "Needed", cell_class: "wrap", has_data: false),
+    data_table.column("cost", "Cost", numeric: true, has_data: false),
   ]
 
   live rows = items.map(item => Named { id: item.ingredient.id, name: item.ingredient.name })
@@ -25,7 +25,7 @@ pub view StallList(stall: Stall, items: List<Item>) {
     <header>
       <h2>{stall.label}</h2><b class="subtotal">{figures.naira(market.total_cost(items))}</b>
     </header>
-    <data_table.Table table={@table} label={stall.label} class="ledger stall">
+    <data_table.Table table={@table} label={stall.label} class="ledger stall" cards={false}>
       view cell(row, field) {
         item = items.first_where(it => it.ingredient.id == row.id) else return
         match field {

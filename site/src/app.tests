@@ -1,0 +1,13 @@
+import test_tabs { css, open_tab }
+
+with test_tabs
+
+test "every screen fits a phone" {
+  set_time_limit(120s)
+  tab = open_tab("/")
+  tab.resize(360, 800)
+  for screen in ["/", "/recipes", "/kitchen", "/cards", "/market"] {
+    tab.visit(screen)
+    expect not tab.overflows_horizontally(css("html"))
+  }
+}
