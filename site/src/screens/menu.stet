@@ -1,9 +1,12 @@
 // The first screen: who's coming, and what they'll eat.
+import icons { Icon }
 import ../frame { Frame }
 import ../parts/controls { Flag }
 import ../parts/naming { AddButton, NameField }
 import ../party
 import ../rules/edits
+import ../rules/figures
+import ../rules/market
 import ./grid { Grid }
 import ./guests { Guests }
 
@@ -24,6 +27,7 @@ view Menu() at "/" in Frame {
         "{party.plan.guest_count().with_noun("guest")} · {@serving_count.with_noun("serving")}"
       </p>
     </hgroup>
+    <Outcome/>
   </header>
   <Guests/>
   <section>
@@ -46,4 +50,20 @@ view Menu() at "/" in Frame {
       "Add a course"
     </AddButton>
   </section>
+}
+
+// What the menu comes to, so that she sees the effect of a change without leaving it.
+view Outcome() {
+  live more = if party.items.all(item => item.is_costed()) { "" } else { " +" }
+
+  <div class="outcome">
+    <a href="/cards">
+      <Icon name={icons.flame}/>
+      <span><b>{party.potfuls.size.with_noun("potful")}</b>" to cook"</span>
+    </a>
+    <a href="/market">
+      <Icon name={icons.shopping_basket}/>
+      <span><b>"{figures.naira(market.total_cost(party.items))}{@more}"</b>" at market"</span>
+    </a>
+  </div>
 }

@@ -92,3 +92,11 @@ test "two tabs keep each other's changes" {
   first.press("enter")
   expect second.has_text(css(".summary"), "430 guests") and second.is_disabled("Undo")
 }
+
+// The swallow alone takes 14 tubers at 4,000, and 4 buckets of flour at 7,500.
+test "the menu shows what it comes to" {
+  tab = open_tab("/")
+  expect tab.texts(css(".outcome b")) == ["15 potfuls", "₦1,135,200 +"]
+  for course in ["Rice", "Soup", "Meat", "Sides"] { tab.click("Remove {course}") }
+  expect tab.texts(css(".outcome b")) == ["2 potfuls", "₦86,000"]
+}
