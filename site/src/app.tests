@@ -11,3 +11,11 @@ test "every screen fits a phone" {
     expect not tab.overflows_horizontally(css("html"))
   }
 }
+
+test "clicking and typing at random breaks nothing" {
+  set_time_limit(240s)
+  tab = open_tab(each("/", "/recipes", "/kitchen", "/market"))
+  tab.run_random_steps(40)
+  tab.visit("/")
+  expect not tab.has_text(css("main"), "couldn't be read")
+}
