@@ -1,16 +1,36 @@
 // Party Pots turns a guest list into potfuls and a market list.
 import calls { CallError }
-import ./frame { Frame }
-import ./screens/cooking
-import ./screens/kitchen
-import ./screens/menu
-import ./screens/recipes
-import ./screens/shopping
+import ./frame { Frame, Screen }
+import ./screens/cooking { Cooking }
+import ./screens/kitchen { Kitchen }
+import ./screens/menu { Menu }
+import ./screens/recipes { Recipes }
+import ./screens/shopping { Shopping }
 
-view NotFound(error: CallError) at else in Frame {
+// The screen is in the query and not the path, so a reload works on a host that only serves files.
+view Planner(screen: Screen = :menu, dish: Int? = none) at "/" {
+  task start_at_the_top {
+    restart on screen
+
+    Window.scroll_to("top")
+  }
+
+  <title>"{screen.label} · Party Pots"</title>
+  <Frame current={screen}>
+    match screen {
+      :menu => <Menu/>
+      :recipes => <Recipes dish={dish}/>
+      :kitchen => <Kitchen/>
+      :cards => <Cooking/>
+      :market => <Shopping/>
+    }
+  </Frame>
+}
+
+view NotFound(error: CallError) at else {
   <title>"Not found · Party Pots"</title>
-  <div class="empty">
+  <main class="empty">
     <h1>{error.message}</h1>
     <a href="/">"Back to the menu"</a>
-  </div>
+  </main>
 }

@@ -20,7 +20,7 @@ test "a saved file has the whole plan, and opens again" {
   choose(tab, "Save to a file")
   saved = json.encode(Plan { ..example.party(), title: "Wedding" })
   expect tab.downloads().map(it => it.body.utf8_lossy()) == [saved]
-  phone = open_tab("/market", browser: "phone")
+  phone = open_tab("/?screen=market", browser: "phone")
   open_text(phone, saved)
   expect phone.value("Name of the party") == "Wedding"
 }

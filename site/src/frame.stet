@@ -1,6 +1,5 @@
 // The bar and the navigation around every screen.
 import icons { Icon }
-import router
 import widgets/dialog
 import widgets/shortcuts { Command }
 import widgets/toasts
@@ -11,6 +10,14 @@ import ./party
 import ./screens/flags
 import ./screens/ingredient_dialog { IngredientDialog }
 
+pub table Screen | label: Str {
+  menu           | "Menu"
+  recipes        | "Recipes"
+  kitchen        | "Kitchen"
+  cards          | "Pot cards"
+  market         | "Market"
+}
+
 type Shortcut = undo | redo
 
 const commands = [
@@ -18,27 +25,20 @@ const commands = [
   Command { id: Shortcut.redo, label: "Redo", keys: "mod+shift+z" },
 ]
 
-pub view Frame(children: view()) {
+pub view Frame(current: Screen, children: view()) {
   var listener = shortcuts.Listener()
 
   <div
+    id="top"
     class="shell"
     on.keydown={if @listener.press(event, commands) is some(shortcut) { run(shortcut) }}
   >
     <header>
       <a class="brand" href="/"><Icon name={icons.cooking_pot}/>"Party Pots"</a>
       <nav>
-        <NavLink screen="" flag_count={party.menu_warnings.size}>
-          <Icon name={icons.users}/>"Menu"
-        </NavLink>
-        <NavLink screen="recipes"><Icon name={icons.book_open}/>"Recipes"</NavLink>
-        <NavLink screen="kitchen"><Icon name={icons.cooking_pot}/>"Kitchen"</NavLink>
-        <NavLink screen="cards" flag_count={party.pot_warnings.size}>
-          <Icon name={icons.flame}/>"Pot cards"
-        </NavLink>
-        <NavLink screen="market" flag_count={flags.count}>
-          <Icon name={icons.shopping_basket}/>"Market"
-        </NavLink>
+        for screen in Screen.all {
+          <NavLink screen={screen} is_current={screen == current}/>
+        }
       </nav>
       <div class="row tools screen-only">
         <button
@@ -76,11 +76,18 @@ pub view Frame(children: view()) {
   </div>
 }
 
-view NavLink(screen: Str, flag_count: Int = 0, children: view()) {
-  address: Href = if screen == "" { "/" } else { "/{screen}" }
+view NavLink(screen: Screen, is_current: Bool) {
+  (icon, flag_count) = match screen {
+    :menu => (icons.users, Int(party.menu_warnings.size))
+    :recipes => (icons.book_open, 0)
+    :kitchen => (icons.cooking_pot, 0)
+    :cards => (icons.flame, Int(party.pot_warnings.size))
+    :market => (icons.shopping_basket, Int(flags.count))
+  }
 
-  <a href={address} aria-current={if (router.segments().first() else "") == screen { "page" }}>
-    children()
+  <a href="/?screen={screen.name}" aria-current={if is_current { "page" }}>
+    <Icon name={icon}/>
+    {screen.label}
     if flag_count > 0 {
       <span class="flag-count" role="img" aria-label="with {flag_count.with_noun("flag")}">
         {flag_count}

@@ -1,14 +1,12 @@
 // A card for each potful, in the order that they go on the fire.
 import icons { Icon }
-import ../frame { Frame }
 import ../parts/controls { Flag }
 import ../party
 import ./pot_card { PotCard }
 
-view Cooking() at "/cards" in Frame {
+pub view Cooking() {
   live last_round = party.potfuls.map(it => it.batch.round()).max() else 0
 
-  <title>"Pot cards · Party Pots"</title>
   <header>
     <hgroup>
       <h1>"Pot cards"</h1>

@@ -5,7 +5,7 @@ with test_tabs
 
 // 176 servings of 350 ml, with 15% to lose, take 72.47 litres. That's 4.529 times the recipe.
 test "a card has the recipe scaled to its own pot" {
-  tab = open_tab("/cards")
+  tab = open_tab("/?screen=cards")
   expect tab.texts(css("[aria-label='Party jollof 2'] .facts li"))
     == ["176 servings", "Big iron pot 2", "72.5 of 100 litres", "Serve 350 ml each"]
   expect tab.texts(css("[aria-label='Party jollof 2'] .lines li")) == [
@@ -15,7 +15,7 @@ test "a card has the recipe scaled to its own pot" {
 }
 
 test "the drawing is as full as the pot" {
-  tab = open_tab("/cards")
+  tab = open_tab("/?screen=cards")
   expect tab.attribute(css("[aria-label='Party jollof 1'] .food"), "style") == "--full: 72;"
   expect tab.attribute(css("[aria-label='Party jollof 1'] .fill-line"), "y1") == "48"
 }
@@ -29,7 +29,7 @@ test "the cards add up to the servings on the menu" {
 }
 
 test "a measure with no conversion is still scaled, and is flagged" {
-  tab = open_tab("/cards")
+  tab = open_tab("/?screen=cards")
   expect tab.texts(css("[aria-label='Efo riro 1'] .lines li"))
     .has("Crayfish no conversion 9.24 handfuls")
 }

@@ -14,7 +14,7 @@ pub live count = @unwritten.size + @flagged.size
 pub view MarketFlags() {
   for order in @unwritten key order.dish.id {
     <Flag>
-      <a href="/recipes?dish={order.dish.id}"><b>{order.dish.name}</b></a>
+      <a href="/?screen=recipes&dish={order.dish.id}"><b>{order.dish.name}</b></a>
       " has no ingredients yet, so nothing is listed for it."
     </Flag>
   }

@@ -1,10 +1,8 @@
 // What she has to cook with, whichever party it is.
-import ../frame { Frame }
 import ./pantry { Pantry }
 import ./pots { Pots }
 
-view Kitchen() at "/kitchen" in Frame {
-  <title>"Kitchen · Party Pots"</title>
+pub view Kitchen() {
   <hgroup>
     <h1>"Your kitchen"</h1>
     <p>"The pots that you own, and the measures that your market sells in."</p>

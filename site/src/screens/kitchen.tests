@@ -5,18 +5,18 @@ with test_tabs
 
 // The jollof takes 144.94 litres, which is just under 50% of 290.
 test "a pot is filled up to its line, and no further" {
-  tab = open_tab("/kitchen")
+  tab = open_tab("/?screen=kitchen")
   expect tab.texts(css(".workload b")) == ["4 potfuls", "5 potfuls", "4 potfuls", "2 potfuls"]
   add_named(tab, "Add a pot", "Drum")
   enter(tab, "Fill line of Drum", "50")
   (litres, fits) = each(("290", true), ("289.8", false))
   enter(tab, "Litres in Drum", litres)
-  tab.visit("/cards")
+  tab.visit("/?screen=cards")
   expect (tab.texts(css(".servings"))[0] == "352 servings") == fits
 }
 
 test "a dish with nothing to be cooked in is flagged, and gets no card" {
-  tab = open_tab("/cards")
+  tab = open_tab("/?screen=cards")
   expect tab.texts(css("h3")).has("Dodo")
   tab.click("Kitchen")
   match each(0..3) {
@@ -25,7 +25,7 @@ test "a dish with nothing to be cooked in is flagged, and gets no card" {
     else => tab.type("Kind of Agbada", "pot")
   }
 
-  tab.visit("/cards")
+  tab.visit("/?screen=cards")
   expect not tab.texts(css("h3")).has("Dodo")
   expect tab.texts(css(".flag"))
     == ["Dodo has no cards, since you have no frying pan that holds a serving of it."]

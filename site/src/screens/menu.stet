@@ -1,6 +1,5 @@
 // The first screen: who's coming, and what they'll eat.
 import icons { Icon }
-import ../frame { Frame }
 import ../parts/controls { Flag }
 import ../parts/naming { AddButton, NameField }
 import ../party
@@ -10,10 +9,9 @@ import ../rules/market
 import ./grid { Grid }
 import ./guests { Guests }
 
-view Menu() at "/" in Frame {
+pub view Menu() {
   live serving_count = party.orders.sum(order => order.servings)
 
-  <title>"Menu · Party Pots"</title>
   <header>
     <hgroup>
       <h1>
@@ -57,11 +55,11 @@ view Outcome() {
   live more = if party.items.all(item => item.is_costed()) { "" } else { " +" }
 
   <div class="outcome">
-    <a href="/cards">
+    <a href="/?screen=cards">
       <Icon name={icons.flame}/>
       <span><b>{party.potfuls.size.with_noun("potful")}</b>" to cook"</span>
     </a>
-    <a href="/market">
+    <a href="/?screen=market">
       <Icon name={icons.shopping_basket}/>
       <span><b>"{figures.naira(market.total_cost(party.items))}{@more}"</b>" at market"</span>
     </a>

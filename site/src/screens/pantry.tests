@@ -5,7 +5,7 @@ with test_tabs
 
 // The party needs 59.83 kg of rice.
 test "her own measure is used once it has a size, and is costed once it has a price" {
-  tab = open_tab("/market")
+  tab = open_tab("/?screen=market")
   tab.click("Edit Long-grain rice")
   tab.click("For sale by the bag")
   add_named(tab, "Add a measure", "half bag")
@@ -19,7 +19,7 @@ test "her own measure is used once it has a size, and is costed once it has a pr
 }
 
 test "trimming adds to the list, and the store takes from it" {
-  tab = open_tab("/market")
+  tab = open_tab("/?screen=market")
   tab.click("Edit Yam")
   enter(tab, "Lost in trimming", "50")
   (stock, expected) = each(("", "22 tubers"), ("6", "20 tubers"), ("66", "Enough in the store"))
@@ -29,31 +29,31 @@ test "trimming adds to the list, and the store takes from it" {
 }
 
 test "recipes follow a renamed measure, unless it was a standard one" {
-  tab = open_tab("/kitchen")
+  tab = open_tab("/?screen=kitchen")
   tab.click("Edit Long-grain rice")
   enter(tab, "Name of derica", "tin")
   tab.click("Done")
   tab.click("Edit Beef")
   enter(tab, "Name of kg", "lap")
   enter(tab, "Size of lap", "12")
-  tab.visit("/cards")
+  tab.visit("/?screen=cards")
   expect tab.texts(css(".lines li"))[0] == "Long-grain rice 18.1 kg 22.6 tins"
-  tab.visit("/market")
+  tab.visit("/?screen=market")
   expect to_buy(tab, "Beef") == ["3 laps"]
 }
 
 test "kilos never turn into litres" {
-  tab = open_tab("/kitchen")
+  tab = open_tab("/?screen=kitchen")
   tab.type("Search", "flour")
   expect tab.texts(css(".badge")).last() == "paint bucket 2.5 kg"
   tab.click("Edit Yam flour")
   tab.type("Added up in", "litres")
-  tab.visit("/market")
+  tab.visit("/?screen=market")
   expect to_buy(tab, "Yam flour") == ["3.07 paint buckets, no conversion"]
 }
 
 test "only an ingredient that no recipe uses can be removed" {
-  tab = open_tab("/kitchen")
+  tab = open_tab("/?screen=kitchen")
   tab.click("Edit Ofada rice")
   expect not tab.is_visible("Remove this ingredient")
   tab.click("Done")

@@ -1,5 +1,4 @@
 // The recipe book: a list of the dishes, beside the one that's open.
-import ../frame { Frame }
 import ../parts/controls { Field, Flag }
 import ../party { change_dish }
 import ../rules/edits
@@ -9,11 +8,10 @@ import ../rules/plan { Dish, Vessel }
 import ../rules/warnings
 import ./recipe_lines { RecipeLines }
 
-view Recipes(dish: Int? = none) at "/recipes" in Frame {
+pub view Recipes(dish: Int? = none) {
   live dishes = party.plan.dishes()
   live shown = @dishes.get(@dishes.find_where(it => it.id == dish) else 0)
 
-  <title>"Recipes · Party Pots"</title>
   <hgroup>
     <h1>"Recipes"</h1>
     <p>"Write each one at the size that you know by heart, in any measures that you like."</p>
@@ -41,7 +39,7 @@ view DishList(open_id: Int) {
       for dish in course.dishes {
         <a
           class="dish-{dish.color()}"
-          href="/recipes?dish={dish.id}"
+          href="/?screen=recipes&dish={dish.id}"
           aria-current={if dish.id == open_id { "page" }}
         >
           {dish.name}

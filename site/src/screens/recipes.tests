@@ -4,7 +4,7 @@ import ./steps { add_line, enter, to_buy }
 with test_tabs
 
 test "the yield follows the room, the loss and the serving" {
-  tab = open_tab("/recipes")
+  tab = open_tab("/?screen=recipes")
   enter(tab, "Room in the pot", "20")
   enter(tab, "Lost in cooking", "20")
   enter(tab, "One serving", "500")
@@ -14,32 +14,32 @@ test "the yield follows the room, the loss and the serving" {
 
 // Pounded yam is 4.4 times its recipe, and a fifth of a yam is peel.
 test "a changed line reaches the market list" {
-  tab = open_tab("/recipes")
+  tab = open_tab("/?screen=recipes")
   tab.click("Pounded yam")
   enter(tab, "Amount of Yam", "2")
   enter(tab, "Amount of Yam", "plenty")
   expect tab.value("Amount of Yam") == "2"
   tab.type("Measure of Yam", "tuber")
-  tab.visit("/market")
+  tab.visit("/?screen=market")
   expect to_buy(tab, "Yam") == ["11 tubers"]
 }
 
 test "an ingredient that's spelled a little differently joins the same total" {
-  tab = open_tab("/recipes?dish=4")
+  tab = open_tab("/?screen=recipes&dish=4")
   tab.click("Remove Yam")
   add_line(tab, " onion", "1", "Kilos")
-  tab.visit("/market")
+  tab.visit("/?screen=market")
   expect to_buy(tab, "Yam") == [] and tab.is_visible("29.2 kg for 8 dishes")
 }
 
 test "a measure with no conversion is flagged as soon as it's written" {
-  tab = open_tab("/recipes")
+  tab = open_tab("/?screen=recipes")
   add_line(tab, "Thyme", "1/2", "sachet")
   expect tab.has_text(css(".flag"), "Thyme has no conversion for “sachet”")
 }
 
 test "a half-filled line isn't added, and doesn't follow her to another dish" {
-  tab = open_tab("/recipes")
+  tab = open_tab("/?screen=recipes")
   enter(tab, "New ingredient", "Curry")
   expect tab.has_text(css("article"), "Enter an amount") and not tab.is_visible("Edit Curry")
   tab.click("Amala")
@@ -47,7 +47,7 @@ test "a half-filled line isn't added, and doesn't follow her to another dish" {
 }
 
 test "what's typed is kept for the right dish when she moves on" {
-  tab = open_tab("/recipes")
+  tab = open_tab("/?screen=recipes")
   tab.type("One serving", "400")
   tab.click("Fried rice")
   expect tab.value("One serving") == "350"
@@ -56,7 +56,7 @@ test "what's typed is kept for the right dish when she moves on" {
 }
 
 test "a dish that's moved competes in its new course" {
-  tab = open_tab("/recipes?dish=2")
+  tab = open_tab("/?screen=recipes&dish=2")
   tab.type("Course", "Sides")
   tab.visit("/")
   totals = tab.texts(css(".dish-total"))
@@ -64,10 +64,10 @@ test "a dish that's moved competes in its new course" {
 }
 
 test "a recipe that can't fit the room that it claims is flagged on the cards" {
-  tab = open_tab("/recipes?dish=4")
+  tab = open_tab("/?screen=recipes&dish=4")
   enter(tab, "Amount of Yam", "15")
   expect tab.count(css(".flag")) == 0
   enter(tab, "Amount of Yam", "16")
-  tab.visit("/cards")
+  tab.visit("/?screen=cards")
   expect tab.has_text(css(".flag"), "Pounded yam has about 16 kg of ingredients in 10 litres.")
 }

@@ -1,7 +1,6 @@
 // The shopping list, stall by stall.
 import icons { Icon }
 import widgets/toasts
-import ../frame { Frame }
 import ../party
 import ../rules/edits
 import ../rules/figures
@@ -21,8 +20,7 @@ action copy_list() {
   }
 }
 
-view Shopping() at "/market" in Frame {
-  <title>"Market list · Party Pots"</title>
+pub view Shopping() {
   <header>
     <hgroup>
       <h1>"Market list"</h1>

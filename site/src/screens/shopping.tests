@@ -5,7 +5,7 @@ with test_tabs
 
 // Jollof is 9.059 times its recipe and fried rice is 5.6 times, and each recipe has 4 kg of rice.
 test "rice is added up across its dishes, and then rounded up" {
-  tab = open_tab("/market")
+  tab = open_tab("/?screen=market")
   tab.click(css("summary", text: "59.8 kg for 2 dishes"))
   expect tab.texts(css("[aria-label='Working for Long-grain rice'] li")) == [
     "Party jollof 36.2 kg",
@@ -18,7 +18,7 @@ test "rice is added up across its dishes, and then rounded up" {
 }
 
 test "a dish that's off the menu isn't shopped for" {
-  tab = open_tab("/market")
+  tab = open_tab("/?screen=market")
   expect to_buy(tab, "Ofada rice") == []
   tab.click("Menu")
   tab.click("Serve Ofada rice")
@@ -27,7 +27,7 @@ test "a dish that's off the menu isn't shopped for" {
 }
 
 test "the copied message has the purchases, and what couldn't be converted" {
-  tab = open_tab("/market")
+  tab = open_tab("/?screen=market")
   tab.click("Copy as a message")
   message = tab.copied() else panic("nothing was copied")
   expect message.starts_with(
@@ -38,7 +38,7 @@ test "the copied message has the purchases, and what couldn't be converted" {
 
 // These were worked out apart from this program, in exact fractions.
 test "the budget adds up by stall and by guest, and admits what it leaves out" {
-  tab = open_tab("/market")
+  tab = open_tab("/?screen=market")
   expect tab.texts(css(".subtotal")) == ["₦150,700", "₦332,200", "₦536,900", "₦115,400"]
   expect tab.texts(css(".stats dd"))[..3]
     == ["₦1,135,200", "and more, for 1 item not fully priced", "₦1,892"]
@@ -46,7 +46,7 @@ test "the budget adds up by stall and by guest, and admits what it leaves out" {
 
 // 9.24 handfuls of 30 g add 277 g to the 771 g that was counted.
 test "a flagged measure is counted once it has a conversion" {
-  tab = open_tab("/market")
+  tab = open_tab("/?screen=market")
   enter(tab, "One handful of Crayfish", "0")
   expect tab.has_text(css(".flag"), "Enter an amount") and tab.texts(css(".flag-count")) == ["1"]
   enter(tab, "One handful of Crayfish", "0.03")
@@ -55,7 +55,7 @@ test "a flagged measure is counted once it has a conversion" {
 }
 
 test "an ingredient that has no market measure is listed by weight, and flagged" {
-  tab = open_tab("/market")
+  tab = open_tab("/?screen=market")
   tab.click("Edit Yam flour")
   tab.click("Remove paint bucket")
   tab.click("Done")
@@ -69,12 +69,12 @@ test "an ingredient that has no market measure is listed by weight, and flagged"
 test "a dish with no ingredients is flagged" {
   tab = open_tab("/")
   add_named(tab, "Add a dish to Soup", "Ewedu")
-  tab.visit("/market")
+  tab.visit("/?screen=market")
   expect tab.texts(css(".flag"))[0] == "Ewedu has no ingredients yet, so nothing is listed for it."
 }
 
 test "a tick comes off what's still to buy, until the ticks are cleared" {
-  tab = open_tab("/market")
+  tab = open_tab("/?screen=market")
   tab.click("Bought Yam")
   tab.reload()
   expect tab.texts(css(".left")) == ["₦1,079,200", "17 items"]
@@ -83,7 +83,7 @@ test "a tick comes off what's still to buy, until the ticks are cleared" {
 }
 
 test "a tick lapses when more guests need more than she bought" {
-  tab = open_tab("/market")
+  tab = open_tab("/?screen=market")
   tab.click("Bought Yam")
   tab.click("Menu")
   enter(tab, "Guests in Elders", "300")
