@@ -40,12 +40,14 @@ pub spec fn is_just_enough(lots: [Lot], need: Millionths) -> Bool {
 pub fn purchase(need: Millionths, offers: [Offer]) -> List<Lot> {
   require need >= 0 and not offers.is_empty()
   claim is_just_enough(result, need)
+  claim every lot in result { offers.has(lot.offer) }
   claim held(result) - need < offers[offers.size - 1].size
     or (is_priced(result) and cost(result) < cost(round_up(need, offers)))
 
   var best = round_up(need, offers)
   for kept in reverse 1..offers.size {
     invariant is_just_enough(best, need) and cost(best) <= cost(round_up(need, offers))
+    invariant every lot in best { offers.has(lot.offer) }
     invariant held(best) - need < offers[offers.size - 1].size
       or (is_priced(best) and cost(best) < cost(round_up(need, offers)))
 
@@ -60,6 +62,7 @@ pub fn purchase(need: Millionths, offers: [Offer]) -> List<Lot> {
 fn round_up(need: Millionths, offers: [Offer]) -> List<Lot> {
   require need >= 0 and not offers.is_empty()
   claim is_just_enough(result, need)
+  claim every lot in result { offers.has(lot.offer) }
   claim held(result) - need < offers[offers.size - 1].size
 
   offer = offers[0]

@@ -36,6 +36,7 @@ fn item_for(ingredient: Ingredient, orders: [Order]) -> Item {
 }
 
 pub fn shopping_list(ingredients: [Ingredient], orders: [Order]) -> List<Item> {
+  claim every item in result { identical(item, item_for(item.ingredient, orders)) }
   claim every ingredient in ingredients {
     if orders.any(order => order.dish.calls_for(ingredient.id)) {
       result.any(item => item.ingredient.id == ingredient.id)
