@@ -46,6 +46,9 @@ fn save(make_change: fn(edit Plan)) {
   @saved.read_again()
   var changed = copy @saved.value
   make_change(edit changed)
+
+  // A plan that couldn't be read back would cost her the whole recipe book at the next visit.
+  if not reading.is_sound(changed) { panic("the change would have made the plan unreadable") }
   @saved.set(changed)
 }
 

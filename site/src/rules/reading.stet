@@ -9,7 +9,7 @@ pub fn read_plan(text: Str) -> Plan? {
 }
 
 // The page's own edits keep all of this true. The title tells a plan from any other JSON object.
-fn is_sound(found: Plan) -> Bool {
+pub fn is_sound(found: Plan) -> Bool {
   lines = found.dishes().flat_map(dish => dish.recipe.lines)
   not found.title.is_blank()
     and has_distinct_ids(found)

@@ -1,4 +1,6 @@
+import json
 import test_tabs { css, open_tab }
+import ../example
 import ./steps { add_named, enter }
 
 with test_tabs
@@ -99,4 +101,27 @@ test "the menu shows what it comes to" {
   expect tab.texts(css(".outcome b")) == ["15 potfuls", "₦1,135,200 +"]
   for course in ["Rice", "Soup", "Meat", "Sides"] { tab.click("Remove {course}") }
   expect tab.texts(css(".outcome b")) == ["2 potfuls", "₦86,000"]
+}
+
+test "each dish's bar starts where the one before it ends" {
+  tab = open_tab("/")
+  expect tab.attribute(css(".bar:not(.thin) .dish-1"), "style") == "flex-grow: 352;"
+  expect tab.attribute(css(".thin:has(.dish-2) .gap:first-child"), "style") == "flex-grow: 352;"
+  expect tab.attribute(css(".thin .dish-2"), "style") == "flex-grow: 216;"
+}
+
+test "a big kitchen's tables leave out no rows" {
+  set_time_limit(120s)
+  var big = example.party()
+  for number in 1..=120 {
+    edits.add_dish(edit big, 5, "Side {number}")
+    edits.add_line(edit big, 11 + number, "Spice {number}", 1, "kg")
+  }
+
+  tab = open_tab("/")
+  tab.store(:local, "party-pots", json.encode(big))
+  enter(tab, "Guests in Elders", "5000")
+  expect tab.count(css(".dish-total")) == 131
+  tab.visit("/?screen=market")
+  expect tab.count(css(".lots")) == 138
 }
