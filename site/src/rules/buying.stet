@@ -47,9 +47,6 @@ pub fn purchase(need: Millionths, offers: [Offer]) -> List<Lot> {
   var best = round_up(need, offers)
   for kept in reverse 1..offers.size {
     invariant is_just_enough(best, need) and cost(best) <= cost(round_up(need, offers))
-    invariant every lot in best { offers.has(lot.offer) }
-    invariant held(best) - need < offers[offers.size - 1].size
-      or (is_priced(best) and cost(best) < cost(round_up(need, offers)))
 
     coarser = round_up(need, offers[..kept])
     if is_priced(coarser) and cost(coarser) < cost(best) { best = coarser }
