@@ -1,4 +1,4 @@
-import ./plan { Appetite }
+import ./plan { Appetite, Guests }
 
 const elders = Group { id: 1, name: "Elders", guests: 100 }
 const children = Group { id: 2, name: "Children", guests: 45 }
@@ -37,4 +37,26 @@ test "guests who fancy nothing share what's served equally" {
 test "there's nothing to share without guests or dishes" {
   expect dish_totals(course_of([dish(5, 5)]), []) == [0]
   expect dish_totals(course_of([]), [elders]) == []
+}
+
+test "a dish that's liked more never gets fewer servings" (
+  appetites: List<Appetite>,
+  guests: Guests,
+) {
+  course = course_of(appetites.map(appetite => dish(appetite, 0)))
+  shares = group_shares(course, Group { ..elders, guests })
+  for at, appetite in appetites {
+    for other in 0..appetites.size {
+      if appetite > appetites[other] { expect shares[at] >= shares[other] }
+    }
+  }
+}
+
+fn named(name: Str, appetite: Appetite) -> Dish { Dish { ..dish(appetite, 0), name } }
+
+test "orders follow the menu, and leave out what nobody will eat" {
+  rice = course_of([named("Ofada", 0), named("Fried", 1), named("Jollof", 3)])
+  soup = course_of([named("Egusi", 2), Dish { ..named("Ewedu", 9), is_served: false }])
+  found = orders(Plan { groups: [elders], courses: [rice, soup] })
+  expect found.map(it => "{it.servings} {it.dish.name}") == ["25 Fried", "75 Jollof", "100 Egusi"]
 }
