@@ -30,6 +30,13 @@ pub fn size_of(ingredient: Ingredient, name: Str) -> Amount? {
     or result == standard_size(name, ingredient.unit)
     or ingredient.measures.any(it => is_same_word(it.name, name) and it.size == result)
 
+  // Nor is one overlooked. A standard size comes first, so that a kg is always a kg.
+  claim if standard_size(name, ingredient.unit) is some(standard) { result == standard }
+  claim if result is none {
+    ingredient.measures.all(it => not is_same_word(it.name, name))
+      or ingredient.measures.any(it => is_same_word(it.name, name) and it.size is none)
+  }
+
   if standard_size(name, ingredient.unit) is some(size) { return size }
   (try ingredient.measure_named(name)).size
 }
@@ -47,4 +54,30 @@ test "a measure converts only if it's standard, or she has sized it" {
   expect size_of(rice, "Dericas") == 0.8 and size_of(rice, "grams") == 0.001
   expect size_of(rice, each("cup", "handful", "litre", "tbsp", "piece", "")) is none
   expect suggestions(rice) == ["derica", "cup", "kg", "g"]
+}
+
+// The claims take `standards` on trust, so each name is written out again here.
+test "each standard measure has its usual size, in its own unit alone" {
+  (name, unit, size) = each<(Str, Unit, Amount)>(
+    ("kg", :kg, 1),
+    ("KGS", :kg, 1),
+    ("kilos", :kg, 1),
+    ("kilogram", :kg, 1),
+    ("g", :kg, 0.001),
+    ("grams", :kg, 0.001),
+    ("litres", :litre, 1),
+    ("liter", :litre, 1),
+    ("L", :litre, 1),
+    ("cl", :litre, 0.01),
+    ("ml", :litre, 0.001),
+    ("tbsp", :litre, 0.015),
+    ("tablespoons", :litre, 0.015),
+    ("tsp", :litre, 0.005),
+    ("teaspoon", :litre, 0.005),
+    ("pieces", :piece, 1),
+  )
+
+  for other in Unit.all {
+    expect standard_size(name, other) == if other == unit { some(size) } else { none }
+  }
 }

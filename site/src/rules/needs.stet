@@ -17,17 +17,25 @@ pub data Need { in_pots: Millionths, unconverted: List<Use> }
 
 pub fn millionths(amount: Amount) -> Millionths { i128(amount.units) * 1000 }
 
+// `scaled` is to `written` as these servings are to what the recipe yields once it's cooked. It's
+// rounded down, by less than one.
+pub spec fn is_scaled(scaled: Int, written: Int, recipe: Recipe, servings: Int) -> Bool {
+  wanted_ml = servings * recipe.portion_ml
+  yield_ml = recipe.litres.units * (100 - recipe.cooking_loss)
+  scaled * yield_ml <= written * wanted_ml < (scaled + 1) * yield_ml
+}
+
 // Scales a quantity in the recipe as written to make these servings, after the cooking loss.
 pub fn scale(quantity: Millionths, recipe: Recipe, servings: Int) -> Millionths {
-  spec wanted_ml = servings * recipe.portion_ml
-  spec yield_ml = recipe.litres.units * (100 - recipe.cooking_loss)
-  claim result * yield_ml <= quantity * wanted_ml < (result + 1) * yield_ml
+  claim is_scaled(result, quantity, recipe, servings)
 
   (quantity * servings * recipe.portion_ml).floor_div(recipe.served_ml())
 }
 
 // How much goes in the pots, in the line's own measure.
 pub fn Use.amount(self) -> Millionths {
+  claim is_scaled(result, @line.amount.units * 1000, @order.dish.recipe, @order.servings)
+
   scale(millionths(@line.amount), @order.dish.recipe, @order.servings)
 }
 
@@ -35,17 +43,27 @@ pub fn Use.amount(self) -> Millionths {
 pub fn Use.quantity(self, ingredient: Ingredient) -> Millionths? {
   claim (result is none) == (size_of(ingredient, @line.measure) is none)
 
+  // The amount and the size are each in thousandths, so their product is in millionths.
+  claim if result is some(quantity) and size_of(ingredient, @line.measure) is some(each_holds) {
+    is_scaled(quantity, @line.amount.units * each_holds.units, @order.dish.recipe, @order.servings)
+  }
+
   size = try size_of(ingredient, @line.measure)
   scale(i128(@line.amount.units) * size.units, @order.dish.recipe, @order.servings)
 }
 
+// This is written apart from `Recipe.lines_for`, so that a slip there can't change the claims too.
+spec fn lines_of(ingredient: Ingredient, order: Order) -> [Line] {
+  order.dish.recipe.lines.filter(line => line.ingredient_id == ingredient.id)
+}
+
 pub spec fn in_dish(ingredient: Ingredient, order: Order) -> Int {
-  order.dish.recipe.lines_for(ingredient)
+  lines_of(ingredient, order)
     .sum(line => Use { order, line }.quantity(ingredient) else 0)
 }
 
 pub spec fn unconverted_in(ingredient: Ingredient, order: Order) -> Int {
-  order.dish.recipe.lines_for(ingredient).count(line => size_of(ingredient, line.measure) is none)
+  lines_of(ingredient, order).count(line => size_of(ingredient, line.measure) is none)
 }
 
 pub fn uses_of(ingredient: Ingredient, orders: [Order]) -> List<Use> {
