@@ -16,15 +16,36 @@ pub data Item {
   lots: List<Lot>,
 }
 
+// The item's quantity is the sum over all the dishes, plus trimming, less the store.
+spec fn is_added_up(item: Item, orders: [Order]) -> Bool {
+  ingredient = item.ingredient
+  kept = 100 - ingredient.trim_loss
+  item.need.in_pots == orders.sum(order => needs.in_dish(ingredient, order))
+    and item.need.unconverted.size == orders.sum(order => needs.unconverted_in(ingredient, order))
+    and item.untrimmed * kept <= item.need.in_pots * 100 < (item.untrimmed + 1) * kept
+    and item.to_buy == max(0, item.untrimmed - ingredient.in_store.units * 1000)
+}
+
+spec fn has_market_measure(ingredient: Ingredient) -> Bool {
+  any measure in ingredient.measures { buying.can_buy(measure, ingredient) }
+}
+
+// She's sent only for measures that are for sale, and for just enough of them.
+spec fn is_rounded_up(item: Item) -> Bool {
+  (every lot in item.lots { buying.is_on_sale(lot.offer, item.ingredient) })
+    and (not has_market_measure(item.ingredient) or buying.is_just_enough(item.lots, item.to_buy))
+}
+
+spec fn is_called_for(ingredient: Ingredient, orders: [Order]) -> Bool {
+  any order in orders {
+    any line in order.dish.recipe.lines { line.ingredient_id == ingredient.id }
+  }
+}
+
 fn item_for(ingredient: Ingredient, orders: [Order]) -> Item {
-  spec kept = 100 - ingredient.trim_loss
   claim identical(result.ingredient, ingredient)
-  claim result.need.in_pots == orders.sum(order => needs.in_dish(ingredient, order))
-  claim result.need.unconverted.size == orders.sum(order => needs.unconverted_in(ingredient, order))
-  claim result.untrimmed * kept <= result.need.in_pots * 100 < (result.untrimmed + 1) * kept
-  claim result.to_buy == max(0, result.untrimmed - ingredient.in_store.units * 1000)
-  claim buying.offers_for(ingredient).is_empty()
-    or buying.is_just_enough(result.lots, result.to_buy)
+  claim is_added_up(result, orders)
+  claim is_rounded_up(result)
 
   uses = needs.uses_of(ingredient, orders)
   need = needs.add_up(ingredient, uses)
@@ -36,12 +57,14 @@ fn item_for(ingredient: Ingredient, orders: [Order]) -> Item {
 }
 
 pub fn shopping_list(ingredients: [Ingredient], orders: [Order]) -> List<Item> {
-  claim every item in result { identical(item, item_for(item.ingredient, orders)) }
-  claim every ingredient in ingredients {
-    if orders.any(order => order.dish.calls_for(ingredient.id)) {
-      result.any(item => item.ingredient.id == ingredient.id)
-    }
-  }
+  claim every item in result { is_added_up(item, orders) and is_rounded_up(item) }
+  claim identical(
+    result.map(item => item.ingredient),
+    ingredients.filter(ingredient => is_called_for(ingredient, orders)),
+  )
+
+  // Nothing is bought twice.
+  claim if ingredients.all_distinct(it => it.id) { result.all_distinct(item => item.ingredient.id) }
 
   ingredients
     .filter(ingredient => orders.any(order => order.dish.calls_for(ingredient.id)))
@@ -76,4 +99,8 @@ pub fn Item.is_costed(self) -> Bool {
   buying.is_priced(@lots) and @need.unconverted.is_empty() and not @lacks_market_measure()
 }
 
-pub fn total_cost(items: [Item]) -> i128 { items.sum(item => buying.cost(item.lots)) }
+pub fn total_cost(items: [Item]) -> i128 {
+  claim result == items.sum(item => buying.spent(item.lots))
+
+  items.sum(item => buying.cost(item.lots))
+}

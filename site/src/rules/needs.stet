@@ -58,8 +58,7 @@ spec fn lines_of(ingredient: Ingredient, order: Order) -> [Line] {
 }
 
 pub spec fn in_dish(ingredient: Ingredient, order: Order) -> Int {
-  lines_of(ingredient, order)
-    .sum(line => Use { order, line }.quantity(ingredient) else 0)
+  lines_of(ingredient, order).sum(line => Use { order, line }.quantity(ingredient) else 0)
 }
 
 pub spec fn unconverted_in(ingredient: Ingredient, order: Order) -> Int {
