@@ -2,9 +2,9 @@
 import ./buying { Lot }
 import ./measures { size_of }
 import ./needs { Millionths, Need, Use }
-import ./plan { Ingredient }
+import ./plan { Ingredient, Measure }
 import ./servings { Order }
-import ./words { is_same_word }
+import ./words { is_named, is_same_word }
 
 // `untrimmed` is the need with its trimming loss, and `to_buy` is that less what's in the store.
 pub data Item {
@@ -36,6 +36,21 @@ spec fn is_rounded_up(item: Item) -> Bool {
     and (not has_market_measure(item.ingredient) or buying.is_just_enough(item.lots, item.to_buy))
 }
 
+// What's left out of the sum is just the recipes' lines that have no conversion.
+spec fn admits_unconverted(item: Item, orders: [Order]) -> Bool {
+  ingredient = item.ingredient
+  (every use in item.need.unconverted {
+    needs.is_use_of(use, ingredient, orders) and size_of(ingredient, use.line.measure) is none
+  })
+    and every order in orders {
+      every line in order.dish.recipe.lines {
+        if line.ingredient_id == ingredient.id and size_of(ingredient, line.measure) is none {
+          any use in item.need.unconverted { identical(use.line, line) }
+        }
+      }
+    }
+}
+
 spec fn is_called_for(ingredient: Ingredient, orders: [Order]) -> Bool {
   any order in orders {
     any line in order.dish.recipe.lines { line.ingredient_id == ingredient.id }
@@ -46,6 +61,7 @@ fn item_for(ingredient: Ingredient, orders: [Order]) -> Item {
   claim identical(result.ingredient, ingredient)
   claim is_added_up(result, orders)
   claim is_rounded_up(result)
+  claim admits_unconverted(result, orders)
 
   uses = needs.uses_of(ingredient, orders)
   need = needs.add_up(ingredient, uses)
@@ -58,6 +74,7 @@ fn item_for(ingredient: Ingredient, orders: [Order]) -> Item {
 
 pub fn shopping_list(ingredients: [Ingredient], orders: [Order]) -> List<Item> {
   claim every item in result { is_added_up(item, orders) and is_rounded_up(item) }
+  claim every item in result { admits_unconverted(item, orders) }
   claim identical(
     result.map(item => item.ingredient),
     ingredients.filter(ingredient => is_called_for(ingredient, orders)),
@@ -71,22 +88,39 @@ pub fn shopping_list(ingredients: [Ingredient], orders: [Order]) -> List<Item> {
     .map(ingredient => item_for(ingredient, orders))
 }
 
+spec fn is_sold_unsized(measure: Measure, ingredient: Ingredient) -> Bool {
+  measure.is_sold and size_of(ingredient, measure.name) is none
+}
+
 // The measures that have no conversion, whether a recipe uses them or the market does.
 pub fn Item.unknown_measures(self) -> List<Text> {
-  sold = @ingredient.measures.filter(it => it.is_sold and size_of(@ingredient, it.name) is none)
-  var names = List<Text>()
-  for name in @need.unconverted.map(it => it.line.measure) + sold.map(it => it.name) {
-    if not names.any(known => is_same_word(known, name)) { names.push(name) }
+  claim every use in @need.unconverted { is_named(use.line.measure, result) }
+  claim every measure in @ingredient.measures {
+    if is_sold_unsized(measure, @ingredient) { is_named(measure.name, result) }
   }
 
-  names
+  // Nothing else is named, and nothing is named twice.
+  claim every name in result {
+    (any use in @need.unconverted { use.line.measure == name })
+      or any measure in @ingredient.measures {
+        is_sold_unsized(measure, @ingredient) and measure.name == name
+      }
+  }
+
+  claim every later in 0..result.size {
+    every earlier in 0..later { not is_same_word(result[earlier], result[later]) }
+  }
+
+  sold = @ingredient.measures.filter(it => it.is_sold and size_of(@ingredient, it.name) is none)
+  words.without_repeats(@need.unconverted.map(it => it.line.measure) + sold.map(it => it.name))
 }
 
 // Whether some has to be bought, but there's no market measure to round it up to.
 pub fn Item.lacks_market_measure(self) -> Bool { @to_buy > 0 and @lots.is_empty() }
 
 pub fn Item.is_flagged(self) -> Bool {
-  claim if not @need.unconverted.is_empty() { result }
+  spec is_unsized = any measure in @ingredient.measures { is_sold_unsized(measure, @ingredient) }
+  claim result == (@need.unconverted.size > 0 or is_unsized or (@to_buy > 0 and @lots.size == 0))
 
   @lacks_market_measure() or not @unknown_measures().is_empty()
 }
@@ -96,6 +130,11 @@ pub fn Item.is_errand(self) -> Bool { @to_buy > 0 or not @need.unconverted.is_em
 
 // Whether the cost of its lots is all that it will cost.
 pub fn Item.is_costed(self) -> Bool {
+  claim result
+    == (@need.unconverted.size == 0
+      and (@to_buy <= 0 or @lots.size > 0)
+      and every lot in @lots { lot.offer.price is not none })
+
   buying.is_priced(@lots) and @need.unconverted.is_empty() and not @lacks_market_measure()
 }
 
@@ -103,4 +142,18 @@ pub fn total_cost(items: [Item]) -> i128 {
   claim result == items.sum(item => buying.spent(item.lots))
 
   items.sum(item => buying.cost(item.lots))
+}
+
+// From a recipe's line to the flag that the page shows for it.
+pub proof fn unconverted_lines_are_flagged(ingredients: [Ingredient], orders: [Order]) {
+  claim every item in shopping_list(ingredients, orders) {
+    every order in orders {
+      every line in order.dish.recipe.lines {
+        if line.ingredient_id == item.ingredient.id
+            and size_of(item.ingredient, line.measure) is none {
+          item.is_flagged() and is_named(line.measure, item.unknown_measures())
+        }
+      }
+    }
+  }
 }

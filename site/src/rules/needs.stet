@@ -65,14 +65,34 @@ pub spec fn unconverted_in(ingredient: Ingredient, order: Order) -> Int {
   lines_of(ingredient, order).count(line => size_of(ingredient, line.measure) is none)
 }
 
+pub spec fn is_use_of(use: Use, ingredient: Ingredient, orders: [Order]) -> Bool {
+  use.line.ingredient_id == ingredient.id and any order in orders {
+    identical(use.order, order) and order.dish.recipe.lines.has(use.line)
+  }
+}
+
+pub spec fn has_lines_of(order: Order, ingredient: Ingredient, uses: [Use]) -> Bool {
+  every line in order.dish.recipe.lines {
+    if line.ingredient_id == ingredient.id {
+      any use in uses { identical(use.line, line) }
+    }
+  }
+}
+
 pub fn uses_of(ingredient: Ingredient, orders: [Order]) -> List<Use> {
   claim result.sum(it => it.quantity(ingredient) else 0)
     == orders.sum(order => in_dish(ingredient, order))
   claim result.count(it => size_of(ingredient, it.line.measure) is none)
     == orders.sum(order => unconverted_in(ingredient, order))
+  claim every use in result { is_use_of(use, ingredient, orders) }
+  claim every order in orders { has_lines_of(order, ingredient, result) }
 
   var uses = List<Use>()
-  for order in orders { uses.append(uses_in(order, ingredient)) }
+  for at, order in orders {
+    invariant every done in orders[..at] { has_lines_of(done, ingredient, uses) }
+
+    uses.append(uses_in(order, ingredient))
+  }
 
   uses
 }
@@ -81,6 +101,7 @@ fn uses_in(order: Order, ingredient: Ingredient) -> List<Use> {
   claim result.sum(it => it.quantity(ingredient) else 0) == in_dish(ingredient, order)
   claim result.count(it => size_of(ingredient, it.line.measure) is none)
     == unconverted_in(ingredient, order)
+  claim has_lines_of(order, ingredient, result)
 
   order.dish.recipe.lines_for(ingredient).map(line => Use { order, line })
 }

@@ -4,6 +4,28 @@ import unicode
 // Whether two words name the same thing, as "Derica" and "dericas" do.
 pub fn is_same_word(a: Str, b: Str) -> Bool { key(a) == key(b) }
 
+pub spec fn is_named(word: Str, names: [Text]) -> Bool {
+  any name in names { name == word or is_same_word(name, word) }
+}
+
+// Keeps the first spelling of each word.
+pub fn without_repeats(words: [Text]) -> List<Text> {
+  claim every word in words { is_named(word, result) }
+  claim every name in result { words.has(name) }
+  claim every later in 0..result.size {
+    every earlier in 0..later { not is_same_word(result[earlier], result[later]) }
+  }
+
+  var names = List<Text>()
+  for at, word in words {
+    invariant every done in words[..at] { is_named(done, names) }
+
+    if not names.any(known => is_same_word(known, word)) { names.push(word) }
+  }
+
+  names
+}
+
 pub fn key(name: Str) -> Text { unicode.name_key(plural(name)) }
 
 pub fn plural(name: Str) -> Text {
