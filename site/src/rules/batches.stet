@@ -26,6 +26,20 @@ pub spec fn is_safe(batch: Batch, recipe: Recipe, pots: [Pot]) -> Bool {
   is_hers and batch.pot.vessel == recipe.vessel and fits(batch.servings, recipe, batch.pot)
 }
 
+spec fn has_pot_for(servings: Int, recipe: Recipe, pots: [Pot]) -> Bool {
+  any pot in pots {
+    pot.count > 0 and pot.vessel == recipe.vessel and fits(servings, recipe, pot)
+  }
+}
+
+// A dish goes uncooked only if there's no way to cook it in 200 potfuls.
+pub spec fn obstacle_to(servings: Int, recipe: Recipe, pots: [Pot]) -> Obstacle? {
+  if servings == 0 { return none }
+  if not has_pot_for(1, recipe, pots) { return Obstacle.no_pot }
+  if not has_pot_for(servings.ceil_div(200), recipe, pots) { return Obstacle.too_many_batches }
+  none
+}
+
 // The most servings that one potful can make.
 pub fn capacity(pot: Pot, recipe: Recipe) -> Size {
   claim fits(result, recipe, pot) and not fits(result + 1, recipe, pot)
@@ -39,13 +53,31 @@ fn can_cook(pot: Pot, recipe: Recipe) -> Bool {
 
 // Chooses the pots, and then fills them evenly, so that the last doesn't get a scraping that burns.
 pub fn split(recipe: Recipe, servings: Size, pots: [Pot], turns: Turns) -> List<Batch> {
-  claim if succeeds { result.sum(batch => batch.servings) == servings }
+  claim succeeds == (obstacle_to(servings, recipe, pots) is none)
+  claim if fails :no_pot { obstacle_to(servings, recipe, pots) == Obstacle.no_pot }
+  claim if fails :too_many_batches {
+    obstacle_to(servings, recipe, pots) == Obstacle.too_many_batches
+  }
+
+  claim if succeeds {
+    result.sum(batch => batch.servings) == servings and result.size <= 200
+  }
+
   claim if succeeds {
     every batch in result { is_safe(batch, recipe, pots) }
   }
 
   if servings == 0 { return [] }
-  full = full_batches(recipe, servings, pots.filter(pot => can_cook(pot, recipe)), turns)
+  usable = pots.filter(pot => can_cook(pot, recipe))
+  if usable.is_empty() { fail Obstacle.no_pot }
+  large = usable.filter(pot => capacity(pot, recipe) * max_batches >= servings)
+  if large.is_empty() { fail Obstacle.too_many_batches }
+
+  // Small pots can finish sooner and yet take too many potfuls, and then it waits for large ones.
+  full = full_batches(recipe, servings, usable, turns) catch _ {
+    full_batches(recipe, servings, large, turns)
+  }
+
   shares = share_out(servings, full.map(batch => batch.servings))
   List.filled_by(full.size, at => Batch { ..full[at], servings: shares[at] })
 }
@@ -62,17 +94,23 @@ fn share_out(servings: Size, capacities: [Int]) -> List<Int> {
 // Returns enough full pots for the servings. It finishes in the earliest round that it can, and
 // then prefers few potfuls, ending with the smallest pot that takes what's left.
 fn full_batches(recipe: Recipe, servings: Size, pots: [Pot], earlier: Turns) -> List<Batch> {
-  claim if succeeds { result.sum(batch => batch.servings) >= servings }
+  spec are_large = every pot in pots { capacity(pot, recipe) * max_batches >= servings }
+  claim if are_large { succeeds }
+  claim if succeeds {
+    result.sum(batch => batch.servings) >= servings and result.size <= max_batches
+  }
+
   claim if succeeds {
     every batch in result {
       pots.has(batch.pot) and batch.servings == capacity(batch.pot, recipe)
     }
   }
 
-  if pots.is_empty() { fail Obstacle.no_pot }
   rounds = rounds_needed(recipe, servings, pots, earlier)
   var batches = List<Batch>(), turns = copy earlier, left: Int = servings
   while left > 0 {
+    invariant if are_large { (servings - left) * max_batches >= batches.size * servings }
+
     if batches.size == max_batches { fail Obstacle.too_many_batches }
     free = pots.filter(pot => free_turns(pot, rounds, turns) > 0)
     pot = best_fit(free, recipe, left) else panic("there were too few rounds")

@@ -38,6 +38,20 @@ test "there's a limit to a dish's potfuls" {
   expect split(rice, 8001, [small], Map()) fails :too_many_batches
 }
 
+// Using every pot would finish in four rounds, but would take over 200 potfuls.
+test "small pots don't cost a dish its cards when a big one can cook it" {
+  ramekins = Pot { id: 3, name: "Ramekin", litres: 0.7, count: 99 }
+  batches = split(rice, 1000, [ramekins, Pot { ..big, count: 1 }], Map())
+  expect batches.map(batch => batch.servings) == [143, 143, 143, 143, 143, 143, 142]
+}
+
+test "nor do they when the big ones are busy" {
+  var turns = Turns()
+  turns[big.id] = 600
+  batches = split(rice, 8001, [small, big], turns)
+  expect batches.size == 51 and batches[0].round() == 301
+}
+
 test "no potful is empty, or could be done without" (
   recipe: Recipe,
   servings: u16,
@@ -49,7 +63,8 @@ test "no potful is empty, or could be done without" (
     match obstacle {
       :no_pot => { expect usable.is_empty() }
       :too_many_batches => {
-        expect usable.any(pot => capacity(pot, recipe) * 200 < servings)
+        expect not usable.is_empty()
+        expect usable.all(pot => capacity(pot, recipe) * 200 < servings)
       }
     }
 

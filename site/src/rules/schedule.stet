@@ -12,8 +12,14 @@ pub data Potful { order: Order, batch: Batch, number: Int, total: Int }
 
 spec fn is_sound(cooking: Cooking, pots: [Pot]) -> Bool {
   cooked = cooking.batches.sum(batch => batch.servings)
-  (cooking.obstacle is not none or cooked == cooking.order.servings)
-    and every batch in cooking.batches { batches.is_safe(batch, cooking.order.dish.recipe, pots) }
+  recipe = cooking.order.dish.recipe
+  cooking.obstacle == batches.obstacle_to(cooking.order.servings, recipe, pots)
+    and (if cooking.obstacle is none {
+      cooked == cooking.order.servings
+    } else {
+      cooking.batches.size == 0
+    })
+    and every batch in cooking.batches { batches.is_safe(batch, recipe, pots) }
 }
 
 // The dishes choose their pots in the order of the menu.

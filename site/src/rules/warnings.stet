@@ -21,6 +21,8 @@ pub fn about_course(course: Course, groups: [Group]) -> List<Text> {
 }
 
 pub fn about_cooking(cooking: Cooking) -> Text? {
+  claim (result is none) == (cooking.obstacle is none)
+
   dish = cooking.order.dish
   vessel = dish.recipe.vessel.label
   match try cooking.obstacle {
