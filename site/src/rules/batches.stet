@@ -26,6 +26,27 @@ pub spec fn is_safe(batch: Batch, recipe: Recipe, pots: [Pot]) -> Bool {
   is_hers and batch.pot.vessel == recipe.vessel and fits(batch.servings, recipe, batch.pot)
 }
 
+// If the two are in pots of one size, `later` has a later turn.
+pub spec fn waits_for(later: Batch, earlier: Batch) -> Bool {
+  later.pot.id != earlier.pot.id or later.turn > earlier.turn
+}
+
+pub spec fn are_in_turn(batches: [Batch]) -> Bool {
+  every later in 0..batches.size {
+    every earlier in 0..later { waits_for(batches[later], batches[earlier]) }
+  }
+}
+
+// The batches take no turn that `turns` has given out already.
+pub spec fn are_queued(batches: [Batch], turns: Turns) -> Bool {
+  are_in_turn(batches) and every batch in batches { batch.turn >= (turns.get(batch.pot.id) else 0) }
+}
+
+// `turns` has given out these batches' turns.
+pub spec fn are_counted(batches: [Batch], turns: Turns) -> Bool {
+  every batch in batches { batch.turn < (turns.get(batch.pot.id) else 0) }
+}
+
 spec fn has_pot_for(servings: Int, recipe: Recipe, pots: [Pot]) -> Bool {
   any pot in pots {
     pot.count > 0 and pot.vessel == recipe.vessel and fits(servings, recipe, pot)
@@ -64,8 +85,10 @@ pub fn split(recipe: Recipe, servings: Size, pots: [Pot], turns: Turns) -> List<
   }
 
   claim if succeeds {
-    every batch in result { is_safe(batch, recipe, pots) }
+    every batch in result { is_safe(batch, recipe, pots) and batch.servings > 0 }
   }
+
+  claim if succeeds { are_queued(result, turns) }
 
   if servings == 0 { return [] }
   usable = pots.filter(pot => can_cook(pot, recipe))
@@ -86,6 +109,9 @@ fn share_out(servings: Size, capacities: [Int]) -> List<Int> {
   require 0 < servings <= capacities.sum() and capacities.all(room => room >= 0)
   claim result.size == capacities.size and result.sum() == servings
   claim every at, share in result { share <= capacities[at] }
+  claim if every room in capacities { capacities.sum() - room < servings } {
+    every share in result { share > 0 }
+  }
 
   shares = Whole.units(servings).split_by_weights(capacities) else panic("the pots have no room")
   shares.map(share => share.units)
@@ -106,10 +132,31 @@ fn full_batches(recipe: Recipe, servings: Size, pots: [Pot], earlier: Turns) -> 
     }
   }
 
+  claim if succeeds { are_queued(result, earlier) }
+
+  // None of them could be done without.
+  claim if succeeds {
+    every batch in result { result.sum(it => it.servings) - batch.servings < servings }
+  }
+
   rounds = rounds_needed(recipe, servings, pots, earlier)
   var batches = List<Batch>(), turns = copy earlier, left: Int = servings
   while left > 0 {
     invariant if are_large { (servings - left) * max_batches >= batches.size * servings }
+    invariant batches.sum(batch => batch.servings) == servings - left
+    invariant are_queued(batches, earlier) and are_counted(batches, turns)
+    invariant every id: Int { (turns.get(id) else 0) >= (earlier.get(id) else 0) }
+
+    // The pots get no larger, so the last one's spare room is less than any of them holds.
+    invariant every batch in batches {
+      if left > 0 {
+        every pot in pots {
+          free_turns(pot, rounds, turns) == 0 or capacity(pot, recipe) <= batch.servings
+        }
+      } else {
+        batch.servings + left > 0
+      }
+    }
 
     if batches.size == max_batches { fail Obstacle.too_many_batches }
     free = pots.filter(pot => free_turns(pot, rounds, turns) > 0)
@@ -123,6 +170,12 @@ fn full_batches(recipe: Recipe, servings: Size, pots: [Pot], earlier: Turns) -> 
 }
 
 fn best_fit(pots: [Pot], recipe: Recipe, servings: Int) -> Pot? {
+  claim if result is some(best) {
+    pots.has(best)
+      and (capacity(best, recipe) >= servings
+        or every pot in pots { capacity(pot, recipe) <= capacity(best, recipe) })
+  }
+
   pots.min_by(pot => {
     spare = capacity(pot, recipe) - servings
     (spare < 0, spare.abs())

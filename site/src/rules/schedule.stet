@@ -19,7 +19,13 @@ spec fn is_sound(cooking: Cooking, pots: [Pot]) -> Bool {
     } else {
       cooking.batches.size == 0
     })
-    and every batch in cooking.batches { batches.is_safe(batch, recipe, pots) }
+    and every batch in cooking.batches {
+      batches.is_safe(batch, recipe, pots) and batch.servings > 0
+    }
+}
+
+spec fn all_batches(cookings: [Cooking]) -> [Batch] {
+  cookings.flat_map(cooking => cooking.batches)
 }
 
 // The dishes choose their pots in the order of the menu.
@@ -27,19 +33,33 @@ pub fn schedule(orders: [Order], pots: [Pot]) -> List<Cooking> {
   claim result.size == orders.size
   claim every at, cooking in result { identical(cooking.order, orders[at]) }
   claim every cooking in result { is_sound(cooking, pots) }
+  claim batches.are_in_turn(all_batches(result))
 
   var cookings = List<Cooking>(), turns = Turns()
   for order in orders {
+    invariant batches.are_in_turn(all_batches(cookings))
+      and batches.are_counted(all_batches(cookings), turns)
+
     cooking = cook(order, pots, turns)
-    for batch in cooking.batches { turns.get_or_insert(batch.pot.id, 0) += 1 }
+    take_turns(edit turns, cooking.batches)
     cookings.push(cooking)
   }
 
   cookings
 }
 
+fn take_turns(edit turns: Turns, taken: [Batch]) {
+  claim batches.are_counted(taken, turns)
+  claim every id: Int { (turns.get(id) else 0) >= ((old turns).get(id) else 0) }
+
+  for batch in taken {
+    turns[batch.pot.id] = max(turns.get(batch.pot.id) else 0, batch.turn + 1)
+  }
+}
+
 fn cook(order: Order, pots: [Pot], turns: Turns) -> Cooking {
   claim identical(result.order, order) and is_sound(result, pots)
+  claim batches.are_queued(result.batches, turns)
 
   split = batches.split(order.dish.recipe, order.servings, pots, turns) catch obstacle {
     return Cooking { order, obstacle }
