@@ -26,7 +26,7 @@ pub live can_redo = @history.can_redo()
 pub live plan = @saved.value
 pub live orders = servings.orders(@plan)
 live cookings = schedule.schedule(@orders, @plan.pots)
-pub live potfuls = @cookings.flat_map(it => it.potfuls())
+pub live potfuls = schedule.potfuls(@cookings)
 pub live items = market.shopping_list(@plan.ingredients, @orders)
 
 pub live pot_warnings = @cookings.filter_map(warnings.about_cooking)

@@ -194,9 +194,21 @@ fn free_turns(pot: Pot, rounds: Int, turns: Turns) -> Int {
 }
 
 // Every pot can be on the fire once in each round. Rounds are numbered from 1.
-pub fn Batch.round(self) -> Int { @turn / @pot.count + 1 }
+pub fn Batch.round(self) -> Int {
+  claim (result - 1) * @pot.count <= @turn < result * @pot.count
 
-// Pots of the same size are told apart by a number, as in "Iron pot 2".
+  @turn / @pot.count + 1
+}
+
+// Pots of the same size are told apart by a number, as in "Iron pot 2". So two turns never come to
+// the same pot in the same round.
+pub fn Batch.pot_number(self) -> Int {
+  claim 1 <= result <= @pot.count
+  claim @turn == (@round() - 1) * @pot.count + result - 1
+
+  @turn % @pot.count + 1
+}
+
 pub fn Batch.pot_name(self) -> Text {
-  if @pot.count == 1 { @pot.name } else { "{@pot.name} {@turn % @pot.count + 1}" }
+  if @pot.count == 1 { @pot.name } else { "{@pot.name} {@pot_number()}" }
 }

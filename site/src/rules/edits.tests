@@ -69,7 +69,7 @@ test "whatever she does, the saved plan can be read again" (steps: List<Step>) {
 test "what's bought covers all that the cards call for" (steps: List<Step>) {
   party = example_after(steps)
   orders = servings.orders(party)
-  cards = schedule.schedule(orders, party.pots).flat_map(it => it.potfuls())
+  cards = schedule.potfuls(schedule.schedule(orders, party.pots))
   expect cards.all(card => card.percent_full() <= card.batch.pot.fill_line)
   for item in market.shopping_list(party.ingredients, orders) {
     ingredient = item.ingredient

@@ -1,6 +1,6 @@
 // Shares the pots among all the dishes.
 import ./batches { Batch, Obstacle, Turns }
-import ./needs { Millionths, one }
+import ./needs { Millionths, Use, one }
 import ./plan { Pot }
 import ./servings { Order }
 
@@ -70,14 +70,82 @@ fn cook(order: Order, pots: [Pot], turns: Turns) -> Cooking {
 
 // Returns the dish's cards, numbered in the order that they go on the fire.
 pub fn Cooking.potfuls(self) -> List<Potful> {
+  claim is_permutation(result.map(card => card.batch), @batches)
+  claim every at, card in result {
+    identical(card.order, @order) and card.number == at + 1 and card.total == result.size
+  }
+
+  claim every dish_id: Int {
+    on_cards(dish_id, result)
+      == if @order.dish.id == dish_id { @batches.sum(batch => batch.servings) } else { 0 }
+  }
+
   in_order = @batches.sorted_by(batch => batch.round())
   List.filled_by(in_order.size, at => {
     Potful { order: @order, batch: in_order[at], number: at + 1, total: in_order.size }
   })
 }
 
+// Returns all the cards for the party.
+pub fn potfuls(cookings: [Cooking]) -> List<Potful> {
+  claim every card in result {
+    any cooking in cookings {
+      identical(card.order, cooking.order) and cooking.batches.has(card.batch)
+    }
+  }
+
+  claim is_permutation(result.map(card => card.batch), all_batches(cookings))
+  claim every dish_id: Int { on_cards(dish_id, result) == in_batches(dish_id, cookings) }
+
+  var cards = List<Potful>()
+  for at, cooking in cookings {
+    invariant every dish_id: Int {
+      on_cards(dish_id, cards) == in_batches(dish_id, cookings[..at])
+    }
+
+    cards.append(cooking.potfuls())
+  }
+
+  cards
+}
+
+pub spec fn on_cards(dish_id: Int, cards: [Potful]) -> Int {
+  cards.sum(card => if card.order.dish.id == dish_id { card.batch.servings } else { 0 })
+}
+
+spec fn in_batches(dish_id: Int, cookings: [Cooking]) -> Int {
+  cookings.sum(cooking => if cooking.order.dish.id == dish_id {
+    cooking.batches.sum(batch => batch.servings)
+  } else {
+    0
+  })
+}
+
+// The lines on the card, which are for this potful's servings and not the whole dish's.
+pub fn Potful.uses(self) -> List<Use> {
+  claim result.map(use => use.line) == @order.dish.recipe.lines
+  claim every use in result {
+    identical(use.order.dish, @order.dish) and use.order.servings == @batch.servings
+  }
+
+  order = Order { dish: @order.dish, servings: @batch.servings }
+  order.dish.recipe.lines.map(line => Use { order, line })
+}
+
 // The room that the food takes at its fullest.
 pub fn Potful.litres(self) -> Millionths {
+  claim needs.is_scaled(
+    result,
+    @order.dish.recipe.litres.units * 100_000,
+    @order.dish.recipe,
+    @batch.servings,
+  )
+
+  // What the card says is in the pot is never over the fill line.
+  claim if batches.fits(@batch.servings, @order.dish.recipe, @batch.pot) {
+    result * 100 <= @batch.pot.litres.units * 100_000 * @batch.pot.fill_line
+  }
+
   recipe = @order.dish.recipe
   needs.scale(one * recipe.litres.units / 10, recipe, @batch.servings)
 }
@@ -85,3 +153,26 @@ pub fn Potful.litres(self) -> Millionths {
 pub fn Potful.pot_litres(self) -> Millionths { one * @batch.pot.litres.units / 10 }
 
 pub fn Potful.percent_full(self) -> Int { Int(@litres() * 100 / @pot_litres()) }
+
+// Each card is safe, and a dish that can be cooked has all of its servings on its cards.
+spec fn are_right(cards: [Potful], orders: [Order], pots: [Pot]) -> Bool {
+  (every card in cards {
+    batches.is_safe(card.batch, card.order.dish.recipe, pots) and card.batch.servings > 0
+  })
+    and (every dish_id: Int { on_cards(dish_id, cards) == to_cook(dish_id, orders, pots) })
+    and cards.all_distinct(card => (card.batch.pot.id, card.batch.turn))
+}
+
+spec fn to_cook(dish_id: Int, orders: [Order], pots: [Pot]) -> Int {
+  orders.sum(order => {
+    can_cook = batches.obstacle_to(order.servings, order.dish.recipe, pots) is none
+    if order.dish.id == dish_id and can_cook { order.servings } else { 0 }
+  })
+}
+
+// From the orders to the cards that the cooks are handed.
+pub proof fn cards_keep_the_rules(orders: [Order], pots: [Pot]) {
+  claim if schedule(orders, pots) returns cookings {
+    if potfuls(cookings) returns cards { are_right(cards, orders, pots) }
+  }
+}

@@ -9,7 +9,7 @@ const kitchen = [
 fn cards(amounts: [u8]) -> List<Potful> {
   dish = Dish { id: 3, name: "Soup", recipe: Recipe { cooking_loss: 0, portion_ml: 1000 } }
   orders = amounts.map(amount => Order { dish, servings: amount })
-  schedule(orders, kitchen).flat_map(cooking => cooking.potfuls())
+  potfuls(schedule(orders, kitchen))
 }
 
 test "a later dish waits for the pots that an earlier one took" {
@@ -28,4 +28,21 @@ test "a later dish waits for the pots that an earlier one took" {
 test "no pot cooks two things in one round" (amounts: List<u8>) {
   slots = cards(amounts).map(card => (card.batch.pot_name(), card.batch.round()))
   expect Set.of(slots).size == slots.size
+}
+
+// The proofs would be content with a panic. A plan whose pots share an id is refused when it's
+// read.
+test "any dishes in any kitchen get their cards" (dishes: List<(Recipe, u16)>, drawn: List<Pot>) {
+  pots = List.filled_by(drawn.size, at => Pot { ..drawn[at], id: at })
+  orders = List.filled_by(dishes.size, at => {
+    Order { dish: Dish { id: at, name: "Dish", recipe: dishes[at].0 }, servings: dishes[at].1 }
+  })
+
+  all = potfuls(schedule(orders, pots))
+  slots = all.map(card => (card.batch.pot.id, card.batch.pot_number(), card.batch.round()))
+  expect Set.of(slots).size == slots.size
+  for at, card in all {
+    expect card.percent_full() <= card.batch.pot.fill_line
+    if card.number > 1 { expect all[at - 1].batch.round() <= card.batch.round() }
+  }
 }

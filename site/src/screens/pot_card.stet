@@ -5,7 +5,6 @@ import ../rules/figures
 import ../rules/measures
 import ../rules/needs { Use }
 import ../rules/schedule { Potful }
-import ../rules/servings { Order }
 import ./pot_drawing { PotDrawing }
 
 pub view PotCard(potful: Potful) {
@@ -28,9 +27,7 @@ pub view PotCard(potful: Potful) {
       </ul>
     </div>
     <ul class="lines">
-      for line in dish.recipe.lines {
-        <CardLine use={Use { order: Order { dish, servings: batch.servings }, line }}/>
-      }
+      for use in potful.uses() key use.line.id { <CardLine use={use}/> }
       if dish.recipe.lines.is_empty() {
         <li class="warning">"Its recipe has no ingredients yet."</li>
       }
