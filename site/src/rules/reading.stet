@@ -3,13 +3,30 @@ import json
 import ./plan { Plan }
 import ./words
 
+// What the other proofs need of a plan. They tell dishes, pots and ingredients apart by their ids,
+// and would leave a line off the list if its ingredient were missing.
+spec fn has_good_ids(found: Plan) -> Bool {
+  found.pots.all_distinct(it => it.id)
+    and found.ingredients.all_distinct(it => it.id)
+    and found.courses.flat_map(course => course.dishes).all_distinct(it => it.id)
+    and every course in found.courses {
+      every dish in course.dishes {
+        every line in dish.recipe.lines { found.ingredients.any(it => it.id == line.ingredient_id) }
+      }
+    }
+}
+
 pub fn read_plan(text: Str) -> Plan? {
+  claim if result is some(plan) { has_good_ids(plan) }
+
   found = try json.try_decode<Plan>(text)
   if is_sound(found) { found } else { none }
 }
 
 // The page's own edits keep all of this true. The title tells a plan from any other JSON object.
 pub fn is_sound(found: Plan) -> Bool {
+  claim if result { has_good_ids(found) }
+
   lines = found.dishes().flat_map(dish => dish.recipe.lines)
   not found.title.is_blank()
     and has_distinct_ids(found)

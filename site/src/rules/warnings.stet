@@ -8,6 +8,11 @@ import ./schedule { Cooking }
 import ./servings
 
 pub fn about_course(course: Course, groups: [Group]) -> List<Text> {
+  // Guests never go without a course unless she's told.
+  claim if not course.is_served() and groups.any(group => servings.planned(course, group) > 0) {
+    result.size > 0
+  }
+
   eaters = groups.filter(group => servings.planned(course, group) > 0)
   if not eaters.is_empty() and not course.is_served() {
     return ["{course.name} has no dish on the menu, so none of its servings will be cooked."]
