@@ -4,69 +4,19 @@ import ../example
 import ./buying
 import ./market
 import ./needs { Use }
-import ./plan { Guests, Litres, Recipe }
+import ./measures { size_of }
+import ./plan { Recipe }
+import ./random_edits { Step, Word, apply, example_after, rename }
 import ./reading { read_plan }
 import ./schedule
 import ./servings { Order }
-
-type Id = Int where 1 <= it <= 5
-
-table Word | text: Str {
-  derica   | "Dericas"
-  litre    | "litre"
-  onion    | "onion"
-}
-
-type Step =
-  | add_group(Guests)
-  | remove_group(Id)
-  | add_dish(Id)
-  | remove_dish(Id)
-  | move_dish(Id, Id)
-  | add_line(Id, Word, Amount, Word)
-  | add_pot(Litres)
-  | remove_ingredient(Id)
-  | change_unit(Id, Unit)
-  | convert(Id, Word, Amount)
-
-fn apply(edit party: Plan, step: Step) {
-  match step {
-    :add_group(guests) => {
-      add_group(edit party, "More")
-      party.groups[party.groups.size - 1].guests = guests
-    }
-    :remove_group(id) => remove_group(edit party, id)
-    :add_dish(course_id) => add_dish(edit party, course_id, "Another")
-    :remove_dish(id) => remove_dish(edit party, id)
-    :move_dish(id, course_id) => move_dish(edit party, id, course_id)
-    :add_line(id, name, amount, measure) =>
-      add_line(edit party, id, name.text, amount, measure.text)
-    :add_pot(litres) => {
-      add_pot(edit party, "Spare")
-      party.pots[party.pots.size - 1].litres = litres
-    }
-    :remove_ingredient(id) => remove_ingredient(edit party, id)
-    :change_unit(id, unit) => if edit party.ingredient(id) is some(found) {
-      change_unit(edit found, unit)
-    }
-    :convert(id, measure, size) => if edit party.ingredient(id) is some(found) {
-      set_conversion(edit found, measure.text, size)
-    }
-  }
-}
-
-fn example_after(steps: [Step]) -> Plan {
-  var party = example.party()
-  for step in steps { apply(edit party, step) }
-  party
-}
 
 test "whatever she does, the saved plan can be read again" (steps: List<Step>) {
   party = example_after(steps)
   expect read_plan(json.encode(party)) == party
 }
 
-test "what's bought covers all that the cards call for" (steps: List<Step>) {
+test "what's bought and in the store covers all that the cards call for" (steps: List<Step>) {
   party = example_after(steps)
   orders = servings.orders(party)
   cards = schedule.potfuls(schedule.schedule(orders, party.pots))
@@ -81,11 +31,63 @@ test "what's bought covers all that the cards call for" (steps: List<Step>) {
       }
     }
 
-    trimmed = buying.contents(item.lots) * (100 - ingredient.trim_loss) / 100
+    at_hand = buying.contents(item.lots) + ingredient.in_store.units * 1000
+    trimmed = at_hand * (100 - ingredient.trim_loss) / 100
 
     // The one millionth allows for rounding down after the trimming loss.
     expect item.lacks_market_measure() or trimmed + 1 >= called_for
   }
+}
+
+fn line_sizes(party: Plan) -> List<Amount?> {
+  party.dishes().flat_map(dish => dish.recipe.lines).map(line => {
+    size_of(
+      party.ingredient(line.ingredient_id) else panic("a line has no ingredient"),
+      line.measure,
+    )
+  })
+}
+
+test "renaming a measure never changes what a line comes to, though it may flag it" {
+  party = example.party()
+  name = each(Word.all).text
+  sizes = line_sizes(party)
+  for ingredient in party.ingredients {
+    for measure in ingredient.measures {
+      var renamed = copy party
+      rename(edit renamed, ingredient.id, measure.id, name)
+      is_standard = standard_size(name, ingredient.unit) is not none
+      for at, size in line_sizes(renamed) {
+        expect sizes[at] is none or size == sizes[at] or (is_standard and size is none)
+      }
+    }
+  }
+}
+
+test "no edit leaves a removed group's tastes, or loses a dish that wasn't removed" (
+  steps: List<Step>,
+) {
+  var party = example.party()
+  for step in steps {
+    dish_ids = party.dishes().map(it => it.id)
+    apply(edit party, step)
+    if step is not :remove_dish(_) | :remove_course(_) {
+      expect dish_ids.all(id => party.dish(id) is not none)
+    }
+
+    group_ids = party.courses.flat_map(it => it.helpings.keys())
+      + party.dishes().flat_map(it => it.appetites.keys())
+    expect group_ids.all(id => party.group(id) is not none)
+  }
+}
+
+test "a change of unit forgets the sizes and the store, and the same unit doesn't" {
+  rice = Ingredient { ..example.party().ingredients[0], in_store: 5 }
+  var changed = copy rice
+  change_unit(edit changed, :kg)
+  expect changed == rice
+  change_unit(edit changed, :litre)
+  expect changed.in_store == 0 and changed.measures.all(it => it.size is none)
 }
 
 test "the largest numbers that she can type don't overflow" {
