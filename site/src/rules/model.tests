@@ -1,0 +1,133 @@
+// Compares whole plans with a slow, plain reading of the README, which calls none of the rules.
+import ./buying { Lot }
+import ./market
+import ./plan { Course, Dish, Group, Ingredient, Plan }
+import ./random_edits { Step, example_after }
+import ./servings
+
+// Each dish gets its share rounded down, and the odd servings go to those that lost the most.
+fn shares(course: Course, group: Group) -> List<Int> {
+  wanted = (group.guests * (course.helpings.get(group.id)?.units else 100) + 99) / 100
+  var scores =
+    course.dishes.map(it => if it.is_served { Int(it.appetites.get(group.id) else 5) } else { 0 })
+  if scores.sum() == 0 {
+    scores = course.dishes.map(it => if it.is_served { 1 } else { 0 })
+  }
+
+  whole = scores.sum()
+  if whole == 0 { return scores }
+
+  var given = scores.map(score => wanted * score / whole)
+  while given.sum() < wanted {
+    var neediest = 0
+    for at in 0..scores.size {
+      if wanted * scores[at] - given[at] * whole
+          > wanted * scores[neediest] - given[neediest] * whole {
+        neediest = at
+      }
+    }
+
+    given[neediest] += 1
+  }
+
+  given
+}
+
+fn cooked(party: Plan) -> List<(Dish, Int)> {
+  var found = List<(Dish, Int)>()
+  for course in party.courses {
+    for at, dish in course.dishes {
+      count = party.groups.sum(group => shares(course, group)[at])
+      if count > 0 { found.push((dish, count)) }
+    }
+  }
+
+  found
+}
+
+// This is enough for the words that the example and the steps use.
+fn singular(word: Str) -> Text {
+  lower = word.lower_ascii()
+  lower.strip_suffix("s") else lower
+}
+
+fn thousandths_in(ingredient: Ingredient, word: Str) -> Int? {
+  match (ingredient.unit, singular(word)[..]) {
+    (:kg, "kg") | (:litre, "litre") => 1000
+    (:kg, "g") | (:litre, "ml") => 1
+    else => (try (try ingredient.measures.first_where(
+      it => singular(it.name) == singular(word)
+    )).size).units
+  }
+}
+
+// `to_buy` is in millionths.
+data Entry { name: Text, to_buy: i128, unknown: Set<Text> }
+
+fn entry_for(ingredient: Ingredient, dishes: [(Dish, Int)]) -> Entry? {
+  var is_used = false, in_pots: i128 = 0, unknown = Set<Text>()
+  for (dish, count) in dishes {
+    recipe = dish.recipe
+    yield_ml = recipe.litres.units * 100 * (100 - recipe.cooking_loss) / 100
+    for line in recipe.lines {
+      if line.ingredient_id != ingredient.id { continue }
+      is_used = true
+      if thousandths_in(ingredient, line.measure) is some(size) {
+        in_pots += i128(line.amount.units) * size * count * recipe.portion_ml / yield_ml
+      } else {
+        unknown.add(singular(line.measure))
+      }
+    }
+  }
+
+  if not is_used { return none }
+  for measure in ingredient.measures {
+    if measure.is_sold and thousandths_in(ingredient, measure.name) is none {
+      unknown.add(singular(measure.name))
+    }
+  }
+
+  to_buy = max(0, in_pots * 100 / (100 - ingredient.trim_loss) - ingredient.in_store.units * 1000)
+  Entry { name: ingredient.name, to_buy, unknown }
+}
+
+test "the servings and the list agree with a plain model" (steps: List<Step>) {
+  party = example_after(steps)
+  dishes = cooked(party)
+  orders = servings.orders(party)
+  expect orders.map(it => (it.dish.id, Int(it.servings)))
+    == dishes.map(((dish, count)) => (dish.id, count))
+
+  items = market.shopping_list(party.ingredients, orders)
+  listed = items.map(item => Entry {
+    name: item.ingredient.name,
+    to_buy: item.to_buy,
+    unknown: Set.of(item.unknown_measures().map(singular)),
+  })
+
+  expect listed == party.ingredients.filter_map(it => entry_for(it, dishes))
+}
+
+fn naira_for(lots: [Lot], ingredient: Ingredient) -> i128 {
+  lots.sum(
+    lot => lot.count
+      * (ingredient.measures.first_where(it => it.name == lot.offer.name)?.price else 0)
+  )
+}
+
+test "less than the smallest measure is spare, unless buying more is cheaper" (steps: List<Step>) {
+  party = example_after(steps)
+  orders = servings.orders(party)
+  for item in market.shopping_list(party.ingredients, orders) {
+    sold = item.ingredient.measures.filter(it => it.is_sold)
+    smallest = sold.filter_map(it => thousandths_in(item.ingredient, it.name)).min() else continue
+    var unpriced = copy item.ingredient
+    for edit measure in unpriced.measures { measure.price = none }
+    closest = copy market.shopping_list([unpriced], orders)[0].lots
+    expect 0 <= closest.sum(lot => lot.count * lot.offer.size) - item.to_buy < smallest * 1000
+
+    is_same = item.lots.map(lot => (lot.offer.name, lot.count))
+      == closest.map(lot => (lot.offer.name, lot.count))
+    expect is_same or naira_for(item.lots, item.ingredient) < naira_for(closest, item.ingredient)
+  }
+}
