@@ -90,6 +90,19 @@ test "a change of unit forgets the sizes and the store, and the same unit doesn'
   expect changed.in_store == 0 and changed.measures.all(it => it.size is none)
 }
 
+test "an ingredient that's typed in capitals is added up with its namesake" {
+  var party = example.party()
+  add_line(edit party, 6, "Bitter leaf", 1, "kg")
+  add_line(edit party, 7, "BITTER LEAF", 1, "kg")
+  expect party.ingredients.size == example.party().ingredients.size + 1
+}
+
+test "a plan that was saved with both spellings still opens" {
+  var party = example.party()
+  (party.ingredients[0].name, party.ingredients[1].name) = ("Bitter leaf", "BITTER LEAF")
+  expect read_plan(json.encode(party)) == party
+}
+
 test "the largest numbers that she can type don't overflow" {
   groups = List.filled_by(100, id => Group { id, name: "Crowd", guests: 50_000 })
   lines = [Line { id: 1, ingredient_id: 1, amount: 10_000, measure: "silo" }]

@@ -1,5 +1,6 @@
 // Reads a plan that was saved, and that may have been edited by hand since.
 import json
+import unicode
 import ./plan { Plan }
 import ./words
 
@@ -45,10 +46,13 @@ fn has_distinct_ids(found: Plan) -> Bool {
 }
 
 fn has_distinct_names(found: Plan) -> Bool {
-  are_distinct(found.ingredients.map(it => words.key(it.name)))
+  are_distinct(found.ingredients.map(it => saved_key(it.name)))
     and found.ingredients.all(
-      ingredient => are_distinct(ingredient.measures.map(it => words.key(it.name)))
+      ingredient => are_distinct(ingredient.measures.map(it => saved_key(it.name)))
     )
 }
+
+// "LEAF" and "leaf" were once told apart, and a plan that was saved with both still has to open.
+fn saved_key(name: Str) -> (Text, Text) { (words.key(name), unicode.name_key(words.plural(name))) }
 
 fn are_distinct<T: Key + Copy + Owned>(values: [T]) -> Bool { Set.of(values).size == values.size }

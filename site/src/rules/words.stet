@@ -26,7 +26,7 @@ pub fn without_repeats(words: [Text]) -> List<Text> {
   names
 }
 
-pub fn key(name: Str) -> Text { unicode.name_key(plural(name)) }
+pub fn key(name: Str) -> Text { unicode.name_key(plural(name.lower_ascii())) }
 
 pub fn plural(name: Str) -> Text {
   (noun, rest) = name.trim().cut_text(" of ")
@@ -46,3 +46,10 @@ expect ["bag", "bunch", "glass", "leaf", "kg", "cups", "tin of 400 g"].map(plura
 
 expect is_same_word("Paint Bucket ", "paint buckets") and is_same_word("BUNCH", "bunches")
 expect is_same_word("tomato", "Tomatoes") and not is_same_word("basket", "small basket")
+
+test "capitals make no difference to a name" {
+  name = each("Bitter leaf", "loaf", "tin of milk", "bunch of ugu")
+  expect is_same_word(name.upper_ascii(), name) and is_same_word(name.upper_ascii(), plural(name))
+}
+
+test "nor do they to any other text" (name: Text) { expect is_same_word(name.upper_ascii(), name) }
