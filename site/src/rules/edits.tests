@@ -103,6 +103,29 @@ test "a plan that was saved with both spellings still opens" {
   expect read_plan(json.encode(party)) == party
 }
 
+test "a new ingredient is added up in the unit of its first measure" {
+  (measure, unit) =
+    each(("ml", Unit.litre), ("pieces", Unit.piece), ("g", Unit.kg), ("tin", Unit.kg))
+  var party = example.party()
+  add_line(edit party, 1, "Milk", 1, measure)
+  expect party.ingredient_named("Milk")?.unit == unit
+}
+
+test "a conversion that she gives is the one that's used" {
+  var rice = copy example.party().ingredients[0]
+  name = each("Dericas", "mudu")
+  set_conversion(edit rice, name, 1.3)
+  expect size_of(rice, name) == 1.3 and size_of(rice, "bag") == 50
+}
+
+test "a new party has no guests or ticks, and keeps the rest" {
+  var party = example.party()
+  party.ingredients[0].ticked_as = "1 bag"
+  start_new_party(edit party)
+  expect party.groups.is_empty() and party.ingredients == example.party().ingredients
+  expect party.pots == example.party().pots
+}
+
 test "the largest numbers that she can type don't overflow" {
   groups = List.filled_by(100, id => Group { id, name: "Crowd", guests: 50_000 })
   lines = [Line { id: 1, ingredient_id: 1, amount: 10_000, measure: "silo" }]

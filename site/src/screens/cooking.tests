@@ -1,5 +1,7 @@
 import test_tabs { css, open_tab }
-import ./steps { enter }
+import ../example
+import ../rules/plan { Pot }
+import ./steps { enter, open_plan }
 
 with test_tabs
 
@@ -32,4 +34,27 @@ test "a measure with no conversion is still scaled, and is flagged" {
   tab = open_tab("/?screen=cards")
   expect tab.texts(css("[aria-label='Efo riro 1'] .lines li"))
     .has("Crayfish no conversion 9.24 handfuls")
+}
+
+// The pot holds 194 servings of jollof, 205 of fried rice and 200 of pounded yam.
+test "with one pot, each potful has a round of its own" {
+  var saved = example.party()
+  saved.pots = [Pot { id: 1, name: "Only pot", litres: 100 }]
+  tab = open_plan("/?screen=cards", saved)
+  expect tab.texts(css(".pot-card h3"))[..5]
+    == ["Party jollof", "Party jollof", "Fried rice", "Fried rice", "Pounded yam"]
+  expect tab.texts(css(".pot-card .badge"))[..5]
+    == ["1 of 2", "2 of 2", "1 of 2", "2 of 2", "1 of 1"]
+  expect tab.texts(css("[aria-label='Round 11'] h3")) == ["Stewed beef"]
+  expect tab.texts(css("[aria-label='Round 12'] h3")) == ["Moi-moi"]
+}
+
+test "a dish that would take over 200 potfuls is flagged, and gets no card" {
+  var saved = example.party()
+  saved.courses.truncate(1)
+  saved.pots = [Pot { id: 1, name: "Cup", litres: 1 }]
+  tab = open_plan("/?screen=cards", saved)
+  expect tab.count(css(".pot-card")) == 108
+  expect tab.texts(css(".flag"))
+    == ["Party jollof has no cards, since it would take over 200 potfuls. It needs a bigger pot."]
 }

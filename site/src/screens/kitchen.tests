@@ -30,3 +30,12 @@ test "a dish with nothing to be cooked in is flagged, and gets no card" {
   expect tab.texts(css(".flag"))
     == ["Dodo has no cards, since you have no frying pan that holds a serving of it."]
 }
+
+test "each pot that she owns takes a potful in the first round" {
+  tab = open_tab("/?screen=kitchen")
+  for pot in ["Middle pot", "Soup pot", "Agbada"] { tab.click("Remove {pot}") }
+  enter(tab, "How many of Big iron pot", "3")
+  tab.visit("/?screen=cards")
+  expect tab.texts(css("[aria-label='Round 1'] .facts li:nth-child(2)"))
+    == ["Big iron pot 1", "Big iron pot 2", "Big iron pot 3"]
+}

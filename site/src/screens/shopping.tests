@@ -1,5 +1,6 @@
 import test_tabs { css, open_tab }
-import ./steps { add_named, enter, to_buy }
+import ../rules/random_edits { example_after }
+import ./steps { add_named, enter, open_plan, to_buy }
 
 with test_tabs
 
@@ -89,4 +90,38 @@ test "a tick lapses when more guests need more than she bought" {
   enter(tab, "Guests in Elders", "300")
   tab.back()
   expect not tab.is_checked("Bought Yam") and tab.is_visible("Changed since you ticked 14 tubers")
+}
+
+test "each measure with no conversion has a flag, whether a recipe or the market uses it" {
+  saved = example_after([
+    :add_line(1, :crayfish, 1, :bag),
+    :add_line(2, :crayfish, 1, :handful),
+    :in_pantry(:yam, :add_measure(:bag)),
+  ])
+
+  tab = open_plan("/?screen=market", saved)
+  expect tab.texts(css(".flag .mend > span")) == [
+    "Yam has no conversion for “bag”, so that isn't counted.",
+    "Crayfish has no conversion for “bag”, so that isn't counted.",
+    "Crayfish has no conversion for “Handful”, so that isn't counted.",
+  ]
+}
+
+// The pots take 33 kg of yam, which is 41.25 kg before it's peeled.
+test "an ingredient that's listed by weight allows for trimming and the store" {
+  saved = example_after([:in_pantry(:yam, :remove_measure(1)), :in_pantry(:yam, :set_store(10))])
+  tab = open_plan("/?screen=market", saved)
+  expect to_buy(tab, "Yam") == ["31.3 kg"]
+  tab.click(css("summary", text: "31.3 kg for 1 dish"))
+  expect tab.texts(css("[aria-label='Working for Yam'] li"))
+    == ["Pounded yam 33 kg", "Lost in trimming (20%) + 8.25 kg", "In the store − 10 kg"]
+}
+
+test "the message leaves out what the store covers, but not what couldn't be converted" {
+  saved = example_after([:in_pantry(:beef, :set_store(99)), :in_pantry(:crayfish, :set_store(99))])
+  tab = open_plan("/?screen=market", saved)
+  tab.click("Copy as a message")
+  message = tab.copied() else panic("nothing was copied")
+  expect message.contains("\nChicken: ") and not message.contains("Beef")
+  expect message.contains("\nCrayfish: 9.24 handfuls (no conversion)\n")
 }

@@ -1,5 +1,7 @@
 // Steps that the page tests share.
-import test_tabs { BrowserTab, css }
+import json
+import test_tabs { BrowserTab, css, open_tab }
+import ../rules/plan { Plan }
 
 pub fn enter(tab: BrowserTab, field: Str, text: Str) {
   tab.type(field, text)
@@ -19,4 +21,10 @@ pub fn add_line(tab: BrowserTab, ingredient: Str, amount: Str, measure: Str) {
   tab.type("New ingredient", ingredient)
   tab.type("New amount", amount)
   enter(tab, "New measure", measure)
+}
+
+pub fn open_plan(address: Str, saved: Plan) -> BrowserTab {
+  tab = open_tab(address)
+  tab.store(:local, "party-pots", json.encode(saved))
+  tab
 }
