@@ -1,4 +1,7 @@
 // Adds things to a plan and removes them, without leaving anything that refers to what's gone.
+//
+// The page turns down a name that's taken, but another tab may have taken it since the page was
+// drawn. Then the edit does nothing.
 import ./measures { standard_size }
 import ./plan { Amount, Course, Dish, Group, Ingredient, Line, Measure, Plan, Pot, Unit }
 import ./words { is_same_word }
@@ -64,6 +67,11 @@ pub fn find_or_add_ingredient(edit plan: Plan, name: Str, unit: Unit = :kg) -> i
   id
 }
 
+pub fn rename_ingredient(edit plan: Plan, id: Int, name: Str) {
+  if plan.ingredients.any(it => it.id != id and is_same_word(it.name, name)) { return }
+  if edit plan.ingredient(id) is some(ingredient) { ingredient.name = name }
+}
+
 // Does nothing while a recipe still calls for it.
 pub fn remove_ingredient(edit plan: Plan, id: Int) {
   if not plan.dishes().any(dish => dish.calls_for(id)) {
@@ -81,6 +89,7 @@ pub fn change_unit(edit ingredient: Ingredient, unit: Unit) {
 }
 
 pub fn add_market_measure(edit ingredient: Ingredient, name: Str) {
+  if ingredient.measure_named(name) is not none { return }
   ingredient.measures.push(Measure {
     id: next_id(ingredient.measures.map(it => it.id)),
     name,
@@ -93,7 +102,12 @@ pub fn add_market_measure(edit ingredient: Ingredient, name: Str) {
 pub fn rename_measure(edit plan: Plan, ingredient_id: Int, old_name: Str, new_name: Str) {
   edit ingredient = plan.ingredient(ingredient_id) else return
   unit = ingredient.unit
-  if edit ingredient.measure_named(old_name) is some(measure) { measure.name = new_name }
+  at = ingredient.measures.find_where(it => it.name == old_name) else return
+  if ingredient.measures.any(it => it.name != old_name and is_same_word(it.name, new_name)) {
+    return
+  }
+
+  ingredient.measures[at].name = new_name
   if [old_name, new_name].any(name => standard_size(name, unit) is not none) { return }
 
   for edit course in plan.courses {

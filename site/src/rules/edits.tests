@@ -6,7 +6,7 @@ import ./market
 import ./needs { Use }
 import ./measures { size_of }
 import ./plan { Recipe }
-import ./random_edits { Step, Word, apply, example_after, rename }
+import ./random_edits { Step, Word, apply, example_after }
 import ./reading { read_plan }
 import ./schedule
 import ./servings { Order }
@@ -55,7 +55,7 @@ test "renaming a measure never changes what a line comes to, though it may flag 
   for ingredient in party.ingredients {
     for measure in ingredient.measures {
       var renamed = copy party
-      rename(edit renamed, ingredient.id, measure.id, name)
+      rename_measure(edit renamed, ingredient.id, measure.name, name)
       is_standard = standard_size(name, ingredient.unit) is not none
       for at, size in line_sizes(renamed) {
         expect sizes[at] is none or size == sizes[at] or (is_standard and size is none)

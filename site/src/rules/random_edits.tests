@@ -50,6 +50,7 @@ pub type Step =
   | set_fill_line(Id, FillLine)
   | set_pots(Id, Vessel, PotCount)
   | remove_ingredient(Food)
+  | rename_ingredient(Food, name: Food)
   | rename_measure(Food, measure: Id, name: Word)
   | in_pantry(Food, PantryStep)
 
@@ -103,19 +104,15 @@ pub fn apply(edit party: Plan, step: Step) {
       (pot.vessel, pot.count) = (vessel, count)
     }
     :remove_ingredient(food) => edits.remove_ingredient(edit party, food.id)
-    :rename_measure(food, id, word) => rename(edit party, food.id, id, word.text)
+    :rename_measure(food, id, word) => {
+      measure =
+        (party.ingredient(food.id) else return).measures.first_where(it => it.id == id) else return
+      edits.rename_measure(edit party, food.id, copy measure.name, word.text)
+    }
+    :rename_ingredient(food, other) => edits.rename_ingredient(edit party, food.id, other.label)
     :in_pantry(food, change) => if edit party.ingredient(food.id) is some(found) {
       apply_in_pantry(edit found, change)
     }
-  }
-}
-
-// The page turns down a name that another of the ingredient's measures has.
-pub fn rename(edit party: Plan, ingredient_id: Int, measure_id: Int, name: Str) {
-  ingredient = copy (party.ingredient(ingredient_id) else return)
-  measure = ingredient.measures.first_where(it => it.id == measure_id) else return
-  if (ingredient.measure_named(name)?.id else measure_id) == measure_id {
-    edits.rename_measure(edit party, ingredient_id, measure.name, name)
   }
 }
 
@@ -125,9 +122,7 @@ fn apply_in_pantry(edit ingredient: Ingredient, step: PantryStep) {
     :set_trim_loss(loss) => ingredient.trim_loss = loss
     :set_store(stock) => ingredient.in_store = stock
     :convert(word, size) => edits.set_conversion(edit ingredient, word.text, size)
-    :add_measure(word) => if ingredient.measure_named(word.text) is none {
-      edits.add_market_measure(edit ingredient, word.text)
-    }
+    :add_measure(word) => edits.add_market_measure(edit ingredient, word.text)
     :remove_measure(id) => ingredient.measures.retain(it => it.id != id)
     :set_sale(id, is_sold, price) => if edit ingredient.measures.first_where(it => it.id == id)
         is some(measure) {

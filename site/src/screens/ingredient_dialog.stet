@@ -44,7 +44,7 @@ pub view IngredientDialog() {
           aria-label="Name of the ingredient"
           current={ingredient.name}
           taken={party.plan.ingredients.map(it => it.name)}
-          on.rename={change_ingredient(ingredient.id, it => it.name = copy value)}
+          on.rename={party.change(it => edits.rename_ingredient(edit it, ingredient.id, value))}
         />
       </h2>
       <Details ingredient={ingredient}/>

@@ -63,3 +63,10 @@ test "only an ingredient that no recipe uses can be removed" {
   tab.click("Undo")
   expect tab.is_visible("Edit Ponmo") and not tab.is_visible("Done")
 }
+
+test "a renamed ingredient keeps its recipes" {
+  tab = open_tab("/?screen=market")
+  tab.click("Edit Yam")
+  enter(tab, "Name of the ingredient", "Puna yam")
+  expect to_buy(tab, "Puna yam") == ["14 tubers"]
+}
