@@ -101,7 +101,12 @@ pub fn split(recipe: Recipe, servings: Size, pots: [Pot], turns: Turns) -> List<
     full_batches(recipe, servings, large, turns)
   }
 
-  shares = share_out(servings, full.map(batch => batch.servings))
+  capacities = full.map(batch => batch.servings)
+
+  // No pot could be done without, so each gets some of the servings.
+  prove capacities.sum() == full.sum(batch => batch.servings)
+  prove every room in capacities { capacities.sum() - room < servings }
+  shares = share_out(servings, capacities)
   List.filled_by(full.size, at => Batch { ..full[at], servings: shares[at] })
 }
 

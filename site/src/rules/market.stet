@@ -83,9 +83,17 @@ pub fn shopping_list(ingredients: [Ingredient], orders: [Order]) -> List<Item> {
   // Nothing is bought twice.
   claim if ingredients.all_distinct(it => it.id) { result.all_distinct(item => item.ingredient.id) }
 
-  ingredients
-    .filter(ingredient => orders.any(order => order.dish.calls_for(ingredient.id)))
-    .map(ingredient => item_for(ingredient, orders))
+  wanted =
+    ingredients.filter(ingredient => orders.any(order => order.dish.calls_for(ingredient.id)))
+  proof filter_same(
+    ingredients,
+    ingredient => orders.any(order => order.dish.calls_for(ingredient.id)),
+    ingredient => is_called_for(ingredient, orders),
+  )
+
+  items = wanted.map(ingredient => item_for(ingredient, orders))
+  prove identical(items.map(item => item.ingredient), wanted)
+  items
 }
 
 spec fn is_sold_unsized(measure: Measure, ingredient: Ingredient) -> Bool {
