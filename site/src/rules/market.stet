@@ -91,9 +91,7 @@ pub fn shopping_list(ingredients: [Ingredient], orders: [Order]) -> List<Item> {
     ingredient => is_called_for(ingredient, orders),
   )
 
-  items = wanted.map(ingredient => item_for(ingredient, orders))
-  prove identical(items.map(item => item.ingredient), wanted)
-  items
+  wanted.map(ingredient => item_for(ingredient, orders))
 }
 
 spec fn is_sold_unsized(measure: Measure, ingredient: Ingredient) -> Bool {

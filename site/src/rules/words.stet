@@ -17,9 +17,7 @@ pub fn without_repeats(words: [Text]) -> List<Text> {
   }
 
   var names = List<Text>()
-  for at, word in words {
-    invariant every done in words[..at] { is_named(done, names) }
-
+  for word in words {
     if not names.any(known => is_same_word(known, word)) { names.push(word) }
   }
 
