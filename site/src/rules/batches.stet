@@ -107,6 +107,7 @@ pub fn split(recipe: Recipe, servings: Size, pots: [Pot], turns: Turns) -> List<
   prove capacities.sum() == full.sum(batch => batch.servings)
   prove every room in capacities { capacities.sum() - room < servings }
   shares = share_out(servings, capacities)
+  prove every share in shares { share > 0 }
   List.filled_by(full.size, at => Batch { ..full[at], servings: shares[at] })
 }
 
