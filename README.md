@@ -30,46 +30,70 @@ changes the plan. The browser holds one party at a time, so use **File** to keep
 ## The rules that it keeps
 
 They're in site/src/rules, which has no vars or views. A proof covers the calls that return. That
-the largest numbers don't overflow is only tested.
+the largest numbers don't overflow, and that choosing the pots doesn't panic, is only tested.
 
 **Competing dishes share exactly the servings planned for their course** (servings.stet).
 - Proved: the shares add up to the plan for each group, each course and the whole party, as long as
-  the course has a dish on the menu. A group's share is less than one serving from its exact
-  proportion. It gets none of a dish that's off the menu, or that it scores 0 while wanting another.
-- Only tested: that the appetites become those proportions, and that each total goes to its own dish.
+  the course has a dish on the menu. If it has none and has guests to feed, there's a warning.
+- Proved: a group's share of a dish is less than one serving from the exact proportion that its
+  appetites give. It gets none of a dish that's off the menu, or that it scores 0 while wanting another.
+- Proved: each dish is ordered for just the sum of its own shares, and not at all if that's 0.
+- Only tested: which dish gets an odd serving, and that the orders follow the menu.
 
 **No batch overfills its pot** (batches.stet, schedule.stet).
-- Proved: every batch is in a pot that she owns, of the right kind, and is within the fill line
-  before anything boils away. A dish's batches add up to its servings, or else the dish is flagged.
-- Only tested: that a dish is flagged only when it has no pot or takes too many potfuls, that no
-  potful is empty, and that no pot is used twice in a round.
+- Proved: every card is for a pot that she owns, of the right kind, isn't empty, and is within the
+  fill line before anything boils away. No two cards have the same pot in the same round.
+- Proved: a dish's cards add up to its servings, or else it has none and gets a warning. That happens
+  only if no pot of its kind holds a serving, or none could cook it in 200 potfuls.
+- Proved: a card has every line of its recipe, scaled to that card's servings, and so are its litres.
+- Only tested: which pots are chosen, that they're filled evenly, the order of the cards, the pots'
+  names, and the percentage that the drawing shows.
 
 **Ingredients are added across all dishes before being rounded up** (needs.stet, market.stet,
 buying.stet).
-- Proved: every ingredient of a dish being cooked is listed. Its quantity is the sum over all the
-  dishes, plus trimming, less the store. Where it has a market measure, what's bought covers that, and
-  wouldn't with any one thing put back. Scaling and trimming round down by less than a milligram
-  (or a millionth of a litre or a piece) each time.
-- Only tested: looking up the measures and their sizes, multiplying a line by its measure, and the costs.
+- Proved: the list has each ingredient of an ordered dish once, and no other. Each line is its amount
+  times its measure's size, scaled to the dish's servings. An item's quantity is the sum of its lines
+  over all the dishes, plus trimming, less the store. Scaling and trimming round down by less than a
+  milligram (or a millionth of a litre or a piece) each time.
+- Proved: she's sent only for measures that are for sale, at their own sizes and prices. If there's
+  one with a size, what's bought covers the quantity, and wouldn't with any one thing put back. The
+  cost is the sum of what has a price.
+- Only tested: which mix of measures is bought, and the working that's shown for an item.
 
 **A measure with no conversion is flagged** (measures.stet, market.stet).
-- Proved: a size is either a standard one or one that she gave for that ingredient. An item is flagged
-  if any of its lines has no size.
-- Only tested: matching names, as "Dericas" matches "derica".
+- Proved: a size is the standard one if there is one, and otherwise one that she gave for that
+  ingredient. A measure that has neither is named in its item's flag, once, whether it's in an ordered
+  dish's recipe or for sale. An item is flagged only for that, or for having no market measure to
+  round up to.
+- Only tested: the table of standard sizes, and matching names, as "Dericas" matches "derica". The
+  proofs take both on trust.
 
-All that the page draws, and all editing, saving and undoing, is only tested.
+**A saved plan can be read again** (reading.stet, edits.stet).
+- Proved: in a plan that's been read, no two dishes, pots or ingredients share an id, and each line's
+  ingredient exists. The rules above rely on that.
+- Checked at run time: a change is saved only if the plan still passes the checks for reading it.
+- Only tested: that her edits do pass them, and that a plan reads back as it was saved.
+
+The proofs stop at those functions' answers. Passing them the plan (party.stet), all that the page
+draws, the wording and rounding of its figures, and all editing, saving and undoing, is only tested.
+The tests also edit whole plans at random, and compare their servings and lists with a plain model
+(rules/model.tests).
 
 ## Where the brief was silent
 
 - A group's servings of a course are rounded up to a whole one. The odd serving of a tie goes to the
   earlier dish. A group that scores every dish 0 shares them equally, and the page says so.
 - Dishes take their pots in the order of the menu, and a dish's pots are filled evenly. That isn't
-  always the fewest rounds, and it assumes a fire for each pot. A dish may take up to 200 potfuls.
+  always the fewest rounds, and it assumes a fire for each pot.
+- A dish may take up to 200 potfuls. If her small pots would take more, it waits for those that are
+  large enough to cook it in 200.
 - A recipe's room in the pot is taken on trust, unless its ingredients come to over 1.5 kg a litre.
 - Measures belong to an ingredient, and a volume never becomes a weight unless she says how.
 - The list buys the largest measures first, and rounds up to the smallest. It rounds up to a larger
   one when her prices make that cheaper, but doesn't search for the cheapest mix.
-- A tick on the list lapses when that item's quantity changes.
+- A tick on the list lapses when what the list says to buy of that item changes.
+- Capitals and plurals make no difference to a name. If another tab has just taken an ingredient's or
+  a measure's name, giving it again does nothing.
 
 ## Stet's parts
 
