@@ -44,6 +44,12 @@ test "a file that isn't a sound plan changes nothing" {
   expect tab.has_text(css(".toast"), "isn't a Party Pots plan") and tab.is_disabled("Undo")
 }
 
+test "another program's file doesn't replace her kitchen, even if it has a title" {
+  tab = open_tab("/")
+  open_text(tab, `{"title":"IMG_2041.jpg","description":"","imageViews":"3"}`)
+  expect tab.count(css(".dish-total")) == 11 and tab.stored(:local, "party-pots") is none
+}
+
 test "the page says when what was saved can't be read" {
   tab = open_tab("/")
   tab.store(:local, "party-pots", "[")
