@@ -1,5 +1,5 @@
 // Reads a plan that was saved, and that may have been edited by hand since.
-import json
+import json { Json }
 import unicode
 import ./plan { Plan }
 import ./words
@@ -17,14 +17,26 @@ spec fn has_good_ids(found: Plan) -> Bool {
     }
 }
 
+// Every save writes all of these, though a Plan can be read without them. They tell a plan from
+// another program's file, which would otherwise replace her kitchen with an empty one.
+data Outline is Json {
+  groups: List<Unread>,
+  courses: List<Unread>,
+  pots: List<Unread>,
+  ingredients: List<Unread>,
+}
+
+data Unread is Json {}
+
 pub fn read_plan(text: Str) -> Plan? {
   claim if result is some(plan) { has_good_ids(plan) }
 
+  _ = try json.try_decode<Outline>(text)
   found = try json.try_decode<Plan>(text)
   if is_sound(found) { found } else { none }
 }
 
-// The page's own edits keep all of this true. The title tells a plan from any other JSON object.
+// The page's own edits keep all of this true.
 pub fn is_sound(found: Plan) -> Bool {
   claim if result { has_good_ids(found) }
 
