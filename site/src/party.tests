@@ -27,3 +27,13 @@ test "a name that another tab has just taken isn't given twice" {
 
   expect tab.stored(:local, "party-pots") == theirs
 }
+
+test "a new party keeps the recipes that another tab saved" {
+  tab = open_tab("/")
+  theirs = example_after([:add_line(1, :thyme, 1, :kg)])
+  tab.store(:local, "party-pots", json.encode(theirs), is_heard: false)
+  tab.click("File")
+  tab.click("New party, same kitchen")
+  tab.click("Recipes")
+  expect tab.is_visible("Edit Thyme")
+}
