@@ -1,12 +1,7 @@
 import test_tabs { BrowserTab, css, open_tab }
-import ./screens/steps { add_line, add_named, enter, to_buy }
+import ./screens/steps { add_line, add_named, choose, enter, to_buy }
 
 with test_tabs
-
-fn choose(tab: BrowserTab, item: Str) {
-  tab.click("File")
-  tab.click(item)
-}
 
 fn open_text(tab: BrowserTab, text: Str) {
   choose(tab, "Open a file")

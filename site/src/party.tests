@@ -1,8 +1,8 @@
 // A tab that was frozen doesn't hear what another tab saves.
 import json
-import test_tabs { css, open_tab }
+import test_tabs { BrowserTab, css, open_tab }
 import ./rules/random_edits { example_after }
-import ./screens/steps { add_named, enter }
+import ./screens/steps { add_line, add_named, choose, enter }
 
 with test_tabs
 
@@ -32,8 +32,55 @@ test "a new party keeps the recipes that another tab saved" {
   tab = open_tab("/")
   theirs = example_after([:add_line(1, :thyme, 1, :kg)])
   tab.store(:local, "party-pots", json.encode(theirs), is_heard: false)
-  tab.click("File")
-  tab.click("New party, same kitchen")
+  choose(tab, "New party, same kitchen")
   tab.click("Recipes")
   expect tab.is_visible("Edit Thyme")
+}
+
+// One of each kind of control that saves the plan, in the browser or as a file.
+table Control  | screen: Str {
+  count_guests | "menu"
+  add_dish     | "menu"
+  remove_dish  | "menu"
+  new_party    | "menu"
+  save_file    | "menu"
+  move_dish    | "recipes"
+  add_line     | "recipes"
+  add_pot      | "kitchen"
+  set_price    | "kitchen"
+  tick         | "market"
+  convert      | "market"
+}
+
+// Returns all that's saved afterward.
+fn saved_by(tab: BrowserTab, control: Control) -> (Text?, List<Text>) {
+  match control {
+    :count_guests => enter(tab, "Guests in Elders", "20")
+    :add_dish => add_named(tab, "Add a dish to Soup", "Ewedu")
+    :remove_dish => tab.click("Remove Amala")
+    :new_party => choose(tab, "New party, same kitchen")
+    :save_file => choose(tab, "Save to a file")
+    :move_dish => tab.type("Course", "Sides")
+    :add_line => add_line(tab, "Curry", "1", "kg")
+    :add_pot => add_named(tab, "Add a pot", "Drum")
+    :set_price => {
+      tab.click("Edit Yam")
+      enter(tab, "Price of tuber", "5000")
+    }
+    :tick => tab.click("Bought Yam")
+    :convert => enter(tab, "One handful of Crayfish", "0.03")
+  }
+
+  (tab.stored(:local, "party-pots"), tab.downloads().map(it => it.text()))
+}
+
+test "a tab that missed another's save goes on to save the same as one that heard it" {
+  set_time_limit(120s)
+  control = each(Control.all)
+  theirs = json.encode(example_after([:add_line(1, :thyme, 1, :kg), :add_pot(7)]))
+  awake = open_tab("/?screen={control.screen}", browser: "laptop")
+  awake.store(:local, "party-pots", theirs)
+  asleep = open_tab("/?screen={control.screen}", browser: "phone")
+  asleep.store(:local, "party-pots", theirs, is_heard: false)
+  expect saved_by(asleep, control) == saved_by(awake, control)
 }

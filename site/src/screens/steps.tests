@@ -13,6 +13,11 @@ pub fn add_named(tab: BrowserTab, button: Str, name: Str) {
   enter(tab, "Name", name)
 }
 
+pub fn choose(tab: BrowserTab, item: Str) {
+  tab.click("File")
+  tab.click(item)
+}
+
 pub fn to_buy(tab: BrowserTab, ingredient: Str) -> List<Text> {
   tab.texts(css("[aria-label='{ingredient} to buy'] li"))
 }
