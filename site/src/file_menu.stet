@@ -16,6 +16,7 @@ import ./rules/reading
 var is_opening = false
 
 fn download() {
+  party.catch_up()
   Files.download(File([json.encode(party.plan)], "{party.plan.title}.json"))
 }
 
@@ -31,9 +32,8 @@ action open_file(file: File) {
 }
 
 fn start_new_party() {
-  var next = copy party.plan
-  edits.start_new_party(edit next)
-  switch_to(next)
+  party.change(edits.start_new_party)
+  show_opened()
 }
 
 // Undo doesn't outlast a reload, so this asks before her whole recipe book goes.
@@ -53,8 +53,12 @@ action replace_kitchen(next: Plan) {
 
 fn switch_to(next: Plan) {
   party.change(it => it = copy next)
+  show_opened()
+}
+
+fn show_opened() {
   router.push("/")
-  toasts.show("Opened {next.title}. Undo brings back the plan that you had.")
+  toasts.show("Opened {party.plan.title}. Undo brings back the plan that you had.")
 }
 
 pub view FileMenu() {

@@ -41,9 +41,11 @@ pub fn step_back() { save(it => @history.undo(edit it)) }
 
 pub fn step_forward() { save(it => @history.redo(edit it)) }
 
+// A tab that was asleep hasn't heard what other tabs saved.
+pub fn catch_up() { @saved.read_again() }
+
 fn save(make_change: fn(edit Plan)) {
-  // Another tab may have saved a moment ago.
-  @saved.read_again()
+  catch_up()
   var changed = copy @saved.value
   make_change(edit changed)
 
