@@ -26,6 +26,7 @@ test "a name that another tab has just taken isn't given twice" {
   }
 
   expect tab.stored(:local, "party-pots") == theirs
+  expect tab.has_text(css("body"), "Another tab had changed the plan")
 }
 
 test "a new party keeps the recipes that another tab saved" {
