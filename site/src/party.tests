@@ -84,4 +84,7 @@ test "a tab that missed another's save goes on to save the same as one that hear
   asleep = open_tab("/?screen={control.screen}", browser: "phone")
   asleep.store(:local, "party-pots", theirs, is_heard: false)
   expect saved_by(asleep, control) == saved_by(awake, control)
+
+  // Only the one that showed her an old plan says so.
+  expect [asleep, awake].map(tab => tab.has_text(css("body"), "Another tab")) == [true, false]
 }
