@@ -1,6 +1,7 @@
 // The plan that's saved in this browser, and all that follows from it.
 import storage
 import extra/undo
+import widgets/toasts
 import ./example
 import ./rules/market
 import ./rules/plan { Course, Dish, Group, Ingredient, Plan, Pot }
@@ -41,8 +42,18 @@ pub fn step_back() { save(it => @history.undo(edit it)) }
 
 pub fn step_forward() { save(it => @history.redo(edit it)) }
 
-// A tab that was asleep hasn't heard what other tabs saved.
-pub fn catch_up() { @saved.read_again() }
+// A tab that was asleep hasn't heard what other tabs saved. Her edit may then do nothing, since its
+// name has been taken or the thing to change has gone.
+pub fn catch_up() {
+  shown = copy @saved.value
+  @saved.read_again()
+  if @saved.value != shown {
+    toasts.show(
+      "Another tab had changed the plan. Check that this did what you meant.",
+      kind: :warning,
+    )
+  }
+}
 
 fn save(make_change: fn(edit Plan)) {
   catch_up()
