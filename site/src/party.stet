@@ -59,9 +59,14 @@ fn save(make_change: fn(edit Plan)) {
   catch_up()
   var changed = copy @saved.value
   make_change(edit changed)
-
-  // A plan that couldn't be read back would cost her the whole recipe book at the next visit.
   if not reading.is_sound(changed) { panic("the change would have made the plan unreadable") }
+  write(changed)
+}
+
+// A plan that couldn't be read back would cost her the whole recipe book at the next visit.
+fn write(changed: Plan) {
+  proved require reading.is_sound(changed)
+
   @saved.set(changed)
 }
 
