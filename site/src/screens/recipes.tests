@@ -71,3 +71,12 @@ test "a recipe that can't fit the room that it claims is flagged on the cards" {
   tab.visit("/?screen=cards")
   expect tab.has_text(css(".flag"), "Pounded yam has about 16 kg of ingredients in 10 litres.")
 }
+
+// The card would have 66 litres of water go in a pot of 60.
+test "a recipe with more liquid than room is flagged on the cards" {
+  tab = open_tab("/?screen=recipes&dish=4")
+  tab.click("Remove Yam")
+  add_line(tab, "Water", "15", "litre")
+  tab.visit("/?screen=cards")
+  expect tab.has_text(css("main"), "Pounded yam has about 15 litres of ingredients in 10 litres.")
+}
