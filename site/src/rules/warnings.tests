@@ -1,4 +1,4 @@
-import ./plan { Ingredient, Line, Recipe, Unit }
+import ./plan { Ingredient, Line, Litres, Measure, Quantity, Recipe, Unit }
 
 test "kilos and litres count toward a recipe's room, and pieces don't" {
   (unit, measure) = each((Unit.kg, "kg"), (Unit.litre, "litre"), (Unit.piece, "piece"))
@@ -6,4 +6,39 @@ test "kilos and litres count toward a recipe's room, and pieces don't" {
   dish = Dish { id: 3, name: "Stew", recipe: Recipe { litres: 10, lines } }
   warning = about_room(dish, Plan { ingredients: [Ingredient { id: 2, name: "Stock", unit }] })
   expect (warning is none) == (unit == :piece)
+}
+
+// Each is added up in some unit, and written in a measure that holds so many ml and grams.
+table Food | unit: Unit | measure: Str | ml: Int | grams: Int {
+  water    | :litre     | "litres"     | 1000    | 0
+  oil      | :litre     | "bottle"     | 750     | 0
+  milk     | :kg        | "ml"         | 1       | 0
+  rice     | :kg        | "g"          | 0       | 1
+  yam      | :kg        | "tuber"      | 0       | 3000
+  chicken  | :piece     | "kg"         | 0       | 1000
+  cubes    | :piece     | "piece"      | 0       | 0
+}
+
+fn ingredient_for(food: Food) -> Ingredient {
+  measures = [
+    Measure { id: 1, name: "bottle", size: 0.75 },
+    Measure { id: 2, name: "tuber", size: 3 },
+  ]
+  Ingredient { id: Int(food), name: food.name, unit: food.unit, measures }
+}
+
+// A kilo takes at least two thirds of a litre. It tries the rooms on each side of the limit.
+test "there's a warning just when the ingredients can't fit the room" (drawn: List<(Food, u8)>) {
+  var lines = List<Line>(), thirds_of_ml = 0
+  for id, (food, more) in drawn {
+    count = Int(more) % 20 + 1
+    amount = Quantity.units(count * 1000)
+    lines.push(Line { id, ingredient_id: Int(food), amount, measure: food.measure })
+    thirds_of_ml += count * (food.ml * 3 + food.grams * 2)
+  }
+
+  tenths = (thirds_of_ml.ceil_div(300) - each(0, 1)).clamp(1, 10_000)
+  dish = Dish { id: 1, name: "Stew", recipe: Recipe { litres: Litres.units(tenths), lines } }
+  warning = about_room(dish, Plan { ingredients: Food.all.map(ingredient_for) })
+  expect (warning is none) == (thirds_of_ml <= tenths * 300)
 }
