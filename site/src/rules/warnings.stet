@@ -1,9 +1,9 @@
 // Says in words what's wrong with a plan.
 import ./batches { max_batches }
 import ./figures
-import ./measures { size_of }
+import ./measures { size_of, standard_size }
 import ./needs { Millionths, one }
-import ./plan { Course, Dish, Group, Plan }
+import ./plan { Amount, Course, Dish, Group, Ingredient, Plan, Unit }
 import ./schedule { Cooking }
 import ./servings
 
@@ -39,14 +39,33 @@ pub fn about_cooking(cooking: Cooking) -> Text? {
 // The pots are filled by the room that a recipe says it takes, so too small a figure would overfill
 // them. Food is much like water, and a litre of it doesn't weigh a kilo and a half.
 pub fn about_room(dish: Dish, plan: Plan) -> Text? {
-  var bulk: Millionths = 0
+  var weight: Millionths = 0, volume: Millionths = 0
   for line in dish.recipe.lines {
-    ingredient = plan.ingredient(line.ingredient_id) else continue
-    size = size_of(ingredient, line.measure) else continue
-    if ingredient.unit != :piece { bulk += line.amount.units * size.units }
+    ingredient = plan.ingredient(line.ingredient_id) else panic("a line has no ingredient")
+    (unit, size) = bulk_of(ingredient, line.measure) else continue
+    if unit == :kg {
+      weight += line.amount.units * size.units
+    } else {
+      volume += line.amount.units * size.units
+    }
   }
 
   room = one * dish.recipe.litres.units / 10
-  if bulk * 2 <= room * 3 { return none }
-  "{dish.name} has about {figures.quantity(bulk, :kg)} of ingredients in {figures.quantity(room, :litre)}. Check its recipe's room in the pot, or its pots may overflow."
+  if weight * 2 + volume * 3 <= room * 3 { return none }
+  bulk = [(weight, Unit.kg), (volume, Unit.litre)]
+    .filter(((quantity, _)) => quantity > 0)
+    .map(((quantity, unit)) => figures.quantity(quantity, unit))
+    .join(" and ")
+  "{dish.name} has about {bulk} of ingredients in {figures.quantity(room, :litre)}. Check its recipe's room in the pot, or its pots may overflow."
+}
+
+// The volume of one measure if that's known, or else its weight. A litre is a litre, and a kilo a
+// kilo, whatever the ingredient is added up in.
+fn bulk_of(ingredient: Ingredient, measure: Str) -> (Unit, Amount)? {
+  if standard_size(measure, :litre) is some(litres) { return (Unit.litre, litres) }
+  if ingredient.unit != :piece and size_of(ingredient, measure) is some(size) {
+    return (ingredient.unit, size)
+  }
+
+  (Unit.kg, try standard_size(measure, :kg))
 }
