@@ -70,3 +70,19 @@ test "a renamed ingredient keeps its recipes" {
   enter(tab, "Name of the ingredient", "Puna yam")
   expect to_buy(tab, "Puna yam") == ["14 tubers"]
 }
+
+test "two half bags don't read as two and a half bags" {
+  tab = open_tab("/?screen=market")
+  tab.click("Edit Long-grain rice")
+  enter(tab, "Name of bag", "1/2 bag")
+  enter(tab, "Size of 1/2 bag", "25")
+  expect to_buy(tab, "Long-grain rice")[0] == "2 × 1/2 bag"
+}
+
+test "nor does the question about one half bag" {
+  tab = open_tab("/?screen=market")
+  tab.click("Edit Yam")
+  add_named(tab, "Add a measure", "1/2 bag")
+  tab.click("Done")
+  expect tab.texts(css(".conversion"))[0].starts_with("1 × 1/2 bag =")
+}
