@@ -1,4 +1,5 @@
 // Writes quantities as a cook would read them. Nothing is ever worked out from these roundings.
+import unicode
 import ./needs { Millionths, one }
 import ./plan { Unit }
 import ./words { plural }
@@ -19,9 +20,13 @@ pub fn number(value: Millionths) -> Text {
   if fraction.is_empty() { whole(rounded / one) } else { "{whole(rounded / one)}.{fraction}" }
 }
 
-// So many of a measure, as in "2.5 dericas".
+// So many of a measure, as in "2.5 dericas", or "2 × 1/2 bag" if its name could run into the count.
 pub fn counted(value: Millionths, measure: Str) -> Text {
   shown = number(value)
+  if unicode.split_prefix_where(measure, unicode.is_letter).0.is_empty() {
+    return "{shown} × {measure}"
+  }
+
   if shown == "1" { "1 {measure}" } else { "{shown} {plural(measure)}" }
 }
 

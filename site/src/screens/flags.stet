@@ -3,6 +3,8 @@ import ../parts/amounts { amount_help, read_amount }
 import ../parts/controls { Flag }
 import ../party
 import ../rules/edits
+import ../rules/figures
+import ../rules/needs { one }
 import ../rules/plan { Ingredient }
 import ./ingredient_dialog
 
@@ -58,7 +60,7 @@ pub view ConversionFlag(ingredient: Ingredient, measure: Str) {
         <b>{ingredient.name}</b>" has no conversion for “{measure}”, so that isn't counted."
       </span>
       <form class="conversion screen-only" on.submit={save()}>
-        "1 {measure} ="
+        "{figures.counted(one, measure)} ="
         <span class="input">
           <input
             inputmode="decimal"
