@@ -125,3 +125,13 @@ test "the message leaves out what the store covers, but not what couldn't be con
   expect message.contains("\nChicken: ") and not message.contains("Beef")
   expect message.contains("\nCrayfish: 9.24 handfuls (no conversion)\n")
 }
+
+// The pots take 4.4 bags of peeled yam for one dish, and 3.07 for another. A fifth of it is peel.
+test "what has no conversion is still added up across its dishes, and allows for trimming" {
+  saved = example_after([:add_line(4, :yam, 1, :bag), :add_line(5, :yam, 1, :bag)])
+  tab = open_plan("/?screen=market", saved)
+  expect to_buy(tab, "Yam") == ["14 tubers", "9.33 bags, no conversion"]
+  tab.click(css("summary", text: "41.3 kg for 2 dishes"))
+  expect tab.texts(css("[aria-label='Working for Yam'] li"))[1..4]
+    == ["Pounded yam 4.4 bags", "Amala 3.07 bags", "Lost in trimming (20%) + 8.25 kg + 1.87 bags"]
+}
