@@ -1,9 +1,11 @@
 // Compares whole plans with a slow, plain reading of the README, which calls none of the rules.
 import ./buying { Lot }
+import ./figures
 import ./market
 import ./plan { Course, Dish, Group, Ingredient, Plan }
 import ./random_edits { Step, example_after }
 import ./servings
+import ./wording
 
 // Each dish gets its share rounded down, and the odd servings go to those that lost the most.
 fn shares(course: Course, group: Group) -> List<Int> {
@@ -106,6 +108,41 @@ test "the servings and the list agree with a plain model" (steps: List<Step>) {
   })
 
   expect listed == party.ingredients.filter_map(it => entry_for(it, dishes))
+}
+
+// The millionths of each measure that has no conversion, by its first spelling.
+fn unconverted(ingredient: Ingredient, dishes: [(Dish, Int)]) -> Map<Text, i128> {
+  var in_pots = Map<Text, i128>()
+  for (dish, count) in dishes {
+    recipe = dish.recipe
+    yield_ml = recipe.litres.units * (100 - recipe.cooking_loss)
+    for line in recipe.lines {
+      if line.ingredient_id == ingredient.id and thousandths_in(ingredient, line.measure) is none {
+        name = copy (in_pots.keys().first_where(it => singular(it) == singular(line.measure))
+          else line.measure)
+        in_pots.get_or_insert(name, 0) += i128(line.amount.units) * 1000 * count * recipe.portion_ml
+          / yield_ml
+      }
+    }
+  }
+
+  in_pots
+}
+
+test "she's sent once for each measure with no conversion, with enough to trim" (
+  steps: List<Step>,
+) {
+  party = example_after(steps)
+  dishes = cooked(party)
+  for item in market.shopping_list(party.ingredients, servings.orders(party)) {
+    expected = unconverted(item.ingredient, dishes).map((measure, in_pots) => {
+      "{figures.counted(in_pots * 100 / (100 - item.ingredient.trim_loss), measure)} (no conversion)"
+    })
+
+    errand = wording.errand(item)
+    expect errand.split_text(" + ").list().filter(it => it.ends_with("(no conversion)")).join(" + ")
+      == expected.join(" + ")
+  }
 }
 
 fn naira_for(lots: [Lot], ingredient: Ingredient) -> i128 {
