@@ -121,6 +121,46 @@ pub fn Item.unknown_measures(self) -> List<Text> {
   words.without_repeats(@need.unconverted.map(it => it.line.measure) + sold.map(it => it.name))
 }
 
+// What the dishes take in one measure that has no conversion. It's counted in that measure.
+pub data Unconverted { measure: Text, in_pots: Millionths, untrimmed: Millionths }
+
+// It can't be rounded up, but it's still added across the dishes, and allows for trimming.
+spec fn is_total_for(total: Unconverted, item: Item) -> Bool {
+  kept = 100 - item.ingredient.trim_loss
+  total.in_pots == written_in(total.measure, item.need.unconverted)
+    and total.untrimmed * kept <= total.in_pots * 100 < (total.untrimmed + 1) * kept
+}
+
+spec fn written_in(measure: Str, uses: [Use]) -> Int {
+  uses.sum(use => if is_same_word(measure, use.line.measure) { use.amount() } else { 0 })
+}
+
+pub fn Item.unconverted_totals(self) -> List<Unconverted> {
+  claim every total in result { is_total_for(total, self) }
+  claim every use in @need.unconverted {
+    is_named(use.line.measure, result.map(total => total.measure))
+  }
+
+  claim every later in 0..result.size {
+    every earlier in 0..later {
+      not is_same_word(result[earlier].measure, result[later].measure)
+    }
+  }
+
+  words.without_repeats(@need.unconverted.map(it => it.line.measure)).map(it => @total_in(it))
+}
+
+fn Item.total_in(self, measure: Text) -> Unconverted {
+  claim result.measure == measure and is_total_for(result, self)
+
+  var in_pots: Millionths = 0
+  for use in @need.unconverted {
+    if is_same_word(measure, use.line.measure) { in_pots += use.amount() }
+  }
+
+  Unconverted { measure, in_pots, untrimmed: needs.before_trimming(@ingredient, in_pots) }
+}
+
 // Whether some has to be bought, but there's no market measure to round it up to.
 pub fn Item.lacks_market_measure(self) -> Bool { @to_buy > 0 and @lots.is_empty() }
 

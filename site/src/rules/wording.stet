@@ -1,11 +1,13 @@
 // The shopping list in words.
 import ./buying { Lot }
 import ./figures
-import ./market { Item }
+import ./market { Item, Unconverted }
 import ./needs { Use, one }
 import ./plan { Ingredient, Stall }
 
 pub fn lot(bought: Lot) -> Text { figures.counted(bought.count * one, bought.offer.name) }
+
+pub fn unconverted(total: Unconverted) -> Text { figures.counted(total.untrimmed, total.measure) }
 
 pub fn purchase(item: Item) -> Text {
   if item.lacks_market_measure() { return figures.quantity(item.to_buy, item.ingredient.unit) }
@@ -14,7 +16,7 @@ pub fn purchase(item: Item) -> Text {
 
 // Everything to bring home, including what couldn't be converted.
 pub fn errand(item: Item) -> Text {
-  var parts = item.need.unconverted.map(it => "{use(it, item.ingredient)} (no conversion)")
+  var parts = item.unconverted_totals().map(it => "{unconverted(it)} (no conversion)")
   if item.to_buy > 0 or parts.is_empty() { parts.insert(0, purchase(item)) }
   parts.join(" + ")
 }
@@ -23,7 +25,7 @@ pub fn errand(item: Item) -> Text {
 pub fn is_ticked(item: Item) -> Bool { item.ingredient.ticked_as == errand(item) }
 
 // What one dish takes, in the ingredient's unit if it can be converted.
-pub fn use(taken: Use, ingredient: Ingredient) -> Text {
+fn use(taken: Use, ingredient: Ingredient) -> Text {
   converted =
     taken.quantity(ingredient) else return figures.counted(taken.amount(), taken.line.measure)
   figures.quantity(converted, ingredient.unit)
@@ -35,8 +37,12 @@ pub fn working(item: Item) -> List<(Text, Text)> {
   unit = ingredient.unit
   var steps = item.uses.map(it => (it.order.dish.name, use(it, ingredient)))
   if ingredient.trim_loss > 0 {
-    trimmings = figures.quantity(item.untrimmed - item.need.in_pots, unit)
-    steps.push(("Lost in trimming ({ingredient.trim_loss}%)", "+ {trimmings}"))
+    var trimmings = "+ {figures.quantity(item.untrimmed - item.need.in_pots, unit)}"
+    for total in item.unconverted_totals() {
+      trimmings.add(" + {figures.counted(total.untrimmed - total.in_pots, total.measure)}")
+    }
+
+    steps.push(("Lost in trimming ({ingredient.trim_loss}%)", trimmings))
   }
 
   if ingredient.in_store > 0 {

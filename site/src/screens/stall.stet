@@ -76,9 +76,9 @@ view Lots(item: Item) {
     if item.lacks_market_measure() {
       <li class="unsure"><Icon name={icons.flag}/>{wording.purchase(item)}</li>
     }
-    for at, use in item.need.unconverted key at {
+    for total in item.unconverted_totals() key total.measure {
       <li class="unsure">
-        <Icon name={icons.flag}/>"{wording.use(use, item.ingredient)}, no conversion"
+        <Icon name={icons.flag}/>"{wording.unconverted(total)}, no conversion"
       </li>
     }
     if not item.is_errand() {
