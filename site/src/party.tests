@@ -1,6 +1,7 @@
 // A tab that was frozen doesn't hear what another tab saves.
 import json
 import test_tabs { BrowserTab, css, open_tab }
+import ./rules/edits
 import ./rules/random_edits { example_after }
 import ./screens/steps { add_line, add_named, choose, enter }
 
@@ -27,6 +28,20 @@ test "a name that another tab has just taken isn't given twice" {
 
   expect tab.stored(:local, "party-pots") == theirs
   expect tab.has_text(css("body"), "Another tab had changed the plan")
+}
+
+test "nor is a pot's" {
+  tab = open_tab("/?screen=kitchen")
+  var party = example_after([])
+  edits.add_pot(edit party, "Drum")
+  tab.store(:local, "party-pots", json.encode(party), is_heard: false)
+  if each(true, false) {
+    add_named(tab, "Add a pot", "drum")
+  } else {
+    enter(tab, "Name of Agbada", "Drum")
+  }
+
+  expect tab.stored(:local, "party-pots") == json.encode(party)
 }
 
 test "a new party keeps the recipes that another tab saved" {

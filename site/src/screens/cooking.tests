@@ -58,3 +58,15 @@ test "a dish that would take over 200 potfuls is flagged, and gets no card" {
   expect tab.texts(css(".flag"))
     == ["Party jollof has no cards, since it would take over 200 potfuls. It needs a bigger pot."]
 }
+
+test "a card can't be taken for another pot's" {
+  var saved = example.party()
+  saved.pots = [
+    Pot { id: 1, name: "Iron pot", litres: 100, count: 2 },
+    Pot { id: 2, name: "Iron pot 2", litres: 60 },
+  ]
+
+  tab = open_plan("/?screen=cards", saved)
+  named = tab.texts(css("[aria-label='Round 1'] .facts li:nth-child(2)"))
+  expect named.size == 3 and Set.of(named).size == 3
+}
