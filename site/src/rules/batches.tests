@@ -1,3 +1,6 @@
+import ./edits
+import ./plan { Plan }
+
 const big = Pot { id: 1, name: "Big", litres: 100, count: 2 }
 const small = Pot { id: 2, name: "Small", litres: 25 }
 
@@ -73,4 +76,22 @@ test "no potful is empty, or could be done without" (
 
   room = batches.sum(batch => capacity(batch.pot, recipe))
   expect batches.all(batch => batch.servings > 0 and room - capacity(batch.pot, recipe) < servings)
+}
+
+fn names_on_cards(pots: [Pot]) -> List<Text> {
+  pots.flat_map(
+    pot => List.filled_by(pot.count, turn => Batch { pot, turn, servings: 1 }.pot_name())
+  )
+}
+
+// Most new pots are given a name that's in the kitchen or on a card already.
+test "no two of her pots go by one name, whatever she calls them" (added: List<(Text, u8, u8)>) {
+  var kitchen = Plan {}
+  for (fresh, pick, count) in added {
+    names = kitchen.pots.map(it => it.name) + names_on_cards(kitchen.pots) + [fresh]
+    edits.add_pot(edit kitchen, names[pick % names.size])
+    kitchen.pots[kitchen.pots.size - 1].count = count % 4
+    shown = names_on_cards(kitchen.pots)
+    expect Set.of(shown).size == shown.size
+  }
 }
