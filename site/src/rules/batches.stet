@@ -206,8 +206,8 @@ pub fn Batch.round(self) -> Int {
   @turn / @pot.count + 1
 }
 
-// Pots of the same size are told apart by a number, as in "Iron pot 2". So two turns never come to
-// the same pot in the same round.
+// Pots of the same size are told apart by a number. So two turns never come to the same pot in the
+// same round.
 pub fn Batch.pot_number(self) -> Int {
   claim 1 <= result <= @pot.count
   claim @turn == (@round() - 1) * @pot.count + result - 1
@@ -215,6 +215,9 @@ pub fn Batch.pot_number(self) -> Int {
   @turn % @pot.count + 1
 }
 
+// The number mustn't read as part of a name, since she may have another size called "Iron pot 2".
+// A pot that's one of a kind needs none, unless its name looks as if it had one.
 pub fn Batch.pot_name(self) -> Text {
-  if @pot.count == 1 { @pot.name } else { "{@pot.name} {@pot_number()}" }
+  if @pot.count == 1 and not @pot.name.contains(" (no. ") { return @pot.name }
+  "{@pot.name} (no. {@pot_number()} of {@pot.count})"
 }

@@ -15,19 +15,19 @@ fn described(servings: Size, turns: Turns = Map()) -> List<Text> {
 test "a dish takes the smallest pot that holds it" {
   expect described(0) == []
   expect described(40) == ["40 in Small, round 1"]
-  expect described(41) == ["41 in Big 1, round 1"]
+  expect described(41) == ["41 in Big (no. 1 of 2), round 1"]
 }
 
 test "one serving too many fills two pots evenly" {
-  expect described(160) == ["160 in Big 1, round 1"]
-  expect described(161) == ["129 in Big 1, round 1", "32 in Small, round 1"]
+  expect described(160) == ["160 in Big (no. 1 of 2), round 1"]
+  expect described(161) == ["129 in Big (no. 1 of 2), round 1", "32 in Small, round 1"]
 }
 
 test "a busy pot is used again in the next round" {
   var turns = Turns()
   turns[big.id] = 2
   expect described(40, turns) == ["40 in Small, round 1"]
-  expect described(100, turns) == ["100 in Big 1, round 2"]
+  expect described(100, turns) == ["100 in Big (no. 1 of 2), round 2"]
 }
 
 test "a dish that no pot suits is refused" {

@@ -1,7 +1,7 @@
 // Adds things to a plan and removes them, without leaving anything that refers to what's gone.
 //
 // The page turns down a name that's taken, but another tab may have taken it since the page was
-// drawn. Then the edit does nothing.
+// drawn. Pots, ingredients and measures are known by their names, so there the edit does nothing.
 import ./measures { standard_size }
 import ./plan { Amount, Course, Dish, Group, Ingredient, Line, Measure, Plan, Pot, Unit }
 import ./words { is_same_word }
@@ -55,7 +55,13 @@ pub fn add_line(edit plan: Plan, dish_id: Int, name: Str, amount: Amount, measur
 }
 
 pub fn add_pot(edit plan: Plan, name: Str) {
+  if plan.pots.any(it => is_same_word(it.name, name)) { return }
   plan.pots.push(Pot { id: next_id(plan.pots.map(it => it.id)), name, litres: 50 })
+}
+
+pub fn rename_pot(edit plan: Plan, id: Int, name: Str) {
+  if plan.pots.any(it => it.id != id and is_same_word(it.name, name)) { return }
+  if edit plan.pot(id) is some(pot) { pot.name = name }
 }
 
 // Returns the id of the ingredient with this name, adding it if need be. There's only ever one, or

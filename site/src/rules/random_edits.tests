@@ -93,7 +93,7 @@ pub fn apply(edit party: Plan, step: Step) {
     :add_line(id, food, amount, measure) =>
       edits.add_line(edit party, id, food.label, amount, measure.text)
     :add_pot(litres) => {
-      edits.add_pot(edit party, "Spare")
+      edits.add_pot(edit party, "Spare after {party.pots.last()?.id else 0}")
       party.pots[party.pots.size - 1].litres = litres
     }
     :remove_pot(id) => party.pots.retain(it => it.id != id)

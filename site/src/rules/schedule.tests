@@ -19,8 +19,8 @@ test "a later dish waits for the pots that an earlier one took" {
 
   expect described == [
     "1/1: 70, Big, round 1",
-    "1/3: 40, Small 1, round 1",
-    "2/3: 40, Small 2, round 1",
+    "1/3: 40, Small (no. 1 of 2), round 1",
+    "2/3: 40, Small (no. 2 of 2), round 1",
     "3/3: 80, Big, round 2",
   ]
 }

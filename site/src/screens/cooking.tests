@@ -9,7 +9,7 @@ with test_tabs
 test "a card has the recipe scaled to its own pot" {
   tab = open_tab("/?screen=cards")
   expect tab.texts(css("[aria-label='Party jollof 2'] .facts li"))
-    == ["176 servings", "Big iron pot 2", "72.5 of 100 litres", "Serve 350 ml each"]
+    == ["176 servings", "Big iron pot (no. 2 of 2)", "72.5 of 100 litres", "Serve 350 ml each"]
   expect tab.texts(css("[aria-label='Party jollof 2'] .lines li")) == [
     "Long-grain rice 18.1 kg 22.6 dericas", "Tomatoes 9.06 kg", "Tatashe 4.53 kg", "Ata rodo 679 g",
     "Onions 3.4 kg 22.6 bulbs", "Groundnut oil 3.4 litres 4.53 bottles", "Stock cubes 54.4 cubes",

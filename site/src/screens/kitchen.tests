@@ -37,5 +37,5 @@ test "each pot that she owns takes a potful in the first round" {
   enter(tab, "How many of Big iron pot", "3")
   tab.visit("/?screen=cards")
   expect tab.texts(css("[aria-label='Round 1'] .facts li:nth-child(2)"))
-    == ["Big iron pot 1", "Big iron pot 2", "Big iron pot 3"]
+    == ["Big iron pot (no. 1 of 3)", "Big iron pot (no. 2 of 3)", "Big iron pot (no. 3 of 3)"]
 }

@@ -39,7 +39,7 @@ view PotEditor(pot: Pot) {
         aria-label="Name of {pot.name}"
         current={pot.name}
         taken={@names}
-        on.rename={party.change_pot(pot.id, it => it.name = copy value)}
+        on.rename={party.change(it => edits.rename_pot(edit it, pot.id, value))}
       />
       <RemoveButton
         what={pot.name}
