@@ -1,5 +1,7 @@
 import test_tabs { css, open_tab }
-import ./steps { add_named, enter, to_buy }
+import ../example
+import ../rules/plan { Measure }
+import ./steps { add_named, enter, open_plan, to_buy }
 
 with test_tabs
 
@@ -85,4 +87,19 @@ test "nor does the question about one half bag" {
   add_named(tab, "Add a measure", "1/2 bag")
   tab.click("Done")
   expect tab.texts(css(".conversion"))[0].starts_with("1 × 1/2 bag =")
+}
+
+// These were once told apart, so a saved plan can have both. The party needs 41.25 kg of yam.
+test "two measures that are spelled alike each keep their own size and price" {
+  var saved = example.party()
+  saved.ingredients[4].measures = [
+    Measure { id: 1, name: "SHEAF", size: 20 },
+    Measure { id: 2, name: "sheaf", size: 5, is_sold: true },
+  ]
+
+  tab = open_plan("/?screen=market", saved)
+  expect to_buy(tab, "Yam") == ["9 sheaves"]
+  tab.click("Edit Yam")
+  enter(tab, "Price of sheaf", "1000")
+  expect tab.texts(css(".cost"))[3] == "₦9,000"
 }
