@@ -37,6 +37,12 @@ pub fn size_of(ingredient: Ingredient, name: Str) -> Amount? {
       or ingredient.measures.any(it => is_same_word(it.name, name) and it.size is none)
   }
 
+  // One of her measures holds what she said it does, even if another is spelled much like it.
+  claim if standard_size(name, ingredient.unit) is none
+      and ingredient.measures.all_distinct(it => it.name) {
+    every measure in ingredient.measures { measure.name != name or result == measure.size }
+  }
+
   if standard_size(name, ingredient.unit) is some(size) { return size }
   (try ingredient.measure_named(name)).size
 }
