@@ -107,19 +107,20 @@ pub fn add_market_measure(edit ingredient: Ingredient, name: Str) {
 // "kg" to "bag" mustn't turn ten kilos into ten bags.
 pub fn rename_measure(edit plan: Plan, ingredient_id: Int, old_name: Str, new_name: Str) {
   edit ingredient = plan.ingredient(ingredient_id) else return
-  unit = ingredient.unit
+  was = copy ingredient
   at = ingredient.measures.find_where(it => it.name == old_name) else return
   if ingredient.measures.any(it => it.name != old_name and is_same_word(it.name, new_name)) {
     return
   }
 
   ingredient.measures[at].name = new_name
-  if [old_name, new_name].any(name => standard_size(name, unit) is not none) { return }
+  if [old_name, new_name].any(name => standard_size(name, was.unit) is not none) { return }
 
   for edit course in plan.courses {
     for edit dish in course.dishes {
       for edit line in dish.recipe.lines {
-        if line.ingredient_id == ingredient_id and is_same_word(line.measure, old_name) {
+        if line.ingredient_id == ingredient_id
+            and was.measure_named(line.measure)?.name == old_name {
           line.measure = new_name
         }
       }

@@ -103,6 +103,17 @@ test "a plan that was saved with both spellings still opens" {
   expect read_plan(json.encode(party)) == party
 }
 
+test "a line stays with the spelling that it has" {
+  var party = example.party()
+  (party.ingredients[0].name, party.ingredients[1].name) = ("Bitter leaf", "BITTER LEAF")
+  expect find_or_add_ingredient(edit party, "BITTER LEAF") == party.ingredients[1].id
+
+  party.ingredients[0].measures[0].name = "DERICA"
+  sizes = line_sizes(party)
+  rename_measure(edit party, party.ingredients[0].id, "DERICA", "sack")
+  expect line_sizes(party) == sizes
+}
+
 test "a new ingredient is added up in the unit of its first measure" {
   (measure, unit) =
     each(("ml", Unit.litre), ("pieces", Unit.piece), ("g", Unit.kg), ("tin", Unit.kg))

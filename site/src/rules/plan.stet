@@ -128,7 +128,9 @@ pub fn Dish.appetite_of(self, group: Group) -> Appetite { @appetites.get(group.i
 // What's left of the recipe, as written, once it's cooked.
 pub fn Recipe.served_ml(self) -> Int { @litres.units * (100 - @cooking_loss) }
 
+// A saved plan may have two spellings of a name, and then the exact one is meant.
 pub fn Ingredient.measure_named(self, name: Str) -> edit Measure? {
+  if @measures.find_where(it => it.name == name) is some(at) { return @measures[at] }
   @measures.first_where(measure => is_same_word(measure.name, name))
 }
 
@@ -149,6 +151,7 @@ pub fn Plan.group(self, id: Int) -> edit Group? { @groups.first_where(it => it.i
 pub fn Plan.pot(self, id: Int) -> edit Pot? { @pots.first_where(it => it.id == id) }
 
 pub fn Plan.ingredient_named(self, name: Str) -> read Ingredient? {
+  if @ingredients.find_where(it => it.name == name) is some(at) { return @ingredients[at] }
   @ingredients.first_where(it => is_same_word(it.name, name))
 }
 
