@@ -1,4 +1,5 @@
 import test_tabs { css, open_tab }
+import ../example
 import ../rules/random_edits { example_after }
 import ./steps { add_named, enter, open_plan, to_buy }
 
@@ -134,4 +135,14 @@ test "what has no conversion is still added up across its dishes, and allows for
   tab.click(css("summary", text: "41.3 kg for 2 dishes"))
   expect tab.texts(css("[aria-label='Working for Yam'] li"))[1..4]
     == ["Pounded yam 4.4 bags", "Amala 3.07 bags", "Lost in trimming (20%) + 8.25 kg + 1.87 bags"]
+}
+
+test "two spellings of an ingredient in a saved plan are flagged" {
+  var saved = example.party()
+  (saved.ingredients[6].name, saved.ingredients[11].name) = ("Bitter leaf", "BITTER LEAF")
+  tab = open_plan("/?screen=market", saved)
+  expect tab.texts(css(".flag")).has(
+    "Bitter leaf and BITTER LEAF are rounded up apart. If they're the same thing, use just one of them in your recipes."
+  )
+  expect tab.texts(css(".flag-count")) == ["2"]
 }
