@@ -1,11 +1,13 @@
 // Says in words what's wrong with a plan.
 import ./batches { max_batches }
 import ./figures
+import ./market { Item }
 import ./measures { size_of, standard_size }
 import ./needs { Millionths, one }
 import ./plan { Amount, Course, Dish, Group, Ingredient, Plan, Unit }
 import ./schedule { Cooking }
 import ./servings
+import ./words
 
 pub fn about_course(course: Course, groups: [Group]) -> List<Text> {
   // Guests never go without a course unless she's told.
@@ -34,6 +36,14 @@ pub fn about_cooking(cooking: Cooking) -> Text? {
     :no_pot => "{dish.name} has no cards, since you have no {vessel} that holds a serving of it."
     :too_many_batches => "{dish.name} has no cards, since it would take over {max_batches} potfuls. It needs a bigger {vessel}."
   }
+}
+
+// A saved plan may have two spellings of an ingredient. They can't be merged for her, since each
+// has its own unit and measures.
+pub fn about_namesakes(items: [Item]) -> List<Text> {
+  claim result.is_empty() == items.all_distinct(item => words.key(item.ingredient.name))
+
+  []
 }
 
 // The pots are filled by the room that a recipe says it takes, so too small a figure would overfill

@@ -6,12 +6,14 @@ import ../rules/edits
 import ../rules/figures
 import ../rules/needs { one }
 import ../rules/plan { Ingredient }
+import ../rules/warnings
 import ./ingredient_dialog
 
 live unwritten = party.orders.filter(order => order.dish.recipe.lines.is_empty())
 live flagged = party.items.filter(item => item.is_flagged())
+live namesakes = warnings.about_namesakes(party.items)
 
-pub live count = @unwritten.size + @flagged.size
+pub live count = @unwritten.size + @flagged.size + @namesakes.size
 
 pub view MarketFlags() {
   for order in @unwritten key order.dish.id {
@@ -20,6 +22,7 @@ pub view MarketFlags() {
       " has no ingredients yet, so nothing is listed for it."
     </Flag>
   }
+  for at, warning in @namesakes key at { <Flag>{warning}</Flag> }
   for item in @flagged key item.ingredient.id {
     for measure in item.unknown_measures() {
       <ConversionFlag ingredient={item.ingredient} measure={measure}/>
