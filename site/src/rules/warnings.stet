@@ -43,7 +43,18 @@ pub fn about_cooking(cooking: Cooking) -> Text? {
 pub fn about_namesakes(items: [Item]) -> List<Text> {
   claim result.is_empty() == items.all_distinct(item => words.key(item.ingredient.name))
 
-  []
+  keys = items.map(item => words.key(item.ingredient.name))
+  var found = List<Text>()
+  for at, item in items {
+    invariant found.is_empty() == items[..at].all_distinct(it => words.key(it.ingredient.name))
+
+    first = items[keys[..at].find(keys[at]) else continue]
+    found.push(
+      "{first.ingredient.name} and {item.ingredient.name} are rounded up apart. If they're the same thing, use just one of them in your recipes."
+    )
+  }
+
+  found
 }
 
 // The pots are filled by the room that a recipe says it takes, so too small a figure would overfill
