@@ -1,0 +1,44 @@
+// These come from the dictionary, and not from `plural`.
+const nouns = [
+  ("onion", "onions"), ("chilli", "chillies"), ("chili", "chilis"), ("berry", "berries"),
+  ("anchovy", "anchovies"), ("turkey", "turkeys"), ("cookie", "cookies"), ("mango", "mangoes"),
+  ("avocado", "avocados"), ("potato", "potatoes"), ("half", "halves"), ("loaf", "loaves"),
+  ("clove", "cloves"), ("olive", "olives"), ("radish", "radishes"), ("peach", "peaches"),
+  ("pea", "peas"), ("pear", "pears"), ("box", "boxes"), ("glass", "glasses"), ("foot", "feet"),
+  ("ml", "mls"), ("tbsp", "tbsps"), ("ẹ̀gúsí", "ẹ̀gúsís"),
+]
+
+data Typed { is_plural: Bool, is_shouted: Bool, has_extra_space: Bool }
+
+// The noun goes at some place among the other words.
+fn written(noun: Int, others: [Str], place: Int, typed: Typed) -> Text {
+  var parts = others.map(it => Text(it))
+  parts.insert(place, if typed.is_plural { nouns[noun].1 } else { nouns[noun].0 })
+  name = parts.join(if typed.has_extra_space { "  " } else { " " })
+  if typed.is_shouted { unicode.upper(name) } else { name }
+}
+
+test "names match just when they name one thing, however they're typed" (
+  a: Typed,
+  b: Typed,
+  pick: u8,
+) {
+  (others, place) = each<(List<Str>, Int)>(
+    ([], 0),
+    (["dried"], 1),
+    (["tin", "of"], 2),
+    (["of", "beef"], 0),
+    (["(fresh)"], 0),
+  )
+  for first in 0..nouns.size {
+    for second in [first, pick % nouns.size] {
+      expect is_same_word(written(first, others, place, a), written(second, others, place, b))
+        == (first == second)
+    }
+  }
+}
+
+test "the plural that the list shows can be typed back" (start: Text) {
+  name = start + each("", "leaf", "tin  of milk", "half")
+  expect is_same_word(plural(name), name)
+}
