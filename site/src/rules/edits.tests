@@ -10,10 +10,20 @@ import ./random_edits { Step, Word, apply, example_after }
 import ./reading { read_plan }
 import ./schedule
 import ./servings { Order }
+import ./words
 
 test "whatever she does, the saved plan can be read again" (steps: List<Step>) {
   party = example_after(steps)
   expect read_plan(json.encode(party)) == party
+}
+
+test "no edit gives two ingredients, or two of one's measures, names that match" (
+  steps: List<Step>,
+) {
+  party = example_after(steps)
+  var lists = party.ingredients.map(ingredient => ingredient.measures.map(it => it.name))
+  lists.push(party.ingredients.map(it => it.name))
+  expect lists.all(names => words.without_repeats(names) == names)
 }
 
 test "what's bought and in the store covers all that the cards call for" (steps: List<Step>) {
@@ -106,7 +116,8 @@ test "so is one that's typed in the plural" {
 
 test "a plan that was saved with both spellings still opens" {
   var party = example.party()
-  (party.ingredients[0].name, party.ingredients[1].name) = ("Bitter leaf", "BITTER LEAF")
+  (party.ingredients[0].name, party.ingredients[1].name) =
+    each(("Bitter leaf", "BITTER LEAF"), ("Chilli", "Chillies"), ("onion", "onions"))
   expect read_plan(json.encode(party)) == party
 }
 

@@ -1,8 +1,6 @@
 // Reads a plan that was saved, and that may have been edited by hand since.
 import json { Json }
-import unicode
 import ./plan { Plan }
-import ./words
 
 // What the other proofs need of a plan. They tell dishes, pots and ingredients apart by their ids,
 // and would leave a line off the list if its ingredient were missing.
@@ -57,14 +55,10 @@ fn has_distinct_ids(found: Plan) -> Bool {
     and found.ingredients.all(ingredient => are_distinct(ingredient.measures.map(it => it.id)))
 }
 
+// It compares exact spellings, so that a plan still opens when more names come to match.
 fn has_distinct_names(found: Plan) -> Bool {
-  are_distinct(found.ingredients.map(it => saved_key(it.name)))
-    and found.ingredients.all(
-      ingredient => are_distinct(ingredient.measures.map(it => saved_key(it.name)))
-    )
+  are_distinct(found.ingredients.map(it => it.name))
+    and found.ingredients.all(ingredient => are_distinct(ingredient.measures.map(it => it.name)))
 }
-
-// "LEAF" and "leaf" were once told apart, and a plan that was saved with both still has to open.
-fn saved_key(name: Str) -> (Text, Text) { (words.key(name), unicode.name_key(words.plural(name))) }
 
 fn are_distinct<T: Key + Copy + Owned>(values: [T]) -> Bool { Set.of(values).size == values.size }

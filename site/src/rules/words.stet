@@ -24,18 +24,40 @@ pub fn without_repeats(words: [Text]) -> List<Text> {
   names
 }
 
-pub fn key(name: Str) -> Text { unicode.name_key(plural(name.lower_ascii())) }
+pub fn key(name: Str) -> Text {
+  unicode.name_key(unicode.trim(name).lower_ascii().words().list().map(stem).join(" "))
+}
+
+// The ways that a plural can end, each with what it shares with the singular.
+const plural_endings: List<(Text, Text)> = [
+  ("ies", "i"), ("ys", "i"), ("oes", "o"), ("lves", "lf"), ("aves", "af"), ("feets", "foot"),
+  ("s", ""),
+]
+
+// What a lowercase word and its plural both come to. It needn't be a word, as in "berri".
+fn stem(word: Str) -> Text {
+  many = plural_noun(word)
+  for (ending, shared) in plural_endings {
+    if many.strip_suffix(ending) is some(start) { return "{start}{shared}" }
+  }
+
+  many
+}
 
 pub fn plural(name: Str) -> Text {
-  (noun, rest) = name.trim().cut_text(" of ")
-  if rest is some(contents) { "{plural_noun(noun)} of {contents}" } else { plural_noun(noun) }
+  (noun, rest) = unicode.trim(name).cut_text(" of ")
+  if rest is some(contents) {
+    "{plural_noun(noun.trim())} of {contents}"
+  } else {
+    plural_noun(noun)
+  }
 }
 
 fn plural_noun(noun: Str) -> Text {
   word = noun.lower_ascii()
   if word is "" | "g" | "kg" | "ml" | "cl" | "l" | "tsp" | "tbsp" { return noun }
   if ["ch", "sh", "ss", "x", "ato"].any(ending => word.ends_with(ending)) { return "{noun}es" }
-  if noun.strip_suffix("af") is some(stem) { return "{stem}aves" }
+  if noun.strip_suffix("af") is some(start) { return "{start}aves" }
   if word.ends_with("s") or word.ends_with(")") { noun } else { "{noun}s" }
 }
 

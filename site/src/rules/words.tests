@@ -39,6 +39,6 @@ test "names match just when they name one thing, however they're typed" (
 }
 
 test "the plural that the list shows can be typed back" (start: Text) {
-  name = start + each("", "leaf", "tin  of milk", "half")
+  name = start + each("", "leaf", "tin  of milk", "half", "cup\u{feff}", "ß")
   expect is_same_word(plural(name), name)
 }
