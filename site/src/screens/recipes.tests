@@ -63,6 +63,12 @@ test "a dish that's moved competes in its new course" {
   expect totals[0] == "568" and totals[8..].filter_map(it => it.to_int()).sum() == 440
 }
 
+test "the first recipe stays open when it's moved to a later course" {
+  tab = open_tab("/?screen=recipes")
+  tab.type("Course", "Sides")
+  expect tab.texts(css("h2")) == ["Party jollof"]
+}
+
 test "a recipe that can't fit the room that it claims is flagged on the cards" {
   tab = open_tab("/?screen=recipes&dish=4")
   enter(tab, "Amount of Yam", "15")
