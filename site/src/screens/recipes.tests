@@ -1,4 +1,6 @@
+import json
 import test_tabs { css, open_tab, role }
+import ../rules/random_edits { Id, Step, example_after }
 import ./steps { add_line, enter, to_buy }
 
 with test_tabs
@@ -67,6 +69,16 @@ test "the first recipe stays open when it's moved to a later course" {
   tab = open_tab("/?screen=recipes")
   tab.type("Course", "Sides")
   expect tab.texts(css("h2")) == ["Party jollof"]
+}
+
+test "a recipe stays open however the menu is reordered, here or in another tab" (
+  moves: List<(Id, Id)>,
+) {
+  tab = open_tab(each("/?screen=recipes", "/?screen=recipes&dish=2", "/?screen=recipes&dish=99"))
+  opened = tab.texts(css("h2"))
+  moved = example_after(moves.map(((dish, course)) => Step.move_dish(dish, course)))
+  tab.store(:local, "party-pots", json.encode(moved))
+  expect tab.texts(css("h2")) == opened
 }
 
 test "a recipe that can't fit the room that it claims is flagged on the cards" {
