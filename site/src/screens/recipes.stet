@@ -9,8 +9,12 @@ import ../rules/warnings
 import ./recipe_lines { RecipeLines }
 
 pub view Recipes(dish: Int? = none) {
+  // If the address names no dish, it opens on the first, and keeps to that one even if it's moved.
+  var first_id = party.plan.dishes().first()?.id
   live dishes = party.plan.dishes()
-  live shown = @dishes.get(@dishes.find_where(it => it.id == dish) else 0)
+  live shown = @dishes.get(
+    @dishes.find_where(it => it.id == dish) else @dishes.find_where(it => it.id == @first_id) else 0
+  )
 
   <hgroup>
     <h1>"Recipes"</h1>

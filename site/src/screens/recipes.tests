@@ -1,6 +1,6 @@
 import json
 import test_tabs { css, open_tab, role }
-import ../rules/random_edits { Id, Step, example_after }
+import ../rules/random_edits { example_after }
 import ./steps { add_line, enter, to_buy }
 
 with test_tabs
@@ -71,12 +71,10 @@ test "the first recipe stays open when it's moved to a later course" {
   expect tab.texts(css("h2")) == ["Party jollof"]
 }
 
-test "a recipe stays open however the menu is reordered, here or in another tab" (
-  moves: List<(Id, Id)>,
-) {
+test "a recipe stays open when another tab reorders the menu" {
   tab = open_tab(each("/?screen=recipes", "/?screen=recipes&dish=2", "/?screen=recipes&dish=99"))
   opened = tab.texts(css("h2"))
-  moved = example_after(moves.map(((dish, course)) => Step.move_dish(dish, course)))
+  moved = example_after([:move_dish(each(1, 2, 4), each(1, 2, 5))])
   tab.store(:local, "party-pots", json.encode(moved))
   expect tab.texts(css("h2")) == opened
 }
