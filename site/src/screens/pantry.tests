@@ -103,3 +103,11 @@ test "two measures that are spelled alike each keep their own size and price" {
   enter(tab, "Price of sheaf", "1000")
   expect tab.texts(css(".cost"))[3] == "₦9,000"
 }
+
+test "a price that she has typed is kept when Escape closes the dialog" {
+  tab = open_tab("/?screen=market")
+  tab.click("Edit Yam")
+  tab.type("Price of tuber", "5000")
+  tab.press("escape")
+  expect not tab.is_visible("Done") and tab.texts(css(".cost"))[3] == "₦70,000"
+}
