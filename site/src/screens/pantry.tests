@@ -111,3 +111,23 @@ test "a price that she has typed is kept when Escape closes the dialog" {
   tab.press("escape")
   expect not tab.is_visible("Done") and tab.texts(css(".cost"))[3] == "₦70,000"
 }
+
+test "leaving the dialog in any way saves any field, just as Enter does" {
+  set_time_limit(120s)
+  field = each(
+    "Name of the ingredient",
+    "Lost in trimming",
+    "Already in the store",
+    "Name of tuber",
+    "Size of tuber",
+    "Price of tuber",
+  )
+  (entered, left) = (open_tab("/?screen=market", browser: "laptop"), open_tab("/?screen=market"))
+  entered.click("Edit Yam")
+  enter(entered, field, "7")
+  left.click("Edit Yam")
+  left.type(field, "7")
+  if each(true, false) { left.press("escape") } else { left.click("Done") }
+  expect not left.is_visible("Done") and left.stored(:local, "party-pots") is not none
+  expect left.stored(:local, "party-pots") == entered.stored(:local, "party-pots")
+}
