@@ -32,11 +32,20 @@ task forget_if_removed {
   @open_id = none
 }
 
+// A field saves when it loses the focus, but not if it's removed while it has it.
+action close() {
+  skip if running
+
+  Window.focus("ingredient-done")
+  await next_draw()
+  @open_id = none
+}
+
 pub view IngredientDialog() {
   ingredient = @opened else return
   users = party.plan.dishes().filter(dish => dish.calls_for(ingredient.id)).map(dish => dish.name)
 
-  <dialog.Dialog class="ingredient" aria-label={ingredient.name} on.close={@open_id = none}>
+  <dialog.Dialog class="ingredient" aria-label={ingredient.name} on.close={close()}>
     // The focus starts here, since a field would bring up a phone's keyboard.
     <div class="stack" tabindex="-1" autofocus>
       <h2>
@@ -60,7 +69,7 @@ pub view IngredientDialog() {
         } else {
           <small class="muted">"Used in {users.join(", ")}"</small>
         }
-        <button class="primary" on.click={@open_id = none}>"Done"</button>
+        <button id="ingredient-done" class="primary" on.click={close()}>"Done"</button>
       </footer>
     </div>
   </dialog.Dialog>

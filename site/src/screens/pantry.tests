@@ -122,12 +122,14 @@ test "leaving the dialog in any way saves any field, just as Enter does" {
     "Size of tuber",
     "Price of tuber",
   )
-  (entered, left) = (open_tab("/?screen=market", browser: "laptop"), open_tab("/?screen=market"))
-  entered.click("Edit Yam")
-  enter(entered, field, "7")
-  left.click("Edit Yam")
-  left.type(field, "7")
-  if each(true, false) { left.press("escape") } else { left.click("Done") }
-  expect not left.is_visible("Done") and left.stored(:local, "party-pots") is not none
-  expect left.stored(:local, "party-pots") == entered.stored(:local, "party-pots")
+  tab = open_tab("/?screen=market")
+  tab.click("Edit Yam")
+  tab.type(field, "7")
+  if each(true, false) { tab.press("escape") } else { tab.click("Done") }
+  saved = tab.stored(:local, "party-pots")
+
+  tab.click("Undo")
+  tab.click("Edit Yam")
+  enter(tab, field, "7")
+  expect saved == tab.stored(:local, "party-pots")
 }
