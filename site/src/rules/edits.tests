@@ -74,6 +74,15 @@ test "renaming a measure never changes what a line comes to, though it may flag 
   }
 }
 
+test "ten kilos don't become ten bags, even of something that's added up in pieces" {
+  var party = example.party()
+  add_line(edit party, 1, "Plantain", 10, "kg")
+  edit plantain = party.ingredients[5]
+  set_conversion(edit plantain, "kg", 4)
+  rename_measure(edit party, 6, "kg", "bag")
+  expect party.dish(1)?.recipe.lines.last()?.measure == "kg"
+}
+
 test "no edit leaves a removed group's tastes, or loses a dish that wasn't removed" (
   steps: List<Step>,
 ) {
