@@ -83,6 +83,17 @@ test "ten kilos don't become ten bags, even of something that's added up in piec
   expect party.dish(1)?.recipe.lines.last()?.measure == "kg"
 }
 
+test "what a recipe has in a standard measure stays in it, whatever is renamed" (name: Word) {
+  measure = each("kg", "grams", "Litre", "ml", "tbsp", "pieces")
+  var party = example.party()
+  party.ingredients[0].unit = each(Unit.all)
+  add_market_measure(edit party.ingredients[0], measure)
+  add_line(edit party, 1, "Long-grain rice", 10, measure)
+  dishes = party.dishes()
+  rename_measure(edit party, 1, measure, name.text)
+  expect party.dishes() == dishes
+}
+
 test "no edit leaves a removed group's tastes, or loses a dish that wasn't removed" (
   steps: List<Step>,
 ) {
