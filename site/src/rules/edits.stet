@@ -2,7 +2,7 @@
 //
 // The page turns down a name that's taken, but another tab may have taken it since the page was
 // drawn. Pots, ingredients and measures are known by their names, so there the edit does nothing.
-import ./measures { standard_size }
+import ./measures { standard_size, standard_unit }
 import ./plan { Amount, Course, Dish, Group, Ingredient, Line, Measure, Plan, Pot, Unit }
 import ./words { is_same_word }
 
@@ -47,7 +47,7 @@ pub fn move_dish(edit plan: Plan, id: Int, course_id: Int) {
 
 // A new ingredient that's measured in ml is added up in litres, and so on.
 pub fn add_line(edit plan: Plan, dish_id: Int, name: Str, amount: Amount, measure: Str) {
-  unit = Unit.all.first_where(it => standard_size(measure, it) is not none) else Unit.kg
+  unit = standard_unit(measure) else Unit.kg
   ingredient_id = find_or_add_ingredient(edit plan, name, unit)
   edit dish = plan.dish(dish_id) else return
   id = next_id(dish.recipe.lines.map(it => it.id))
@@ -103,8 +103,8 @@ pub fn add_market_measure(edit ingredient: Ingredient, name: Str) {
   })
 }
 
-// The recipes that use the measure follow its new name, unless either name is standard. Renaming
-// "kg" to "bag" mustn't turn ten kilos into ten bags.
+// The recipes that use the measure follow its new name, unless the old one is standard or the new
+// one has a size of its own. Renaming "kg" to "bag" mustn't turn ten kilos into ten bags.
 pub fn rename_measure(edit plan: Plan, ingredient_id: Int, old_name: Str, new_name: Str) {
   edit ingredient = plan.ingredient(ingredient_id) else return
   was = copy ingredient
@@ -114,7 +114,7 @@ pub fn rename_measure(edit plan: Plan, ingredient_id: Int, old_name: Str, new_na
   }
 
   ingredient.measures[at].name = new_name
-  if [old_name, new_name].any(name => standard_size(name, was.unit) is not none) { return }
+  if standard_unit(old_name) is not none or standard_size(new_name, was.unit) is not none { return }
 
   for edit course in plan.courses {
     for edit dish in course.dishes {

@@ -23,6 +23,11 @@ pub fn standard_size(name: Str, unit: Unit) -> Amount? {
   )?.size
 }
 
+// The unit that a standard measure belongs to, as "tbsp" belongs to litres.
+pub fn standard_unit(name: Str) -> Unit? {
+  Unit.all.first_where(unit => standard_size(name, unit) is not none)
+}
+
 // How much of the ingredient one of this measure holds, or none if it has no conversion.
 pub fn size_of(ingredient: Ingredient, name: Str) -> Amount? {
   // A size is never made up. It's the standard one, or she gave it for this ingredient.
