@@ -1,7 +1,7 @@
 import json
 import test_tabs { css, open_tab }
 import ../example
-import ./steps { add_named, enter }
+import ./steps { add_named, enter, open_plan }
 
 with test_tabs
 
@@ -124,4 +124,12 @@ test "a big kitchen's tables leave out no rows" {
   expect tab.count(css(".dish-total")) == 131
   tab.visit("/?screen=market")
   expect tab.count(css(".lots")) == 138
+}
+
+test "a file with the largest id there is can still be added to" {
+  var saved = example.party()
+  saved.courses[0].dishes[0].id = Int.max_value()
+  tab = open_plan("/", saved)
+  add_named(tab, "Add a dish to Soup", "Ewedu")
+  expect tab.count(css(".dish-total")) == 12
 }
