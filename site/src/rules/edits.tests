@@ -199,3 +199,5 @@ test "the largest numbers that she can type don't overflow" {
   pot = Pot { id: 1, name: "Vat", litres: 1000, count: 99 }
   expect schedule.schedule(orders, [pot])[0].obstacle == :too_many_batches
 }
+
+test "there's always a new id" (ids: List<Int>) { expect not ids.has(next_id(ids)) }
