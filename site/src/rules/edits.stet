@@ -9,7 +9,12 @@ import ./words { is_same_word }
 fn next_id(ids: [Int]) -> Int {
   claim not ids.has(result)
 
-  (ids.max() else 0) + 1
+  if (ids.max() else 0).checked_add(1) is some(next) { return next }
+
+  // A file that was edited by hand has taken the largest.
+  var free = 1
+  while ids.has(free) { free += 1 }
+  free
 }
 
 pub fn add_group(edit plan: Plan, name: Str) {

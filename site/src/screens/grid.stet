@@ -18,7 +18,9 @@ fn rows_of(course: Course) -> List<GridRow> {
   rows
 }
 
-fn GridRow.id(self) -> Text { "{@course_id}-{@dish_id else 0}" }
+fn GridRow.id(self) -> Text {
+  if @dish_id is some(dish_id) { "{@course_id}-{dish_id}" } else { "{@course_id}" }
+}
 
 fn field_of(group: Group) -> Text { "group-{group.id}" }
 
