@@ -15,6 +15,11 @@ spec fn has_good_ids(found: Plan) -> Bool {
     }
 }
 
+// A measure's size is looked up by its name.
+spec fn has_good_measures(found: Plan) -> Bool {
+  every ingredient in found.ingredients { ingredient.measures.all_distinct(it => it.name) }
+}
+
 // Every save writes all of these, though a Plan can be read without them. They tell a plan from
 // another program's file, which would otherwise replace her kitchen with an empty one.
 data Outline is Json {
@@ -27,7 +32,7 @@ data Outline is Json {
 data Unread is Json {}
 
 pub fn read_plan(text: Str) -> Plan? {
-  claim if result is some(plan) { has_good_ids(plan) }
+  claim if result is some(plan) { has_good_ids(plan) and has_good_measures(plan) }
 
   _ = try json.try_decode<Outline>(text)
   found = try json.try_decode<Plan>(text)
@@ -37,6 +42,7 @@ pub fn read_plan(text: Str) -> Plan? {
 // The page's own edits keep all of this true.
 pub fn is_sound(found: Plan) -> Bool {
   claim if result { has_good_ids(found) }
+  claim if result { has_good_measures(found) }
 
   lines = found.dishes().flat_map(dish => dish.recipe.lines)
   not found.title.is_blank()
