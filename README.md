@@ -11,6 +11,21 @@ It's written in Stet, whose pages are experimental. It has only been tried in Ch
     stet prove
     stet release        # Writes site/dist, to be served at the top of a site.
 
+## Questions for the owner
+
+- **Should a dish lose its cards when its ingredients can't fit its recipe's room?** It's flagged above
+  the cards, but they're still printed, and would overfill. Withholding them would also stop a dish
+  that's flagged wrongly, as when water soaks into litres of garri. A room that's only somewhat too
+  small isn't noticed at all.
+- **Are "Ẹ̀fọ́" and "Efo", or "Bitterleaf" and "Bitter leaf", one ingredient?** They're kept apart, and
+  rounded up apart with no flag. Ignoring marks would also join different Yoruba words.
+- **Should she be asked before Back or a reload drops a half-made entry?** A field is saved when she
+  presses Enter or leaves it, and until then those lose it.
+- **Should the page offer a saved plan that it can't read as a file?** It says so and shows the example.
+  Her next change moves the old text to the browser's "party-pots.unread", out of the page's reach.
+- **Should the list search for the cheapest mix?** It takes a bag when the need fills one, even if her
+  prices make buckets cheaper.
+
 ## Using it
 
 It opens on an example party of six hundred, whose sizes and prices are made up. Tick Ofada rice,
@@ -24,7 +39,7 @@ and see that the rice still comes to 568 servings.
 4. **Pot cards.** Print them, and hand one to each cook.
 5. **Market.** Tick things off, print the list, or copy it as a message.
 
-Changes are saved as they're made, and can be undone until the page is reloaded or another tab
+Each entry is saved as she finishes it, and can be undone until the page is reloaded or another tab
 changes the plan. The browser holds one party at a time, so use **File** to keep others.
 
 ## The rules that it keeps
@@ -42,12 +57,14 @@ the largest numbers don't overflow, and that choosing the pots doesn't panic, is
 
 **No batch overfills its pot** (batches.stet, schedule.stet).
 - Proved: every card is for a pot that she owns, of the right kind, isn't empty, and is within the
-  fill line before anything boils away. No two cards have the same pot in the same round.
+  fill line before anything boils away, going by the room that its recipe says it takes. No two cards
+  have the same pot in the same round.
 - Proved: a dish's cards add up to its servings, or else it has none and gets a warning. That happens
   only if no pot of its kind holds a serving, or none could cook it in 200 potfuls.
 - Proved: a card has every line of its recipe, scaled to that card's servings, and so are its litres.
-- Only tested: which pots are chosen, that they're filled evenly, the order of the cards, the pots'
-  names, and the percentage that the drawing shows.
+- Only tested: the warning that a recipe's ingredients can't fit its room, which pots are chosen, that
+  they're filled evenly, the order of the cards, that her edits never give two pots one name on the
+  cards, and the percentage that the drawing shows.
 
 **Ingredients are added across all dishes before being rounded up** (needs.stet, market.stet,
 buying.stet).
@@ -55,6 +72,8 @@ buying.stet).
   times its measure's size, scaled to the dish's servings. An item's quantity is the sum of its lines
   over all the dishes, plus trimming, less the store. Scaling and trimming round down by less than a
   milligram (or a millionth of a litre or a piece) each time.
+- Proved: there's a flag just when two items' names match, as they may in a file or an older plan.
+  That her edits make no such pair is only tested.
 - Proved: she's sent only for measures that are for sale, at their own sizes and prices. If there's
   one with a size, what's bought covers the quantity, and wouldn't with any one thing put back. The
   cost is the sum of what has a price.
@@ -65,14 +84,18 @@ buying.stet).
   ingredient. A measure that has neither is named in its item's flag, once, whether it's in an ordered
   dish's recipe or for sale. An item is flagged only for that, or for having no market measure to
   round up to.
+- Proved: an item has one total for each such measure, which is the sum of the lines found in it, plus
+  trimming. That each dish's line is found just once is only tested.
 - Only tested: the table of standard sizes, and matching names, as "Dericas" matches "derica". The
   proofs take both on trust.
 
 **A saved plan can be read again** (reading.stet, edits.stet).
-- Proved: in a plan that's been read, no two dishes, pots or ingredients share an id, and each line's
-  ingredient exists. The rules above rely on that.
-- Checked at run time: a change is saved only if the plan still passes the checks for reading it.
-- Only tested: that her edits do pass them, and that a plan reads back as it was saved.
+- Proved: in a plan that's been read, no two dishes, pots or ingredients share an id, no ingredient
+  has two measures of exactly one name, and each line's ingredient exists. The rules above rely on that.
+- Checked on every save: the plan still passes those checks. It's proved that no other plan reaches
+  `party.write`, which saves it.
+- Only tested: that her edits do pass them, that a plan reads back as it was saved, and that another
+  program's file is refused.
 
 The proofs stop at those functions' answers. Passing them the plan (party.stet), all that the page
 draws, the wording and rounding of its figures, and all editing, saving and undoing, is only tested.
@@ -87,13 +110,18 @@ The tests also edit whole plans at random, and compare their servings and lists 
   always the fewest rounds, and it assumes a fire for each pot.
 - A dish may take up to 200 potfuls. If her small pots would take more, it waits for those that are
   large enough to cook it in 200.
-- A recipe's room in the pot is taken on trust, unless its ingredients come to over 1.5 kg a litre.
+- A recipe's room in the pot is taken on trust, unless its ingredients can't fit. A litre counts in
+  full, and a kilo as two thirds of a litre. Pieces and her own unsized measures don't count.
 - Measures belong to an ingredient, and a volume never becomes a weight unless she says how.
 - The list buys the largest measures first, and rounds up to the smallest. It rounds up to a larger
   one when her prices make that cheaper, but doesn't search for the cheapest mix.
+- An amount that isn't a whole number of market measures is shown to the nearest three figures.
 - A tick on the list lapses when what the list says to buy of that item changes.
-- Capitals and plurals make no difference to a name. If another tab has just taken an ingredient's or
-  a measure's name, giving it again does nothing.
+- Capitals, extra spaces and the usual plurals make no difference to a name. If a saved plan has two
+  spellings of one, each keeps its own sizes and prices.
+- A tab that missed another's save makes her edit to the saved plan, and asks her to check it. The edit
+  does nothing if a pot's, an ingredient's or a measure's name has been taken, or its target has gone.
+  If something new has taken that one's id, it's edited in its place, which Undo takes back.
 
 ## Stet's parts
 
