@@ -1,6 +1,7 @@
 import test_tabs { css, open_tab }
 import ../example
-import ../rules/plan { Pot }
+import ../rules/edits
+import ../rules/plan { Group, Guests, Plan, Pot, PotCount }
 import ./steps { enter, open_plan }
 
 with test_tabs
@@ -69,4 +70,23 @@ test "a card can't be taken for another pot's" {
   tab = open_plan("/?screen=cards", saved)
   named = tab.texts(css("[aria-label='Round 1'] .facts li:nth-child(2)"))
   expect named.size == 3 and Set.of(named).size == 3
+}
+
+// A new recipe has a room of 10 litres, loses 10% in cooking, and is served 300 ml at a time.
+fn pepper_soup(guests: Guests, pot_count: PotCount) -> Plan {
+  var saved = Plan {
+    title: "Wake",
+    groups: [Group { id: 1, name: "Everyone", guests }],
+    pots: [Pot { id: 1, name: "Iron pot", litres: 60, count: pot_count }],
+  }
+
+  edits.add_course(edit saved, "Soup")
+  edits.add_dish(edit saved, 1, "Pepper soup")
+  edits.add_line(edit saved, 1, "Water", 15, "litre")
+  saved
+}
+
+test "no card has 70 litres of water go in a 60 litre pot" {
+  tab = open_plan("/?screen=cards", pepper_soup(140, 2))
+  expect tab.texts(css(".lines li")) == []
 }
