@@ -2,8 +2,9 @@
 import ./buying { Lot }
 import ./figures
 import ./market
-import ./plan { Course, Dish, Group, Ingredient, Plan }
+import ./plan { Course, Dish, Group, Ingredient, Line, Plan }
 import ./random_edits { Step, example_after }
+import ./schedule
 import ./servings
 import ./wording
 
@@ -166,5 +167,28 @@ test "less than the smallest measure is spare, unless buying more is cheaper" (s
     is_same = item.lots.map(lot => (lot.offer.name, lot.count))
       == closest.map(lot => (lot.offer.name, lot.count))
     expect is_same or naira_for(item.lots, item.ingredient) < naira_for(closest, item.ingredient)
+  }
+}
+
+// The room for one of the line's measure. A gram takes two thirds of a ml.
+fn thirds_of_ml(line: Line, party: Plan) -> Int {
+  ingredient = party.ingredient(line.ingredient_id) else panic("a line has no ingredient")
+  match (singular(line.measure)[..], ingredient.unit, thousandths_in(ingredient, line.measure)) {
+    ("litre", _, _) => 3000
+    ("ml", _, _) => 3
+    (_, :litre, some(ml)) => ml * 3
+    (_, :kg, some(grams)) => grams * 2
+    ("kg", _, _) => 2000
+    ("g", _, _) => 2
+    else => 0
+  }
+}
+
+test "all that a card calls for fits under its pot's fill line" (steps: List<Step>) {
+  party = example_after(steps)
+  for card in schedule.potfuls(schedule.schedule(servings.orders(party), party.pots)) {
+    called_for = card.uses().sum(use => use.amount() * thirds_of_ml(use.line, party))
+    fill_ml = card.batch.pot.litres.units * card.batch.pot.fill_line
+    expect called_for <= fill_ml * 3 * 1_000_000
   }
 }
