@@ -26,13 +26,11 @@ pub live can_redo = @history.can_redo()
 
 pub live plan = @saved.value
 pub live orders = servings.orders(@plan)
-live cookings = schedule.schedule(@orders, @plan.pots)
+live cookings = schedule.schedule(@orders, @plan.pots, @plan.ingredients)
 pub live potfuls = schedule.potfuls(@cookings)
 pub live items = market.shopping_list(@plan.ingredients, @orders)
 
 pub live pot_warnings = @cookings.filter_map(warnings.about_cooking)
-  + @orders.filter_map(it => warnings.about_room(it.dish, @plan))
-
 pub live menu_warnings = @plan.courses.flat_map(it => warnings.about_course(it, @plan.groups))
 
 // Every change to the plan comes through here, and is one step to undo.

@@ -1,5 +1,6 @@
 // Splits the servings of one dish into potfuls.
 import ./plan { Pot, Recipe }
+import ./room { Tenths }
 
 // A dish that would take more potfuls than this is flagged, since nobody could cook from its cards.
 pub const max_batches = 200
@@ -9,7 +10,7 @@ type Whole = Decimal(0)
 // `turn` counts the potfuls, of any dish, that pots of this size cook before this one.
 pub data Batch { pot: Pot, turn: Size, servings: Int }
 
-pub type Obstacle = no_pot | too_many_batches
+pub type Obstacle = too_little_room(least: Tenths) | no_pot | too_many_batches
 
 // How many potfuls each size of pot has been given so far, by its id.
 pub type Turns = Map<Int, Size>

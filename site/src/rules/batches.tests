@@ -64,6 +64,7 @@ test "no potful is empty, or could be done without" (
   usable = pots.filter(pot => can_cook(pot, recipe))
   batches = split(recipe, servings, pots, Map()) catch obstacle {
     match obstacle {
+      :too_little_room(_) => panic("only the schedule looks at ingredients")
       :no_pot => { expect usable.is_empty() }
       :too_many_batches => {
         expect not usable.is_empty()

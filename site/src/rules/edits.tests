@@ -29,7 +29,7 @@ test "no edit gives two ingredients, or two of one's measures, names that match"
 test "what's bought and in the store covers all that the cards call for" (steps: List<Step>) {
   party = example_after(steps)
   orders = servings.orders(party)
-  cards = schedule.potfuls(schedule.schedule(orders, party.pots))
+  cards = schedule.potfuls(schedule.schedule(orders, party.pots, party.ingredients))
   expect cards.all(card => card.percent_full() <= card.batch.pot.fill_line)
   for item in market.shopping_list(party.ingredients, orders) {
     ingredient = item.ingredient
@@ -197,7 +197,11 @@ test "the largest numbers that she can type don't overflow" {
   orders = servings.orders(Plan { groups, courses: [course] })
   expect "{market.total_cost(market.shopping_list([rice], orders))}" == "1" + "0".repeat(30)
   pot = Pot { id: 1, name: "Vat", litres: 1000, count: 99 }
-  expect schedule.schedule(orders, [pot])[0].obstacle == :too_many_batches
+  expect schedule.schedule(orders, [pot], [rice])[0].obstacle == :too_little_room(666_666_667)
+
+  // Pieces take no room, so these get as far as the pots.
+  pieces = Ingredient { ..rice, unit: :piece }
+  expect schedule.schedule(orders, [pot], [pieces])[0].obstacle == :too_many_batches
 }
 
 test "there's always a new id" (ids: List<Int>) { expect not ids.has(next_id(ids)) }

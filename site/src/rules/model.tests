@@ -186,7 +186,9 @@ fn thirds_of_ml(line: Line, party: Plan) -> Int {
 
 test "all that a card calls for fits under its pot's fill line" (steps: List<Step>) {
   party = example_after(steps)
-  for card in schedule.potfuls(schedule.schedule(servings.orders(party), party.pots)) {
+  for card in schedule.potfuls(
+    schedule.schedule(servings.orders(party), party.pots, party.ingredients)
+  ) {
     called_for = card.uses().sum(use => use.amount() * thirds_of_ml(use.line, party))
     fill_ml = card.batch.pot.litres.units * card.batch.pot.fill_line
     expect called_for <= fill_ml * 3 * 1_000_000

@@ -1,7 +1,8 @@
 // Shares the pots among all the dishes.
 import ./batches { Batch, Obstacle, Turns }
 import ./needs { Millionths, Use, one }
-import ./plan { Pot }
+import ./plan { Ingredient, Pot }
+import ./room
 import ./servings { Order }
 
 // How one dish is cooked. If it has an obstacle, it has no batches.
@@ -10,10 +11,18 @@ pub data Cooking { order: Order, batches: List<Batch> = [], obstacle: Obstacle? 
 // What goes on one card. It's the dish's potful `number`, from 1, out of `total`.
 pub data Potful { order: Order, batch: Batch, number: Int, total: Int }
 
-spec fn is_sound(cooking: Cooking, pots: [Pot]) -> Bool {
+// Too little room comes before any other reason for having no cards.
+spec fn obstacle_to(order: Order, pots: [Pot], ingredients: [Ingredient]) -> Obstacle? {
+  recipe = order.dish.recipe
+  least = room.least_room(recipe, ingredients)
+  if least > recipe.litres.units { return Obstacle.too_little_room(least) }
+  batches.obstacle_to(order.servings, recipe, pots)
+}
+
+spec fn is_sound(cooking: Cooking, pots: [Pot], ingredients: [Ingredient]) -> Bool {
   cooked = cooking.batches.sum(batch => batch.servings)
   recipe = cooking.order.dish.recipe
-  cooking.obstacle == batches.obstacle_to(cooking.order.servings, recipe, pots)
+  cooking.obstacle == obstacle_to(cooking.order, pots, ingredients)
     and (if cooking.obstacle is none {
       cooked == cooking.order.servings
     } else {
@@ -29,10 +38,10 @@ spec fn all_batches(cookings: [Cooking]) -> [Batch] {
 }
 
 // The dishes choose their pots in the order of the menu.
-pub fn schedule(orders: [Order], pots: [Pot]) -> List<Cooking> {
+pub fn schedule(orders: [Order], pots: [Pot], ingredients: [Ingredient]) -> List<Cooking> {
   claim result.size == orders.size
   claim every at, cooking in result { identical(cooking.order, orders[at]) }
-  claim every cooking in result { is_sound(cooking, pots) }
+  claim every cooking in result { is_sound(cooking, pots, ingredients) }
   claim batches.are_in_turn(all_batches(result))
 
   var cookings = List<Cooking>(), turns = Turns()
@@ -40,7 +49,7 @@ pub fn schedule(orders: [Order], pots: [Pot]) -> List<Cooking> {
     invariant batches.are_in_turn(all_batches(cookings))
       and batches.are_counted(all_batches(cookings), turns)
 
-    cooking = cook(order, pots, turns)
+    cooking = cook(order, pots, ingredients, turns)
     take_turns(edit turns, cooking.batches)
     cookings.push(cooking)
   }
@@ -57,9 +66,14 @@ fn take_turns(edit turns: Turns, taken: [Batch]) {
   }
 }
 
-fn cook(order: Order, pots: [Pot], turns: Turns) -> Cooking {
-  claim identical(result.order, order) and is_sound(result, pots)
+fn cook(order: Order, pots: [Pot], ingredients: [Ingredient], turns: Turns) -> Cooking {
+  claim identical(result.order, order) and is_sound(result, pots, ingredients)
   claim batches.are_queued(result.batches, turns)
+
+  least = room.least_room(order.dish.recipe, ingredients)
+  if least > order.dish.recipe.litres.units {
+    return Cooking { order, obstacle: :too_little_room(least) }
+  }
 
   split = batches.split(order.dish.recipe, order.servings, pots, turns) catch obstacle {
     return Cooking { order, obstacle }
@@ -155,24 +169,31 @@ pub fn Potful.pot_litres(self) -> Millionths { one * @batch.pot.litres.units / 1
 pub fn Potful.percent_full(self) -> Int { Int(@litres() * 100 / @pot_litres()) }
 
 // Each card is safe, and a dish that can be cooked has all of its servings on its cards.
-spec fn are_right(cards: [Potful], orders: [Order], pots: [Pot]) -> Bool {
+spec fn are_right(
+  cards: [Potful],
+  orders: [Order],
+  pots: [Pot],
+  ingredients: [Ingredient],
+) -> Bool {
   (every card in cards {
     batches.is_safe(card.batch, card.order.dish.recipe, pots) and card.batch.servings > 0
   })
-    and (every dish_id: Int { on_cards(dish_id, cards) == to_cook(dish_id, orders, pots) })
+    and (every dish_id: Int {
+      on_cards(dish_id, cards) == to_cook(dish_id, orders, pots, ingredients)
+    })
     and cards.all_distinct(card => (card.batch.pot.id, card.batch.turn))
 }
 
-spec fn to_cook(dish_id: Int, orders: [Order], pots: [Pot]) -> Int {
+spec fn to_cook(dish_id: Int, orders: [Order], pots: [Pot], ingredients: [Ingredient]) -> Int {
   orders.sum(order => {
-    can_cook = batches.obstacle_to(order.servings, order.dish.recipe, pots) is none
+    can_cook = obstacle_to(order, pots, ingredients) is none
     if order.dish.id == dish_id and can_cook { order.servings } else { 0 }
   })
 }
 
 // From the orders to the cards that the cooks are handed.
-pub proof fn cards_keep_the_rules(orders: [Order], pots: [Pot]) {
-  claim if schedule(orders, pots) returns cookings {
-    if potfuls(cookings) returns cards { are_right(cards, orders, pots) }
+pub proof fn cards_keep_the_rules(orders: [Order], pots: [Pot], ingredients: [Ingredient]) {
+  claim if schedule(orders, pots, ingredients) returns cookings {
+    if potfuls(cookings) returns cards { are_right(cards, orders, pots, ingredients) }
   }
 }

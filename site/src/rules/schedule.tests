@@ -9,7 +9,7 @@ const kitchen = [
 fn cards(amounts: [u8]) -> List<Potful> {
   dish = Dish { id: 3, name: "Soup", recipe: Recipe { cooking_loss: 0, portion_ml: 1000 } }
   orders = amounts.map(amount => Order { dish, servings: amount })
-  potfuls(schedule(orders, kitchen))
+  potfuls(schedule(orders, kitchen, []))
 }
 
 test "a later dish waits for the pots that an earlier one took" {
@@ -38,7 +38,9 @@ test "any dishes in any kitchen get their cards" (dishes: List<(Recipe, u16)>, d
     Order { dish: Dish { id: at, name: "Dish", recipe: dishes[at].0 }, servings: dishes[at].1 }
   })
 
-  all = potfuls(schedule(orders, pots))
+  lines = dishes.flat_map(dish => dish.0.lines)
+  ingredients = lines.map(line => Ingredient { id: line.ingredient_id, name: "Food" })
+  all = potfuls(schedule(orders, pots, ingredients))
   slots = all.map(card => (card.batch.pot.id, card.batch.pot_number(), card.batch.round()))
   expect Set.of(slots).size == slots.size
   for at, card in all {

@@ -2,9 +2,8 @@
 import ./batches { max_batches }
 import ./figures
 import ./market { Item }
-import ./measures { size_of, standard_size }
-import ./needs { Millionths, one }
-import ./plan { Amount, Course, Dish, Group, Ingredient, Plan, Unit }
+import ./plan { Course, Dish, Group, Plan }
+import ./room { Tenths }
 import ./schedule { Cooking }
 import ./servings
 import ./words
@@ -33,9 +32,23 @@ pub fn about_cooking(cooking: Cooking) -> Text? {
   dish = cooking.order.dish
   vessel = dish.recipe.vessel.label
   match try cooking.obstacle {
+    :too_little_room(least) => too_little_room(dish, least)
     :no_pot => "{dish.name} has no cards, since you have no {vessel} that holds a serving of it."
     :too_many_batches => "{dish.name} has no cards, since it would take over {max_batches} potfuls. It needs a bigger {vessel}."
   }
+}
+
+// A recipe has this flag whether or not its dish is being cooked.
+pub fn about_room(dish: Dish, plan: Plan) -> Text? {
+  least = room.least_room(dish.recipe, plan.ingredients)
+  if least > dish.recipe.litres.units { too_little_room(dish, least) } else { none }
+}
+
+// She'll type the figure in, so it keeps its tenths however large it is.
+fn too_little_room(dish: Dish, least: Tenths) -> Text {
+  tenths = if least % 10 == 0 { "" } else { ".{least % 10}" }
+  litres = if least == 10 { "1 litre" } else { "{figures.whole(least / 10)}{tenths} litres" }
+  "{dish.name} has no cards, since its ingredients can't fit its recipe's room in the pot. That has to be at least {litres}."
 }
 
 // A saved plan may have two spellings of an ingredient. They can't be merged for her, since each
@@ -55,38 +68,4 @@ pub fn about_namesakes(items: [Item]) -> List<Text> {
   }
 
   found
-}
-
-// The pots are filled by the room that a recipe says it takes, so too small a figure would overfill
-// them. Food is much like water, and a litre of it doesn't weigh a kilo and a half.
-pub fn about_room(dish: Dish, plan: Plan) -> Text? {
-  var weight: Millionths = 0, volume: Millionths = 0
-  for line in dish.recipe.lines {
-    ingredient = plan.ingredient(line.ingredient_id) else panic("a line has no ingredient")
-    (unit, size) = bulk_of(ingredient, line.measure) else continue
-    if unit == :kg {
-      weight += line.amount.units * size.units
-    } else {
-      volume += line.amount.units * size.units
-    }
-  }
-
-  room = one * dish.recipe.litres.units / 10
-  if weight * 2 + volume * 3 <= room * 3 { return none }
-  bulk = [(weight, Unit.kg), (volume, Unit.litre)]
-    .filter(((quantity, _)) => quantity > 0)
-    .map(((quantity, unit)) => figures.quantity(quantity, unit))
-    .join(" and ")
-  "{dish.name} has about {bulk} of ingredients in {figures.quantity(room, :litre)}. Check its recipe's room in the pot, or its pots may overflow."
-}
-
-// The volume of one measure if that's known, or else its weight. A litre is a litre, and a kilo a
-// kilo, whatever the ingredient is added up in.
-fn bulk_of(ingredient: Ingredient, measure: Str) -> (Unit, Amount)? {
-  if standard_size(measure, :litre) is some(litres) { return (Unit.litre, litres) }
-  if ingredient.unit != :piece and size_of(ingredient, measure) is some(size) {
-    return (ingredient.unit, size)
-  }
-
-  (Unit.kg, try standard_size(measure, :kg))
 }

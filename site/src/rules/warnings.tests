@@ -1,4 +1,4 @@
-import ./plan { Ingredient, Line, Litres, Measure, Quantity, Recipe, Unit }
+import ./plan { Amount, Ingredient, Line, Litres, Measure, Quantity, Recipe, Unit }
 
 test "kilos and litres count toward a recipe's room, and pieces don't" {
   (unit, measure) = each((Unit.kg, "kg"), (Unit.litre, "litre"), (Unit.piece, "piece"))
@@ -41,4 +41,23 @@ test "there's a warning just when the ingredients can't fit the room" (drawn: Li
   dish = Dish { id: 1, name: "Stew", recipe: Recipe { litres: Litres.units(tenths), lines } }
   warning = about_room(dish, Plan { ingredients: Food.all.map(ingredient_for) })
   expect (warning is none) == (thirds_of_ml <= tenths * 300)
+}
+
+fn room_asked_for(litres: Litres, written: [(Amount, Food)]) -> Text? {
+  lines = written.map(((amount, food)) => {
+    Line { id: Int(food), ingredient_id: Int(food), amount, measure: food.measure }
+  })
+
+  dish = Dish { id: 1, name: "Stew", recipe: Recipe { litres, lines } }
+  warning = try about_room(dish, Plan { ingredients: Food.all.map(ingredient_for) })
+  try warning.cut_text("at least ").1
+}
+
+test "the warning gives the least room that would do, rounded up to a tenth of a litre" {
+  expect room_asked_for(10, [(1, :chicken), (9.3, :water)]) is none
+  expect room_asked_for(10, [(1, :chicken), (9.4, :water)]) == "10.1 litres."
+  expect room_asked_for(10, [(10, :water), (0.001, :rice)]) == "10.1 litres."
+  expect room_asked_for(10, [(123.41, :water)]) == "123.5 litres."
+  expect room_asked_for(0.1, [(1, :water)]) == "1 litre."
+  expect room_asked_for(0.1, [(1, :oil)]) == "0.8 litres."
 }

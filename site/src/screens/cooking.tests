@@ -2,7 +2,7 @@ import test_tabs { css, open_tab }
 import ../example
 import ../rules/edits
 import ../rules/plan { Group, Guests, Plan, Pot, PotCount }
-import ./steps { enter, open_plan }
+import ./steps { enter, open_plan, room_flag, to_buy }
 
 with test_tabs
 
@@ -89,4 +89,44 @@ fn pepper_soup(guests: Guests, pot_count: PotCount) -> Plan {
 test "no card has 70 litres of water go in a 60 litre pot" {
   tab = open_plan("/?screen=cards", pepper_soup(140, 2))
   expect tab.texts(css(".lines li")) == []
+  flag = room_flag("Pepper soup", "15 litres")
+  expect tab.count(css(".pot-card")) == 0 and tab.texts(css(".flag")) == [flag]
+  tab.visit("/")
+  expect tab.texts(css(".dish-total")) == ["140"]
+
+  // The list's other flag is that water has no market measure.
+  tab.visit("/?screen=market")
+  expect to_buy(tab, "Water") == ["70 litres"] and tab.texts(css(".flag-count")) == ["1", "2"]
+  expect tab.texts(css(".flag"))[0] == "{flag} Its amounts may be too large on this list."
+
+  tab.visit("/?screen=recipes")
+  enter(tab, "Room in the pot", "15")
+  tab.visit("/?screen=cards")
+  expect tab.count(css(".flag")) == 0 and tab.texts(css(".flag-count")) == ["1"]
+  expect tab.texts(css(".pot-card li")) == [
+    "140 servings",
+    "Iron pot (no. 1 of 2)",
+    "46.7 of 60 litres",
+    "Serve 300 ml each",
+    "Water 46.7 litres",
+  ]
+}
+
+test "a dish that has no cards takes no pot" {
+  var saved = pepper_soup(100, 1)
+  edits.add_course(edit saved, "Main")
+  edits.add_dish(edit saved, 2, "Beans")
+  edits.add_line(edit saved, 2, "Beans", 3, "kg")
+  tab = open_plan("/?screen=cards", saved)
+  expect tab.texts(css("h2, h3, .servings")) == ["Round 1", "Beans", "100 servings"]
+
+  tab.visit("/?screen=recipes")
+  enter(tab, "Room in the pot", "15")
+  tab.visit("/?screen=cards")
+  expect tab.texts(css("h2, h3")) == ["Round 1", "Pepper soup", "Round 2", "Beans"]
+}
+
+test "too little room replaces any other reason for having no cards" {
+  tab = open_plan("/?screen=cards", each(pepper_soup(140, 0), pepper_soup(50_000, 1)))
+  expect tab.texts(css(".flag")) == [room_flag("Pepper soup", "15 litres")]
 }

@@ -10,10 +10,11 @@ import ../rules/warnings
 import ./ingredient_dialog
 
 live unwritten = party.orders.filter(order => order.dish.recipe.lines.is_empty())
+live overfull = party.orders.filter_map(order => warnings.about_room(order.dish, party.plan))
 live flagged = party.items.filter(item => item.is_flagged())
 live namesakes = warnings.about_namesakes(party.items)
 
-pub live count = @unwritten.size + @flagged.size + @namesakes.size
+pub live count = @unwritten.size + @overfull.size + @flagged.size + @namesakes.size
 
 pub view MarketFlags() {
   for order in @unwritten key order.dish.id {
@@ -21,6 +22,9 @@ pub view MarketFlags() {
       <a href="/?screen=recipes&dish={order.dish.id}"><b>{order.dish.name}</b></a>
       " has no ingredients yet, so nothing is listed for it."
     </Flag>
+  }
+  for at, warning in @overfull key at {
+    <Flag>"{warning} Its amounts may be too large on this list."</Flag>
   }
   for at, warning in @namesakes key at { <Flag>{warning}</Flag> }
   for item in @flagged key item.ingredient.id {

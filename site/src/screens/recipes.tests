@@ -1,7 +1,7 @@
 import json
 import test_tabs { css, open_tab, role }
 import ../rules/random_edits { example_after }
-import ./steps { add_line, enter, to_buy }
+import ./steps { add_line, enter, room_flag, to_buy }
 
 with test_tabs
 
@@ -85,7 +85,7 @@ test "a recipe that can't fit the room that it claims is flagged on the cards" {
   expect tab.count(css(".flag")) == 0
   enter(tab, "Amount of Yam", "16")
   tab.visit("/?screen=cards")
-  expect tab.has_text(css(".flag"), "Pounded yam has about 16 kg of ingredients in 10 litres.")
+  expect tab.texts(css(".flag")) == [room_flag("Pounded yam", "10.7 litres")]
 }
 
 // The card would have 66 litres of water go in a pot of 60.
@@ -94,5 +94,30 @@ test "a recipe with more liquid than room is flagged on the cards" {
   tab.click("Remove Yam")
   add_line(tab, "Water", "15", "litre")
   tab.visit("/?screen=cards")
-  expect tab.has_text(css("main"), "Pounded yam has about 15 litres of ingredients in 10 litres.")
+  expect tab.texts(css(".flag")) == [room_flag("Pounded yam", "15 litres")]
+}
+
+test "a dish with too little room keeps its servings, and the flag's figure brings back its card" {
+  tab = open_tab("/?screen=recipes&dish=7")
+  enter(tab, "Room in the pot", "4.7")
+  expect tab.texts(css(".flag"))[0] == room_flag("Efo riro", "4.8 litres")
+  tab.visit("/")
+  expect tab.texts(css(".course-total"))[2] == "204" and tab.texts(css(".dish-total"))[6] == "97"
+  tab.visit("/?screen=cards")
+  expect not tab.texts(css("h3")).has("Efo riro")
+  expect tab.texts(css(".flag")) == [room_flag("Efo riro", "4.8 litres")]
+
+  tab.visit("/?screen=recipes&dish=7")
+  enter(tab, "Room in the pot", "4.8")
+  expect not tab.has_text(css("main"), "has no cards")
+  tab.visit("/?screen=cards")
+  expect tab.texts(css("h3")).has("Efo riro") and tab.count(css(".flag")) == 0
+}
+
+test "a dish that isn't being cooked is flagged only on its recipe" {
+  tab = open_tab("/?screen=recipes&dish=3")
+  enter(tab, "Room in the pot", "1")
+  expect tab.texts(css(".flag")) == [room_flag("Ofada rice", "5.1 litres")]
+  tab.visit(each("/?screen=cards", "/?screen=market"))
+  expect not tab.has_text(css("main"), "has no cards")
 }

@@ -33,3 +33,7 @@ pub fn open_plan(address: Str, saved: Plan) -> BrowserTab {
   tab.store(:local, "party-pots", json.encode(saved))
   tab
 }
+
+pub fn room_flag(dish: Str, least: Str) -> Text {
+  "{dish} has no cards, since its ingredients can't fit its recipe's room in the pot. That has to be at least {least}."
+}
