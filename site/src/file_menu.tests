@@ -33,6 +33,7 @@ test "a file that isn't a sound plan changes nothing" {
       good.replace(`"ingredient_id":5`, `"ingredient_id":55`),
       good.replace(`"id":11`, `"id":10`),
       good.replace("Tatashe", "Onions"),
+      good.replace("Tatashe", "onion"),
     ),
   )
 
