@@ -1,4 +1,5 @@
 import ../example
+import ./plan { Ingredient, Measure }
 
 test "a file opens just when it has every part of a plan" {
   party = Plan { title: "Wedding", pots: example.party().pots }
@@ -9,4 +10,51 @@ test "a file opens just when it has every part of a plan" {
   }
 
   expect read_plan(file.finish()) == if is_whole { some(party) } else { none }
+}
+
+// A file is refused for two spellings from one row. These answers are those of the reader in
+// 2ef9f11, and mustn't change when the matching of names does.
+const spellings: List<List<Text>> = [
+  ["Onions", "onion", " ONION "],
+  ["Tomato", "tomatoes"],
+  ["bunch", "Bunches"],
+  ["Bitter leaf", "bitter leaves"],
+  ["BITTER LEAF"],
+  ["Bitter  leaf"],
+  ["Bitterleaf"],
+  ["tin of milk", "Tins of Milk"],
+  ["tin of milks"],
+  ["Chilli", "chillis"],
+  ["Chillies"],
+  ["jerry", "jerrys"],
+  ["jerries"],
+  ["half", "halfs"],
+  ["halves"],
+  ["kg", "KG"],
+  ["kgs"],
+  ["Ẹ̀fọ́", "e\u{323}\u{300}fo\u{323}\u{301}"],
+  ["Efo"],
+]
+
+fn plan_with(a: Str, b: Str, are_measures: Bool) -> Plan {
+  measures: List<Measure> = [Measure { id: 1, name: a }, Measure { id: 2, name: b }]
+  ingredients: List<Ingredient> = if are_measures {
+    [Ingredient { id: 1, name: "Rice", measures }]
+  } else {
+    [Ingredient { id: 1, name: a }, Ingredient { id: 2, name: b }]
+  }
+
+  Plan { title: "Wedding", ingredients }
+}
+
+test "a file is refused just when it repeats an ingredient or a measure" {
+  are_measures = each(false, true)
+  for row in spellings {
+    for a in row {
+      for b in spellings.flat_map(it => it) {
+        party = plan_with(a, b, are_measures)
+        expect read_plan(json.encode(party)) == if row.has(b) { none } else { some(party) }
+      }
+    }
+  }
 }
