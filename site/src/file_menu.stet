@@ -18,12 +18,19 @@ var is_opening = false
 fn download() {
   party.catch_up()
   Files.download(File([json.encode(party.plan)], "{party.plan.title}.json"))
+  if reading.repeated_name(party.plan) is some((first, second)) {
+    toasts.show(
+      "That file won't open, since it has both {first} and {second}. Rename one, and save it again.",
+      kind: :warning,
+      duration: 0s,
+    )
+  }
 }
 
 action open_file(file: File) {
   queue if running
 
-  if await Files.read_text(file) is some(text) and reading.read_plan(text) is some(opened) {
+  if await Files.read_text(file) is some(text) and reading.read_file(text) is some(opened) {
     @is_opening = false
     switch_to(opened)
   } else {

@@ -40,6 +40,25 @@ test "a file that isn't a sound plan changes nothing" {
   expect tab.has_text(css(".toast"), "isn't a Party Pots plan") and tab.is_disabled("Undo")
 }
 
+test "a file with both Chilli and Chillies opens, and the list flags them" {
+  tab = open_tab("/")
+  good = json.encode(example.party())
+  open_text(tab, good.replace("Tatashe", "Chilli").replace("Ata rodo", "Chillies"))
+  tab.visit("/?screen=market")
+  expect tab.texts(css(".flag"))[0].starts_with("Chilli and Chillies are rounded up apart.")
+}
+
+test "the browser's own plan opens with Onions and onion, and she's told that its file won't" {
+  tab = open_tab("/?screen=market")
+  choose(tab, "Save to a file")
+  expect tab.count(css(".toast")) == 0
+  tab.store(:local, "party-pots", json.encode(example.party()).replace("Tatashe", "onion"))
+  tab.reload()
+  expect tab.texts(css(".flag"))[0].starts_with("onion and Onions are rounded up apart.")
+  choose(tab, "Save to a file")
+  expect tab.has_text(css(".toast"), "won't open, since it has both onion and Onions.")
+}
+
 test "another program's file doesn't replace her kitchen, even if it has a title" {
   tab = open_tab("/")
   open_text(tab, `{"title":"IMG_2041.jpg","description":"","imageViews":"3"}`)

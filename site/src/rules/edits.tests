@@ -7,7 +7,7 @@ import ./needs { Use }
 import ./measures { size_of }
 import ./plan { Recipe }
 import ./random_edits { Step, Word, apply, example_after }
-import ./reading { read_plan }
+import ./reading { read_file, read_plan }
 import ./schedule
 import ./servings { Order }
 import ./words
@@ -15,6 +15,7 @@ import ./words
 test "whatever she does, the saved plan can be read again" (steps: List<Step>) {
   party = example_after(steps)
   expect read_plan(json.encode(party)) == party
+  expect read_file(json.encode(party)) == party
 }
 
 test "no edit gives two ingredients, or two of one's measures, names that match" (

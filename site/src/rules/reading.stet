@@ -1,5 +1,6 @@
 // Reads a plan that was saved, and that may have been edited by hand since.
 import json { Json }
+import unicode
 import ./plan { Plan }
 
 // What the other proofs need of a plan. They tell dishes, pots and ingredients apart by their ids,
@@ -39,6 +40,15 @@ pub fn read_plan(text: Str) -> Plan? {
   if is_sound(found) { found } else { none }
 }
 
+// A file is also refused for two spellings of one name. The plan in the browser isn't, since that
+// would lock her out of the only copy.
+pub fn read_file(text: Str) -> Plan? {
+  claim if result is some(plan) { has_good_ids(plan) and has_good_measures(plan) }
+
+  found = try read_plan(text)
+  if repeated_name(found) is none { found } else { none }
+}
+
 // The page's own edits keep all of this true.
 pub fn is_sound(found: Plan) -> Bool {
   claim if result { has_good_ids(found) }
@@ -65,6 +75,38 @@ fn has_distinct_ids(found: Plan) -> Bool {
 fn has_distinct_names(found: Plan) -> Bool {
   are_distinct(found.ingredients.map(it => it.name))
     and found.ingredients.all(ingredient => are_distinct(ingredient.measures.map(it => it.name)))
+}
+
+// Two of the ingredients, or two of one's measures, that a file can't have both of.
+pub fn repeated_name(found: Plan) -> (Text, Text)? {
+  var lists = found.ingredients.map(ingredient => ingredient.measures.map(it => it.name))
+  lists.push(found.ingredients.map(it => it.name))
+  for names in lists {
+    var seen = Map<(Text, Text), Text>()
+    for name in names {
+      key = (file_key(name), file_key(name.lower_ascii()))
+      if seen.get(key) is some(first) { return (first, name) }
+      seen[key] = name
+    }
+  }
+
+  none
+}
+
+// This must never change, or files that open would stop opening. So it shares nothing with
+// words.stet, which matches more names and knows more plurals.
+fn file_key(name: Str) -> Text {
+  (noun, rest) = name.trim().cut_text(" of ")
+  many = file_plural(noun)
+  unicode.name_key(if rest is some(contents) { "{many} of {contents}" } else { many })
+}
+
+fn file_plural(noun: Str) -> Text {
+  word = noun.lower_ascii()
+  if word is "" | "g" | "kg" | "ml" | "cl" | "l" | "tsp" | "tbsp" { return noun }
+  if ["ch", "sh", "ss", "x", "ato"].any(ending => word.ends_with(ending)) { return "{noun}es" }
+  if noun.strip_suffix("af") is some(start) { return "{start}aves" }
+  if word.ends_with("s") or word.ends_with(")") { noun } else { "{noun}s" }
 }
 
 fn are_distinct<T: Key + Copy + Owned>(values: [T]) -> Bool { Set.of(values).size == values.size }

@@ -1,5 +1,6 @@
 import ../example
 import ./plan { Ingredient, Measure }
+import ./words
 
 test "a file opens just when it has every part of a plan" {
   party = Plan { title: "Wedding", pots: example.party().pots }
@@ -53,8 +54,17 @@ test "a file is refused just when it repeats an ingredient or a measure" {
     for a in row {
       for b in spellings.flat_map(it => it) {
         party = plan_with(a, b, are_measures)
-        expect read_plan(json.encode(party)) == if row.has(b) { none } else { some(party) }
+        expect read_file(json.encode(party)) == if row.has(b) { none } else { some(party) }
       }
+    }
+  }
+}
+
+test "the page turns down any name that a file would be refused for" (start: Text) {
+  names = spellings.flat_map(row => row.map(name => Text(unicode.trim(start + name))))
+  for at, a in names {
+    for b in names[..at] {
+      expect repeated_name(plan_with(a, b, false)) is none or words.is_same_word(a, b)
     }
   }
 }
