@@ -133,3 +133,12 @@ test "leaving the dialog in any way saves any field, just as Enter does" {
   enter(tab, field, "7")
   expect saved == tab.stored(:local, "party-pots")
 }
+
+test "two of her measure are halves, jerries or trays" {
+  (name, expected) = each(("half", "2 halves"), ("jerry", "2 jerries"), ("tray", "2 trays"))
+  var saved = example.party()
+  saved.ingredients[4].measures = [Measure { id: 1, name, size: 25, is_sold: true }]
+  expect to_buy(open_plan("/?screen=market", saved), "Yam") == [expected]
+  saved.ingredients[4].measures[0].size = 50
+  expect to_buy(open_plan("/?screen=market", saved), "Yam") == ["1 {name}"]
+}
