@@ -42,3 +42,21 @@ test "the plural that the list shows can be typed back" (start: Text) {
   name = start + each("", "leaf", "tin  of milk", "half", "cup\u{feff}", "ß")
   expect is_same_word(plural(name), name)
 }
+
+test "a plural is the dictionary's, apart from a few odd ones" {
+  (before, after) = each(("", ""), ("big ", ""), ("", " of oil"))
+  for (one, many) in nouns {
+    if one is "chilli" | "mango" | "foot" | "ml" | "tbsp" { continue }
+    expect plural(before + one + after) == before + many + after
+  }
+}
+
+test "lf takes lves, and y takes ies just after a consonant, in capitals too" {
+  for letter in "abcdefghijklmnopqrstuvwxyzẹọṣń2 -".chars {
+    y = if "aeiouẹọ2 -".contains("{letter}") { "ys" } else { "ies" }
+    for (one, many) in [("ba{letter}y", "ba{letter}{y}"), ("b{letter}lf", "b{letter}lves")] {
+      expect plural(one) == many and unicode.lower(plural(unicode.upper(one))) == many
+      expect is_same_word(one, many) and is_same_word(one, "{one}s")
+    }
+  }
+}
