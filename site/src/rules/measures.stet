@@ -67,6 +67,11 @@ test "a measure converts only if it's standard, or she has sized it" {
   expect suggestions(rice) == ["derica", "cup", "kg", "g"]
 }
 
+test "a recipe's jerries find the size of her jerry" {
+  oil = Ingredient { id: 1, name: "Oil", measures: [Measure { id: 2, name: "jerry", size: 25 }] }
+  expect size_of(oil, each("jerries", "jerrys")) == 25
+}
+
 // The claims take `standards` on trust, so each name is written out again here.
 test "each standard measure has its usual size, in its own unit alone" {
   (name, unit, size) = each<(Str, Unit, Amount)>(

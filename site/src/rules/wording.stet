@@ -4,6 +4,7 @@ import ./figures
 import ./market { Item, Unconverted }
 import ./needs { Use, one }
 import ./plan { Ingredient, Stall }
+import ./words
 
 pub fn lot(bought: Lot) -> Text { figures.counted(bought.count * one, bought.offer.name) }
 
@@ -22,7 +23,17 @@ pub fn errand(item: Item) -> Text {
 }
 
 // A tick holds only while the list asks for what she ticked.
-pub fn is_ticked(item: Item) -> Bool { item.ingredient.ticked_as == errand(item) }
+pub fn is_ticked(item: Item) -> Bool {
+  item.ingredient.ticked_as is some(ticked) and respelled(ticked) == respelled(errand(item))
+}
+
+// A saved tick may say "2 halfs" or "2 jerrys". If it lapsed, she'd be sent to buy them again.
+fn respelled(text: Str) -> List<Text> {
+  text.split(' ').list().map(word => {
+    is_misspelled = ["lfs", "ys"].any(ending => word.lower_ascii().ends_with(ending))
+    if is_misspelled { words.plural(word.first_bytes(word.size - 1)) } else { Text(word) }
+  })
+}
 
 // What one dish takes, in the ingredient's unit if it can be converted.
 fn use(taken: Use, ingredient: Ingredient) -> Text {

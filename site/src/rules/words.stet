@@ -1,4 +1,5 @@
 // Compares and inflects the names that people type.
+import text_search
 import unicode
 
 // Whether two words name the same thing, as "Derica" and "dericas" do.
@@ -58,7 +59,17 @@ fn plural_noun(noun: Str) -> Text {
   if word is "" | "g" | "kg" | "ml" | "cl" | "l" | "tsp" | "tbsp" { return noun }
   if ["ch", "sh", "ss", "x", "ato"].any(ending => word.ends_with(ending)) { return "{noun}es" }
   if noun.strip_suffix("af") is some(start) { return "{start}aves" }
+  if word.ends_with("lf") { return "{noun.first_bytes(noun.size - 1)}ves" }
+  if word.strip_suffix("y") is some(start) and ends_in_consonant(start) {
+    return "{noun.first_bytes(start.size)}ies"
+  }
+
   if word.ends_with("s") or word.ends_with(")") { noun } else { "{noun}s" }
+}
+
+fn ends_in_consonant(word: Str) -> Bool {
+  letter = text_search.fold(word).bytes.last() else return false
+  letter is 'a'..='z' and not "aeiou".has(letter)
 }
 
 expect ["bag", "bunch", "glass", "leaf", "kg", "cups", "tin of 400 g"].map(plural)

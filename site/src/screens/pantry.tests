@@ -142,3 +142,11 @@ test "two of her measure are halves, jerries or trays" {
   saved.ingredients[4].measures[0].size = 50
   expect to_buy(open_plan("/?screen=market", saved), "Yam") == ["1 {name}"]
 }
+
+test "a tick that was saved as 2 halfs holds for 2 halves, and for no other number" {
+  (name, count) = (each("half", "JERRY"), each(2, 3))
+  var saved = example.party()
+  saved.ingredients[4].measures = [Measure { id: 1, name, size: 25, is_sold: true }]
+  saved.ingredients[4].ticked_as = "{count} {name}s"
+  expect open_plan("/?screen=market", saved).is_checked("Bought Yam") == (count == 2)
+}
