@@ -1,3 +1,5 @@
+import unicode
+import ./needs { Need }
 import ./plan { Amount, Ingredient, Line, Litres, Measure, Quantity, Recipe, Unit }
 
 test "kilos and litres count toward a recipe's room, and pieces don't" {
@@ -43,8 +45,8 @@ test "there's a warning just when the ingredients can't fit the room" (drawn: Li
   expect (warning is none) == (thirds_of_ml <= tenths * 300)
 }
 
-fn room_asked_for(litres: Litres, written: [(Amount, Food)]) -> Text? {
-  lines = written.map(((amount, food)) => {
+fn room_asked_for(litres: Litres, amounts: [(Amount, Food)]) -> Text? {
+  lines = amounts.map(((amount, food)) => {
     Line { id: Int(food), ingredient_id: Int(food), amount, measure: food.measure }
   })
 
@@ -60,4 +62,55 @@ test "the warning gives the least room that would do, rounded up to a tenth of a
   expect room_asked_for(10, [(123.41, :water)]) == "123.5 litres."
   expect room_asked_for(0.1, [(1, :water)]) == "1 litre."
   expect room_asked_for(0.1, [(1, :oil)]) == "0.8 litres."
+}
+
+fn flags_for(names: [Text]) -> List<Text> {
+  about_namesakes(names.map(name => Item {
+    ingredient: Ingredient { id: 1, name },
+    uses: [],
+    need: Need { in_pots: 0, unconverted: [] },
+    untrimmed: 0,
+    to_buy: 0,
+    lots: [],
+  }))
+}
+
+// Each is a different thing, written plainly, with its marks, and with its plurals.
+const foods = [
+  ["efo", "ẹ̀fọ́", "efos"],
+  ["efo soko", "ẹ̀fọ́ ṣọkọ", "efo sokos"],
+  ["efo oko", "ẹ̀fọ́ oko", "efo okos"],
+  ["ata rodo", "ata ròdò", "ata rodos"],
+  ["bitter leaf", "bittér léaf", "bitter leaves"],
+  ["curry leaf", "currý leaf", "curry leaves"],
+  ["beans flour", "beanṣ flour", "beans flours"],
+  ["yam", "yàm", "yams"],
+  ["yam flour", "yàm flour", "yam flours"],
+]
+
+table Gap       | text: Str {
+  space         | " "
+  spaces        | "  "
+  hard_space    | "\u{a0}"
+  closed        | ""
+  hyphen        | "-"
+  hard_hyphen   | "\u{2011}"
+  spaced_hyphen | " - "
+}
+
+data Typed { form: u8, gap: Gap, is_shouted: Bool, has_loose_marks: Bool }
+
+fn written(food: Int, typed: Typed) -> Text {
+  var name = foods[food][typed.form % 3].replace(" ", typed.gap.text)
+  if typed.is_shouted { name = unicode.upper(name) }
+  if typed.has_loose_marks { unicode.nfd(name) } else { name }
+}
+
+test "two items are flagged just when they're one food, however it's typed" (a: Typed, b: Typed) {
+  for first in 0..foods.size {
+    for second in 0..foods.size {
+      flags = flags_for([written(first, a), written(second, b)])
+      expect flags.size == if first == second { 1 } else { 0 }
+    }
+  }
 }
