@@ -6,7 +6,7 @@ import ./plan { Course, Dish, Group, Plan }
 import ./room { Tenths }
 import ./schedule { Cooking }
 import ./servings
-import ./words
+import ./words { Look }
 
 pub fn about_course(course: Course, groups: [Group]) -> List<Text> {
   // Guests never go without a course unless she's told.
@@ -51,20 +51,31 @@ fn too_little_room(dish: Dish, least: Tenths) -> Text {
   "{dish.name} has no cards, since its ingredients can't fit its recipe's room in the pot. That has to be at least {litres}."
 }
 
-// A saved plan may have two spellings of an ingredient. They can't be merged for her, since each
-// has its own unit and measures.
-pub fn about_namesakes(items: [Item]) -> List<Text> {
-  claim result.is_empty() == items.all_distinct(item => words.key(item.ingredient.name))
+spec fn are_unalike(looks: [Look]) -> Bool {
+  every later in 0..looks.size {
+    every earlier in 0..later { not looks[earlier].is_like(looks[later]) }
+  }
+}
 
-  keys = items.map(item => words.key(item.ingredient.name))
+// Two spellings of an ingredient can't be merged for her, since each has its own unit and measures.
+pub fn about_namesakes(items: [Item]) -> List<Text> {
+  claim result.is_empty() == are_unalike(items.map(item => Look(item.ingredient.name)))
+  claim if result.is_empty() { items.all_distinct(item => words.key(item.ingredient.name)) }
+
+  looks = items.map(item => Look(item.ingredient.name))
   var found = List<Text>()
   for at, item in items {
-    invariant found.is_empty() == items[..at].all_distinct(it => words.key(it.ingredient.name))
+    invariant found.is_empty() == are_unalike(looks[..at])
 
-    first = items[keys[..at].find(keys[at]) else continue]
-    found.push(
-      "{first.ingredient.name} and {item.ingredient.name} are rounded up apart. If they're the same thing, use just one of them in your recipes."
-    )
+    // A third spelling is paired with just the first, unless the first two aren't alike.
+    var paired = List<Look>()
+    for earlier, look in looks[..at] {
+      if not look.is_like(looks[at]) or paired.any(it => it.is_like(look)) { continue }
+      paired.push(look)
+      found.push(
+        "{items[earlier].ingredient.name} and {item.ingredient.name} are rounded up apart. If they're the same thing, use just one of them in your recipes."
+      )
+    }
   }
 
   found

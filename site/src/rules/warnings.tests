@@ -114,3 +114,16 @@ test "two items are flagged just when they're one food, however it's typed" (a: 
     }
   }
 }
+
+test "a plural before a hyphen is no difference, and a third spelling gets one more flag" {
+  flags = flags_for(["Bean flour", "Yam", "Beans-flour", "Beanflour"])
+  expect flags.map(it => Text(it.cut_text(" are ").0))
+    == ["Bean flour and Beans-flour", "Bean flour and Beanflour"]
+}
+
+test "each spelling that's like another is named, in any order" {
+  names: List<Text> = ["Bean flour", "Beansflour", "Beans flour"]
+  turn = each(0..3)
+  flags = flags_for(names[turn..] + names[..turn])
+  expect names.all(name => flags.any(flag => flag.contains(name)))
+}

@@ -29,6 +29,29 @@ pub fn key(name: Str) -> Text {
   unicode.name_key(unicode.trim(name).lower_ascii().words().list().map(stem).join(" "))
 }
 
+// A name's key, and two more that ignore marks, spaces and hyphens. "Beans-flour" meets "Bean
+// flour" if its words are stemmed and then joined, and "Beansflour" if they're joined first.
+pub type Look { pub readonly exact: Text, stemmed_first: Text, joined_first: Text }
+
+pub fn Look.new(name: Str) -> Look {
+  claim result.exact == key(name)
+
+  plain = text_search.fold(name).replace("-", " ")
+  parts = plain.words().list()
+  Look {
+    exact: key(name),
+    stemmed_first: parts.map(stem).join(""),
+    joined_first: stem(parts.join("")),
+  }
+}
+
+// Whether two names may be one thing. Only she can say, since marks tell Yoruba words apart.
+pub fn Look.is_like(self, other: Look) -> Bool {
+  @exact == other.exact
+    or @stemmed_first == other.stemmed_first
+    or @joined_first == other.joined_first
+}
+
 // The ways that a plural can end, each with what it shares with the singular.
 const plural_endings: List<(Text, Text)> = [
   ("ies", "i"), ("ys", "i"), ("oes", "o"), ("lves", "lf"), ("aves", "af"), ("feets", "foot"),
