@@ -8,6 +8,7 @@ import widgets/dialog
 import widgets/menus { Menu, MenuItem }
 import widgets/toasts
 import ./example
+import ./parts/controls { Flag }
 import ./party
 import ./rules/edits
 import ./rules/plan { Plan }
@@ -24,6 +25,14 @@ fn download() {
       kind: :warning,
       duration: 0s,
     )
+  }
+}
+
+fn download_unreadable() {
+  if party.unreadable_text() is some(text) {
+    Files.download(File([text], "Unreadable plan.json"))
+  } else {
+    toasts.show("That plan is no longer in this browser.", kind: :error)
   }
 }
 
@@ -103,4 +112,16 @@ pub view OpenDialog() {
       <button on.click={@is_opening = false}>"Cancel"</button>
     </div>
   </dialog.Dialog>
+}
+
+pub view UnreadableNotice() {
+  if not party.is_unreadable { return }
+  <Flag>
+    <div class="row" style.justify-content="space-between">
+      <span>"The plan saved in this browser couldn't be read, so this is the example."</span>
+      <button class="screen-only" on.click={download_unreadable()}>
+        "Save its text as a file"
+      </button>
+    </div>
+  </Flag>
 }

@@ -72,6 +72,35 @@ test "the page says when what was saved can't be read" {
   expect tab.has_text(css(".flag"), "couldn't be read")
 }
 
+test "a saved plan that can't be read can be saved as a file, unchanged" {
+  text =
+    each(json.encode(example.party()).replace(`"guests":120`, `"guests":-1`), "\u{feff} Ẹ̀fọ́\r\n\n")
+
+  tab = open_tab("/")
+  expect not tab.is_visible("Save its text as a file")
+  tab.store(:local, "party-pots.unread", "an earlier one")
+  tab.store(:local, "party-pots", text)
+  tab.reload()
+  expect tab.value("Guests in Elders") == "120" and tab.has_text(css(".flag"), "couldn't be read")
+  tab.click("Save its text as a file")
+  expect tab.downloads().size == 1 and tab.downloads()[0].body == text.bytes
+  expect tab.stored(:local, "party-pots") == text
+}
+
+test "that file has the same text after another tab has saved over it" {
+  tab = open_tab("/")
+  tab.store(:local, "party-pots", "[")
+  other = open_tab("/", browser: "other")
+  other.store(:local, "party-pots", "[")
+  enter(other, "Guests in Elders", "20")
+  for key in ["party-pots", "party-pots.unread"] {
+    tab.store(:local, key, other.stored(:local, key), is_heard: false)
+  }
+
+  tab.click("Save its text as a file")
+  expect tab.downloads().map(it => it.text()) == ["["]
+}
+
 test "a new party keeps the kitchen, and emptying that takes a yes" {
   tab = open_tab("/")
   choose(tab, "New party, same kitchen")

@@ -4,8 +4,7 @@ import widgets/dialog
 import widgets/shortcuts { Command }
 import widgets/toasts
 import widgets/tooltips
-import ./file_menu { FileMenu, OpenDialog }
-import ./parts/controls { Flag }
+import ./file_menu { FileMenu, OpenDialog, UnreadableNotice }
 import ./party
 import ./screens/flags
 import ./screens/ingredient_dialog { IngredientDialog }
@@ -63,9 +62,7 @@ pub view Frame(current: Screen, children: view()) {
       </div>
     </header>
     <main class="flow">
-      if party.is_unreadable {
-        <Flag>"The plan saved in this browser couldn't be read, so this is the example."</Flag>
-      }
+      <UnreadableNotice/>
       children()
     </main>
     <IngredientDialog/>

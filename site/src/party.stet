@@ -10,11 +10,13 @@ import ./rules/schedule
 import ./rules/servings
 import ./rules/warnings
 
+const storage_key = "party-pots"
+
 var history = undo.History<Plan>.new(max_steps: 200)
 
 // Undo mustn't erase what another tab has done.
 live saved = storage.slot(
-  "party-pots",
+  storage_key,
   example.party(),
   from_text: reading.read_plan,
   on.outside_change: @history.clear(),
@@ -32,6 +34,16 @@ pub live items = market.shopping_list(@plan.ingredients, @orders)
 
 pub live pot_warnings = @cookings.filter_map(warnings.about_cooking)
 pub live menu_warnings = @plan.courses.flat_map(it => warnings.about_course(it, @plan.groups))
+
+// The saved text that couldn't be read. If another tab has saved over it, the slot has moved it
+// aside.
+pub fn unreadable_text() -> Text? {
+  if Storage.get(:local, storage_key) is some(text) and reading.read_plan(text) is none {
+    return text
+  }
+
+  Storage.get(:local, "{storage_key}.unread")
+}
 
 // Every change to the plan comes through here, and is one step to undo.
 pub fn change(make_change: fn(edit Plan)) { save(it => @history.change(edit it, make_change)) }
