@@ -103,3 +103,52 @@ test "a tab that missed another's save goes on to save the same as one that hear
   // Only the one that showed her an old plan says so.
   expect [asleep, awake].map(tab => tab.has_text(css("body"), "Another tab")) == [true, false]
 }
+
+const refusal = "Another tab had changed the plan, so your edit wasn't made."
+
+// Another tab saves this plan, and `tab` doesn't hear. Returns what's saved.
+fn miss(tab: BrowserTab, theirs: Plan) -> ignorable Text {
+  text = json.encode(theirs)
+  tab.store(:local, "party-pots", text, is_heard: false)
+  text
+}
+
+// Salad gets Moi-moi's id, and Drivers gets that of Children.
+fn salad_and_drivers() -> Plan {
+  var theirs = example.party()
+  edits.remove_dish(edit theirs, 11)
+  edits.add_dish(edit theirs, 5, "Salad")
+  edits.remove_group(edit theirs, 4)
+  edits.add_group(edit theirs, "Drivers")
+  theirs
+}
+
+test "an edit to what another tab removed doesn't land on what it added" {
+  tab = open_tab("/")
+  theirs = miss(tab, salad_and_drivers())
+  if each(true, false) {
+    tab.click("Remove Moi-moi")
+  } else {
+    enter(tab, "Guests in Children", "100")
+  }
+
+  expect tab.texts(css(".toast")) == [refusal]
+  expect tab.stored(:local, "party-pots") == theirs and tab.is_disabled("Undo")
+  expect tab.is_visible("Remove Salad") and tab.value("Guests in Drivers") == "50"
+}
+
+test "an edit to what it left alone goes through" {
+  tab = open_tab("/")
+  var expected = salad_and_drivers()
+  miss(tab, expected)
+  if each(true, false) {
+    enter(tab, "Guests in Elders", "100")
+    expected.groups[0].guests = 100
+  } else {
+    tab.click("Remove Dodo")
+    edits.remove_dish(edit expected, 10)
+    expect tab.is_visible("Removed Dodo. Undo, in the top bar, brings it back.")
+  }
+
+  expect tab.stored(:local, "party-pots") == json.encode(expected) and not tab.is_visible(refusal)
+}
