@@ -132,7 +132,7 @@ test "an edit to what another tab removed doesn't land on what it added" {
     enter(tab, "Guests in Children", "100")
   }
 
-  expect tab.texts(css(".toast")) == [refusal]
+  expect tab.texts(css(".toast")) == ["{refusal} ×"]
   expect tab.stored(:local, "party-pots") == theirs and tab.is_disabled("Undo")
   expect tab.is_visible("Remove Salad") and tab.value("Guests in Drivers") == "50"
 }
@@ -151,4 +151,111 @@ test "an edit to what it left alone goes through" {
   }
 
   expect tab.stored(:local, "party-pots") == json.encode(expected) and not tab.is_visible(refusal)
+}
+
+type Gesture = click | enter | pick | add | write_line | choose
+
+// Every control that edits something that's in the plan. The dialog is Ponmo's.
+table Edit          | screen: Str | gesture: Gesture | control: Str                   | text: Str {
+  party_name        | "menu"      | :enter           | "Name of the party"            | "Wedding"
+  new_party         | "menu"      | :choose          | "New party, same kitchen"      | ""
+  new_group         | "menu"      | :add             | "Add guests"                   | "Band"
+  new_course        | "menu"      | :add             | "Add a course"                 | "Cake"
+  group_name        | "menu"      | :enter           | "Name of Elders"               | "Chiefs"
+  guests            | "menu"      | :enter           | "Guests in Elders"             | "7"
+  remove_group      | "menu"      | :click           | "Remove Elders"                | ""
+  course_name       | "menu"      | :enter           | "Name of Soup"                 | "Stew"
+  helpings          | "menu"      | :enter           | "Soup per guest for Elders"    | "7"
+  new_dish          | "menu"      | :add             | "Add a dish to Soup"           | "Ewedu"
+  remove_course     | "menu"      | :click           | "Remove Soup"                  | ""
+  dish_name         | "menu"      | :enter           | "Name of Amala"                | "Eba"
+  serve             | "menu"      | :click           | "Serve Amala"                  | ""
+  appetite          | "menu"      | :enter           | "Appetite of Elders for Amala" | "7"
+  remove_dish       | "menu"      | :click           | "Remove Amala"                 | ""
+  course            | "recipes"   | :pick            | "Course"                       | "Sides"
+  vessel            | "recipes"   | :pick            | "Cooked in a"                  | "frying pan"
+  room              | "recipes"   | :enter           | "Room in the pot"              | "70"
+  loss              | "recipes"   | :enter           | "Lost in cooking"              | "7"
+  serving           | "recipes"   | :enter           | "One serving"                  | "7"
+  amount            | "recipes"   | :enter           | "Amount of Onions"             | "7"
+  measure           | "recipes"   | :pick            | "Measure of Onions"            | "kg"
+  remove_line       | "recipes"   | :click           | "Remove Onions"                | ""
+  new_line          | "recipes"   | :write_line      | ""                             | "Curry"
+  pot_name          | "kitchen"   | :enter           | "Name of Agbada"               | "Wok"
+  litres            | "kitchen"   | :enter           | "Litres in Agbada"             | "70"
+  fill_line         | "kitchen"   | :enter           | "Fill line of Agbada"          | "70"
+  pot_count         | "kitchen"   | :enter           | "How many of Agbada"           | "7"
+  pot_kind          | "kitchen"   | :pick            | "Kind of Agbada"               | "pot"
+  remove_pot        | "kitchen"   | :click           | "Remove Agbada"                | ""
+  ingredient_name   | "dialog"    | :enter           | "Name of the ingredient"       | "Kanda"
+  stall             | "dialog"    | :pick            | "Bought at"                    | "Meat and fish"
+  unit              | "dialog"    | :pick            | "Added up in"                  | "pieces"
+  trimming          | "dialog"    | :enter           | "Lost in trimming"             | "7"
+  stock             | "dialog"    | :enter           | "Already in the store"         | "7"
+  remove_ingredient | "dialog"    | :click           | "Remove this ingredient"       | ""
+  new_measure       | "dialog"    | :add             | "Add a measure"                | "bag"
+  measure_name      | "dialog"    | :enter           | "Name of roll"                 | "sheet"
+  size              | "dialog"    | :enter           | "Size of roll"                 | "7"
+  for_sale          | "dialog"    | :click           | "For sale by the roll"         | ""
+  price             | "dialog"    | :enter           | "Price of roll"                | "7"
+  remove_measure    | "dialog"    | :click           | "Remove roll"                  | ""
+  tick              | "market"    | :click           | "Bought Yam flour"             | ""
+  clear_ticks       | "market"    | :click           | "Clear the ticks"              | ""
+  conversion        | "market"    | :enter           | "One handful of Crayfish"      | "7"
+}
+
+// The example, with a tick to clear and an ingredient that can be removed.
+fn with_ponmo(take party: Plan) -> Plan {
+  party.ingredients[0].ticked_as = "1 bag"
+  edits.find_or_add_ingredient(edit party, "Ponmo")
+  edits.add_market_measure(edit party.ingredients[19], "roll")
+  party
+}
+
+fn open_for(attempt: Edit, shown: Plan, browser: Str = "laptop") -> BrowserTab {
+  is_in_dialog = attempt.screen == "dialog"
+  tab = open_tab(
+    if is_in_dialog { "/?screen=kitchen" } else { "/?screen={attempt.screen}" },
+    browser: browser,
+  )
+  tab.store(:local, "party-pots", json.encode(shown))
+  if is_in_dialog { tab.click("Edit Ponmo") }
+  tab
+}
+
+fn make(tab: BrowserTab, attempt: Edit) {
+  match attempt.gesture {
+    :click => tab.click(attempt.control)
+    :enter => enter(tab, attempt.control, attempt.text)
+    :pick => tab.type(attempt.control, attempt.text)
+    :add => add_named(tab, attempt.control, attempt.text)
+    :write_line => add_line(tab, attempt.text, "1", "kg")
+    :choose => choose(tab, attempt.control)
+  }
+}
+
+test "no control edits anything, or says that it did, once its own thing has gone" {
+  set_time_limit(300s)
+  attempt = each(Edit.all)
+  shown = with_ponmo(example.party())
+
+  // In the first, each id belongs to something else.
+  strangers = json.decode<Plan>(json.encode(shown).replace(`"name":"`, `"name":"Other `))
+  tab = open_for(attempt, shown)
+  theirs = miss(tab, Plan { ..each(strangers, Plan {}), title: "Other party" })
+  make(tab, attempt)
+  expect tab.stored(:local, "party-pots") == theirs
+  expect tab.texts(css(".toast")) == ["{refusal} ×"]
+}
+
+test "each control edits what another tab left alone, just as if it had heard" {
+  set_time_limit(300s)
+  attempt = each(Edit.all)
+  theirs = with_ponmo(salad_and_drivers())
+  awake = open_for(attempt, theirs, browser: "phone")
+  asleep = open_for(attempt, with_ponmo(example.party()))
+  before = miss(asleep, theirs)
+  for tab in [awake, asleep] { make(tab, attempt) }
+  expect asleep.stored(:local, "party-pots") == awake.stored(:local, "party-pots")
+  expect asleep.stored(:local, "party-pots") != before and not asleep.is_visible(refusal)
 }
