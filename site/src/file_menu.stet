@@ -17,7 +17,7 @@ import ./rules/reading
 var is_opening = false
 
 fn download() {
-  party.catch_up()
+  party.catch_up([])
   Files.download(File([json.encode(party.plan)], "{party.plan.title}.json"))
   if reading.repeated_name(party.plan) is some((first, second)) {
     toasts.show(
@@ -48,8 +48,7 @@ action open_file(file: File) {
 }
 
 fn start_new_party() {
-  party.change(edits.start_new_party)
-  show_opened()
+  if party.change([:party], edits.start_new_party) { show_opened() }
 }
 
 // Undo doesn't outlast a reload, so this asks before her whole recipe book goes.
@@ -68,7 +67,7 @@ action replace_kitchen(next: Plan) {
 }
 
 fn switch_to(next: Plan) {
-  party.change(it => it = copy next)
+  party.change([], it => it = copy next)
   show_opened()
 }
 

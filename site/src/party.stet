@@ -8,6 +8,7 @@ import ./rules/plan { Course, Dish, Group, Ingredient, Plan, Pot }
 import ./rules/reading
 import ./rules/schedule
 import ./rules/servings
+import ./rules/targets { Comparison, Target }
 import ./rules/warnings
 
 const storage_key = "party-pots"
@@ -45,28 +46,58 @@ pub fn unreadable_text() -> Text? {
   Storage.get(:local, "{storage_key}.unread")
 }
 
-// Every change to the plan comes through here, and is one step to undo.
-pub fn change(make_change: fn(edit Plan)) { save(it => @history.change(edit it, make_change)) }
+// Every change to the plan comes through here, and is one step to undo. `acted_on` has each thing
+// that it finds by an id. Returns false if it was refused, and then she has been told.
+pub fn change(acted_on: [Target], make_change: fn(edit Plan)) -> ignorable Bool {
+  if not catch_up(acted_on) { return false }
+  save(it => @history.change(edit it, make_change))
+  true
+}
 
-pub fn step_back() { save(it => @history.undo(edit it)) }
-
-pub fn step_forward() { save(it => @history.redo(edit it)) }
-
-// A tab that was asleep hasn't heard what other tabs saved. Her edit may then do nothing, since its
-// name has been taken or the thing to change has gone.
-pub fn catch_up() {
-  shown = copy @saved.value
-  @saved.read_again()
-  if @saved.value != shown {
-    toasts.show(
-      "Another tab had changed the plan. Check that this did what you meant.",
-      kind: :warning,
-    )
+// Nothing asks "Are you sure?", since a removal can be undone.
+pub fn remove(target: Target, name: Str, make_change: fn(edit Plan)) {
+  if change([target], make_change) {
+    toasts.show("Removed {name}. Undo, in the top bar, brings it back.")
   }
 }
 
+pub fn step_back() { step(it => @history.undo(edit it)) }
+
+pub fn step_forward() { step(it => @history.redo(edit it)) }
+
+// The steps have gone if another tab has saved since.
+fn step(take_step: fn(edit Plan)) {
+  if read_missed() is none { save(take_step) } else { refuse() }
+}
+
+// A tab that was asleep hasn't heard what other tabs saved.
+fn read_missed() -> Comparison? {
+  shown = copy @saved.value
+  @saved.read_again()
+  if @saved.value == shown { none } else { Comparison(shown, @saved.value) }
+}
+
+// Returns whether what she acted on is still there. Even then her edit may do nothing, as when its
+// name has been taken.
+pub fn catch_up(acted_on: [Target]) -> ignorable Bool {
+  missed = read_missed() else return true
+  if not acted_on.all(target => missed.is_same(target)) {
+    refuse()
+    return false
+  }
+
+  toasts.show(
+    "Another tab had changed the plan. Check that this did what you meant.",
+    kind: :warning,
+  )
+  true
+}
+
+fn refuse() {
+  toasts.show("Another tab had changed the plan, so your edit wasn't made.", kind: :error)
+}
+
 fn save(make_change: fn(edit Plan)) {
-  catch_up()
   var changed = copy @saved.value
   make_change(edit changed)
   if not reading.is_sound(changed) { panic("the change would have made the plan unreadable") }
@@ -80,24 +111,24 @@ fn write(changed: Plan) {
   @saved.set(changed)
 }
 
-// These do nothing if another tab has just removed the thing to change.
-
 pub fn change_group(id: Int, make_change: fn(edit Group)) {
-  change(it => if edit it.group(id) is some(found) { make_change(edit found) })
+  change([:group(id)], it => if edit it.group(id) is some(found) { make_change(edit found) })
 }
 
 pub fn change_course(id: Int, make_change: fn(edit Course)) {
-  change(it => if edit it.course(id) is some(found) { make_change(edit found) })
+  change([:course(id)], it => if edit it.course(id) is some(found) { make_change(edit found) })
 }
 
 pub fn change_dish(id: Int, make_change: fn(edit Dish)) {
-  change(it => if edit it.dish(id) is some(found) { make_change(edit found) })
+  change([:dish(id)], it => if edit it.dish(id) is some(found) { make_change(edit found) })
 }
 
 pub fn change_pot(id: Int, make_change: fn(edit Pot)) {
-  change(it => if edit it.pot(id) is some(found) { make_change(edit found) })
+  change([:pot(id)], it => if edit it.pot(id) is some(found) { make_change(edit found) })
 }
 
 pub fn change_ingredient(id: Int, make_change: fn(edit Ingredient)) {
-  change(it => if edit it.ingredient(id) is some(found) { make_change(edit found) })
+  change([:ingredient(id)], it => if edit it.ingredient(id) is some(found) {
+    make_change(edit found)
+  })
 }

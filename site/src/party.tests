@@ -153,6 +153,24 @@ test "an edit to what it left alone goes through" {
   expect tab.stored(:local, "party-pots") == json.encode(expected) and not tab.is_visible(refusal)
 }
 
+test "Undo says that it did nothing, if another tab has saved since" {
+  tab = open_tab("/")
+  enter(tab, "Guests in Elders", "20")
+  theirs = miss(tab, salad_and_drivers())
+  tab.click("Undo")
+  expect tab.stored(:local, "party-pots") == theirs
+  expect tab.is_visible(refusal) and tab.is_disabled("Undo")
+}
+
+test "a dish isn't moved to a course that has taken the place of the one that she chose" {
+  tab = open_tab("/?screen=recipes")
+  var party = example_after([:remove_course(5)])
+  edits.add_course(edit party, "Cake")
+  theirs = miss(tab, party)
+  tab.type("Course", "Sides")
+  expect tab.stored(:local, "party-pots") == theirs and tab.is_visible(refusal)
+}
+
 type Gesture = click | enter | pick | add | write_line | choose
 
 // Every control that edits something that's in the plan. The dialog is Ponmo's.

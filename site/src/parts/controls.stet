@@ -1,19 +1,12 @@
 import icons { Icon }
-import widgets/toasts
 
-// Nothing asks "Are you sure?", since a removal can be undone.
 pub view RemoveButton(what: Str, on.remove) {
-  fn remove() {
-    toasts.show("Removed {what}. Undo, in the top bar, brings it back.")
-    on.remove()
-  }
-
   <button
     type="button"
     class="ghost icon small muted"
     aria-label="Remove {what}"
     data-tip="Remove"
-    on.click={remove()}
+    on.click={on.remove()}
   >
     <Icon name={icons.x}/>
   </button>

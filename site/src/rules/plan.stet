@@ -162,5 +162,13 @@ pub fn Plan.dish(self, id: Int) -> edit Dish? {
   @courses[at].dishes.first_where(it => it.id == id)
 }
 
+pub fn Plan.line(self, dish_id: Int, id: Int) -> edit Line? {
+  (try @dish(dish_id)).recipe.lines.first_where(it => it.id == id)
+}
+
+pub fn Plan.measure(self, ingredient_id: Int, id: Int) -> edit Measure? {
+  (try @ingredient(ingredient_id)).measures.first_where(it => it.id == id)
+}
+
 // Which of the style sheet's twelve colors the dish has.
 pub fn Dish.color(self) -> Int { @id.floor_mod(12) }

@@ -6,6 +6,7 @@ import ../rules/edits
 import ../rules/figures
 import ../rules/needs { one }
 import ../rules/plan { Ingredient }
+import ../rules/targets { Target }
 import ../rules/warnings
 import ./ingredient_dialog
 
@@ -58,7 +59,16 @@ pub view ConversionFlag(ingredient: Ingredient, measure: Str) {
       return
     }
 
-    party.change_ingredient(ingredient.id, it => edits.set_conversion(edit it, measure, size))
+    target: Target = match ingredient.measure_named(measure) {
+      some(hers) => :measure(ingredient.id, hers.id)
+      none => :ingredient(ingredient.id)
+    }
+
+    party.change([target], it => {
+      if edit it.ingredient(ingredient.id) is some(found) {
+        edits.set_conversion(edit found, measure, size)
+      }
+    })
   }
 
   <Flag>

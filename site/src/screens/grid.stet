@@ -3,7 +3,7 @@ import fields
 import extra/data_table { Column }
 import ../parts/tables
 import ../party
-import ../rules/plan { Course, Dish, Group }
+import ../rules/plan { Appetite, Course, Dish, Group, Helpings }
 import ../rules/servings
 import ./grid_names { CourseName, DishName, RemoveCourse, RemoveDish }
 
@@ -77,13 +77,19 @@ view Cell(row: GridRow, field: Text) {
 }
 
 view HelpingsCell(course: Course, group: Group) {
+  fn set_helpings(helpings: Helpings) {
+    party.change([:helpings(course.id, group.id)], it => {
+      if edit it.course(course.id) is some(found) { found.helpings[group.id] = helpings }
+    })
+  }
+
   <div class="cell">
     <span class="input helpings">
       <input
         inputmode="decimal"
         aria-label="{course.name} per guest for {group.name}"
         value={course.helpings_for(group)}
-        on.change={party.change_course(course.id, it => it.helpings[group.id] = value)}
+        on.change={set_helpings(value)}
       />
       <span class="each">"each"</span>
     </span>
@@ -107,6 +113,12 @@ view CourseTotal(course: Course) {
 }
 
 view AppetiteCell(course: Course, at: Size, group: Group) {
+  fn set_appetite(dish_id: Int, score: Appetite) {
+    party.change([:appetite(dish_id, group.id)], it => {
+      if edit it.dish(dish_id) is some(found) { found.appetites[group.id] = score }
+    })
+  }
+
   dish = course.dishes.get(at) else return
   appetite = dish.appetite_of(group)
 
@@ -121,7 +133,7 @@ view AppetiteCell(course: Course, at: Size, group: Group) {
       max="10"
       aria-label="Appetite of {group.name} for {dish.name}"
       value={appetite}
-      on.change={party.change_dish(dish.id, it => it.appetites[group.id] = value)}
+      on.change={set_appetite(dish.id, value)}
     />
     <span class="share muted">
       if dish.is_served { {servings.group_shares(course, group)[at].with_commas()} } else { "–" }

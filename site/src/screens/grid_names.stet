@@ -21,7 +21,7 @@ pub view CourseName(course: Course) {
       question="Add to {course.name}"
       example="Coconut rice"
       taken={@dish_names}
-      on.add={party.change(it => edits.add_dish(edit it, course.id, value))}
+      on.add={party.change([:course(course.id)], it => edits.add_dish(edit it, course.id, value))}
     >
       <span class="wide-only">"Dish"</span>
     </AddButton>
@@ -48,13 +48,17 @@ pub view DishName(dish: Dish) {
 pub view RemoveCourse(course: Course) {
   <RemoveButton
     what={course.name}
-    on.remove={party.change(it => it.courses.retain(other => other.id != course.id))}
+    on.remove={party.remove(
+      :whole_course(course.id),
+      course.name,
+      it => it.courses.retain(other => other.id != course.id),
+    )}
   />
 }
 
 pub view RemoveDish(dish: Dish) {
   <RemoveButton
     what={dish.name}
-    on.remove={party.change(it => edits.remove_dish(edit it, dish.id))}
+    on.remove={party.remove(:dish(dish.id), dish.name, it => edits.remove_dish(edit it, dish.id))}
   />
 }

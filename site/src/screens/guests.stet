@@ -17,7 +17,11 @@ pub view Guests() {
         />
         <RemoveButton
           what={group.name}
-          on.remove={party.change(it => edits.remove_group(edit it, group.id))}
+          on.remove={party.remove(
+            :group(group.id),
+            group.name,
+            it => edits.remove_group(edit it, group.id),
+          )}
         />
         <span class="input headcount">
           <input
@@ -36,7 +40,7 @@ pub view Guests() {
       question="Add a guest group"
       example="In-laws"
       taken={@names}
-      on.add={party.change(it => edits.add_group(edit it, value))}
+      on.add={party.change([:party], it => edits.add_group(edit it, value))}
     >
       "Add guests"
     </AddButton>

@@ -53,7 +53,10 @@ pub view IngredientDialog() {
           aria-label="Name of the ingredient"
           current={ingredient.name}
           taken={party.plan.ingredients.map(it => it.name)}
-          on.rename={party.change(it => edits.rename_ingredient(edit it, ingredient.id, value))}
+          on.rename={party.change(
+            [:ingredient(ingredient.id)],
+            it => edits.rename_ingredient(edit it, ingredient.id, value),
+          )}
         />
       </h2>
       <Details ingredient={ingredient}/>
@@ -62,7 +65,10 @@ pub view IngredientDialog() {
         if users.is_empty() {
           <button
             class="ghost danger"
-            on.click={party.change(it => edits.remove_ingredient(edit it, ingredient.id))}
+            on.click={party.change(
+              [:ingredient(ingredient.id)],
+              it => edits.remove_ingredient(edit it, ingredient.id),
+            )}
           >
             "Remove this ingredient"
           </button>

@@ -8,6 +8,7 @@ import ../party { change_ingredient }
 import ../rules/edits
 import ../rules/measures { size_of, standard_size }
 import ../rules/plan { Ingredient, Measure }
+import ../rules/targets { Target }
 
 pub view MeasureTable(ingredient: Ingredient) {
   live columns = [
@@ -43,9 +44,19 @@ pub view MeasureTable(ingredient: Ingredient) {
 }
 
 view MeasureCell(ingredient: Ingredient, measure: Measure, field: Str) {
+  live target = Target.measure(ingredient.id, measure.id)
+
   fn change(make_change: fn(edit Measure)) {
-    change_ingredient(ingredient.id, it => if edit it.measure_named(measure.name) is some(found) {
-      make_change(edit found)
+    party.change([@target], it => {
+      if edit it.measure(ingredient.id, measure.id) is some(found) { make_change(edit found) }
+    })
+  }
+
+  fn remove() {
+    party.remove(@target, measure.name, it => {
+      if edit it.ingredient(ingredient.id) is some(found) {
+        found.measures.retain(other => other.id != measure.id)
+      }
     })
   }
 
@@ -55,7 +66,8 @@ view MeasureCell(ingredient: Ingredient, measure: Measure, field: Str) {
       current={measure.name}
       taken={ingredient.measures.map(it => it.name)}
       on.rename={party.change(
-        it => edits.rename_measure(edit it, ingredient.id, measure.name, value)
+        [@target],
+        it => edits.rename_measure(edit it, ingredient.id, measure.name, value),
       )}
     />
     "size" => <span class="input">
@@ -84,12 +96,6 @@ view MeasureCell(ingredient: Ingredient, measure: Measure, field: Str) {
         on.change={change(it => it.price = value)}
       />
     </span>
-    else => <RemoveButton
-      what={measure.name}
-      on.remove={change_ingredient(
-        ingredient.id,
-        it => it.measures.retain(other => other.id != measure.id),
-      )}
-    />
+    else => <RemoveButton what={measure.name} on.remove={remove()}/>
   }
 }

@@ -18,7 +18,7 @@ pub view Menu() {
         <NameField
           aria-label="Name of the party"
           current={party.plan.title}
-          on.rename={party.change(it => it.title = copy value)}
+          on.rename={party.change([:party], it => it.title = copy value)}
         />
       </h1>
       <p class="summary">
@@ -43,7 +43,7 @@ pub view Menu() {
       question="Add a course"
       example="Small chops"
       taken={party.plan.courses.map(it => it.name)}
-      on.add={party.change(it => edits.add_course(edit it, value))}
+      on.add={party.change([:party], it => edits.add_course(edit it, value))}
     >
       "Add a course"
     </AddButton>

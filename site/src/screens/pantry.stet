@@ -15,7 +15,7 @@ pub data PantryRow { id: Int, name: Text, stall: Text, trim_loss: Int }
 pub PantryRow is fields.Fields
 
 fn add(name: Str) {
-  party.change(it => edits.find_or_add_ingredient(edit it, name))
+  party.change([], it => edits.find_or_add_ingredient(edit it, name))
   if party.plan.ingredient_named(name) is some(added) { ingredient_dialog.open(added.id) }
 }
 

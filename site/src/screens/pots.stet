@@ -15,7 +15,7 @@ pub view Pots() {
         question="Add a pot"
         example="Rented pot"
         taken={@names}
-        on.add={party.change(it => edits.add_pot(edit it, value))}
+        on.add={party.change([], it => edits.add_pot(edit it, value))}
       >
         "Add a pot"
       </AddButton>
@@ -39,11 +39,15 @@ view PotEditor(pot: Pot) {
         aria-label="Name of {pot.name}"
         current={pot.name}
         taken={@names}
-        on.rename={party.change(it => edits.rename_pot(edit it, pot.id, value))}
+        on.rename={party.change([:pot(pot.id)], it => edits.rename_pot(edit it, pot.id, value))}
       />
       <RemoveButton
         what={pot.name}
-        on.remove={party.change(it => it.pots.retain(other => other.id != pot.id))}
+        on.remove={party.remove(
+          :pot(pot.id),
+          pot.name,
+          it => it.pots.retain(other => other.id != pot.id),
+        )}
       />
     </div>
     <PotDrawing pot={pot} percent_full={pot.fill_line}/>

@@ -27,6 +27,14 @@ pub view RecipeLines(dish: Dish) {
 
   live table = data_table.table(@rows, row => "{row.id}", @columns, tables.all_rows)
 
+  fn remove(row: Named) {
+    party.remove(:line(dish.id, row.id), row.name, it => {
+      if edit it.dish(dish.id) is some(found) {
+        found.recipe.lines.retain(line => line.id != row.id)
+      }
+    })
+  }
+
   <data_table.Table
     table={@table}
     label="Recipe"
@@ -39,13 +47,7 @@ pub view RecipeLines(dish: Dish) {
       match field {
         "name" => <IngredientButton ingredient={ingredient}/>
         "amount" => <LineAmount dish_id={dish.id} line={line} ingredient={ingredient}/>
-        else => <RemoveButton
-          what={row.name}
-          on.remove={party.change_dish(
-            dish.id,
-            it => it.recipe.lines.retain(other => other.id != line.id),
-          )}
-        />
+        else => <RemoveButton what={row.name} on.remove={remove(row)}/>
       }
     }
   </data_table.Table>
@@ -62,10 +64,8 @@ view LineAmount(dish_id: Int, line: Line, ingredient: Ingredient) {
   live known = measures.suggestions(ingredient)
 
   fn change(make_change: fn(edit Line)) {
-    party.change_dish(dish_id, dish => {
-      if edit dish.recipe.lines.first_where(it => it.id == line.id) is some(found) {
-        make_change(edit found)
-      }
+    party.change([:line(dish_id, line.id)], it => {
+      if edit it.line(dish_id, line.id) is some(found) { make_change(edit found) }
     })
   }
 
@@ -103,7 +103,11 @@ view NewLine(dish_id: Int) {
     if ingredient.is_empty() { return "Say which ingredient." }
     how_much = read_amount(@amount) else return amount_help
     if measured_in.is_empty() { return "Say what it's measured in, such as kg or derica." }
-    party.change(it => edits.add_line(edit it, dish_id, ingredient, how_much, measured_in))
+    is_added = party.change(
+      [:dish(dish_id)],
+      it => edits.add_line(edit it, dish_id, ingredient, how_much, measured_in),
+    )
+    if not is_added { return none }
     (@name, @amount, @measure) = ("", "", "")
     Window.focus("new-ingredient")
     none

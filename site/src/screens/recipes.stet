@@ -63,7 +63,10 @@ view Settings(dish: Dish) {
       <select
         aria-label="Course"
         value={course.id}
-        on.change={party.change(it => edits.move_dish(edit it, dish.id, value))}
+        on.change={party.change(
+          [:dish(dish.id), :course(value)],
+          it => edits.move_dish(edit it, dish.id, value),
+        )}
       >
         for choice in party.plan.courses { <option value="{choice.id}">{choice.name}</option> }
       </select>

@@ -74,7 +74,9 @@ view Budget() {
       <dd>
         <span class="left">"{@left.size.with_noun("item")} "</span>
         if party.plan.ingredients.any(it => it.ticked_as is not none) {
-          <button class="link" on.click={party.change(edits.clear_ticks)}>"Clear the ticks"</button>
+          <button class="link" on.click={party.change([:party], edits.clear_ticks)}>
+            "Clear the ticks"
+          </button>
         }
       </dd>
     </div>
