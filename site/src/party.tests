@@ -171,6 +171,26 @@ test "a dish isn't moved to a course that has taken the place of the one that sh
   expect tab.stored(:local, "party-pots") == theirs and tab.is_visible(refusal)
 }
 
+// The press takes the focus from the field, whose save redraws the page before she lets go.
+test "a press on Remove Moi-moi doesn't end as a click on Remove Salad" {
+  tab = open_tab("/")
+  miss(tab, salad_and_drivers())
+  tab.type("Appetite of Elders for Dodo", "1")
+  tab.point_at("Remove Moi-moi", 8, 8)
+  tab.pointer_down()
+  expect tab.is_visible("Remove Salad")
+  tab.pointer_up()
+  expect tab.is_visible("Remove Salad")
+}
+
+test "a line that was refused for Moi-moi isn't added to Salad by a second Enter" {
+  tab = open_tab("/?screen=recipes&dish=11")
+  theirs = miss(tab, salad_and_drivers())
+  add_line(tab, "Curry", "1", "kg")
+  tab.press("enter")
+  expect tab.stored(:local, "party-pots") == theirs
+}
+
 type Gesture = click | enter | pick | add | write_line | choose
 
 // Every control that edits something that's in the plan. The dialog is Ponmo's.
