@@ -272,15 +272,18 @@ fn make(tab: BrowserTab, attempt: Edit) {
   }
 }
 
+// Each of the plan's ids belongs to something else in this one.
+fn strangers(party: Plan) -> Plan {
+  renamed = json.decode<Plan>(json.encode(party).replace(`"name":"`, `"name":"Other `))
+  Plan { ..renamed, title: "Other party" }
+}
+
 test "no control edits anything, or says that it did, once its own thing has gone" {
   set_time_limit(300s)
   attempt = each(Edit.all)
   shown = with_ponmo(example.party())
-
-  // In the first, each id belongs to something else.
-  strangers = json.decode<Plan>(json.encode(shown).replace(`"name":"`, `"name":"Other `))
   tab = open_for(attempt, shown)
-  theirs = miss(tab, Plan { ..each(strangers, Plan {}), title: "Other party" })
+  theirs = miss(tab, each(strangers(shown), Plan { title: "Other party" }))
   make(tab, attempt)
   expect tab.stored(:local, "party-pots") == theirs
   expect tab.texts(css(".toast")) == ["{refusal} ×"]
@@ -296,4 +299,28 @@ test "each control edits what another tab left alone, just as if it had heard" {
   for tab in [awake, asleep] { make(tab, attempt) }
   expect asleep.stored(:local, "party-pots") == awake.stored(:local, "party-pots")
   expect asleep.stored(:local, "party-pots") != before and not asleep.is_visible(refusal)
+}
+
+test "no edit that she has begun is finished on what takes its thing's place" {
+  set_time_limit(300s)
+  attempt = each(Edit.all.filter(it => it.gesture != :choose))
+  shown = with_ponmo(example.party())
+  tab = open_for(attempt, shown)
+  match attempt.gesture {
+    :enter => tab.type(attempt.control, attempt.text)
+    :add => {
+      tab.click(attempt.control)
+      tab.type("Name", attempt.text)
+    }
+    :write_line => for field in ["New ingredient", "New measure", "New amount"] {
+      tab.type(field, "7")
+    }
+    else => tab.focus(attempt.control)
+  }
+
+  theirs = json.encode(strangers(shown))
+  tab.store(:local, "party-pots", theirs)
+  expect tab.count(css("input:focus, select:focus")) == 0
+  tab.press("enter")
+  expect tab.stored(:local, "party-pots") == theirs
 }
