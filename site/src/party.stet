@@ -15,13 +15,18 @@ const storage_key = "party-pots"
 
 var history = undo.History<Plan>.new(max_steps: 200)
 
-// Undo mustn't erase what another tab has done.
+// How many times each id has lost its thing to another tab.
+var turnovers = Map<Target, Int>()
+
 live saved = storage.slot(
   storage_key,
   example.party(),
   from_text: reading.read_plan,
-  on.outside_change: @history.clear(),
+  on.outside_change: take_outside_change(),
 )
+
+// The plan as this tab last had it.
+var known = @saved.value
 
 pub live is_unreadable = @saved.is_unreadable
 pub live can_undo = @history.can_undo()
@@ -35,6 +40,17 @@ pub live items = market.shopping_list(@plan.ingredients, @orders)
 
 pub live pot_warnings = @cookings.filter_map(warnings.about_cooking)
 pub live menu_warnings = @plan.courses.flat_map(it => warnings.about_course(it, @plan.groups))
+
+fn take_outside_change() {
+  // Undo mustn't erase what another tab has done.
+  @history.clear()
+  for target in Comparison(@known, @saved.value).gone() { @turnovers.get_or_insert(target, 0) += 1 }
+  @known = @saved.value
+}
+
+// A key for the controls that edit a thing. If they went by its id alone, what she had half typed
+// or half pressed would pass to whatever took that id.
+pub fn key_of(target: Target) -> (Target, Int) { (target, @turnovers.get(target) else 0) }
 
 // The saved text that couldn't be read. If another tab has saved over it, the slot has moved it
 // aside.
@@ -109,6 +125,7 @@ fn write(changed: Plan) {
   proved require reading.is_sound(changed)
 
   @saved.set(changed)
+  @known = changed
 }
 
 pub fn change_group(id: Int, make_change: fn(edit Group)) {

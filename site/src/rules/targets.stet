@@ -29,7 +29,7 @@ fn Target.owners(self) -> List<Target> {
 }
 
 // Everything that she has put in the plan, with its name. A cell's is empty.
-pub fn names(plan: Plan) -> Map<Target, Text> {
+fn names(plan: Plan) -> Map<Target, Text> {
   var found = Map<Target, Text>()
   for group in plan.groups { found[:group(group.id)] = group.name }
   for pot in plan.pots { found[:pot(pot.id)] = pot.name }
@@ -67,6 +67,11 @@ pub fn Comparison.new(shown: Plan, saved: Plan) -> Comparison {
   }
 
   Comparison { shown, saved, kept, lost }
+}
+
+// What she was shown that has gone, or whose id now goes with another name.
+pub fn Comparison.gone(self) -> List<Target> {
+  if @is_same(:party) { @lost } else { @lost + [Target.party] }
 }
 
 // A thing whose own figures have changed can't be told from a new one of its name. Its parts are

@@ -30,7 +30,11 @@ pub view MarketFlags() {
   for at, warning in @namesakes key at { <Flag>{warning}</Flag> }
   for item in @flagged key item.ingredient.id {
     for measure in item.unknown_measures() {
-      <ConversionFlag ingredient={item.ingredient} measure={measure}/>
+      <ConversionFlag
+        key={party.key_of(:ingredient(item.ingredient.id))}
+        ingredient={item.ingredient}
+        measure={measure}
+      />
     }
     if item.lacks_market_measure() {
       <Flag>

@@ -64,14 +64,29 @@ view Cell(row: GridRow, field: Text) {
   group = party.plan.groups.first_where(it => field_of(it) == field)
 
   if course.dishes.find_where(it => it.id == row.dish_id) is some(at) {
-    if group is some(guests) { <AppetiteCell course={course} at={at} group={guests}/> }
-    if field == "name" { <DishName dish={course.dishes[at]}/> }
-    if field == "actions" { <RemoveDish dish={course.dishes[at]}/> }
+    row_key = party.key_of(:dish(course.dishes[at].id))
+    if group is some(guests) {
+      <AppetiteCell
+        key={(row_key, party.key_of(:group(guests.id)))}
+        course={course}
+        at={at}
+        group={guests}
+      />
+    }
+    if field == "name" { <DishName key={row_key} dish={course.dishes[at]}/> }
+    if field == "actions" { <RemoveDish key={row_key} dish={course.dishes[at]}/> }
     if field == "total" { <DishTotal course={course} at={at}/> }
   } else {
-    if group is some(guests) { <HelpingsCell course={course} group={guests}/> }
-    if field == "name" { <CourseName course={course}/> }
-    if field == "actions" { <RemoveCourse course={course}/> }
+    row_key = party.key_of(:course(course.id))
+    if group is some(guests) {
+      <HelpingsCell
+        key={(row_key, party.key_of(:group(guests.id)))}
+        course={course}
+        group={guests}
+      />
+    }
+    if field == "name" { <CourseName key={row_key} course={course}/> }
+    if field == "actions" { <RemoveCourse key={row_key} course={course}/> }
     if field == "total" { <CourseTotal course={course}/> }
   }
 }

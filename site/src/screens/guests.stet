@@ -8,7 +8,7 @@ pub view Guests() {
 
   <div class="groups">
     for group in party.plan.groups {
-      <div class="card group">
+      <div key={party.key_of(:group(group.id))} class="card group">
         <NameField
           aria-label="Name of {group.name}"
           current={group.name}
@@ -36,6 +36,7 @@ pub view Guests() {
       </div>
     }
     <AddButton
+      key={party.key_of(:party)}
       class="add-tile"
       question="Add a guest group"
       example="In-laws"

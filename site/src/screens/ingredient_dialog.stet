@@ -6,11 +6,12 @@ import ../parts/naming { NameField }
 import ../party { change_ingredient }
 import ../rules/edits
 import ../rules/plan { Ingredient, Stall, Unit }
+import ../rules/targets { Target }
 import ./measure_table { MeasureTable }
 
-var open_id: Int? = none
+var open_key: (Target, Int)? = none
 
-pub fn open(id: Int) { @open_id = id }
+pub fn open(id: Int) { @open_key = party.key_of(:ingredient(id)) }
 
 pub view IngredientButton(ingredient: Ingredient) {
   <button
@@ -23,13 +24,14 @@ pub view IngredientButton(ingredient: Ingredient) {
   </button>
 }
 
-live opened = party.plan.ingredients.first_where(it => it.id == @open_id)
+live opened =
+  party.plan.ingredients.first_where(it => party.key_of(:ingredient(it.id)) == @open_key)
 
 // Otherwise the dialog would spring open again when a removal is undone.
 task forget_if_removed {
-  run while @open_id is not none and @opened is none
+  run while @open_key is not none and @opened is none
 
-  @open_id = none
+  @open_key = none
 }
 
 // A field saves when it loses the focus, but not if it's removed while it has it.
@@ -38,7 +40,7 @@ action close() {
 
   Window.focus("ingredient-done")
   await next_draw()
-  @open_id = none
+  @open_key = none
 }
 
 pub view IngredientDialog() {

@@ -30,7 +30,12 @@ pub view MeasureTable(ingredient: Ingredient) {
   >
     view cell(row, field) {
       measure = ingredient.measures.first_where(it => it.id == row.id) else return
-      <MeasureCell ingredient={ingredient} measure={measure} field={field}/>
+      <MeasureCell
+        key={party.key_of(:measure(ingredient.id, measure.id))}
+        ingredient={ingredient}
+        measure={measure}
+        field={field}
+      />
     }
   </data_table.Table>
   <AddButton

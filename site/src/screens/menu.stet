@@ -16,6 +16,7 @@ pub view Menu() {
     <hgroup>
       <h1>
         <NameField
+          key={party.key_of(:party)}
           aria-label="Name of the party"
           current={party.plan.title}
           on.rename={party.change([:party], it => it.title = copy value)}
@@ -39,6 +40,7 @@ pub view Menu() {
     <Grid/>
     for at, warning in party.menu_warnings key at { <Flag>{warning}</Flag> }
     <AddButton
+      key={party.key_of(:party)}
       class="add-tile"
       question="Add a course"
       example="Small chops"

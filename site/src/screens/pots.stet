@@ -24,7 +24,7 @@ pub view Pots() {
       <p class="empty">"Add each size of pot that you cook in."</p>
     }
     <div class="pots">
-      for pot in party.plan.pots { <PotEditor pot={pot}/> }
+      for pot in party.plan.pots { <PotEditor key={party.key_of(:pot(pot.id))} pot={pot}/> }
     </div>
     for at, warning in party.pot_warnings key at { <Flag>{warning}</Flag> }
   </section>

@@ -46,8 +46,17 @@ pub view RecipeLines(dish: Dish) {
       ingredient = party.plan.ingredient(line.ingredient_id) else return
       match field {
         "name" => <IngredientButton ingredient={ingredient}/>
-        "amount" => <LineAmount dish_id={dish.id} line={line} ingredient={ingredient}/>
-        else => <RemoveButton what={row.name} on.remove={remove(row)}/>
+        "amount" => <LineAmount
+          key={party.key_of(:line(dish.id, line.id))}
+          dish_id={dish.id}
+          line={line}
+          ingredient={ingredient}
+        />
+        else => <RemoveButton
+          key={party.key_of(:line(dish.id, line.id))}
+          what={row.name}
+          on.remove={remove(row)}
+        />
       }
     }
   </data_table.Table>
@@ -55,7 +64,11 @@ pub view RecipeLines(dish: Dish) {
   for line in dish.recipe.lines {
     ingredient = party.plan.ingredient(line.ingredient_id) else continue
     if size_of(ingredient, line.measure) is none {
-      <ConversionFlag ingredient={ingredient} measure={line.measure}/>
+      <ConversionFlag
+        key={(party.key_of(:line(dish.id, line.id)), line.measure)}
+        ingredient={ingredient}
+        measure={line.measure}
+      />
     }
   }
 }

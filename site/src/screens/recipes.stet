@@ -23,7 +23,7 @@ pub view Recipes(dish: Int? = none) {
   if @shown is some(open) {
     <div class="book">
       <DishList open_id={open.id}/>
-      <article key={open.id} class="card stack dish-{open.color()}">
+      <article key={party.key_of(:dish(open.id))} class="card stack dish-{open.color()}">
         <h2>{open.name}</h2>
         <Settings dish={open}/>
         <Yield dish={open}/>

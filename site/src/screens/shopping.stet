@@ -42,7 +42,7 @@ pub view Shopping() {
       "There's nothing to buy until a dish on the menu has guests and ingredients."
     </p>
   } else {
-    <Budget/>
+    <Budget key={party.key_of(:party)}/>
   }
   <MarketFlags/>
   for stall in Stall.all {

@@ -29,7 +29,7 @@ pub view StallList(stall: Stall, items: List<Item>) {
       view cell(row, field) {
         item = items.first_where(it => it.ingredient.id == row.id) else return
         match field {
-          "name" => <Tick item={item}/>
+          "name" => <Tick key={party.key_of(:ingredient(row.id))} item={item}/>
           "buy" => <Lots item={item}/>
           "needed" => <Working item={item}/>
           else => <Cost item={item}/>
