@@ -1,7 +1,7 @@
 // The room that a recipe's ingredients need. The pots are filled by the room that a recipe says it
 // takes, so a smaller figure than this would overfill them.
 import ./measures { size_of, standard_size }
-import ./plan { Ingredient, Recipe }
+import ./plan { Ingredient, Line, Recipe }
 
 // Tenths of a litre, as a recipe's room is typed.
 pub type Tenths = i128
@@ -9,7 +9,7 @@ pub type Tenths = i128
 // The least room that one of this measure takes, in thirds of a ml. Food is much like water, and a
 // litre of it doesn't weigh a kilo and a half. A litre is a litre, and a kilo a kilo, whatever the
 // ingredient is added up in.
-fn bulk_of(ingredient: Ingredient, measure: Str) -> Int {
+fn bulk_of(ingredient: Ingredient, measure: Str) -> Size {
   if standard_size(measure, :litre) is some(litres) { return litres.units * 3 }
   match (ingredient.unit, size_of(ingredient, measure)) {
     (:litre, some(litres)) => litres.units * 3
@@ -18,14 +18,34 @@ fn bulk_of(ingredient: Ingredient, measure: Str) -> Int {
   }
 }
 
+pub spec fn bulk_of_one(line: Line, ingredients: [Ingredient]) -> Int {
+  claim result >= 0
+
+  ingredient = ingredients.first_where(it => it.id == line.ingredient_id) else return 0
+  bulk_of(ingredient, line.measure)
+}
+
+// The amounts are in thousandths, so a tenth of a litre is 300,000 of these.
+pub spec fn total_bulk(lines: [Line], ingredients: [Ingredient]) -> Int {
+  lines.sum(line => line.amount.units * bulk_of_one(line, ingredients))
+}
+
+// The ingredients fit in this much, and wouldn't in a tenth less.
+pub spec fn is_least(tenths: Int, recipe: Recipe, ingredients: [Ingredient]) -> Bool {
+  (tenths - 1) * 300_000 < total_bulk(recipe.lines, ingredients) <= tenths * 300_000
+}
+
 pub fn least_room(recipe: Recipe, ingredients: [Ingredient]) -> Tenths {
+  claim is_least(result, recipe, ingredients)
+
   var bulk: i128 = 0
-  for line in recipe.lines {
+  for at, line in recipe.lines {
+    invariant bulk == total_bulk(recipe.lines[..at], ingredients) and bulk >= 0
+
     ingredient = ingredients.first_where(it => it.id == line.ingredient_id)
       else panic("a line has no ingredient")
     bulk += line.amount.units * bulk_of(ingredient, line.measure)
   }
 
-  // The amounts are in thousandths, and a tenth of a litre is 300 thirds of a ml.
   (bulk + 299_999) / 300_000
 }

@@ -1,7 +1,7 @@
 // Shares the pots among all the dishes.
 import ./batches { Batch, Obstacle, Turns }
 import ./needs { Millionths, Use, one }
-import ./plan { Ingredient, Pot }
+import ./plan { Ingredient, Pot, Recipe }
 import ./room
 import ./servings { Order }
 
@@ -11,18 +11,24 @@ pub data Cooking { order: Order, batches: List<Batch> = [], obstacle: Obstacle? 
 // What goes on one card. It's the dish's potful `number`, from 1, out of `total`.
 pub data Potful { order: Order, batch: Batch, number: Int, total: Int }
 
+spec fn has_room(recipe: Recipe, ingredients: [Ingredient]) -> Bool {
+  room.total_bulk(recipe.lines, ingredients) <= recipe.litres.units * 300_000
+}
+
 // Too little room comes before any other reason for having no cards.
-spec fn obstacle_to(order: Order, pots: [Pot], ingredients: [Ingredient]) -> Obstacle? {
-  recipe = order.dish.recipe
-  least = room.least_room(recipe, ingredients)
-  if least > recipe.litres.units { return Obstacle.too_little_room(least) }
-  batches.obstacle_to(order.servings, recipe, pots)
+spec fn has_right_obstacle(cooking: Cooking, pots: [Pot], ingredients: [Ingredient]) -> Bool {
+  recipe = cooking.order.dish.recipe
+  if has_room(recipe, ingredients) {
+    cooking.obstacle == batches.obstacle_to(cooking.order.servings, recipe, pots)
+  } else {
+    cooking.obstacle is some(:too_little_room(least)) and room.is_least(least, recipe, ingredients)
+  }
 }
 
 spec fn is_sound(cooking: Cooking, pots: [Pot], ingredients: [Ingredient]) -> Bool {
   cooked = cooking.batches.sum(batch => batch.servings)
   recipe = cooking.order.dish.recipe
-  cooking.obstacle == obstacle_to(cooking.order, pots, ingredients)
+  has_right_obstacle(cooking, pots, ingredients)
     and (if cooking.obstacle is none {
       cooked == cooking.order.servings
     } else {
@@ -186,7 +192,8 @@ spec fn are_right(
 
 spec fn to_cook(dish_id: Int, orders: [Order], pots: [Pot], ingredients: [Ingredient]) -> Int {
   orders.sum(order => {
-    can_cook = obstacle_to(order, pots, ingredients) is none
+    can_cook = has_room(order.dish.recipe, ingredients)
+      and batches.obstacle_to(order.servings, order.dish.recipe, pots) is none
     if order.dish.id == dish_id and can_cook { order.servings } else { 0 }
   })
 }
@@ -195,5 +202,70 @@ spec fn to_cook(dish_id: Int, orders: [Order], pots: [Pot], ingredients: [Ingred
 pub proof fn cards_keep_the_rules(orders: [Order], pots: [Pot], ingredients: [Ingredient]) {
   claim if schedule(orders, pots, ingredients) returns cookings {
     if potfuls(cookings) returns cards { are_right(cards, orders, pots, ingredients) }
+  }
+}
+
+// What these lines of a card take up, in millionths of a third of a ml.
+spec fn called_for(uses: [Use], ingredients: [Ingredient]) -> Int {
+  uses.sum(use => use.amount() * room.bulk_of_one(use.line, ingredients))
+}
+
+spec fn is_under_the_line(card: Potful, ingredients: [Ingredient]) -> Bool {
+  fill_ml = card.batch.pot.litres.units * card.batch.pot.fill_line
+  called_for(card.uses(), ingredients) <= fill_ml * 3_000_000
+}
+
+// Each line is rounded down, so together they're no more than their share of the recipe's bulk.
+proof fn lines_scale(uses: [Use], wanted_ml: Int, yield_ml: Int, ingredients: [Ingredient]) {
+  require every use in uses {
+    use.amount() * yield_ml <= use.line.amount.units * 1000 * wanted_ml
+  }
+
+  claim called_for(uses, ingredients) * yield_ml
+    <= room.total_bulk(uses.map(use => use.line), ingredients) * 1000 * wanted_ml
+
+  if uses.size > 0 {
+    rest = uses[..uses.size - 1]
+    last = uses[uses.size - 1]
+    bulk = room.bulk_of_one(last.line, ingredients)
+    lines_scale(rest, wanted_ml, yield_ml, ingredients)
+    prove called_for(uses, ingredients) == called_for(rest, ingredients) + last.amount() * bulk
+    prove room.total_bulk(uses.map(use => use.line), ingredients)
+      == room.total_bulk(rest.map(use => use.line), ingredients) + last.line.amount.units * bulk
+    prove last.amount() * yield_ml * bulk <= last.line.amount.units * 1000 * wanted_ml * bulk
+  }
+}
+
+proof fn safe_card_is_under_the_line(card: Potful, ingredients: [Ingredient]) {
+  require has_room(card.order.dish.recipe, ingredients) and card.batch.servings > 0
+  require batches.fits(card.batch.servings, card.order.dish.recipe, card.batch.pot)
+  claim is_under_the_line(card, ingredients)
+
+  recipe = card.order.dish.recipe
+  wanted_ml = card.batch.servings * recipe.portion_ml
+  kept = 100 - recipe.cooking_loss
+  bulk = called_for(card.uses(), ingredients)
+  lines_scale(card.uses(), wanted_ml, recipe.litres.units * kept, ingredients)
+  prove room.total_bulk(card.uses().map(use => use.line), ingredients)
+    == room.total_bulk(recipe.lines, ingredients)
+  prove bulk * kept * recipe.litres.units <= wanted_ml * 300_000_000 * recipe.litres.units
+  prove bulk * kept <= wanted_ml * 300_000_000
+  prove bulk * kept <= card.batch.pot.litres.units * card.batch.pot.fill_line * 3_000_000 * kept
+}
+
+// The cook goes by the card's own amounts, whatever room its recipe claims.
+pub proof fn no_card_overflows(orders: [Order], pots: [Pot], ingredients: [Ingredient]) {
+  claim if schedule(orders, pots, ingredients) returns cookings {
+    if potfuls(cookings) returns cards {
+      every card in cards { is_under_the_line(card, ingredients) }
+    }
+  }
+
+  if schedule(orders, pots, ingredients) returns cookings {
+    if potfuls(cookings) returns cards {
+      prove every card in cards { is_under_the_line(card, ingredients) } by {
+        safe_card_is_under_the_line(card, ingredients)
+      }
+    }
   }
 }

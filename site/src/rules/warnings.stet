@@ -70,6 +70,9 @@ pub fn about_namesakes(items: [Item]) -> List<Text> {
     // A third spelling is paired with just the first, unless the first two aren't alike.
     var paired = List<Look>()
     for earlier, look in looks[..at] {
+      invariant found.is_empty() == (are_unalike(looks[..at]) and paired.is_empty())
+      invariant paired.is_empty() == every done in 0..earlier { not looks[done].is_like(looks[at]) }
+
       if not look.is_like(looks[at]) or paired.any(it => it.is_like(look)) { continue }
       paired.push(look)
       found.push(
