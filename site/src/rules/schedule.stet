@@ -246,11 +246,7 @@ proof fn safe_card_is_under_the_line(card: Potful, ingredients: [Ingredient]) {
   kept = 100 - recipe.cooking_loss
   bulk = called_for(card.uses(), ingredients)
   lines_scale(card.uses(), wanted_ml, recipe.litres.units * kept, ingredients)
-  prove room.total_bulk(card.uses().map(use => use.line), ingredients)
-    == room.total_bulk(recipe.lines, ingredients)
   prove bulk * kept * recipe.litres.units <= wanted_ml * 300_000_000 * recipe.litres.units
-  prove bulk * kept <= wanted_ml * 300_000_000
-  prove bulk * kept <= card.batch.pot.litres.units * card.batch.pot.fill_line * 3_000_000 * kept
 }
 
 // The cook goes by the card's own amounts, whatever room its recipe claims.

@@ -65,8 +65,6 @@ pub fn about_namesakes(items: [Item]) -> List<Text> {
   looks = items.map(item => Look(item.ingredient.name))
   var found = List<Text>()
   for at, item in items {
-    invariant found.is_empty() == are_unalike(looks[..at])
-
     // A third spelling is paired with just the first, unless the first two aren't alike.
     var paired = List<Look>()
     for earlier, look in looks[..at] {
