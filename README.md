@@ -11,19 +11,19 @@ It's written in Stet, whose pages are experimental. It has only been tried in Ch
     stet prove
     stet release        # Writes site/dist, to be served at the top of a site.
 
-## Questions for the owner
+## What the owner has settled
 
-- **Should a dish lose its cards when its ingredients can't fit its recipe's room?** It's flagged above
-  the cards, but they're still printed, and would overfill. Withholding them would also stop a dish
-  that's flagged wrongly, as when water soaks into litres of garri. A room that's only somewhat too
-  small isn't noticed at all.
-- **Are "Ẹ̀fọ́" and "Efo", or "Bitterleaf" and "Bitter leaf", one ingredient?** They're kept apart, and
-  rounded up apart with no flag. Ignoring marks would also join different Yoruba words.
-- **Should she be asked before Back or a reload drops a half-made entry?** A field is saved when she
-  presses Enter or leaves it, and until then those lose it.
-- **Should the page offer a saved plan that it can't read as a file?** It says so and shows the example.
-  Her next change moves the old text to the browser's "party-pots.unread", out of the page's reach.
-- **Should the list search for the cheapest mix?** It takes a bag when the need fills one, even if her
+- **A dish whose ingredients can't fit its recipe's room gets no cards, and takes no pot.** A litre
+  counts in full, a kilo as two thirds of a litre, and pieces and unsized measures not at all. An exact
+  fit is allowed. The flag gives the least room that would do, in place of any other reason. The dish
+  keeps its servings and stays on the list, where its amounts may be too large.
+- **"Ẹ̀fọ́" and "Efo", or "Bitterleaf" and "Bitter leaf", are separate ingredients,** since marks tell
+  Yoruba words apart. The list flags names that would match but for marks, spaces or hyphens.
+- **Back and reload don't ask about a half-made entry.** A field is saved when she presses Enter or
+  leaves it, and until then those lose it.
+- **A saved plan that can't be read can be saved as a file,** unchanged, by the button beside the
+  notice. Do that first, since the next change saves the example and takes the notice away.
+- **The list doesn't search for the cheapest mix.** It takes a bag when the need fills one, even if her
   prices make buckets cheaper.
 
 ## Using it
@@ -42,6 +42,13 @@ and see that the rice still comes to 568 servings.
 Each entry is saved as she finishes it, and can be undone until the page is reloaded or another tab
 changes the plan. The browser holds one party at a time, so use **File** to keep others.
 
+**If a dish such as eba loses its cards because its water soaks in,** set its room to the flag's figure.
+Then raise "Lost in cooking" until the recipe makes the servings that it really does, or there will be
+too little food. If 5 litres of garri and 7 of water make 9 of eba, that's a room of 12 and a loss of 25%.
+
+**A room that's only somewhat too small isn't noticed.** The page doesn't know that rice swells or that
+leaves are bulky, so measure the room at its fullest, or a pot can still overflow.
+
 ## The rules that it keeps
 
 They're in site/src/rules, which has no vars or views. A proof covers the calls that return. That
@@ -55,16 +62,19 @@ the largest numbers don't overflow, and that choosing the pots doesn't panic, is
 - Proved: each dish is ordered for just the sum of its own shares, and not at all if that's 0.
 - Only tested: which dish gets an odd serving, and that the orders follow the menu.
 
-**No batch overfills its pot** (batches.stet, schedule.stet).
+**No batch overfills its pot** (room.stet, batches.stet, schedule.stet).
 - Proved: every card is for a pot that she owns, of the right kind, isn't empty, and is within the
   fill line before anything boils away, going by the room that its recipe says it takes. No two cards
   have the same pot in the same round.
+- Proved: the ingredients on a card are within the fill line too, going by the least room that each
+  measure takes. What a litre, a kilo or her own measure takes is only tested.
 - Proved: a dish's cards add up to its servings, or else it has none and gets a warning. That happens
-  only if no pot of its kind holds a serving, or none could cook it in 200 potfuls.
+  only if its ingredients can't fit its room, no pot of its kind holds a serving, or none could cook it
+  in 200 potfuls. The room that's worked out for the warning is the least that would do, to a tenth.
 - Proved: a card has every line of its recipe, scaled to that card's servings, and so are its litres.
-- Only tested: the warning that a recipe's ingredients can't fit its room, which pots are chosen, that
-  they're filled evenly, the order of the cards, that her edits never give two pots one name on the
-  cards, and the percentage that the drawing shows.
+- Only tested: that Recipes and Market warn about room too, which pots are chosen, that they're filled
+  evenly, the order of the cards, that her edits never give two pots one name on the cards, and the
+  percentage that the drawing shows.
 
 **Ingredients are added across all dishes before being rounded up** (needs.stet, market.stet,
 buying.stet).
@@ -72,8 +82,9 @@ buying.stet).
   times its measure's size, scaled to the dish's servings. An item's quantity is the sum of its lines
   over all the dishes, plus trimming, less the store. Scaling and trimming round down by less than a
   milligram (or a millionth of a litre or a piece) each time.
-- Proved: there's a flag just when two items' names match, as they may in a file or an older plan.
-  That her edits make no such pair is only tested.
+- Proved: the list has a flag for two spellings just when some two of its names look alike, as matching
+  names always do. Which others look alike, which a flag names, and that her edits make no matching
+  pair, is only tested.
 - Proved: she's sent only for measures that are for sale, at their own sizes and prices. If there's
   one with a size, what's bought covers the quantity, and wouldn't with any one thing put back. The
   cost is the sum of what has a price.
@@ -94,8 +105,12 @@ buying.stet).
   has two measures of exactly one name, and each line's ingredient exists. The rules above rely on that.
 - Checked on every save: the plan still passes those checks. It's proved that no other plan reaches
   `party.write`, which saves it.
-- Only tested: that her edits do pass them, that a plan reads back as it was saved, and that another
-  program's file is refused.
+- Only tested: that her edits do pass them, that a plan reads back as it was saved, and which other
+  files are refused.
+
+**An edit never lands on something other than what she acted on** (targets.stet).
+- Only tested, with each control: in a tab that missed another's save, an edit to something that has
+  gone changes nothing, and the page says so. An edit to what the other tab left alone goes through.
 
 The proofs stop at those functions' answers. Passing them the plan (party.stet), all that the page
 draws, the wording and rounding of its figures, and all editing, saving and undoing, is only tested.
@@ -110,18 +125,26 @@ The tests also edit whole plans at random, and compare their servings and lists 
   always the fewest rounds, and it assumes a fire for each pot.
 - A dish may take up to 200 potfuls. If her small pots would take more, it waits for those that are
   large enough to cook it in 200.
-- A recipe's room in the pot is taken on trust, unless its ingredients can't fit. A litre counts in
-  full, and a kilo as two thirds of a litre. Pieces and her own unsized measures don't count.
 - Measures belong to an ingredient, and a volume never becomes a weight unless she says how.
 - The list buys the largest measures first, and rounds up to the smallest. It rounds up to a larger
-  one when her prices make that cheaper, but doesn't search for the cheapest mix.
+  one when her prices make that cheaper.
 - An amount that isn't a whole number of market measures is shown to the nearest three figures.
 - A tick on the list lapses when what the list says to buy of that item changes.
 - Capitals, extra spaces and the usual plurals make no difference to a name. If a saved plan has two
   spellings of one, each keeps its own sizes and prices.
-- A tab that missed another's save makes her edit to the saved plan, and asks her to check it. The edit
-  does nothing if a pot's, an ingredient's or a measure's name has been taken, or its target has gone.
-  If something new has taken that one's id, it's edited in its place, which Undo takes back.
+- A plural inside a word isn't seen, so "Beansflour" is flagged with "Beans flour" but not "Bean flour".
+- A file is refused if two ingredients, or two of one's measures, differ only as "Onions" and "onion"
+  do. One with "Chilli" and "Chillies" opens. The plan in the browser opens with either pair, and
+  "Save to a file" tells her if she has to rename one.
+- A measure that ends in "lf" takes "lves", and one that ends in a consonant and "y" takes "ies". Some
+  odd plurals, such as "foots", are wrong.
+- A tab that missed another's save takes a thing to be the same if it has the id, the name and the
+  figures that she saw, and hasn't lost all of its parts. So if the other tab changed the Elders' number,
+  her edit to Elders is refused, and she can make it again. A thing that was made again exactly as it
+  was passes for the same. Removing a course is refused if it has a dish that she didn't see there.
+- When such a tab's edit isn't refused, she's asked to check it. It does nothing if a pot's, an
+  ingredient's or a measure's name has been taken, or a recipe now uses the ingredient that she removed.
+- When a tab learns that another has removed or renamed something, a half-made entry for it is dropped.
 
 ## Stet's parts
 
