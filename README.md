@@ -25,6 +25,8 @@ It's written in Stet, whose pages are experimental. It has only been tried in Ch
   notice. Do that first, since the next change saves the example and takes the notice away.
 - **The list doesn't search for the cheapest mix.** It takes a bag when the need fills one, even if her
   prices make buckets cheaper.
+- **A sleeping tab's edit is refused if another tab changed that thing's own figures,** and **a plan in
+  the browser opens even with both "Onions" and "onion".** There's more on both below.
 
 ## Using it
 
@@ -48,6 +50,20 @@ too little food. If 5 litres of garri and 7 of water make 9 of eba, that's a roo
 
 **A room that's only somewhat too small isn't noticed.** The page doesn't know that rice swells or that
 leaves are bulky, so measure the room at its fullest, or a pot can still overflow.
+
+## The cooking day
+
+With no serving hour, the cards come in rounds. With one, each has a fire and its times on and off.
+
+- Every potful is ready by the serving hour. It has one pot and one fire for all of its minutes, unless
+  its dish needs no fire. A fire can be reused at once, and a pot is washed between any two potfuls.
+- The dishes that keep least get first choice of the latest times and of the pots. Ties go in menu order.
+- No potful could go on later, in a pot of its size, with the others left as they are.
+- A dish never has a potful that its others had room for, and its pots are filled evenly.
+- A potful that would wait longer than its dish keeps is still cooked. Its card is marked, and its dish
+  gets one flag. Waiting exactly that long is allowed.
+- **The page doesn't look for the shortest day.** Each dish takes what suits it best in its turn, so
+  another plan may start later, or avoid a flag.
 
 ## The rules that it keeps
 
