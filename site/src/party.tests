@@ -215,10 +215,15 @@ table Edit          | screen: Str | gesture: Gesture | control: Str             
   room              | "recipes"   | :enter           | "Room in the pot"              | "70"
   loss              | "recipes"   | :enter           | "Lost in cooking"              | "7"
   serving           | "recipes"   | :enter           | "One serving"                  | "7"
+  minutes           | "recipes"   | :enter           | "A potful takes"               | "7"
+  keeps             | "recipes"   | :enter           | "Keeps for"                    | "7"
+  no_fire           | "recipes"   | :click           | "Needs no fire"                | ""
   amount            | "recipes"   | :enter           | "Amount of Onions"             | "7"
   measure           | "recipes"   | :pick            | "Measure of Onions"            | "kg"
   remove_line       | "recipes"   | :click           | "Remove Onions"                | ""
   new_line          | "recipes"   | :write_line      | ""                             | "Curry"
+  fires             | "kitchen"   | :enter           | "Fires"                        | "7"
+  washing           | "kitchen"   | :enter           | "Emptying and washing a pot"   | "7"
   pot_name          | "kitchen"   | :enter           | "Name of Agbada"               | "Wok"
   litres            | "kitchen"   | :enter           | "Litres in Agbada"             | "70"
   fill_line         | "kitchen"   | :enter           | "Fill line of Agbada"          | "70"
@@ -275,7 +280,7 @@ fn make(tab: BrowserTab, attempt: Edit) {
 // Each of the plan's ids belongs to something else in this one.
 fn strangers(party: Plan) -> Plan {
   renamed = json.decode<Plan>(json.encode(party).replace(`"name":"`, `"name":"Other `))
-  Plan { ..renamed, title: "Other party" }
+  Plan { ..renamed, title: "Other party", fires: 2 }
 }
 
 test "no control edits anything, or says that it did, once its own thing has gone" {
@@ -283,7 +288,7 @@ test "no control edits anything, or says that it did, once its own thing has gon
   attempt = each(Edit.all)
   shown = with_ponmo(example.party())
   tab = open_for(attempt, shown)
-  theirs = miss(tab, each(strangers(shown), Plan { title: "Other party" }))
+  theirs = miss(tab, each(strangers(shown), Plan { title: "Other party", washing: 5 }))
   make(tab, attempt)
   expect tab.stored(:local, "party-pots") == theirs
   expect tab.texts(css(".toast")) == ["{refusal} ×"]

@@ -18,12 +18,22 @@ pub type Amount = Quantity where 0 < it <= 10_000, "Enter more than 0, and up to
 pub type Stock = Quantity where 0 <= it <= 100_000, "Enter from 0 to 100,000."
 pub type Naira = Int where 0 <= it <= 100_000_000, "Enter a price in whole naira."
 
+// parts/ranges.stet has what she's told about these.
+pub type Fires = Int where 1 <= it <= 99
+pub type WashingMinutes = Int where 0 <= it <= 120
+pub type CookingMinutes = Int where 1 <= it <= 720
+pub type Hours = Decimal(1)
+pub type KeepingHours = Hours where 0 <= it <= 72
+
+// `washing` is how long it takes to empty and wash a pot.
 pub data Plan {
   title: Text = "",
   groups: List<Group> = [],
   courses: List<Course> = [],
   pots: List<Pot> = [],
   ingredients: List<Ingredient> = [],
+  fires: Fires = 4,
+  washing: WashingMinutes = 15,
 }
 
 Plan is Json
@@ -50,13 +60,16 @@ pub data Dish {
 
 // `litres` is the room that the recipe, as written, takes at its fullest. `cooking_loss` is the
 // percentage of that which boils away or sticks, and the rest is served in portions of
-// `portion_ml`.
+// `portion_ml`. A potful of any size takes `minutes`, and then `keeps` for so many hours.
 pub data Recipe {
   vessel: Vessel = :pot,
   litres: Litres = 10,
   cooking_loss: Loss = 10,
   portion_ml: Portion = 300,
   lines: List<Line> = [],
+  minutes: CookingMinutes = 60,
+  keeps: KeepingHours = 4,
+  needs_fire: Bool = true,
 }
 
 // What goes in the pot, after trimming. `measure` is any word that she likes, such as "handful".

@@ -2,12 +2,17 @@ import ../example
 import ./plan { Ingredient, Measure }
 import ./words
 
-test "a file opens just when it has every part of a plan" {
+// An older file has nothing on the cooking day.
+test "a file opens just when it has every part that plans have always had" {
   party = Plan { title: "Wedding", pots: example.party().pots }
   saved = json.parse(json.encode(party))
   var file = json.object(), is_whole = true
   for part in saved.root().entries() {
-    if each(true, false) { file = file.raw(part.name, part.value.json()) } else { is_whole = false }
+    if each(true, false) {
+      file = file.raw(part.name, part.value.json())
+    } else if part.name is not "fires" | "washing" {
+      is_whole = false
+    }
   }
 
   expect read_plan(file.finish()) == if is_whole { some(party) } else { none }

@@ -4,9 +4,11 @@
 // since she may remove a dish and add another that's called the same.
 import ./plan { Dish, Ingredient, Plan, Recipe }
 
-// `whole_course` has its dishes too, as when it's removed. The last two are cells of the grid.
+// `kitchen` is its fires and its washing time. `whole_course` has its dishes too, as when it's
+// removed. The last two are cells of the grid.
 pub type Target =
   | party
+  | kitchen
   | group(Int)
   | course(Int)
   | whole_course(Int)
@@ -71,7 +73,7 @@ pub fn Comparison.new(shown: Plan, saved: Plan) -> Comparison {
 
 // What she was shown that has gone, or whose id now goes with another name.
 pub fn Comparison.gone(self) -> List<Target> {
-  if @is_same(:party) { @lost } else { @lost + [Target.party] }
+  @lost + [Target.party, Target.kitchen].filter(target => not @is_same(target))
 }
 
 // A thing whose own figures have changed can't be told from a new one of its name. Its parts are
@@ -80,6 +82,7 @@ pub fn Comparison.is_same(self, target: Target) -> Bool {
   (shown, saved) = (@shown, @saved)
   match target {
     :party => shown.title == saved.title or (shown.groups == saved.groups and shown.groups.size > 0)
+    :kitchen => shown.fires == saved.fires and shown.washing == saved.washing
     :group(id) => @is_kept(target) and shown.group(id) == saved.group(id)
     :course(_) => @is_kept(target)
     :whole_course(id) => @is_kept(:course(id))

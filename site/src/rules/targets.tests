@@ -138,3 +138,10 @@ test "a party is another one if it has both another name and other guests" {
     expect missed.is_same(target) == not (is_renamed and has_other_guests)
   }
 }
+
+test "the kitchen is the same until its fires or its washing time change" {
+  shown = example.party()
+  expect Comparison(shown, Plan { title: "Wedding" }).is_same(:kitchen)
+  changed = each(Plan { ..shown, fires: 3 }, Plan { ..shown, washing: 0 })
+  expect Comparison(shown, changed).gone() == [:kitchen]
+}

@@ -1,5 +1,6 @@
 // The recipe book: a list of the dishes, beside the one that's open.
 import ../parts/controls { Field, Flag }
+import ../parts/ranges { RangeField }
 import ../party { change_dish }
 import ../rules/edits
 import ../rules/figures
@@ -105,7 +106,37 @@ view Settings(dish: Dish) {
         on.change={change_dish(dish.id, it => it.recipe.portion_ml = value)}
       />
     </Field>
+    <Timing dish={dish}/>
   </div>
+}
+
+view Timing(dish: Dish) {
+  <Field label="A potful takes" unit="minutes" hint="Whatever its size.">
+    <RangeField
+      inputmode="numeric"
+      aria-label="A potful takes"
+      shown="{dish.recipe.minutes}"
+      range={ranges.cooking}
+      on.figure={change_dish(dish.id, it => it.recipe.minutes = value)}
+    />
+  </Field>
+  <Field label="Keeps for" unit="hours" hint="Once it's ready.">
+    <RangeField
+      inputmode="decimal"
+      aria-label="Keeps for"
+      shown="{dish.recipe.keeps}"
+      range={ranges.keeping}
+      on.figure={change_dish(dish.id, it => it.recipe.keeps = value)}
+    />
+  </Field>
+  <label class="no-fire">
+    <input
+      type="checkbox"
+      checked={not dish.recipe.needs_fire}
+      on.change={change_dish(dish.id, it => it.recipe.needs_fire = not checked)}
+    />
+    "Needs no fire"
+  </label>
 }
 
 view Yield(dish: Dish) {
