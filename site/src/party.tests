@@ -197,6 +197,7 @@ type Gesture = click | enter | pick | add | write_line | choose
 table Edit          | screen: Str | gesture: Gesture | control: Str                   | text: Str {
   party_name        | "menu"      | :enter           | "Name of the party"            | "Wedding"
   new_party         | "menu"      | :choose          | "New party, same kitchen"      | ""
+  serving_hour      | "menu"      | :enter           | "Serving hour"                 | "7 pm"
   new_group         | "menu"      | :add             | "Add guests"                   | "Band"
   new_course        | "menu"      | :add             | "Add a course"                 | "Cake"
   group_name        | "menu"      | :enter           | "Name of Elders"               | "Chiefs"

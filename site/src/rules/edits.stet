@@ -149,9 +149,10 @@ pub fn clear_ticks(edit plan: Plan) {
   for edit ingredient in plan.ingredients { ingredient.ticked_as = none }
 }
 
-// The recipes, the pots and the measures are hers, and carry over.
+// The recipes, the fires, the pots and the measures are hers, and carry over.
 pub fn start_new_party(edit plan: Plan) {
   plan.title = "New party"
+  plan.serving_hour = none
   for id in plan.groups.map(it => it.id) { remove_group(edit plan, id) }
   clear_ticks(edit plan)
 }

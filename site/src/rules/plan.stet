@@ -18,6 +18,9 @@ pub type Amount = Quantity where 0 < it <= 10_000, "Enter more than 0, and up to
 pub type Stock = Quantity where 0 <= it <= 100_000, "Enter from 0 to 100,000."
 pub type Naira = Int where 0 <= it <= 100_000_000, "Enter a price in whole naira."
 
+// In minutes after midnight.
+pub type TimeOfDay = Int where 0 <= it < 1440
+
 // parts/ranges.stet has what she's told about these.
 pub type Fires = Int where 1 <= it <= 99
 pub type WashingMinutes = Int where 0 <= it <= 120
@@ -32,6 +35,7 @@ pub data Plan {
   courses: List<Course> = [],
   pots: List<Pot> = [],
   ingredients: List<Ingredient> = [],
+  serving_hour: TimeOfDay? = none,
   fires: Fires = 4,
   washing: WashingMinutes = 15,
 }

@@ -10,7 +10,7 @@ test "a file opens just when it has every part that plans have always had" {
   for part in saved.root().entries() {
     if each(true, false) {
       file = file.raw(part.name, part.value.json())
-    } else if part.name is not "fires" | "washing" {
+    } else if part.name is not "serving_hour" | "fires" | "washing" {
       is_whole = false
     }
   }

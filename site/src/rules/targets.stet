@@ -8,6 +8,7 @@ import ./plan { Dish, Ingredient, Plan, Recipe }
 // removed. The last two are cells of the grid.
 pub type Target =
   | party
+  | serving_hour
   | kitchen
   | group(Int)
   | course(Int)
@@ -82,6 +83,7 @@ pub fn Comparison.is_same(self, target: Target) -> Bool {
   (shown, saved) = (@shown, @saved)
   match target {
     :party => shown.title == saved.title or (shown.groups == saved.groups and shown.groups.size > 0)
+    :serving_hour => @is_same(:party) and shown.serving_hour == saved.serving_hour
     :kitchen => shown.fires == saved.fires and shown.washing == saved.washing
     :group(id) => @is_kept(target) and shown.group(id) == saved.group(id)
     :course(_) => @is_kept(target)

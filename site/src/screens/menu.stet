@@ -8,6 +8,7 @@ import ../rules/figures
 import ../rules/market
 import ./grid { Grid }
 import ./guests { Guests }
+import ./serving_hour { ServingHour }
 
 pub view Menu() {
   live serving_count = party.orders.sum(order => order.servings)
@@ -28,6 +29,7 @@ pub view Menu() {
     </hgroup>
     <Outcome/>
   </header>
+  <ServingHour/>
   <Guests/>
   <section>
     <hgroup>

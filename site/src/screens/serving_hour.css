@@ -1,0 +1,5 @@
+@media screen {
+  label { display: flex; flex-direction: row; align-items: center; gap: 0.6rem; white-space: nowrap }
+}
+
+input { width: 9.5rem }
