@@ -7,8 +7,14 @@ pub const max_batches = 200
 
 type Whole = Decimal(0)
 
-// `turn` counts the potfuls, of any dish, that pots of this size cook before this one.
-pub data Batch { pot: Pot, turn: Size, servings: Int }
+pub data Batch { pot: Pot, slot: Slot, servings: Int }
+
+// With no serving hour, a potful has a `turn`, which counts the potfuls, of any dish, that pots of
+// its size cook before it. With one, it's `booked` for a time.
+pub type Slot = turn(Size) | booked(Booking)
+
+// Its times on and off are in minutes, as in clock.stet.
+pub data Booking { pot_number: Int, fire: Int?, starts: Int, ends: Int }
 
 pub type Obstacle = too_little_room(least: Tenths) | no_pot | too_many_batches
 
@@ -27,9 +33,14 @@ pub spec fn is_safe(batch: Batch, recipe: Recipe, pots: [Pot]) -> Bool {
   is_hers and batch.pot.vessel == recipe.vessel and fits(batch.servings, recipe, batch.pot)
 }
 
+// It's -1 if the batch has times instead.
+pub spec fn Batch.turn(self) -> Int {
+  if @slot is :turn(turn) { turn } else { -1 }
+}
+
 // If the two are in pots of one size, `later` has a later turn.
 pub spec fn waits_for(later: Batch, earlier: Batch) -> Bool {
-  later.pot.id != earlier.pot.id or later.turn > earlier.turn
+  later.pot.id != earlier.pot.id or later.turn() > earlier.turn()
 }
 
 pub spec fn are_in_turn(batches: [Batch]) -> Bool {
@@ -40,12 +51,13 @@ pub spec fn are_in_turn(batches: [Batch]) -> Bool {
 
 // The batches take no turn that `turns` has given out already.
 pub spec fn are_queued(batches: [Batch], turns: Turns) -> Bool {
-  are_in_turn(batches) and every batch in batches { batch.turn >= (turns.get(batch.pot.id) else 0) }
+  are_in_turn(batches)
+    and every batch in batches { batch.turn() >= (turns.get(batch.pot.id) else 0) }
 }
 
 // `turns` has given out these batches' turns.
 pub spec fn are_counted(batches: [Batch], turns: Turns) -> Bool {
-  every batch in batches { batch.turn < (turns.get(batch.pot.id) else 0) }
+  every batch in batches { 0 <= batch.turn() < (turns.get(batch.pot.id) else 0) }
 }
 
 spec fn has_pot_for(servings: Int, recipe: Recipe, pots: [Pot]) -> Bool {
@@ -73,7 +85,7 @@ fn can_cook(pot: Pot, recipe: Recipe) -> Bool {
   pot.count > 0 and pot.vessel == recipe.vessel and capacity(pot, recipe) > 0
 }
 
-// Chooses the pots, and then fills them evenly, so that the last doesn't get a scraping that burns.
+// Chooses the pots and their turns, and then fills them evenly.
 pub fn split(recipe: Recipe, servings: Size, pots: [Pot], turns: Turns) -> List<Batch> {
   claim succeeds == (obstacle_to(servings, recipe, pots) is none)
   claim if fails :no_pot { obstacle_to(servings, recipe, pots) == Obstacle.no_pot }
@@ -92,14 +104,42 @@ pub fn split(recipe: Recipe, servings: Size, pots: [Pot], turns: Turns) -> List<
   claim if succeeds { are_queued(result, turns) }
 
   if servings == 0 { return [] }
-  usable = pots.filter(pot => can_cook(pot, recipe))
-  if usable.is_empty() { fail Obstacle.no_pot }
+  usable = usable_pots(recipe, servings, pots)
   large = usable.filter(pot => capacity(pot, recipe) * max_batches >= servings)
-  if large.is_empty() { fail Obstacle.too_many_batches }
 
   // Small pots can finish sooner and yet take too many potfuls, and then it waits for large ones.
   full = full_batches(recipe, servings, usable, turns) catch _ {
     full_batches(recipe, servings, large, turns)
+  }
+
+  fill_evenly(full, servings)
+}
+
+// Returns the pots that can cook any of the dish, or fails with the reason that it can't be cooked.
+pub fn usable_pots(recipe: Recipe, servings: Size, pots: [Pot]) -> List<Pot> {
+  usable = pots.filter(pot => can_cook(pot, recipe))
+  if usable.is_empty() { fail Obstacle.no_pot }
+  if usable.all(pot => capacity(pot, recipe) * max_batches < servings) {
+    fail Obstacle.too_many_batches
+  }
+
+  usable
+}
+
+// The batches are enough for the servings, and none of them could be done without.
+pub spec fn are_just_enough(full: [Batch], servings: Int) -> Bool {
+  room = full.sum(batch => batch.servings)
+  0 < servings <= room and every batch in full { room - batch.servings < servings }
+}
+
+// Shares the servings among full pots, so that the last doesn't get a scraping that burns.
+pub fn fill_evenly(full: [Batch], servings: Size) -> List<Batch> {
+  proved require are_just_enough(full, servings)
+  claim result.size == full.size and result.sum(batch => batch.servings) == servings
+  claim every at, batch in result {
+    identical(batch.pot, full[at].pot)
+      and identical(batch.slot, full[at].slot)
+      and 0 < batch.servings <= full[at].servings
   }
 
   capacities = full.map(batch => batch.servings)
@@ -168,7 +208,12 @@ fn full_batches(recipe: Recipe, servings: Size, pots: [Pot], earlier: Turns) -> 
     if batches.size == max_batches { fail Obstacle.too_many_batches }
     free = pots.filter(pot => free_turns(pot, rounds, turns) > 0)
     pot = best_fit(free, recipe, left) else panic("there were too few rounds")
-    batches.push(Batch { pot, turn: turns.get(pot.id) else 0, servings: capacity(pot, recipe) })
+    batches.push(Batch {
+      pot,
+      slot: :turn(turns.get(pot.id) else 0),
+      servings: capacity(pot, recipe),
+    })
+
     turns.get_or_insert(pot.id, 0) += 1
     left -= capacity(pot, recipe)
   }
@@ -201,19 +246,34 @@ fn free_turns(pot: Pot, rounds: Int, turns: Turns) -> Int {
 }
 
 // Every pot can be on the fire once in each round. Rounds are numbered from 1.
-pub fn Batch.round(self) -> Int {
-  claim (result - 1) * @pot.count <= @turn < result * @pot.count
+pub fn Batch.round(self) -> Int? {
+  claim (result is none) == (@slot is :booked(_))
+  claim if result is some(round) { (round - 1) * @pot.count <= @turn() < round * @pot.count }
 
-  @turn / @pot.count + 1
+  if @slot is :turn(turn) { turn / @pot.count + 1 } else { none }
 }
 
 // Pots of the same size are told apart by a number. So two turns never come to the same pot in the
 // same round.
 pub fn Batch.pot_number(self) -> Int {
-  claim 1 <= result <= @pot.count
-  claim @turn == (@round() - 1) * @pot.count + result - 1
+  claim if @round() is some(round) {
+    1 <= result <= @pot.count and @turn() == (round - 1) * @pot.count + result - 1
+  }
 
-  @turn % @pot.count + 1
+  claim if @slot is :booked(booking) { result == booking.pot_number }
+
+  match @slot {
+    :turn(turn) => turn % @pot.count + 1
+    :booked(booking) => booking.pot_number
+  }
+}
+
+// Cards go in order of starting, and then of fire, with no fire last.
+pub fn Batch.place(self) -> (Int, Int) {
+  match @slot {
+    :turn(turn) => (turn / @pot.count, 0)
+    :booked(booking) => (booking.starts, booking.fire else Int.max_value())
+  }
 }
 
 // The number mustn't read as part of a name, since she may have another size called "Iron pot 2".

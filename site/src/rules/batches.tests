@@ -9,7 +9,7 @@ const rice = Recipe { cooking_loss: 20, portion_ml: 400 }
 
 fn described(servings: Size, turns: Turns = Map()) -> List<Text> {
   split(rice, servings, [small, big], turns)
-    .map(batch => "{batch.servings} in {batch.pot_name()}, round {batch.round()}")
+    .map(batch => "{batch.servings} in {batch.pot_name()}, round {batch.round() else 0}")
 }
 
 test "a dish takes the smallest pot that holds it" {
@@ -81,7 +81,10 @@ test "no potful is empty, or could be done without" (
 
 fn names_on_cards(pots: [Pot]) -> List<Text> {
   pots.flat_map(
-    pot => List.filled_by(pot.count, turn => Batch { pot, turn, servings: 1 }.pot_name())
+    pot => List.filled_by(
+      pot.count,
+      turn => Batch { pot, slot: :turn(turn), servings: 1 }.pot_name(),
+    )
   )
 }
 

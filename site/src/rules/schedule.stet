@@ -64,11 +64,14 @@ pub fn schedule(orders: [Order], pots: [Pot], ingredients: [Ingredient]) -> List
 }
 
 fn take_turns(edit turns: Turns, taken: [Batch]) {
+  proved require every batch in taken { batch.slot is :turn(_) }
   claim batches.are_counted(taken, turns)
   claim every id: Int { (turns.get(id) else 0) >= ((old turns).get(id) else 0) }
 
   for batch in taken {
-    turns[batch.pot.id] = max(turns.get(batch.pot.id) else 0, batch.turn + 1)
+    if batch.slot is :turn(turn) {
+      turns[batch.pot.id] = max(turns.get(batch.pot.id) else 0, turn + 1)
+    }
   }
 }
 
@@ -100,7 +103,7 @@ pub fn Cooking.potfuls(self) -> List<Potful> {
       == if @order.dish.id == dish_id { @batches.sum(batch => batch.servings) } else { 0 }
   }
 
-  in_order = @batches.sorted_by(batch => batch.round())
+  in_order = @batches.sorted_by(batch => batch.place())
   List.filled_by(in_order.size, at => {
     Potful { order: @order, batch: in_order[at], number: at + 1, total: in_order.size }
   })
@@ -187,7 +190,7 @@ spec fn are_right(
     and (every dish_id: Int {
       on_cards(dish_id, cards) == to_cook(dish_id, orders, pots, ingredients)
     })
-    and cards.all_distinct(card => (card.batch.pot.id, card.batch.turn))
+    and cards.all_distinct(card => (card.batch.pot.id, card.batch.turn()))
 }
 
 spec fn to_cook(dish_id: Int, orders: [Order], pots: [Pot], ingredients: [Ingredient]) -> Int {

@@ -14,7 +14,7 @@ fn cards(amounts: [u8]) -> List<Potful> {
 
 test "a later dish waits for the pots that an earlier one took" {
   described = cards([70, 160]).map(card => {
-    "{card.number}/{card.total}: {card.batch.servings}, {card.batch.pot_name()}, round {card.batch.round()}"
+    "{card.number}/{card.total}: {card.batch.servings}, {card.batch.pot_name()}, round {card.batch.round() else 0}"
   })
 
   expect described == [
@@ -45,6 +45,9 @@ test "any dishes in any kitchen get their cards" (dishes: List<(Recipe, u16)>, d
   expect Set.of(slots).size == slots.size
   for at, card in all {
     expect card.percent_full() <= card.batch.pot.fill_line
-    if card.number > 1 { expect all[at - 1].batch.round() <= card.batch.round() }
+    round = card.batch.round() else panic("a card has no round")
+    if card.number > 1 {
+      expect all[at - 1].batch.round() is some(earlier) and earlier <= round
+    }
   }
 }

@@ -5,7 +5,7 @@ import ../party
 import ./pot_card { PotCard }
 
 pub view Cooking() {
-  live last_round = party.potfuls.map(it => it.batch.round()).max() else 0
+  live last_round = party.potfuls.filter_map(it => it.batch.round()).max() else 0
 
   <header>
     <hgroup>
