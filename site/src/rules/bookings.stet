@@ -1,0 +1,140 @@
+// Gives the potfuls of one dish their pots, fires and times, working back from the serving hour.
+import ./batches { Batch, Booking, capacity, max_batches }
+import ./diary { Diary, Kind, Span, Vacancy }
+import ./plan { Fires, Pot, Recipe, TimeOfDay, WashingMinutes }
+
+pub data Day { serving_hour: TimeOfDay, fires: Fires, washing: WashingMinutes }
+
+// It has all of its minutes and is ready in time, in a pot and on a fire that she has.
+pub spec fn is_booked(batch: Batch, recipe: Recipe, day: Day) -> Bool {
+  :booked(booking) = batch.slot else return false
+  booking.starts + recipe.minutes == booking.ends
+    and booking.ends <= day.serving_hour
+    and 1 <= booking.pot_number <= batch.pot.count
+    and match booking.fire {
+      some(fire) => recipe.needs_fire and 1 <= fire <= day.fires
+      none => not recipe.needs_fire
+    }
+}
+
+// Whether the potful needs this fire or pot in this minute. Its pot has to be washed afterward.
+pub spec fn wants(batch: Batch, kind: Kind, number: Int, minute: Int, day: Day) -> Bool {
+  :booked(booking) = batch.slot else return false
+  match kind {
+    :fire => booking.fire == number and booking.starts <= minute < booking.ends
+    :pot(id) => batch.pot.id == id
+      and booking.pot_number == number
+      and booking.starts <= minute < booking.ends + day.washing
+  }
+}
+
+// `after` has what `before` had, and these batches, and nothing else.
+pub spec fn are_entered(added: [Batch], before: Diary, after: Diary, day: Day) -> Bool {
+  every kind: Kind {
+    every number: Int {
+      every minute: Int {
+        after.uses(kind, number, minute) == before.uses(kind, number, minute)
+          + added.count(batch => wants(batch, kind, number, minute, day))
+      }
+    }
+  }
+}
+
+// A potful that could be added, as late as its size of pot allows.
+data Opening { pot: Pot, booking: Booking }
+
+// Enough full pots for a dish, and the diary with them in it.
+data Draft { full: List<Batch>, diary: Diary, first_start: Int }
+
+// Chooses the pots that let the dish start latest, books them, and fills them evenly.
+pub fn book(edit diary: Diary, recipe: Recipe, servings: Size, pots: [Pot], day: Day) -> List<Batch> {
+  if servings == 0 { return [] }
+  last_start = day.serving_hour - recipe.minutes
+  openings = batches.usable_pots(recipe, servings, pots)
+    .map(pot => latest_opening(diary, pot, recipe, last_start, day))
+
+  // Given all the time that it wants, it uses her largest pots. Then it looks for a later start.
+  var best = draft(diary, openings, recipe, servings, Int.min_value(), day)
+    else panic("the largest pots take too many potfuls")
+  var too_late = last_start + 1
+  while best.first_start + 1 < too_late {
+    earliest = (best.first_start + too_late).floor_div(2)
+    match draft(diary, openings, recipe, servings, earliest, day) {
+      some(later) => best = later
+      none => too_late = earliest
+    }
+  }
+
+  diary = best.diary
+  batches.fill_evenly(best.full, servings)
+}
+
+// Takes the largest pots first, among those that can go on at `earliest` or later. Since the pots
+// get no larger, none could be done without. Since the diary only fills, none could go on later.
+fn draft(
+  take diary: Diary,
+  take openings: List<Opening>,
+  recipe: Recipe,
+  servings: Size,
+  earliest: Int,
+  day: Day,
+) -> Draft? {
+  var full = List<Batch>(), left: Int = servings
+  var first_start: Int = day.serving_hour
+  while left > 0 {
+    if full.size == max_batches { return none }
+    openings = still_open(diary, openings, recipe, earliest, day)
+    Opening { pot, booking } = try best_opening(openings, recipe, left)
+    batch = Batch { pot, slot: :booked(booking), servings: capacity(pot, recipe) }
+    enter(edit diary, pot, booking, recipe, day)
+    full.push(batch)
+    left -= batch.servings
+    first_start = min(first_start, booking.starts)
+  }
+
+  Draft { full, diary, first_start }
+}
+
+// Moves each opening back past what has been booked since it was found.
+fn still_open(diary: Diary, openings: [Opening], recipe: Recipe, earliest: Int, day: Day) -> List<Opening> {
+  openings
+    .map(it => latest_opening(diary, it.pot, recipe, it.booking.starts, day))
+    .filter(it => it.booking.starts >= earliest)
+}
+
+// If some pots take all that's left, it's the latest of them, and then the smallest. Otherwise it's
+// the largest, and then the latest.
+fn best_opening(openings: [Opening], recipe: Recipe, left: Int) -> Opening? {
+  openings.min_by(it => {
+    spare = capacity(it.pot, recipe) - left
+    (max(0, -spare), -it.booking.starts, spare)
+  })
+}
+
+// The latest start, up to `last_start`, when a pot of this size and a fire are both free.
+fn latest_opening(diary: Diary, pot: Pot, recipe: Recipe, last_start: Int, day: Day) -> Opening {
+  var starts = last_start
+  loop {
+    pots = diary.vacancy(:pot(pot.id), pot.count, Span { starts, minutes: recipe.minutes + day.washing })
+    ends = starts + recipe.minutes
+    match pots {
+      :taken(try_at) => starts = try_at
+      :free(pot_number) => {
+        if not recipe.needs_fire {
+          return Opening { pot, booking: Booking { pot_number, fire: none, starts, ends } }
+        }
+
+        match diary.vacancy(:fire, day.fires, Span { starts, minutes: recipe.minutes }) {
+          :taken(try_at) => starts = try_at
+          :free(fire) => return Opening { pot, booking: Booking { pot_number, fire, starts, ends } }
+        }
+      }
+    }
+  }
+}
+
+fn enter(edit diary: Diary, pot: Pot, booking: Booking, recipe: Recipe, day: Day) {
+  starts = booking.starts
+  diary.book(:pot(pot.id), booking.pot_number, Span { starts, minutes: recipe.minutes + day.washing })
+  if booking.fire is some(fire) { diary.book(:fire, fire, Span { starts, minutes: recipe.minutes }) }
+}
