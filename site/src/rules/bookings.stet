@@ -65,7 +65,7 @@ pub fn book(edit diary: Diary, recipe: Recipe, servings: Size, pots: [Pot], day:
     }
   }
 
-  diary = best.diary
+  diary = take best.diary
   batches.fill_evenly(best.full, servings)
 }
 

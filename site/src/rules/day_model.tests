@@ -1,0 +1,169 @@
+// Checks the timed cards against a slow, plain reading of the owner's rules, which uses no diary.
+import ./batches { Booking }
+import ./bookings { Day }
+import ./plan { Dish, Ingredient, Pot, Recipe, Vessel }
+import ./schedule { Potful }
+import ./servings { Order }
+import ./timed
+
+// With few fires and pots, and figures that often tie, the dishes get in one another's way.
+type Few = Int where 0 <= it <= 3
+
+data DrawnDish { servings: u8, minutes: u8, keeps: Few, needs_fire: Bool, vessel: Vessel }
+data DrawnPot { size: Few, count: Few, is_pan: Few }
+data Drawn { dishes: List<DrawnDish>, pots: List<DrawnPot>, more_fires: Few, washing: Few }
+
+fn Drawn.day(self) -> Day {
+  Day { serving_hour: 60, fires: @more_fires + 1, washing: @washing * 5 }
+}
+
+// A pot holds as many servings as it has litres.
+fn Drawn.kitchen(self) -> List<Pot> {
+  List.filled_by(min(@pots.size, 5), at => Pot {
+    id: at,
+    name: "Pot {at}",
+    litres: match @pots[at].size {
+      0 => 9
+      1 => 40
+      2 => 45
+      else => 100
+    },
+    fill_line: 100,
+    count: @pots[at].count,
+    vessel: if @pots[at].is_pan == 3 { :pan } else { :pot },
+  })
+}
+
+fn Drawn.orders(self) -> List<Order> {
+  List.filled_by(min(@dishes.size, 6), at => {
+    drawn = @dishes[at]
+    recipe = Recipe {
+      vessel: drawn.vessel,
+      cooking_loss: 0,
+      portion_ml: 1000,
+      minutes: drawn.minutes % 30 + 1,
+      keeps: match drawn.keeps {
+        0 => 0
+        1 => 0.5
+        else => 1
+      },
+      needs_fire: drawn.needs_fire,
+    }
+
+    Order { dish: Dish { id: at, name: "Dish {at}", recipe }, servings: drawn.servings }
+  })
+}
+
+fn Drawn.cards(self) -> List<Potful> {
+  timed.cards(timed.plan_day(@orders(), @kitchen(), [], @day()))
+}
+
+fn times(card: Potful) -> Booking {
+  :booked(booking) = card.batch.slot else panic("a card has no times")
+  booking
+}
+
+fn holds(card: Potful) -> Int {
+  (pot, recipe) = (card.batch.pot, card.order.dish.recipe)
+  pot.litres.units * pot.fill_line * (100 - recipe.cooking_loss) / 100 / recipe.portion_ml
+}
+
+fn clashes(pot: Pot, mine: Booking, other: Potful, day: Day) -> Bool {
+  theirs = times(other)
+  gap = max(mine.starts - theirs.ends, theirs.starts - mine.ends)
+  is_same_pot = pot.id == other.batch.pot.id and mine.pot_number == theirs.pot_number
+  (is_same_pot and gap < day.washing)
+    or (mine.fire is not none and mine.fire == theirs.fire and gap < 0)
+}
+
+fn expect_workable(cards: [Potful], pots: [Pot], day: Day) {
+  for at, card in cards {
+    (pot, recipe, booking) = (card.batch.pot, card.order.dish.recipe, times(card))
+    expect pots.has(pot) and pot.vessel == recipe.vessel and 1 <= booking.pot_number <= pot.count
+    expect (booking.fire is none) != recipe.needs_fire and 1 <= (booking.fire else 1) <= day.fires
+    expect booking.ends - booking.starts == recipe.minutes and booking.ends <= day.serving_hour
+    expect 0 < card.batch.servings <= holds(card)
+    expect not cards[..at].any(other => clashes(pot, booking, other, day))
+  }
+}
+
+test "every potful is ready in time, and no fire or pot is wanted twice" (drawn: Drawn) {
+  expect_workable(drawn.cards(), drawn.kitchen(), drawn.day())
+}
+
+fn could_start(card: Potful, starts: Int, others: [Potful], pots: [Pot], day: Day) -> Bool {
+  (own, recipe) = (card.batch.pot, card.order.dish.recipe)
+  for pot in pots {
+    // Two of her entries may be one size of pot under two names.
+    if pot.litres != own.litres or pot.vessel != own.vessel { continue }
+    for pot_number in 1..=pot.count {
+      for number in 1..=day.fires {
+        fire: Int? = if recipe.needs_fire { number } else { none }
+        moved = Booking { pot_number, fire, starts, ends: starts + recipe.minutes }
+        if not others.any(other => clashes(pot, moved, other, day)) { return true }
+      }
+    }
+  }
+
+  false
+}
+
+test "no potful could go on later, in any pot of its size" (drawn: Drawn) {
+  (cards, pots, day) = (drawn.cards(), drawn.kitchen(), drawn.day())
+  for card in cards {
+    others = cards.filter(other => other.batch != card.batch)
+    for delay in 0..=day.serving_hour - times(card).ends {
+      expect could_start(card, times(card).starts + delay, others, pots, day) == (delay == 0)
+    }
+  }
+}
+
+test "a dish's cards add up, are filled evenly, and have none that could be done without" (
+  drawn: Drawn,
+) {
+  cards = drawn.cards()
+  for cooking in schedule.schedule(drawn.orders(), drawn.kitchen(), []) {
+    (order, own) = (cooking.order, cards.filter(card => card.order == cooking.order))
+    expect own.sum(card => card.batch.servings) == cooking.batches.sum(batch => batch.servings)
+    room = own.sum(holds)
+    for at, card in own {
+      expect room - holds(card) < order.servings
+      expect (card.batch.servings * room - order.servings * holds(card)).abs() < room
+      expect card.number == at + 1 and card.total == own.size
+    }
+  }
+}
+
+test "a dish's cards don't depend on those that choose after it" (drawn: Drawn) {
+  (orders, cards) = (drawn.orders(), drawn.cards())
+  for order in orders {
+    rank = (order.dish.recipe.keeps, order.dish.id)
+    first = orders.filter(other => (other.dish.recipe.keeps, other.dish.id) <= rank)
+    expect timed.cards(timed.plan_day(first, drawn.kitchen(), [], drawn.day()))
+      == cards.filter(card => first.has(card.order))
+  }
+}
+
+test "cards come in order of starting, then of fire, with no fire last" (drawn: Drawn) {
+  places = drawn.cards().map(card => (times(card).starts, times(card).fire else 100))
+  expect places == places.sorted()
+}
+
+// The proofs would be content with a panic.
+test "any dishes in any kitchen get a workable day, or the same reason as with no times" (
+  dishes: List<(Recipe, u16)>,
+  drawn: List<Pot>,
+  day: Day,
+) {
+  pots = List.filled_by(drawn.size, at => Pot { ..drawn[at], id: at })
+  orders = List.filled_by(dishes.size, at => {
+    Order { dish: Dish { id: at, name: "Dish", recipe: dishes[at].0 }, servings: dishes[at].1 }
+  })
+
+  lines = dishes.flat_map(dish => dish.0.lines)
+  ingredients = lines.map(line => Ingredient { id: line.ingredient_id, name: "Food" })
+  cookings = timed.plan_day(orders, pots, ingredients, day)
+  expect cookings.map(it => (it.order, it.obstacle))
+    == schedule.schedule(orders, pots, ingredients).map(it => (it.order, it.obstacle))
+  expect_workable(timed.cards(cookings), pots, day)
+}
