@@ -3,12 +3,14 @@ import storage
 import extra/undo
 import widgets/toasts
 import ./example
+import ./rules/bookings
 import ./rules/market
 import ./rules/plan { Course, Dish, Group, Ingredient, Plan, Pot }
 import ./rules/reading
 import ./rules/schedule
 import ./rules/servings
 import ./rules/targets { Comparison, Target }
+import ./rules/timed
 import ./rules/warnings
 
 const storage_key = "party-pots"
@@ -34,11 +36,20 @@ pub live can_redo = @history.can_redo()
 
 pub live plan = @saved.value
 pub live orders = servings.orders(@plan)
-live cookings = schedule.schedule(@orders, @plan.pots, @plan.ingredients)
-pub live potfuls = schedule.potfuls(@cookings)
+pub live day = bookings.day_of(@plan)
+
+live cookings = match @day {
+  some(day) => timed.plan_day(@orders, @plan.pots, @plan.ingredients, day)
+  none => schedule.schedule(@orders, @plan.pots, @plan.ingredients)
+}
+
+pub live potfuls = if @day is none { schedule.potfuls(@cookings) } else { timed.cards(@cookings) }
 pub live items = market.shopping_list(@plan.ingredients, @orders)
 
-pub live pot_warnings = @cookings.filter_map(warnings.about_cooking)
+pub live pot_warnings = @cookings.filter_map(cooking => {
+  warnings.about_cooking(cooking) else warnings.about_waiting(cooking, try @day)
+})
+
 pub live menu_warnings = @plan.courses.flat_map(it => warnings.about_course(it, @plan.groups))
 
 fn take_outside_change() {

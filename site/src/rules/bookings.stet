@@ -1,9 +1,13 @@
 // Gives the potfuls of one dish their pots, fires and times, working back from the serving hour.
 import ./batches { Batch, Booking, capacity, max_batches }
 import ./diary { Diary, Kind, Span, Vacancy }
-import ./plan { Fires, Pot, Recipe, TimeOfDay, WashingMinutes }
+import ./plan { Fires, Plan, Pot, Recipe, TimeOfDay, WashingMinutes }
 
 pub data Day { serving_hour: TimeOfDay, fires: Fires, washing: WashingMinutes }
+
+pub fn day_of(plan: Plan) -> Day? {
+  Day { serving_hour: try plan.serving_hour, fires: plan.fires, washing: plan.washing }
+}
 
 // It has all of its minutes and is ready in time, in a pot and on a fire that she has.
 pub spec fn is_booked(batch: Batch, recipe: Recipe, day: Day) -> Bool {
@@ -33,8 +37,9 @@ pub spec fn are_entered(added: [Batch], before: Diary, after: Diary, day: Day) -
   every kind: Kind {
     every number: Int {
       every minute: Int {
-        after.uses(kind, number, minute) == before.uses(kind, number, minute)
-          + added.count(batch => wants(batch, kind, number, minute, day))
+        after.uses(kind, number, minute)
+          == before.uses(kind, number, minute)
+            + added.count(batch => wants(batch, kind, number, minute, day))
       }
     }
   }
@@ -47,7 +52,13 @@ data Opening { pot: Pot, booking: Booking }
 data Draft { full: List<Batch>, diary: Diary, first_start: Int }
 
 // Chooses the pots that let the dish start latest, books them, and fills them evenly.
-pub fn book(edit diary: Diary, recipe: Recipe, servings: Size, pots: [Pot], day: Day) -> List<Batch> {
+pub fn book(
+  edit diary: Diary,
+  recipe: Recipe,
+  servings: Size,
+  pots: [Pot],
+  day: Day,
+) -> List<Batch> {
   if servings == 0 { return [] }
   last_start = day.serving_hour - recipe.minutes
   openings = batches.usable_pots(recipe, servings, pots)
@@ -59,7 +70,7 @@ pub fn book(edit diary: Diary, recipe: Recipe, servings: Size, pots: [Pot], day:
   var too_late = last_start + 1
   while best.first_start + 1 < too_late {
     earliest = (best.first_start + too_late).floor_div(2)
-    match draft(diary, openings, recipe, servings, earliest, day) {
+    match draft(copy diary, copy openings, recipe, servings, earliest, day) {
       some(later) => best = later
       none => too_late = earliest
     }
@@ -96,7 +107,13 @@ fn draft(
 }
 
 // Moves each opening back past what has been booked since it was found.
-fn still_open(diary: Diary, openings: [Opening], recipe: Recipe, earliest: Int, day: Day) -> List<Opening> {
+fn still_open(
+  diary: Diary,
+  openings: [Opening],
+  recipe: Recipe,
+  earliest: Int,
+  day: Day,
+) -> List<Opening> {
   openings
     .map(it => latest_opening(diary, it.pot, recipe, it.booking.starts, day))
     .filter(it => it.booking.starts >= earliest)
@@ -115,7 +132,8 @@ fn best_opening(openings: [Opening], recipe: Recipe, left: Int) -> Opening? {
 fn latest_opening(diary: Diary, pot: Pot, recipe: Recipe, last_start: Int, day: Day) -> Opening {
   var starts = last_start
   loop {
-    pots = diary.vacancy(:pot(pot.id), pot.count, Span { starts, minutes: recipe.minutes + day.washing })
+    pots =
+      diary.vacancy(:pot(pot.id), pot.count, Span { starts, minutes: recipe.minutes + day.washing })
     ends = starts + recipe.minutes
     match pots {
       :taken(try_at) => starts = try_at
@@ -135,6 +153,12 @@ fn latest_opening(diary: Diary, pot: Pot, recipe: Recipe, last_start: Int, day: 
 
 fn enter(edit diary: Diary, pot: Pot, booking: Booking, recipe: Recipe, day: Day) {
   starts = booking.starts
-  diary.book(:pot(pot.id), booking.pot_number, Span { starts, minutes: recipe.minutes + day.washing })
-  if booking.fire is some(fire) { diary.book(:fire, fire, Span { starts, minutes: recipe.minutes }) }
+  diary.book(:pot(pot.id), booking.pot_number, Span {
+    starts,
+    minutes: recipe.minutes + day.washing,
+  })
+
+  if booking.fire is some(fire) {
+    diary.book(:fire, fire, Span { starts, minutes: recipe.minutes })
+  }
 }

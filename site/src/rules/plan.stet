@@ -145,6 +145,8 @@ pub fn Dish.appetite_of(self, group: Group) -> Appetite { @appetites.get(group.i
 // What's left of the recipe, as written, once it's cooked.
 pub fn Recipe.served_ml(self) -> Int { @litres.units * (100 - @cooking_loss) }
 
+pub fn Recipe.keeping_minutes(self) -> Int { @keeps.units * 6 }
+
 // A saved plan may have two spellings of a name, and then the exact one is meant.
 pub fn Ingredient.measure_named(self, name: Str) -> edit Measure? {
   if @measures.find_where(it => it.name == name) is some(at) { return @measures[at] }

@@ -1,11 +1,14 @@
 // Says in words what's wrong with a plan.
 import ./batches { max_batches }
+import ./bookings { Day }
+import ./clock
 import ./figures
 import ./market { Item }
 import ./plan { Course, Dish, Group, Plan }
 import ./room { Tenths }
 import ./schedule { Cooking }
 import ./servings
+import ./timed
 import ./words { Look }
 
 pub fn about_course(course: Course, groups: [Group]) -> List<Text> {
@@ -36,6 +39,15 @@ pub fn about_cooking(cooking: Cooking) -> Text? {
     :no_pot => "{dish.name} has no cards, since you have no {vessel} that holds a serving of it."
     :too_many_batches => "{dish.name} has no cards, since it would take over {max_batches} potfuls. It needs a bigger {vessel}."
   }
+}
+
+pub fn about_waiting(cooking: Cooking, day: Day) -> Text? {
+  claim (result is not none)
+    == any batch in cooking.batches { timed.waits_too_long(batch, cooking.order.dish.recipe, day) }
+
+  dish = cooking.order.dish
+  wait = try timed.worst_wait(cooking, day)
+  "{dish.name} waits {clock.length(wait)} and keeps {clock.length(dish.recipe.keeping_minutes())}, so it may not last until it's served."
 }
 
 // A recipe has this flag whether or not its dish is being cooked.

@@ -2,7 +2,10 @@
 import icons { Icon }
 import ../parts/controls { Flag }
 import ../party
+import ../rules/schedule { Potful }
 import ./pot_card { PotCard }
+import ./serving_hour { ServingHour }
+import ./times { DaySummary }
 
 pub view Cooking() {
   live last_round = party.potfuls.filter_map(it => it.batch.round()).max() else 0
@@ -11,7 +14,11 @@ pub view Cooking() {
     <hgroup>
       <h1>"Pot cards"</h1>
       <p class="summary">
-        "{party.potfuls.size.with_noun("potful")} in {@last_round.with_noun("round")} for {party.plan.title}. "
+        if party.day is some(day) {
+          <DaySummary day={day}/>
+        } else {
+          "{party.potfuls.size.with_noun("potful")} in {@last_round.with_noun("round")} for {party.plan.title}. "
+        }
         "Amounts are after trimming, and the dashed line is as full as a pot may get."
       </p>
     </hgroup>
@@ -23,11 +30,23 @@ pub view Cooking() {
       <Icon name={icons.printer}/>"Print"
     </button>
   </header>
+  <ServingHour/>
   for at, warning in party.pot_warnings key at { <Flag>{warning}</Flag> }
   if party.orders.is_empty() {
     <p class="empty">"There's nothing to cook yet." <a href="/">"Add guests and dishes"</a></p>
   }
-  for round in 1..=@last_round {
+  if party.day is none {
+    <Rounds last_round={@last_round}/>
+  } else if not party.potfuls.is_empty() {
+    <section>
+      <h2 class="sr-only">"In order of starting"</h2>
+      <Cards potfuls={party.potfuls}/>
+    </section>
+  }
+}
+
+view Rounds(last_round: Int) {
+  for round in 1..=last_round {
     <section aria-label="Round {round}">
       <hgroup>
         <h2>"Round {round}"</h2>
@@ -39,13 +58,13 @@ pub view Cooking() {
           }
         </p>
       </hgroup>
-      <div class="pot-cards">
-        for potful in party.potfuls
-            if potful.batch.round() == round
-            key (potful.order.dish.id, potful.number) {
-          <PotCard potful={potful}/>
-        }
-      </div>
+      <Cards potfuls={party.potfuls.filter(it => it.batch.round() == round)}/>
     </section>
   }
+}
+
+view Cards(potfuls: [Potful]) {
+  <div class="pot-cards">
+    for potful in potfuls key (potful.order.dish.id, potful.number) { <PotCard potful={potful}/> }
+  </div>
 }

@@ -6,6 +6,7 @@ import ../rules/measures
 import ../rules/needs { Use }
 import ../rules/schedule { Potful }
 import ./pot_drawing { PotDrawing }
+import ./times { CardTimes }
 
 pub view PotCard(potful: Potful) {
   (dish, batch) = (potful.order.dish, potful.batch)
@@ -15,6 +16,7 @@ pub view PotCard(potful: Potful) {
       <h3>{dish.name}</h3>
       <span class="badge">"{potful.number} of {potful.total}"</span>
     </header>
+    <CardTimes potful={potful}/>
     <div class="vessel">
       <PotDrawing pot={batch.pot} percent_full={potful.percent_full()}/>
       <ul class="facts">
