@@ -40,8 +40,12 @@ hgroup p { max-width: none }
   .shell > header { padding-inline: calc(50% - 37.5rem) }
 }
 
-@media (48rem <= width < 60rem) {
+@media (48rem <= width < 66rem) {
   .shell > header nav svg { display: none }
+}
+
+@media (48rem <= width < 56rem) {
+  .brand svg, .tools .wide-only { display: none }
 }
 
 /* On a phone, the nav is a bar of its own along the bottom. */

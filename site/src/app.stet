@@ -6,6 +6,7 @@ import ./screens/kitchen { Kitchen }
 import ./screens/menu { Menu }
 import ./screens/recipes { Recipes }
 import ./screens/shopping { Shopping }
+import ./screens/timetable { Timetable }
 
 // The screen is in the query and not the path, so a reload works on a host that only serves files.
 view Planner(screen: Screen = :menu, dish: Int? = none) at "/" {
@@ -22,6 +23,7 @@ view Planner(screen: Screen = :menu, dish: Int? = none) at "/" {
       :recipes => <Recipes dish={dish}/>
       :kitchen => <Kitchen/>
       :cards => <Cooking/>
+      :timetable => <Timetable/>
       :market => <Shopping/>
     }
   </Frame>

@@ -6,8 +6,8 @@ test "every screen fits a phone" {
   set_time_limit(120s)
   tab = open_tab("/")
   tab.resize(360, 800)
-  for screen in ["/", "/?screen=recipes", "/?screen=kitchen", "/?screen=cards", "/?screen=market"] {
-    tab.visit(screen)
+  for screen in Screen.all {
+    tab.visit("/?screen={screen.name}")
     expect not tab.overflows_horizontally(css("html"))
   }
 }

@@ -115,7 +115,7 @@ test "a party can be planned from nothing" {
   tab = open_tab("/")
   choose(tab, "New party, empty kitchen")
   tab.click("Replace")
-  for screen in ["Recipes", "Kitchen", "Pot cards", "Market"] {
+  for screen in ["Recipes", "Kitchen", "Pot cards", "Timetable", "Market"] {
     tab.click(screen)
     expect tab.count(css("p.empty")) > 0
   }

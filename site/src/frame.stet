@@ -14,6 +14,7 @@ pub table Screen | label: Str {
   recipes        | "Recipes"
   kitchen        | "Kitchen"
   cards          | "Pot cards"
+  timetable      | "Timetable"
   market         | "Market"
 }
 
@@ -79,6 +80,7 @@ view NavLink(screen: Screen, is_current: Bool) {
     :recipes => (icons.book_open, 0)
     :kitchen => (icons.cooking_pot, 0)
     :cards => (icons.flame, Int(party.pot_warnings.size))
+    :timetable => (icons.clock, 0)
     :market => (icons.shopping_basket, Int(flags.count))
   }
 

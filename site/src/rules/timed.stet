@@ -47,6 +47,16 @@ pub fn cards(cookings: [Cooking]) -> List<Potful> {
   schedule.potfuls(cookings).sorted_by(card => card.batch.place())
 }
 
+// The cards for each fire that's used, in the order given, and last those that need no fire.
+pub fn by_fire(all: [Potful]) -> List<(Int?, List<Potful>)> {
+  var found = Map<Int?, List<Potful>>()
+  for card in all {
+    if card.batch.slot is :booked(booking) { found.get_or_insert(booking.fire, []).push(card) }
+  }
+
+  found.map((fire, own) => (fire, own)).sorted_by(((fire, _)) => fire else Int.max_value())
+}
+
 // Waiting exactly as long as the dish keeps is allowed. `keeps` counts tenths of an hour.
 pub spec fn waits_too_long(batch: Batch, recipe: Recipe, day: Day) -> Bool {
   batch.slot is :booked(booking)

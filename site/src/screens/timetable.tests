@@ -1,0 +1,46 @@
+import test_tabs { BrowserTab, css }
+import ../rules/plan { Plan, Recipe }
+import ./steps { add_course_of, enter, open_plan, rice_for, salad, wait_flag }
+
+with test_tabs
+
+fn open_timetable(saved: Plan) -> BrowserTab { open_plan("/?screen=timetable", saved) }
+
+fn rows(tab: BrowserTab, fire: Str) -> List<Text> {
+  tab.texts(css("[aria-label='{fire}'] tbody tr"))
+}
+
+test "each fire has its potfuls in order, with their pots, and then come those that need none" {
+  var saved = rice_for(300, 6, 2)
+  add_course_of(edit saved, "Salad", Recipe { ..salad, portion_ml: 100 })
+  tab = open_timetable(saved)
+  expect tab.texts(css("h2")) == ["Fire 1", "Fire 2", "No fire"]
+  expect rows(tab, "Fire 1") == [
+    "11:00 am to 12:30 pm Rice 1 of 3 Iron pot (no. 1 of 6)",
+    "12:30 pm to 2:00 pm Rice 2 of 3 Iron pot (no. 2 of 6)",
+  ]
+
+  expect rows(tab, "Fire 2") == ["12:30 pm to 2:00 pm Rice 3 of 3 Iron pot (no. 3 of 6)"]
+  expect rows(tab, "No fire") == ["1:30 pm to 2:00 pm Salad 1 of 1 Iron pot (no. 1 of 6)"]
+  expect tab.count(css(".pot-card")) == 0
+}
+
+test "a dish that waits too long has its flag beside the timetable, on paper too" {
+  var saved = rice_for(300, 1, 4)
+  saved.courses[0].dishes[0].recipe.keeps = 3
+  tab = open_timetable(saved)
+  tab.set_printing(each(false, true))
+  expect tab.texts(css(".flag")) == [wait_flag("Rice", "3 hours 30 minutes", "3 hours")]
+  expect tab.texts(css("h2")) == ["Fire 1"]
+  expect rows(tab, "Fire 1").map(it => it.contains("Waits too long")) == [true, false, false]
+}
+
+test "with no serving hour, it asks for one" {
+  tab = open_timetable(Plan { ..rice_for(100, 1, 1), serving_hour: none })
+  expect tab.is_disabled("Print")
+    and tab.count(css("table")) == 0
+    and tab.count(css("p.empty")) == 1
+  enter(tab, "Serving hour", "1 am")
+  expect rows(tab, "Fire 1") == ["11:30 pm the day before to 1:00 am Rice 1 of 1 Iron pot"]
+  expect tab.is_enabled("Print")
+}
