@@ -5,7 +5,14 @@ import ./rules/plan {
 }
 
 pub fn party() -> Plan {
-  Plan { title: "Mama Funke's 70th", groups, courses: courses(), pots, ingredients: pantry }
+  Plan {
+    title: "Mama Funke's 70th",
+    groups,
+    courses: courses(),
+    pots,
+    ingredients: pantry,
+    serving_hour: 14 * 60,
+  }
 }
 
 const groups: List<Group> = [
@@ -150,7 +157,7 @@ fn jollof() -> Recipe {
     "1 bottle: Groundnut oil",
     "12 cube: Stock cubes",
   ])
-  Recipe { litres: 16, cooking_loss: 15, portion_ml: 350, lines }
+  Recipe { litres: 16, cooking_loss: 15, portion_ml: 350, minutes: 120, keeps: 4, lines }
 }
 
 fn fried_rice() -> Recipe {
@@ -161,7 +168,7 @@ fn fried_rice() -> Recipe {
     "500 ml: Groundnut oil",
     "10 cube: Stock cubes",
   ])
-  Recipe { litres: 15, cooking_loss: 10, portion_ml: 350, lines }
+  Recipe { litres: 15, cooking_loss: 10, portion_ml: 350, minutes: 75, keeps: 2, lines }
 }
 
 fn ofada() -> Recipe {
@@ -173,11 +180,18 @@ fn ofada() -> Recipe {
     "1 bottle: Palm oil",
     "2 cup: Crayfish",
   ])
-  Recipe { litres: 15, cooking_loss: 12, portion_ml: 350, lines }
+  Recipe { litres: 15, cooking_loss: 12, portion_ml: 350, minutes: 75, keeps: 4, lines }
 }
 
 fn pounded_yam() -> Recipe {
-  Recipe { litres: 10, cooking_loss: 25, portion_ml: 300, lines: written(["7.5 kg: Yam"]) }
+  Recipe {
+    litres: 10,
+    cooking_loss: 25,
+    portion_ml: 300,
+    minutes: 60,
+    keeps: 2,
+    lines: written(["7.5 kg: Yam"]),
+  }
 }
 
 fn amala() -> Recipe {
@@ -185,6 +199,8 @@ fn amala() -> Recipe {
     litres: 10,
     cooking_loss: 8,
     portion_ml: 300,
+    minutes: 30,
+    keeps: 2,
     lines: written(["1 paint bucket: Yam flour"]),
   }
 }
@@ -200,7 +216,7 @@ fn egusi() -> Recipe {
     "3 cup: Crayfish",
     "8 cube: Stock cubes",
   ])
-  Recipe { litres: 10, cooking_loss: 15, portion_ml: 200, lines }
+  Recipe { litres: 10, cooking_loss: 15, portion_ml: 200, minutes: 60, keeps: 8, lines }
 }
 
 // A handful of crayfish has no conversion on purpose, to show how that's flagged.
@@ -214,7 +230,7 @@ fn efo_riro() -> Recipe {
     "4 handful: Crayfish",
     "8 cube: Stock cubes",
   ])
-  Recipe { litres: 12, cooking_loss: 30, portion_ml: 200, lines }
+  Recipe { litres: 12, cooking_loss: 30, portion_ml: 200, minutes: 45, keeps: 4, lines }
 }
 
 fn chicken() -> Recipe {
@@ -226,7 +242,7 @@ fn chicken() -> Recipe {
     "1 litre: Groundnut oil",
     "14 cube: Stock cubes",
   ])
-  Recipe { litres: 16, cooking_loss: 25, portion_ml: 160, lines }
+  Recipe { litres: 16, cooking_loss: 25, portion_ml: 160, minutes: 90, keeps: 8, lines }
 }
 
 fn beef() -> Recipe {
@@ -238,12 +254,12 @@ fn beef() -> Recipe {
     "400 ml: Groundnut oil",
     "8 cube: Stock cubes",
   ])
-  Recipe { litres: 9, cooking_loss: 30, portion_ml: 120, lines }
+  Recipe { litres: 9, cooking_loss: 30, portion_ml: 120, minutes: 120, keeps: 8, lines }
 }
 
 fn dodo() -> Recipe {
   lines = written(["20 finger: Plantain", "1 bottle: Groundnut oil"])
-  Recipe { vessel: :pan, litres: 5, cooking_loss: 20, portion_ml: 90, lines }
+  Recipe { vessel: :pan, litres: 5, cooking_loss: 20, portion_ml: 90, minutes: 45, keeps: 3, lines }
 }
 
 fn moi_moi() -> Recipe {
@@ -255,7 +271,7 @@ fn moi_moi() -> Recipe {
     "2 cup: Crayfish",
     "8 cube: Stock cubes",
   ])
-  Recipe { litres: 9, cooking_loss: 5, portion_ml: 170, lines }
+  Recipe { litres: 9, cooking_loss: 5, portion_ml: 170, minutes: 90, keeps: 6, lines }
 }
 
 // Reads lines such as "5 derica: Ofada rice".

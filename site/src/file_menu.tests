@@ -31,6 +31,8 @@ test "a file that isn't a sound plan changes nothing" {
       `{}`,
       good.replace(`"guests":120`, `"guests":-1`),
       good.replace(`"ingredient_id":5`, `"ingredient_id":55`),
+      good.replace(`"fires":4`, `"fires":0`),
+      good.replace(`"serving_hour":840`, `"serving_hour":1440`),
       good.replace(`"id":11`, `"id":10`),
       good.replace("Tatashe", "Onions"),
       good.replace("Tatashe", "onion"),
@@ -138,4 +140,91 @@ test "a party can be planned from nothing" {
   expect tab.texts(css("h2")) == ["Round 1", "Round 2", "Round 3"]
   tab.click("Market")
   expect to_buy(tab, "Beans") == ["24 mudus"]
+}
+
+// The example, as it was saved before there were times.
+fn older_file() -> Text {
+  var text = json.encode(example.party()).replace(`,"serving_hour":840,"fires":4,"washing":15`, "")
+  for dish in example.party().dishes() {
+    (minutes, keeps) = (dish.recipe.minutes, dish.recipe.keeps)
+    text = text.replace(",\"minutes\":{minutes},\"keeps\":{keeps},\"needs_fire\":true", "")
+  }
+
+  expect not ["serving_hour", "fire", "washing", "minutes", "keeps"].any(
+    word => text.contains(word)
+  )
+  text
+}
+
+fn cards_in(tab: BrowserTab, round: Int) -> List<Text> {
+  tab.texts(css("[aria-label='Round {round}'] :is(h3, .facts b)"))
+    .chunks(3)
+    .map(it => it.join(", "))
+}
+
+test "an older plan has the cards that it had, until it's given a serving hour" {
+  set_time_limit(120s)
+  tab = open_tab("/")
+  if each(true, false) {
+    open_text(tab, older_file())
+  } else {
+    tab.store(:local, "party-pots", older_file())
+  }
+
+  tab.click("Pot cards")
+  rounds = [cards_in(tab, 1), cards_in(tab, 2)]
+  expect rounds[0] == [
+    "Party jollof, 176 servings, Big iron pot (no. 1 of 2)",
+    "Party jollof, 176 servings, Big iron pot (no. 2 of 2)",
+    "Fried rice, 108 servings, Middle pot (no. 1 of 3)",
+    "Fried rice, 108 servings, Middle pot (no. 2 of 3)",
+    "Pounded yam, 110 servings, Middle pot (no. 3 of 3)",
+    "Amala, 47 servings, Soup pot (no. 1 of 2)",
+    "Amala, 47 servings, Soup pot (no. 2 of 2)",
+    "Dodo, 121 servings, Agbada (no. 1 of 2)",
+    "Dodo, 121 servings, Agbada (no. 2 of 2)",
+  ]
+
+  expect rounds[1] == [
+    "Egusi soup, 107 servings, Soup pot (no. 1 of 2)",
+    "Efo riro, 97 servings, Soup pot (no. 2 of 2)",
+    "Peppered chicken, 269 servings, Big iron pot (no. 1 of 2)",
+    "Peppered chicken, 161 servings, Middle pot (no. 1 of 3)",
+    "Stewed beef, 295 servings, Big iron pot (no. 2 of 2)",
+    "Moi-moi, 198 servings, Middle pot (no. 2 of 3)",
+  ]
+
+  enter(tab, "Serving hour", "2:00 pm")
+  saved = json.decode<Plan>(tab.stored(:local, "party-pots") else "")
+  expect saved.fires == 4 and saved.washing == 15 and cards_in(tab, 1) == []
+  expect saved.dishes()
+    .all(it => it.recipe.minutes == 60 and it.recipe.keeps == 4 and it.recipe.needs_fire)
+  tab.click("Undo")
+  expect [cards_in(tab, 1), cards_in(tab, 2)] == rounds
+}
+
+fn timetable(tab: BrowserTab) -> List<Text> {
+  tab.visit("/?screen=timetable")
+  tab.texts(css("h2, tbody tr"))
+}
+
+test "a file keeps the cooking day, and a new party keeps all of it but the hour" {
+  set_time_limit(120s)
+  tab = open_tab("/?screen=kitchen")
+  enter(tab, "Fires", "3")
+  with_three = timetable(tab)
+  choose(tab, "Save to a file")
+  saved = tab.downloads()[0].text()
+  choose(tab, "Back to the example")
+  tab.click("Replace")
+  expect timetable(tab).has("Fire 4") and with_three.has("Fire 3") and not with_three.has("Fire 4")
+  open_text(tab, saved)
+  expect timetable(tab) == with_three
+
+  choose(tab, "New party, same kitchen")
+  expect tab.value("Serving hour") == ""
+  tab.click("Kitchen")
+  expect tab.value("Fires") == "3"
+  tab.click("Recipes")
+  expect tab.value("A potful takes") == "120"
 }

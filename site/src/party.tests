@@ -198,6 +198,7 @@ table Edit          | screen: Str | gesture: Gesture | control: Str             
   party_name        | "menu"      | :enter           | "Name of the party"            | "Wedding"
   new_party         | "menu"      | :choose          | "New party, same kitchen"      | ""
   serving_hour      | "menu"      | :enter           | "Serving hour"                 | "7 pm"
+  clear_hour        | "menu"      | :click           | "Clear the serving hour"       | ""
   new_group         | "menu"      | :add             | "Add guests"                   | "Band"
   new_course        | "menu"      | :add             | "Add a course"                 | "Cake"
   group_name        | "menu"      | :enter           | "Name of Elders"               | "Chiefs"

@@ -2,13 +2,13 @@ import test_tabs { css, open_tab }
 import ../example
 import ../rules/edits
 import ../rules/plan { Group, Guests, Plan, Pot, PotCount }
-import ./steps { enter, open_plan, room_flag, to_buy }
+import ./steps { enter, example_in_rounds, open_plan, room_flag, to_buy }
 
 with test_tabs
 
 // 176 servings of 350 ml, with 15% to lose, take 72.47 litres. That's 4.529 times the recipe.
 test "a card has the recipe scaled to its own pot" {
-  tab = open_tab("/?screen=cards")
+  tab = open_plan("/?screen=cards", example_in_rounds())
   expect tab.texts(css("[aria-label='Party jollof 2'] .facts li"))
     == ["176 servings", "Big iron pot (no. 2 of 2)", "72.5 of 100 litres", "Serve 350 ml each"]
   expect tab.texts(css("[aria-label='Party jollof 2'] .lines li")) == [
@@ -18,15 +18,15 @@ test "a card has the recipe scaled to its own pot" {
 }
 
 test "the drawing is as full as the pot" {
-  tab = open_tab("/?screen=cards")
+  tab = open_plan("/?screen=cards", example_in_rounds())
   expect tab.attribute(css("[aria-label='Party jollof 1'] .food"), "style") == "--full: 72;"
   expect tab.attribute(css("[aria-label='Party jollof 1'] .fill-line"), "y1") == "48"
 }
 
 test "the cards add up to the servings on the menu" {
-  tab = open_tab("/")
+  tab = open_plan("/", each(example.party(), example_in_rounds()))
   enter(tab, "Guests in Elders", "1120")
-  tab.click("Pot cards")
+  tab.visit("/?screen=cards")
   servings = tab.texts(css(".servings")).filter_map(text => text.cut(' ').0.to_int())
   expect servings.sum() == 2141 + 3400
 }
@@ -39,7 +39,7 @@ test "a measure with no conversion is still scaled, and is flagged" {
 
 // The pot holds 194 servings of jollof, 205 of fried rice and 200 of pounded yam.
 test "with one pot, each potful has a round of its own" {
-  var saved = example.party()
+  var saved = example_in_rounds()
   saved.pots = [Pot { id: 1, name: "Only pot", litres: 100 }]
   tab = open_plan("/?screen=cards", saved)
   expect tab.texts(css(".pot-card h3"))[..5]
@@ -51,7 +51,7 @@ test "with one pot, each potful has a round of its own" {
 }
 
 test "a dish that would take over 200 potfuls is flagged, and gets no card" {
-  var saved = example.party()
+  var saved = example_in_rounds()
   saved.courses.truncate(1)
   saved.pots = [Pot { id: 1, name: "Cup", litres: 1 }]
   tab = open_plan("/?screen=cards", saved)
@@ -61,7 +61,7 @@ test "a dish that would take over 200 potfuls is flagged, and gets no card" {
 }
 
 test "a card can't be taken for another pot's" {
-  var saved = example.party()
+  var saved = example_in_rounds()
   saved.pots = [
     Pot { id: 1, name: "Iron pot", litres: 100, count: 2 },
     Pot { id: 2, name: "Iron pot 2", litres: 60 },

@@ -1,11 +1,11 @@
 import test_tabs { css, open_tab }
-import ./steps { add_named, enter }
+import ./steps { add_named, enter, example_in_rounds, open_plan }
 
 with test_tabs
 
 // The jollof takes 144.94 litres, which is just under 50% of 290.
 test "a pot is filled up to its line, and no further" {
-  tab = open_tab("/?screen=kitchen")
+  tab = open_plan("/?screen=kitchen", example_in_rounds())
   expect tab.texts(css(".workload b")) == ["4 potfuls", "5 potfuls", "4 potfuls", "2 potfuls"]
   add_named(tab, "Add a pot", "Drum")
   enter(tab, "Fill line of Drum", "50")
@@ -32,7 +32,7 @@ test "a dish with nothing to be cooked in is flagged, and gets no card" {
 }
 
 test "each pot that she owns takes a potful in the first round" {
-  tab = open_tab("/?screen=kitchen")
+  tab = open_plan("/?screen=kitchen", example_in_rounds())
   for pot in ["Middle pot", "Soup pot", "Agbada"] { tab.click("Remove {pot}") }
   enter(tab, "How many of Big iron pot", "3")
   tab.visit("/?screen=cards")

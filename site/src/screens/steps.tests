@@ -1,6 +1,7 @@
 // Steps that the page tests share.
 import json
 import test_tabs { BrowserTab, css, open_tab }
+import ../example
 import ../rules/plan { Course, Dish, Fires, Group, Guests, Plan, Pot, PotCount, Recipe }
 
 pub fn enter(tab: BrowserTab, field: Str, text: Str) {
@@ -33,6 +34,8 @@ pub fn open_plan(address: Str, saved: Plan) -> BrowserTab {
   tab.store(:local, "party-pots", json.encode(saved))
   tab
 }
+
+pub fn example_in_rounds() -> Plan { Plan { ..example.party(), serving_hour: none } }
 
 pub fn room_flag(dish: Str, least: Str) -> Text {
   "{dish} has no cards, since its ingredients can't fit its recipe's room in the pot. That has to be at least {least}."
