@@ -17,7 +17,7 @@ table depth(vessel: Vessel) -> F64 {
   :pan => 50.0
 }
 
-pub view PotDrawing(pot: Pot, percent_full: Int) {
+pub view PotDrawing(pot: Pot, percent_full: Int, is_on_fire: Bool = true) {
   line_y = 120.0 - depth(pot.vessel) * F64(pot.fill_line) / 100.0
 
   <svg
@@ -25,17 +25,19 @@ pub view PotDrawing(pot: Pot, percent_full: Int) {
     role="img"
     aria-label="{percent_full}% full, with its fill line at {pot.fill_line}%"
   >
-    <path
-      class="steam"
-      transform="translate(0 {90.0 - depth(pot.vessel)})"
-      d="M60 22 q-6 -5 0 -9 t0 -9 M80 22 q-6 -5 0 -9 t0 -9 M100 22 q-6 -5 0 -9 t0 -9"
-    />
-    <path class="logs" d="M40 151 L118 142 M42 142 L120 151"/>
-    <path
-      class="flame"
-      d="M54 144 q-18 -10 -12 -28 l12 12 l8 -16 l10 12 l8 -14 l8 14 l10 -12 l8 16 l12 -12 q6 18 -12 28 z"
-    />
-    <path class="embers" d="M66 144 q-8 -5 -5 -13 l10 6 l9 -12 l9 12 l10 -6 q3 8 -5 13 z"/>
+    if is_on_fire {
+      <path
+        class="steam"
+        transform="translate(0 {90.0 - depth(pot.vessel)})"
+        d="M60 22 q-6 -5 0 -9 t0 -9 M80 22 q-6 -5 0 -9 t0 -9 M100 22 q-6 -5 0 -9 t0 -9"
+      />
+      <path class="logs" d="M40 151 L118 142 M42 142 L120 151"/>
+      <path
+        class="flame"
+        d="M54 144 q-18 -10 -12 -28 l12 12 l8 -16 l10 12 l8 -14 l8 14 l10 -12 l8 16 l12 -12 q6 18 -12 28 z"
+      />
+      <path class="embers" d="M66 144 q-8 -5 -5 -13 l10 6 l9 -12 l9 12 l10 -6 q3 8 -5 13 z"/>
+    }
     <path class="inside" d={outline(pot.vessel)}/>
     <path class="food" d={outline(pot.vessel)} style.--full={percent_full}/>
     <line class="fill-line" x1="22" x2="138" y1={line_y} y2={line_y}/>

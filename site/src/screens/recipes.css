@@ -9,7 +9,7 @@ nav a[aria-current] { font-weight: 600 }
 
 article { border-top: 6px solid var(--dish) }
 h2 { font-size: 1.7rem }
-.settings { display: grid; grid-template-columns: repeat(auto-fit, minmax(8.5rem, 1fr)); align-items: start; gap: 0.75rem }
+.settings { display: grid; grid-template-columns: repeat(auto-fill, minmax(8.5rem, 1fr)); align-items: start; gap: 0.75rem }
 .no-fire { align-self: center }
 .yield { margin: 0; max-width: none; padding: 0.7rem 1rem; border-radius: var(--radius); background: color-mix(in srgb, var(--dish) 14%, transparent) }
 

@@ -27,6 +27,7 @@ pub view Recipes(dish: Int? = none) {
       <article key={party.key_of(:dish(open.id))} class="card stack dish-{open.color()}">
         <h2>{open.name}</h2>
         <Settings dish={open}/>
+        <div class="settings"><Timing dish={open}/></div>
         <Yield dish={open}/>
         if warnings.about_room(open, party.plan) is some(warning) { <Flag>{warning}</Flag> }
         <RecipeLines dish={open}/>
@@ -106,7 +107,6 @@ view Settings(dish: Dish) {
         on.change={change_dish(dish.id, it => it.recipe.portion_ml = value)}
       />
     </Field>
-    <Timing dish={dish}/>
   </div>
 }
 

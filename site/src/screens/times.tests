@@ -70,8 +70,10 @@ test "the flag gives the longest wait" {
 test "a salad needs no fire, and takes no pot if it has no cards" {
   var saved = rice_for(100, 1, 1)
   add_course_of(edit saved, "Salad", salad)
-  expect open_cards(saved).texts(css(".times"))
+  both = open_cards(saved)
+  expect both.texts(css(".times"))
     == ["Fire 1 On 11:45 am Off 1:15 pm", "No fire On 1:30 pm Off 2:00 pm"]
+  expect ["Rice", "Salad"].map(name => both.count(css("[aria-label='{name} 1'] .flame"))) == [1, 0]
 
   edits.add_line(edit saved, 2, "Water", 15, "litre")
   tab = open_cards(saved)
