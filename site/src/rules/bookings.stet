@@ -45,29 +45,24 @@ pub spec fn are_entered(added: [Batch], before: Diary, after: Diary, day: Day) -
   }
 }
 
-// A potful that could be added, as late as its size of pot allows.
-data Opening { pot: Pot, booking: Booking }
+// No pot of this size can go on after `last_start`. Later bookings may push it back further.
+data Opening { pot: Pot, last_start: Int }
 
 // Enough full pots for a dish, and the diary with them in it.
 data Draft { full: List<Batch>, diary: Diary, first_start: Int }
 
 // Chooses the pots that let the dish start latest, books them, and fills them evenly.
-pub fn book(
-  edit diary: Diary,
-  recipe: Recipe,
-  servings: Size,
-  pots: [Pot],
-  day: Day,
-) -> List<Batch> {
+pub fn book(edit diary: Diary, recipe: Recipe, servings: Size, pots: [Pot], day: Day) -> List<Batch> {
   if servings == 0 { return [] }
-  last_start = day.serving_hour - recipe.minutes
-  openings = batches.usable_pots(recipe, servings, pots)
-    .map(pot => latest_opening(diary, pot, recipe, last_start, day))
+  just_in_time = day.serving_hour - recipe.minutes
+  openings = batches.usable_pots(recipe, servings, pots).map(pot => {
+    Opening { pot, last_start: latest_booking(diary, pot, recipe, just_in_time, day).starts }
+  })
 
   // Given all the time that it wants, it uses her largest pots. Then it looks for a later start.
   var best = draft(diary, openings, recipe, servings, Int.min_value(), day)
     else panic("the largest pots take too many potfuls")
-  var too_late = last_start + 1
+  var too_late = just_in_time + 1
   while best.first_start + 1 < too_late {
     earliest = (best.first_start + too_late).floor_div(2)
     match draft(copy diary, copy openings, recipe, servings, earliest, day) {
@@ -90,12 +85,10 @@ fn draft(
   earliest: Int,
   day: Day,
 ) -> Draft? {
-  var full = List<Batch>(), left: Int = servings
-  var first_start: Int = day.serving_hour
+  var full = List<Batch>(), left: Int = servings, first_start: Int = day.serving_hour
   while left > 0 {
     if full.size == max_batches { return none }
-    openings = still_open(diary, openings, recipe, earliest, day)
-    Opening { pot, booking } = try best_opening(openings, recipe, left)
+    (pot, booking) = try choose(diary, edit openings, recipe, left, earliest, day)
     batch = Batch { pot, slot: :booked(booking), servings: capacity(pot, recipe) }
     enter(edit diary, pot, booking, recipe, day)
     full.push(batch)
@@ -106,45 +99,44 @@ fn draft(
   Draft { full, diary, first_start }
 }
 
-// Moves each opening back past what has been booked since it was found.
-fn still_open(
-  diary: Diary,
-  openings: [Opening],
-  recipe: Recipe,
-  earliest: Int,
-  day: Day,
-) -> List<Opening> {
-  openings
-    .map(it => latest_opening(diary, it.pot, recipe, it.booking.starts, day))
-    .filter(it => it.booking.starts >= earliest)
+// Finds the best opening. Looking in the diary is the slow part, so it only brings up to date those
+// that seem best, and drops any that have been pushed back past `earliest`.
+fn choose(diary: Diary, edit openings: List<Opening>, recipe: Recipe, left: Int, earliest: Int, day: Day) -> (Pot, Booking)? {
+  loop {
+    at = try best_opening(openings, recipe, left)
+    pot = copy openings[at].pot
+    booking = latest_booking(diary, pot, recipe, openings[at].last_start, day)
+    if booking.starts < earliest {
+      _ = openings.remove(at)
+    } else if booking.starts < openings[at].last_start {
+      openings[at].last_start = booking.starts
+    } else {
+      return (pot, booking)
+    }
+  }
 }
 
 // If some pots take all that's left, it's the latest of them, and then the smallest. Otherwise it's
 // the largest, and then the latest.
-fn best_opening(openings: [Opening], recipe: Recipe, left: Int) -> Opening? {
-  openings.min_by(it => {
-    spare = capacity(it.pot, recipe) - left
-    (max(0, -spare), -it.booking.starts, spare)
+fn best_opening(openings: [Opening], recipe: Recipe, left: Int) -> Int? {
+  List.filled_by(openings.size, at => at).min_by(at => {
+    spare = capacity(openings[at].pot, recipe) - left
+    (max(0, -spare), -openings[at].last_start, spare)
   })
 }
 
 // The latest start, up to `last_start`, when a pot of this size and a fire are both free.
-fn latest_opening(diary: Diary, pot: Pot, recipe: Recipe, last_start: Int, day: Day) -> Opening {
+fn latest_booking(diary: Diary, pot: Pot, recipe: Recipe, last_start: Int, day: Day) -> Booking {
   var starts = last_start
   loop {
-    pots =
-      diary.vacancy(:pot(pot.id), pot.count, Span { starts, minutes: recipe.minutes + day.washing })
     ends = starts + recipe.minutes
-    match pots {
+    match diary.vacancy(:pot(pot.id), pot.count, in_pot(starts, recipe, day)) {
       :taken(try_at) => starts = try_at
       :free(pot_number) => {
-        if not recipe.needs_fire {
-          return Opening { pot, booking: Booking { pot_number, fire: none, starts, ends } }
-        }
-
-        match diary.vacancy(:fire, day.fires, Span { starts, minutes: recipe.minutes }) {
+        if not recipe.needs_fire { return Booking { pot_number, fire: none, starts, ends } }
+        match diary.vacancy(:fire, day.fires, on_fire(starts, recipe)) {
           :taken(try_at) => starts = try_at
-          :free(fire) => return Opening { pot, booking: Booking { pot_number, fire, starts, ends } }
+          :free(fire) => return Booking { pot_number, fire, starts, ends }
         }
       }
     }
@@ -152,13 +144,10 @@ fn latest_opening(diary: Diary, pot: Pot, recipe: Recipe, last_start: Int, day: 
 }
 
 fn enter(edit diary: Diary, pot: Pot, booking: Booking, recipe: Recipe, day: Day) {
-  starts = booking.starts
-  diary.book(:pot(pot.id), booking.pot_number, Span {
-    starts,
-    minutes: recipe.minutes + day.washing,
-  })
-
-  if booking.fire is some(fire) {
-    diary.book(:fire, fire, Span { starts, minutes: recipe.minutes })
-  }
+  diary.book(:pot(pot.id), booking.pot_number, in_pot(booking.starts, recipe, day))
+  if booking.fire is some(fire) { diary.book(:fire, fire, on_fire(booking.starts, recipe)) }
 }
+
+fn in_pot(starts: Int, recipe: Recipe, day: Day) -> Span { Span { starts, minutes: recipe.minutes + day.washing } }
+
+fn on_fire(starts: Int, recipe: Recipe) -> Span { Span { starts, minutes: recipe.minutes } }

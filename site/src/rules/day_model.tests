@@ -167,3 +167,17 @@ test "any dishes in any kitchen get a workable day, or the same reason as with n
     == schedule.schedule(orders, pots, ingredients).map(it => (it.order, it.obstacle))
   expect_workable(timed.cards(cookings), pots, day)
 }
+
+test "the largest figures make a workable day, however long" {
+  set_time_limit(120s)
+  (fires, count) = each((1, 1), (1, 99), (99, 99))
+  day = Day { serving_hour: 0, fires: plan.Fires(fires), washing: 120 }
+  pots = [Pot { id: 1, name: "Vat", litres: 1000, fill_line: 100, count: plan.PotCount(count) }]
+  dish = Dish { id: 1, name: "Ewa", recipe: Recipe { minutes: 720, keeps: 72 } }
+  cards =
+    timed.cards(timed.plan_day(List.filled(5, Order { dish, servings: 600_000 }), pots, [], day))
+  expect cards.size == 1000
+  expect times(cards[0]).starts
+    == if count == 1 { 120 - 1000 * 840 } else if fires == 1 { -1000 * 720 } else { 120 - 11 * 840 }
+  expect_workable(cards, pots, day)
+}
