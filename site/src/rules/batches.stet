@@ -81,7 +81,7 @@ pub fn capacity(pot: Pot, recipe: Recipe) -> Size {
   pot.litres.units * pot.fill_line * (100 - recipe.cooking_loss) / (recipe.portion_ml * 100)
 }
 
-fn can_cook(pot: Pot, recipe: Recipe) -> Bool {
+pub fn can_cook(pot: Pot, recipe: Recipe) -> Bool {
   pot.count > 0 and pot.vessel == recipe.vessel and capacity(pot, recipe) > 0
 }
 

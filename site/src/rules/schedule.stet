@@ -25,7 +25,7 @@ spec fn has_right_obstacle(cooking: Cooking, pots: [Pot], ingredients: [Ingredie
   }
 }
 
-spec fn is_sound(cooking: Cooking, pots: [Pot], ingredients: [Ingredient]) -> Bool {
+pub spec fn is_sound(cooking: Cooking, pots: [Pot], ingredients: [Ingredient]) -> Bool {
   cooked = cooking.batches.sum(batch => batch.servings)
   recipe = cooking.order.dish.recipe
   has_right_obstacle(cooking, pots, ingredients)
@@ -39,7 +39,7 @@ spec fn is_sound(cooking: Cooking, pots: [Pot], ingredients: [Ingredient]) -> Bo
     }
 }
 
-spec fn all_batches(cookings: [Cooking]) -> [Batch] {
+pub spec fn all_batches(cookings: [Cooking]) -> [Batch] {
   cookings.flat_map(cooking => cooking.batches)
 }
 
@@ -49,6 +49,7 @@ pub fn schedule(orders: [Order], pots: [Pot], ingredients: [Ingredient]) -> List
   claim every at, cooking in result { identical(cooking.order, orders[at]) }
   claim every cooking in result { is_sound(cooking, pots, ingredients) }
   claim batches.are_in_turn(all_batches(result))
+  claim every batch in all_batches(result) { batch.slot is :turn(_) }
 
   var cookings = List<Cooking>(), turns = Turns()
   for order in orders {
@@ -136,7 +137,7 @@ pub spec fn on_cards(dish_id: Int, cards: [Potful]) -> Int {
   cards.sum(card => if card.order.dish.id == dish_id { card.batch.servings } else { 0 })
 }
 
-spec fn in_batches(dish_id: Int, cookings: [Cooking]) -> Int {
+pub spec fn in_batches(dish_id: Int, cookings: [Cooking]) -> Int {
   cookings.sum(cooking => if cooking.order.dish.id == dish_id {
     cooking.batches.sum(batch => batch.servings)
   } else {
@@ -178,7 +179,7 @@ pub fn Potful.pot_litres(self) -> Millionths { one * @batch.pot.litres.units / 1
 pub fn Potful.percent_full(self) -> Int { Int(@litres() * 100 / @pot_litres()) }
 
 // Each card is safe, and a dish that can be cooked has all of its servings on its cards.
-spec fn are_right(
+pub spec fn are_right(
   cards: [Potful],
   orders: [Order],
   pots: [Pot],
@@ -190,7 +191,6 @@ spec fn are_right(
     and (every dish_id: Int {
       on_cards(dish_id, cards) == to_cook(dish_id, orders, pots, ingredients)
     })
-    and cards.all_distinct(card => (card.batch.pot.id, card.batch.turn()))
 }
 
 spec fn to_cook(dish_id: Int, orders: [Order], pots: [Pot], ingredients: [Ingredient]) -> Int {
@@ -204,7 +204,11 @@ spec fn to_cook(dish_id: Int, orders: [Order], pots: [Pot], ingredients: [Ingred
 // From the orders to the cards that the cooks are handed.
 pub proof fn cards_keep_the_rules(orders: [Order], pots: [Pot], ingredients: [Ingredient]) {
   claim if schedule(orders, pots, ingredients) returns cookings {
-    if potfuls(cookings) returns cards { are_right(cards, orders, pots, ingredients) }
+    if potfuls(cookings) returns cards {
+      are_right(cards, orders, pots, ingredients)
+        and cards.all_distinct(card => (card.batch.pot.id, card.batch.turn()))
+        and every card in cards { card.batch.slot is :turn(_) }
+    }
   }
 }
 
@@ -213,7 +217,7 @@ spec fn called_for(uses: [Use], ingredients: [Ingredient]) -> Int {
   uses.sum(use => use.amount() * room.bulk_of_one(use.line, ingredients))
 }
 
-spec fn is_under_the_line(card: Potful, ingredients: [Ingredient]) -> Bool {
+pub spec fn is_under_the_line(card: Potful, ingredients: [Ingredient]) -> Bool {
   fill_ml = card.batch.pot.litres.units * card.batch.pot.fill_line
   called_for(card.uses(), ingredients) <= fill_ml * 3_000_000
 }
@@ -239,7 +243,7 @@ proof fn lines_scale(uses: [Use], wanted_ml: Int, yield_ml: Int, ingredients: [I
   }
 }
 
-proof fn safe_card_is_under_the_line(card: Potful, ingredients: [Ingredient]) {
+pub proof fn safe_card_is_under_the_line(card: Potful, ingredients: [Ingredient]) {
   require has_room(card.order.dish.recipe, ingredients) and card.batch.servings > 0
   require batches.fits(card.batch.servings, card.order.dish.recipe, card.batch.pot)
   claim is_under_the_line(card, ingredients)

@@ -7,6 +7,22 @@ import ./room
 import ./schedule { Cooking, Potful }
 import ./servings { Order }
 
+// No fire or pot is wanted for two things in any one minute.
+spec fn never_clash(all: [Batch], day: Day) -> Bool {
+  every kind: Kind {
+    every number: Int {
+      every minute: Int {
+        all.count(batch => bookings.wants(batch, kind, number, minute, day)) <= 1
+      }
+    }
+  }
+}
+
+spec fn is_sound(cooking: Cooking, pots: [Pot], ingredients: [Ingredient], day: Day) -> Bool {
+  schedule.is_sound(cooking, pots, ingredients)
+    and every batch in cooking.batches { bookings.is_booked(batch, cooking.order.dish.recipe, day) }
+}
+
 // The dishes that keep least choose first. The answer is in the order of the menu all the same.
 pub fn plan_day(
   orders: [Order],
@@ -14,13 +30,74 @@ pub fn plan_day(
   ingredients: [Ingredient],
   day: Day,
 ) -> List<Cooking> {
+  claim result.size == orders.size
+  claim every at, cooking in result { identical(cooking.order, orders[at]) }
+  claim every cooking in result { is_sound(cooking, pots, ingredients, day) }
+  claim never_clash(schedule.all_batches(result), day)
+
   var cookings = orders.map(order => Cooking { order }), diary = Diary()
   choosers = List.filled_by(orders.size, at => at).sorted_by(at => orders[at].dish.recipe.keeps)
-  for at in choosers {
+  for done, at in choosers {
+    invariant cookings.size == orders.size
+    invariant every place, cooking in cookings {
+      identical(cooking.order, orders[place])
+        and if choosers[..done].has(place) {
+          is_sound(cooking, pots, ingredients, day)
+        } else {
+          cooking.batches.size == 0
+        }
+    }
+
+    invariant is_diary_of(cookings, diary, day)
+
     cookings[at] = cook(edit diary, orders[at], pots, ingredients, day)
   }
 
+  proof none_clash(cookings, diary, day)
   cookings
+}
+
+// The diary has just what these dishes have booked.
+spec fn is_diary_of(cookings: [Cooking], diary: Diary, day: Day) -> Bool {
+  every kind: Kind {
+    every number: Int {
+      every minute: Int {
+        diary.uses(kind, number, minute) == cookings.sum(
+          it => it.batches.count(batch => bookings.wants(batch, kind, number, minute, day))
+        )
+      }
+    }
+  }
+}
+
+// A diary never has two things in one minute.
+proof fn none_clash(cookings: [Cooking], diary: Diary, day: Day) {
+  require is_diary_of(cookings, diary, day)
+  claim never_clash(schedule.all_batches(cookings), day)
+
+  prove every kind: Kind {
+    every number: Int {
+      every minute: Int {
+        schedule.all_batches(cookings)
+            .count(batch => bookings.wants(batch, kind, number, minute, day))
+          == diary.uses(kind, number, minute)
+      }
+    }
+  } by {
+    counts_add_up(cookings, kind, number, minute, day)
+  }
+}
+
+proof fn counts_add_up(cookings: [Cooking], kind: Kind, number: Int, minute: Int, day: Day) {
+  claim schedule.all_batches(cookings)
+      .count(batch => bookings.wants(batch, kind, number, minute, day))
+    == cookings.sum(
+      it => it.batches.count(batch => bookings.wants(batch, kind, number, minute, day))
+    )
+
+  if cookings.size > 0 {
+    counts_add_up(cookings[..cookings.size - 1], kind, number, minute, day)
+  }
 }
 
 fn cook(
@@ -30,6 +107,9 @@ fn cook(
   ingredients: [Ingredient],
   day: Day,
 ) -> Cooking {
+  claim identical(result.order, order) and is_sound(result, pots, ingredients, day)
+  claim bookings.are_entered(result.batches, old diary, diary, day)
+
   least = room.least_room(order.dish.recipe, ingredients)
   if least > order.dish.recipe.litres.units {
     return Cooking { order, obstacle: :too_little_room(least) }
@@ -44,7 +124,47 @@ fn cook(
 
 // Returns all the cards for the party, in order of starting and then of fire.
 pub fn cards(cookings: [Cooking]) -> List<Potful> {
+  claim every card in result {
+    any cooking in cookings {
+      identical(card.order, cooking.order) and cooking.batches.has(card.batch)
+    }
+  }
+
+  claim is_permutation(result.map(card => card.batch), schedule.all_batches(cookings))
+  claim every dish_id: Int {
+    schedule.on_cards(dish_id, result) == schedule.in_batches(dish_id, cookings)
+  }
+
   schedule.potfuls(cookings).sorted_by(card => card.batch.place())
+}
+
+// From the orders to the cards that the cooks are handed.
+pub proof fn cards_keep_the_rules(
+  orders: [Order],
+  pots: [Pot],
+  ingredients: [Ingredient],
+  day: Day,
+) {
+  claim if plan_day(orders, pots, ingredients, day) returns cookings {
+    if cards(cookings) returns all {
+      schedule.are_right(all, orders, pots, ingredients)
+        and never_clash(all.map(card => card.batch), day)
+        and every card in all {
+          bookings.is_booked(card.batch, card.order.dish.recipe, day)
+            and schedule.is_under_the_line(card, ingredients)
+        }
+    }
+  }
+
+  if plan_day(orders, pots, ingredients, day) returns cookings {
+    if cards(cookings) returns all {
+      prove schedule.are_right(all, orders, pots, ingredients)
+      prove never_clash(all.map(card => card.batch), day)
+      prove every card in all { schedule.is_under_the_line(card, ingredients) } by {
+        schedule.safe_card_is_under_the_line(card, ingredients)
+      }
+    }
+  }
 }
 
 // The cards for each fire that's used, in the order given, and last those that need no fire.

@@ -18,7 +18,11 @@ pub view PotCard(potful: Potful) {
     </header>
     <CardTimes potful={potful}/>
     <div class="vessel">
-      <PotDrawing pot={batch.pot} percent_full={potful.percent_full()} is_on_fire={dish.recipe.needs_fire}/>
+      <PotDrawing
+        pot={batch.pot}
+        percent_full={potful.percent_full()}
+        is_on_fire={dish.recipe.needs_fire}
+      />
       <ul class="facts">
         <li><b class="servings">{batch.servings.with_noun("serving")}</b></li>
         <li><b>{batch.pot_name()}</b></li>
