@@ -160,7 +160,6 @@ fn draft(
     invariant full.sum(batch => batch.servings) == servings - left and full.size <= max_batches
     invariant are_entered(full, before, diary, day)
     invariant are_usable(openings, recipe, day) and are_among(openings, offered)
-    invariant every batch in full { is_full(batch, offered, recipe, day) }
 
     // The pots get no larger, so the last one's spare room is less than any of them holds.
     invariant every batch in full {

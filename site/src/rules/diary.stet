@@ -76,6 +76,8 @@ fn insert_in_order(edit spans: List<Span>, span: Span) {
   }
 
   at = spans.partition_point(it => it.ends() <= span.starts)
+
+  // It goes after all that have ended, and so before all the rest.
   prove every before in 0..at { spans[before].ends() <= span.starts }
   prove every after in at..spans.size { span.ends() <= spans[after].starts }
   spans.insert(at, span)

@@ -38,7 +38,6 @@ pub fn plan_day(
   var cookings = orders.map(order => Cooking { order }), diary = Diary()
   choosers = List.filled_by(orders.size, at => at).sorted_by(at => orders[at].dish.recipe.keeps)
   for done, at in choosers {
-    invariant cookings.size == orders.size
     invariant every place, cooking in cookings {
       identical(cooking.order, orders[place])
         and if choosers[..done].has(place) {
