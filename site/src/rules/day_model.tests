@@ -2,6 +2,7 @@
 import ./batches { Booking }
 import ./bookings { Day }
 import ./plan { Dish, Ingredient, Pot, Recipe, Vessel }
+import ./random_edits { Step, example_after }
 import ./schedule { Potful }
 import ./servings { Order }
 import ./timed
@@ -180,4 +181,33 @@ test "the largest figures make a workable day, however long" {
   expect times(cards[0]).starts
     == if count == 1 { 120 - 1000 * 840 } else if fires == 1 { -1000 * 720 } else { 120 - 11 * 840 }
   expect_workable(cards, pots, day)
+}
+
+test "whatever she does to the example, its day is workable, and just what waits too long is flagged" (
+  steps: List<Step>,
+) {
+  party = example_after(steps)
+  day = bookings.day_of(party) else return
+  cookings = timed.plan_day(servings.orders(party), party.pots, party.ingredients, day)
+  cards = timed.cards(cookings)
+  expect_workable(cards, party.pots, Day {
+    serving_hour: party.serving_hour else 0,
+    fires: party.fires,
+    washing: party.washing,
+  })
+
+  for cooking in cookings {
+    waits = cards
+      .filter(card => card.order == cooking.order)
+      .map(card => day.serving_hour - times(card).ends)
+    too_long = waits.filter(wait => wait * 10 > cooking.order.dish.recipe.keeps.units * 60)
+    expect timed.worst_wait(cooking, day) == too_long.max()
+  }
+}
+
+test "the timetable has each card once, under its own fire" (drawn: Drawn) {
+  cards = drawn.cards()
+  fires: List<Int?> = [1, 2, 3, 4, none]
+  expected = fires.map(fire => (fire, cards.filter(card => times(card).fire == fire)))
+  expect timed.by_fire(cards) == expected.filter(((_, own)) => not own.is_empty())
 }

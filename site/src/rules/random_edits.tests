@@ -2,8 +2,7 @@
 import ../example
 import ./edits
 import ./plan {
-  Amount, Appetite, FillLine, Guests, Helpings, Ingredient, Litres, Loss, Naira, Plan, Portion,
-  PotCount, Stock, Unit, Vessel,
+  Amount, Appetite, CookingMinutes, FillLine, Fires, Guests, Helpings, Ingredient, KeepingHours, Litres, Loss, Naira, Plan, Portion, PotCount, Stock, TimeOfDay, Unit, Vessel, WashingMinutes,
 }
 
 // With few ids, steps often meet on the same thing.
@@ -44,6 +43,9 @@ pub type Step =
   | set_appetite(dish: Id, group: Id, appetite: Appetite)
   | set_cooking_loss(Id, Loss)
   | set_recipe(Id, Vessel, Litres, Portion)
+  | set_timing(Id, CookingMinutes, KeepingHours, needs_fire: Bool)
+  | set_serving_hour(TimeOfDay?)
+  | set_kitchen(Fires, WashingMinutes)
   | add_line(Id, Food, Amount, Word)
   | add_pot(Litres)
   | remove_pot(Id)
@@ -90,6 +92,11 @@ pub fn apply(edit party: Plan, step: Step) {
       (dish.recipe.vessel, dish.recipe.litres, dish.recipe.portion_ml) =
         (vessel, litres, portion_ml)
     }
+    :set_timing(id, minutes, keeps, needs_fire) => if edit party.dish(id) is some(dish) {
+      (dish.recipe.minutes, dish.recipe.keeps, dish.recipe.needs_fire) = (minutes, keeps, needs_fire)
+    }
+    :set_serving_hour(hour) => party.serving_hour = hour
+    :set_kitchen(fires, washing) => (party.fires, party.washing) = (fires, washing)
     :add_line(id, food, amount, measure) =>
       edits.add_line(edit party, id, food.label, amount, measure.text)
     :add_pot(litres) => {
