@@ -1,8 +1,8 @@
 # Party Pots
 
 A page for a Lagos caterer. She says who's coming and what they like, and it gives her a card for
-each potful and a market list in bags, baskets, paint buckets and her own measures. It has no
-server, and keeps her plan in the browser.
+each potful, a timetable for her fires, and a market list in bags, baskets, paint buckets and her own
+measures. It has no server, and keeps her plan in the browser.
 
 It's written in Stet, whose pages are experimental. It has only been tried in Chromium.
 
@@ -34,12 +34,14 @@ It opens on an example party of six hundred, whose sizes and prices are made up.
 and see that the rice still comes to 568 servings.
 
 1. **Menu.** Enter the guest groups, each course's servings per guest, and each group's appetite for
-   each dish, from 0 to 10.
+   each dish, from 0 to 10. Give the serving hour, here or above the cards.
 2. **Recipes.** Write each at any size. Say how much room it takes in the pot, how much is lost in
-   cooking, and how big a serving is.
-3. **Kitchen.** List your pots. Click an ingredient for its measures, prices, trimming loss and stock.
+   cooking, and how big a serving is. Say how long a potful takes and keeps, and if it needs no fire.
+3. **Kitchen.** Give your fires and the time to wash a pot, and list your pots. Click an ingredient for
+   its measures, prices, trimming loss and stock.
 4. **Pot cards.** Print them, and hand one to each cook.
-5. **Market.** Tick things off, print the list, or copy it as a message.
+5. **Timetable.** Print what's on each fire and when, and pin it up.
+6. **Market.** Tick things off, print the list, or copy it as a message.
 
 Each entry is saved as she finishes it, and can be undone until the page is reloaded or another tab
 changes the plan. The browser holds one party at a time, so use **File** to keep others.
@@ -64,6 +66,8 @@ With no serving hour, the cards come in rounds. With one, each has a fire and it
   gets one flag. Waiting exactly that long is allowed.
 - **The page doesn't look for the shortest day.** Each dish takes what suits it best in its turn, so
   another plan may start later, or avoid a flag.
+- An older plan or file opens with no serving hour, 4 fires and 15 minutes' washing, and each of its
+  dishes takes 60 minutes and keeps 4 hours. "New party, same kitchen" clears only the hour of these.
 
 ## The rules that it keeps
 
@@ -78,10 +82,10 @@ the largest numbers don't overflow, and that choosing the pots doesn't panic, is
 - Proved: each dish is ordered for just the sum of its own shares, and not at all if that's 0.
 - Only tested: which dish gets an odd serving, and that the orders follow the menu.
 
-**No batch overfills its pot** (room.stet, batches.stet, schedule.stet).
+**No batch overfills its pot** (room.stet, batches.stet, schedule.stet, timed.stet), with times or without.
 - Proved: every card is for a pot that she owns, of the right kind, isn't empty, and is within the
-  fill line before anything boils away, going by the room that its recipe says it takes. No two cards
-  have the same pot in the same round.
+  fill line before anything boils away, going by the room that its recipe says it takes. In rounds, no
+  two cards have the same pot in the same round.
 - Proved: the ingredients on a card are within the fill line too, going by the least room that each
   measure takes. What a litre, a kilo or her own measure takes is only tested.
 - Proved: a dish's cards add up to its servings, or else it has none and gets a warning. That happens
@@ -91,6 +95,19 @@ the largest numbers don't overflow, and that choosing the pots doesn't panic, is
 - Only tested: that Recipes and Market warn about room too, which pots are chosen, that they're filled
   evenly, the order of the cards, that her edits never give two pots one name on the cards, and the
   percentage that the drawing shows.
+
+**No fire or pot is wanted twice, and every potful is ready in time** (diary.stet, bookings.stet,
+timed.stet).
+- Proved: with a serving hour, no fire and no pot is on two cards in any minute, counting the washing
+  after each potful. Each card's pot and fire are among those that she has, and it has no fire just
+  when its dish needs none.
+- Proved: each card has all of its recipe's minutes, and comes off by the serving hour.
+- Proved: a potful is marked just when it waits longer than its dish keeps, and a dish has a flag just
+  when one of its potfuls does. The wait that's worked out for the flag is the dish's longest.
+- Proved: a dish has no timed potful that its others had room for.
+- Only tested, against a plain reading of the rules (rules/day_model.tests): that no potful could go on
+  later, that what keeps least chooses first, the order of the cards, and that the timetable has each
+  under its fire. Reading and writing a time is only tested too.
 
 **Ingredients are added across all dishes before being rounded up** (needs.stet, market.stet,
 buying.stet).
@@ -137,8 +154,14 @@ The tests also edit whole plans at random, and compare their servings and lists 
 
 - A group's servings of a course are rounded up to a whole one. The odd serving of a tie goes to the
   earlier dish. A group that scores every dish 0 shares them equally, and the page says so.
-- Dishes take their pots in the order of the menu, and a dish's pots are filled evenly. That isn't
-  always the fewest rounds, and it assumes a fire for each pot.
+- In rounds, dishes take their pots in the order of the menu, and a dish's pots are filled evenly. That
+  isn't always the fewest rounds, and it assumes a fire for each pot.
+- With times, a dish looks for the latest start that it can get, taking the largest pots that are free
+  from then on. So it may use three smaller pots sooner than wait for two large ones.
+- Pots are of one size if they have the same kind, litres and fill line, whatever their names.
+- The serving hour is typed as "2 pm", "2:30 pm" or "14:30". With no am or pm it needs two digits for
+  the hour, and is on the 24-hour clock. So "2:30" is refused, and "02:30" is at night. Clocks never change.
+- The timetable leaves out a fire that has nothing on it. Kitchen shows the flags for long waits too.
 - A dish may take up to 200 potfuls. If her small pots would take more, it waits for those that are
   large enough to cook it in 200.
 - Measures belong to an ingredient, and a volume never becomes a weight unless she says how.
@@ -158,6 +181,7 @@ The tests also edit whole plans at random, and compare their servings and lists 
   figures that she saw, and hasn't lost all of its parts. So if the other tab changed the Elders' number,
   her edit to Elders is refused, and she can make it again. A thing that was made again exactly as it
   was passes for the same. Removing a course is refused if it has a dish that she didn't see there.
+  The fires and the washing time count as one thing's figures, and the serving hour as another's.
 - When such a tab's edit isn't refused, she's asked to check it. It does nothing if a pot's, an
   ingredient's or a measure's name has been taken, or a recipe now uses the ingredient that she removed.
 - When a tab learns that another has removed or renamed something, a half-made entry for it is dropped.
