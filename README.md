@@ -102,8 +102,8 @@ timed.stet).
   after each potful. Each card's pot and fire are among those that she has, and it has no fire just
   when its dish needs none.
 - Proved: each card has all of its recipe's minutes, and comes off by the serving hour.
-- Proved: a potful is marked just when it waits longer than its dish keeps, and a dish has a flag just
-  when one of its potfuls does. The wait that's worked out for the flag is the dish's longest.
+- Proved: a potful is marked just when it waits longer than its dish keeps, and a dish is flagged for
+  that just when one of its potfuls is. The wait that's worked out for the flag is the dish's longest.
 - Proved: a dish has no timed potful that its others had room for.
 - Only tested, against a plain reading of the rules (rules/day_model.tests): that no potful could go on
   later, that what keeps least chooses first, the order of the cards, and that the timetable has each
@@ -157,10 +157,10 @@ The tests also edit whole plans at random, and compare their servings and lists 
 - In rounds, dishes take their pots in the order of the menu, and a dish's pots are filled evenly. That
   isn't always the fewest rounds, and it assumes a fire for each pot.
 - With times, a dish looks for the latest start that it can get, taking the largest pots that are free
-  from then on. So it may use three smaller pots sooner than wait for two large ones.
+  from then on. So it may use three smaller pots, if two large ones would mean starting earlier.
 - Pots are of one size if they have the same kind, litres and fill line, whatever their names.
 - The serving hour is typed as "2 pm", "2:30 pm" or "14:30". With no am or pm it needs two digits for
-  the hour, and is on the 24-hour clock. So "2:30" is refused, and "02:30" is at night. Clocks never change.
+  the hour, and is on the 24-hour clock. So "2:30" is refused, and "02:30" is at night.
 - The timetable leaves out a fire that has nothing on it. Kitchen shows the flags for long waits too.
 - A dish may take up to 200 potfuls. If her small pots would take more, it waits for those that are
   large enough to cook it in 200.
