@@ -2,7 +2,8 @@
 import ../example
 import ./edits
 import ./plan {
-  Amount, Appetite, CookingMinutes, FillLine, Fires, Guests, Helpings, Ingredient, KeepingHours, Litres, Loss, Naira, Plan, Portion, PotCount, Stock, TimeOfDay, Unit, Vessel, WashingMinutes,
+  Amount, Appetite, CookingMinutes, FillLine, Fires, Guests, Helpings, Ingredient, KeepingHours,
+  Litres, Loss, Naira, Plan, Portion, PotCount, Stock, TimeOfDay, Unit, Vessel, WashingMinutes,
 }
 
 // With few ids, steps often meet on the same thing.
@@ -93,7 +94,8 @@ pub fn apply(edit party: Plan, step: Step) {
         (vessel, litres, portion_ml)
     }
     :set_timing(id, minutes, keeps, needs_fire) => if edit party.dish(id) is some(dish) {
-      (dish.recipe.minutes, dish.recipe.keeps, dish.recipe.needs_fire) = (minutes, keeps, needs_fire)
+      (dish.recipe.minutes, dish.recipe.keeps, dish.recipe.needs_fire) =
+        (minutes, keeps, needs_fire)
     }
     :set_serving_hour(hour) => party.serving_hour = hour
     :set_kitchen(fires, washing) => (party.fires, party.washing) = (fires, washing)
