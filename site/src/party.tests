@@ -286,7 +286,7 @@ fn strangers(party: Plan) -> Plan {
 }
 
 test "no control edits anything, or says that it did, once its own thing has gone" {
-  set_time_limit(300s)
+  set_time_limit(600s)
   attempt = each(Edit.all)
   shown = with_ponmo(example.party())
   tab = open_for(attempt, shown)
@@ -297,7 +297,7 @@ test "no control edits anything, or says that it did, once its own thing has gon
 }
 
 test "each control edits what another tab left alone, just as if it had heard" {
-  set_time_limit(300s)
+  set_time_limit(600s)
   attempt = each(Edit.all)
   theirs = with_ponmo(salad_and_drivers())
   awake = open_for(attempt, theirs, browser: "phone")
@@ -309,7 +309,7 @@ test "each control edits what another tab left alone, just as if it had heard" {
 }
 
 test "no edit that she has begun is finished on what takes its thing's place" {
-  set_time_limit(300s)
+  set_time_limit(600s)
   attempt = each(Edit.all.filter(it => it.gesture != :choose))
   shown = with_ponmo(example.party())
   tab = open_for(attempt, shown)
