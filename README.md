@@ -27,6 +27,13 @@ It's written in Stet, whose pages are experimental. It has only been tried in Ch
   prices make buckets cheaper.
 - **A sleeping tab's edit is refused if another tab changed that thing's own figures,** and **a plan in
   the browser opens even with both "Onions" and "onion".** There's more on both below.
+  The fires and the washing time count as one thing's figures, and the serving hour as another's.
+- **With times, a dish looks for the latest start that it can get,** taking the largest pots that are
+  free from then on. So it may use three smaller pots, if two large ones would mean starting earlier.
+- **Pots are of one size** if they have the same kind, litres and fill line, whatever their names.
+- **The serving hour is typed** as "2 pm", "2:30 pm" or "14:30". With no am or pm it needs two digits
+  for the hour, and is on the 24-hour clock. So "2:30" is refused, and "02:30" is at night.
+- **The timetable leaves out a fire that has nothing on it.** Kitchen shows the flags for long waits too.
 
 ## Using it
 
@@ -68,6 +75,25 @@ With no serving hour, the cards come in rounds. With one, each has a fire and it
   another plan may start later, or avoid a flag.
 - An older plan or file opens with no serving hour, 4 fires and 15 minutes' washing, and each of its
   dishes takes 60 minutes and keeps 4 hours. "New party, same kitchen" clears only the hour of these.
+
+## How the cards are rounded
+
+A card has amounts that a cook can measure, with times or in rounds. The recipes, servings, pots, times
+and market list all go by the exact amounts.
+
+- An amount that the card shows in kilos, grams, litres, centilitres or millilitres stays as it is. So
+  does any amount under 1.
+- Any other goes in quarters from 1 to 10, as in "2¾ bottles", and in whole ones from 10 up, whether or
+  not its measure has a conversion. A piece, or a measure that holds exactly one piece, goes in whole
+  ones from 1 up.
+- It takes the nearest such figure, and a tie goes up.
+- **It goes down instead if going up would take the card's ingredients over the pot's fill line.** They
+  count for the same room as in a recipe, so pieces and unsized measures always take the nearest. If
+  there's room for only some to go up, the recipe's earlier lines get it.
+- The weight, volume or count beside an amount is that of the rounded amount.
+
+**The cards can add up to a little more or less than the list,** by under one step for each line of
+each card. So if the list has almost nothing spare of something, the cooks may run short of it.
 
 ## The rules that it keeps
 
@@ -156,18 +182,17 @@ The tests also edit whole plans at random, and compare their servings and lists 
   earlier dish. A group that scores every dish 0 shares them equally, and the page says so.
 - In rounds, dishes take their pots in the order of the menu, and a dish's pots are filled evenly. That
   isn't always the fewest rounds, and it assumes a fire for each pot.
-- With times, a dish looks for the latest start that it can get, taking the largest pots that are free
-  from then on. So it may use three smaller pots, if two large ones would mean starting earlier.
-- Pots are of one size if they have the same kind, litres and fill line, whatever their names.
-- The serving hour is typed as "2 pm", "2:30 pm" or "14:30". With no am or pm it needs two digits for
-  the hour, and is on the 24-hour clock. So "2:30" is refused, and "02:30" is at night.
-- The timetable leaves out a fire that has nothing on it. Kitchen shows the flags for long waits too.
 - A dish may take up to 200 potfuls. If her small pots would take more, it waits for those that are
   large enough to cook it in 200.
 - Measures belong to an ingredient, and a volume never becomes a weight unless she says how.
+- Spoons of something that's added up in litres are shown in ml or litres, so they aren't rounded. Spoons
+  of anything else are.
+- "Millilitre", "centilitre", "gramme", "kilogramme", "gm" and "ltr" aren't rounded on a card, though
+  they have no conversion unless she gives one.
 - The list buys the largest measures first, and rounds up to the smallest. It rounds up to a larger
   one when her prices make that cheaper.
-- An amount that isn't a whole number of market measures is shown to the nearest three figures.
+- An amount is shown to the nearest three figures, unless it's a whole number of market measures or is
+  rounded on a card.
 - A tick on the list lapses when what the list says to buy of that item changes.
 - Capitals, extra spaces and the usual plurals make no difference to a name. If a saved plan has two
   spellings of one, each keeps its own sizes and prices.
@@ -181,7 +206,6 @@ The tests also edit whole plans at random, and compare their servings and lists 
   figures that she saw, and hasn't lost all of its parts. So if the other tab changed the Elders' number,
   her edit to Elders is refused, and she can make it again. A thing that was made again exactly as it
   was passes for the same. Removing a course is refused if it has a dish that she didn't see there.
-  The fires and the washing time count as one thing's figures, and the serving hour as another's.
 - When such a tab's edit isn't refused, she's asked to check it. It does nothing if a pot's, an
   ingredient's or a measure's name has been taken, or a recipe now uses the ingredient that she removed.
 - When a tab learns that another has removed or renamed something, a half-made entry for it is dropped.
