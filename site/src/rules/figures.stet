@@ -1,6 +1,6 @@
 // Writes quantities as a cook would read them. Nothing is ever worked out from these roundings.
 import unicode
-import ./needs { Millionths, one }
+import ./needs { Millionths, one, quarter }
 import ./plan { Unit }
 import ./words { plural }
 
@@ -21,8 +21,17 @@ pub fn number(value: Millionths) -> Text {
 }
 
 // So many of a measure, as in "2.5 dericas", or "2 × 1/2 bag" if its name could run into the count.
-pub fn counted(value: Millionths, measure: Str) -> Text {
-  shown = number(value)
+pub fn counted(value: Millionths, measure: Str) -> Text { with_measure(number(value), measure) }
+
+// The same for a whole number of quarters from 1 up, as in "2½ dericas".
+pub fn in_quarters(value: Millionths, measure: Str) -> Text {
+  require value >= one and value % quarter == 0
+
+  fraction = ["", "¼", "½", "¾"][Int(value % one / quarter)]
+  with_measure("{whole(value / one)}{fraction}", measure)
+}
+
+fn with_measure(shown: Str, measure: Str) -> Text {
   if unicode.split_prefix_where(measure, unicode.is_letter).0.is_empty() {
     return "{shown} × {measure}"
   }

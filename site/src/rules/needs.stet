@@ -8,6 +8,7 @@ import ./servings { Order }
 pub type Millionths = i128
 
 pub const one: Millionths = 1_000_000
+pub const quarter: Millionths = 250_000
 
 // One line of a recipe, in a dish that's being cooked.
 pub data Use { order: Order, line: Line }
