@@ -28,6 +28,15 @@ pub fn standard_unit(name: Str) -> Unit? {
   Unit.all.first_where(unit => standard_size(name, unit) is not none)
 }
 
+// The longer spellings have no standard size, but a cook would still read them off scales or a jug.
+const metric_keys = Set.of([
+  "kg", "kilo", "kilogram", "kilogramme", "g", "gm", "gram", "gramme", "l", "ltr", "litre", "liter",
+  "cl", "centilitre", "centiliter", "ml", "millilitre", "milliliter",
+].map(words.key))
+
+// Whether it's a name for kilos, grams, litres, centilitres or millilitres.
+pub fn is_metric(name: Str) -> Bool { metric_keys.has(words.key(name)) }
+
 // How much of the ingredient one of this measure holds, or none if it has no conversion.
 pub fn size_of(ingredient: Ingredient, name: Str) -> Amount? {
   // A size is never made up. It's the standard one, or she gave it for this ingredient.

@@ -9,7 +9,7 @@ pub type Tenths = i128
 // The least room that one of this measure takes, in thirds of a ml. Food is much like water, and a
 // litre of it doesn't weigh a kilo and a half. A litre is a litre, and a kilo a kilo, whatever the
 // ingredient is added up in.
-fn bulk_of(ingredient: Ingredient, measure: Str) -> Size {
+pub fn bulk_of(ingredient: Ingredient, measure: Str) -> Size {
   if standard_size(measure, :litre) is some(litres) { return litres.units * 3 }
   match (ingredient.unit, size_of(ingredient, measure)) {
     (:litre, some(litres)) => litres.units * 3

@@ -3,6 +3,7 @@ import ./batches { Batch, Obstacle, Turns }
 import ./needs { Millionths, Use, one }
 import ./plan { Ingredient, Pot, Recipe }
 import ./room
+import ./rounding { Measured }
 import ./servings { Order }
 
 // How one dish is cooked. If it has an obstacle, it has no batches.
@@ -145,7 +146,7 @@ pub spec fn in_batches(dish_id: Int, cookings: [Cooking]) -> Int {
   })
 }
 
-// The lines on the card, which are for this potful's servings and not the whole dish's.
+// The exact shares of the recipe, which are for this potful's servings and not the whole dish's.
 pub fn Potful.uses(self) -> List<Use> {
   claim result.map(use => use.line) == @order.dish.recipe.lines
   claim every use in result {
@@ -154,6 +155,11 @@ pub fn Potful.uses(self) -> List<Use> {
 
   order = Order { dish: @order.dish, servings: @batch.servings }
   order.dish.recipe.lines.map(line => Use { order, line })
+}
+
+// The lines on the card, as the cook is to measure them.
+pub fn Potful.lines(self, ingredients: [Ingredient]) -> List<Measured> {
+  rounding.measure_out(@uses(), ingredients, @batch.pot.litres.units * @batch.pot.fill_line)
 }
 
 // The room that the food takes at its fullest.
