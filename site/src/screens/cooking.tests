@@ -12,8 +12,8 @@ test "a card has the recipe scaled to its own pot" {
   expect tab.texts(css("[aria-label='Party jollof 2'] .facts li"))
     == ["176 servings", "Big iron pot (no. 2 of 2)", "72.5 of 100 litres", "Serve 350 ml each"]
   expect tab.texts(css("[aria-label='Party jollof 2'] .lines li")) == [
-    "Long-grain rice 18.1 kg 22.6 dericas", "Tomatoes 9.06 kg", "Tatashe 4.53 kg", "Ata rodo 679 g",
-    "Onions 3.4 kg 22.6 bulbs", "Groundnut oil 3.4 litres 4.53 bottles", "Stock cubes 54.4 cubes",
+    "Long-grain rice 18.4 kg 23 dericas", "Tomatoes 9.06 kg", "Tatashe 4.53 kg", "Ata rodo 679 g",
+    "Onions 3.45 kg 23 bulbs", "Groundnut oil 3.38 litres 4½ bottles", "Stock cubes 54 cubes",
   ]
 }
 
@@ -34,7 +34,7 @@ test "the cards add up to the servings on the menu" {
 test "a measure with no conversion is still scaled, and is flagged" {
   tab = open_tab("/?screen=cards")
   expect tab.texts(css("[aria-label='Efo riro 1'] .lines li"))
-    .has("Crayfish no conversion 9.24 handfuls")
+    .has("Crayfish no conversion 9¼ handfuls")
 }
 
 // The pot holds 194 servings of jollof, 205 of fried rice and 200 of pounded yam.

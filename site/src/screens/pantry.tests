@@ -40,7 +40,7 @@ test "recipes follow a renamed measure, unless it was a standard one" {
   enter(tab, "Size of lap", "12")
   tab.visit("/?screen=cards")
   tab.click("Clear the serving hour")
-  expect tab.texts(css(".lines li"))[0] == "Long-grain rice 18.1 kg 22.6 tins"
+  expect tab.texts(css(".lines li"))[0] == "Long-grain rice 18.4 kg 23 tins"
   tab.visit("/?screen=market")
   expect to_buy(tab, "Beef") == ["3 laps"]
 }

@@ -3,7 +3,7 @@ import icons { Icon }
 import ../party
 import ../rules/figures
 import ../rules/measures
-import ../rules/needs { Use }
+import ../rules/rounding { Measured }
 import ../rules/schedule { Potful }
 import ./pot_drawing { PotDrawing }
 import ./times { CardTimes }
@@ -33,7 +33,9 @@ pub view PotCard(potful: Potful) {
       </ul>
     </div>
     <ul class="lines">
-      for use in potful.uses() key use.line.id { <CardLine use={use}/> }
+      for line in potful.lines(party.plan.ingredients) key line.use.line.id {
+        <CardLine line={line}/>
+      }
       if dish.recipe.lines.is_empty() {
         <li class="warning">"Its recipe has no ingredients yet."</li>
       }
@@ -41,20 +43,24 @@ pub view PotCard(potful: Potful) {
   </article>
 }
 
-// Her own measures stay as she wrote them, with the weight beside them for a cook who has scales.
-view CardLine(use: Use) {
-  ingredient = party.plan.ingredient(use.line.ingredient_id) else return
-  as_written = figures.counted(use.amount(), use.line.measure)
+// An amount in her own measure stays in it, with the weight beside them for a cook who has scales.
+view CardLine(line: Measured) {
+  ingredient = party.plan.ingredient(line.use.line.ingredient_id) else return
+  measure = line.use.line.measure
+  as_written = match line.precision {
+    :exact => figures.counted(line.amount, measure)
+    :quarters | :wholes => figures.in_quarters(line.amount, measure)
+  }
 
   <li>
     <span>"{ingredient.name} "</span>
-    match use.quantity(ingredient) {
+    match line.quantity(ingredient) {
       none => {
         <small class="warning"><Icon name={icons.flag}/>"no conversion "</small>
         <b>{as_written}</b>
       }
-      some(quantity) => if measures.standard_size(use.line.measure, ingredient.unit) is none {
-        if quantity != use.amount() {
+      some(quantity) => if measures.standard_size(measure, ingredient.unit) is none {
+        if quantity != line.amount {
           <small class="muted">"{figures.quantity(quantity, ingredient.unit)} "</small>
         }
         <b>{as_written}</b>

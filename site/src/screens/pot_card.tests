@@ -1,0 +1,111 @@
+import test_tabs { BrowserTab, css, open_tab }
+import ../rules/edits
+import ../rules/plan { Amount, Ingredient, Measure, Plan, Pot, Recipe }
+import ./steps { enter, open_plan, rice_for, to_buy }
+
+with test_tabs
+
+fn lines_on(tab: BrowserTab, card: Str) -> List<Text> {
+  tab.texts(css("[aria-label='{card}'] .lines li"))
+}
+
+test "the example's jollof can be measured, and its kilos and grams stay" {
+  tab = open_tab("/?screen=cards")
+  cards = [1, 2, 3].map(number => "Party jollof {number}")
+  servings = cards.flat_map(card => tab.texts(css("[aria-label='{card}'] .servings")))
+  expect lines_on(tab, cards[servings.find("179 servings") else panic("no large card")]) == [
+    "Long-grain rice 18.4 kg 23 dericas", "Tomatoes 9.21 kg", "Tatashe 4.61 kg", "Ata rodo 691 g",
+    "Onions 3.45 kg 23 bulbs", "Groundnut oil 3.38 litres 4½ bottles", "Stock cubes 55 cubes",
+  ]
+
+  expect lines_on(tab, cards[servings.find("66 servings") else panic("no small card")]) == [
+    "Long-grain rice 6.8 kg 8½ dericas", "Tomatoes 3.4 kg", "Tatashe 1.7 kg", "Ata rodo 255 g",
+    "Onions 1.28 kg 8½ bulbs", "Groundnut oil 1.31 litres 1¾ bottles", "Stock cubes 20 cubes",
+  ]
+}
+
+test "so can its dodo and amala, and its day and its list are as they were" {
+  tab = open_tab("/?screen=cards")
+  dodo: List<Text> = ["Plantain 54 fingers", "Groundnut oil 2.06 litres 2¾ bottles"]
+  expect tab.texts(css("[aria-label^='Dodo'] .lines li")).chunks(2).all(card => card == dodo)
+  expect lines_on(tab, "Dodo 1") == dodo
+  expect lines_on(tab, "Amala 1") == ["Yam flour 7.5 kg 3 paint buckets"]
+  expect tab.count(css(".pot-card")) == 15
+  expect tab.texts(css(".start")) == ["The first starts at 8:00 am."]
+  tab.click("Menu")
+  expect tab.texts(css(".outcome b"))[1] == "₦1,135,200 +"
+}
+
+test "cards in rounds are rounded too" {
+  tab = open_tab("/?screen=cards")
+  tab.click("Clear the serving hour")
+  expect tab.texts(css("[aria-label^='Amala'] .lines li"))
+    == List.filled(2, Text("Yam flour 3.75 kg 1½ paint buckets"))
+  egusi = lines_on(tab, "Egusi soup 1")
+  expect [egusi[0], egusi[5], egusi[7]]
+    == ["Egusi 3.75 kg 7½ dericas", "Palm oil 1.88 litres 2½ bottles", "Stock cubes 20 cubes"]
+}
+
+fn sold(name: Str, size: Amount) -> Measure { Measure { id: 1, name, size, is_sold: true } }
+
+// The recipe makes just the 30 servings that are wanted, so a line's exact share is what's written.
+fn one_line(ingredient: Str, amount: Amount, measure: Str) -> Plan {
+  var saved = rice_for(30, 1, 1)
+  saved.ingredients = [
+    Ingredient {
+      id: 1,
+      name: "Crayfish",
+      measures: [sold("paint bucket", 0.8), Measure { id: 2, name: "cup", size: 0.05 }],
+    },
+    Ingredient { id: 2, name: "Eggs", unit: :piece, measures: [sold("crate", 30)] },
+    Ingredient { id: 3, name: "Plantain", unit: :piece, measures: [sold("bunch", 12)] },
+    Ingredient { id: 4, name: "Oil", unit: :litre, measures: [sold("keg", 4)] },
+  ]
+
+  edits.add_line(edit saved, 1, ingredient, amount, measure)
+  saved
+}
+
+test "a card has the rounded amount, and what's beside it agrees" {
+  (ingredient, amount, measure, shown) = each<(Str, Amount, Str, Str)>(
+    ("Crayfish", 1.125, "cup", "62.5 g 1¼ cups"),
+    ("Crayfish", 1.12, "cup", "50 g 1 cup"),
+    ("Crayfish", 9.9, "cup", "500 g 10 cups"),
+    ("Crayfish", 10.4, "cup", "500 g 10 cups"),
+    ("Crayfish", 10.5, "cup", "550 g 11 cups"),
+    ("Crayfish", 0.6, "cup", "30 g 0.6 cups"),
+    ("Crayfish", 0.5, "cup", "25 g 0.5 cups"),
+    ("Eggs", 2.5, "piece", "3 pieces"),
+    ("Eggs", 1.4, "piece", "1 piece"),
+    ("Eggs", 0.4, "piece", "0.4 pieces"),
+    ("Plantain", 2.3, "bunch", "27 pieces 2¼ bunches"),
+    ("Crayfish", 2.52, "litre", "no conversion 2.52 litres"),
+    ("Crayfish", 2.5, "litre", "no conversion 2.5 litres"),
+    ("Crayfish", 2.3, "tbsp", "no conversion 2¼ tbsp"),
+    ("Oil", 2.3, "tbsp", "34.5 ml"),
+  )
+  tab = open_plan("/?screen=cards", one_line(ingredient, amount, measure))
+  expect lines_on(tab, "Rice 1") == ["{ingredient} {shown}"]
+}
+
+test "a measure with no conversion is rounded on the card alone" {
+  tab = open_plan("/?screen=cards", one_line("Crayfish", 3.3, "handful"))
+  expect lines_on(tab, "Rice 1") == ["Crayfish no conversion 3¼ handfuls"]
+  tab.visit("/?screen=recipes")
+  expect tab.value("Amount of Crayfish") == "3.3"
+  tab.visit("/?screen=market")
+  expect to_buy(tab, "Crayfish") == ["3.3 handfuls, no conversion"]
+  expect tab.texts(css(".flag"))
+    == ["Crayfish has no conversion for “handful”, so that isn't counted. 1 handful = kg Save"]
+}
+
+// The nearest figure is 2½ kegs, which is 10 litres.
+test "rounding up never takes a pot over its fill line" {
+  var saved = one_line("Oil", 2.4, "keg")
+  edits.add_line(edit saved, 1, "Water", 0.4, "litre")
+  saved.serving_hour = each(saved.serving_hour, none)
+  (litres, shown) = each<(plan.Litres, Str)>((12.9, "9 litres 2¼ kegs"), (13, "10 litres 2½ kegs"))
+  saved.pots[0].litres = litres
+  tab = open_plan("/?screen=cards", saved)
+  expect lines_on(tab, "Rice 1") == ["Oil {shown}", "Water 400 ml"]
+}
