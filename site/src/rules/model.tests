@@ -1,10 +1,12 @@
 // Compares whole plans with a slow, plain reading of the README, which calls none of the rules.
 import ./buying { Lot }
+import ./edits
 import ./figures
 import ./market
-import ./plan { Course, Dish, Group, Ingredient, Line, Plan }
+import ./plan { Amount, Course, Dish, Group, Ingredient, Line, Plan, Pot }
 import ./random_edits { Step, example_after }
-import ./schedule
+import ./room
+import ./schedule { Potful }
 import ./servings
 import ./wording
 
@@ -192,5 +194,79 @@ test "all that a card calls for fits under its pot's fill line" (steps: List<Ste
     called_for = card.uses().sum(use => use.amount() * thirds_of_ml(use.line, party))
     fill_ml = card.batch.pot.litres.units * card.batch.pot.fill_line
     expect called_for <= fill_ml * 3 * 1_000_000
+    rounded = card.lines(party.ingredients).sum(it => it.amount * thirds_of_ml(it.use.line, party))
+    expect rounded <= fill_ml * 3 * 1_000_000
   }
+}
+
+// The figure at or below the line's share of the recipe, and the nearest one, in millionths.
+fn figures_for(line: Line, card: Potful, party: Plan) -> (i128, i128) {
+  ingredient = party.ingredient(line.ingredient_id) else panic("a line has no ingredient")
+  recipe = card.order.dish.recipe
+
+  // The share is `top / bottom` of the line's measure.
+  top = i128(line.amount.units) * card.batch.servings * recipe.portion_ml
+  bottom = i128(1000) * recipe.litres.units * (100 - recipe.cooking_loss)
+  if top < bottom or singular(line.measure) is "kg" | "g" | "litre" | "ml" {
+    return (top * 1_000_000 / bottom, top * 1_000_000 / bottom)
+  }
+
+  is_piece = singular(line.measure) == "piece"
+    or (ingredient.unit == :piece and thousandths_in(ingredient, line.measure) == 1000)
+  parts: i128 = if is_piece or top >= 10 * bottom { 1 } else { 4 }
+  below = top * parts / bottom
+  is_nearer = top * parts - below * bottom < (below + 1) * bottom - top * parts
+  nearest = if is_nearer { below } else { below + 1 }
+  (below * 1_000_000 / parts, nearest * 1_000_000 / parts)
+}
+
+fn amounts_on(card: Potful, party: Plan) -> List<i128> {
+  lines = card.order.dish.recipe.lines
+  fill_ml = i128(card.batch.pot.litres.units) * card.batch.pot.fill_line
+  var amounts = lines.map(line => figures_for(line, card, party).0)
+  for at, line in lines {
+    var tried = copy amounts
+    tried[at] = figures_for(line, card, party).1
+    bulks = List.filled_by(lines.size, it => tried[it] * thirds_of_ml(lines[it], party))
+    if bulks.sum() <= fill_ml * 3 * 1_000_000 { amounts = tried }
+  }
+
+  amounts
+}
+
+fn expect_cards_agree(party: Plan) {
+  cookings = schedule.schedule(servings.orders(party), party.pots, party.ingredients)
+  for card in schedule.potfuls(cookings) {
+    expect card.lines(party.ingredients).map(it => it.amount) == amounts_on(card, party)
+  }
+}
+
+test "the cards are rounded as the plain model has them" (steps: List<Step>) {
+  expect_cards_agree(example_after(steps))
+}
+
+table Thing | food: Str       | measure: Str {
+  rice      | "Ofada rice"    | "derica"
+  flour     | "Yam flour"     | "paint bucket"
+  oil       | "Groundnut oil" | "bottle"
+  water     | "Water"         | "litre"
+  cube      | "Stock cubes"   | "cube"
+  crayfish  | "Crayfish"      | "handful"
+}
+
+type Few = Amount where it <= 15
+type Tenths = Int where 5 <= it <= 400
+
+// The example's pots have room to spare. Here the recipe has none, and the pots are nearly full.
+test "and so are those of a recipe that fills its pot" (written: List<(Thing, Few)>, size: Tenths) {
+  var party = example_after([])
+  party.courses = [Course { id: 1, name: "Main", dishes: [Dish { id: 1, name: "Stew" }] }]
+  party.pots = [Pot { id: 1, name: "Pot", litres: plan.Litres.units(size * 5), fill_line: 100 }]
+  for (thing, amount) in written[..min(written.size, 8)] {
+    edits.add_line(edit party, 1, thing.food, amount, thing.measure)
+  }
+
+  edit recipe = party.courses[0].dishes[0].recipe
+  recipe.litres = plan.Litres.units(max(1, Int(room.least_room(recipe, party.ingredients))))
+  expect_cards_agree(party)
 }
