@@ -29,10 +29,13 @@ pub fn standard_unit(name: Str) -> Unit? {
 }
 
 // The longer spellings have no standard size, but a cook would still read them off scales or a jug.
-const metric_keys = Set.of([
-  "kg", "kilo", "kilogram", "kilogramme", "g", "gm", "gram", "gramme", "l", "ltr", "litre", "liter",
-  "cl", "centilitre", "centiliter", "ml", "millilitre", "milliliter",
-].map(words.key))
+const metric_keys = Set.of(
+  [
+    "kg", "kilo", "kilogram", "kilogramme", "g", "gm", "gram", "gramme", "l", "ltr", "litre",
+    "liter",
+    "cl", "centilitre", "centiliter", "ml", "millilitre", "milliliter",
+  ].map(words.key)
+)
 
 // Whether it's a name for kilos, grams, litres, centilitres or millilitres.
 pub fn is_metric(name: Str) -> Bool { metric_keys.has(words.key(name)) }

@@ -3,7 +3,7 @@ import ./batches { Batch, Obstacle, Turns }
 import ./needs { Millionths, Use, one }
 import ./plan { Ingredient, Pot, Recipe }
 import ./room
-import ./rounding { Measured }
+import ./rounding { Measured, called_for }
 import ./servings { Order }
 
 // How one dish is cooked. If it has an obstacle, it has no batches.
@@ -159,6 +159,11 @@ pub fn Potful.uses(self) -> List<Use> {
 
 // The lines on the card, as the cook is to measure them.
 pub fn Potful.lines(self, ingredients: [Ingredient]) -> List<Measured> {
+  spec fill_ml = @batch.pot.litres.units * @batch.pot.fill_line
+  claim result.size == @uses().size
+    and every at, line in result { identical(line.use, @uses()[at]) }
+  claim rounding.are_rounded(result, ingredients, fill_ml)
+
   rounding.measure_out(@uses(), ingredients, @batch.pot.litres.units * @batch.pot.fill_line)
 }
 
@@ -218,14 +223,13 @@ pub proof fn cards_keep_the_rules(orders: [Order], pots: [Pot], ingredients: [In
   }
 }
 
-// What these lines of a card take up, in millionths of a third of a ml.
-spec fn called_for(uses: [Use], ingredients: [Ingredient]) -> Int {
-  uses.sum(use => use.amount() * room.bulk_of_one(use.line, ingredients))
-}
-
+// Both the exact shares and the rounded amounts that the cook is given fit.
 pub spec fn is_under_the_line(card: Potful, ingredients: [Ingredient]) -> Bool {
   fill_ml = card.batch.pot.litres.units * card.batch.pot.fill_line
   called_for(card.uses(), ingredients) <= fill_ml * 3_000_000
+    and if card.lines(ingredients) returns lines {
+      rounding.taken_up(lines, ingredients) <= fill_ml * 3_000_000
+    }
 }
 
 // Each line is rounded down, so together they're no more than their share of the recipe's bulk.
