@@ -1,7 +1,7 @@
 import test_tabs { BrowserTab, css, open_tab }
 import ../rules/edits
-import ../rules/plan { Amount, Ingredient, Measure, Plan, Pot, Recipe }
-import ./steps { enter, open_plan, rice_for, to_buy }
+import ../rules/plan { Amount, Ingredient, Measure, Plan, Pot }
+import ./steps { open_plan, rice_for, to_buy }
 
 with test_tabs
 
@@ -108,4 +108,16 @@ test "rounding up never takes a pot over its fill line" {
   saved.pots[0].litres = litres
   tab = open_plan("/?screen=cards", saved)
   expect lines_on(tab, "Rice 1") == ["Oil {shown}", "Water 400 ml"]
+}
+
+// The recipe makes 5 servings, so the card has 10,000 times each line.
+test "the largest amounts can be rounded" {
+  var saved = one_line("Eggs", 10_000, "crate")
+  saved.ingredients[1].measures[0].size = 10_000
+  saved.groups[0].guests = 50_000
+  saved.pots = [Pot { id: 1, name: "Vat", litres: 1000, fill_line: 100 }]
+  edit recipe = saved.courses[0].dishes[0].recipe
+  (recipe.litres, recipe.cooking_loss, recipe.portion_ml) = (0.1, 90, 2)
+  tab = open_plan("/?screen=cards", saved)
+  expect lines_on(tab, "Rice 1") == ["Eggs 1,000,000,000,000 pieces 100,000,000 crates"]
 }
