@@ -95,6 +95,9 @@ and market list all go by the exact amounts.
 **The cards can add up to a little more or less than the list,** by under one step for each line of
 each card. So if the list has almost nothing spare of something, the cooks may run short of it.
 
+**The litres on a card, and its drawing, go by its servings,** and not by the rounded amounts. Rice that's
+rounded up swells by more than the page knows, so leave some pot above the fill line.
+
 ## The rules that it keeps
 
 They're in site/src/rules, which has no vars or views. A proof covers the calls that return. That
@@ -112,15 +115,26 @@ the largest numbers don't overflow, and that choosing the pots doesn't panic, is
 - Proved: every card is for a pot that she owns, of the right kind, isn't empty, and is within the
   fill line before anything boils away, going by the room that its recipe says it takes. In rounds, no
   two cards have the same pot in the same round.
-- Proved: the ingredients on a card are within the fill line too, going by the least room that each
-  measure takes. What a litre, a kilo or her own measure takes is only tested.
+- Proved: the ingredients on a card are within the fill line too, both before and after rounding, going
+  by the least room that each measure takes. What a litre, a kilo or her own measure takes is only tested.
 - Proved: a dish's cards add up to its servings, or else it has none and gets a warning. That happens
   only if its ingredients can't fit its room, no pot of its kind holds a serving, or none could cook it
   in 200 potfuls. The room that's worked out for the warning is the least that would do, to a tenth.
-- Proved: a card has every line of its recipe, scaled to that card's servings, and so are its litres.
+- Proved: a card has every line of its recipe, scaled to that card's servings before it's rounded, and
+  so are its litres.
 - Only tested: that Recipes and Market warn about room too, which pots are chosen, that they're filled
   evenly, the order of the cards, that her edits never give two pots one name on the cards, and the
   percentage that the drawing shows.
+
+**A card's amounts can be measured** (rounding.stet), with times or without.
+- Proved: a rounded amount is in quarters or whole ones as above, is less than one step from the card's
+  exact share of the recipe, and is at least 1. Any other amount is left as it is.
+- Proved: it's the nearest figure, with a tie going up, unless one more step of it would take that card
+  over the fill line.
+- Proved: the weight, volume or count that's worked out for a rounded amount is exactly that amount
+  times its measure's size. The card then shows it to three figures.
+- Only tested: which measures count as kilos, litres and the like, or as one piece, that earlier lines
+  get the room first, and how the amounts are written.
 
 **No fire or pot is wanted twice, and every potful is ready in time** (diary.stet, bookings.stet,
 timed.stet).
@@ -172,9 +186,9 @@ buying.stet).
   gone changes nothing, and the page says so. An edit to what the other tab left alone goes through.
 
 The proofs stop at those functions' answers. Passing them the plan (party.stet), all that the page
-draws, the wording and rounding of its figures, and all editing, saving and undoing, is only tested.
-The tests also edit whole plans at random, and compare their servings and lists with a plain model
-(rules/model.tests).
+draws, how its figures are worded and shortened, and all editing, saving and undoing, is only tested.
+The tests also edit whole plans at random, and compare their servings, lists and cards' amounts with a
+plain model (rules/model.tests).
 
 ## Where the brief was silent
 
