@@ -92,103 +92,112 @@ and market list all go by the exact amounts.
   there's room for only some to go up, the recipe's earlier lines get it.
 - The weight, volume or count beside an amount is that of the rounded amount.
 
-**The cards can add up to a little more or less than the list,** by under one step for each line of
-each card. So if the list has almost nothing spare of something, the cooks may run short of it.
+**The cards can add up to more or less than the list, and nothing flags it.** Each line of each card can
+be off by nearly a quarter or a whole one, so the cooks may run short. Four cards of 1.5 pieces call for
+8, where the list buys 6.
 
 **The litres on a card, and its drawing, go by its servings,** and not by the rounded amounts. Rice that's
 rounded up swells by more than the page knows, so leave some pot above the fill line.
 
 ## The rules that it keeps
 
-They're in site/src/rules, which has no vars or views. A proof covers the calls that return. That
-the largest numbers don't overflow, and that choosing the pots doesn't panic, is only tested.
+"Proved" means that it holds for every plan. "Only tested" means that it held for those that were tried.
+The rules are in site/src/rules, and these limits apply to all of them:
+
+- **The proofs are about the figures that are worked out.** Handing the plan to the rules (party.stet),
+  showing their answers, and all editing, saving and undoing are only tested. So is that the work always
+  finishes without an error, even with the largest numbers.
+- **They start from the figures as saved.** Reading what she types is only tested, and "1/3" is saved
+  as 0.333.
+- **They take measures on trust.** The standard sizes, which names mean kilos, litres or one piece, and
+  which names match, as "Dericas" matches "derica", are only tested.
+- **The servings, a card's litres and the list go by the exact amounts.** Nothing proves that a card's
+  rounded amounts make its servings, or that the list buys enough for them, and either can fall short.
+
+The tests also edit whole plans at random, and compare their servings, lists and cards' amounts with a
+plain model (rules/model.tests).
 
 **Competing dishes share exactly the servings planned for their course** (servings.stet).
 - Proved: the shares add up to the plan for each group, each course and the whole party, as long as
   the course has a dish on the menu. If it has none and has guests to feed, there's a warning.
 - Proved: a group's share of a dish is less than one serving from the exact proportion that its
   appetites give. It gets none of a dish that's off the menu, or that it scores 0 while wanting another.
-- Proved: each dish is ordered for just the sum of its own shares, and not at all if that's 0.
-- Only tested: which dish gets an odd serving, and that the orders follow the menu.
+- Proved: the servings to cook of a dish are just the sum of its shares. If that's 0, it isn't cooked.
+- Only tested: which dish gets an odd serving, and that the dishes stay in the order of the menu.
 
 **No batch overfills its pot** (room.stet, batches.stet, schedule.stet, timed.stet), with times or without.
-- Proved: every card is for a pot that she owns, of the right kind, isn't empty, and is within the
-  fill line before anything boils away, going by the room that its recipe says it takes. In rounds, no
-  two cards have the same pot in the same round.
-- Proved: the ingredients on a card are within the fill line too, both before and after rounding, going
-  by the least room that each measure takes. What a litre, a kilo or her own measure takes is only tested.
+- Proved: every card is for a pot that she owns, of the right kind, and has at least one serving. In
+  rounds, no two cards have the same pot in the same round.
+- Proved: before rounding, a potful is within the fill line at its fullest, going by the room that its
+  recipe says it takes.
+- Proved: before and after rounding, the ingredients themselves are within the fill line. That counts a
+  litre in full, a kilo as two thirds of a litre, and pieces and measures with no conversion as nothing.
+  Those three figures are only tested. **So food that swells can go over the line once it's rounded up.**
 - Proved: a dish's cards add up to its servings, or else it has none and gets a warning. That happens
   only if its ingredients can't fit its room, no pot of its kind holds a serving, or none could cook it
-  in 200 potfuls. The room that's worked out for the warning is the least that would do, to a tenth.
-- Proved: a card has every line of its recipe, scaled to that card's servings before it's rounded, and
-  so are its litres.
+  in 200 potfuls. If the room is too small, the figure for the warning is the least that would do, to a
+  tenth of a litre.
+- Proved: a card has every line of its recipe. Its litres, and its amounts before rounding, are scaled
+  to its own servings.
 - Only tested: that Recipes and Market warn about room too, which pots are chosen, that they're filled
   evenly, the order of the cards, that her edits never give two pots one name on the cards, and the
   percentage that the drawing shows.
 
 **A card's amounts can be measured** (rounding.stet), with times or without.
-- Proved: a rounded amount is in quarters or whole ones as above, is less than one step from the card's
-  exact share of the recipe, and is at least 1. Any other amount is left as it is.
-- Proved: it's the nearest figure, with a tie going up, unless one more step of it would take that card
-  over the fill line.
-- Proved: the weight, volume or count that's worked out for a rounded amount is exactly that amount
-  times its measure's size. The card then shows it to three figures.
-- Only tested: which measures count as kilos, litres and the like, or as one piece, that earlier lines
-  get the room first, and how the amounts are written.
+- Proved: a rounded amount is in quarters or whole ones, as "How the cards are rounded" says. It's at
+  least 1, and is less than that quarter or whole one from the card's exact share of the recipe. Any
+  other amount is left as it is.
+- Proved: it's the nearest figure, with a tie going up, unless going up would take the card's
+  ingredients over the fill line, counted as above.
+- Proved: the weight, volume or count for a rounded amount is exactly that amount times its measure's
+  size, before it's shortened to three figures for the card.
+- Only tested: that earlier lines get the room first.
 
 **No fire or pot is wanted twice, and every potful is ready in time** (diary.stet, bookings.stet,
-timed.stet).
-- Proved: with a serving hour, no fire and no pot is on two cards in any minute, counting the washing
-  after each potful. Each card's pot and fire are among those that she has, and it has no fire just
-  when its dish needs none.
+timed.stet), when there's a serving hour.
+- Proved: no fire and no pot is on two cards in any minute, counting the washing after each potful.
+  Each card's pot and fire are among those that she has, and it has a fire unless its dish needs none.
 - Proved: each card has all of its recipe's minutes, and comes off by the serving hour.
-- Proved: a potful is marked just when it waits longer than its dish keeps, and a dish is flagged for
-  that just when one of its potfuls is. The wait that's worked out for the flag is the dish's longest.
-- Proved: a dish has no timed potful that its others had room for.
+- Proved: a potful is marked if it waits longer than its dish keeps, and not otherwise. A dish is
+  flagged for that just when one of its potfuls is, and the figure for the flag is its longest wait.
+- Proved: the pots that are chosen for a dish never include a potful that its others had room for.
 - Only tested, against a plain reading of the rules (rules/day_model.tests): that no potful could go on
   later, that what keeps least chooses first, the order of the cards, and that the timetable has each
-  under its fire. Reading and writing a time is only tested too.
+  under its fire.
 
 **Ingredients are added across all dishes before being rounded up** (needs.stet, market.stet,
 buying.stet).
-- Proved: the list has each ingredient of an ordered dish once, and no other. Each line is its amount
-  times its measure's size, scaled to the dish's servings. An item's quantity is the sum of its lines
-  over all the dishes, plus trimming, less the store. Scaling and trimming round down by less than a
-  milligram (or a millionth of a litre or a piece) each time.
-- Proved: the list has a flag for two spellings just when some two of its names look alike, as matching
-  names always do. Which others look alike, which a flag names, and that her edits make no matching
-  pair, is only tested.
-- Proved: she's sent only for measures that are for sale, at their own sizes and prices. If there's
-  one with a size, what's bought covers the quantity, and wouldn't with any one thing put back. The
-  cost is the sum of what has a price.
-- Only tested: which mix of measures is bought, and the working that's shown for an item.
+- Proved: the list has each ingredient of the dishes that will be eaten, once, and no other.
+- Proved: an ingredient's quantity is the sum of its lines in those dishes, each scaled to its dish's
+  servings, plus trimming, less the store. A line with no conversion is left out of that, and flagged.
+  Scaling and trimming each round down by less than a millionth of a kilo, a litre or a piece.
+- Proved: she's sent only for measures that are for sale, at their own sizes and prices. If any of them
+  has a size, what's bought covers the quantity, and wouldn't with any one thing put back. The cost is
+  the sum of what has a price.
+- Proved: if any two names on the list look alike, there's a flag for two spellings, and otherwise
+  there's none. Names that match always count as alike.
+- Only tested: which other names look alike, which ones a flag gives, that her edits never make two
+  names match, which mix of measures is bought, and the working that's shown for an item.
 
 **A measure with no conversion is flagged** (measures.stet, market.stet).
-- Proved: a size is the standard one if there is one, and otherwise one that she gave for that
-  ingredient. A measure that has neither is named in its item's flag, once, whether it's in an ordered
-  dish's recipe or for sale. An item is flagged only for that, or for having no market measure to
-  round up to.
-- Proved: an item has one total for each such measure, which is the sum of the lines found in it, plus
-  trimming. That each dish's line is found just once is only tested.
-- Only tested: the table of standard sizes, and matching names, as "Dericas" matches "derica". The
-  proofs take both on trust.
+- Proved: a measure's size is the standard one if there is one, and otherwise the one that she gave for
+  that ingredient. If it has neither, the list's flag for the ingredient names it once, whether it's in
+  a dish that will be eaten or is for sale. An ingredient is flagged only for that, or for having no
+  market measure to round up to.
+- Proved: the list has one total for each such measure in the recipes, as in "9.24 handfuls", which
+  allows for trimming. That each recipe's line goes into it just once is only tested.
 
 **A saved plan can be read again** (reading.stet, edits.stet).
-- Proved: in a plan that's been read, no two dishes, pots or ingredients share an id, no ingredient
-  has two measures of exactly one name, and each line's ingredient exists. The rules above rely on that.
-- Checked on every save: the plan still passes those checks. It's proved that no other plan reaches
-  `party.write`, which saves it.
+- Proved: in a plan that opens, no two dishes, pots or ingredients share an id, no ingredient has two
+  measures of exactly one name, and each line's ingredient exists. The rules above rely on that.
+- Checked on every save: the plan still passes those checks. It's proved that the function that saves
+  it is never given one that doesn't.
 - Only tested: that her edits do pass them, that a plan reads back as it was saved, and which other
   files are refused.
 
 **An edit never lands on something other than what she acted on** (targets.stet).
 - Only tested, with each control: in a tab that missed another's save, an edit to something that has
   gone changes nothing, and the page says so. An edit to what the other tab left alone goes through.
-
-The proofs stop at those functions' answers. Passing them the plan (party.stet), all that the page
-draws, how its figures are worded and shortened, and all editing, saving and undoing, is only tested.
-The tests also edit whole plans at random, and compare their servings, lists and cards' amounts with a
-plain model (rules/model.tests).
 
 ## Where the brief was silent
 
