@@ -65,3 +65,60 @@ with a fill line of 80%.
      that are written in "pcs" come to "2¼ pcs". Both are marked "no conversion".
    - A measure of exactly 1 kg or 1 litre has nothing beside it, as in "2¼ mudus", so a cook with
      scales has to know its size.
+
+## 9 January 2027, at 410f1ba
+
+A second review, of what the first didn't try. Two more bugs, and four more things for the owner to
+decide. All were seen in Chromium, and each starts from the example. The printing bug above is still there.
+
+**What I tried**
+- About 2,000 random clicks and entries on all six screens, with odd names and figures. After each of
+  the 1,063 that changed the plan, I compared the screen with a freshly loaded one, and I undid and redid
+  140. Nothing was stale or lost, and there was no error.
+- Ctrl+Z inside fields, the mouse wheel over a number, prices such as "85,000" and "₦85000", and
+  measures such as "g" while the suggestions offer "kg".
+- Renaming measures that are in use, two flags on one ingredient, missing prices, the copied message,
+  a new party, and a browser that blocks storage.
+- Printing in dark mode, with ticks, and with long recipes.
+- A book of 121 dishes and 299 ingredients. Each screen or tick took a third of a second at most.
+
+### The bugs
+
+**1. Ctrl+Z in a field can run two figures together, and the result is saved.**
+- Input: in Recipes, on Party jollof, rub out Groundnut oil's 1 with Backspace. Type "1½" and press
+  Enter. It's refused, and the field shows 1 again. Press Ctrl+Z once, and click Pot cards.
+- Right answer: 1 bottle. Undoing should only bring back something that she had, and she never had 11.
+- What it did: the field became 11, which was saved as she left it. The card for 179 servings has 51
+  bottles of oil in place of 4½, and the list goes from ₦1,135,200 to ₦1,335,300. There's no flag for it.
+  The Undo button takes it back, but only until the page is reloaded.
+- In Kitchen, rub out the 4 fires, and press Enter and then Ctrl+Z. She now has 44, and the timetable
+  uses nine of them.
+- It happens after an entry that's accepted, too. Rub out jollof's 5 dericas of rice, and enter "6.0".
+  Ctrl+Z makes that 65. Entering "1 1/2" for its 2 kg of tomatoes gives 1.52 in the same way.
+- I saw it only where she had rubbed out the old figure, and not where she selected it and typed over it.
+
+**2. A bag with no price stops the list from rounding up to a cheaper bucket.** This one is small.
+- Input: in Market, open Long-grain rice. Make a derica ₦2,500, and clear the price of a bag.
+- Right answer: 1 bag and 3 paint buckets, as it is while the bag has a price. README.md says that the
+  list rounds up to a larger measure when her prices make that cheaper. A bucket is ₦7,000 and three
+  dericas are ₦7,500, and she buys one bag either way.
+- What it did: 1 bag, 2 paint buckets and 3 dericas, which is ₦500 more for 1.6 kg less rice.
+
+### For the owner to decide
+
+These carry on from the seven above.
+
+8. **The copied message leaves out warnings and ticks.** Change jollof's 150 g of ata rodo to kg. The
+   screen says that the dish's amounts may be too large, but the message says "Ata rodo: 716 paint
+   buckets + 6 heaps" with no warning. Nor does it say when a dish has no ingredients yet, so that
+   nothing is listed for it. And Chicken is still in it, unmarked, once it's ticked as bought. Should
+   whoever gets the message be told these?
+9. **The last party's stock carries over to the next.** Put 70 kg of Chicken in the store, of which the
+   example uses 62.3. Choose "New party, same kitchen", and add 600 guests. The list says "Enough in the
+   store", and the message has no chicken at all. Should a new party clear the stock, or ask about it?
+10. **A long card can print on two pages.** Give Stewed beef 21 lines, and print the cards on A4. Its
+    last line is alone on page 2, with no dish's name, so the cook who's handed the card won't have it.
+    Twenty lines fit on the first page. Are her recipes ever that long?
+11. **Salt that's first written in spoons becomes a liquid.** Add 3 tbsp of Salt, a new ingredient, to
+    jollof. It's added up in litres, so its cards have 207, 124 and 76.4 ml, and the list has 408 ml.
+    She can change that under "Added up in", but nothing points her there. Should it stay in spoons?
