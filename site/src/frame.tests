@@ -35,3 +35,46 @@ test "nor does undoing run any other two entries together" {
   tab.reload()
   expect allowed.has(tab.value(field))
 }
+
+// One of each kind of field. Each has its text replaced by the page, as when an entry is refused,
+// tidied, picked or cleared. The dialog is Yam's.
+table Entry  | screen: Str | label: Str {
+  name       | "menu"      | "Name of the party"
+  count      | "menu"      | "Guests in Elders"
+  decimal    | "menu"      | "Soup per guest for Elders"
+  hour       | "menu"      | "Serving hour"
+  range      | "kitchen"   | "Fires"
+  amount     | "recipes"   | "Amount of Tomatoes"
+  suggesting | "recipes"   | "New measure"
+  stock      | "dialog"    | "Already in the store"
+  price      | "dialog"    | "Price of tuber"
+}
+
+// What she presses before Enter. The last picks a suggestion, if the field has any.
+const keystrokes: List<List<Text>> = [
+  ["backspace"],
+  ["backspace", "k"],
+  ["backspace", "0", "7"],
+  ["0", "tab"],
+  ["k", "down"],
+]
+
+test "in any field, undoing or redoing only brings back text that the field had" {
+  set_time_limit(240s)
+  entry = each(Entry.all)
+  is_in_dialog = entry.screen == "dialog"
+  tab = open_tab(if is_in_dialog { "/?screen=kitchen" } else { "/?screen={entry.screen}" })
+  if is_in_dialog { tab.click("Edit Yam") }
+  var had = Set.of([tab.value(entry.label)])
+  for typed in keystrokes {
+    for key in ["end"] + typed + ["enter"] {
+      tab.press_in(entry.label, key)
+      had.add(tab.value(entry.label))
+    }
+
+    for key in ["ctrl+z", "ctrl+z", "ctrl+shift+z", "ctrl+y"] {
+      tab.press_in(entry.label, key)
+      expect had.has(tab.value(entry.label))
+    }
+  }
+}
