@@ -51,7 +51,8 @@ and see that the rice still comes to 568 servings.
 6. **Market.** Tick things off, print the list, or copy it as a message.
 
 Each entry is saved as she finishes it, and can be undone until the page is reloaded or another tab
-changes the plan. The browser holds one party at a time, so use **File** to keep others.
+changes the plan. Use the Undo button, or Ctrl+Z outside a field. Inside a field, undoing and redoing do
+nothing. The browser holds one party at a time, so use **File** to keep others.
 
 **If a dish such as eba loses its cards because its water soaks in,** set its room to the flag's figure.
 Then raise "Lost in cooking" until the recipe makes the servings that it really does, or there will be

@@ -1,4 +1,5 @@
 // The bar and the navigation around every screen.
+import browser
 import icons { Icon }
 import widgets/dialog
 import widgets/shortcuts { Command }
@@ -24,6 +25,15 @@ const commands = [
   Command { id: Shortcut.undo, label: "Undo", keys: "mod+z" },
   Command { id: Shortcut.redo, label: "Redo", keys: "mod+shift+z" },
 ]
+
+// The browser undoes keystrokes without knowing that the page has since replaced a field's text, as
+// it does when an entry is refused or tidied. That would run the two texts together, so its undo is
+// turned off, whether it comes from a key or a menu.
+task stop_undo_in_fields {
+  document.on_beforeinput(event => {
+    if event.input_type is "historyUndo" | "historyRedo" { event.prevent_default() }
+  })
+}
 
 pub view Frame(current: Screen, children: view()) {
   var listener = shortcuts.Listener()
