@@ -1,6 +1,6 @@
 import test_tabs { BrowserTab, css, open_tab }
 import ../rules/edits
-import ../rules/plan { Amount, Ingredient, Measure, Plan, Pot }
+import ../rules/plan { Amount, FillLine, Guests, Ingredient, Litres, Measure, Plan, Pot }
 import ./steps { open_plan, rice_for, to_buy }
 
 with test_tabs
@@ -104,10 +104,39 @@ test "rounding up never takes a pot over its fill line" {
   var saved = one_line("Oil", 2.4, "keg")
   edits.add_line(edit saved, 1, "Water", 0.4, "litre")
   saved.serving_hour = each(saved.serving_hour, none)
-  (litres, shown) = each<(plan.Litres, Str)>((12.9, "9 litres 2¼ kegs"), (13, "10 litres 2½ kegs"))
+  (litres, shown) = each<(Litres, Str)>((12.9, "9 litres 2¼ kegs"), (13, "10 litres 2½ kegs"))
   saved.pots[0].litres = litres
   tab = open_plan("/?screen=cards", saved)
   expect lines_on(tab, "Rice 1") == ["Oil {shown}", "Water 400 ml"]
+}
+
+// The dish is in rounds, and has no lines yet.
+fn dish_of(food: Ingredient, guests: Guests, room: Litres) -> Plan {
+  var saved = Plan { ..rice_for(guests, 1, 1), serving_hour: none, ingredients: [food] }
+  saved.courses[0].dishes[0].recipe.litres = room
+  saved
+}
+
+test "rice isn't rounded up if it would swell over the fill line" {
+  (fill_line, bucket, amount, shown) = each<(FillLine, Amount, Amount, Str)>(
+    (90, 12, 1.125, "13.5 kg 1.13 buckets"),
+    (100, 12, 1.125, "15 kg 1¼ buckets"),
+    (90, 2, 5.2, "10 kg 5 buckets"),
+  )
+  var saved =
+    dish_of(Ingredient { id: 1, name: "Rice", measures: [sold("bucket", bucket)] }, 135, 45)
+  saved.pots[0].fill_line = fill_line
+  edits.add_line(edit saved, 1, "Rice", amount, "bucket")
+  expect lines_on(open_plan("/?screen=cards", saved), "Rice 1") == ["Rice {shown}"]
+}
+
+test "an amount that can't go up stays exact, if going down would leave the potful short" {
+  water = Ingredient { id: 1, name: "Water", unit: :litre, measures: [sold("keg", 25)] }
+  var saved = dish_of(water, 120, 40)
+  edits.add_line(edit saved, 1, "Water", 1.24, "keg")
+  edits.add_line(edit saved, 1, "Juice", 9, "litre")
+  expect lines_on(open_plan("/?screen=cards", saved), "Rice 1")
+    == ["Water 31 litres 1.24 kegs", "Juice 9 litres"]
 }
 
 // The recipe makes 5 servings, so the card has 10,000 times each line.
