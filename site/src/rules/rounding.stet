@@ -56,6 +56,21 @@ spec fn is_nearest(line: Measured) -> Bool {
   -line.precision.step < 2 * (line.amount - line.use.amount()) <= line.precision.step
 }
 
+// The recipe would have this much of it, or more, if it filled the pot to the line. So it fits,
+// however much it swells.
+pub spec fn can_swell(amount: Int, use: Use, fill_ml: Int) -> Bool {
+  room_ml = use.order.dish.recipe.litres.units * 100
+  amount * room_ml <= use.line.amount.units * 1000 * fill_ml
+}
+
+// Only the nearest figure may be more than a twentieth under the line's share of the recipe.
+pub spec fn is_enough(line: Measured) -> Bool {
+  recipe = line.use.order.dish.recipe
+  yield_ml = recipe.litres.units * (100 - recipe.cooking_loss)
+  share = line.use.line.amount.units * 1000 * line.use.order.servings * recipe.portion_ml
+  is_nearest(line) or line.amount * yield_ml * 20 >= share * 19
+}
+
 // What these lines of a card take up, in millionths of a third of a ml.
 pub spec fn taken_up(lines: [Measured], ingredients: [Ingredient]) -> Int {
   lines.sum(line => line.amount * room.bulk_of_one(line.use.line, ingredients))

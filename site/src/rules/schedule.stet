@@ -163,6 +163,7 @@ pub fn Potful.lines(self, ingredients: [Ingredient]) -> List<Measured> {
   claim result.size == @uses().size
     and every at, line in result { identical(line.use, @uses()[at]) }
   claim rounding.are_rounded(result, ingredients, fill_ml)
+  claim every line in result { rounding.is_enough(line) }
 
   rounding.measure_out(@uses(), ingredients, @batch.pot.litres.units * @batch.pot.fill_line)
 }
@@ -229,6 +230,7 @@ pub spec fn is_under_the_line(card: Potful, ingredients: [Ingredient]) -> Bool {
   called_for(card.uses(), ingredients) <= fill_ml * 3_000_000
     and if card.lines(ingredients) returns lines {
       rounding.taken_up(lines, ingredients) <= fill_ml * 3_000_000
+        and every line in lines { rounding.can_swell(line.amount, line.use, fill_ml) }
     }
 }
 
