@@ -88,17 +88,18 @@ and market list all go by the exact amounts.
   not its measure has a conversion. A piece, or a measure that holds exactly one piece, goes in whole
   ones from 1 up.
 - It takes the nearest such figure, and a tie goes up.
-- **It goes down instead if going up would take the card's ingredients over the pot's fill line.** They
-  count for the same room as in a recipe, so pieces and unsized measures always take the nearest. If
-  there's room for only some to go up, the recipe's earlier lines get it.
+- **It goes up only if the pot has room.** The card's litres, grown in the same proportion as the amount,
+  have to be within the fill line, and an exact fit is allowed. The page can't know what swells, so that
+  goes for every measure, pieces and unsized ones too.
+- **An amount that can't go up goes down to the figure below.** If that would lose more than a twentieth
+  of it, it stays exact, as in "1.13 buckets". One whose nearest figure is below always goes down.
 - The weight, volume or count beside an amount is that of the rounded amount.
 
 **The cards can add up to more or less than the list, and nothing flags it.** Each line of each card can
 be off by nearly a quarter or a whole one, so the cooks may run short. Four cards of 1.5 pieces call for
 8, where the list buys 6.
 
-**The litres on a card, and its drawing, go by its servings,** and not by the rounded amounts. Rice that's
-rounded up swells by more than the page knows, so leave some pot above the fill line.
+**The litres on a card, and its drawing, go by its servings,** and not by the rounded amounts.
 
 ## The rules that it keeps
 

@@ -199,7 +199,8 @@ test "all that a card calls for fits under its pot's fill line" (steps: List<Ste
   }
 }
 
-// The figure at or below the line's share of the recipe, and the nearest one, in millionths.
+// What the line has if it doesn't go up, and if it does, in millionths. They're the same if it
+// wouldn't go up, or if the pot has no room for that.
 fn figures_for(line: Line, card: Potful, party: Plan) -> (i128, i128) {
   ingredient = party.ingredient(line.ingredient_id) else panic("a line has no ingredient")
   recipe = card.order.dish.recipe
@@ -207,31 +208,27 @@ fn figures_for(line: Line, card: Potful, party: Plan) -> (i128, i128) {
   // The share is `top / bottom` of the line's measure.
   top = i128(line.amount.units) * card.batch.servings * recipe.portion_ml
   bottom = i128(1000) * recipe.litres.units * (100 - recipe.cooking_loss)
-  if top < bottom or singular(line.measure) is "kg" | "g" | "litre" | "ml" {
-    return (top * 1_000_000 / bottom, top * 1_000_000 / bottom)
-  }
+  exact = top * 1_000_000 / bottom
+  if top < bottom or singular(line.measure) is "kg" | "g" | "litre" | "ml" { return (exact, exact) }
 
   is_piece = singular(line.measure) == "piece"
     or (ingredient.unit == :piece and thousandths_in(ingredient, line.measure) == 1000)
   parts: i128 = if is_piece or top >= 10 * bottom { 1 } else { 4 }
   below = top * parts / bottom
-  is_nearer = top * parts - below * bottom < (below + 1) * bottom - top * parts
-  nearest = if is_nearer { below } else { below + 1 }
-  (below * 1_000_000 / parts, nearest * 1_000_000 / parts)
+  (down, up) = (below * 1_000_000 / parts, (below + 1) * 1_000_000 / parts)
+  lost = top * parts - below * bottom
+  if lost < (below + 1) * bottom - top * parts { return (down, down) }
+  held = if lost * 20 > top * parts { exact } else { down }
+
+  // The card's ml are `served * 100 / kept`, and grow as the share does to the figure above.
+  (served, kept) = (card.batch.servings * recipe.portion_ml, 100 - recipe.cooking_loss)
+  fill_ml = card.batch.pot.litres.units * card.batch.pot.fill_line
+  fits = (below + 1) * bottom * served * 100 <= top * parts * kept * fill_ml
+  (held, if fits { up } else { held })
 }
 
 fn amounts_on(card: Potful, party: Plan) -> List<i128> {
-  lines = card.order.dish.recipe.lines
-  fill_ml = i128(card.batch.pot.litres.units) * card.batch.pot.fill_line
-  var amounts = lines.map(line => figures_for(line, card, party).0)
-  for at, line in lines {
-    var tried = copy amounts
-    tried[at] = figures_for(line, card, party).1
-    bulks = List.filled_by(lines.size, it => tried[it] * thirds_of_ml(lines[it], party))
-    if bulks.sum() <= fill_ml * 3 * 1_000_000 { amounts = tried }
-  }
-
-  amounts
+  card.order.dish.recipe.lines.map(line => figures_for(line, card, party).1)
 }
 
 fn expect_cards_agree(party: Plan) {

@@ -42,18 +42,44 @@ spec fn step_for(use: Use, ingredients: [Ingredient]) -> Int {
   1_000_000
 }
 
-// It's a figure that the cook can measure, on one side or the other of the exact share.
+// It's the exact share, or a figure that the cook can measure on one side of it or the other.
 pub spec fn is_measurable(line: Measured, ingredients: [Ingredient]) -> Bool {
   step = line.precision.step
-  step == step_for(line.use, ingredients)
-    and line.amount % step == 0
+  line.amount % step == 0
     and line.use.amount() - step < line.amount < line.use.amount() + step
-    and (line.precision == :exact or line.amount >= 1_000_000)
+    and (line.precision == :exact
+      or (step == step_for(line.use, ingredients) and line.amount >= 1_000_000))
 }
 
 // A tie goes up.
-spec fn is_nearest(line: Measured) -> Bool {
-  -line.precision.step < 2 * (line.amount - line.use.amount()) <= line.precision.step
+pub spec fn nearest(use: Use, ingredients: [Ingredient]) -> Int {
+  step = step_for(use, ingredients)
+  (use.amount() + step / 2) / step * step
+}
+
+pub spec fn is_nearest(line: Measured, ingredients: [Ingredient]) -> Bool {
+  line.precision.step == step_for(line.use, ingredients)
+    and line.amount == nearest(line.use, ingredients)
+}
+
+// It's no more than a twentieth under the line's share of the recipe.
+spec fn is_enough(amount: Int, use: Use) -> Bool {
+  recipe = use.order.dish.recipe
+  yield_ml = recipe.litres.units * (100 - recipe.cooking_loss)
+  share = use.line.amount.units * 1000 * use.order.servings * recipe.portion_ml
+  amount * yield_ml * 20 >= share * 19
+}
+
+// Its nearest figure is above. It has the one below if that's enough, and otherwise stays exact.
+pub spec fn is_held_down(line: Measured, ingredients: [Ingredient]) -> Bool {
+  above = nearest(line.use, ingredients)
+  below = above - step_for(line.use, ingredients)
+  above > line.use.amount()
+    and if is_enough(below, line.use) {
+      line.precision != :exact and line.amount == below
+    } else {
+      line.precision == :exact
+    }
 }
 
 // The recipe would have this much of it, or more, if it filled the pot to the line. So it fits,
@@ -61,14 +87,6 @@ spec fn is_nearest(line: Measured) -> Bool {
 pub spec fn can_swell(amount: Int, use: Use, fill_ml: Int) -> Bool {
   room_ml = use.order.dish.recipe.litres.units * 100
   amount * room_ml <= use.line.amount.units * 1000 * fill_ml
-}
-
-// Only the nearest figure may be more than a twentieth under the line's share of the recipe.
-pub spec fn is_enough(line: Measured) -> Bool {
-  recipe = line.use.order.dish.recipe
-  yield_ml = recipe.litres.units * (100 - recipe.cooking_loss)
-  share = line.use.line.amount.units * 1000 * line.use.order.servings * recipe.portion_ml
-  is_nearest(line) or line.amount * yield_ml * 20 >= share * 19
 }
 
 // What these lines of a card take up, in millionths of a third of a ml.
@@ -81,75 +99,51 @@ pub spec fn called_for(uses: [Use], ingredients: [Ingredient]) -> Int {
   uses.sum(use => use.amount() * room.bulk_of_one(use.line, ingredients))
 }
 
-// It's under its share, and one more step of it would go over the fill line.
-spec fn is_held_down(line: Measured, spare: Int, ingredients: [Ingredient]) -> Bool {
-  line.amount < line.use.amount()
-    and line.precision.step * room.bulk_of_one(line.use.line, ingredients) > spare
+// A line goes up just when that's nearer and there's room.
+pub spec fn is_rounded(line: Measured, ingredients: [Ingredient], fill_ml: Int) -> Bool {
+  figure = nearest(line.use, ingredients)
+  is_measurable(line, ingredients)
+    and if figure <= line.use.amount() or can_swell(figure, line.use, fill_ml) {
+      is_nearest(line, ingredients)
+    } else {
+      is_held_down(line, ingredients)
+    }
 }
 
-pub spec fn are_rounded(lines: [Measured], ingredients: [Ingredient], fill_ml: Int) -> Bool {
-  spare = fill_ml * 3_000_000 - taken_up(lines, ingredients)
-  every line in lines {
-    is_measurable(line, ingredients)
-      and (is_nearest(line) or is_held_down(line, spare, ingredients))
-  }
+fn ingredient_of(use: Use, ingredients: [Ingredient]) -> read Ingredient {
+  ingredients.first_where(it => it.id == use.line.ingredient_id)
+    else panic("a line has no ingredient")
 }
 
-// Rounding down can't overfill a pot, so every line starts there. Then each goes up in its turn, if
-// that's nearer and there's room for it under the fill line.
-pub fn measure_out(uses: [Use], ingredients: [Ingredient], fill_ml: Size) -> List<Measured> {
-  claim result.size == uses.size and every at, line in result { identical(line.use, uses[at]) }
-  claim are_rounded(result, ingredients, fill_ml)
-  claim if called_for(uses, ingredients) <= fill_ml * 3_000_000 {
-    taken_up(result, ingredients) <= fill_ml * 3_000_000
-  }
+fn to_nearest(use: Use, ingredients: [Ingredient]) -> Measured {
+  claim identical(result.use, use)
+  claim is_measurable(result, ingredients) and is_nearest(result, ingredients)
 
-  var lines = List<Measured>(), bulks = List<Size>(), spare = i128(fill_ml) * 3 * one
-  for done, use in uses {
-    invariant lines.size == done and bulks.size == done
-    invariant every at, line in lines {
-      identical(line.use, uses[at])
-        and bulks[at] == room.bulk_of_one(line.use.line, ingredients)
-        and is_measurable(line, ingredients)
-        and line.amount <= line.use.amount()
-    }
+  precision = precision_of(use, ingredient_of(use, ingredients))
+  step = precision.step
+  Measured { use, precision, amount: (use.amount() + step / 2) / step * step }
+}
 
-    invariant spare == fill_ml * 3_000_000 - taken_up(lines, ingredients)
-    invariant taken_up(lines, ingredients) <= called_for(uses[..done], ingredients)
+// What a line has if it can't go up to its nearest figure.
+fn Measured.held_down(self) -> Measured {
+  recipe = @use.order.dish.recipe
+  below = @amount - @precision.step
+  share = needs.millionths(@use.line.amount) * @use.order.servings * recipe.portion_ml
+  if below * recipe.served_ml() * 20 >= share * 19 { return Measured { ..self, amount: below } }
+  Measured { use: @use, precision: :exact, amount: @use.amount() }
+}
 
-    ingredient = ingredients.first_where(it => it.id == use.line.ingredient_id)
-      else panic("a line has no ingredient")
-    precision = precision_of(use, ingredient)
-    amount = use.amount() / precision.step * precision.step
-    bulk = room.bulk_of(ingredient, use.line.measure)
-    lines.push(Measured { use, precision, amount })
-    bulks.push(bulk)
-    spare -= amount * bulk
-  }
+// The page can't know what swells, so it supposes that the whole potful grows with this one line.
+fn Measured.has_room(self, fill_ml: Size) -> Bool {
+  room_ml = @use.order.dish.recipe.litres.units * 100
+  @amount * room_ml <= needs.millionths(@use.line.amount) * fill_ml
+}
 
-  for at in 0..lines.size {
-    invariant lines.size == uses.size
-    invariant every place, line in lines {
-      identical(line.use, uses[place])
-        and is_measurable(line, ingredients)
-        and if place < at {
-          is_nearest(line) or is_held_down(line, spare, ingredients)
-        } else {
-          line.amount <= line.use.amount()
-        }
-    }
+pub fn measure_out(use: Use, ingredients: [Ingredient], fill_ml: Size) -> Measured {
+  claim identical(result.use, use) and is_rounded(result, ingredients, fill_ml)
 
-    invariant spare == fill_ml * 3_000_000 - taken_up(lines, ingredients)
-    invariant if called_for(uses, ingredients) <= fill_ml * 3_000_000 { spare >= 0 }
-
-    step = lines[at].precision.step
-    if (uses[at].amount() - lines[at].amount) * 2 >= step and step * bulks[at] <= spare {
-      lines[at].amount += step
-      spare -= step * bulks[at]
-    }
-  }
-
-  lines
+  line = to_nearest(use, ingredients)
+  if line.amount <= use.amount() or line.has_room(fill_ml) { line } else { line.held_down() }
 }
 
 // The amount in the ingredient's unit, or none if the measure has no conversion.

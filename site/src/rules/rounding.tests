@@ -1,7 +1,6 @@
 import ./plan { Amount, Dish, Line, Measure, Recipe, Unit }
 import ./servings { Order }
 
-// In litres, a bottle takes 1 of the pot, a keg 4, and a handful none.
 fn food(unit: Unit) -> Ingredient {
   own = [Measure { id: 1, name: "bottle", size: 1 }, Measure { id: 2, name: "keg", size: 4 }]
   Ingredient { id: 1, name: "Food", unit, measures: own }
@@ -19,7 +18,7 @@ fn card(
     line: Line { id: 1, ingredient_id: 1, amount, measure },
   })
 
-  measure_out(uses, [food(unit)], fill_ml)
+  uses.map(use => measure_out(use, [food(unit)], fill_ml))
 }
 
 fn thousandths(lines: [Measured]) -> List<i128> { lines.map(line => line.amount / 1000) }
@@ -77,20 +76,41 @@ test "a piece is whole whatever it's of, and a measure of 1 only if that's one p
   expect Unit.all.flat_map(unit => thousandths(card([(2.3, "bottle")], unit))) == [2250, 2250, 2000]
 }
 
-test "an amount goes up only if there's room, and an exact fit will do" {
-  written: List<(Amount, Str)> = [(2.4, "keg"), (100, "ml")]
-  expect thousandths(card(written, fill_ml: 10_100)) == [2500, 100_000]
-  expect thousandths(card(written, fill_ml: 10_099)) == [2250, 100_000]
+// The recipe's room is 10 litres, and 2.4 is to 2½ as that is to 10.417.
+test "an amount goes up only if the whole potful could grow with it, whatever its measure" {
+  written: List<(Amount, Str)> = [(2.4, each("keg", "handful"))]
+  expect thousandths(card(written, fill_ml: 10_417)) == [2500]
+  expect thousandths(card(written, fill_ml: 10_416)) == [2400]
 }
 
-test "earlier lines get the room first, and what one can't use is left for the next" {
-  written: List<(Amount, Str)> = [(1.15, "keg"), (1.15, "keg"), (1.15, "bottle"), (1.15, "handful")]
-  expect thousandths(card(written, fill_ml: 11_000)) == [1250, 1250, 1000, 1250]
-  expect thousandths(card(written, fill_ml: 10_400)) == [1250, 1000, 1250, 1250]
+test "that goes for pieces too, and an exact fit will do" {
+  expect thousandths(card([(2.5, "piece")], :piece, fill_ml: 12_000)) == [3000]
+  expect thousandths(card([(2.5, "piece")], :piece, fill_ml: 11_999)) == [2500]
 }
 
-test "a line can have the room that a later one gives up" {
-  expect thousandths(card([(1.2, "bottle"), (1.1, "keg")], fill_ml: 5600)) == [1250, 1000]
+test "a line's room doesn't depend on the other lines" {
+  written: List<(Amount, Str)> = [(1.15, "keg"), (1.2, "keg"), (1.2, "bottle"), (1.1, "keg")]
+  expect thousandths(card(written, fill_ml: 10_500)) == [1150, 1250, 1250, 1000]
+}
+
+test "one that can't go up goes down, unless that loses more than a twentieth" {
+  (written, rounded) = each<(Amount, i128)>(
+    (5.2, 5000),
+    (3.157, 3000),
+    (3.158, 3158),
+    (10.526, 10_000),
+    (10.527, 10_527),
+    (1.124, 1000),
+  )
+  expect thousandths(card([(written, "keg")], fill_ml: 10_000)) == [rounded]
+}
+
+// 30 servings are 20 nineteenths of this recipe.
+test "losing just a twentieth is allowed" {
+  dish = Dish { id: 1, name: "Stew", recipe: Recipe { litres: 9.5 } }
+  line = Line { id: 1, ingredient_id: 1, amount: 3, measure: "keg" }
+  use = Use { order: Order { dish, servings: 30 }, line }
+  expect measure_out(use, [food(:litre)], 10_000).amount == 3 * one
 }
 
 test "the quantity is that of the rounded amount" {

@@ -159,13 +159,14 @@ pub fn Potful.uses(self) -> List<Use> {
 
 // The lines on the card, as the cook is to measure them.
 pub fn Potful.lines(self, ingredients: [Ingredient]) -> List<Measured> {
-  spec fill_ml = @batch.pot.litres.units * @batch.pot.fill_line
   claim result.size == @uses().size
     and every at, line in result { identical(line.use, @uses()[at]) }
-  claim rounding.are_rounded(result, ingredients, fill_ml)
-  claim every line in result { rounding.is_enough(line) }
+  claim every line in result {
+    rounding.is_rounded(line, ingredients, @batch.pot.litres.units * @batch.pot.fill_line)
+  }
 
-  rounding.measure_out(@uses(), ingredients, @batch.pot.litres.units * @batch.pot.fill_line)
+  fill_ml = @batch.pot.litres.units * @batch.pot.fill_line
+  @uses().map(use => rounding.measure_out(use, ingredients, fill_ml))
 }
 
 // The room that the food takes at its fullest.

@@ -99,12 +99,12 @@ test "a measure with no conversion is rounded on the card alone" {
     == ["Crayfish has no conversion for “handful”, so that isn't counted. 1 handful = kg Save"]
 }
 
-// The nearest figure is 2½ kegs, which is 10 litres.
+// The nearest figure is 2½ kegs, with which the potful would be 10.42 litres.
 test "rounding up never takes a pot over its fill line" {
   var saved = one_line("Oil", 2.4, "keg")
   edits.add_line(edit saved, 1, "Water", 0.4, "litre")
   saved.serving_hour = each(saved.serving_hour, none)
-  (litres, shown) = each<(Litres, Str)>((12.9, "9 litres 2¼ kegs"), (13, "10 litres 2½ kegs"))
+  (litres, shown) = each<(Litres, Str)>((13, "9.6 litres 2.4 kegs"), (13.1, "10 litres 2½ kegs"))
   saved.pots[0].litres = litres
   tab = open_plan("/?screen=cards", saved)
   expect lines_on(tab, "Rice 1") == ["Oil {shown}", "Water 400 ml"]
