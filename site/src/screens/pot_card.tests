@@ -1,4 +1,5 @@
 import test_tabs { BrowserTab, css, open_tab }
+import ../example
 import ../rules/edits
 import ../rules/plan { Amount, FillLine, Guests, Ingredient, Litres, Measure, Plan, Pot }
 import ./steps { open_plan, rice_for, to_buy }
@@ -137,6 +138,42 @@ test "an amount that can't go up stays exact, if going down would leave the potf
   edits.add_line(edit saved, 1, "Juice", 9, "litre")
   expect lines_on(open_plan("/?screen=cards", saved), "Rice 1")
     == ["Water 31 litres 1.24 kegs", "Juice 9 litres"]
+}
+
+// There are two cards, and each is twice the recipe.
+test "the cards call for no more stockfish than the list buys" {
+  (amount, measure, bought, shown) = each<(Amount, Measure, Str, List<Text>)>(
+    (1.75, sold("piece", 1), "7 pieces", ["3.5", "3.5"]),
+    (1.75, sold("pack", 8), "1 pack", ["4", "4"]),
+    (5.3, sold("piece", 1), "22 pieces", ["11", "11"]),
+    (5.25, sold("piece", 1), "21 pieces", ["11", "10"]),
+  )
+  stockfish = Ingredient { id: 1, name: "Stockfish", unit: :piece, measures: [measure] }
+  var saved = dish_of(stockfish, 480, 40)
+  saved.pots = [Pot { id: 1, name: "Iron pot", litres: 100, fill_line: 100 }]
+  edits.add_line(edit saved, 1, "Stockfish", amount, "piece")
+  tab = open_plan("/?screen=cards", saved)
+  expect tab.texts(css(".lines li")) == shown.map(count => "Stockfish {count} pieces")
+  tab.click("Market")
+  expect to_buy(tab, "Stockfish") == [bought]
+}
+
+test "nor for more rice or beans, when the example has 750 guests" {
+  var saved = example.party()
+  guests: List<Guests> = [150, 275, 225, 100]
+  for at, count in guests { saved.groups[at].guests = count }
+  tab = open_plan("/?screen=cards", saved)
+  first_lines = ["Party jollof", "Fried rice", "Moi-moi"].map(dish => {
+    tab.texts(css("[aria-label^='{dish}'] .lines li:first-child b"))
+  })
+
+  expect first_lines
+    == [["9 dericas", "24 dericas", "24 dericas"], ["25 dericas", "9½ dericas"], ["14 dericas"]]
+
+  expect tab.texts(css("[aria-label^='Fried rice'] .servings")) == ["197 servings", "73 servings"]
+  expect lines_on(tab, "Fried rice 1")[0] == "Long-grain rice 20 kg 25 dericas"
+  tab.click("Menu")
+  expect tab.texts(css(".outcome b"))[1] == "₦1,397,100 +"
 }
 
 // The recipe makes 5 servings, so the card has 10,000 times each line.
