@@ -3,13 +3,12 @@ import json
 import ../example
 import ./buying
 import ./market
-import ./needs { Use }
 import ./measures { size_of }
 import ./plan { Recipe }
 import ./random_edits { Step, Word, apply, example_after }
 import ./reading { read_file, read_plan }
 import ./schedule
-import ./servings { Order }
+import ./servings
 import ./words
 
 test "whatever she does, the saved plan can be read again" (steps: List<Step>) {
@@ -32,21 +31,17 @@ test "what's bought and in the store covers all that the cards call for" (steps:
   orders = servings.orders(party)
   cards = schedule.potfuls(schedule.schedule(orders, party.pots, party.ingredients))
   expect cards.all(card => card.percent_full() <= card.batch.pot.fill_line)
+  lines = cards.flat_map(card => card.lines(party.ingredients))
   for item in market.shopping_list(party.ingredients, orders) {
     ingredient = item.ingredient
-    var called_for: i128 = 0
-    for card in cards {
-      order = Order { ..card.order, servings: card.batch.servings }
-      for line in order.dish.recipe.lines_for(ingredient) {
-        called_for += Use { order, line }.quantity(ingredient) else 0
-      }
-    }
-
+    own = lines.filter(line => line.use.line.ingredient_id == ingredient.id)
+    exact = own.sum(line => line.use.quantity(ingredient) else 0)
+    rounded = own.sum(line => line.quantity(ingredient) else 0)
     at_hand = buying.contents(item.lots) + ingredient.in_store.units * 1000
     trimmed = at_hand * (100 - ingredient.trim_loss) / 100
 
     // The one millionth allows for rounding down after the trimming loss.
-    expect item.lacks_market_measure() or trimmed + 1 >= called_for
+    expect item.lacks_market_measure() or trimmed + 1 >= max(exact, rounded)
   }
 }
 
