@@ -91,13 +91,13 @@ and market list all go by the exact amounts.
 - **It goes up only if the pot has room.** The card's litres, grown in the same proportion as the amount,
   have to be within the fill line, and an exact fit is allowed. The page can't know what swells, so that
   goes for every measure, pieces and unsized ones too.
+- **It goes up only if there's enough.** What's bought and in store, less trimming, has to cover that
+  ingredient on all the cards. Earlier cards go up first, in the order that they're shown, and then
+  earlier lines. This doesn't limit a line with no conversion, or an ingredient that's flagged for
+  having no market measure.
 - **An amount that can't go up goes down to the figure below.** If that would lose more than a twentieth
   of it, it stays exact, as in "1.13 buckets". One whose nearest figure is below always goes down.
 - The weight, volume or count beside an amount is that of the rounded amount.
-
-**The cards can add up to more or less than the list, and nothing flags it.** Each line of each card can
-be off by nearly a quarter or a whole one, so the cooks may run short. Four cards of 1.5 pieces call for
-8, where the list buys 6.
 
 **The litres on a card, and its drawing, go by its servings,** and not by the rounded amounts.
 

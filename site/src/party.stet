@@ -4,6 +4,7 @@ import extra/undo
 import widgets/toasts
 import ./example
 import ./rules/bookings
+import ./rules/cards
 import ./rules/market
 import ./rules/plan { Course, Dish, Group, Ingredient, Plan, Pot }
 import ./rules/reading
@@ -43,8 +44,9 @@ live cookings = match @day {
   none => schedule.schedule(@orders, @plan.pots, @plan.ingredients)
 }
 
-pub live potfuls = if @day is none { schedule.potfuls(@cookings) } else { timed.cards(@cookings) }
+pub live potfuls = schedule.in_order(@cookings)
 pub live items = market.shopping_list(@plan.ingredients, @orders)
+pub live pot_cards = cards.measure_out(@potfuls, @plan.ingredients, @items)
 
 pub live pot_warnings = @cookings.filter_map(cooking => {
   warnings.about_cooking(cooking) else warnings.about_waiting(cooking, try @day)

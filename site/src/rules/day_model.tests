@@ -56,7 +56,7 @@ fn Drawn.orders(self) -> List<Order> {
 }
 
 fn Drawn.cards(self) -> List<Potful> {
-  timed.cards(timed.plan_day(@orders(), @kitchen(), [], @day()))
+  schedule.in_order(timed.plan_day(@orders(), @kitchen(), [], @day()))
 }
 
 fn times(card: Potful) -> Booking {
@@ -140,7 +140,7 @@ test "a dish's cards don't depend on those that choose after it" (drawn: Drawn) 
   for order in orders {
     rank = (order.dish.recipe.keeps, order.dish.id)
     first = orders.filter(other => (other.dish.recipe.keeps, other.dish.id) <= rank)
-    expect timed.cards(timed.plan_day(first, drawn.kitchen(), [], drawn.day()))
+    expect schedule.in_order(timed.plan_day(first, drawn.kitchen(), [], drawn.day()))
       == cards.filter(card => first.has(card.order))
   }
 }
@@ -166,7 +166,7 @@ test "any dishes in any kitchen get a workable day, or the same reason as with n
   cookings = timed.plan_day(orders, pots, ingredients, day)
   expect cookings.map(it => (it.order, it.obstacle))
     == schedule.schedule(orders, pots, ingredients).map(it => (it.order, it.obstacle))
-  expect_workable(timed.cards(cookings), pots, day)
+  expect_workable(schedule.in_order(cookings), pots, day)
 }
 
 test "the largest figures make a workable day, however long" {
@@ -175,8 +175,9 @@ test "the largest figures make a workable day, however long" {
   day = Day { serving_hour: 0, fires: plan.Fires(fires), washing: 120 }
   pots = [Pot { id: 1, name: "Vat", litres: 1000, fill_line: 100, count: plan.PotCount(count) }]
   dish = Dish { id: 1, name: "Ewa", recipe: Recipe { minutes: 720, keeps: 72 } }
-  cards =
-    timed.cards(timed.plan_day(List.filled(5, Order { dish, servings: 600_000 }), pots, [], day))
+  cards = schedule.in_order(
+    timed.plan_day(List.filled(5, Order { dish, servings: 600_000 }), pots, [], day)
+  )
   expect cards.size == 1000
   expect times(cards[0]).starts
     == if count == 1 { 120 - 1000 * 840 } else if fires == 1 { -1000 * 720 } else { 120 - 11 * 840 }
@@ -189,7 +190,7 @@ test "whatever she does to the example, its day is workable, and just what waits
   party = example_after(steps)
   day = bookings.day_of(party) else return
   cookings = timed.plan_day(servings.orders(party), party.pots, party.ingredients, day)
-  cards = timed.cards(cookings)
+  cards = schedule.in_order(cookings)
   expect_workable(cards, party.pots, Day {
     serving_hour: party.serving_hour else 0,
     fires: party.fires,

@@ -5,7 +5,7 @@ import ./buying
 import ./market
 import ./measures { size_of }
 import ./plan { Recipe }
-import ./random_edits { Step, Word, apply, example_after }
+import ./random_edits { Step, Word, apply, cards_both_ways, example_after }
 import ./reading { read_file, read_plan }
 import ./schedule
 import ./servings
@@ -28,20 +28,21 @@ test "no edit gives two ingredients, or two of one's measures, names that match"
 
 test "what's bought and in the store covers all that the cards call for" (steps: List<Step>) {
   party = example_after(steps)
-  orders = servings.orders(party)
-  cards = schedule.potfuls(schedule.schedule(orders, party.pots, party.ingredients))
-  expect cards.all(card => card.percent_full() <= card.batch.pot.fill_line)
-  lines = cards.flat_map(card => card.lines(party.ingredients))
-  for item in market.shopping_list(party.ingredients, orders) {
-    ingredient = item.ingredient
-    own = lines.filter(line => line.use.line.ingredient_id == ingredient.id)
-    exact = own.sum(line => line.use.quantity(ingredient) else 0)
-    rounded = own.sum(line => line.quantity(ingredient) else 0)
-    at_hand = buying.contents(item.lots) + ingredient.in_store.units * 1000
-    trimmed = at_hand * (100 - ingredient.trim_loss) / 100
+  items = market.shopping_list(party.ingredients, servings.orders(party))
+  for cards in cards_both_ways(party) {
+    expect cards.all(card => card.potful.percent_full() <= card.potful.batch.pot.fill_line)
+    lines = cards.flat_map(card => card.lines)
+    for item in items {
+      ingredient = item.ingredient
+      own = lines.filter(line => line.use.line.ingredient_id == ingredient.id)
+      exact = own.sum(line => line.use.quantity(ingredient) else 0)
+      rounded = own.sum(line => line.quantity(ingredient) else 0)
+      at_hand = buying.contents(item.lots) + ingredient.in_store.units * 1000
+      trimmed = at_hand * (100 - ingredient.trim_loss) / 100
 
-    // The one millionth allows for rounding down after the trimming loss.
-    expect item.lacks_market_measure() or trimmed + 1 >= max(exact, rounded)
+      // The one millionth allows for rounding down after the trimming loss.
+      expect item.lacks_market_measure() or trimmed + 1 >= max(exact, rounded)
+    }
   }
 }
 

@@ -164,6 +164,13 @@ fn Item.total_in(self, measure: Text) -> Unconverted {
 // Whether some has to be bought, but there's no market measure to round it up to.
 pub fn Item.lacks_market_measure(self) -> Bool { @to_buy > 0 and @lots.is_empty() }
 
+// What's bought and in the store, less trimming. It's none if the list can't say what she'll buy.
+pub fn Item.usable(self) -> Millionths? {
+  if @lacks_market_measure() { return none }
+  at_hand = buying.contents(@lots) + @ingredient.in_store.units * 1000
+  (at_hand * (100 - @ingredient.trim_loss)).floor_div(100)
+}
+
 pub fn Item.is_flagged(self) -> Bool {
   spec is_unsized = any measure in @ingredient.measures { is_sold_unsized(measure, @ingredient) }
   claim result == (@need.unconverted.size > 0 or is_unsized or (@to_buy > 0 and @lots.size == 0))

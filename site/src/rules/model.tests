@@ -4,7 +4,7 @@ import ./edits
 import ./figures
 import ./market
 import ./plan { Amount, Course, Dish, Group, Ingredient, Line, Plan, Pot }
-import ./random_edits { Step, example_after }
+import ./random_edits { Step, cards_both_ways, example_after }
 import ./room
 import ./schedule { Potful }
 import ./servings
@@ -188,13 +188,11 @@ fn thirds_of_ml(line: Line, party: Plan) -> Int {
 
 test "all that a card calls for fits under its pot's fill line" (steps: List<Step>) {
   party = example_after(steps)
-  for card in schedule.potfuls(
-    schedule.schedule(servings.orders(party), party.pots, party.ingredients)
-  ) {
-    called_for = card.uses().sum(use => use.amount() * thirds_of_ml(use.line, party))
-    fill_ml = card.batch.pot.litres.units * card.batch.pot.fill_line
+  for card in cards_both_ways(party).flat_map(it => it) {
+    called_for = card.potful.uses().sum(use => use.amount() * thirds_of_ml(use.line, party))
+    fill_ml = card.potful.batch.pot.litres.units * card.potful.batch.pot.fill_line
     expect called_for <= fill_ml * 3 * 1_000_000
-    rounded = card.lines(party.ingredients).sum(it => it.amount * thirds_of_ml(it.use.line, party))
+    rounded = card.lines.sum(it => it.amount * thirds_of_ml(it.use.line, party))
     expect rounded <= fill_ml * 3 * 1_000_000
   }
 }
@@ -227,14 +225,55 @@ fn figures_for(line: Line, card: Potful, party: Plan) -> (i128, i128) {
   (held, if fits { up } else { held })
 }
 
-fn amounts_on(card: Potful, party: Plan) -> List<i128> {
-  card.order.dish.recipe.lines.map(line => figures_for(line, card, party).1)
+// The millionths of its ingredient's unit in this amount of a line, or none with no conversion.
+fn quantity_for(amount: i128, line: Line, card: Potful, party: Plan) -> i128? {
+  size = try thousandths_in(try party.ingredient(line.ingredient_id), line.measure)
+  recipe = card.order.dish.recipe
+  share = i128(line.amount.units) * card.batch.servings * recipe.portion_ml
+  yield_ml = recipe.litres.units * (100 - recipe.cooking_loss)
+  if amount == share * 1000 / yield_ml { share * size / yield_ml } else { amount * size / 1000 }
+}
+
+// Whether what's bought and in the store, less trimming, covers this much.
+fn is_covered(quantity: i128, item: market.Item) -> Bool {
+  bought = item.lots.sum(lot => lot.count * lot.offer.size)
+  at_hand = bought + item.ingredient.in_store.units * 1000
+  (bought == 0 and item.to_buy > 0) or quantity * 100 <= at_hand * (100 - item.ingredient.trim_loss)
+}
+
+// The amounts on all the cards, one card after another.
+fn amounts_on(cards: [Potful], party: Plan) -> List<i128> {
+  items = market.shopping_list(party.ingredients, servings.orders(party))
+  lines = cards.flat_map(card => card.order.dish.recipe.lines.map(line => (line, card)))
+  var amounts = lines.map(((line, card)) => figures_for(line, card, party).0)
+  var totals = Map<Int, i128>()
+  for at, (line, card) in lines {
+    totals.get_or_insert(line.ingredient_id, 0) += quantity_for(amounts[at], line, card, party)
+      else 0
+  }
+
+  for at, (line, card) in lines {
+    up = figures_for(line, card, party).1
+    if quantity_for(up, line, card, party) is some(quantity) {
+      item = items.first_where(it => it.ingredient.id == line.ingredient_id)
+        else panic("it isn't listed")
+      total = totals.get_or_insert(line.ingredient_id, 0)
+        + quantity
+        - (quantity_for(amounts[at], line, card, party) else 0)
+      if not is_covered(total, item) { continue }
+      totals[line.ingredient_id] = total
+    }
+
+    amounts[at] = up
+  }
+
+  amounts
 }
 
 fn expect_cards_agree(party: Plan) {
-  cookings = schedule.schedule(servings.orders(party), party.pots, party.ingredients)
-  for card in schedule.potfuls(cookings) {
-    expect card.lines(party.ingredients).map(it => it.amount) == amounts_on(card, party)
+  for cards in cards_both_ways(party) {
+    expect cards.flat_map(card => card.lines).map(it => it.amount)
+      == amounts_on(cards.map(card => card.potful), party)
   }
 }
 

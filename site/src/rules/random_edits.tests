@@ -1,10 +1,16 @@
 // Each edit that bears on the cards or the list, as a value that a test can generate.
 import ../example
+import ./bookings
+import ./cards { Card }
 import ./edits
+import ./market
 import ./plan {
   Amount, Appetite, CookingMinutes, FillLine, Fires, Guests, Helpings, Ingredient, KeepingHours,
   Litres, Loss, Naira, Plan, Portion, PotCount, Stock, TimeOfDay, Unit, Vessel, WashingMinutes,
 }
+import ./schedule
+import ./servings
+import ./timed
 
 // With few ids, steps often meet on the same thing.
 pub type Id = Int where 1 <= it <= 5
@@ -144,4 +150,17 @@ pub fn example_after(steps: [Step]) -> Plan {
   var party = example.party()
   for step in steps { apply(edit party, step) }
   party
+}
+
+// The cards with the plan's times, if it has any, and then in rounds.
+pub fn cards_both_ways(party: Plan) -> List<List<Card>> {
+  orders = servings.orders(party)
+  var ways = List<List<schedule.Cooking>>()
+  if bookings.day_of(party) is some(day) {
+    ways.push(timed.plan_day(orders, party.pots, party.ingredients, day))
+  }
+
+  ways.push(schedule.schedule(orders, party.pots, party.ingredients))
+  items = market.shopping_list(party.ingredients, orders)
+  ways.map(cookings => cards.measure_out(schedule.in_order(cookings), party.ingredients, items))
 }

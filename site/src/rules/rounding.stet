@@ -99,18 +99,7 @@ pub spec fn called_for(uses: [Use], ingredients: [Ingredient]) -> Int {
   uses.sum(use => use.amount() * room.bulk_of_one(use.line, ingredients))
 }
 
-// A line goes up just when that's nearer and there's room.
-pub spec fn is_rounded(line: Measured, ingredients: [Ingredient], fill_ml: Int) -> Bool {
-  figure = nearest(line.use, ingredients)
-  is_measurable(line, ingredients)
-    and if figure <= line.use.amount() or can_swell(figure, line.use, fill_ml) {
-      is_nearest(line, ingredients)
-    } else {
-      is_held_down(line, ingredients)
-    }
-}
-
-fn ingredient_of(use: Use, ingredients: [Ingredient]) -> read Ingredient {
+pub fn ingredient_of(use: Use, ingredients: [Ingredient]) -> read Ingredient {
   ingredients.first_where(it => it.id == use.line.ingredient_id)
     else panic("a line has no ingredient")
 }
@@ -124,26 +113,37 @@ fn to_nearest(use: Use, ingredients: [Ingredient]) -> Measured {
   Measured { use, precision, amount: (use.amount() + step / 2) / step * step }
 }
 
-// What a line has if it can't go up to its nearest figure.
-fn Measured.held_down(self) -> Measured {
-  recipe = @use.order.dish.recipe
-  below = @amount - @precision.step
-  share = needs.millionths(@use.line.amount) * @use.order.servings * recipe.portion_ml
-  if below * recipe.served_ml() * 20 >= share * 19 { return Measured { ..self, amount: below } }
-  Measured { use: @use, precision: :exact, amount: @use.amount() }
-}
-
-// The page can't know what swells, so it supposes that the whole potful grows with this one line.
-fn Measured.has_room(self, fill_ml: Size) -> Bool {
-  room_ml = @use.order.dish.recipe.litres.units * 100
-  @amount * room_ml <= needs.millionths(@use.line.amount) * fill_ml
-}
-
-pub fn measure_out(use: Use, ingredients: [Ingredient], fill_ml: Size) -> Measured {
-  claim identical(result.use, use) and is_rounded(result, ingredients, fill_ml)
+// What a line has if it doesn't go up.
+pub fn lowered(use: Use, ingredients: [Ingredient]) -> Measured {
+  claim identical(result.use, use) and is_measurable(result, ingredients)
+  claim if nearest(use, ingredients) <= use.amount() {
+    is_nearest(result, ingredients)
+  } else {
+    is_held_down(result, ingredients)
+  }
 
   line = to_nearest(use, ingredients)
-  if line.amount <= use.amount() or line.has_room(fill_ml) { line } else { line.held_down() }
+  if line.amount <= use.amount() { return line }
+  recipe = use.order.dish.recipe
+  below = line.amount - line.precision.step
+  share = needs.millionths(use.line.amount) * use.order.servings * recipe.portion_ml
+  if below * recipe.served_ml() * 20 >= share * 19 { return Measured { ..line, amount: below } }
+  Measured { use, precision: :exact, amount: use.amount() }
+}
+
+// The figure above, if that's the nearest and the pot has room for it. The page can't know what
+// swells, so it supposes that the whole potful grows with this one line.
+pub fn raised(use: Use, ingredients: [Ingredient], fill_ml: Size) -> Measured? {
+  spec figure = nearest(use, ingredients)
+  claim (result is not none) == (figure > use.amount() and can_swell(figure, use, fill_ml))
+  claim if result is some(line) {
+    identical(line.use, use) and is_measurable(line, ingredients) and is_nearest(line, ingredients)
+  }
+
+  line = to_nearest(use, ingredients)
+  room_ml = use.order.dish.recipe.litres.units * 100
+  has_room = line.amount * room_ml <= needs.millionths(use.line.amount) * fill_ml
+  if line.amount > use.amount() and has_room { line } else { none }
 }
 
 // The amount in the ingredient's unit, or none if the measure has no conversion.

@@ -18,7 +18,7 @@ fn card(
     line: Line { id: 1, ingredient_id: 1, amount, measure },
   })
 
-  uses.map(use => measure_out(use, [food(unit)], fill_ml))
+  uses.map(use => raised(use, [food(unit)], fill_ml) else lowered(use, [food(unit)]))
 }
 
 fn thousandths(lines: [Measured]) -> List<i128> { lines.map(line => line.amount / 1000) }
@@ -110,7 +110,7 @@ test "losing just a twentieth is allowed" {
   dish = Dish { id: 1, name: "Stew", recipe: Recipe { litres: 9.5 } }
   line = Line { id: 1, ingredient_id: 1, amount: 3, measure: "keg" }
   use = Use { order: Order { dish, servings: 30 }, line }
-  expect measure_out(use, [food(:litre)], 10_000).amount == 3 * one
+  expect lowered(use, [food(:litre)]).amount == 3 * one
 }
 
 test "the quantity is that of the rounded amount" {

@@ -3,7 +3,7 @@ import ./batches { Batch, Obstacle, Turns }
 import ./needs { Millionths, Use, one }
 import ./plan { Ingredient, Pot, Recipe }
 import ./room
-import ./rounding { Measured, called_for }
+import ./rounding { called_for }
 import ./servings { Order }
 
 // How one dish is cooked. If it has an obstacle, it has no batches.
@@ -105,13 +105,13 @@ pub fn Cooking.potfuls(self) -> List<Potful> {
       == if @order.dish.id == dish_id { @batches.sum(batch => batch.servings) } else { 0 }
   }
 
-  in_order = @batches.sorted_by(batch => batch.place())
-  List.filled_by(in_order.size, at => {
-    Potful { order: @order, batch: in_order[at], number: at + 1, total: in_order.size }
+  sorted = @batches.sorted_by(batch => batch.place())
+  List.filled_by(sorted.size, at => {
+    Potful { order: @order, batch: sorted[at], number: at + 1, total: sorted.size }
   })
 }
 
-// Returns all the cards for the party.
+// Returns all the cards for the party, dish by dish.
 pub fn potfuls(cookings: [Cooking]) -> List<Potful> {
   claim every card in result {
     any cooking in cookings {
@@ -132,6 +132,20 @@ pub fn potfuls(cookings: [Cooking]) -> List<Potful> {
   }
 
   cards
+}
+
+// The same in the order that they're shown, which is by round, or by start and then by fire.
+pub fn in_order(cookings: [Cooking]) -> List<Potful> {
+  claim every card in result {
+    any cooking in cookings {
+      identical(card.order, cooking.order) and cooking.batches.has(card.batch)
+    }
+  }
+
+  claim is_permutation(result.map(card => card.batch), all_batches(cookings))
+  claim every dish_id: Int { on_cards(dish_id, result) == in_batches(dish_id, cookings) }
+
+  potfuls(cookings).sorted_by(card => card.batch.place())
 }
 
 pub spec fn on_cards(dish_id: Int, cards: [Potful]) -> Int {
@@ -157,17 +171,7 @@ pub fn Potful.uses(self) -> List<Use> {
   order.dish.recipe.lines.map(line => Use { order, line })
 }
 
-// The lines on the card, as the cook is to measure them.
-pub fn Potful.lines(self, ingredients: [Ingredient]) -> List<Measured> {
-  claim result.size == @uses().size
-    and every at, line in result { identical(line.use, @uses()[at]) }
-  claim every line in result {
-    rounding.is_rounded(line, ingredients, @batch.pot.litres.units * @batch.pot.fill_line)
-  }
-
-  fill_ml = @batch.pot.litres.units * @batch.pot.fill_line
-  @uses().map(use => rounding.measure_out(use, ingredients, fill_ml))
-}
+pub fn Potful.fill_ml(self) -> Size { @batch.pot.litres.units * @batch.pot.fill_line }
 
 // The room that the food takes at its fullest.
 pub fn Potful.litres(self) -> Millionths {
@@ -217,7 +221,7 @@ spec fn to_cook(dish_id: Int, orders: [Order], pots: [Pot], ingredients: [Ingred
 // From the orders to the cards that the cooks are handed.
 pub proof fn cards_keep_the_rules(orders: [Order], pots: [Pot], ingredients: [Ingredient]) {
   claim if schedule(orders, pots, ingredients) returns cookings {
-    if potfuls(cookings) returns cards {
+    if in_order(cookings) returns cards {
       are_right(cards, orders, pots, ingredients)
         and cards.all_distinct(card => (card.batch.pot.id, card.batch.turn()))
         and every card in cards { card.batch.slot is :turn(_) }
@@ -225,14 +229,10 @@ pub proof fn cards_keep_the_rules(orders: [Order], pots: [Pot], ingredients: [In
   }
 }
 
-// Both the exact shares and the rounded amounts that the cook is given fit.
+// The exact shares fit.
 pub spec fn is_under_the_line(card: Potful, ingredients: [Ingredient]) -> Bool {
   fill_ml = card.batch.pot.litres.units * card.batch.pot.fill_line
   called_for(card.uses(), ingredients) <= fill_ml * 3_000_000
-    and if card.lines(ingredients) returns lines {
-      rounding.taken_up(lines, ingredients) <= fill_ml * 3_000_000
-        and every line in lines { rounding.can_swell(line.amount, line.use, fill_ml) }
-    }
 }
 
 // Each line is rounded down, so together they're no more than their share of the recipe's bulk.
@@ -272,13 +272,13 @@ pub proof fn safe_card_is_under_the_line(card: Potful, ingredients: [Ingredient]
 // The cook goes by the card's own amounts, whatever room its recipe claims.
 pub proof fn no_card_overflows(orders: [Order], pots: [Pot], ingredients: [Ingredient]) {
   claim if schedule(orders, pots, ingredients) returns cookings {
-    if potfuls(cookings) returns cards {
+    if in_order(cookings) returns cards {
       every card in cards { is_under_the_line(card, ingredients) }
     }
   }
 
   if schedule(orders, pots, ingredients) returns cookings {
-    if potfuls(cookings) returns cards {
+    if in_order(cookings) returns cards {
       prove every card in cards { is_under_the_line(card, ingredients) } by {
         safe_card_is_under_the_line(card, ingredients)
       }

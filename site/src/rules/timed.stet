@@ -121,22 +121,6 @@ fn cook(
   Cooking { order, batches: booked }
 }
 
-// Returns all the cards for the party, in order of starting and then of fire.
-pub fn cards(cookings: [Cooking]) -> List<Potful> {
-  claim every card in result {
-    any cooking in cookings {
-      identical(card.order, cooking.order) and cooking.batches.has(card.batch)
-    }
-  }
-
-  claim is_permutation(result.map(card => card.batch), schedule.all_batches(cookings))
-  claim every dish_id: Int {
-    schedule.on_cards(dish_id, result) == schedule.in_batches(dish_id, cookings)
-  }
-
-  schedule.potfuls(cookings).sorted_by(card => card.batch.place())
-}
-
 // From the orders to the cards that the cooks are handed.
 pub proof fn cards_keep_the_rules(
   orders: [Order],
@@ -145,7 +129,7 @@ pub proof fn cards_keep_the_rules(
   day: Day,
 ) {
   claim if plan_day(orders, pots, ingredients, day) returns cookings {
-    if cards(cookings) returns all {
+    if schedule.in_order(cookings) returns all {
       schedule.are_right(all, orders, pots, ingredients)
         and never_clash(all.map(card => card.batch), day)
         and every card in all {
@@ -156,7 +140,7 @@ pub proof fn cards_keep_the_rules(
   }
 
   if plan_day(orders, pots, ingredients, day) returns cookings {
-    if cards(cookings) returns all {
+    if schedule.in_order(cookings) returns all {
       prove schedule.are_right(all, orders, pots, ingredients)
       prove never_clash(all.map(card => card.batch), day)
       prove every card in all { schedule.is_under_the_line(card, ingredients) } by {

@@ -2,7 +2,7 @@
 import icons { Icon }
 import ../parts/controls { Flag }
 import ../party
-import ../rules/schedule { Potful }
+import ../rules/cards { Card }
 import ./pot_card { PotCard }
 import ./serving_hour { ServingHour }
 import ./times { DaySummary }
@@ -40,7 +40,7 @@ pub view Cooking() {
   } else if not party.potfuls.is_empty() {
     <section>
       <h2 class="sr-only">"In order of starting"</h2>
-      <Cards potfuls={party.potfuls}/>
+      <Cards cards={party.pot_cards}/>
     </section>
   }
 }
@@ -58,13 +58,15 @@ view Rounds(last_round: Int) {
           }
         </p>
       </hgroup>
-      <Cards potfuls={party.potfuls.filter(it => it.batch.round() == round)}/>
+      <Cards cards={party.pot_cards.filter(it => it.potful.batch.round() == round)}/>
     </section>
   }
 }
 
-view Cards(potfuls: [Potful]) {
+view Cards(cards: [Card]) {
   <div class="pot-cards">
-    for potful in potfuls key (potful.order.dish.id, potful.number) { <PotCard potful={potful}/> }
+    for card in cards key (card.potful.order.dish.id, card.potful.number) {
+      <PotCard potful={card.potful} lines={card.lines}/>
+    }
   </div>
 }

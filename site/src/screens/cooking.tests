@@ -7,12 +7,13 @@ import ./steps { enter, example_in_rounds, open_plan, room_flag, to_buy }
 with test_tabs
 
 // 176 servings of 350 ml, with 15% to lose, take 72.47 litres. That's 4.529 times the recipe.
+// The first card's rice goes up to 23 dericas, and the list is 8 g short of doing that twice.
 test "a card has the recipe scaled to its own pot" {
   tab = open_plan("/?screen=cards", example_in_rounds())
   expect tab.texts(css("[aria-label='Party jollof 2'] .facts li"))
     == ["176 servings", "Big iron pot (no. 2 of 2)", "72.5 of 100 litres", "Serve 350 ml each"]
   expect tab.texts(css("[aria-label='Party jollof 2'] .lines li")) == [
-    "Long-grain rice 18.4 kg 23 dericas", "Tomatoes 9.06 kg", "Tatashe 4.53 kg", "Ata rodo 679 g",
+    "Long-grain rice 17.6 kg 22 dericas", "Tomatoes 9.06 kg", "Tatashe 4.53 kg", "Ata rodo 679 g",
     "Onions 3.45 kg 23 bulbs", "Groundnut oil 3.38 litres 4½ bottles", "Stock cubes 54 cubes",
   ]
 }

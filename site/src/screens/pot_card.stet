@@ -8,7 +8,7 @@ import ../rules/schedule { Potful }
 import ./pot_drawing { PotDrawing }
 import ./times { CardTimes }
 
-pub view PotCard(potful: Potful) {
+pub view PotCard(potful: Potful, lines: [Measured]) {
   (dish, batch) = (potful.order.dish, potful.batch)
 
   <article class="card pot-card dish-{dish.color()}" aria-label="{dish.name} {potful.number}">
@@ -33,9 +33,7 @@ pub view PotCard(potful: Potful) {
       </ul>
     </div>
     <ul class="lines">
-      for line in potful.lines(party.plan.ingredients) key line.use.line.id {
-        <CardLine line={line}/>
-      }
+      for line in lines key line.use.line.id { <CardLine line={line}/> }
       if dish.recipe.lines.is_empty() {
         <li class="warning">"Its recipe has no ingredients yet."</li>
       }

@@ -1,8 +1,8 @@
 import test_tabs { BrowserTab, css, open_tab }
 import ../example
 import ../rules/edits
-import ../rules/plan { Amount, FillLine, Guests, Ingredient, Litres, Measure, Plan, Pot }
-import ./steps { open_plan, rice_for, to_buy }
+import ../rules/plan { Amount, FillLine, Guests, Ingredient, Litres, Measure, Plan, Pot, Recipe }
+import ./steps { add_course_of, open_plan, rice_for, to_buy }
 
 with test_tabs
 
@@ -174,6 +174,22 @@ test "nor for more rice or beans, when the example has 750 guests" {
   expect lines_on(tab, "Fried rice 1")[0] == "Long-grain rice 20 kg 25 dericas"
   tab.click("Menu")
   expect tab.texts(css(".outcome b"))[1] == "₦1,397,100 +"
+}
+
+// In rounds, Rice's second card comes after Soup's, though Rice is first on the menu.
+test "the cards that are shown first go up first" {
+  stockfish = Ingredient { id: 1, name: "Stockfish", unit: :piece, measures: [sold("piece", 1)] }
+  var saved = dish_of(stockfish, 240, 40)
+  saved.pots = [
+    Pot { id: 1, name: "Pot", litres: 60 },
+    Pot { id: 2, name: "Pan", litres: 120, vessel: :pan },
+  ]
+  add_course_of(edit saved, "Soup", Recipe { vessel: :pan, litres: 80 })
+  edits.add_line(edit saved, 1, "Stockfish", 10.5, "piece")
+  edits.add_line(edit saved, 2, "Stockfish", 10.5, "piece")
+  tab = open_plan("/?screen=cards", saved)
+  expect tab.texts(css(".pot-card h3, .lines b"))
+    == ["Rice", "11 pieces", "Soup", "11 pieces", "Rice", "10 pieces"]
 }
 
 // The recipe makes 5 servings, so the card has 10,000 times each line.
