@@ -46,7 +46,7 @@ live cookings = match @day {
 
 pub live potfuls = schedule.in_order(@cookings)
 pub live items = market.shopping_list(@plan.ingredients, @orders)
-pub live pot_cards = cards.measure_out(@potfuls, @plan.ingredients, @items)
+pub live pot_cards = cards.measure_out(@potfuls, @plan.ingredients, market.supplies(@items))
 
 pub live pot_warnings = @cookings.filter_map(cooking => {
   warnings.about_cooking(cooking) else warnings.about_waiting(cooking, try @day)

@@ -17,7 +17,7 @@ pub data Item {
 }
 
 // The item's quantity is the sum over all the dishes, plus trimming, less the store.
-spec fn is_added_up(item: Item, orders: [Order]) -> Bool {
+pub spec fn is_added_up(item: Item, orders: [Order]) -> Bool {
   ingredient = item.ingredient
   kept = 100 - ingredient.trim_loss
   item.need.in_pots == orders.sum(order => needs.in_dish(ingredient, order))
@@ -31,7 +31,7 @@ spec fn has_market_measure(ingredient: Ingredient) -> Bool {
 }
 
 // She's sent only for measures that are for sale, and for just enough of them.
-spec fn is_rounded_up(item: Item) -> Bool {
+pub spec fn is_rounded_up(item: Item) -> Bool {
   (every lot in item.lots { buying.is_on_sale(lot.offer, item.ingredient) })
     and (not has_market_measure(item.ingredient) or buying.is_just_enough(item.lots, item.to_buy))
 }
@@ -164,13 +164,6 @@ fn Item.total_in(self, measure: Text) -> Unconverted {
 // Whether some has to be bought, but there's no market measure to round it up to.
 pub fn Item.lacks_market_measure(self) -> Bool { @to_buy > 0 and @lots.is_empty() }
 
-// What's bought and in the store, less trimming. It's none if the list can't say what she'll buy.
-pub fn Item.usable(self) -> Millionths? {
-  if @lacks_market_measure() { return none }
-  at_hand = buying.contents(@lots) + @ingredient.in_store.units * 1000
-  (at_hand * (100 - @ingredient.trim_loss)).floor_div(100)
-}
-
 pub fn Item.is_flagged(self) -> Bool {
   spec is_unsized = any measure in @ingredient.measures { is_sold_unsized(measure, @ingredient) }
   claim result == (@need.unconverted.size > 0 or is_unsized or (@to_buy > 0 and @lots.size == 0))
@@ -195,6 +188,37 @@ pub fn total_cost(items: [Item]) -> i128 {
   claim result == items.sum(item => buying.spent(item.lots))
 
   items.sum(item => buying.cost(item.lots))
+}
+
+// How much there is for the pots, by each ingredient's id.
+pub type Supplies = Map<Int, Millionths>
+
+// What's bought and in the store, less trimming, to the millionth below.
+pub spec fn supply_of(item: Item) -> Int {
+  at_hand = buying.held(item.lots) + item.ingredient.in_store.units * 1000
+  (at_hand * (100 - item.ingredient.trim_loss)).floor_div(100)
+}
+
+// It leaves out an ingredient that has no market measure, since the list can't say what she'll buy.
+pub fn supplies(items: [Item]) -> Supplies {
+  claim if items.all_distinct(it => it.ingredient.id) {
+    every item in items {
+      if result.get(item.ingredient.id) is some(supply) {
+        supply == supply_of(item) and not item.lacks_market_measure()
+      } else {
+        item.lacks_market_measure()
+      }
+    }
+  }
+
+  var found = Supplies()
+  for item in items {
+    if item.lacks_market_measure() { continue }
+    at_hand = buying.contents(item.lots) + item.ingredient.in_store.units * 1000
+    found[item.ingredient.id] = (at_hand * (100 - item.ingredient.trim_loss)).floor_div(100)
+  }
+
+  found
 }
 
 // From a recipe's line to the flag that the page shows for it.

@@ -49,8 +49,23 @@ pub fn Use.quantity(self, ingredient: Ingredient) -> Millionths? {
     is_scaled(quantity, @line.amount.units * each_holds.units, @order.dish.recipe, @order.servings)
   }
 
+  claim if @line.ingredient_id == ingredient.id {
+    (result else 0) == by_line(ingredient, @line, @order.dish.recipe, @order.servings)
+  }
+
   size = try size_of(ingredient, @line.measure)
   scale(i128(@line.amount.units) * size.units, @order.dish.recipe, @order.servings)
+}
+
+// What these servings take of an ingredient by one of their recipe's lines, rounded down.
+pub spec fn by_line(ingredient: Ingredient, line: Line, recipe: Recipe, servings: Int) -> Int {
+  if line.ingredient_id != ingredient.id { return 0 }
+  size = size_of(ingredient, line.measure) else return 0
+  (line.amount.units * size.units * recipe.portion_ml * servings).floor_div(recipe.served_ml())
+}
+
+pub spec fn by_recipe(ingredient: Ingredient, recipe: Recipe, servings: Int) -> Int {
+  recipe.lines.sum(line => by_line(ingredient, line, recipe, servings))
 }
 
 // This is written apart from `Recipe.lines_for`, so that a slip there can't change the claims too.

@@ -161,6 +161,6 @@ pub fn cards_both_ways(party: Plan) -> List<List<Card>> {
   }
 
   ways.push(schedule.schedule(orders, party.pots, party.ingredients))
-  items = market.shopping_list(party.ingredients, orders)
-  ways.map(cookings => cards.measure_out(schedule.in_order(cookings), party.ingredients, items))
+  supplies = market.supplies(market.shopping_list(party.ingredients, orders))
+  ways.map(cookings => cards.measure_out(schedule.in_order(cookings), party.ingredients, supplies))
 }

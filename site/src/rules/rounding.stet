@@ -82,6 +82,12 @@ pub spec fn is_held_down(line: Measured, ingredients: [Ingredient]) -> Bool {
     }
 }
 
+pub spec fn is_lowered(line: Measured, ingredients: [Ingredient]) -> Bool {
+  is_measurable(line, ingredients)
+    and line.amount <= line.use.amount()
+    and (is_nearest(line, ingredients) or is_held_down(line, ingredients))
+}
+
 // The recipe would have this much of it, or more, if it filled the pot to the line. So it fits,
 // however much it swells.
 pub spec fn can_swell(amount: Int, use: Use, fill_ml: Int) -> Bool {
@@ -115,12 +121,7 @@ fn to_nearest(use: Use, ingredients: [Ingredient]) -> Measured {
 
 // What a line has if it doesn't go up.
 pub fn lowered(use: Use, ingredients: [Ingredient]) -> Measured {
-  claim identical(result.use, use) and is_measurable(result, ingredients)
-  claim if nearest(use, ingredients) <= use.amount() {
-    is_nearest(result, ingredients)
-  } else {
-    is_held_down(result, ingredients)
-  }
+  claim identical(result.use, use) and is_lowered(result, ingredients)
 
   line = to_nearest(use, ingredients)
   if line.amount <= use.amount() { return line }
@@ -162,6 +163,35 @@ pub fn Measured.quantity(self, ingredient: Ingredient) -> Millionths? {
   @amount * (try size_of(ingredient, @use.line.measure)).units / 1000
 }
 
+// An amount that's under its share weighs no more than the share does, and one that's over no less.
+pub proof fn weighs_in_order(line: Measured, ingredients: [Ingredient]) {
+  require is_measurable(line, ingredients)
+
+  spec ingredient = ingredient_of(line.use, ingredients)
+  claim if line.quantity(ingredient) is some(rounded)
+      and line.use.quantity(ingredient) is some(exact) {
+    if line.amount <= line.use.amount() { rounded <= exact } else { rounded >= exact }
+  }
+
+  if line.precision != :exact
+      and size_of(ingredient, line.use.line.measure) is some(size)
+      and line.quantity(ingredient) is some(rounded)
+      and line.use.quantity(ingredient) is some(exact) {
+    recipe = line.use.order.dish.recipe
+    yield_ml = recipe.litres.units * (100 - recipe.cooking_loss)
+    share = line.use.line.amount.units * 1000 * line.use.order.servings * recipe.portion_ml
+    prove rounded * 1000 == line.amount * size.units
+    prove exact * 1000 * yield_ml <= share * size.units < (exact + 1) * 1000 * yield_ml
+    if line.amount <= line.use.amount() {
+      prove line.amount * yield_ml <= share
+      prove rounded * 1000 * yield_ml <= share * size.units
+    } else {
+      prove line.amount * yield_ml > share
+      prove rounded * 1000 * yield_ml > share * size.units
+    }
+  }
+}
+
 // `Use.amount` is itself rounded down to a millionth, so this goes back to the recipe as written.
 pub proof fn is_within_a_step(line: Measured, ingredients: [Ingredient]) {
   require is_measurable(line, ingredients)
@@ -171,4 +201,26 @@ pub proof fn is_within_a_step(line: Measured, ingredients: [Ingredient]) {
   spec share = line.use.line.amount.units * 1000 * line.use.order.servings * recipe.portion_ml
   claim (line.amount - line.precision.step) * yield_ml < share
   claim share < (line.amount + line.precision.step) * yield_ml
+}
+
+// If each line is at most `top / bottom` of what its recipe has, so is their bulk.
+pub proof fn bulks_scale(lines: [Measured], bottom: Int, top: Int, ingredients: [Ingredient]) {
+  require every line in lines {
+    line.amount * bottom <= line.use.line.amount.units * 1000 * top
+  }
+
+  claim taken_up(lines, ingredients) * bottom
+    <= room.total_bulk(lines.map(line => line.use.line), ingredients) * 1000 * top
+
+  if lines.size > 0 {
+    rest = lines[..lines.size - 1]
+    last = lines[lines.size - 1]
+    bulk = room.bulk_of_one(last.use.line, ingredients)
+    bulks_scale(rest, bottom, top, ingredients)
+    prove taken_up(lines, ingredients) == taken_up(rest, ingredients) + last.amount * bulk
+    prove room.total_bulk(lines.map(line => line.use.line), ingredients)
+      == room.total_bulk(rest.map(line => line.use.line), ingredients)
+        + last.use.line.amount.units * bulk
+    prove last.amount * bottom * bulk <= last.use.line.amount.units * 1000 * top * bulk
+  }
 }

@@ -12,7 +12,7 @@ pub data Cooking { order: Order, batches: List<Batch> = [], obstacle: Obstacle? 
 // What goes on one card. It's the dish's potful `number`, from 1, out of `total`.
 pub data Potful { order: Order, batch: Batch, number: Int, total: Int }
 
-spec fn has_room(recipe: Recipe, ingredients: [Ingredient]) -> Bool {
+pub spec fn has_room(recipe: Recipe, ingredients: [Ingredient]) -> Bool {
   room.total_bulk(recipe.lines, ingredients) <= recipe.litres.units * 300_000
 }
 
@@ -105,6 +105,8 @@ pub fn Cooking.potfuls(self) -> List<Potful> {
       == if @order.dish.id == dish_id { @batches.sum(batch => batch.servings) } else { 0 }
   }
 
+  claim every food: Ingredient { card_shares(food, result) == @shares(food) }
+
   sorted = @batches.sorted_by(batch => batch.place())
   List.filled_by(sorted.size, at => {
     Potful { order: @order, batch: sorted[at], number: at + 1, total: sorted.size }
@@ -121,11 +123,16 @@ pub fn potfuls(cookings: [Cooking]) -> List<Potful> {
 
   claim is_permutation(result.map(card => card.batch), all_batches(cookings))
   claim every dish_id: Int { on_cards(dish_id, result) == in_batches(dish_id, cookings) }
+  claim every food: Ingredient { card_shares(food, result) == batch_shares(food, cookings) }
 
   var cards = List<Potful>()
   for at, cooking in cookings {
     invariant every dish_id: Int {
       on_cards(dish_id, cards) == in_batches(dish_id, cookings[..at])
+    }
+
+    invariant every food: Ingredient {
+      card_shares(food, cards) == batch_shares(food, cookings[..at])
     }
 
     cards.append(cooking.potfuls())
@@ -145,6 +152,8 @@ pub fn in_order(cookings: [Cooking]) -> List<Potful> {
   claim is_permutation(result.map(card => card.batch), all_batches(cookings))
   claim every dish_id: Int { on_cards(dish_id, result) == in_batches(dish_id, cookings) }
 
+  claim every food: Ingredient { card_shares(food, result) == batch_shares(food, cookings) }
+
   potfuls(cookings).sorted_by(card => card.batch.place())
 }
 
@@ -158,6 +167,19 @@ pub spec fn in_batches(dish_id: Int, cookings: [Cooking]) -> Int {
   } else {
     0
   })
+}
+
+// What the cards take of an ingredient, before rounding.
+pub spec fn card_shares(food: Ingredient, cards: [Potful]) -> Int {
+  cards.sum(card => needs.by_recipe(food, card.order.dish.recipe, card.batch.servings))
+}
+
+pub spec fn Cooking.shares(self, food: Ingredient) -> Int {
+  @batches.sum(batch => needs.by_recipe(food, @order.dish.recipe, batch.servings))
+}
+
+pub spec fn batch_shares(food: Ingredient, cookings: [Cooking]) -> Int {
+  cookings.sum(cooking => cooking.shares(food))
 }
 
 // The exact shares of the recipe, which are for this potful's servings and not the whole dish's.
@@ -235,27 +257,6 @@ pub spec fn is_under_the_line(card: Potful, ingredients: [Ingredient]) -> Bool {
   called_for(card.uses(), ingredients) <= fill_ml * 3_000_000
 }
 
-// Each line is rounded down, so together they're no more than their share of the recipe's bulk.
-proof fn lines_scale(uses: [Use], wanted_ml: Int, yield_ml: Int, ingredients: [Ingredient]) {
-  require every use in uses {
-    use.amount() * yield_ml <= use.line.amount.units * 1000 * wanted_ml
-  }
-
-  claim called_for(uses, ingredients) * yield_ml
-    <= room.total_bulk(uses.map(use => use.line), ingredients) * 1000 * wanted_ml
-
-  if uses.size > 0 {
-    rest = uses[..uses.size - 1]
-    last = uses[uses.size - 1]
-    bulk = room.bulk_of_one(last.line, ingredients)
-    lines_scale(rest, wanted_ml, yield_ml, ingredients)
-    prove called_for(uses, ingredients) == called_for(rest, ingredients) + last.amount() * bulk
-    prove room.total_bulk(uses.map(use => use.line), ingredients)
-      == room.total_bulk(rest.map(use => use.line), ingredients) + last.line.amount.units * bulk
-    prove last.amount() * yield_ml * bulk <= last.line.amount.units * 1000 * wanted_ml * bulk
-  }
-}
-
 pub proof fn safe_card_is_under_the_line(card: Potful, ingredients: [Ingredient]) {
   require has_room(card.order.dish.recipe, ingredients) and card.batch.servings > 0
   require batches.fits(card.batch.servings, card.order.dish.recipe, card.batch.pot)
@@ -265,11 +266,14 @@ pub proof fn safe_card_is_under_the_line(card: Potful, ingredients: [Ingredient]
   wanted_ml = card.batch.servings * recipe.portion_ml
   kept = 100 - recipe.cooking_loss
   bulk = called_for(card.uses(), ingredients)
-  lines_scale(card.uses(), wanted_ml, recipe.litres.units * kept, ingredients)
+  exact = card.uses().map(use => rounding.Measured { use, precision: :exact, amount: use.amount() })
+  rounding.bulks_scale(exact, recipe.litres.units * kept, wanted_ml, ingredients)
+  prove exact.map(line => line.use.line) == recipe.lines
+  prove bulk == rounding.taken_up(exact, ingredients)
   prove bulk * kept * recipe.litres.units <= wanted_ml * 300_000_000 * recipe.litres.units
 }
 
-// The cook goes by the card's own amounts, whatever room its recipe claims.
+// That's whatever room a recipe claims. promises.stet goes on to the rounded amounts.
 pub proof fn no_card_overflows(orders: [Order], pots: [Pot], ingredients: [Ingredient]) {
   claim if schedule(orders, pots, ingredients) returns cookings {
     if in_order(cookings) returns cards {

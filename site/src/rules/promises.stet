@@ -1,0 +1,200 @@
+// What holds of the cards that the cooks are handed, from the orders on. None of this is run.
+import ./batches { Batch }
+import ./bookings { Day }
+import ./buying
+import ./cards { Card }
+import ./market { Item }
+import ./measures
+import ./needs { Use, by_line, by_recipe, in_dish }
+import ./plan { Ingredient, Line, Pot, Recipe }
+import ./rounding { can_swell, taken_up }
+import ./schedule { Cooking }
+import ./servings { Order }
+import ./timed
+
+// No amount is more than its recipe would have if it filled the pot, and together they fit.
+spec fn is_under_the_line(card: Card, ingredients: [Ingredient]) -> Bool {
+  fill_ml = card.potful.batch.pot.litres.units * card.potful.batch.pot.fill_line
+  (every line in card.lines { can_swell(line.amount, line.use, fill_ml) })
+    and taken_up(card.lines, ingredients) <= fill_ml * 3_000_000
+}
+
+// The list rounds down after allowing for trimming, and so may be out by one millionth.
+spec fn is_covered(item: Item, all: [Card], ingredients: [Ingredient]) -> Bool {
+  item.lacks_market_measure()
+    or cards.on_cards(item.ingredient.id, all, ingredients) <= market.supply_of(item) + 1
+}
+
+spec fn are_kept(cookings: [Cooking], orders: [Order], ingredients: [Ingredient]) -> Bool {
+  if market.shopping_list(ingredients, orders) returns items {
+    if market.supplies(items) returns supplies {
+      if schedule.in_order(cookings) returns potfuls {
+        if cards.measure_out(potfuls, ingredients, supplies) returns all {
+          (every card in all { is_under_the_line(card, ingredients) })
+            and every item in items { is_covered(item, all, ingredients) }
+        }
+      }
+    }
+  }
+}
+
+pub proof fn no_pot_overflows_or_goes_short(
+  orders: [Order],
+  pots: [Pot],
+  ingredients: [Ingredient],
+  day: Day,
+) {
+  require ingredients.all_distinct(it => it.id)
+  claim if schedule.schedule(orders, pots, ingredients) returns cookings {
+    are_kept(cookings, orders, ingredients)
+  }
+
+  claim if timed.plan_day(orders, pots, ingredients, day) returns cookings {
+    are_kept(cookings, orders, ingredients)
+  }
+
+  if schedule.schedule(orders, pots, ingredients) returns cookings {
+    sound_cookings_keep_them(cookings, orders, pots, ingredients)
+  }
+
+  if timed.plan_day(orders, pots, ingredients, day) returns cookings {
+    sound_cookings_keep_them(cookings, orders, pots, ingredients)
+  }
+}
+
+proof fn sound_cookings_keep_them(
+  cookings: [Cooking],
+  orders: [Order],
+  pots: [Pot],
+  ingredients: [Ingredient],
+) {
+  require ingredients.all_distinct(it => it.id) and cookings.size == orders.size
+  require every at, cooking in cookings {
+    identical(cooking.order, orders[at]) and schedule.is_sound(cooking, pots, ingredients)
+  }
+
+  claim are_kept(cookings, orders, ingredients)
+
+  if market.shopping_list(ingredients, orders) returns items {
+    if market.supplies(items) returns supplies {
+      if schedule.in_order(cookings) returns potfuls {
+        if cards.measure_out(potfuls, ingredients, supplies) returns all {
+          prove every card in all { is_under_the_line(card, ingredients) } by {
+            rounded_card_fits(card, ingredients)
+          }
+
+          prove every item in items { is_covered(item, all, ingredients) } by {
+            prove ingredients.has(item.ingredient)
+            prove cards.is_among(item.ingredient, ingredients)
+            shares_are_listed(item.ingredient, cookings)
+            prove cookings.sum(it => in_dish(item.ingredient, it.order)) == item.need.in_pots
+            prove schedule.card_shares(item.ingredient, potfuls) <= item.need.in_pots
+            list_covers_its_need(item, orders)
+          }
+        }
+      }
+    }
+  }
+}
+
+proof fn rounded_card_fits(card: Card, ingredients: [Ingredient]) {
+  spec recipe = card.potful.order.dish.recipe
+  spec fill_ml = card.potful.fill_ml()
+
+  require schedule.has_room(recipe, ingredients) and cards.has_its_lines(card)
+  require card.potful.batch.servings > 0
+    and batches.fits(card.potful.batch.servings, recipe, card.potful.batch.pot)
+  require every line in card.lines { cards.is_rounded(line, ingredients, fill_ml, true) }
+
+  claim is_under_the_line(card, ingredients)
+
+  prove every line in card.lines { can_swell(line.amount, line.use, fill_ml) } by {
+    share_can_swell(line.use, card.potful.batch.pot)
+  }
+
+  rounding.bulks_scale(card.lines, recipe.litres.units * 100, fill_ml, ingredients)
+  prove card.lines.map(line => line.use.line) == recipe.lines
+  prove taken_up(card.lines, ingredients) * recipe.litres.units
+    <= fill_ml * 3_000_000 * recipe.litres.units
+}
+
+proof fn share_can_swell(use: Use, pot: Pot) {
+  spec recipe = use.order.dish.recipe
+
+  require batches.fits(use.order.servings, recipe, pot)
+
+  claim can_swell(use.amount(), use, pot.litres.units * pot.fill_line)
+
+  kept = 100 - recipe.cooking_loss
+  prove use.amount() * recipe.litres.units * 100 * kept
+    <= use.line.amount.units * 1000 * pot.litres.units * pot.fill_line * kept
+}
+
+proof fn list_covers_its_need(item: Item, orders: [Order]) {
+  require market.is_added_up(item, orders) and market.is_rounded_up(item)
+  claim item.lacks_market_measure() or item.need.in_pots <= market.supply_of(item) + 1
+
+  if not item.lacks_market_measure() {
+    kept = 100 - item.ingredient.trim_loss
+    at_hand = buying.held(item.lots) + item.ingredient.in_store.units * 1000
+    prove buying.held(item.lots) >= item.to_buy
+    prove item.untrimmed * kept <= at_hand * kept
+  }
+}
+
+proof fn floors_add_up(one: Int, a: Int, b: Int, divisor: Int) {
+  require divisor > 0
+  claim (one * a).floor_div(divisor) + (one * b).floor_div(divisor)
+    <= (one * (a + b)).floor_div(divisor)
+}
+
+// Each is rounded down, so two parts come to no more than their whole.
+proof fn parts_fit_whole(food: Ingredient, lines: [Line], recipe: Recipe, a: Int, b: Int) {
+  claim lines.sum(line => by_line(food, line, recipe, a))
+      + lines.sum(line => by_line(food, line, recipe, b))
+    <= lines.sum(line => by_line(food, line, recipe, a + b))
+
+  if lines.size > 0 {
+    last = lines[lines.size - 1]
+    parts_fit_whole(food, lines[..lines.size - 1], recipe, a, b)
+    if measures.size_of(food, last.measure) is some(size) {
+      floors_add_up(last.amount.units * size.units * recipe.portion_ml, a, b, recipe.served_ml())
+    }
+
+    prove by_line(food, last, recipe, a) + by_line(food, last, recipe, b)
+      <= by_line(food, last, recipe, a + b)
+  }
+}
+
+proof fn batches_fit_dish(food: Ingredient, all: [Batch], recipe: Recipe) {
+  claim all.sum(batch => by_recipe(food, recipe, batch.servings))
+    <= by_recipe(food, recipe, all.sum(batch => batch.servings))
+
+  if all.size > 0 {
+    rest = all[..all.size - 1]
+    batches_fit_dish(food, rest, recipe)
+    parts_fit_whole(
+      food,
+      recipe.lines,
+      recipe,
+      rest.sum(batch => batch.servings),
+      all[all.size - 1].servings,
+    )
+  }
+}
+
+// The potfuls' exact shares of an ingredient come to no more than their dishes' do.
+proof fn shares_are_listed(food: Ingredient, cookings: [Cooking]) {
+  require every cooking in cookings {
+    cooking.batches.size == 0 or cooking.batches.sum(it => it.servings) == cooking.order.servings
+  }
+
+  claim schedule.batch_shares(food, cookings) <= cookings.sum(it => in_dish(food, it.order))
+
+  prove every cooking in cookings { cooking.shares(food) <= in_dish(food, cooking.order) } by {
+    batches_fit_dish(food, cooking.batches, cooking.order.dish.recipe)
+    prove in_dish(food, cooking.order)
+      == by_recipe(food, cooking.order.dish.recipe, cooking.order.servings)
+    prove in_dish(food, cooking.order) >= 0
+  }
+}
