@@ -1,8 +1,8 @@
 import test_tabs { css, open_tab }
 import ../example
 import ../rules/edits
-import ../rules/plan { Group, Guests, Plan, Pot, PotCount }
-import ./steps { enter, example_in_rounds, open_plan, room_flag, to_buy }
+import ../rules/plan { Group, Guests, Measure, Plan, Pot, PotCount }
+import ./steps { add_line, enter, example_in_rounds, open_plan, room_flag, to_buy }
 
 with test_tabs
 
@@ -111,6 +111,34 @@ test "no card has 70 litres of water go in a 60 litre pot" {
     "Serve 300 ml each",
     "Water 46.7 litres",
   ]
+}
+
+test "nor 70 ltrs of it" {
+  var saved = pepper_soup(140, 1)
+  (saved.ingredients, saved.courses[0].dishes[0].recipe.lines) = ([], [])
+  tab = open_plan("/?screen=recipes", saved)
+  add_line(tab, "Water", "15", "ltrs")
+  tab.visit("/?screen=cards")
+  expect tab.texts(css(".lines li")) == []
+  expect tab.texts(css(".flag")) == [room_flag("Pepper soup", "15 litres")]
+  tab.visit("/?screen=recipes")
+  enter(tab, "Room in the pot", "15")
+  for screen in ["recipes", "market", "cards"] {
+    tab.visit("/?screen={screen}")
+    expect not tab.has_text(css("main"), "no conversion")
+  }
+
+  expect tab.texts(css(".lines li")) == ["Water 46.7 litres"]
+}
+
+test "a plan that has her own ltr, in kilos, still opens, and its ltrs take their room" {
+  var saved = pepper_soup(140, 1)
+  saved.courses[0].dishes[0].recipe.lines[0].measure = "ltrs"
+  saved.ingredients[0].unit = :kg
+  saved.ingredients[0].measures = [Measure { id: 1, name: "ltr", size: 1 }]
+  tab = open_plan("/?screen=cards", saved)
+  expect tab.texts(css(".lines li")) == []
+  expect tab.texts(css(".flag")) == [room_flag("Pepper soup", "15 litres")]
 }
 
 test "a dish that has no cards takes no pot" {
