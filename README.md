@@ -212,8 +212,9 @@ buying.stet).
 - Measures belong to an ingredient, and a volume never becomes a weight unless she says how.
 - Spoons of something that's added up in litres are shown in ml or litres, so they aren't rounded. Spoons
   of anything else are.
-- "Millilitre", "centilitre", "gramme", "kilogramme", "gm" and "ltr" aren't rounded on a card, though
-  they have no conversion unless she gives one.
+- "Ltr", "millilitre", "centilitre", "gramme", "kilogramme" and "gm" are standard measures, as the owner
+  asked. So are "milliliter" and "centiliter", since "liter" is. A standard size outranks one of hers, so
+  her own "ltr" counts only for something that isn't added up in litres.
 - The list buys the largest measures first, and rounds up to the smallest. It rounds up to a larger
   one when her prices make that cheaper.
 - An amount is shown to the nearest three figures, unless it's a whole number of market measures or is

@@ -2,25 +2,28 @@
 import ./plan { Amount, Ingredient, Measure, Unit }
 import ./words { is_same_word }
 
-data Standard { names: List<Text>, unit: Unit, size: Amount }
+// A cook reads a metric one off scales or a jug.
+data Standard { names: List<Text>, unit: Unit, size: Amount, is_metric: Bool = true }
 
 // These are the same in every kitchen. A cup isn't, so it's left for her to define.
 const standards = [
-  Standard { names: ["kg", "kgs", "kilo", "kilogram"], unit: :kg, size: 1 },
-  Standard { names: ["g", "gram"], unit: :kg, size: 0.001 },
-  Standard { names: ["litre", "liter", "l"], unit: :litre, size: 1 },
-  Standard { names: ["cl"], unit: :litre, size: 0.01 },
-  Standard { names: ["ml"], unit: :litre, size: 0.001 },
-  Standard { names: ["tbsp", "tablespoon"], unit: :litre, size: 0.015 },
-  Standard { names: ["tsp", "teaspoon"], unit: :litre, size: 0.005 },
-  Standard { names: ["piece"], unit: :piece, size: 1 },
+  Standard { names: ["kg", "kgs", "kilo", "kilogram", "kilogramme"], unit: :kg, size: 1 },
+  Standard { names: ["g", "gm", "gram", "gramme"], unit: :kg, size: 0.001 },
+  Standard { names: ["litre", "liter", "l", "ltr"], unit: :litre, size: 1 },
+  Standard { names: ["cl", "centilitre", "centiliter"], unit: :litre, size: 0.01 },
+  Standard { names: ["ml", "millilitre", "milliliter"], unit: :litre, size: 0.001 },
+  Standard { names: ["tbsp", "tablespoon"], unit: :litre, size: 0.015, is_metric: false },
+  Standard { names: ["tsp", "teaspoon"], unit: :litre, size: 0.005, is_metric: false },
+  Standard { names: ["piece"], unit: :piece, size: 1, is_metric: false },
 ]
+
+const standards_by_key =
+  Map.of(standards.flat_map(it => it.names.map(name => (words.key(name), it))), entry => entry)
 
 // A volume never converts to a weight here, since that would be a guess.
 pub fn standard_size(name: Str, unit: Unit) -> Amount? {
-  standards.first_where(
-    it => it.unit == unit and it.names.any(known => is_same_word(known, name))
-  )?.size
+  standard = try standards_by_key.get(words.key(name))
+  if standard.unit == unit { standard.size } else { none }
 }
 
 // The unit that a standard measure belongs to, as "tbsp" belongs to litres.
@@ -28,17 +31,8 @@ pub fn standard_unit(name: Str) -> Unit? {
   Unit.all.first_where(unit => standard_size(name, unit) is not none)
 }
 
-// The longer spellings have no standard size, but a cook would still read them off scales or a jug.
-const metric_keys = Set.of(
-  [
-    "kg", "kilo", "kilogram", "kilogramme", "g", "gm", "gram", "gramme", "l", "ltr", "litre",
-    "liter",
-    "cl", "centilitre", "centiliter", "ml", "millilitre", "milliliter",
-  ].map(words.key)
-)
-
 // Whether it's a name for kilos, grams, litres, centilitres or millilitres.
-pub fn is_metric(name: Str) -> Bool { metric_keys.has(words.key(name)) }
+pub fn is_metric(name: Str) -> Bool { standards_by_key.get(words.key(name))?.is_metric else false }
 
 // How much of the ingredient one of this measure holds, or none if it has no conversion.
 pub fn size_of(ingredient: Ingredient, name: Str) -> Amount? {
@@ -91,13 +85,21 @@ test "each standard measure has its usual size, in its own unit alone" {
     ("KGS", :kg, 1),
     ("kilos", :kg, 1),
     ("kilogram", :kg, 1),
+    ("kilogrammes", :kg, 1),
     ("g", :kg, 0.001),
+    ("gms", :kg, 0.001),
+    ("gramme", :kg, 0.001),
     ("grams", :kg, 0.001),
     ("litres", :litre, 1),
     ("liter", :litre, 1),
     ("L", :litre, 1),
+    ("Ltrs", :litre, 1),
     ("cl", :litre, 0.01),
+    ("centilitres", :litre, 0.01),
+    ("centiliter", :litre, 0.01),
     ("ml", :litre, 0.001),
+    ("millilitre", :litre, 0.001),
+    ("milliliters", :litre, 0.001),
     ("tbsp", :litre, 0.015),
     ("tablespoons", :litre, 0.015),
     ("tsp", :litre, 0.005),

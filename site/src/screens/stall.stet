@@ -95,12 +95,12 @@ view MeasureIcon(measure: Str) {
       "bucket" | "paint" | "rubber" => icons.paint_bucket
       "derica" | "tin" | "cup" | "mudu" | "congo" => icons.cylinder
       "keg" | "gallon" => icons.barrel
-      "bottle" | "litre" => icons.milk
+      "bottle" | "litre" | "ltr" => icons.milk
       "bunch" => icons.banana
       "bundle" => icons.leafy_green
       "heap" => icons.mountain
       "tuber" => icons.bean
-      "kg" | "kilo" => icons.weight
+      "kg" | "kilo" | "kilogram" | "kilogramme" => icons.weight
       else => icons.package
     }}
   />
