@@ -1,0 +1,120 @@
+#!/usr/bin/env node
+// Prints the built page in Chromium, and checks where the sheets end. A page test can't, since its
+// printing isn't split into sheets.
+import { spawn } from "node:child_process"
+import { existsSync, mkdtempSync, readFileSync, rmSync } from "node:fs"
+import { createServer } from "node:http"
+import { tmpdir } from "node:os"
+import { extname, join } from "node:path"
+
+const types = { ".html": "text/html", ".css": "text/css", ".js": "text/javascript", ".svg": "image/svg+xml" }
+const server = createServer((request, response) => {
+  const path = new URL(request.url, process.env.URL).pathname
+  const file = join(process.env.SITE, path === "/" ? "index.html" : path)
+  if (!existsSync(file)) return response.writeHead(404).end()
+  response.writeHead(200, { "content-type": types[extname(file)] ?? "text/plain" }).end(readFileSync(file))
+}).listen(process.env.PORT, "127.0.0.1")
+
+const profile = mkdtempSync(join(tmpdir(), "printing-"))
+const chromium = spawn(
+  process.env.CHROME_PATH ?? "chromium",
+  ["--headless", "--no-sandbox", "--remote-debugging-pipe", `--user-data-dir=${profile}`],
+  { stdio: ["ignore", "ignore", "ignore", "pipe", "pipe"], timeout: 300_000 },
+)
+const closed = new Promise(resolve => chromium.on("close", resolve))
+
+// Chromium's messages are JSON, and each ends with a zero byte.
+const waiting = []
+let unread = ""
+chromium.stdio[4].setEncoding("utf8").on("data", text => {
+  const messages = (unread + text).split("\0")
+  unread = messages.pop()
+  for (const message of messages.map(it => JSON.parse(it))) waiting[message.id]?.(message)
+})
+
+let sessionId
+async function send(method, params = {}) {
+  const reply = new Promise(resolve => waiting.push(resolve))
+  chromium.stdio[3].write(JSON.stringify({ id: waiting.length - 1, method, params, sessionId }) + "\0")
+  const { result, error } = await Promise.race([reply, closed.then(() => ({ error: "Chromium stopped" }))])
+  if (error) throw new Error(`${method}: ${JSON.stringify(error)}`)
+  return result
+}
+
+async function inPage(code, ...values) {
+  const expression = `(${code})(...${JSON.stringify(values)})`
+  const { result, exceptionDetails } = await send("Runtime.evaluate", { expression, returnByValue: true })
+  if (exceptionDetails) throw new Error(result.description)
+  return result.value
+}
+
+// Opens a screen on this plan, or on the one that's saved.
+async function open(screen, plan) {
+  if (plan) await inPage(text => localStorage.setItem("party-pots", text), JSON.stringify(plan))
+  await inPage(() => (window.isLeft = true))
+  await send("Page.navigate", { url: `${process.env.URL}/?screen=${screen}` })
+  while (!(await inPage(() => !window.isLeft && document.readyState === "complete" && !!document.querySelector("h1")))) {
+    await new Promise(resolve => setTimeout(resolve, 20))
+  }
+}
+
+// The example isn't saved until it's edited.
+async function example() {
+  await open("menu")
+  await inPage(() => document.querySelector("[aria-label='Clear the serving hour']").click())
+  return { ...JSON.parse(await inPage(() => localStorage.getItem("party-pots"))), serving_hour: 840 }
+}
+
+// In inches, with Chromium's usual margins.
+const a4 = { width: 8.27, height: 11.69 }
+const margin = 0.4
+
+// For each element with this tag in the printout, how many sheets have some of its contents.
+async function sheetCounts(tag, paper) {
+  const { data } = await send("Page.printToPDF", {
+    paperWidth: paper.width, paperHeight: paper.height, generateTaggedPDF: true,
+    marginTop: margin, marginBottom: margin, marginLeft: margin, marginRight: margin,
+  })
+  const pdf = Buffer.from(data, "base64").toString("latin1")
+  const elements = new Map([...pdf.matchAll(/(\d+) 0 obj\n<<\/Type \/StructElem\n(.*?)endobj/gs)].map(it => [it[1], it[2]]))
+  const children = id => [...(elements.get(id).split("/K ")[1] ?? "").matchAll(/(\d+) 0 R/g)].map(it => it[1]).filter(it => elements.has(it))
+  const sheets = id => [...[...elements.get(id).matchAll(/\/Pg (\d+)/g)].map(it => it[1]), ...children(id).flatMap(sheets)]
+  const find = id => (elements.get(id).startsWith(`/S /${tag}\n`) ? [id] : children(id).flatMap(find))
+  const root = [...elements.keys()].find(id => elements.get(id).startsWith("/S /Document\n"))
+  return find(root).map(id => new Set(sheets(id)).size)
+}
+
+function fail(message) {
+  console.error(message)
+  process.exitCode = 1
+}
+
+async function checkRows(name, paper) {
+  const rows = await inPage(() => [...document.querySelectorAll("tr")].map(row => ({
+    text: row.innerText.replace(/\s+/g, " ").trim(),
+    isHeading: !!row.closest("thead"),
+  })))
+  const counts = await sheetCounts("TR", paper)
+  if (rows.length === 0 || counts.length !== rows.length) return fail(`${name}: ${counts.length} of ${rows.length} rows were printed`)
+  for (const [at, row] of rows.entries()) {
+    if (!row.isHeading && counts[at] !== 1) fail(`${name} on ${paper.width} by ${paper.height}: "${row.text}" is on ${counts[at]} sheets`)
+  }
+}
+
+try {
+  const { targetId } = await send("Target.createTarget", { url: "about:blank" })
+  sessionId = (await send("Target.attachToTarget", { targetId, flatten: true })).sessionId
+  const party = await example()
+  const longDay = { ...party, fires: 1, groups: party.groups.map(it => ({ ...it, guests: it.guests * 3 })) }
+
+  await open("market", party)
+  await checkRows("The example's list", a4)
+  await open("timetable", longDay)
+  await checkRows("A long timetable", a4)
+} finally {
+  sessionId = undefined
+  await send("Browser.close").catch(() => {})
+  await closed
+  server.close()
+  rmSync(profile, { recursive: true, force: true, maxRetries: 5 })
+}
