@@ -18,7 +18,7 @@ const server = createServer((request, response) => {
 const profile = mkdtempSync(join(tmpdir(), "printing-"))
 const chromium = spawn(
   process.env.CHROME_PATH ?? "chromium",
-  ["--headless", "--no-sandbox", "--remote-debugging-pipe", `--user-data-dir=${profile}`],
+  ["--headless", "--no-sandbox", "--hide-scrollbars", "--remote-debugging-pipe", `--user-data-dir=${profile}`],
   { stdio: ["ignore", "ignore", "ignore", "pipe", "pipe"], timeout: 300_000 },
 )
 const closed = new Promise(resolve => chromium.on("close", resolve))
@@ -56,6 +56,7 @@ async function open(screen, plan) {
   while (!(await inPage(() => !window.isLeft && document.readyState === "complete" && !!document.querySelector("h1")))) {
     await new Promise(resolve => setTimeout(resolve, 20))
   }
+  if (await inPage(() => document.body.innerText.includes("couldn't be read"))) throw new Error("the plan didn't open")
 }
 
 // The example isn't saved until it's edited.
@@ -68,6 +69,12 @@ async function example() {
 // In inches, with Chromium's usual margins.
 const a4 = { width: 8.27, height: 11.69 }
 const margin = 0.4
+
+// A4, Letter and A5 each way up, and then sheets that end at many other places.
+const papers = [
+  ...[a4, { width: 8.5, height: 11 }, { width: 5.83, height: 8.27 }].flatMap(it => [it, { width: it.height, height: it.width }]),
+  ...Array.from({ length: 8 }, (_, at) => ({ width: 8.27, height: 7 + at * 0.55 })),
+]
 
 // For each element with this tag in the printout, how many sheets have some of its contents.
 async function sheetCounts(tag, paper) {
@@ -101,6 +108,38 @@ async function checkRows(name, paper) {
   }
 }
 
+// Each card's name, and its own height in inches when it's laid out for this paper.
+async function measureCards(paper) {
+  const width = Math.round((paper.width - 2 * margin) * 96)
+  await send("Emulation.setDeviceMetricsOverride", { width, height: 800, deviceScaleFactor: 1, mobile: false })
+  await send("Emulation.setEmulatedMedia", { media: "print" })
+  return inPage(() => [...document.querySelectorAll("article")].map(card => {
+    card.style.alignSelf = "start"
+    const height = card.getBoundingClientRect().height / 96
+    card.style.alignSelf = ""
+    return { label: card.ariaLabel, height }
+  }))
+}
+
+async function checkCards(name, paper) {
+  const cards = await measureCards(paper)
+  const counts = await sheetCounts("Art", paper)
+  if (cards.length === 0 || counts.length !== cards.length) return fail(`${name}: ${counts.length} of ${cards.length} cards were printed`)
+  for (const [at, card] of cards.entries()) {
+    const fits = card.height <= paper.height - 2 * margin
+    if (fits && counts[at] !== 1) fail(`${name} on ${paper.width} by ${paper.height}: ${card.label} is on ${counts[at]} sheets`)
+  }
+}
+
+// Gives each dish so many lines, of a gram each.
+function withLines(plan, countFor) {
+  const longer = structuredClone(plan)
+  for (const dish of longer.courses.flatMap(course => course.dishes)) {
+    dish.recipe.lines = Array.from({ length: countFor(dish) }, (_, id) => ({ id, ingredient_id: 1, amount: "1", measure: "g" }))
+  }
+  return longer
+}
+
 try {
   const { targetId } = await send("Target.createTarget", { url: "about:blank" })
   sessionId = (await send("Target.attachToTarget", { targetId, flatten: true })).sessionId
@@ -108,9 +147,26 @@ try {
   const longDay = { ...party, fires: 1, groups: party.groups.map(it => ({ ...it, guests: it.guests * 3 })) }
 
   await open("market", party)
-  await checkRows("The example's list", a4)
+  for (const paper of papers) await checkRows("The example's list", paper)
+  await inPage(() => document.querySelectorAll("details").forEach(it => (it.open = true)))
+  for (const paper of papers) await checkRows("The list with its working", paper)
   await open("timetable", longDay)
-  await checkRows("A long timetable", a4)
+  for (const paper of papers) await checkRows("A long timetable", paper)
+  await open("timetable", { ...longDay, fires: 3 })
+  for (const paper of papers) await checkRows("A timetable for three fires", paper)
+
+  const recipes = {
+    "The example's cards": party,
+    "Cards of 21 lines": withLines(party, () => 21),
+    "Cards of many lengths": withLines(party, dish => 4 * dish.id),
+    "Short cards beside very long ones": withLines(party, dish => (dish.id % 2 === 0 ? 40 : 18)),
+  }
+  for (const [name, plan] of Object.entries(recipes)) {
+    for (const serving_hour of [840, null]) {
+      await open("cards", { ...plan, serving_hour })
+      for (const paper of papers) await checkCards(`${name}, ${serving_hour ? "with times" : "in rounds"},`, paper)
+    }
+  }
 } finally {
   sessionId = undefined
   await send("Browser.close").catch(() => {})
