@@ -25,6 +25,11 @@ main.flow { max-width: 80rem }
 main.flow > section { margin-block: 0; padding-block: 0.9rem 0; border: 0 }
 hgroup p { max-width: none }
 
+/* Padding would go over to a new sheet with what's below it, and leave that less than the whole sheet. */
+@media print {
+  main.flow > section { margin-top: 0.9rem; padding-top: 0 }
+}
+
 /* The top bar is a strip of indigo adire cloth. */
 .shell > header { background: var(--indigo) url(/adire.svg); color: #fff }
 .shell > header nav a { color: #dfe2fa }
@@ -66,6 +71,7 @@ hgroup p { max-width: none }
 
 .ledger :is(td, th) { padding-inline: 0.75rem }
 .ledger td { padding-block: 0.3rem }
+.ledger tr { break-inside: avoid }
 
 .add-tile { height: auto; min-height: 3rem; border: 1px dashed var(--input); background: none; box-shadow: none }
 

@@ -70,11 +70,12 @@ async function example() {
 const a4 = { width: 8.27, height: 11.69 }
 const margin = 0.4
 
-// A4, Letter and A5 each way up, and then sheets that end at many other places.
-const papers = [
-  ...[a4, { width: 8.5, height: 11 }, { width: 5.83, height: 8.27 }].flatMap(it => [it, { width: it.height, height: it.width }]),
-  ...Array.from({ length: 8 }, (_, at) => ({ width: 8.27, height: 7 + at * 0.55 })),
-]
+// A4, Letter, A5 and A6, each way up.
+const usualPapers = [a4, { width: 8.5, height: 11 }, { width: 5.83, height: 8.27 }, { width: 4.13, height: 5.83 }]
+  .flatMap(it => [it, { width: it.height, height: it.width }])
+
+// The others end at many more places.
+const papers = [...usualPapers, ...Array.from({ length: 8 }, (_, at) => ({ width: 8.27, height: 7 + at * 0.55 }))]
 
 // For each element with this tag in the printout, how many sheets have some of its contents.
 async function sheetCounts(tag, paper) {
@@ -96,38 +97,38 @@ function fail(message) {
   process.exitCode = 1
 }
 
-async function checkRows(name, paper) {
-  const rows = await inPage(() => [...document.querySelectorAll("tr")].map(row => ({
-    text: row.innerText.replace(/\s+/g, " ").trim(),
-    isHeading: !!row.closest("thead"),
-  })))
-  const counts = await sheetCounts("TR", paper)
-  if (rows.length === 0 || counts.length !== rows.length) return fail(`${name}: ${counts.length} of ${rows.length} rows were printed`)
-  for (const [at, row] of rows.entries()) {
-    if (!row.isHeading && counts[at] !== 1) fail(`${name} on ${paper.width} by ${paper.height}: "${row.text}" is on ${counts[at]} sheets`)
-  }
-}
-
-// Each card's name, and its own height in inches when it's laid out for this paper.
-async function measureCards(paper) {
+// The text of each match, and its own height in inches when it's laid out for this paper.
+async function measure(selector, paper) {
   const width = Math.round((paper.width - 2 * margin) * 96)
   await send("Emulation.setDeviceMetricsOverride", { width, height: 800, deviceScaleFactor: 1, mobile: false })
   await send("Emulation.setEmulatedMedia", { media: "print" })
-  return inPage(() => [...document.querySelectorAll("article")].map(card => {
-    card.style.alignSelf = "start"
-    const height = card.getBoundingClientRect().height / 96
-    card.style.alignSelf = ""
-    return { label: card.ariaLabel, height }
-  }))
+  return inPage(selector => [...document.querySelectorAll(selector)].map(element => {
+    element.style.alignSelf = "start"
+    const height = element.getBoundingClientRect().height / 96
+    element.style.alignSelf = ""
+    const text = element.ariaLabel ?? element.innerText.replace(/\s+/g, " ").trim()
+    return { text, height, isRepeated: !!element.closest("thead") }
+  }), selector)
 }
 
-async function checkCards(name, paper) {
-  const cards = await measureCards(paper)
-  const counts = await sheetCounts("Art", paper)
-  if (cards.length === 0 || counts.length !== cards.length) return fail(`${name}: ${counts.length} of ${cards.length} cards were printed`)
-  for (const [at, card] of cards.entries()) {
-    const fits = card.height <= paper.height - 2 * margin
-    if (fits && counts[at] !== 1) fail(`${name} on ${paper.width} by ${paper.height}: ${card.label} is on ${counts[at]} sheets`)
+const rows = { selector: "tr", tag: "TR" }
+const cards = { selector: "article", tag: "Art" }
+
+// Each one is printed, and is on a single sheet unless it's taller than that.
+async function check(name, { selector, tag }, sizes = papers) {
+  for (const paper of sizes) {
+    const where = `${name} on ${paper.width.toFixed(2)} by ${paper.height.toFixed(2)}`
+    const shown = await measure(selector, paper)
+    const counts = await sheetCounts(tag, paper)
+    if (shown.length === 0 || counts.length !== shown.length) {
+      fail(`${where}: ${counts.length} of ${shown.length} were printed`)
+      continue
+    }
+
+    for (const [at, { text, height, isRepeated }] of shown.entries()) {
+      const fits = height <= paper.height - 2 * margin
+      if (fits && !isRepeated && counts[at] !== 1) fail(`${where}: "${text}" is on ${counts[at]} sheets`)
+    }
   }
 }
 
@@ -147,13 +148,13 @@ try {
   const longDay = { ...party, fires: 1, groups: party.groups.map(it => ({ ...it, guests: it.guests * 3 })) }
 
   await open("market", party)
-  for (const paper of papers) await checkRows("The example's list", paper)
+  await check("The example's list", rows)
   await inPage(() => document.querySelectorAll("details").forEach(it => (it.open = true)))
-  for (const paper of papers) await checkRows("The list with its working", paper)
+  await check("The list with its working", rows)
   await open("timetable", longDay)
-  for (const paper of papers) await checkRows("A long timetable", paper)
+  await check("A long timetable", rows)
   await open("timetable", { ...longDay, fires: 3 })
-  for (const paper of papers) await checkRows("A timetable for three fires", paper)
+  await check("A timetable for three fires", rows)
 
   const recipes = {
     "The example's cards": party,
@@ -164,9 +165,14 @@ try {
   for (const [name, plan] of Object.entries(recipes)) {
     for (const serving_hour of [840, null]) {
       await open("cards", { ...plan, serving_hour })
-      for (const paper of papers) await checkCards(`${name}, ${serving_hour ? "with times" : "in rounds"},`, paper)
+      const tallest = Math.max(...(await measure(cards.selector, a4)).map(card => card.height))
+      const justEnough = { width: a4.width, height: tallest + 2 * margin + 0.03 }
+      await check(`${name}, ${serving_hour ? "with times" : "in rounds"},`, cards, [...papers, justEnough])
     }
   }
+
+  await open("cards", withLines(longDay, dish => 24 + dish.id))
+  await check("Many long cards", cards, usualPapers)
 } finally {
   sessionId = undefined
   await send("Browser.close").catch(() => {})
