@@ -7,7 +7,7 @@ measures. It has no server, and keeps her plan in the browser.
 It's written in Stet, whose pages are experimental. It has only been tried in Chromium.
 
     stet run --watch    # Serves it on port 8080. This needs Node 22.15 or later.
-    stet test           # Some of the tests need Chromium.
+    stet test --scripts # Some of the tests need Chromium, as does the script that checks printing.
     stet prove
     stet release        # Writes site/dist, to be served at the top of a site.
 
@@ -34,6 +34,21 @@ It's written in Stet, whose pages are experimental. It has only been tried in Ch
 - **The serving hour is typed** as "2 pm", "2:30 pm" or "14:30". With no am or pm it needs two digits
   for the hour, and is on the 24-hour clock. So "2:30" is refused, and "02:30" is at night.
 - **The timetable leaves out a fire that has nothing on it.** Kitchen shows the flags for long waits too.
+- **Spoons of something that's added up in litres aren't rounded,** since the card shows them in ml or
+  litres. Spoons of anything else are.
+- **The litres on a card, and its drawing, go by its servings,** and not by the rounded amounts. The rest
+  of "How the cards are rounded" is settled too.
+
+## Limits that she has accepted
+
+- A wait can be flagged that another order of cooking would avoid.
+- Opening a file doesn't ask first. Undo brings back the plan, until the page is reloaded.
+- "New party, same kitchen" keeps the stock, which then comes off the new list.
+- The copied message lacks her ticks, and the warnings about dishes.
+- A missing price can stop the list from rounding up to a cheaper measure.
+- A new ingredient's unit is a guess from its first measure. She can change it under "Added up in".
+- Some amounts are awkward, such as 0.999 cups for three times "1/3".
+- A very long card takes two pages.
 
 ## Using it
 
@@ -53,6 +68,9 @@ and see that the rice still comes to 568 servings.
 Each entry is saved as she finishes it, and can be undone until the page is reloaded or another tab
 changes the plan. Use the Undo button, or Ctrl+Z outside a field. Inside a field, undoing and redoing do
 nothing. The browser holds one party at a time, so use **File** to keep others.
+
+On paper, each row of the list and the timetable stays on one page, and so does any card that fits on
+one. A long card may therefore leave its heading behind on the page before.
 
 **If a dish such as eba loses its cards because its water soaks in,** set its room to the flag's figure.
 Then raise "Lost in cooking" until the recipe makes the servings that it really does, or there will be
@@ -99,22 +117,20 @@ and market list all go by the exact amounts.
   of it, it stays exact, as in "1.13 buckets". One whose nearest figure is below always goes down.
 - The weight, volume or count beside an amount is that of the rounded amount.
 
-**The litres on a card, and its drawing, go by its servings,** and not by the rounded amounts.
-
 ## The rules that it keeps
 
 "Proved" means that it holds for every plan. "Only tested" means that it held for those that were tried.
 The rules are in site/src/rules, and these limits apply to all of them:
 
 - **The proofs are about the figures that are worked out.** Handing the plan to the rules (party.stet),
-  showing their answers, and all editing, saving and undoing are only tested. So is that the work always
+  showing and printing their answers, and all editing, saving and undoing are only tested. So is that the work always
   finishes without an error, even with the largest numbers.
 - **They start from the figures as saved.** Reading what she types is only tested, and "1/3" is saved
   as 0.333.
 - **They take measures on trust.** The standard sizes, which names mean kilos, litres or one piece, and
   which names match, as "Dericas" matches "derica", are only tested.
-- **The servings, a card's litres and the list go by the exact amounts.** Nothing proves that a card's
-  rounded amounts make its servings, or that the list buys enough for them, and either can fall short.
+- **The servings, a card's litres and the list go by the exact amounts.** So a card whose amounts went
+  down can make somewhat fewer servings than it says.
 
 The tests also edit whole plans at random, and compare their servings, lists and cards' amounts with a
 plain model (rules/model.tests).
@@ -127,14 +143,17 @@ plain model (rules/model.tests).
 - Proved: the servings to cook of a dish are just the sum of its shares. If that's 0, it isn't cooked.
 - Only tested: which dish gets an odd serving, and that the dishes stay in the order of the menu.
 
-**No batch overfills its pot** (room.stet, batches.stet, schedule.stet, timed.stet), with times or without.
+**No batch overfills its pot** (room.stet, batches.stet, schedule.stet, timed.stet, promises.stet), with
+times or without.
 - Proved: every card is for a pot that she owns, of the right kind, and has at least one serving. In
   rounds, no two cards have the same pot in the same round.
 - Proved: before rounding, a potful is within the fill line at its fullest, going by the room that its
   recipe says it takes.
+- Proved: after rounding, no amount is more than its recipe would have if it filled that pot to the line.
+  That's before it's shortened to three figures, so an exact 1.125 buckets is shown as 1.13.
 - Proved: before and after rounding, the ingredients themselves are within the fill line. That counts a
   litre in full, a kilo as two thirds of a litre, and pieces and measures with no conversion as nothing.
-  Those three figures are only tested. **So food that swells can go over the line once it's rounded up.**
+  Those three figures are only tested.
 - Proved: a dish's cards add up to its servings, or else it has none and gets a warning. That happens
   only if its ingredients can't fit its room, no pot of its kind holds a serving, or none could cook it
   in 200 potfuls. If the room is too small, the figure for the warning is the least that would do, to a
@@ -145,15 +164,21 @@ plain model (rules/model.tests).
   evenly, the order of the cards, that her edits never give two pots one name on the cards, and the
   percentage that the drawing shows.
 
-**A card's amounts can be measured** (rounding.stet), with times or without.
+**A card's amounts can be measured** (rounding.stet, cards.stet), with times or without.
 - Proved: a rounded amount is in quarters or whole ones, as "How the cards are rounded" says. It's at
   least 1, and is less than that quarter or whole one from the card's exact share of the recipe. Any
-  other amount is left as it is.
-- Proved: it's the nearest figure, with a tie going up, unless going up would take the card's
-  ingredients over the fill line, counted as above.
+  other amount is that exact share.
+- Proved: it's the nearest figure, with a tie going up, unless that's above it and the pot hasn't the
+  room, or there isn't enough left after all the cards. Then it's the figure below, or stays exact if
+  that would lose more than a twentieth.
 - Proved: the weight, volume or count for a rounded amount is exactly that amount times its measure's
   size, before it's shortened to three figures for the card.
-- Only tested: that earlier lines get the room first.
+- Only tested: that earlier cards and lines go up first.
+
+**The cards never call for more than is bought and in store** (promises.stet), with times or without.
+- Proved: an ingredient's amounts on all the cards come to no more than what's bought and in store, less
+  trimming, to within a millionth of a kilo, a litre or a piece. That leaves out lines with no conversion,
+  and an ingredient that's flagged for having no market measure, and those can run short.
 
 **No fire or pot is wanted twice, and every potful is ready in time** (diary.stet, bookings.stet,
 timed.stet), when there's a serving hour.
@@ -210,13 +235,11 @@ buying.stet).
 - A dish may take up to 200 potfuls. If her small pots would take more, it waits for those that are
   large enough to cook it in 200.
 - Measures belong to an ingredient, and a volume never becomes a weight unless she says how.
-- Spoons of something that's added up in litres are shown in ml or litres, so they aren't rounded. Spoons
-  of anything else are.
 - "Ltr", "millilitre", "centilitre", "gramme", "kilogramme" and "gm" are standard measures, as the owner
   asked. So are "milliliter" and "centiliter", since "liter" is. A standard size outranks one of hers, so
   her own "ltr" counts only for something that isn't added up in litres.
 - The list buys the largest measures first, and rounds up to the smallest. It rounds up to a larger
-  one when her prices make that cheaper.
+  one when her prices make that cheaper, so long as all that she'd then buy has a price.
 - An amount is shown to the nearest three figures, unless it's a whole number of market measures or is
   rounded on a card.
 - A tick on the list lapses when what the list says to buy of that item changes.
