@@ -123,8 +123,8 @@ and market list all go by the exact amounts.
 The rules are in site/src/rules, and these limits apply to all of them:
 
 - **The proofs are about the figures that are worked out.** Handing the plan to the rules (party.stet),
-  showing and printing their answers, and all editing, saving and undoing are only tested. So is that the work always
-  finishes without an error, even with the largest numbers.
+  showing and printing their answers, and all editing, saving and undoing are only tested. So is that
+  the work always finishes without an error, even with the largest numbers.
 - **They start from the figures as saved.** Reading what she types is only tested, and "1/3" is saved
   as 0.333.
 - **They take measures on trust.** The standard sizes, which names mean kilos, litres or one piece, and

@@ -10,12 +10,19 @@ import ./schedule { Potful }
 pub data Card { potful: Potful, lines: List<Measured> }
 
 // What a line calls for of the ingredient with this id. One with no conversion counts for nothing.
-pub fn drawn(id: Int, line: Measured, ingredients: [Ingredient]) -> Millionths {
+fn drawn(id: Int, line: Measured, ingredients: [Ingredient]) -> Millionths {
+  // The claims below count by this, so it's pinned to the quantity that the card shows.
+  claim every food: Ingredient {
+    if is_among(food, ingredients) and food.id == id and line.use.line.ingredient_id == id {
+      result == (line.quantity(food) else 0)
+    }
+  }
+
   if line.use.line.ingredient_id != id { return 0 }
   line.quantity(ingredient_of(line.use, ingredients)) else 0
 }
 
-pub spec fn on_card(id: Int, card: Card, ingredients: [Ingredient]) -> Int {
+spec fn on_card(id: Int, card: Card, ingredients: [Ingredient]) -> Int {
   card.lines.sum(line => drawn(id, line, ingredients))
 }
 
@@ -82,7 +89,8 @@ pub fn measure_out(potfuls: [Potful], ingredients: [Ingredient], supplies: Suppl
       id = line.use.line.ingredient_id
       is_short = supplies.get(id) is some(supply)
         and would_run_short(line, ingredients, supply - on_cards(id, result, ingredients))
-      is_rounded(line, ingredients, card.potful.fill_ml(), is_short)
+      pot = card.potful.batch.pot
+      is_rounded(line, ingredients, pot.litres.units * pot.fill_line, is_short)
     }
   }
 

@@ -77,6 +77,14 @@ pub spec fn in_dish(ingredient: Ingredient, order: Order) -> Int {
   lines_of(ingredient, order).sum(line => Use { order, line }.quantity(ingredient) else 0)
 }
 
+pub proof fn is_by_recipe(ingredient: Ingredient, order: Order) {
+  spec recipe = order.dish.recipe
+  claim in_dish(ingredient, order) == by_recipe(ingredient, recipe, order.servings)
+
+  prove in_dish(ingredient, order)
+    == lines_of(ingredient, order).sum(line => by_line(ingredient, line, recipe, order.servings))
+}
+
 pub spec fn unconverted_in(ingredient: Ingredient, order: Order) -> Int {
   lines_of(ingredient, order).count(line => size_of(ingredient, line.measure) is none)
 }

@@ -1,7 +1,6 @@
 // What holds of the cards that the cooks are handed, from the orders on. None of this is run.
 import ./batches { Batch }
 import ./bookings { Day }
-import ./buying
 import ./cards { Card }
 import ./market { Item }
 import ./measures
@@ -21,7 +20,7 @@ spec fn is_under_the_line(card: Card, ingredients: [Ingredient]) -> Bool {
 
 // The list rounds down after allowing for trimming, and so may be out by one millionth.
 spec fn is_covered(item: Item, all: [Card], ingredients: [Ingredient]) -> Bool {
-  item.lacks_market_measure()
+  (item.to_buy > 0 and item.lots.size == 0)
     or cards.on_cards(item.ingredient.id, all, ingredients) <= market.supply_of(item) + 1
 }
 
@@ -38,7 +37,7 @@ spec fn are_kept(cookings: [Cooking], orders: [Order], ingredients: [Ingredient]
   }
 }
 
-pub proof fn no_pot_overflows_or_goes_short(
+pub proof fn cards_fit_and_are_covered(
   orders: [Order],
   pots: [Pot],
   ingredients: [Ingredient],
@@ -114,8 +113,6 @@ proof fn rounded_card_fits(card: Card, ingredients: [Ingredient]) {
 
   rounding.bulks_scale(card.lines, recipe.litres.units * 100, fill_ml, ingredients)
   prove card.lines.map(line => line.use.line) == recipe.lines
-  prove taken_up(card.lines, ingredients) * recipe.litres.units
-    <= fill_ml * 3_000_000 * recipe.litres.units
 }
 
 proof fn share_can_swell(use: Use, pot: Pot) {
@@ -133,13 +130,6 @@ proof fn share_can_swell(use: Use, pot: Pot) {
 proof fn list_covers_its_need(item: Item, orders: [Order]) {
   require market.is_added_up(item, orders) and market.is_rounded_up(item)
   claim item.lacks_market_measure() or item.need.in_pots <= market.supply_of(item) + 1
-
-  if not item.lacks_market_measure() {
-    kept = 100 - item.ingredient.trim_loss
-    at_hand = buying.held(item.lots) + item.ingredient.in_store.units * 1000
-    prove buying.held(item.lots) >= item.to_buy
-    prove item.untrimmed * kept <= at_hand * kept
-  }
 }
 
 proof fn floors_add_up(one: Int, a: Int, b: Int, divisor: Int) {
@@ -160,9 +150,6 @@ proof fn parts_fit_whole(food: Ingredient, lines: [Line], recipe: Recipe, a: Int
     if measures.size_of(food, last.measure) is some(size) {
       floors_add_up(last.amount.units * size.units * recipe.portion_ml, a, b, recipe.served_ml())
     }
-
-    prove by_line(food, last, recipe, a) + by_line(food, last, recipe, b)
-      <= by_line(food, last, recipe, a + b)
   }
 }
 
@@ -193,8 +180,6 @@ proof fn shares_are_listed(food: Ingredient, cookings: [Cooking]) {
 
   prove every cooking in cookings { cooking.shares(food) <= in_dish(food, cooking.order) } by {
     batches_fit_dish(food, cooking.batches, cooking.order.dish.recipe)
-    prove in_dish(food, cooking.order)
-      == by_recipe(food, cooking.order.dish.recipe, cooking.order.servings)
-    prove in_dish(food, cooking.order) >= 0
+    needs.is_by_recipe(food, cooking.order)
   }
 }

@@ -181,7 +181,6 @@ pub proof fn weighs_in_order(line: Measured, ingredients: [Ingredient]) {
     yield_ml = recipe.litres.units * (100 - recipe.cooking_loss)
     share = line.use.line.amount.units * 1000 * line.use.order.servings * recipe.portion_ml
     prove rounded * 1000 == line.amount * size.units
-    prove exact * 1000 * yield_ml <= share * size.units < (exact + 1) * 1000 * yield_ml
     if line.amount <= line.use.amount() {
       prove line.amount * yield_ml <= share
       prove rounded * 1000 * yield_ml <= share * size.units
@@ -217,10 +216,8 @@ pub proof fn bulks_scale(lines: [Measured], bottom: Int, top: Int, ingredients: 
     last = lines[lines.size - 1]
     bulk = room.bulk_of_one(last.use.line, ingredients)
     bulks_scale(rest, bottom, top, ingredients)
-    prove taken_up(lines, ingredients) == taken_up(rest, ingredients) + last.amount * bulk
     prove room.total_bulk(lines.map(line => line.use.line), ingredients)
       == room.total_bulk(rest.map(line => line.use.line), ingredients)
         + last.use.line.amount.units * bulk
-    prove last.amount * bottom * bulk <= last.use.line.amount.units * 1000 * top * bulk
   }
 }

@@ -131,10 +131,6 @@ pub fn potfuls(cookings: [Cooking]) -> List<Potful> {
       on_cards(dish_id, cards) == in_batches(dish_id, cookings[..at])
     }
 
-    invariant every food: Ingredient {
-      card_shares(food, cards) == batch_shares(food, cookings[..at])
-    }
-
     cards.append(cooking.potfuls())
   }
 
@@ -151,7 +147,6 @@ pub fn in_order(cookings: [Cooking]) -> List<Potful> {
 
   claim is_permutation(result.map(card => card.batch), all_batches(cookings))
   claim every dish_id: Int { on_cards(dish_id, result) == in_batches(dish_id, cookings) }
-
   claim every food: Ingredient { card_shares(food, result) == batch_shares(food, cookings) }
 
   potfuls(cookings).sorted_by(card => card.batch.place())
