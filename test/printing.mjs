@@ -2,6 +2,7 @@
 // Prints the built page in Chromium, and checks where the sheets end. A page test can't, since its
 // printing isn't split into sheets.
 import { spawn } from "node:child_process"
+import { once } from "node:events"
 import { existsSync, mkdtempSync, readFileSync, rmSync } from "node:fs"
 import { createServer } from "node:http"
 import { tmpdir } from "node:os"
@@ -9,11 +10,13 @@ import { extname, join } from "node:path"
 
 const types = { ".html": "text/html", ".css": "text/css", ".js": "text/javascript", ".svg": "image/svg+xml" }
 const server = createServer((request, response) => {
-  const path = new URL(request.url, process.env.URL).pathname
+  const path = new URL(request.url, address).pathname
   const file = join(process.env.SITE, path === "/" ? "index.html" : path)
   if (!existsSync(file)) return response.writeHead(404).end()
   response.writeHead(200, { "content-type": types[extname(file)] ?? "text/plain" }).end(readFileSync(file))
-}).listen(process.env.PORT, "127.0.0.1")
+})
+await once(server.listen(0, "127.0.0.1"), "listening")
+const address = `http://127.0.0.1:${server.address().port}`
 
 const profile = mkdtempSync(join(tmpdir(), "printing-"))
 const chromium = spawn(
@@ -52,7 +55,7 @@ async function inPage(code, ...values) {
 async function open(screen, plan) {
   if (plan) await inPage(text => localStorage.setItem("party-pots", text), JSON.stringify(plan))
   await inPage(() => (window.isLeft = true))
-  await send("Page.navigate", { url: `${process.env.URL}/?screen=${screen}` })
+  await send("Page.navigate", { url: `${address}/?screen=${screen}` })
   while (!(await inPage(() => !window.isLeft && document.readyState === "complete" && !!document.querySelector("h1")))) {
     await new Promise(resolve => setTimeout(resolve, 20))
   }
