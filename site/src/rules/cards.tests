@@ -1,6 +1,7 @@
 import ../example
-import ./plan { Amount, Course, Dish, Group, Line, Measure, Plan, Pot, Recipe }
+import ./plan { Amount, Measure }
 import ./random_edits { cards_both_ways }
+import ./small_plans { SmallDish, wake }
 
 const cup = Measure { id: 1, name: "cup", size: 1 }
 const flour = Ingredient { id: 1, name: "Flour", measures: [cup] }
@@ -10,55 +11,41 @@ fn sold_by(size: Amount) -> Ingredient {
 }
 
 // There's one card, with room to spare, and each line's exact share is what's written.
-fn thousandths(food: Ingredient, written: [(Amount, Str)]) -> List<i128> {
-  lines = List.filled_by(written.size, at => {
-    Line { id: at, ingredient_id: 1, amount: written[at].0, measure: written[at].1 }
-  })
-
-  party = Plan {
-    groups: [Group { id: 1, name: "Everyone", guests: 30 }],
-    courses: [
-      Course {
-        id: 1,
-        name: "Main",
-        dishes: [Dish { id: 1, name: "Buns", recipe: Recipe { lines } }],
-      },
-    ],
-    pots: [Pot { id: 1, name: "Pot", litres: 50 }],
-    ingredients: [food],
-  }
-
+fn thousandths_on_card(food: Ingredient, written: [(Amount, Str)]) -> List<i128> {
+  lines = written.map(((amount, measure)) => (food.name, amount, Text(measure)))
+  party = wake([SmallDish { lines }], ingredients: [food])
   cards_both_ways(party)[0][0].lines.map(line => line.amount / 1000)
 }
 
 test "an amount goes up only if what's bought covers it, and just enough will do" {
-  expect thousandths(sold_by(1.25), [(1.15, "cup")]) == [1250]
-  expect thousandths(sold_by(1.249), [(1.15, "cup")]) == [1150]
+  expect thousandths_on_card(sold_by(1.25), [(1.15, "cup")]) == [1250]
+  expect thousandths_on_card(sold_by(1.249), [(1.15, "cup")]) == [1150]
 }
 
 test "the store counts, and trimming comes off it and off what's bought" {
   food = Ingredient { ..sold_by(2), trim_loss: 50 }
-  expect thousandths(Ingredient { ..food, in_store: 0.5 }, [(1.15, "cup")]) == [1250]
-  expect thousandths(Ingredient { ..food, in_store: 0.499 }, [(1.15, "cup")]) == [1150]
+  expect thousandths_on_card(Ingredient { ..food, in_store: 0.5 }, [(1.15, "cup")]) == [1250]
+  expect thousandths_on_card(Ingredient { ..food, in_store: 0.499 }, [(1.15, "cup")]) == [1150]
 }
 
 test "earlier lines go up first, and what one can't have is left for the next" {
   written: List<(Amount, Str)> = [(1.15, "cup"), (1.15, "cup"), (1.2, "cup")]
-  expect thousandths(sold_by(3.65), written) == [1250, 1150, 1250]
+  expect thousandths_on_card(sold_by(3.65), written) == [1250, 1150, 1250]
 }
 
 test "a line can have what a later one gives up, but not what a later one in kilos needs" {
-  expect thousandths(sold_by(2.3), [(1.2, "cup"), (1.1, "cup")]) == [1250, 1000]
-  expect thousandths(sold_by(2.3), [(1.2, "cup"), (1.1, "kg")]) == [1200, 1100]
+  expect thousandths_on_card(sold_by(2.3), [(1.2, "cup"), (1.1, "cup")]) == [1250, 1000]
+  expect thousandths_on_card(sold_by(2.3), [(1.2, "cup"), (1.1, "kg")]) == [1200, 1100]
 }
 
 test "a line with no conversion isn't limited" {
-  expect thousandths(sold_by(1.15), [(1.15, "cup"), (1.15, "handful")]) == [1150, 1250]
+  expect thousandths_on_card(sold_by(1.15), [(1.15, "cup"), (1.15, "handful")]) == [1150, 1250]
 }
 
 test "nor is an ingredient with no market measure, unless the store has enough of it" {
-  expect thousandths(Ingredient { ..flour, in_store: each(0, 1.149) }, [(1.15, "cup")]) == [1250]
-  expect thousandths(Ingredient { ..flour, in_store: 1.15 }, [(1.15, "cup")]) == [1150]
+  expect thousandths_on_card(Ingredient { ..flour, in_store: each(0, 1.149) }, [(1.15, "cup")])
+    == [1250]
+  expect thousandths_on_card(Ingredient { ..flour, in_store: 1.15 }, [(1.15, "cup")]) == [1150]
 }
 
 test "the example as it opens has the room and the food for every nearest figure" {

@@ -1,7 +1,7 @@
 import test_tabs { css, open_tab }
 import ../example
-import ../rules/edits
-import ../rules/plan { Group, Guests, Measure, Plan, Pot, PotCount }
+import ../rules/plan { Ingredient, Measure, Pot }
+import ../rules/small_plans { SmallDish, wake }
 import ./steps { add_line, enter, example_in_rounds, open_plan, room_flag, to_buy }
 
 with test_tabs
@@ -73,22 +73,13 @@ test "a card can't be taken for another pot's" {
   expect named.size == 3 and Set.of(named).size == 3
 }
 
-// A new recipe has a room of 10 litres, loses 10% in cooking, and is served 300 ml at a time.
-fn pepper_soup(guests: Guests, pot_count: PotCount) -> Plan {
-  var saved = Plan {
-    title: "Wake",
-    groups: [Group { id: 1, name: "Everyone", guests }],
-    pots: [Pot { id: 1, name: "Iron pot", litres: 60, count: pot_count }],
-  }
-
-  edits.add_course(edit saved, "Soup")
-  edits.add_dish(edit saved, 1, "Pepper soup")
-  edits.add_line(edit saved, 1, "Water", 15, "litre")
-  saved
-}
+// Its water alone is more than its room of 10 litres.
+const pepper_soup = SmallDish { name: "Pepper soup", lines: [("Water", 15, "litre")] }
+const soup_pot = Pot { id: 1, name: "Iron pot", litres: 60 }
 
 test "no card has 70 litres of water go in a 60 litre pot" {
-  tab = open_plan("/?screen=cards", pepper_soup(140, 2))
+  saved = wake([pepper_soup], guests: 140, pots: [Pot { ..soup_pot, count: 2 }])
+  tab = open_plan("/?screen=cards", saved)
   expect tab.texts(css(".lines li")) == []
   flag = room_flag("Pepper soup", "15 litres")
   expect tab.count(css(".pot-card")) == 0 and tab.texts(css(".flag")) == [flag]
@@ -114,8 +105,7 @@ test "no card has 70 litres of water go in a 60 litre pot" {
 }
 
 test "nor 70 ltrs of it" {
-  var saved = pepper_soup(140, 1)
-  (saved.ingredients, saved.courses[0].dishes[0].recipe.lines) = ([], [])
+  saved = wake([SmallDish { name: "Pepper soup" }], guests: 140, pots: [soup_pot])
   tab = open_plan("/?screen=recipes", saved)
   add_line(tab, "Water", "15", "ltrs")
   tab.visit("/?screen=cards")
@@ -132,21 +122,17 @@ test "nor 70 ltrs of it" {
 }
 
 test "a plan that has her own ltr, in kilos, still opens, and its ltrs take their room" {
-  var saved = pepper_soup(140, 1)
-  saved.courses[0].dishes[0].recipe.lines[0].measure = "ltrs"
-  saved.ingredients[0].unit = :kg
-  saved.ingredients[0].measures = [Measure { id: 1, name: "ltr", size: 1 }]
+  water = Ingredient { id: 1, name: "Water", measures: [Measure { id: 1, name: "ltr", size: 1 }] }
+  dish = SmallDish { ..pepper_soup, lines: [("Water", 15, "ltrs")] }
+  saved = wake([dish], guests: 140, ingredients: [water], pots: [soup_pot])
   tab = open_plan("/?screen=cards", saved)
   expect tab.texts(css(".lines li")) == []
   expect tab.texts(css(".flag")) == [room_flag("Pepper soup", "15 litres")]
 }
 
 test "a dish that has no cards takes no pot" {
-  var saved = pepper_soup(100, 1)
-  edits.add_course(edit saved, "Main")
-  edits.add_dish(edit saved, 2, "Beans")
-  edits.add_line(edit saved, 2, "Beans", 3, "kg")
-  tab = open_plan("/?screen=cards", saved)
+  beans = SmallDish { name: "Beans", lines: [("Beans", 3, "kg")] }
+  tab = open_plan("/?screen=cards", wake([pepper_soup, beans], guests: 100, pots: [soup_pot]))
   expect tab.texts(css("h2, h3, .servings")) == ["Round 1", "Beans", "100 servings"]
 
   tab.visit("/?screen=recipes")
@@ -156,6 +142,10 @@ test "a dish that has no cards takes no pot" {
 }
 
 test "too little room replaces any other reason for having no cards" {
-  tab = open_plan("/?screen=cards", each(pepper_soup(140, 0), pepper_soup(50_000, 1)))
+  saved = each(
+    wake([pepper_soup], guests: 140, pots: [Pot { ..soup_pot, count: 0 }]),
+    wake([pepper_soup], guests: 50_000, pots: [soup_pot]),
+  )
+  tab = open_plan("/?screen=cards", saved)
   expect tab.texts(css(".flag")) == [room_flag("Pepper soup", "15 litres")]
 }

@@ -1,8 +1,8 @@
 import test_tabs { BrowserTab, css, open_tab }
 import ../example
-import ../rules/edits
-import ../rules/plan { Amount, FillLine, Guests, Ingredient, Litres, Measure, Plan, Pot, Recipe }
-import ./steps { add_course_of, open_plan, rice_for, to_buy }
+import ../rules/plan { Amount, FillLine, Guests, Ingredient, Litres, Measure, Pot, Recipe }
+import ../rules/small_plans { SmallDish, sold, two_pm, wake }
+import ./steps { open_plan, to_buy }
 
 with test_tabs
 
@@ -47,26 +47,18 @@ test "cards in rounds are rounded too" {
     == ["Egusi 3.75 kg 7½ dericas", "Palm oil 1.88 litres 2½ bottles", "Stock cubes 20 cubes"]
 }
 
-fn sold(name: Str, size: Amount) -> Measure { Measure { id: 1, name, size, is_sold: true } }
+const pantry = [
+  Ingredient {
+    id: 1,
+    name: "Crayfish",
+    measures: [sold("paint bucket", 0.8), Measure { id: 2, name: "cup", size: 0.05 }],
+  },
+  Ingredient { id: 2, name: "Eggs", unit: :piece, measures: [sold("crate", 30)] },
+  Ingredient { id: 3, name: "Plantain", unit: :piece, measures: [sold("bunch", 12)] },
+  Ingredient { id: 4, name: "Oil", unit: :litre, measures: [sold("keg", 4)] },
+]
 
 // The recipe makes just the 30 servings that are wanted, so a line's exact share is what's written.
-fn one_line(ingredient: Str, amount: Amount, measure: Str) -> Plan {
-  var saved = rice_for(30, 1, 1)
-  saved.ingredients = [
-    Ingredient {
-      id: 1,
-      name: "Crayfish",
-      measures: [sold("paint bucket", 0.8), Measure { id: 2, name: "cup", size: 0.05 }],
-    },
-    Ingredient { id: 2, name: "Eggs", unit: :piece, measures: [sold("crate", 30)] },
-    Ingredient { id: 3, name: "Plantain", unit: :piece, measures: [sold("bunch", 12)] },
-    Ingredient { id: 4, name: "Oil", unit: :litre, measures: [sold("keg", 4)] },
-  ]
-
-  edits.add_line(edit saved, 1, ingredient, amount, measure)
-  saved
-}
-
 test "a card has the rounded amount, and what's beside it agrees" {
   (ingredient, amount, measure, shown) = each<(Str, Amount, Str, Str)>(
     ("Crayfish", 1.125, "cup", "62.5 g 1¼ cups"),
@@ -85,12 +77,14 @@ test "a card has the rounded amount, and what's beside it agrees" {
     ("Crayfish", 2.3, "tbsp", "no conversion 2¼ tbsp"),
     ("Oil", 2.3, "tbsp", "34.5 ml"),
   )
-  tab = open_plan("/?screen=cards", one_line(ingredient, amount, measure))
+  dish = SmallDish { lines: [(ingredient, amount, measure)] }
+  tab = open_plan("/?screen=cards", wake([dish], ingredients: pantry, serving_hour: two_pm))
   expect lines_on(tab, "Rice 1") == ["{ingredient} {shown}"]
 }
 
 test "a measure with no conversion is rounded on the card alone" {
-  tab = open_plan("/?screen=cards", one_line("Crayfish", 3.3, "handful"))
+  dish = SmallDish { lines: [("Crayfish", 3.3, "handful")] }
+  tab = open_plan("/?screen=cards", wake([dish], ingredients: pantry, serving_hour: two_pm))
   expect lines_on(tab, "Rice 1") == ["Crayfish no conversion 3¼ handfuls"]
   tab.visit("/?screen=recipes")
   expect tab.value("Amount of Crayfish") == "3.3"
@@ -102,20 +96,15 @@ test "a measure with no conversion is rounded on the card alone" {
 
 // The nearest figure is 2½ kegs, with which the potful would be 10.42 litres.
 test "rounding up never takes a pot over its fill line" {
-  var saved = one_line("Oil", 2.4, "keg")
-  edits.add_line(edit saved, 1, "Water", 0.4, "litre")
-  saved.serving_hour = each(saved.serving_hour, none)
   (litres, shown) = each<(Litres, Str)>((13, "9.6 litres 2.4 kegs"), (13.1, "10 litres 2½ kegs"))
-  saved.pots[0].litres = litres
+  saved = wake(
+    [SmallDish { lines: [("Oil", 2.4, "keg"), ("Water", 0.4, "litre")] }],
+    ingredients: pantry,
+    pots: [Pot { id: 1, name: "Iron pot", litres }],
+    serving_hour: each(some(two_pm), none),
+  )
   tab = open_plan("/?screen=cards", saved)
   expect lines_on(tab, "Rice 1") == ["Oil {shown}", "Water 400 ml"]
-}
-
-// The dish is in rounds, and has no lines yet.
-fn dish_of(food: Ingredient, guests: Guests, room: Litres) -> Plan {
-  var saved = Plan { ..rice_for(guests, 1, 1), serving_hour: none, ingredients: [food] }
-  saved.courses[0].dishes[0].recipe.litres = room
-  saved
 }
 
 test "rice isn't rounded up if it would swell over the fill line" {
@@ -124,20 +113,29 @@ test "rice isn't rounded up if it would swell over the fill line" {
     (100, 12, 1.125, "15 kg 1¼ buckets"),
     (90, 2, 5.2, "10 kg 5 buckets"),
   )
-  var saved =
-    dish_of(Ingredient { id: 1, name: "Rice", measures: [sold("bucket", bucket)] }, 135, 45)
-  saved.pots[0].fill_line = fill_line
-  edits.add_line(edit saved, 1, "Rice", amount, "bucket")
+  saved = wake(
+    [SmallDish { lines: [("Rice", amount, "bucket")], recipe: Recipe { litres: 45 } }],
+    guests: 135,
+    ingredients: [Ingredient { id: 1, name: "Rice", measures: [sold("bucket", bucket)] }],
+    pots: [Pot { id: 1, name: "Iron pot", litres: 50, fill_line }],
+  )
   expect lines_on(open_plan("/?screen=cards", saved), "Rice 1") == ["Rice {shown}"]
 }
 
 test "an amount that can't go up stays exact, if going down would leave the potful short" {
   water = Ingredient { id: 1, name: "Water", unit: :litre, measures: [sold("keg", 25)] }
-  var saved = dish_of(water, 120, 40)
-  edits.add_line(edit saved, 1, "Water", 1.24, "keg")
-  edits.add_line(edit saved, 1, "Juice", 9, "litre")
+  dish = SmallDish {
+    lines: [("Water", 1.24, "keg"), ("Juice", 9, "litre")],
+    recipe: Recipe { litres: 40 },
+  }
+
+  saved = wake([dish], guests: 120, ingredients: [water])
   expect lines_on(open_plan("/?screen=cards", saved), "Rice 1")
     == ["Water 31 litres 1.24 kegs", "Juice 9 litres"]
+}
+
+fn stockfish_by(measure: Measure) -> Ingredient {
+  Ingredient { id: 1, name: "Stockfish", unit: :piece, measures: [measure] }
 }
 
 // There are two cards, and each is twice the recipe.
@@ -148,10 +146,12 @@ test "the cards call for no more stockfish than the list buys" {
     (5.3, sold("piece", 1), "22 pieces", ["11", "11"]),
     (5.25, sold("piece", 1), "21 pieces", ["11", "10"]),
   )
-  stockfish = Ingredient { id: 1, name: "Stockfish", unit: :piece, measures: [measure] }
-  var saved = dish_of(stockfish, 480, 40)
-  saved.pots = [Pot { id: 1, name: "Iron pot", litres: 100, fill_line: 100 }]
-  edits.add_line(edit saved, 1, "Stockfish", amount, "piece")
+  saved = wake(
+    [SmallDish { lines: [("Stockfish", amount, "piece")], recipe: Recipe { litres: 40 } }],
+    guests: 480,
+    ingredients: [stockfish_by(measure)],
+    pots: [Pot { id: 1, name: "Iron pot", litres: 100, fill_line: 100 }],
+  )
   tab = open_plan("/?screen=cards", saved)
   expect tab.texts(css(".lines li")) == shown.map(count => "Stockfish {count} pieces")
   tab.click("Market")
@@ -178,15 +178,13 @@ test "nor for more rice or beans, when the example has 750 guests" {
 
 // In rounds, Rice's second card comes after Soup's, though Rice is first on the menu.
 test "the cards that are shown first go up first" {
-  stockfish = Ingredient { id: 1, name: "Stockfish", unit: :piece, measures: [sold("piece", 1)] }
-  var saved = dish_of(stockfish, 240, 40)
-  saved.pots = [
+  rice = SmallDish { lines: [("Stockfish", 10.5, "piece")], recipe: Recipe { litres: 40 } }
+  soup = SmallDish { ..rice, name: "Soup", recipe: Recipe { vessel: :pan, litres: 80 } }
+  pots = [
     Pot { id: 1, name: "Pot", litres: 60 },
     Pot { id: 2, name: "Pan", litres: 120, vessel: :pan },
   ]
-  add_course_of(edit saved, "Soup", Recipe { vessel: :pan, litres: 80 })
-  edits.add_line(edit saved, 1, "Stockfish", 10.5, "piece")
-  edits.add_line(edit saved, 2, "Stockfish", 10.5, "piece")
+  saved = wake([rice, soup], guests: 240, ingredients: [stockfish_by(sold("piece", 1))], pots: pots)
   tab = open_plan("/?screen=cards", saved)
   expect tab.texts(css(".pot-card h3, .lines b"))
     == ["Rice", "11 pieces", "Soup", "11 pieces", "Rice", "10 pieces"]
@@ -194,12 +192,16 @@ test "the cards that are shown first go up first" {
 
 // The recipe makes 5 servings, so the card has 10,000 times each line.
 test "the largest amounts can be rounded" {
-  var saved = one_line("Eggs", 10_000, "crate")
-  saved.ingredients[1].measures[0].size = 10_000
-  saved.groups[0].guests = 50_000
-  saved.pots = [Pot { id: 1, name: "Vat", litres: 1000, fill_line: 100 }]
-  edit recipe = saved.courses[0].dishes[0].recipe
-  (recipe.litres, recipe.cooking_loss, recipe.portion_ml) = (0.1, 90, 2)
+  recipe = Recipe { litres: 0.1, cooking_loss: 90, portion_ml: 2 }
+  saved = wake(
+    [SmallDish { lines: [("Eggs", 10_000, "crate")], recipe }],
+    guests: 50_000,
+    ingredients: [
+      Ingredient { id: 1, name: "Eggs", unit: :piece, measures: [sold("crate", 10_000)] },
+    ],
+    pots: [Pot { id: 1, name: "Vat", litres: 1000, fill_line: 100 }],
+    serving_hour: two_pm,
+  )
   tab = open_plan("/?screen=cards", saved)
   expect lines_on(tab, "Rice 1") == ["Eggs 1,000,000,000,000 pieces 100,000,000 crates"]
 }

@@ -1,7 +1,8 @@
 import test_tabs { css, open_tab }
 import ../example
-import ../rules/plan { Group, Measure, Plan }
+import ../rules/plan { Ingredient }
 import ../rules/random_edits { example_after }
+import ../rules/small_plans { SmallDish, sold, wake }
 import ./steps { add_named, enter, open_plan, to_buy }
 
 with test_tabs
@@ -148,19 +149,6 @@ test "two spellings of an ingredient in a saved plan are flagged" {
   expect tab.texts(css(".flag-count")) == ["2"]
 }
 
-// A new recipe makes 30 servings, so each dish takes just its kilo.
-fn a_kilo_of_each(names: [Str]) -> Plan {
-  var saved = Plan { title: "Wake", groups: [Group { id: 1, name: "Everyone", guests: 30 }] }
-  for at, name in names {
-    edits.add_course(edit saved, "Course {at}")
-    edits.add_dish(edit saved, at + 1, "Dish {at}")
-    edits.add_line(edit saved, at + 1, name, 1, "kg")
-    saved.ingredients[at].measures = [Measure { id: 1, name: "bag", size: 25, is_sold: true }]
-  }
-
-  saved
-}
-
 test "names that differ only in marks, spaces or hyphens are bought apart, and flagged" {
   (a, b, is_flagged) = each(
     ("Ẹ̀fọ́", "Efo", true),
@@ -169,7 +157,9 @@ test "names that differ only in marks, spaces or hyphens are bought apart, and f
     ("Yam", "Yam flour", false),
   )
 
-  tab = open_plan("/?screen=market", a_kilo_of_each([a, b]))
+  menu = [a, b].map(name => SmallDish { name, lines: [(name, 1, "kg")] })
+  foods = [(1, a), (2, b)].map(((id, name)) => Ingredient { id, name, measures: [sold("bag", 25)] })
+  tab = open_plan("/?screen=market", wake(menu, ingredients: foods))
   expect to_buy(tab, a) == ["1 bag"] and to_buy(tab, b) == ["1 bag"]
   flag = "{a} and {b} are rounded up apart. If they're the same thing, use just one of them in your recipes."
   expected: List<Text> = if is_flagged { [flag] } else { [] }

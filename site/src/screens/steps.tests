@@ -2,7 +2,7 @@
 import json
 import test_tabs { BrowserTab, css, open_tab }
 import ../example
-import ../rules/plan { Course, Dish, Fires, Group, Guests, Plan, Pot, PotCount, Recipe }
+import ../rules/plan { Plan }
 
 pub fn enter(tab: BrowserTab, field: Str, text: Str) {
   tab.type(field, text)
@@ -40,27 +40,6 @@ pub fn example_in_rounds() -> Plan { Plan { ..example.party(), serving_hour: non
 pub fn room_flag(dish: Str, least: Str) -> Text {
   "{dish} has no cards, since its ingredients can't fit its recipe's room in the pot. That has to be at least {least}."
 }
-
-// The owner's plainest case. A pot holds 120 servings, and she serves at 2:00 pm.
-pub fn rice_for(guests: Guests, pot_count: PotCount, fires: Fires) -> Plan {
-  var saved = Plan {
-    title: "Wedding",
-    groups: [Group { id: 1, name: "Everyone", guests }],
-    pots: [Pot { id: 1, name: "Iron pot", litres: 50, count: pot_count }],
-    serving_hour: 840,
-    fires,
-  }
-
-  add_course_of(edit saved, "Rice", Recipe { minutes: 90 })
-  saved
-}
-
-pub fn add_course_of(edit saved: Plan, name: Str, take recipe: Recipe) {
-  id = saved.courses.size + 1
-  saved.courses.push(Course { id, name, dishes: [Dish { id, name, recipe }] })
-}
-
-pub const salad = Recipe { minutes: 30, keeps: 1, needs_fire: false }
 
 pub fn wait_flag(dish: Str, waits: Str, keeps: Str) -> Text {
   "{dish} waits {waits} and keeps {keeps}, so it may not last until it's served."

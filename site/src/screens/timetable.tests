@@ -1,6 +1,7 @@
 import test_tabs { BrowserTab, css }
 import ../rules/plan { Plan, Recipe }
-import ./steps { add_course_of, enter, open_plan, rice_for, salad, wait_flag }
+import ../rules/small_plans { SmallDish, iron_pots, rice, salad, two_pm, wake }
+import ./steps { enter, open_plan, wait_flag }
 
 with test_tabs
 
@@ -11,9 +12,8 @@ fn rows(tab: BrowserTab, fire: Str) -> List<Text> {
 }
 
 test "each fire has its potfuls in order, with their pots, and then come those that need none" {
-  var saved = rice_for(300, 6, 2)
-  add_course_of(edit saved, "Salad", Recipe { ..salad, portion_ml: 100 })
-  tab = open_timetable(saved)
+  menu = [rice, SmallDish { ..salad, recipe: Recipe { ..salad.recipe, portion_ml: 100 } }]
+  tab = open_timetable(wake(menu, guests: 300, pots: iron_pots(6), serving_hour: two_pm, fires: 2))
   expect tab.texts(css("h2")) == ["Fire 1", "Fire 2", "No fire"]
   expect rows(tab, "Fire 1") == [
     "11:00 am to 12:30 pm Rice 1 of 3 Iron pot (no. 1 of 6)",
@@ -26,9 +26,8 @@ test "each fire has its potfuls in order, with their pots, and then come those t
 }
 
 test "a dish that waits too long has its flag beside the timetable, on paper too" {
-  var saved = rice_for(300, 1, 4)
-  saved.courses[0].dishes[0].recipe.keeps = 3
-  tab = open_timetable(saved)
+  dish = SmallDish { recipe: Recipe { minutes: 90, keeps: 3 } }
+  tab = open_timetable(wake([dish], guests: 300, serving_hour: two_pm, fires: 4))
   tab.set_printing(each(false, true))
   expect tab.texts(css(".flag")) == [wait_flag("Rice", "3 hours 30 minutes", "3 hours")]
   expect tab.texts(css("h2")) == ["Fire 1"]
@@ -36,7 +35,7 @@ test "a dish that waits too long has its flag beside the timetable, on paper too
 }
 
 test "with no serving hour, it asks for one" {
-  tab = open_timetable(Plan { ..rice_for(100, 1, 1), serving_hour: none })
+  tab = open_timetable(wake([rice], guests: 100))
   expect tab.is_disabled("Print")
     and tab.count(css("table")) == 0
     and tab.count(css("p.empty")) == 1
