@@ -1,5 +1,7 @@
 import test_tabs { css, open_tab }
-import ./steps { add_named, enter, example_in_rounds, open_plan }
+import ../rules/plan { Recipe }
+import ../rules/small_plans { SmallDish, two_pm, wake }
+import ./steps { add_named, enter, example_in_rounds, open_plan, wait_flag }
 
 with test_tabs
 
@@ -38,4 +40,11 @@ test "each pot that she owns takes a potful in the first round" {
   tab.visit("/?screen=cards")
   expect tab.texts(css("[aria-label='Round 1'] .facts li:nth-child(2)"))
     == ["Big iron pot (no. 1 of 3)", "Big iron pot (no. 2 of 3)", "Big iron pot (no. 3 of 3)"]
+}
+
+test "Kitchen counts a pot's timed potfuls, and flags a dish that waits too long" {
+  dish = SmallDish { recipe: Recipe { minutes: 90, keeps: 3 } }
+  tab = open_plan("/?screen=kitchen", wake([dish], guests: 300, serving_hour: two_pm))
+  expect tab.texts(css(".workload b")) == ["3 potfuls"]
+  expect tab.texts(css(".flag")) == [wait_flag("Rice", "3 hours 30 minutes", "3 hours")]
 }

@@ -38,6 +38,15 @@ test "an appetite that isn't from 0 to 10 changes nothing" {
   expect tab.value("Appetite of Elders for Party jollof") == "6"
 }
 
+test "more than 50,000 guests in a group are refused, and aren't saved" {
+  tab = open_tab("/")
+  enter(tab, "Guests in Elders", "50001")
+  tab.press("tab")
+  expect tab.has_text(css("body"), "Guests in Elders: This isn't valid.")
+  tab.reload()
+  expect tab.value("Guests in Elders") == "120"
+}
+
 test "a new group doesn't inherit the tastes of one that was removed" {
   tab = open_tab("/")
   tab.click("Remove Children")

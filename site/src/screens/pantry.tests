@@ -30,6 +30,17 @@ test "trimming adds to the list, and the store takes from it" {
   expect to_buy(tab, "Yam") == [expected]
 }
 
+test "the store takes a fraction, and refuses more than 100000" {
+  tab = open_tab("/?screen=market")
+  expect to_buy(tab, "Yam") == ["14 tubers"]
+  tab.click("Edit Yam")
+  enter(tab, "Already in the store", "2 1/4")
+  expect tab.value("Already in the store") == "2.25" and to_buy(tab, "Yam") == ["13 tubers"]
+  enter(tab, "Already in the store", "100001")
+  expect tab.texts(css(".toast")) == ["Enter an amount from 0 to 100000. ×"]
+  expect tab.value("Already in the store") == "2.25"
+}
+
 test "recipes follow a renamed measure, unless it was a standard one" {
   tab = open_tab("/?screen=kitchen")
   tab.click("Edit Long-grain rice")

@@ -1,8 +1,8 @@
 import test_tabs { BrowserTab, css, open_tab }
 import ../example
-import ../rules/plan { Amount, FillLine, Guests, Ingredient, Litres, Measure, Pot, Recipe }
-import ../rules/small_plans { SmallDish, sold, two_pm, wake }
-import ./steps { open_plan, to_buy }
+import ../rules/plan { Amount, FillLine, Guests, Ingredient, Litres, Measure, Pot, Recipe, Stock }
+import ../rules/small_plans { SmallDish, Written, iron_pots, sold, two_pm, wake }
+import ./steps { enter, open_plan, room_flag, to_buy }
 
 with test_tabs
 
@@ -188,6 +188,60 @@ test "the cards that are shown first go up first" {
   tab = open_plan("/?screen=cards", saved)
   expect tab.texts(css(".pot-card h3, .lines b"))
     == ["Rice", "11 pieces", "Soup", "11 pieces", "Rice", "10 pieces"]
+}
+
+test "with times, the card that starts first goes up first, and in rounds the first on the menu" {
+  lines: List<Written> = [("Stockfish", 10.5, "piece")]
+  menu = [
+    SmallDish { name: "Rice", lines, recipe: Recipe { minutes: 90, keeps: 4 } },
+    SmallDish { name: "Stew", lines, recipe: Recipe { minutes: 120, keeps: 8 } },
+  ]
+
+  stockfish = stockfish_by(sold("piece", 1))
+  saved = wake(menu, ingredients: [stockfish], pots: iron_pots(2), serving_hour: two_pm)
+  tab = open_plan("/?screen=market", saved)
+  expect to_buy(tab, "Stockfish") == ["21 pieces"]
+  tab.click("Pot cards")
+  expect tab.texts(css(".pot-card h3, .times li:nth-child(2) b, .lines b"))
+    == ["Stew", "10:30 am", "11 pieces", "Rice", "12:30 pm", "10 pieces"]
+  tab.click("Clear the serving hour")
+  expect tab.texts(css(".pot-card h3, .lines b")) == ["Rice", "11 pieces", "Stew", "10 pieces"]
+}
+
+test "spoons of salt go up only if the store covers that, or a bag is bought anyway" {
+  (in_store, shown, bought) = each<(Stock, Str, Str)>(
+    (0.05, "50 g 2½ tbsp", "Enough in the store"),
+    (0.049, "48 g 2.4 tbsp", "Enough in the store"),
+    (0.047, "50 g 2½ tbsp", "1 bag"),
+  )
+  measures = [sold("bag", 1), Measure { id: 2, name: "tbsp", size: 0.02 }]
+  salt = Ingredient { id: 1, name: "Salt", in_store, measures }
+  dish = SmallDish { lines: [("Salt", 2.4, "tbsp")] }
+  tab = open_plan("/?screen=cards", wake([dish], ingredients: [salt]))
+  expect lines_on(tab, "Rice 1") == ["Salt {shown}"]
+  tab.click("Market")
+  expect to_buy(tab, "Salt") == [bought]
+}
+
+test "grams of a liquid have no conversion on the card or the list, and still take their room" {
+  liquids = [
+    Ingredient { id: 1, name: "Water", unit: :litre },
+    Ingredient { id: 2, name: "Oil", unit: :litre },
+  ]
+
+  dish = SmallDish { lines: [("Water", 9, "litre"), ("Oil", 1500, "gm")] }
+  tab = open_plan("/?screen=cards", wake([dish], ingredients: liquids))
+  expect lines_on(tab, "Rice 1") == ["Water 9 litres", "Oil no conversion 1,500 gms"]
+  tab.visit("/?screen=market")
+  tab.click("Copy as a message")
+  expect tab.copied()
+    == "*Market list: Wake*\n\n*Elsewhere*\nWater: 9 litres\nOil: 1,500 gms (no conversion)"
+
+  tab.visit("/?screen=recipes")
+  enter(tab, "Amount of Oil", "1501")
+  tab.visit("/?screen=cards")
+  expect tab.count(css(".pot-card")) == 0
+  expect tab.texts(css(".flag")) == [room_flag("Rice", "10.1 litres")]
 }
 
 // The recipe makes 5 servings, so the card has 10,000 times each line.

@@ -1,5 +1,5 @@
 import test_tabs { BrowserTab, css }
-import ../rules/plan { Plan, Recipe }
+import ../rules/plan { Plan, Pot, Recipe }
 import ../rules/small_plans { SmallDish, iron_pots, rice, salad, two_pm, wake }
 import ./steps { enter, open_plan, wait_flag }
 
@@ -42,4 +42,17 @@ test "with no serving hour, it asks for one" {
   enter(tab, "Serving hour", "1 am")
   expect rows(tab, "Fire 1") == ["11:30 pm the day before to 1:00 am Rice 1 of 1 Iron pot"]
   expect tab.is_enabled("Print")
+}
+
+// The pot holds 2 servings.
+test "the timetable has 200 potfuls of a dish, and none of one that would take more" {
+  set_time_limit(120s)
+  pots = [Pot { id: 1, name: "Cup", litres: 1 }]
+  full = open_timetable(wake([rice], guests: 400, pots: pots, serving_hour: two_pm))
+  expect rows(full, "Fire 1").size == 200 and full.is_enabled("Print")
+
+  tab = open_timetable(wake([rice], guests: 401, pots: pots, serving_hour: two_pm))
+  expect tab.count(css("tbody tr")) == 0 and tab.is_disabled("Print")
+  expect tab.texts(css(".flag"))
+    == ["Rice has no cards, since it would take over 200 potfuls. It needs a bigger pot."]
 }
