@@ -1,12 +1,12 @@
 import test_tabs { css, open_tab }
 import ./rules/market
-import ./rules/schedule
+import ./rules/rounds
 import ./rules/servings
 import ./screens/steps { enter }
 
 test "the example can be cooked, and flags only its handful of crayfish" {
   orders = servings.orders(party())
-  expect schedule.schedule(orders, pots, pantry).all(cooking => cooking.obstacle is none)
+  expect rounds.plan_rounds(orders, pots, pantry).all(cooking => cooking.obstacle is none)
   flagged = market.shopping_list(pantry, orders).filter(item => item.is_flagged())
   expect flagged.map(item => item.ingredient.name) == ["Crayfish"]
 }

@@ -8,7 +8,8 @@ import ./rules/cards
 import ./rules/market
 import ./rules/plan { Course, Dish, Group, Ingredient, Plan, Pot }
 import ./rules/reading
-import ./rules/schedule
+import ./rules/potfuls { in_order }
+import ./rules/rounds
 import ./rules/servings
 import ./rules/targets { Comparison, Target }
 import ./rules/timed
@@ -41,10 +42,10 @@ pub live day = bookings.day_of(@plan)
 
 live cookings = match @day {
   some(day) => timed.plan_day(@orders, @plan.pots, @plan.ingredients, day)
-  none => schedule.schedule(@orders, @plan.pots, @plan.ingredients)
+  none => rounds.plan_rounds(@orders, @plan.pots, @plan.ingredients)
 }
 
-pub live potfuls = schedule.in_order(@cookings)
+pub live potfuls = in_order(@cookings)
 pub live items = market.shopping_list(@plan.ingredients, @orders)
 pub live pot_cards = cards.measure_out(@potfuls, @plan.ingredients, market.supplies(@items))
 

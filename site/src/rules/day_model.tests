@@ -3,7 +3,8 @@ import ./batches { Booking }
 import ./bookings { Day }
 import ./plan { Dish, Ingredient, Pot, Recipe, Vessel }
 import ./random_edits { Step, example_after }
-import ./schedule { Potful }
+import ./potfuls { Potful }
+import ./rounds
 import ./servings { Order }
 import ./timed
 
@@ -56,7 +57,7 @@ fn Drawn.orders(self) -> List<Order> {
 }
 
 fn Drawn.cards(self) -> List<Potful> {
-  schedule.in_order(timed.plan_day(@orders(), @kitchen(), [], @day()))
+  potfuls.in_order(timed.plan_day(@orders(), @kitchen(), [], @day()))
 }
 
 fn times(card: Potful) -> Booking {
@@ -123,7 +124,7 @@ test "a dish's cards add up, are filled evenly, and have none that could be done
   drawn: Drawn,
 ) {
   cards = drawn.cards()
-  for cooking in schedule.schedule(drawn.orders(), drawn.kitchen(), []) {
+  for cooking in rounds.plan_rounds(drawn.orders(), drawn.kitchen(), []) {
     (order, own) = (cooking.order, cards.filter(card => card.order == cooking.order))
     expect own.sum(card => card.batch.servings) == cooking.batches.sum(batch => batch.servings)
     room = own.sum(holds)
@@ -140,7 +141,7 @@ test "a dish's cards don't depend on those that choose after it" (drawn: Drawn) 
   for order in orders {
     rank = (order.dish.recipe.keeps, order.dish.id)
     first = orders.filter(other => (other.dish.recipe.keeps, other.dish.id) <= rank)
-    expect schedule.in_order(timed.plan_day(first, drawn.kitchen(), [], drawn.day()))
+    expect potfuls.in_order(timed.plan_day(first, drawn.kitchen(), [], drawn.day()))
       == cards.filter(card => first.has(card.order))
   }
 }
@@ -165,8 +166,8 @@ test "any dishes in any kitchen get a workable day, or the same reason as with n
   ingredients = lines.map(line => Ingredient { id: line.ingredient_id, name: "Food" })
   cookings = timed.plan_day(orders, pots, ingredients, day)
   expect cookings.map(it => (it.order, it.obstacle))
-    == schedule.schedule(orders, pots, ingredients).map(it => (it.order, it.obstacle))
-  expect_workable(schedule.in_order(cookings), pots, day)
+    == rounds.plan_rounds(orders, pots, ingredients).map(it => (it.order, it.obstacle))
+  expect_workable(potfuls.in_order(cookings), pots, day)
 }
 
 test "the largest figures make a workable day, however long" {
@@ -175,7 +176,7 @@ test "the largest figures make a workable day, however long" {
   day = Day { serving_hour: 0, fires: plan.Fires(fires), washing: 120 }
   pots = [Pot { id: 1, name: "Vat", litres: 1000, fill_line: 100, count: plan.PotCount(count) }]
   dish = Dish { id: 1, name: "Ewa", recipe: Recipe { minutes: 720, keeps: 72 } }
-  cards = schedule.in_order(
+  cards = potfuls.in_order(
     timed.plan_day(List.filled(5, Order { dish, servings: 600_000 }), pots, [], day)
   )
   expect cards.size == 1000
@@ -190,7 +191,7 @@ test "whatever she does to the example, its day is workable, and just what waits
   party = example_after(steps)
   day = bookings.day_of(party) else return
   cookings = timed.plan_day(servings.orders(party), party.pots, party.ingredients, day)
-  cards = schedule.in_order(cookings)
+  cards = potfuls.in_order(cookings)
   expect_workable(cards, party.pots, Day {
     serving_hour: party.serving_hour else 0,
     fires: party.fires,

@@ -7,7 +7,7 @@ import ./measures { size_of }
 import ./plan { Recipe }
 import ./random_edits { Step, Word, apply, cards_both_ways, example_after }
 import ./reading { read_file, read_plan }
-import ./schedule
+import ./rounds
 import ./servings
 import ./words
 
@@ -194,11 +194,11 @@ test "the largest numbers that she can type don't overflow" {
   orders = servings.orders(Plan { groups, courses: [course] })
   expect "{market.total_cost(market.shopping_list([rice], orders))}" == "1" + "0".repeat(30)
   pot = Pot { id: 1, name: "Vat", litres: 1000, count: 99 }
-  expect schedule.schedule(orders, [pot], [rice])[0].obstacle == :too_little_room(666_666_667)
+  expect rounds.plan_rounds(orders, [pot], [rice])[0].obstacle == :too_little_room(666_666_667)
 
   // Pieces take no room, so these get as far as the pots.
   pieces = Ingredient { ..rice, unit: :piece }
-  expect schedule.schedule(orders, [pot], [pieces])[0].obstacle == :too_many_batches
+  expect rounds.plan_rounds(orders, [pot], [pieces])[0].obstacle == :too_many_batches
 }
 
 test "there's always a new id" (ids: List<Int>) { expect not ids.has(next_id(ids)) }

@@ -6,7 +6,7 @@ import ./market
 import ./plan { Amount, Course, Dish, Group, Ingredient, Line, Plan, Pot }
 import ./random_edits { Step, cards_both_ways, example_after }
 import ./room
-import ./schedule { Potful }
+import ./potfuls { Potful }
 import ./servings
 import ./wording
 

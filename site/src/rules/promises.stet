@@ -6,10 +6,115 @@ import ./market { Item }
 import ./measures
 import ./needs { Use, by_line, by_recipe, in_dish }
 import ./plan { Ingredient, Line, Pot, Recipe }
-import ./rounding { can_swell, taken_up }
-import ./schedule { Cooking }
+import ./rounding { called_for, can_swell, taken_up }
+import ./cookings { Cooking, is_sound }
+import ./potfuls { Potful, batch_shares, card_shares, cooking_shares, in_order }
+import ./room { has_room }
+import ./rounds { plan_rounds }
 import ./servings { Order }
-import ./timed
+import ./timed { never_clash, plan_day }
+
+// Each card is safe, and a dish that can be cooked has all of its servings on its cards.
+spec fn are_right(
+  cards: [Potful],
+  orders: [Order],
+  pots: [Pot],
+  ingredients: [Ingredient],
+) -> Bool {
+  (every card in cards {
+    batches.is_safe(card.batch, card.order.dish.recipe, pots) and card.batch.servings > 0
+  })
+    and (every dish_id: Int {
+      potfuls.on_cards(dish_id, cards) == to_cook(dish_id, orders, pots, ingredients)
+    })
+}
+
+spec fn to_cook(dish_id: Int, orders: [Order], pots: [Pot], ingredients: [Ingredient]) -> Int {
+  orders.sum(order => {
+    can_cook = has_room(order.dish.recipe, ingredients)
+      and batches.obstacle_to(order.servings, order.dish.recipe, pots) is none
+    if order.dish.id == dish_id and can_cook { order.servings } else { 0 }
+  })
+}
+
+// From the orders to the cards that the cooks are handed.
+pub proof fn rounds_keep_the_rules(orders: [Order], pots: [Pot], ingredients: [Ingredient]) {
+  claim if plan_rounds(orders, pots, ingredients) returns cookings {
+    if in_order(cookings) returns cards {
+      are_right(cards, orders, pots, ingredients)
+        and cards.all_distinct(card => (card.batch.pot.id, card.batch.turn()))
+        and every card in cards { card.batch.slot is :turn(_) }
+    }
+  }
+}
+
+// The exact shares fit.
+spec fn shares_fit(card: Potful, ingredients: [Ingredient]) -> Bool {
+  fill_ml = card.batch.pot.litres.units * card.batch.pot.fill_line
+  called_for(card.uses(), ingredients) <= fill_ml * 3_000_000
+}
+
+proof fn safe_shares_fit(card: Potful, ingredients: [Ingredient]) {
+  require has_room(card.order.dish.recipe, ingredients) and card.batch.servings > 0
+  require batches.fits(card.batch.servings, card.order.dish.recipe, card.batch.pot)
+  claim shares_fit(card, ingredients)
+
+  recipe = card.order.dish.recipe
+  wanted_ml = card.batch.servings * recipe.portion_ml
+  kept = 100 - recipe.cooking_loss
+  bulk = called_for(card.uses(), ingredients)
+  exact = card.uses().map(use => rounding.Measured { use, precision: :exact, amount: use.amount() })
+  rounding.bulks_scale(exact, recipe.litres.units * kept, wanted_ml, ingredients)
+  prove exact.map(line => line.use.line) == recipe.lines
+  prove bulk == rounding.taken_up(exact, ingredients)
+  prove bulk * kept * recipe.litres.units <= wanted_ml * 300_000_000 * recipe.litres.units
+}
+
+// That's whatever room a recipe claims. promises.stet goes on to the rounded amounts.
+pub proof fn no_card_overflows(orders: [Order], pots: [Pot], ingredients: [Ingredient]) {
+  claim if plan_rounds(orders, pots, ingredients) returns cookings {
+    if in_order(cookings) returns cards {
+      every card in cards { shares_fit(card, ingredients) }
+    }
+  }
+
+  if plan_rounds(orders, pots, ingredients) returns cookings {
+    if in_order(cookings) returns cards {
+      prove every card in cards { shares_fit(card, ingredients) } by {
+        safe_shares_fit(card, ingredients)
+      }
+    }
+  }
+}
+
+// From the orders to the cards that the cooks are handed.
+pub proof fn times_keep_the_rules(
+  orders: [Order],
+  pots: [Pot],
+  ingredients: [Ingredient],
+  day: Day,
+) {
+  claim if plan_day(orders, pots, ingredients, day) returns cookings {
+    if in_order(cookings) returns all {
+      are_right(all, orders, pots, ingredients)
+        and never_clash(all.map(card => card.batch), day)
+        and every card in all {
+          bookings.is_booked(card.batch, card.order.dish.recipe, day)
+            and shares_fit(card, ingredients)
+        }
+    }
+  }
+
+  if plan_day(orders, pots, ingredients, day) returns cookings {
+    if in_order(cookings) returns all {
+      prove are_right(all, orders, pots, ingredients)
+      prove never_clash(all.map(card => card.batch), day)
+      prove every card in all { shares_fit(card, ingredients) } by {
+        safe_shares_fit(card, ingredients)
+      }
+    }
+  }
+}
 
 // No amount is more than its recipe would have if it filled the pot, and together they fit.
 spec fn is_under_the_line(card: Card, ingredients: [Ingredient]) -> Bool {
@@ -27,7 +132,7 @@ spec fn is_covered(item: Item, all: [Card], ingredients: [Ingredient]) -> Bool {
 spec fn are_kept(cookings: [Cooking], orders: [Order], ingredients: [Ingredient]) -> Bool {
   if market.shopping_list(ingredients, orders) returns items {
     if market.supplies(items) returns supplies {
-      if schedule.in_order(cookings) returns potfuls {
+      if in_order(cookings) returns potfuls {
         if cards.measure_out(potfuls, ingredients, supplies) returns all {
           (every card in all { is_under_the_line(card, ingredients) })
             and every item in items { is_covered(item, all, ingredients) }
@@ -44,19 +149,19 @@ pub proof fn cards_fit_and_are_covered(
   day: Day,
 ) {
   require ingredients.all_distinct(it => it.id)
-  claim if schedule.schedule(orders, pots, ingredients) returns cookings {
+  claim if plan_rounds(orders, pots, ingredients) returns cookings {
     are_kept(cookings, orders, ingredients)
   }
 
-  claim if timed.plan_day(orders, pots, ingredients, day) returns cookings {
+  claim if plan_day(orders, pots, ingredients, day) returns cookings {
     are_kept(cookings, orders, ingredients)
   }
 
-  if schedule.schedule(orders, pots, ingredients) returns cookings {
+  if plan_rounds(orders, pots, ingredients) returns cookings {
     sound_cookings_keep_them(cookings, orders, pots, ingredients)
   }
 
-  if timed.plan_day(orders, pots, ingredients, day) returns cookings {
+  if plan_day(orders, pots, ingredients, day) returns cookings {
     sound_cookings_keep_them(cookings, orders, pots, ingredients)
   }
 }
@@ -69,14 +174,14 @@ proof fn sound_cookings_keep_them(
 ) {
   require ingredients.all_distinct(it => it.id) and cookings.size == orders.size
   require every at, cooking in cookings {
-    identical(cooking.order, orders[at]) and schedule.is_sound(cooking, pots, ingredients)
+    identical(cooking.order, orders[at]) and is_sound(cooking, pots, ingredients)
   }
 
   claim are_kept(cookings, orders, ingredients)
 
   if market.shopping_list(ingredients, orders) returns items {
     if market.supplies(items) returns supplies {
-      if schedule.in_order(cookings) returns potfuls {
+      if in_order(cookings) returns potfuls {
         if cards.measure_out(potfuls, ingredients, supplies) returns all {
           prove every card in all { is_under_the_line(card, ingredients) } by {
             rounded_card_fits(card, ingredients)
@@ -87,7 +192,7 @@ proof fn sound_cookings_keep_them(
             prove cards.is_among(item.ingredient, ingredients)
             shares_are_listed(item.ingredient, cookings)
             prove cookings.sum(it => in_dish(item.ingredient, it.order)) == item.need.in_pots
-            prove schedule.card_shares(item.ingredient, potfuls) <= item.need.in_pots
+            prove card_shares(item.ingredient, potfuls) <= item.need.in_pots
             list_covers_its_need(item, orders)
           }
         }
@@ -100,7 +205,7 @@ proof fn rounded_card_fits(card: Card, ingredients: [Ingredient]) {
   spec recipe = card.potful.order.dish.recipe
   spec fill_ml = card.potful.fill_ml()
 
-  require schedule.has_room(recipe, ingredients) and cards.has_its_lines(card)
+  require has_room(recipe, ingredients) and cards.has_its_lines(card)
   require card.potful.batch.servings > 0
     and batches.fits(card.potful.batch.servings, recipe, card.potful.batch.pot)
   require every line in card.lines { cards.is_rounded(line, ingredients, fill_ml, true) }
@@ -176,9 +281,11 @@ proof fn shares_are_listed(food: Ingredient, cookings: [Cooking]) {
     cooking.batches.size == 0 or cooking.batches.sum(it => it.servings) == cooking.order.servings
   }
 
-  claim schedule.batch_shares(food, cookings) <= cookings.sum(it => in_dish(food, it.order))
+  claim batch_shares(food, cookings) <= cookings.sum(it => in_dish(food, it.order))
 
-  prove every cooking in cookings { cooking.shares(food) <= in_dish(food, cooking.order) } by {
+  prove every cooking in cookings {
+    cooking_shares(food, cooking) <= in_dish(food, cooking.order)
+  } by {
     batches_fit_dish(food, cooking.batches, cooking.order.dish.recipe)
     needs.is_by_recipe(food, cooking.order)
   }

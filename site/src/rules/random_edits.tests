@@ -8,7 +8,9 @@ import ./plan {
   Amount, Appetite, CookingMinutes, FillLine, Fires, Guests, Helpings, Ingredient, KeepingHours,
   Litres, Loss, Naira, Plan, Portion, PotCount, Stock, TimeOfDay, Unit, Vessel, WashingMinutes,
 }
-import ./schedule
+import ./cookings { Cooking }
+import ./potfuls
+import ./rounds
 import ./servings
 import ./timed
 
@@ -155,12 +157,12 @@ pub fn example_after(steps: [Step]) -> Plan {
 // The cards with the plan's times, if it has any, and then in rounds.
 pub fn cards_both_ways(party: Plan) -> List<List<Card>> {
   orders = servings.orders(party)
-  var ways = List<List<schedule.Cooking>>()
+  var ways = List<List<Cooking>>()
   if bookings.day_of(party) is some(day) {
     ways.push(timed.plan_day(orders, party.pots, party.ingredients, day))
   }
 
-  ways.push(schedule.schedule(orders, party.pots, party.ingredients))
+  ways.push(rounds.plan_rounds(orders, party.pots, party.ingredients))
   supplies = market.supplies(market.shopping_list(party.ingredients, orders))
-  ways.map(cookings => cards.measure_out(schedule.in_order(cookings), party.ingredients, supplies))
+  ways.map(way => cards.measure_out(potfuls.in_order(way), party.ingredients, supplies))
 }

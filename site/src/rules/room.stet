@@ -30,6 +30,10 @@ pub spec fn total_bulk(lines: [Line], ingredients: [Ingredient]) -> Int {
   lines.sum(line => line.amount.units * bulk_of_one(line, ingredients))
 }
 
+pub spec fn has_room(recipe: Recipe, ingredients: [Ingredient]) -> Bool {
+  total_bulk(recipe.lines, ingredients) <= recipe.litres.units * 300_000
+}
+
 // The ingredients fit in this much, and wouldn't in a tenth less.
 pub spec fn is_least(tenths: Int, recipe: Recipe, ingredients: [Ingredient]) -> Bool {
   (tenths - 1) * 300_000 < total_bulk(recipe.lines, ingredients) <= tenths * 300_000

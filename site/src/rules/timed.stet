@@ -1,14 +1,15 @@
 // Shares the fires and the pots among all the dishes, when there's a serving hour.
 import ./batches { Batch }
 import ./bookings { Day }
+import ./cookings { Cooking, all_batches, is_sound }
 import ./diary { Diary, Kind }
 import ./plan { Ingredient, Pot, Recipe }
+import ./potfuls { Potful }
 import ./room
-import ./schedule { Cooking, Potful }
 import ./servings { Order }
 
 // No fire or pot is wanted for two things in any one minute.
-spec fn never_clash(all: [Batch], day: Day) -> Bool {
+pub spec fn never_clash(all: [Batch], day: Day) -> Bool {
   every kind: Kind {
     every number: Int {
       every minute: Int {
@@ -18,8 +19,8 @@ spec fn never_clash(all: [Batch], day: Day) -> Bool {
   }
 }
 
-spec fn is_sound(cooking: Cooking, pots: [Pot], ingredients: [Ingredient], day: Day) -> Bool {
-  schedule.is_sound(cooking, pots, ingredients)
+spec fn is_timed(cooking: Cooking, pots: [Pot], ingredients: [Ingredient], day: Day) -> Bool {
+  is_sound(cooking, pots, ingredients)
     and every batch in cooking.batches { bookings.is_booked(batch, cooking.order.dish.recipe, day) }
 }
 
@@ -32,8 +33,8 @@ pub fn plan_day(
 ) -> List<Cooking> {
   claim result.size == orders.size
   claim every at, cooking in result { identical(cooking.order, orders[at]) }
-  claim every cooking in result { is_sound(cooking, pots, ingredients, day) }
-  claim never_clash(schedule.all_batches(result), day)
+  claim every cooking in result { is_timed(cooking, pots, ingredients, day) }
+  claim never_clash(all_batches(result), day)
 
   var cookings = orders.map(order => Cooking { order }), diary = Diary()
   choosers = List.filled_by(orders.size, at => at).sorted_by(at => orders[at].dish.recipe.keeps)
@@ -41,7 +42,7 @@ pub fn plan_day(
     invariant every place, cooking in cookings {
       identical(cooking.order, orders[place])
         and if choosers[..done].has(place) {
-          is_sound(cooking, pots, ingredients, day)
+          is_timed(cooking, pots, ingredients, day)
         } else {
           cooking.batches.size == 0
         }
@@ -72,13 +73,12 @@ spec fn is_diary_of(cookings: [Cooking], diary: Diary, day: Day) -> Bool {
 // A diary never has two things in one minute.
 proof fn none_clash(cookings: [Cooking], diary: Diary, day: Day) {
   require is_diary_of(cookings, diary, day)
-  claim never_clash(schedule.all_batches(cookings), day)
+  claim never_clash(all_batches(cookings), day)
 
   prove every kind: Kind {
     every number: Int {
       every minute: Int {
-        schedule.all_batches(cookings)
-            .count(batch => bookings.wants(batch, kind, number, minute, day))
+        all_batches(cookings).count(batch => bookings.wants(batch, kind, number, minute, day))
           == diary.uses(kind, number, minute)
       }
     }
@@ -88,8 +88,7 @@ proof fn none_clash(cookings: [Cooking], diary: Diary, day: Day) {
 }
 
 proof fn counts_add_up(cookings: [Cooking], kind: Kind, number: Int, minute: Int, day: Day) {
-  claim schedule.all_batches(cookings)
-      .count(batch => bookings.wants(batch, kind, number, minute, day))
+  claim all_batches(cookings).count(batch => bookings.wants(batch, kind, number, minute, day))
     == cookings.sum(
       it => it.batches.count(batch => bookings.wants(batch, kind, number, minute, day))
     )
@@ -106,7 +105,7 @@ fn cook(
   ingredients: [Ingredient],
   day: Day,
 ) -> Cooking {
-  claim identical(result.order, order) and is_sound(result, pots, ingredients, day)
+  claim identical(result.order, order) and is_timed(result, pots, ingredients, day)
   claim bookings.are_entered(result.batches, old diary, diary, day)
 
   least = room.least_room(order.dish.recipe, ingredients)
@@ -119,35 +118,6 @@ fn cook(
   }
 
   Cooking { order, batches: booked }
-}
-
-// From the orders to the cards that the cooks are handed.
-pub proof fn cards_keep_the_rules(
-  orders: [Order],
-  pots: [Pot],
-  ingredients: [Ingredient],
-  day: Day,
-) {
-  claim if plan_day(orders, pots, ingredients, day) returns cookings {
-    if schedule.in_order(cookings) returns all {
-      schedule.are_right(all, orders, pots, ingredients)
-        and never_clash(all.map(card => card.batch), day)
-        and every card in all {
-          bookings.is_booked(card.batch, card.order.dish.recipe, day)
-            and schedule.is_under_the_line(card, ingredients)
-        }
-    }
-  }
-
-  if plan_day(orders, pots, ingredients, day) returns cookings {
-    if schedule.in_order(cookings) returns all {
-      prove schedule.are_right(all, orders, pots, ingredients)
-      prove never_clash(all.map(card => card.batch), day)
-      prove every card in all { schedule.is_under_the_line(card, ingredients) } by {
-        schedule.safe_card_is_under_the_line(card, ingredients)
-      }
-    }
-  }
 }
 
 // The cards for each fire that's used, in the order given, and last those that need no fire.

@@ -13,7 +13,7 @@ fn pots(count: PotCount) -> List<Pot> { [Pot { id: 1, name: "Pot", litres: 50, c
 fn described(guests: Size, menu: [Dish], kitchen: [Pot], fires: Fires) -> List<Text> {
   orders = menu.map(it => Order { dish: it, servings: guests })
   day = Day { serving_hour: 840, fires, washing: 15 }
-  schedule.in_order(plan_day(orders, kitchen, [], day)).map(card => {
+  potfuls.in_order(plan_day(orders, kitchen, [], day)).map(card => {
     :booked(booking) = card.batch.slot else panic("a card has no times")
     times = "{clock.time(booking.starts)} to {clock.time(booking.ends)}"
     "{card.order.dish.name} {card.number}: {card.batch.servings} in {card.batch.pot_name()}, fire {booking.fire else 0}, {times}"

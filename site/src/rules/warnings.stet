@@ -6,7 +6,7 @@ import ./figures
 import ./market { Item }
 import ./plan { Course, Dish, Group, Plan }
 import ./room { Tenths }
-import ./schedule { Cooking }
+import ./cookings { Cooking }
 import ./servings
 import ./timed
 import ./words { Look }

@@ -4,7 +4,7 @@ import ../party
 import ../rules/figures
 import ../rules/measures
 import ../rules/rounding { Measured }
-import ../rules/schedule { Potful }
+import ../rules/potfuls { Potful }
 import ./pot_drawing { PotDrawing }
 import ./times { CardTimes }
 

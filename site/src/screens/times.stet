@@ -3,7 +3,7 @@ import icons { Icon }
 import ../party
 import ../rules/bookings { Day }
 import ../rules/clock
-import ../rules/schedule { Potful }
+import ../rules/potfuls { Potful }
 import ../rules/timed
 
 pub view DaySummary(day: Day) {

@@ -5,7 +5,7 @@ import ../parts/controls { Flag }
 import ../parts/tables { Named }
 import ../party
 import ../rules/clock
-import ../rules/schedule { Potful }
+import ../rules/potfuls { Potful }
 import ../rules/timed
 import ./serving_hour { ServingHour }
 import ./times { DaySummary, WaitMark, fire_name }
