@@ -1,5 +1,4 @@
-// How each dish is cooked. rounds.stet works that out with no serving hour, and timed.stet with
-// one.
+// How each dish is cooked, whether rounds.stet or timed.stet finds its pots.
 import ./batches { Batch, Obstacle }
 import ./plan { Ingredient, Pot }
 import ./room { has_room }
@@ -7,6 +6,21 @@ import ./servings { Order }
 
 // How one dish is cooked. If it has an obstacle, it has no batches.
 pub data Cooking { order: Order, batches: List<Batch> = [], obstacle: Obstacle? = none }
+
+// A dish with too little room takes no pot. Any other gets the batches that `find_batches` returns,
+// or the obstacle that it fails with.
+pub fn cook(
+  order: Order,
+  ingredients: [Ingredient],
+  find_batches: fn() -> List<Batch> fails Obstacle,
+) -> Cooking {
+  if room.needed_instead(order.dish.recipe, ingredients) is some(least) {
+    return Cooking { order, obstacle: :too_little_room(least) }
+  }
+
+  found = find_batches() catch obstacle { return Cooking { order, obstacle } }
+  Cooking { order, batches: found }
+}
 
 // Too little room comes before any other reason for having no cards.
 spec fn has_right_obstacle(cooking: Cooking, pots: [Pot], ingredients: [Ingredient]) -> Bool {

@@ -32,8 +32,9 @@ fn numbered(cooking: Cooking) -> List<Potful> {
   })
 }
 
-// Returns all the cards for the party, dish by dish.
-pub fn potfuls(cookings: [Cooking]) -> List<Potful> {
+// Returns all the party's potfuls as they're shown, which is by round, or by start and then by
+// fire.
+pub fn in_order(cookings: [Cooking]) -> List<Potful> {
   claim every card in result {
     any cooking in cookings {
       identical(card.order, cooking.order) and cooking.batches.has(card.batch)
@@ -53,22 +54,7 @@ pub fn potfuls(cookings: [Cooking]) -> List<Potful> {
     cards.append(numbered(cooking))
   }
 
-  cards
-}
-
-// The same in the order that they're shown, which is by round, or by start and then by fire.
-pub fn in_order(cookings: [Cooking]) -> List<Potful> {
-  claim every card in result {
-    any cooking in cookings {
-      identical(card.order, cooking.order) and cooking.batches.has(card.batch)
-    }
-  }
-
-  claim is_permutation(result.map(card => card.batch), all_batches(cookings))
-  claim every dish_id: Int { on_cards(dish_id, result) == in_batches(dish_id, cookings) }
-  claim every food: Ingredient { card_shares(food, result) == batch_shares(food, cookings) }
-
-  potfuls(cookings).sorted_by(card => card.batch.place())
+  cards.sorted_by(card => card.batch.place())
 }
 
 pub spec fn on_cards(dish_id: Int, cards: [Potful]) -> Int {

@@ -39,6 +39,15 @@ pub spec fn is_least(tenths: Int, recipe: Recipe, ingredients: [Ingredient]) -> 
   (tenths - 1) * 300_000 < total_bulk(recipe.lines, ingredients) <= tenths * 300_000
 }
 
+// The least room that would do, if the recipe says that it takes less than that.
+pub fn needed_instead(recipe: Recipe, ingredients: [Ingredient]) -> Tenths? {
+  claim (result is none) == has_room(recipe, ingredients)
+  claim if result is some(least) { is_least(least, recipe, ingredients) }
+
+  least = least_room(recipe, ingredients)
+  if least > recipe.litres.units { least } else { none }
+}
+
 pub fn least_room(recipe: Recipe, ingredients: [Ingredient]) -> Tenths {
   claim is_least(result, recipe, ingredients)
 

@@ -2,9 +2,8 @@
 import ./batches {
   Batch, Obstacle, capacity, fill_evenly, is_safe, max_batches, obstacle_to, usable_pots,
 }
-import ./cookings { Cooking, all_batches, is_sound }
+import ./cookings { Cooking, all_batches, cook, is_sound }
 import ./plan { Ingredient, Pot, Recipe }
-import ./room
 import ./servings { Order }
 
 // How many potfuls each size of pot has been given so far, by its id.
@@ -44,7 +43,7 @@ pub fn plan_rounds(orders: [Order], pots: [Pot], ingredients: [Ingredient]) -> L
   for order in orders {
     invariant are_in_turn(all_batches(cookings)) and are_counted(all_batches(cookings), turns)
 
-    cooking = cook(order, pots, ingredients, turns)
+    cooking = cook_in_turn(order, pots, ingredients, turns)
     take_turns(edit turns, cooking.batches)
     cookings.push(cooking)
   }
@@ -64,20 +63,11 @@ fn take_turns(edit turns: Turns, taken: [Batch]) {
   }
 }
 
-fn cook(order: Order, pots: [Pot], ingredients: [Ingredient], turns: Turns) -> Cooking {
+fn cook_in_turn(order: Order, pots: [Pot], ingredients: [Ingredient], turns: Turns) -> Cooking {
   claim identical(result.order, order) and is_sound(result, pots, ingredients)
   claim are_queued(result.batches, turns)
 
-  least = room.least_room(order.dish.recipe, ingredients)
-  if least > order.dish.recipe.litres.units {
-    return Cooking { order, obstacle: :too_little_room(least) }
-  }
-
-  queued = split(order.dish.recipe, order.servings, pots, turns) catch obstacle {
-    return Cooking { order, obstacle }
-  }
-
-  Cooking { order, batches: queued }
+  cook(order, ingredients, () => split(order.dish.recipe, order.servings, pots, turns))
 }
 
 // Chooses the pots and their turns, and then fills them evenly.

@@ -89,7 +89,7 @@ const kitchen = [
 fn cards(amounts: [u8]) -> List<Potful> {
   dish = Dish { id: 3, name: "Soup", recipe: Recipe { cooking_loss: 0, portion_ml: 1000 } }
   orders = amounts.map(amount => Order { dish, servings: amount })
-  potfuls.potfuls(plan_rounds(orders, kitchen, []))
+  potfuls.in_order(plan_rounds(orders, kitchen, []))
 }
 
 test "a later dish waits for the pots that an earlier one took" {
@@ -120,14 +120,14 @@ test "any dishes in any kitchen get their cards" (dishes: List<(Recipe, u16)>, d
 
   lines = dishes.flat_map(dish => dish.0.lines)
   ingredients = lines.map(line => Ingredient { id: line.ingredient_id, name: "Food" })
-  all = potfuls.potfuls(plan_rounds(orders, pots, ingredients))
+  all = potfuls.in_order(plan_rounds(orders, pots, ingredients))
   slots = all.map(card => (card.batch.pot.id, card.batch.pot_number(), card.batch.round()))
   expect Set.of(slots).size == slots.size
-  for at, card in all {
-    expect card.percent_full() <= card.batch.pot.fill_line
-    round = card.batch.round() else panic("a card has no round")
-    if card.number > 1 {
-      expect all[at - 1].batch.round() is some(earlier) and earlier <= round
-    }
+  expect all.all(card => card.percent_full() <= card.batch.pot.fill_line)
+  rounds = all.map(card => card.batch.round() else panic("a card has no round"))
+  expect rounds == rounds.sorted()
+  for order in orders {
+    numbers = all.filter(card => card.order == order).map(card => card.number)
+    expect numbers == List.filled_by(numbers.size, at => at + 1)
   }
 }

@@ -1,11 +1,10 @@
 // Shares the fires and the pots among all the dishes, when there's a serving hour.
 import ./batches { Batch }
 import ./bookings { Day }
-import ./cookings { Cooking, all_batches, is_sound }
+import ./cookings { Cooking, all_batches, cook, is_sound }
 import ./diary { Diary, Kind }
 import ./plan { Ingredient, Pot, Recipe }
 import ./potfuls { Potful }
-import ./room
 import ./servings { Order }
 
 // No fire or pot is wanted for two things in any one minute.
@@ -50,7 +49,7 @@ pub fn plan_day(
 
     invariant is_diary_of(cookings, diary, day)
 
-    cookings[at] = cook(edit diary, orders[at], pots, ingredients, day)
+    cookings[at] = cook_in_time(edit diary, orders[at], pots, ingredients, day)
   }
 
   proof none_clash(cookings, diary, day)
@@ -98,7 +97,7 @@ proof fn counts_add_up(cookings: [Cooking], kind: Kind, number: Int, minute: Int
   }
 }
 
-fn cook(
+fn cook_in_time(
   edit diary: Diary,
   order: Order,
   pots: [Pot],
@@ -108,16 +107,11 @@ fn cook(
   claim identical(result.order, order) and is_timed(result, pots, ingredients, day)
   claim bookings.are_entered(result.batches, old diary, diary, day)
 
-  least = room.least_room(order.dish.recipe, ingredients)
-  if least > order.dish.recipe.litres.units {
-    return Cooking { order, obstacle: :too_little_room(least) }
-  }
-
-  booked = bookings.book(edit diary, order.dish.recipe, order.servings, pots, day) catch obstacle {
-    return Cooking { order, obstacle }
-  }
-
-  Cooking { order, batches: booked }
+  cook(
+    order,
+    ingredients,
+    () => bookings.book(edit diary, order.dish.recipe, order.servings, pots, day),
+  )
 }
 
 // The cards for each fire that's used, in the order given, and last those that need no fire.

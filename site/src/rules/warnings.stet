@@ -52,8 +52,7 @@ pub fn about_waiting(cooking: Cooking, day: Day) -> Text? {
 
 // A recipe has this flag whether or not its dish is being cooked.
 pub fn about_room(dish: Dish, plan: Plan) -> Text? {
-  least = room.least_room(dish.recipe, plan.ingredients)
-  if least > dish.recipe.litres.units { too_little_room(dish, least) } else { none }
+  too_little_room(dish, try room.needed_instead(dish.recipe, plan.ingredients))
 }
 
 // She'll type the figure in, so it keeps its tenths however large it is.
