@@ -1,9 +1,9 @@
 // Party Pots turns a guest list into potfuls and a market list.
 import calls { CallError }
 import ./frame { Frame, Screen }
-import ./screens/cooking { Cooking }
 import ./screens/kitchen { Kitchen }
 import ./screens/menu { Menu }
+import ./screens/pot_cards { PotCards }
 import ./screens/recipes { Recipes }
 import ./screens/shopping { Shopping }
 import ./screens/timetable { Timetable }
@@ -22,7 +22,7 @@ view Planner(screen: Screen = :menu, dish: Int? = none) at "/" {
       :menu => <Menu/>
       :recipes => <Recipes dish={dish}/>
       :kitchen => <Kitchen/>
-      :cards => <Cooking/>
+      :cards => <PotCards/>
       :timetable => <Timetable/>
       :market => <Shopping/>
     }

@@ -34,8 +34,8 @@ test "with one fire it starts the day before, and every serving is still on a ca
   enter(tab, "Fires", "1")
   tab.visit("/?screen=cards")
   expect tab.texts(css(".start"))[0].ends_with("pm the day before.")
-  on_cards = tab.texts(css(".servings")).filter_map(text => text.cut(' ').0.to_int())
-  expect on_cards.sum() == 2141
+  cooked = tab.texts(css(".servings")).filter_map(text => text.cut(' ').0.to_int())
+  expect cooked.sum() == 2141
 }
 
 test "with the hour cleared, it has 15 cards in rounds of 9 and 6" with test_tabs {

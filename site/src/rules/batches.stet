@@ -7,6 +7,7 @@ pub const max_batches = 200
 
 type Whole = Decimal(0)
 
+// So many servings, cooked together in one pot. potfuls.stet gives it its dish and its number.
 pub data Batch { pot: Pot, slot: Slot, servings: Int }
 
 // With no serving hour, a potful has a `turn`, which counts the potfuls, of any dish, that pots of
@@ -132,7 +133,7 @@ pub fn Batch.pot_number(self) -> Int {
   }
 }
 
-// Cards go in order of starting, and then of fire, with no fire last.
+// Potfuls go in order of starting, and then of fire, with no fire last.
 pub fn Batch.place(self) -> (Int, Int) {
   match @slot {
     :turn(turn) => (turn / @pot.count, 0)

@@ -4,9 +4,9 @@ import ./measures { size_of }
 import ./needs { Millionths }
 import ./plan { Ingredient }
 import ./rounding { Measured, can_swell, ingredient_of, is_measurable, nearest }
-import ./potfuls { Potful, card_shares }
+import ./potfuls { Potful, food_in }
 
-// What a cook is handed.
+// What a cook is handed: a potful, with its amounts rounded.
 pub data Card { potful: Potful, lines: List<Measured> }
 
 // What a line calls for of the ingredient with this id. One with no conversion counts for nothing.
@@ -97,7 +97,7 @@ pub fn measure_out(potfuls: [Potful], ingredients: [Ingredient], supplies: Suppl
   // Going up never takes the cards past the supply.
   claim every food: Ingredient {
     if is_among(food, ingredients) and supplies.get(food.id) is some(supply) {
-      on_cards(food.id, result, ingredients) <= max(supply, card_shares(food, potfuls))
+      on_cards(food.id, result, ingredients) <= max(supply, food_in(food, potfuls))
     }
   }
 
@@ -106,7 +106,7 @@ pub fn measure_out(potfuls: [Potful], ingredients: [Ingredient], supplies: Suppl
   spec at_first = spare
   prove every food: Ingredient {
     if is_among(food, ingredients) {
-      on_cards(food.id, cards, ingredients) <= card_shares(food, potfuls)
+      on_cards(food.id, cards, ingredients) <= food_in(food, potfuls)
     }
   }
 

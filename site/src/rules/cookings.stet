@@ -22,7 +22,7 @@ pub fn cook(
   Cooking { order, batches: found }
 }
 
-// Too little room comes before any other reason for having no cards.
+// Too little room comes before any other reason for having no batches.
 spec fn has_right_obstacle(cooking: Cooking, pots: [Pot], ingredients: [Ingredient]) -> Bool {
   recipe = cooking.order.dish.recipe
   if has_room(recipe, ingredients) {

@@ -1,9 +1,9 @@
-// Checks the timed cards against a slow, plain reading of the owner's rules, which uses no diary.
+// Checks the timed potfuls against a slow, plain reading of the owner's rules, which uses no diary.
 import ./batches { Booking }
 import ./bookings { Day }
 import ./plan { Dish, Ingredient, Pot, Recipe, Vessel }
 import ./random_edits { Step, example_after }
-import ./potfuls { Potful }
+import ./potfuls { Potful, in_order }
 import ./rounds
 import ./servings { Order }
 import ./timed
@@ -56,17 +56,17 @@ fn Drawn.orders(self) -> List<Order> {
   })
 }
 
-fn Drawn.cards(self) -> List<Potful> {
-  potfuls.in_order(timed.plan_day(@orders(), @kitchen(), [], @day()))
+fn Drawn.potfuls(self) -> List<Potful> {
+  in_order(timed.plan_day(@orders(), @kitchen(), [], @day()))
 }
 
-fn times(card: Potful) -> Booking {
-  :booked(booking) = card.batch.slot else panic("a card has no times")
+fn times(potful: Potful) -> Booking {
+  :booked(booking) = potful.batch.slot else panic("a potful has no times")
   booking
 }
 
-fn holds(card: Potful) -> Int {
-  (pot, recipe) = (card.batch.pot, card.order.dish.recipe)
+fn holds(potful: Potful) -> Int {
+  (pot, recipe) = (potful.batch.pot, potful.order.dish.recipe)
   pot.litres.units * pot.fill_line * (100 - recipe.cooking_loss) / 100 / recipe.portion_ml
 }
 
@@ -78,23 +78,23 @@ fn clashes(pot: Pot, mine: Booking, other: Potful, day: Day) -> Bool {
     or (mine.fire is not none and mine.fire == theirs.fire and gap < 0)
 }
 
-fn expect_workable(cards: [Potful], pots: [Pot], day: Day) {
-  for at, card in cards {
-    (pot, recipe, booking) = (card.batch.pot, card.order.dish.recipe, times(card))
+fn expect_workable(potfuls: [Potful], pots: [Pot], day: Day) {
+  for at, potful in potfuls {
+    (pot, recipe, booking) = (potful.batch.pot, potful.order.dish.recipe, times(potful))
     expect pots.has(pot) and pot.vessel == recipe.vessel and 1 <= booking.pot_number <= pot.count
     expect (booking.fire is none) != recipe.needs_fire and 1 <= (booking.fire else 1) <= day.fires
     expect booking.ends - booking.starts == recipe.minutes and booking.ends <= day.serving_hour
-    expect 0 < card.batch.servings <= holds(card)
-    expect not cards[..at].any(other => clashes(pot, booking, other, day))
+    expect 0 < potful.batch.servings <= holds(potful)
+    expect not potfuls[..at].any(other => clashes(pot, booking, other, day))
   }
 }
 
 test "every potful is ready in time, and no fire or pot is wanted twice" (drawn: Drawn) {
-  expect_workable(drawn.cards(), drawn.kitchen(), drawn.day())
+  expect_workable(drawn.potfuls(), drawn.kitchen(), drawn.day())
 }
 
-fn could_start(card: Potful, starts: Int, others: [Potful], pots: [Pot], day: Day) -> Bool {
-  (own, recipe) = (card.batch.pot, card.order.dish.recipe)
+fn could_start(potful: Potful, starts: Int, others: [Potful], pots: [Pot], day: Day) -> Bool {
+  (own, recipe) = (potful.batch.pot, potful.order.dish.recipe)
   for pot in pots {
     // Two of her entries may be one size of pot under two names.
     if pot.litres != own.litres or pot.vessel != own.vessel { continue }
@@ -111,43 +111,43 @@ fn could_start(card: Potful, starts: Int, others: [Potful], pots: [Pot], day: Da
 }
 
 test "no potful could go on later, in any pot of its size" (drawn: Drawn) {
-  (cards, pots, day) = (drawn.cards(), drawn.kitchen(), drawn.day())
-  for card in cards {
-    others = cards.filter(other => other.batch != card.batch)
-    for delay in 0..=day.serving_hour - times(card).ends {
-      expect could_start(card, times(card).starts + delay, others, pots, day) == (delay == 0)
+  (potfuls, pots, day) = (drawn.potfuls(), drawn.kitchen(), drawn.day())
+  for potful in potfuls {
+    others = potfuls.filter(other => other.batch != potful.batch)
+    for delay in 0..=day.serving_hour - times(potful).ends {
+      expect could_start(potful, times(potful).starts + delay, others, pots, day) == (delay == 0)
     }
   }
 }
 
-test "a dish's cards add up, are filled evenly, and have none that could be done without" (
+test "a dish's potfuls add up, are filled evenly, and have none that could be done without" (
   drawn: Drawn,
 ) {
-  cards = drawn.cards()
+  potfuls = drawn.potfuls()
   for cooking in rounds.plan_rounds(drawn.orders(), drawn.kitchen(), []) {
-    (order, own) = (cooking.order, cards.filter(card => card.order == cooking.order))
-    expect own.sum(card => card.batch.servings) == cooking.batches.sum(batch => batch.servings)
+    (order, own) = (cooking.order, potfuls.filter(potful => potful.order == cooking.order))
+    expect own.sum(potful => potful.batch.servings) == cooking.batches.sum(batch => batch.servings)
     room = own.sum(holds)
-    for at, card in own {
-      expect room - holds(card) < order.servings
-      expect (card.batch.servings * room - order.servings * holds(card)).abs() < room
-      expect card.number == at + 1 and card.total == own.size
+    for at, potful in own {
+      expect room - holds(potful) < order.servings
+      expect (potful.batch.servings * room - order.servings * holds(potful)).abs() < room
+      expect potful.number == at + 1 and potful.total == own.size
     }
   }
 }
 
-test "a dish's cards don't depend on those that choose after it" (drawn: Drawn) {
-  (orders, cards) = (drawn.orders(), drawn.cards())
+test "a dish's potfuls don't depend on those that choose after it" (drawn: Drawn) {
+  (orders, potfuls) = (drawn.orders(), drawn.potfuls())
   for order in orders {
     rank = (order.dish.recipe.keeps, order.dish.id)
     first = orders.filter(other => (other.dish.recipe.keeps, other.dish.id) <= rank)
-    expect potfuls.in_order(timed.plan_day(first, drawn.kitchen(), [], drawn.day()))
-      == cards.filter(card => first.has(card.order))
+    expect in_order(timed.plan_day(first, drawn.kitchen(), [], drawn.day()))
+      == potfuls.filter(potful => first.has(potful.order))
   }
 }
 
-test "cards come in order of starting, then of fire, with no fire last" (drawn: Drawn) {
-  places = drawn.cards().map(card => (times(card).starts, times(card).fire else 100))
+test "potfuls come in order of starting, then of fire, with no fire last" (drawn: Drawn) {
+  places = drawn.potfuls().map(potful => (times(potful).starts, times(potful).fire else 100))
   expect places == places.sorted()
 }
 
@@ -167,7 +167,7 @@ test "any dishes in any kitchen get a workable day, or the same reason as with n
   cookings = timed.plan_day(orders, pots, ingredients, day)
   expect cookings.map(it => (it.order, it.obstacle))
     == rounds.plan_rounds(orders, pots, ingredients).map(it => (it.order, it.obstacle))
-  expect_workable(potfuls.in_order(cookings), pots, day)
+  expect_workable(in_order(cookings), pots, day)
 }
 
 test "the largest figures make a workable day, however long" {
@@ -176,13 +176,12 @@ test "the largest figures make a workable day, however long" {
   day = Day { serving_hour: 0, fires: plan.Fires(fires), washing: 120 }
   pots = [Pot { id: 1, name: "Vat", litres: 1000, fill_line: 100, count: plan.PotCount(count) }]
   dish = Dish { id: 1, name: "Ewa", recipe: Recipe { minutes: 720, keeps: 72 } }
-  cards = potfuls.in_order(
-    timed.plan_day(List.filled(5, Order { dish, servings: 600_000 }), pots, [], day)
-  )
-  expect cards.size == 1000
-  expect times(cards[0]).starts
+  potfuls =
+    in_order(timed.plan_day(List.filled(5, Order { dish, servings: 600_000 }), pots, [], day))
+  expect potfuls.size == 1000
+  expect times(potfuls[0]).starts
     == if count == 1 { 120 - 1000 * 840 } else if fires == 1 { -1000 * 720 } else { 120 - 11 * 840 }
-  expect_workable(cards, pots, day)
+  expect_workable(potfuls, pots, day)
 }
 
 test "whatever she does to the example, its day is workable, and just what waits too long is flagged" (
@@ -191,25 +190,25 @@ test "whatever she does to the example, its day is workable, and just what waits
   party = example_after(steps)
   day = bookings.day_of(party) else return
   cookings = timed.plan_day(servings.orders(party), party.pots, party.ingredients, day)
-  cards = potfuls.in_order(cookings)
-  expect_workable(cards, party.pots, Day {
+  potfuls = in_order(cookings)
+  expect_workable(potfuls, party.pots, Day {
     serving_hour: party.serving_hour else 0,
     fires: party.fires,
     washing: party.washing,
   })
 
   for cooking in cookings {
-    waits = cards
-      .filter(card => card.order == cooking.order)
-      .map(card => day.serving_hour - times(card).ends)
+    waits = potfuls
+      .filter(potful => potful.order == cooking.order)
+      .map(potful => day.serving_hour - times(potful).ends)
     too_long = waits.filter(wait => wait * 10 > cooking.order.dish.recipe.keeps.units * 60)
     expect timed.worst_wait(cooking, day) == too_long.max()
   }
 }
 
-test "the timetable has each card once, under its own fire" (drawn: Drawn) {
-  cards = drawn.cards()
+test "the timetable has each potful once, under its own fire" (drawn: Drawn) {
+  potfuls = drawn.potfuls()
   fires: List<Int?> = [1, 2, 3, 4, none]
-  expected = fires.map(fire => (fire, cards.filter(card => times(card).fire == fire)))
-  expect timed.by_fire(cards) == expected.filter(((_, own)) => not own.is_empty())
+  expected = fires.map(fire => (fire, potfuls.filter(potful => times(potful).fire == fire)))
+  expect timed.by_fire(potfuls) == expected.filter(((_, own)) => not own.is_empty())
 }

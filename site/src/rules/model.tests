@@ -199,12 +199,12 @@ test "all that a card calls for fits under its pot's fill line" (steps: List<Ste
 
 // What the line has if it doesn't go up, and if it does, in millionths. They're the same if it
 // wouldn't go up, or if the pot has no room for that.
-fn figures_for(line: Line, card: Potful, party: Plan) -> (i128, i128) {
+fn figures_for(line: Line, potful: Potful, party: Plan) -> (i128, i128) {
   ingredient = party.ingredient(line.ingredient_id) else panic("a line has no ingredient")
-  recipe = card.order.dish.recipe
+  recipe = potful.order.dish.recipe
 
   // The share is `top / bottom` of the line's measure.
-  top = i128(line.amount.units) * card.batch.servings * recipe.portion_ml
+  top = i128(line.amount.units) * potful.batch.servings * recipe.portion_ml
   bottom = i128(1000) * recipe.litres.units * (100 - recipe.cooking_loss)
   exact = top * 1_000_000 / bottom
   if top < bottom or singular(line.measure) is "kg" | "g" | "litre" | "ml" { return (exact, exact) }
@@ -218,18 +218,18 @@ fn figures_for(line: Line, card: Potful, party: Plan) -> (i128, i128) {
   if lost < (below + 1) * bottom - top * parts { return (down, down) }
   held = if lost * 20 > top * parts { exact } else { down }
 
-  // The card's ml are `served * 100 / kept`, and grow as the share does to the figure above.
-  (served, kept) = (card.batch.servings * recipe.portion_ml, 100 - recipe.cooking_loss)
-  fill_ml = card.batch.pot.litres.units * card.batch.pot.fill_line
+  // The potful's ml are `served * 100 / kept`, and grow as the share does to the figure above.
+  (served, kept) = (potful.batch.servings * recipe.portion_ml, 100 - recipe.cooking_loss)
+  fill_ml = potful.batch.pot.litres.units * potful.batch.pot.fill_line
   fits = (below + 1) * bottom * served * 100 <= top * parts * kept * fill_ml
   (held, if fits { up } else { held })
 }
 
 // The millionths of its ingredient's unit in this amount of a line, or none with no conversion.
-fn quantity_for(amount: i128, line: Line, card: Potful, party: Plan) -> i128? {
+fn quantity_for(amount: i128, line: Line, potful: Potful, party: Plan) -> i128? {
   size = try thousandths_in(try party.ingredient(line.ingredient_id), line.measure)
-  recipe = card.order.dish.recipe
-  share = i128(line.amount.units) * card.batch.servings * recipe.portion_ml
+  recipe = potful.order.dish.recipe
+  share = i128(line.amount.units) * potful.batch.servings * recipe.portion_ml
   yield_ml = recipe.litres.units * (100 - recipe.cooking_loss)
   if amount == share * 1000 / yield_ml { share * size / yield_ml } else { amount * size / 1000 }
 }
@@ -242,24 +242,24 @@ fn is_covered(quantity: i128, item: market.Item) -> Bool {
 }
 
 // The amounts on all the cards, one card after another.
-fn amounts_on(cards: [Potful], party: Plan) -> List<i128> {
+fn amounts_on(potfuls: [Potful], party: Plan) -> List<i128> {
   items = market.shopping_list(party.ingredients, servings.orders(party))
-  lines = cards.flat_map(card => card.order.dish.recipe.lines.map(line => (line, card)))
-  var amounts = lines.map(((line, card)) => figures_for(line, card, party).0)
+  lines = potfuls.flat_map(potful => potful.order.dish.recipe.lines.map(line => (line, potful)))
+  var amounts = lines.map(((line, potful)) => figures_for(line, potful, party).0)
   var totals = Map<Int, i128>()
-  for at, (line, card) in lines {
-    totals.get_or_insert(line.ingredient_id, 0) += quantity_for(amounts[at], line, card, party)
+  for at, (line, potful) in lines {
+    totals.get_or_insert(line.ingredient_id, 0) += quantity_for(amounts[at], line, potful, party)
       else 0
   }
 
-  for at, (line, card) in lines {
-    up = figures_for(line, card, party).1
-    if quantity_for(up, line, card, party) is some(quantity) {
+  for at, (line, potful) in lines {
+    up = figures_for(line, potful, party).1
+    if quantity_for(up, line, potful, party) is some(quantity) {
       item = items.first_where(it => it.ingredient.id == line.ingredient_id)
         else panic("it isn't listed")
       total = totals.get_or_insert(line.ingredient_id, 0)
         + quantity
-        - (quantity_for(amounts[at], line, card, party) else 0)
+        - (quantity_for(amounts[at], line, potful, party) else 0)
       if not is_covered(total, item) { continue }
       totals[line.ingredient_id] = total
     }

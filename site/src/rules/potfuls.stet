@@ -5,26 +5,53 @@ import ./needs { Millionths, Use, one }
 import ./plan { Ingredient }
 import ./servings { Order }
 
-// What goes on one card. It's the dish's potful `number`, from 1, out of `total`.
+// A batch of a dish, which is its potful `number`, from 1, out of `total`. cards.stet makes a card
+// of it, by rounding its amounts.
 pub data Potful { order: Order, batch: Batch, number: Int, total: Int }
 
-// Returns the dish's cards, numbered in the order that they go on the fire.
+// Returns the potfuls as they're shown, which is by round, or by start and then by fire.
+pub fn in_order(cookings: [Cooking]) -> List<Potful> {
+  claim every potful in result {
+    any cooking in cookings {
+      identical(potful.order, cooking.order) and cooking.batches.has(potful.batch)
+    }
+  }
+
+  claim is_permutation(result.map(potful => potful.batch), all_batches(cookings))
+  claim every dish_id: Int {
+    servings_in(dish_id, result) == cookings.sum(cooking => servings_cooked(dish_id, cooking))
+  }
+
+  claim every food: Ingredient {
+    food_in(food, result) == cookings.sum(cooking => food_cooked(food, cooking))
+  }
+
+  var potfuls = List<Potful>()
+  for at, cooking in cookings {
+    invariant every dish_id: Int {
+      servings_in(dish_id, potfuls) == cookings[..at].sum(it => servings_cooked(dish_id, it))
+    }
+
+    potfuls.append(numbered(cooking))
+  }
+
+  potfuls.sorted_by(potful => potful.batch.place())
+}
+
+// Returns the dish's potfuls, numbered in the order that they go on the fire.
 fn numbered(cooking: Cooking) -> List<Potful> {
-  claim is_permutation(result.map(card => card.batch), cooking.batches)
-  claim every at, card in result {
-    identical(card.order, cooking.order) and card.number == at + 1 and card.total == result.size
+  claim is_permutation(result.map(potful => potful.batch), cooking.batches)
+  claim every at, potful in result {
+    identical(potful.order, cooking.order)
+      and potful.number == at + 1
+      and potful.total == result.size
   }
 
   claim every dish_id: Int {
-    on_cards(dish_id, result)
-      == if cooking.order.dish.id == dish_id {
-        cooking.batches.sum(batch => batch.servings)
-      } else {
-        0
-      }
+    servings_in(dish_id, result) == servings_cooked(dish_id, cooking)
   }
 
-  claim every food: Ingredient { card_shares(food, result) == cooking_shares(food, cooking) }
+  claim every food: Ingredient { food_in(food, result) == food_cooked(food, cooking) }
 
   sorted = cooking.batches.sorted_by(batch => batch.place())
   List.filled_by(sorted.size, at => {
@@ -32,54 +59,21 @@ fn numbered(cooking: Cooking) -> List<Potful> {
   })
 }
 
-// Returns all the party's potfuls as they're shown, which is by round, or by start and then by
-// fire.
-pub fn in_order(cookings: [Cooking]) -> List<Potful> {
-  claim every card in result {
-    any cooking in cookings {
-      identical(card.order, cooking.order) and cooking.batches.has(card.batch)
-    }
-  }
-
-  claim is_permutation(result.map(card => card.batch), all_batches(cookings))
-  claim every dish_id: Int { on_cards(dish_id, result) == in_batches(dish_id, cookings) }
-  claim every food: Ingredient { card_shares(food, result) == batch_shares(food, cookings) }
-
-  var cards = List<Potful>()
-  for at, cooking in cookings {
-    invariant every dish_id: Int {
-      on_cards(dish_id, cards) == in_batches(dish_id, cookings[..at])
-    }
-
-    cards.append(numbered(cooking))
-  }
-
-  cards.sorted_by(card => card.batch.place())
+pub spec fn servings_in(dish_id: Int, potfuls: [Potful]) -> Int {
+  potfuls.sum(potful => if potful.order.dish.id == dish_id { potful.batch.servings } else { 0 })
 }
 
-pub spec fn on_cards(dish_id: Int, cards: [Potful]) -> Int {
-  cards.sum(card => if card.order.dish.id == dish_id { card.batch.servings } else { 0 })
+spec fn servings_cooked(dish_id: Int, cooking: Cooking) -> Int {
+  if cooking.order.dish.id == dish_id { cooking.batches.sum(batch => batch.servings) } else { 0 }
 }
 
-pub spec fn in_batches(dish_id: Int, cookings: [Cooking]) -> Int {
-  cookings.sum(cooking => if cooking.order.dish.id == dish_id {
-    cooking.batches.sum(batch => batch.servings)
-  } else {
-    0
-  })
+// The potfuls' exact shares of an ingredient.
+pub spec fn food_in(food: Ingredient, potfuls: [Potful]) -> Int {
+  potfuls.sum(potful => needs.by_recipe(food, potful.order.dish.recipe, potful.batch.servings))
 }
 
-// What the cards take of an ingredient, before rounding.
-pub spec fn card_shares(food: Ingredient, cards: [Potful]) -> Int {
-  cards.sum(card => needs.by_recipe(food, card.order.dish.recipe, card.batch.servings))
-}
-
-pub spec fn cooking_shares(food: Ingredient, cooking: Cooking) -> Int {
+pub spec fn food_cooked(food: Ingredient, cooking: Cooking) -> Int {
   cooking.batches.sum(batch => needs.by_recipe(food, cooking.order.dish.recipe, batch.servings))
-}
-
-pub spec fn batch_shares(food: Ingredient, cookings: [Cooking]) -> Int {
-  cookings.sum(cooking => cooking_shares(food, cooking))
 }
 
 // The exact shares of the recipe, which are for this potful's servings and not the whole dish's.

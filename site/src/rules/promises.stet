@@ -1,31 +1,69 @@
-// What holds of the cards that the cooks are handed, from the orders on. None of this is run.
+// What's promised from the orders on, with times and in rounds. None of this is run. The first
+// three promises are about the potfuls, whose amounts are exact, and the last is about their
+// rounded cards.
 import ./batches { Batch }
 import ./bookings { Day }
 import ./cards { Card }
+import ./cookings { Cooking, is_sound }
 import ./market { Item }
 import ./measures
 import ./needs { Use, by_line, by_recipe, in_dish }
 import ./plan { Ingredient, Line, Pot, Recipe }
-import ./rounding { called_for, can_swell, taken_up }
-import ./cookings { Cooking, is_sound }
-import ./potfuls { Potful, batch_shares, card_shares, cooking_shares, in_order }
+import ./potfuls { Potful, food_cooked, food_in, in_order, servings_in }
 import ./room { has_room }
+import ./rounding { called_for, can_swell, taken_up }
 import ./rounds { plan_rounds }
 import ./servings { Order }
 import ./timed { never_clash, plan_day }
 
-// Each card is safe, and a dish that can be cooked has all of its servings on its cards.
+// In rounds, the potfuls are right, and no two have the same turn in a pot.
+pub proof fn rounds_keep_the_rules(orders: [Order], pots: [Pot], ingredients: [Ingredient]) {
+  claim if plan_rounds(orders, pots, ingredients) returns cookings {
+    if in_order(cookings) returns potfuls {
+      are_right(potfuls, orders, pots, ingredients)
+        and potfuls.all_distinct(potful => (potful.batch.pot.id, potful.batch.turn()))
+        and every potful in potfuls { potful.batch.slot is :turn(_) }
+    }
+  }
+}
+
+// With times, the potfuls are right and are ready in time, and no fire or pot is wanted twice.
+pub proof fn times_keep_the_rules(
+  orders: [Order],
+  pots: [Pot],
+  ingredients: [Ingredient],
+  day: Day,
+) {
+  claim if plan_day(orders, pots, ingredients, day) returns cookings {
+    if in_order(cookings) returns potfuls {
+      are_right(potfuls, orders, pots, ingredients)
+        and never_clash(potfuls.map(potful => potful.batch), day)
+        and every potful in potfuls {
+          bookings.is_booked(potful.batch, potful.order.dish.recipe, day)
+        }
+    }
+  }
+
+  if plan_day(orders, pots, ingredients, day) returns cookings {
+    if in_order(cookings) returns potfuls {
+      prove are_right(potfuls, orders, pots, ingredients)
+      prove never_clash(potfuls.map(potful => potful.batch), day)
+    }
+  }
+}
+
+// Each potful is safe, and a dish that can be cooked has all of its servings in its potfuls.
 spec fn are_right(
-  cards: [Potful],
+  potfuls: [Potful],
   orders: [Order],
   pots: [Pot],
   ingredients: [Ingredient],
 ) -> Bool {
-  (every card in cards {
-    batches.is_safe(card.batch, card.order.dish.recipe, pots) and card.batch.servings > 0
+  (every potful in potfuls {
+    batches.is_safe(potful.batch, potful.order.dish.recipe, pots) and potful.batch.servings > 0
   })
     and (every dish_id: Int {
-      potfuls.on_cards(dish_id, cards) == to_cook(dish_id, orders, pots, ingredients)
+      servings_in(dish_id, potfuls) == to_cook(dish_id, orders, pots, ingredients)
     })
 }
 
@@ -37,82 +75,63 @@ spec fn to_cook(dish_id: Int, orders: [Order], pots: [Pot], ingredients: [Ingred
   })
 }
 
-// From the orders to the cards that the cooks are handed.
-pub proof fn rounds_keep_the_rules(orders: [Order], pots: [Pot], ingredients: [Ingredient]) {
-  claim if plan_rounds(orders, pots, ingredients) returns cookings {
-    if in_order(cookings) returns cards {
-      are_right(cards, orders, pots, ingredients)
-        and cards.all_distinct(card => (card.batch.pot.id, card.batch.turn()))
-        and every card in cards { card.batch.slot is :turn(_) }
-    }
-  }
-}
-
-// The exact shares fit.
-spec fn shares_fit(card: Potful, ingredients: [Ingredient]) -> Bool {
-  fill_ml = card.batch.pot.litres.units * card.batch.pot.fill_line
-  called_for(card.uses(), ingredients) <= fill_ml * 3_000_000
-}
-
-proof fn safe_shares_fit(card: Potful, ingredients: [Ingredient]) {
-  require has_room(card.order.dish.recipe, ingredients) and card.batch.servings > 0
-  require batches.fits(card.batch.servings, card.order.dish.recipe, card.batch.pot)
-  claim shares_fit(card, ingredients)
-
-  recipe = card.order.dish.recipe
-  wanted_ml = card.batch.servings * recipe.portion_ml
-  kept = 100 - recipe.cooking_loss
-  bulk = called_for(card.uses(), ingredients)
-  exact = card.uses().map(use => rounding.Measured { use, precision: :exact, amount: use.amount() })
-  rounding.bulks_scale(exact, recipe.litres.units * kept, wanted_ml, ingredients)
-  prove exact.map(line => line.use.line) == recipe.lines
-  prove bulk == rounding.taken_up(exact, ingredients)
-  prove bulk * kept * recipe.litres.units <= wanted_ml * 300_000_000 * recipe.litres.units
-}
-
-// That's whatever room a recipe claims. promises.stet goes on to the rounded amounts.
-pub proof fn no_card_overflows(orders: [Order], pots: [Pot], ingredients: [Ingredient]) {
-  claim if plan_rounds(orders, pots, ingredients) returns cookings {
-    if in_order(cookings) returns cards {
-      every card in cards { shares_fit(card, ingredients) }
-    }
-  }
-
-  if plan_rounds(orders, pots, ingredients) returns cookings {
-    if in_order(cookings) returns cards {
-      prove every card in cards { shares_fit(card, ingredients) } by {
-        safe_shares_fit(card, ingredients)
-      }
-    }
-  }
-}
-
-// From the orders to the cards that the cooks are handed.
-pub proof fn times_keep_the_rules(
+// A potful's exact shares are under the fill line, whatever room its recipe says that it takes.
+pub proof fn no_potful_overflows(
   orders: [Order],
   pots: [Pot],
   ingredients: [Ingredient],
   day: Day,
 ) {
+  claim if plan_rounds(orders, pots, ingredients) returns cookings {
+    all_shares_fit(cookings, ingredients)
+  }
+
   claim if plan_day(orders, pots, ingredients, day) returns cookings {
-    if in_order(cookings) returns all {
-      are_right(all, orders, pots, ingredients)
-        and never_clash(all.map(card => card.batch), day)
-        and every card in all {
-          bookings.is_booked(card.batch, card.order.dish.recipe, day)
-            and shares_fit(card, ingredients)
-        }
-    }
+    all_shares_fit(cookings, ingredients)
+  }
+
+  if plan_rounds(orders, pots, ingredients) returns cookings {
+    sound_cookings_fit(cookings, pots, ingredients)
   }
 
   if plan_day(orders, pots, ingredients, day) returns cookings {
-    if in_order(cookings) returns all {
-      prove are_right(all, orders, pots, ingredients)
-      prove never_clash(all.map(card => card.batch), day)
-      prove every card in all { shares_fit(card, ingredients) } by {
-        safe_shares_fit(card, ingredients)
-      }
-    }
+    sound_cookings_fit(cookings, pots, ingredients)
+  }
+}
+
+spec fn all_shares_fit(cookings: [Cooking], ingredients: [Ingredient]) -> Bool {
+  if in_order(cookings) returns potfuls {
+    every potful in potfuls { shares_fit(potful, ingredients) }
+  }
+}
+
+spec fn shares_fit(potful: Potful, ingredients: [Ingredient]) -> Bool {
+  fill_ml = potful.batch.pot.litres.units * potful.batch.pot.fill_line
+  called_for(potful.uses(), ingredients) <= fill_ml * 3_000_000
+}
+
+// The cards that the cooks are handed are under the fill line, and the list covers them.
+pub proof fn cards_fit_and_are_covered(
+  orders: [Order],
+  pots: [Pot],
+  ingredients: [Ingredient],
+  day: Day,
+) {
+  require ingredients.all_distinct(it => it.id)
+  claim if plan_rounds(orders, pots, ingredients) returns cookings {
+    make_good_cards(cookings, orders, ingredients)
+  }
+
+  claim if plan_day(orders, pots, ingredients, day) returns cookings {
+    make_good_cards(cookings, orders, ingredients)
+  }
+
+  if plan_rounds(orders, pots, ingredients) returns cookings {
+    sound_cookings_make_good_cards(cookings, orders, pots, ingredients)
+  }
+
+  if plan_day(orders, pots, ingredients, day) returns cookings {
+    sound_cookings_make_good_cards(cookings, orders, pots, ingredients)
   }
 }
 
@@ -129,7 +148,7 @@ spec fn is_covered(item: Item, all: [Card], ingredients: [Ingredient]) -> Bool {
     or cards.on_cards(item.ingredient.id, all, ingredients) <= market.supply_of(item) + 1
 }
 
-spec fn are_kept(cookings: [Cooking], orders: [Order], ingredients: [Ingredient]) -> Bool {
+spec fn make_good_cards(cookings: [Cooking], orders: [Order], ingredients: [Ingredient]) -> Bool {
   if market.shopping_list(ingredients, orders) returns items {
     if market.supplies(items) returns supplies {
       if in_order(cookings) returns potfuls {
@@ -142,31 +161,37 @@ spec fn are_kept(cookings: [Cooking], orders: [Order], ingredients: [Ingredient]
   }
 }
 
-pub proof fn cards_fit_and_are_covered(
-  orders: [Order],
-  pots: [Pot],
-  ingredients: [Ingredient],
-  day: Day,
-) {
-  require ingredients.all_distinct(it => it.id)
-  claim if plan_rounds(orders, pots, ingredients) returns cookings {
-    are_kept(cookings, orders, ingredients)
-  }
+// The rest of this file is the lemmas for those promises.
 
-  claim if plan_day(orders, pots, ingredients, day) returns cookings {
-    are_kept(cookings, orders, ingredients)
-  }
+proof fn sound_cookings_fit(cookings: [Cooking], pots: [Pot], ingredients: [Ingredient]) {
+  require every cooking in cookings { is_sound(cooking, pots, ingredients) }
+  claim all_shares_fit(cookings, ingredients)
 
-  if plan_rounds(orders, pots, ingredients) returns cookings {
-    sound_cookings_keep_them(cookings, orders, pots, ingredients)
-  }
-
-  if plan_day(orders, pots, ingredients, day) returns cookings {
-    sound_cookings_keep_them(cookings, orders, pots, ingredients)
+  if in_order(cookings) returns potfuls {
+    prove every potful in potfuls { shares_fit(potful, ingredients) } by {
+      safe_shares_fit(potful, ingredients)
+    }
   }
 }
 
-proof fn sound_cookings_keep_them(
+proof fn safe_shares_fit(potful: Potful, ingredients: [Ingredient]) {
+  require has_room(potful.order.dish.recipe, ingredients) and potful.batch.servings > 0
+  require batches.fits(potful.batch.servings, potful.order.dish.recipe, potful.batch.pot)
+  claim shares_fit(potful, ingredients)
+
+  recipe = potful.order.dish.recipe
+  wanted_ml = potful.batch.servings * recipe.portion_ml
+  kept = 100 - recipe.cooking_loss
+  bulk = called_for(potful.uses(), ingredients)
+  exact =
+    potful.uses().map(use => rounding.Measured { use, precision: :exact, amount: use.amount() })
+  rounding.bulks_scale(exact, recipe.litres.units * kept, wanted_ml, ingredients)
+  prove exact.map(line => line.use.line) == recipe.lines
+  prove bulk == rounding.taken_up(exact, ingredients)
+  prove bulk * kept * recipe.litres.units <= wanted_ml * 300_000_000 * recipe.litres.units
+}
+
+proof fn sound_cookings_make_good_cards(
   cookings: [Cooking],
   orders: [Order],
   pots: [Pot],
@@ -177,7 +202,7 @@ proof fn sound_cookings_keep_them(
     identical(cooking.order, orders[at]) and is_sound(cooking, pots, ingredients)
   }
 
-  claim are_kept(cookings, orders, ingredients)
+  claim make_good_cards(cookings, orders, ingredients)
 
   if market.shopping_list(ingredients, orders) returns items {
     if market.supplies(items) returns supplies {
@@ -192,7 +217,7 @@ proof fn sound_cookings_keep_them(
             prove cards.is_among(item.ingredient, ingredients)
             shares_are_listed(item.ingredient, cookings)
             prove cookings.sum(it => in_dish(item.ingredient, it.order)) == item.need.in_pots
-            prove card_shares(item.ingredient, potfuls) <= item.need.in_pots
+            prove food_in(item.ingredient, potfuls) <= item.need.in_pots
             list_covers_its_need(item, orders)
           }
         }
@@ -281,10 +306,10 @@ proof fn shares_are_listed(food: Ingredient, cookings: [Cooking]) {
     cooking.batches.size == 0 or cooking.batches.sum(it => it.servings) == cooking.order.servings
   }
 
-  claim batch_shares(food, cookings) <= cookings.sum(it => in_dish(food, it.order))
+  claim cookings.sum(it => food_cooked(food, it)) <= cookings.sum(it => in_dish(food, it.order))
 
   prove every cooking in cookings {
-    cooking_shares(food, cooking) <= in_dish(food, cooking.order)
+    food_cooked(food, cooking) <= in_dish(food, cooking.order)
   } by {
     batches_fit_dish(food, cooking.batches, cooking.order.dish.recipe)
     needs.is_by_recipe(food, cooking.order)

@@ -1,6 +1,6 @@
 import ./batches { can_cook }
 import ./plan { Dish }
-import ./potfuls { Potful }
+import ./potfuls { Potful, in_order }
 
 const big = Pot { id: 1, name: "Big", litres: 100, count: 2 }
 const small = Pot { id: 2, name: "Small", litres: 25 }
@@ -86,15 +86,15 @@ const kitchen = [
   Pot { id: 2, name: "Small", litres: 50, count: 2 },
 ]
 
-fn cards(amounts: [u8]) -> List<Potful> {
+fn potfuls_for(amounts: [u8]) -> List<Potful> {
   dish = Dish { id: 3, name: "Soup", recipe: Recipe { cooking_loss: 0, portion_ml: 1000 } }
   orders = amounts.map(amount => Order { dish, servings: amount })
-  potfuls.in_order(plan_rounds(orders, kitchen, []))
+  in_order(plan_rounds(orders, kitchen, []))
 }
 
 test "a later dish waits for the pots that an earlier one took" {
-  described = cards([70, 160]).map(card => {
-    "{card.number}/{card.total}: {card.batch.servings}, {card.batch.pot_name()}, round {card.batch.round() else 0}"
+  described = potfuls_for([70, 160]).map(potful => {
+    "{potful.number}/{potful.total}: {potful.batch.servings}, {potful.batch.pot_name()}, round {potful.batch.round() else 0}"
   })
 
   expect described == [
@@ -106,13 +106,13 @@ test "a later dish waits for the pots that an earlier one took" {
 }
 
 test "no pot cooks two things in one round" (amounts: List<u8>) {
-  slots = cards(amounts).map(card => (card.batch.pot_name(), card.batch.round()))
+  slots = potfuls_for(amounts).map(potful => (potful.batch.pot_name(), potful.batch.round()))
   expect Set.of(slots).size == slots.size
 }
 
 // The proofs would be content with a panic. A plan whose pots share an id is refused when it's
 // read.
-test "any dishes in any kitchen get their cards" (dishes: List<(Recipe, u16)>, drawn: List<Pot>) {
+test "any dishes in any kitchen get their potfuls" (dishes: List<(Recipe, u16)>, drawn: List<Pot>) {
   pots = List.filled_by(drawn.size, at => Pot { ..drawn[at], id: at })
   orders = List.filled_by(dishes.size, at => {
     Order { dish: Dish { id: at, name: "Dish", recipe: dishes[at].0 }, servings: dishes[at].1 }
@@ -120,14 +120,14 @@ test "any dishes in any kitchen get their cards" (dishes: List<(Recipe, u16)>, d
 
   lines = dishes.flat_map(dish => dish.0.lines)
   ingredients = lines.map(line => Ingredient { id: line.ingredient_id, name: "Food" })
-  all = potfuls.in_order(plan_rounds(orders, pots, ingredients))
-  slots = all.map(card => (card.batch.pot.id, card.batch.pot_number(), card.batch.round()))
+  all = in_order(plan_rounds(orders, pots, ingredients))
+  slots = all.map(potful => (potful.batch.pot.id, potful.batch.pot_number(), potful.batch.round()))
   expect Set.of(slots).size == slots.size
-  expect all.all(card => card.percent_full() <= card.batch.pot.fill_line)
-  rounds = all.map(card => card.batch.round() else panic("a card has no round"))
+  expect all.all(potful => potful.percent_full() <= potful.batch.pot.fill_line)
+  rounds = all.map(potful => potful.batch.round() else panic("a potful has no round"))
   expect rounds == rounds.sorted()
   for order in orders {
-    numbers = all.filter(card => card.order == order).map(card => card.number)
+    numbers = all.filter(potful => potful.order == order).map(potful => potful.number)
     expect numbers == List.filled_by(numbers.size, at => at + 1)
   }
 }

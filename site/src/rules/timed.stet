@@ -114,11 +114,11 @@ fn cook_in_time(
   )
 }
 
-// The cards for each fire that's used, in the order given, and last those that need no fire.
+// The potfuls for each fire that's used, in the order given, and last those that need no fire.
 pub fn by_fire(all: [Potful]) -> List<(Int?, List<Potful>)> {
   var found = Map<Int?, List<Potful>>()
-  for card in all {
-    if card.batch.slot is :booked(booking) { found.get_or_insert(booking.fire, []).push(card) }
+  for potful in all {
+    if potful.batch.slot is :booked(booking) { found.get_or_insert(booking.fire, []).push(potful) }
   }
 
   found.map((fire, own) => (fire, own)).sorted_by(((fire, _)) => fire else Int.max_value())

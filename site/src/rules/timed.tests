@@ -1,6 +1,7 @@
 // The owner's cases. A pot holds 120 servings, and she serves at 2:00 pm.
 import ./clock
 import ./plan { CookingMinutes, Dish, Fires, KeepingHours, PotCount, Recipe }
+import ./potfuls { in_order }
 
 fn dish(name: Str, minutes: CookingMinutes, keeps: KeepingHours, needs_fire: Bool = true) -> Dish {
   Dish { id: 1, name, recipe: Recipe { minutes, keeps, needs_fire } }
@@ -13,10 +14,10 @@ fn pots(count: PotCount) -> List<Pot> { [Pot { id: 1, name: "Pot", litres: 50, c
 fn described(guests: Size, menu: [Dish], kitchen: [Pot], fires: Fires) -> List<Text> {
   orders = menu.map(it => Order { dish: it, servings: guests })
   day = Day { serving_hour: 840, fires, washing: 15 }
-  potfuls.in_order(plan_day(orders, kitchen, [], day)).map(card => {
-    :booked(booking) = card.batch.slot else panic("a card has no times")
+  in_order(plan_day(orders, kitchen, [], day)).map(potful => {
+    :booked(booking) = potful.batch.slot else panic("a potful has no times")
     times = "{clock.time(booking.starts)} to {clock.time(booking.ends)}"
-    "{card.order.dish.name} {card.number}: {card.batch.servings} in {card.batch.pot_name()}, fire {booking.fire else 0}, {times}"
+    "{potful.order.dish.name} {potful.number}: {potful.batch.servings} in {potful.batch.pot_name()}, fire {booking.fire else 0}, {times}"
   })
 }
 
@@ -70,7 +71,7 @@ test "a salad takes a pot but no fire" {
   ]
 }
 
-test "of cards that start together, one with no fire comes last" {
+test "of potfuls that start together, one with no fire comes last" {
   expect described(100, [dish("Salad", 90, 1, needs_fire: false), rice], pots(2), 1)
       .map(it => it.first_bytes(4))
     == ["Rice", "Sala"]
@@ -92,7 +93,7 @@ test "they are used if that lets the dish start later" {
   ]
 }
 
-test "a dish has at most 200 potfuls, and small pots don't cost it its cards" {
+test "a dish has at most 200 potfuls, and small pots don't keep it from being cooked" {
   expect described(60_000, [rice], [tiny, large], 99).size == 200
   expect described(60_001, [rice], [tiny, large], 99) == []
 }

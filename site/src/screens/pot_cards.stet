@@ -7,7 +7,7 @@ import ./pot_card { PotCard }
 import ./serving_hour { ServingHour }
 import ./times { DaySummary }
 
-pub view Cooking() {
+pub view PotCards() {
   live last_round = party.potfuls.filter_map(it => it.batch.round()).max() else 0
 
   <header>
