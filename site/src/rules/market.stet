@@ -66,7 +66,7 @@ fn item_for(ingredient: Ingredient, orders: [Order]) -> Item {
   uses = needs.uses_of(ingredient, orders)
   need = needs.add_up(ingredient, uses)
   untrimmed = needs.before_trimming(ingredient, need.in_pots)
-  to_buy = max(0, untrimmed - ingredient.in_store.units * 1000)
+  to_buy = max(0, untrimmed - needs.millionths(ingredient.in_store))
   offers = buying.offers_for(ingredient)
   lots = if offers.is_empty() { List<Lot>() } else { buying.purchase(to_buy, offers) }
   Item { ingredient, uses, need, untrimmed, to_buy, lots }
@@ -214,7 +214,7 @@ pub fn supplies(items: [Item]) -> Supplies {
   var found = Supplies()
   for item in items {
     if item.lacks_market_measure() { continue }
-    at_hand = buying.contents(item.lots) + item.ingredient.in_store.units * 1000
+    at_hand = buying.contents(item.lots) + needs.millionths(item.ingredient.in_store)
     found[item.ingredient.id] = (at_hand * (100 - item.ingredient.trim_loss)).floor_div(100)
   }
 

@@ -1,6 +1,6 @@
 // Scales the recipes, and adds up each ingredient across all the dishes.
 import ./measures { size_of }
-import ./plan { Amount, Ingredient, Line, Recipe }
+import ./plan { Ingredient, Line, Quantity, Recipe }
 import ./servings { Order }
 
 // Quantities are counted in millionths of a unit, such as milligrams. They're rounded down to that,
@@ -16,7 +16,7 @@ pub data Use { order: Order, line: Line }
 // What the whole party needs of an ingredient. `unconverted` has the uses that it leaves out.
 pub data Need { in_pots: Millionths, unconverted: List<Use> }
 
-pub fn millionths(amount: Amount) -> Millionths { i128(amount.units) * 1000 }
+pub fn millionths(quantity: Quantity) -> Millionths { i128(quantity.units) * 1000 }
 
 // `scaled` is to `written` as these servings are to what the recipe yields once it's cooked. It's
 // rounded down, by less than one.

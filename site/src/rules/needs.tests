@@ -1,4 +1,4 @@
-import ./plan { Dish, Measure }
+import ./plan { Amount, Dish, Measure }
 
 const onions = Ingredient {
   id: 1,

@@ -10,8 +10,8 @@ import ./measures
 import ./needs { Use, by_line, by_recipe, in_dish }
 import ./plan { Ingredient, Line, Pot, Recipe }
 import ./potfuls { Potful, food_cooked, food_in, in_order, servings_in }
-import ./room { has_room }
-import ./rounding { called_for, can_swell, taken_up }
+import ./room { bulk_of_ml, bulks_scale, exact_bulk, has_room, measured_bulk }
+import ./rounding { Measured, can_swell }
 import ./rounds { plan_rounds }
 import ./servings { Order }
 import ./timed { never_clash, plan_day }
@@ -107,7 +107,7 @@ spec fn all_shares_fit(cookings: [Cooking], ingredients: [Ingredient]) -> Bool {
 
 spec fn shares_fit(potful: Potful, ingredients: [Ingredient]) -> Bool {
   fill_ml = potful.batch.pot.litres.units * potful.batch.pot.fill_line
-  called_for(potful.uses(), ingredients) <= fill_ml * 3_000_000
+  exact_bulk(potful.uses(), ingredients) <= bulk_of_ml(fill_ml)
 }
 
 // The cards that the cooks are handed are under the fill line, and the list covers them.
@@ -139,7 +139,7 @@ pub proof fn cards_fit_and_are_covered(
 spec fn is_under_the_line(card: Card, ingredients: [Ingredient]) -> Bool {
   fill_ml = card.potful.batch.pot.litres.units * card.potful.batch.pot.fill_line
   (every line in card.lines { can_swell(line.amount, line.use, fill_ml) })
-    and taken_up(card.lines, ingredients) <= fill_ml * 3_000_000
+    and measured_bulk(card.lines, ingredients) <= bulk_of_ml(fill_ml)
 }
 
 // The list rounds down after allowing for trimming, and so may be out by one millionth.
@@ -182,13 +182,12 @@ proof fn safe_shares_fit(potful: Potful, ingredients: [Ingredient]) {
   recipe = potful.order.dish.recipe
   wanted_ml = potful.batch.servings * recipe.portion_ml
   kept = 100 - recipe.cooking_loss
-  bulk = called_for(potful.uses(), ingredients)
-  exact =
-    potful.uses().map(use => rounding.Measured { use, precision: :exact, amount: use.amount() })
-  rounding.bulks_scale(exact, recipe.litres.units * kept, wanted_ml, ingredients)
+  bulk = exact_bulk(potful.uses(), ingredients)
+  exact = potful.uses().map(use => Measured { use, precision: :exact, amount: use.amount() })
+  bulks_scale(exact, recipe.litres.units * kept, wanted_ml, ingredients)
   prove exact.map(line => line.use.line) == recipe.lines
-  prove bulk == rounding.taken_up(exact, ingredients)
-  prove bulk * kept * recipe.litres.units <= wanted_ml * 300_000_000 * recipe.litres.units
+  prove bulk == measured_bulk(exact, ingredients)
+  prove bulk * kept * recipe.litres.units <= bulk_of_ml(wanted_ml * 100) * recipe.litres.units
 }
 
 proof fn sound_cookings_make_good_cards(
@@ -241,7 +240,7 @@ proof fn rounded_card_fits(card: Card, ingredients: [Ingredient]) {
     share_can_swell(line.use, card.potful.batch.pot)
   }
 
-  rounding.bulks_scale(card.lines, recipe.litres.units * 100, fill_ml, ingredients)
+  bulks_scale(card.lines, recipe.litres.units * 100, fill_ml, ingredients)
   prove card.lines.map(line => line.use.line) == recipe.lines
 }
 

@@ -2,7 +2,6 @@
 import ./measures { size_of, standard_size }
 import ./needs { Millionths, Use, one, quarter }
 import ./plan { Ingredient }
-import ./room
 import ./words { is_same_word }
 
 // An amount is a whole number of steps. The exact ones are in millionths already.
@@ -93,16 +92,6 @@ pub spec fn is_lowered(line: Measured, ingredients: [Ingredient]) -> Bool {
 pub spec fn can_swell(amount: Int, use: Use, fill_ml: Int) -> Bool {
   room_ml = use.order.dish.recipe.litres.units * 100
   amount * room_ml <= use.line.amount.units * 1000 * fill_ml
-}
-
-// What these lines of a card take up, in millionths of a third of a ml.
-pub spec fn taken_up(lines: [Measured], ingredients: [Ingredient]) -> Int {
-  lines.sum(line => line.amount * room.bulk_of_one(line.use.line, ingredients))
-}
-
-// The same for the exact shares.
-pub spec fn called_for(uses: [Use], ingredients: [Ingredient]) -> Int {
-  uses.sum(use => use.amount() * room.bulk_of_one(use.line, ingredients))
 }
 
 pub fn ingredient_of(use: Use, ingredients: [Ingredient]) -> read Ingredient {
@@ -200,24 +189,4 @@ pub proof fn is_within_a_step(line: Measured, ingredients: [Ingredient]) {
   spec share = line.use.line.amount.units * 1000 * line.use.order.servings * recipe.portion_ml
   claim (line.amount - line.precision.step) * yield_ml < share
   claim share < (line.amount + line.precision.step) * yield_ml
-}
-
-// If each line is at most `top / bottom` of what its recipe has, so is their bulk.
-pub proof fn bulks_scale(lines: [Measured], bottom: Int, top: Int, ingredients: [Ingredient]) {
-  require every line in lines {
-    line.amount * bottom <= line.use.line.amount.units * 1000 * top
-  }
-
-  claim taken_up(lines, ingredients) * bottom
-    <= room.total_bulk(lines.map(line => line.use.line), ingredients) * 1000 * top
-
-  if lines.size > 0 {
-    rest = lines[..lines.size - 1]
-    last = lines[lines.size - 1]
-    bulk = room.bulk_of_one(last.use.line, ingredients)
-    bulks_scale(rest, bottom, top, ingredients)
-    prove room.total_bulk(lines.map(line => line.use.line), ingredients)
-      == room.total_bulk(rest.map(line => line.use.line), ingredients)
-        + last.use.line.amount.units * bulk
-  }
 }

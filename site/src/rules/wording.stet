@@ -57,7 +57,8 @@ pub fn working(item: Item) -> List<(Text, Text)> {
   }
 
   if ingredient.in_store > 0 {
-    steps.push(("In the store", "− {figures.quantity(ingredient.in_store.units * 1000, unit)}"))
+    in_store = figures.quantity(needs.millionths(ingredient.in_store), unit)
+    steps.push(("In the store", "− {in_store}"))
   }
 
   spare = buying.contents(item.lots) - item.to_buy

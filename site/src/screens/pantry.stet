@@ -68,7 +68,7 @@ pub view Pantry() {
           "measures" => <MeasureBadges ingredient={ingredient}/>
           "stall" => "{row.stall}"
           "trim_loss" => "{row.trim_loss}%"
-          else => "{figures.quantity(ingredient.in_store.units * 1000, ingredient.unit)}"
+          else => "{figures.quantity(needs.millionths(ingredient.in_store), ingredient.unit)}"
         }
       }
     </data_table.Table>
