@@ -51,7 +51,7 @@ test "nor is an ingredient with no market measure, unless the store has enough o
 test "the example as it opens has the room and the food for every nearest figure" {
   party = example.party()
   for line in cards_both_ways(party)[0].flat_map(card => card.lines) {
-    figure = rounding.raised(line.use, party.ingredients, 1_000_000)
+    figure = rounding.raised_if_room(line.use, party.ingredients, 1_000_000)
       else rounding.lowered(line.use, party.ingredients)
     expect line.amount == figure.amount
   }

@@ -11,7 +11,8 @@ import ./needs { Use, by_line, by_recipe, in_dish }
 import ./plan { Ingredient, Line, Pot, Recipe }
 import ./potfuls { Potful, food_cooked, food_in, in_order, servings_in }
 import ./room { bulk_of_ml, bulks_scale, exact_bulk, has_room, measured_bulk }
-import ./rounding { Measured, can_swell }
+import ./rounding { Measured }
+import ./rounding_spec { can_swell, has_its_lines, is_among, is_rounded, on_cards }
 import ./rounds { plan_rounds }
 import ./servings { Order }
 import ./timed { never_clash, plan_day }
@@ -145,7 +146,7 @@ spec fn is_under_the_line(card: Card, ingredients: [Ingredient]) -> Bool {
 // The list rounds down after allowing for trimming, and so may be out by one millionth.
 spec fn is_covered(item: Item, all: [Card], ingredients: [Ingredient]) -> Bool {
   (item.to_buy > 0 and item.lots.size == 0)
-    or cards.on_cards(item.ingredient.id, all, ingredients) <= market.supply_of(item) + 1
+    or on_cards(item.ingredient.id, all, ingredients) <= market.supply_of(item) + 1
 }
 
 spec fn make_good_cards(cookings: [Cooking], orders: [Order], ingredients: [Ingredient]) -> Bool {
@@ -213,7 +214,7 @@ proof fn sound_cookings_make_good_cards(
 
           prove every item in items { is_covered(item, all, ingredients) } by {
             prove ingredients.has(item.ingredient)
-            prove cards.is_among(item.ingredient, ingredients)
+            prove is_among(item.ingredient, ingredients)
             shares_are_listed(item.ingredient, cookings)
             prove cookings.sum(it => in_dish(item.ingredient, it.order)) == item.need.in_pots
             prove food_in(item.ingredient, potfuls) <= item.need.in_pots
@@ -229,10 +230,10 @@ proof fn rounded_card_fits(card: Card, ingredients: [Ingredient]) {
   spec recipe = card.potful.order.dish.recipe
   spec fill_ml = card.potful.fill_ml()
 
-  require has_room(recipe, ingredients) and cards.has_its_lines(card)
+  require has_room(recipe, ingredients) and has_its_lines(card)
   require card.potful.batch.servings > 0
     and batches.fits(card.potful.batch.servings, recipe, card.potful.batch.pot)
-  require every line in card.lines { cards.is_rounded(line, ingredients, fill_ml, true) }
+  require every line in card.lines { is_rounded(line, ingredients, fill_ml, true) }
 
   claim is_under_the_line(card, ingredients)
 

@@ -18,7 +18,7 @@ fn card(
     line: Line { id: 1, ingredient_id: 1, amount, measure },
   })
 
-  uses.map(use => raised(use, [food(unit)], fill_ml) else lowered(use, [food(unit)]))
+  uses.map(use => raised_if_room(use, [food(unit)], fill_ml) else lowered(use, [food(unit)]))
 }
 
 fn thousandths(lines: [Measured]) -> List<i128> { lines.map(line => line.amount / 1000) }
