@@ -1,27 +1,26 @@
 // Everything that the caterer types. All else on the page is worked out from a Plan.
 //
 // The upper limits are far beyond any real party. They catch a slipped finger, and they keep the
-// arithmetic within 128 bits.
+// arithmetic within 128 bits. For what she's told when an entry is refused, see parts/entries.stet.
 import json { Json }
 import ./words { is_same_word }
 
-pub type Guests = Int where 0 <= it <= 50_000, "Enter from 0 to 50,000 guests."
-pub type Helpings = Decimal(2) where 0 <= it <= 10, "Enter from 0 to 10 servings."
-pub type Appetite = Int where 0 <= it <= 10, "Enter an appetite from 0 to 10."
-pub type Litres = Decimal(1) where 0.1 <= it <= 1000, "Enter from 0.1 to 1,000 litres."
-pub type Portion = Int where 1 <= it <= 2000, "Enter from 1 to 2,000 ml."
-pub type Loss = Int where 0 <= it <= 90, "Enter from 0 to 90%."
-pub type FillLine = Int where 10 <= it <= 100, "Enter from 10 to 100%."
-pub type PotCount = Int where 0 <= it <= 99, "Enter from 0 to 99."
+pub type Guests = Int where 0 <= it <= 50_000
+pub type Helpings = Decimal(2) where 0 <= it <= 10
+pub type Appetite = Int where 0 <= it <= 10
+pub type Litres = Decimal(1) where 0.1 <= it <= 1000
+pub type Portion = Int where 1 <= it <= 2000
+pub type Loss = Int where 0 <= it <= 90
+pub type FillLine = Int where 10 <= it <= 100
+pub type PotCount = Int where 0 <= it <= 99
 pub type Quantity = Decimal(3)
-pub type Amount = Quantity where 0 < it <= 10_000, "Enter more than 0, and up to 10,000."
-pub type Stock = Quantity where 0 <= it <= 100_000, "Enter from 0 to 100,000."
-pub type Naira = Int where 0 <= it <= 100_000_000, "Enter a price in whole naira."
+pub type Amount = Quantity where 0 < it <= 10_000
+pub type Stock = Quantity where 0 <= it <= 100_000
+pub type Naira = Int where 0 <= it <= 100_000_000
 
 // In minutes after midnight.
 pub type TimeOfDay = Int where 0 <= it < 1440
 
-// parts/ranges.stet has what she's told about these.
 pub type Fires = Int where 1 <= it <= 99
 pub type WashingMinutes = Int where 0 <= it <= 120
 pub type CookingMinutes = Int where 1 <= it <= 720

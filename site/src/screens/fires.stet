@@ -1,6 +1,6 @@
 // What the kitchen can have cooking at once, and how soon a pot can be used again.
 import ../parts/controls { Field }
-import ../parts/ranges { RangeField }
+import ../parts/entries { EntryField }
 import ../party
 
 pub view Fires() {
@@ -8,21 +8,21 @@ pub view Fires() {
     <h2>"Fires and washing"</h2>
     <div class="figures">
       <Field label="Fires" unit="fires" hint="Any pot or pan goes on any fire.">
-        <RangeField
+        <EntryField
           inputmode="numeric"
           aria-label="Fires"
           shown="{party.plan.fires}"
-          range={ranges.fires}
-          on.figure={party.change([:kitchen], it => it.fires = value)}
+          entry={entries.fires}
+          on.entry={party.change([:kitchen], it => it.fires = value)}
         />
       </Field>
       <Field label="Emptying and washing a pot" unit="minutes" hint="Between any two potfuls.">
-        <RangeField
+        <EntryField
           inputmode="numeric"
           aria-label="Emptying and washing a pot"
           shown="{party.plan.washing}"
-          range={ranges.washing}
-          on.figure={party.change([:kitchen], it => it.washing = value)}
+          entry={entries.washing}
+          on.entry={party.change([:kitchen], it => it.washing = value)}
         />
       </Field>
     </div>

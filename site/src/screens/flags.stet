@@ -1,6 +1,6 @@
 // What the market list is missing, each with the way to mend it.
-import ../parts/amounts { amount_help, read_amount }
 import ../parts/controls { Flag }
+import ../parts/entries
 import ../party
 import ../rules/edits
 import ../rules/figures
@@ -58,7 +58,7 @@ pub view ConversionFlag(ingredient: Ingredient, measure: Str) {
   var is_refused = false
 
   fn save() {
-    size = read_amount(@typed) else {
+    size = entries.amount.read(@typed) else {
       @is_refused = true
       return
     }
@@ -93,6 +93,8 @@ pub view ConversionFlag(ingredient: Ingredient, measure: Str) {
         <button aria-label="Save the {measure} of {ingredient.name}">"Save"</button>
       </form>
     </div>
-    if @is_refused { <small class="danger" role="alert">{amount_help}</small> }
+    if @is_refused {
+      <small class="danger" role="alert">{entries.amount.help}</small>
+    }
   </Flag>
 }

@@ -1,12 +1,13 @@
 // The dialog for one ingredient, which any screen can open. Each change is saved as it's made.
 import widgets/dialog
-import ../parts/amounts { StockField }
 import ../parts/controls { Field }
+import ../parts/entries { EntryField }
 import ../parts/naming { NameField }
 import ../party { change_ingredient }
 import ../rules/edits
 import ../rules/plan { Ingredient, Stall, Unit }
 import ../rules/targets { Target }
+import ../rules/typing { write_quantity }
 import ./measure_table { MeasureTable }
 
 var open_key: (Target, Int)? = none
@@ -118,10 +119,12 @@ view Details(ingredient: Ingredient) {
       unit={ingredient.unit.label}
       hint="This comes off the market list."
     >
-      <StockField
+      <EntryField
+        inputmode="decimal"
         aria-label="Already in the store"
-        stock={ingredient.in_store}
-        on.stock={change_ingredient(ingredient.id, it => it.in_store = value)}
+        shown={write_quantity(ingredient.in_store)}
+        entry={entries.stock}
+        on.entry={change_ingredient(ingredient.id, it => it.in_store = value)}
       />
     </Field>
   </div>

@@ -1,7 +1,7 @@
 // An ingredient's own measures, with what each holds and costs.
 import extra/data_table
-import ../parts/amounts { AmountField }
 import ../parts/controls { RemoveButton }
+import ../parts/entries { EntryField }
 import ../parts/naming { AddButton, NameField }
 import ../parts/tables { Named }
 import ../party { change_ingredient }
@@ -9,6 +9,7 @@ import ../rules/edits
 import ../rules/measures { size_of, standard_size }
 import ../rules/plan { Ingredient, Measure }
 import ../rules/targets { Target }
+import ../rules/typing { write_quantity }
 
 pub view MeasureTable(ingredient: Ingredient) {
   live columns = [
@@ -76,12 +77,14 @@ view MeasureCell(ingredient: Ingredient, measure: Measure, field: Str) {
       )}
     />
     "size" => <span class="input">
-      <AmountField
+      <EntryField
+        inputmode="decimal"
         aria-label="Size of {measure.name}"
         placeholder="?"
         disabled={standard_size(measure.name, ingredient.unit) is not none}
-        amount={size_of(ingredient, measure.name)}
-        on.amount={change(it => it.size = value)}
+        shown={size_of(ingredient, measure.name).map(size => write_quantity(size)) else ""}
+        entry={entries.amount}
+        on.entry={change(it => it.size = value)}
       />
       <span>{ingredient.unit.label}</span>
     </span>

@@ -3,13 +3,14 @@ import text_search
 import unicode
 import extra/data_table
 import widgets/combobox { Combobox }
-import ../parts/amounts { AmountField, amount_help, read_amount }
 import ../parts/controls { RemoveButton }
+import ../parts/entries { EntryField }
 import ../parts/tables { Named }
 import ../party
 import ../rules/edits
 import ../rules/measures { size_of }
 import ../rules/plan { Dish, Ingredient, Line }
+import ../rules/typing { write_quantity }
 import ./flags { ConversionFlag }
 import ./ingredient_dialog { IngredientButton }
 
@@ -83,10 +84,12 @@ view LineAmount(dish_id: Int, line: Line, ingredient: Ingredient) {
   }
 
   <div class="amount">
-    <AmountField
+    <EntryField
+      inputmode="decimal"
       aria-label="Amount of {ingredient.name}"
-      amount={line.amount}
-      on.amount={change(it => it.amount = value)}
+      shown={write_quantity(line.amount)}
+      entry={entries.amount}
+      on.entry={change(it => it.amount = value)}
     />
     <select
       aria-label="Measure of {ingredient.name}"
@@ -114,7 +117,7 @@ view NewLine(dish_id: Int) {
   fn add() -> Text? {
     (ingredient, measured_in) = (Text(unicode.trim(@name)), Text(unicode.trim(@measure)))
     if ingredient.is_empty() { return "Say which ingredient." }
-    how_much = read_amount(@amount) else return amount_help
+    how_much = entries.amount.read(@amount) else return entries.amount.help
     if measured_in.is_empty() { return "Say what it's measured in, such as kg or derica." }
     is_added = party.change(
       [:dish(dish_id)],

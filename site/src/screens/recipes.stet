@@ -1,6 +1,6 @@
 // The recipe book: a list of the dishes, beside the one that's open.
 import ../parts/controls { Field, Flag }
-import ../parts/ranges { RangeField }
+import ../parts/entries { EntryField }
 import ../party { change_dish }
 import ../rules/edits
 import ../rules/figures
@@ -112,21 +112,21 @@ view Settings(dish: Dish) {
 
 view Timing(dish: Dish) {
   <Field label="A potful takes" unit="minutes" hint="Whatever its size.">
-    <RangeField
+    <EntryField
       inputmode="numeric"
       aria-label="A potful takes"
       shown="{dish.recipe.minutes}"
-      range={ranges.cooking}
-      on.figure={change_dish(dish.id, it => it.recipe.minutes = value)}
+      entry={entries.cooking}
+      on.entry={change_dish(dish.id, it => it.recipe.minutes = value)}
     />
   </Field>
   <Field label="Keeps for" unit="hours" hint="Once it's ready.">
-    <RangeField
+    <EntryField
       inputmode="decimal"
       aria-label="Keeps for"
       shown="{dish.recipe.keeps}"
-      range={ranges.keeping}
-      on.figure={change_dish(dish.id, it => it.recipe.keeps = value)}
+      entry={entries.keeping}
+      on.entry={change_dish(dish.id, it => it.recipe.keeps = value)}
     />
   </Field>
   <label class="no-fire">

@@ -2,4 +2,4 @@
   label { display: flex; flex-direction: row; align-items: center; gap: 0.6rem; white-space: nowrap }
 }
 
-input { width: 9.5rem }
+label :global(input) { width: 9.5rem }

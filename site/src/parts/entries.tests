@@ -31,3 +31,14 @@ test "a figure out of range is refused with the range, and nothing changes" {
   expect tab.texts(css(".toast")) == ["Enter from {figure.range}. ×"]
   expect tab.value(figure.label) == before and tab.stored(:local, "party-pots") is none
 }
+
+test "spaces around an entry make no difference" {
+  expect fires.read(" 3 ") == 3 and washing.read(" 3 ") == 3 and cooking.read(" 3 ") == 3
+  expect keeping.read(" 3 ") == 3 and amount.read(" 3 ") == 3 and stock.read(" 3 ") == 3
+}
+
+test "a blank empties the store and clears the serving hour, but isn't an amount" {
+  blank = each("", "  ")
+  expect stock.read(blank) == 0 and serving_hour.read(blank) is some(none)
+  expect amount.read(blank) is none
+}
