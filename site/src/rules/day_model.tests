@@ -1,7 +1,8 @@
 // Checks the timed potfuls against a slow, plain reading of the owner's rules, which uses no diary.
 import ./batches { Booking }
 import ./bookings { Day }
-import ./plan { Dish, Ingredient, Pot, Recipe, Vessel }
+import ./drawn_kitchens { AnyKitchen }
+import ./plan { Dish, Pot, Recipe, Vessel }
 import ./random_edits { Step, example_after }
 import ./potfuls { Potful, in_order }
 import ./rounds
@@ -153,17 +154,10 @@ test "potfuls come in order of starting, then of fire, with no fire last" (drawn
 
 // The proofs would be content with a panic.
 test "any dishes in any kitchen get a workable day, or the same reason as with no times" (
-  dishes: List<(Recipe, u16)>,
-  drawn: List<Pot>,
+  drawn: AnyKitchen,
   day: Day,
 ) {
-  pots = List.filled_by(drawn.size, at => Pot { ..drawn[at], id: at })
-  orders = List.filled_by(dishes.size, at => {
-    Order { dish: Dish { id: at, name: "Dish", recipe: dishes[at].0 }, servings: dishes[at].1 }
-  })
-
-  lines = dishes.flat_map(dish => dish.0.lines)
-  ingredients = lines.map(line => Ingredient { id: line.ingredient_id, name: "Food" })
+  (orders, pots, ingredients) = (drawn.orders(), drawn.pots(), drawn.ingredients())
   cookings = timed.plan_day(orders, pots, ingredients, day)
   expect cookings.map(it => (it.order, it.obstacle))
     == rounds.plan_rounds(orders, pots, ingredients).map(it => (it.order, it.obstacle))

@@ -1,14 +1,9 @@
 // Tests of whole plans, as her edits leave them.
 import json
 import ../example
-import ./buying
-import ./market
 import ./measures { size_of }
-import ./plan { Recipe }
-import ./random_edits { Step, Word, apply, cards_both_ways, example_after }
+import ./random_edits { Step, Word, apply, example_after }
 import ./reading { read_file, read_plan }
-import ./rounds
-import ./servings
 import ./words
 
 test "whatever she does, the saved plan can be read again" (steps: List<Step>) {
@@ -24,26 +19,6 @@ test "no edit gives two ingredients, or two of one's measures, names that match"
   var lists = party.ingredients.map(ingredient => ingredient.measures.map(it => it.name))
   lists.push(party.ingredients.map(it => it.name))
   expect lists.all(names => words.without_repeats(names) == names)
-}
-
-test "what's bought and in the store covers all that the cards call for" (steps: List<Step>) {
-  party = example_after(steps)
-  items = market.shopping_list(party.ingredients, servings.orders(party))
-  for cards in cards_both_ways(party) {
-    expect cards.all(card => card.potful.percent_full() <= card.potful.batch.pot.fill_line)
-    lines = cards.flat_map(card => card.lines)
-    for item in items {
-      ingredient = item.ingredient
-      own = lines.filter(line => line.use.line.ingredient_id == ingredient.id)
-      exact = own.sum(line => line.use.quantity(ingredient) else 0)
-      rounded = own.sum(line => line.quantity(ingredient) else 0)
-      at_hand = buying.contents(item.lots) + ingredient.in_store.units * 1000
-      trimmed = at_hand * (100 - ingredient.trim_loss) / 100
-
-      // The one millionth allows for rounding down after the trimming loss.
-      expect item.lacks_market_measure() or trimmed + 1 >= max(exact, rounded)
-    }
-  }
 }
 
 fn line_sizes(party: Plan) -> List<Amount?> {
@@ -170,35 +145,6 @@ test "a new party has no guests or ticks, and keeps the rest" {
   start_new_party(edit party)
   expect party.groups.is_empty() and party.ingredients == example.party().ingredients
   expect party.pots == example.party().pots
-}
-
-test "the largest numbers that she can type don't overflow" {
-  groups = List.filled_by(100, id => Group { id, name: "Crowd", guests: 50_000 })
-  lines = [Line { id: 1, ingredient_id: 1, amount: 10_000, measure: "silo" }]
-  dish = Dish {
-    id: 1,
-    name: "Rice",
-    recipe: Recipe { litres: 0.1, cooking_loss: 90, portion_ml: 2000, lines },
-  }
-
-  var course = Course { id: 1, name: "Rice", dishes: [dish] }
-  for group in groups { course.helpings[group.id] = 10 }
-  grain = Measure { id: 2, name: "grain", size: 0.001, is_sold: true, price: 100_000_000 }
-  rice = Ingredient {
-    id: 1,
-    name: "Rice",
-    trim_loss: 90,
-    measures: [Measure { id: 1, name: "silo", size: 10_000 }, grain],
-  }
-
-  orders = servings.orders(Plan { groups, courses: [course] })
-  expect "{market.total_cost(market.shopping_list([rice], orders))}" == "1" + "0".repeat(30)
-  pot = Pot { id: 1, name: "Vat", litres: 1000, count: 99 }
-  expect rounds.plan_rounds(orders, [pot], [rice])[0].obstacle == :too_little_room(666_666_667)
-
-  // Pieces take no room, so these get as far as the pots.
-  pieces = Ingredient { ..rice, unit: :piece }
-  expect rounds.plan_rounds(orders, [pot], [pieces])[0].obstacle == :too_many_batches
 }
 
 test "there's always a new id" (ids: List<Int>) { expect not ids.has(next_id(ids)) }

@@ -3,7 +3,7 @@ import ../example
 import ./edits
 import ./market
 import ./plan { Plan }
-import ./random_edits { cards_both_ways }
+import ./plan_cards { cards_for }
 import ./reading { read_file }
 import ./room
 import ./servings
@@ -26,7 +26,7 @@ fn outcome(food: Str, measure: Str) -> (Unit?, i128, List<i128>, List<(i128, Boo
   (
     party.ingredient_named(food)?.unit,
     room.least_room(party.courses[0].dishes[0].recipe, party.ingredients),
-    cards_both_ways(party)[0].flat_map(card => card.lines).map(line => line.amount),
+    cards_for(party).flat_map(card => card.lines).map(line => line.amount),
     items.map(item => (item.to_buy, item.is_flagged())),
   )
 }

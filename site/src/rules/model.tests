@@ -4,9 +4,10 @@ import ./edits
 import ./figures
 import ./market
 import ./plan { Amount, Course, Dish, Group, Ingredient, Line, Plan, Pot }
-import ./random_edits { Step, cards_both_ways, example_after }
-import ./room
+import ./plan_cards { cards_both_ways }
 import ./potfuls { Potful }
+import ./random_edits { Step, example_after }
+import ./room
 import ./servings
 import ./wording
 

@@ -1,18 +1,10 @@
 // Each edit that bears on the cards or the list, as a value that a test can generate.
 import ../example
-import ./bookings
-import ./cards { Card }
 import ./edits
-import ./market
 import ./plan {
   Amount, Appetite, CookingMinutes, FillLine, Fires, Guests, Helpings, Ingredient, KeepingHours,
   Litres, Loss, Naira, Plan, Portion, PotCount, Stock, TimeOfDay, Unit, Vessel, WashingMinutes,
 }
-import ./cookings { Cooking }
-import ./potfuls
-import ./rounds
-import ./servings
-import ./timed
 
 // With few ids, steps often meet on the same thing.
 pub type Id = Int where 1 <= it <= 5
@@ -152,17 +144,4 @@ pub fn example_after(steps: [Step]) -> Plan {
   var party = example.party()
   for step in steps { apply(edit party, step) }
   party
-}
-
-// The cards with the plan's times, if it has any, and then in rounds.
-pub fn cards_both_ways(party: Plan) -> List<List<Card>> {
-  orders = servings.orders(party)
-  var ways = List<List<Cooking>>()
-  if bookings.day_of(party) is some(day) {
-    ways.push(timed.plan_day(orders, party.pots, party.ingredients, day))
-  }
-
-  ways.push(rounds.plan_rounds(orders, party.pots, party.ingredients))
-  supplies = market.supplies(market.shopping_list(party.ingredients, orders))
-  ways.map(way => cards.measure_out(potfuls.in_order(way), party.ingredients, supplies))
 }

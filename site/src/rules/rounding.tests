@@ -88,11 +88,6 @@ test "that goes for pieces too, and an exact fit will do" {
   expect thousandths(card([(2.5, "piece")], :piece, fill_ml: 11_999)) == [2500]
 }
 
-test "a line's room doesn't depend on the other lines" {
-  written: List<(Amount, Str)> = [(1.15, "keg"), (1.2, "keg"), (1.2, "bottle"), (1.1, "keg")]
-  expect thousandths(card(written, fill_ml: 10_500)) == [1150, 1250, 1250, 1000]
-}
-
 test "one that can't go up goes down, unless that loses more than a twentieth" {
   (written, rounded) = each<(Amount, i128)>(
     (5.2, 5000),

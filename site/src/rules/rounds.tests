@@ -1,4 +1,5 @@
 import ./batches { can_cook }
+import ./drawn_kitchens { AnyKitchen, with_own_ids }
 import ./plan { Dish }
 import ./potfuls { Potful, in_order }
 
@@ -61,7 +62,7 @@ test "no potful is empty, or could be done without" (
   servings: u16,
   drawn: List<Pot>,
 ) {
-  pots = List.filled_by(drawn.size, at => Pot { ..drawn[at], id: at })
+  pots = with_own_ids(drawn)
   usable = pots.filter(pot => can_cook(pot, recipe))
   batches = split(recipe, servings, pots, Map()) catch obstacle {
     match obstacle {
@@ -110,16 +111,9 @@ test "no pot cooks two things in one round" (amounts: List<u8>) {
   expect Set.of(slots).size == slots.size
 }
 
-// The proofs would be content with a panic. A plan whose pots share an id is refused when it's
-// read.
-test "any dishes in any kitchen get their potfuls" (dishes: List<(Recipe, u16)>, drawn: List<Pot>) {
-  pots = List.filled_by(drawn.size, at => Pot { ..drawn[at], id: at })
-  orders = List.filled_by(dishes.size, at => {
-    Order { dish: Dish { id: at, name: "Dish", recipe: dishes[at].0 }, servings: dishes[at].1 }
-  })
-
-  lines = dishes.flat_map(dish => dish.0.lines)
-  ingredients = lines.map(line => Ingredient { id: line.ingredient_id, name: "Food" })
+// The proofs would be content with a panic.
+test "any dishes in any kitchen get their potfuls, in rounds" (drawn: AnyKitchen) {
+  (orders, pots, ingredients) = (drawn.orders(), drawn.pots(), drawn.ingredients())
   all = in_order(plan_rounds(orders, pots, ingredients))
   slots = all.map(potful => (potful.batch.pot.id, potful.batch.pot_number(), potful.batch.round()))
   expect Set.of(slots).size == slots.size

@@ -1,13 +1,32 @@
+// What one card shows. pot_cards.tests has which cards there are, and in what order.
 import test_tabs { BrowserTab, css, open_tab }
 import ../example
 import ../rules/plan { Amount, FillLine, Guests, Ingredient, Litres, Measure, Pot, Recipe, Stock }
 import ../rules/small_plans { SmallDish, Written, iron_pots, sold, two_pm, wake }
-import ./steps { enter, open_plan, room_flag, to_buy }
+import ./steps { enter, example_in_rounds, open_plan, room_flag, to_buy }
 
 with test_tabs
 
 fn lines_on(tab: BrowserTab, card: Str) -> List<Text> {
   tab.texts(css("[aria-label='{card}'] .lines li"))
+}
+
+// 176 servings of 350 ml, with 15% to lose, take 72.47 litres. That's 4.529 times the recipe.
+// The first card's rice goes up to 23 dericas, and the list is 8 g short of doing that twice.
+test "a card has the recipe scaled to its own pot" {
+  tab = open_plan("/?screen=cards", example_in_rounds())
+  expect tab.texts(css("[aria-label='Party jollof 2'] .facts li"))
+    == ["176 servings", "Big iron pot (no. 2 of 2)", "72.5 of 100 litres", "Serve 350 ml each"]
+  expect lines_on(tab, "Party jollof 2") == [
+    "Long-grain rice 17.6 kg 22 dericas", "Tomatoes 9.06 kg", "Tatashe 4.53 kg", "Ata rodo 679 g",
+    "Onions 3.45 kg 23 bulbs", "Groundnut oil 3.38 litres 4½ bottles", "Stock cubes 54 cubes",
+  ]
+}
+
+test "the drawing is as full as the pot" {
+  tab = open_plan("/?screen=cards", example_in_rounds())
+  expect tab.attribute(css("[aria-label='Party jollof 1'] .food"), "style") == "--full: 72;"
+  expect tab.attribute(css("[aria-label='Party jollof 1'] .fill-line"), "y1") == "48"
 }
 
 test "the example's jollof can be measured, and its kilos and grams stay" {
@@ -80,6 +99,11 @@ test "a card has the rounded amount, and what's beside it agrees" {
   dish = SmallDish { lines: [(ingredient, amount, measure)] }
   tab = open_plan("/?screen=cards", wake([dish], ingredients: pantry, serving_hour: two_pm))
   expect lines_on(tab, "Rice 1") == ["{ingredient} {shown}"]
+}
+
+test "a measure with no conversion is still scaled, and is flagged" {
+  tab = open_tab("/?screen=cards")
+  expect lines_on(tab, "Efo riro 1").has("Crayfish no conversion 9¼ handfuls")
 }
 
 test "a measure with no conversion is rounded on the card alone" {

@@ -1,4 +1,4 @@
-import test_tabs { css, open_tab }
+import test_tabs { css }
 import ../example
 import ../rules/plan { Ingredient, Measure, Pot }
 import ../rules/small_plans { SmallDish, wake }
@@ -6,36 +6,12 @@ import ./steps { add_line, enter, example_in_rounds, open_plan, room_flag, to_bu
 
 with test_tabs
 
-// 176 servings of 350 ml, with 15% to lose, take 72.47 litres. That's 4.529 times the recipe.
-// The first card's rice goes up to 23 dericas, and the list is 8 g short of doing that twice.
-test "a card has the recipe scaled to its own pot" {
-  tab = open_plan("/?screen=cards", example_in_rounds())
-  expect tab.texts(css("[aria-label='Party jollof 2'] .facts li"))
-    == ["176 servings", "Big iron pot (no. 2 of 2)", "72.5 of 100 litres", "Serve 350 ml each"]
-  expect tab.texts(css("[aria-label='Party jollof 2'] .lines li")) == [
-    "Long-grain rice 17.6 kg 22 dericas", "Tomatoes 9.06 kg", "Tatashe 4.53 kg", "Ata rodo 679 g",
-    "Onions 3.45 kg 23 bulbs", "Groundnut oil 3.38 litres 4½ bottles", "Stock cubes 54 cubes",
-  ]
-}
-
-test "the drawing is as full as the pot" {
-  tab = open_plan("/?screen=cards", example_in_rounds())
-  expect tab.attribute(css("[aria-label='Party jollof 1'] .food"), "style") == "--full: 72;"
-  expect tab.attribute(css("[aria-label='Party jollof 1'] .fill-line"), "y1") == "48"
-}
-
 test "the cards add up to the servings on the menu" {
   tab = open_plan("/", each(example.party(), example_in_rounds()))
   enter(tab, "Guests in Elders", "1120")
   tab.visit("/?screen=cards")
   servings = tab.texts(css(".servings")).filter_map(text => text.cut(' ').0.to_int())
   expect servings.sum() == 2141 + 3400
-}
-
-test "a measure with no conversion is still scaled, and is flagged" {
-  tab = open_tab("/?screen=cards")
-  expect tab.texts(css("[aria-label='Efo riro 1'] .lines li"))
-    .has("Crayfish no conversion 9¼ handfuls")
 }
 
 // The pot holds 194 servings of jollof, 205 of fried rice and 200 of pounded yam.
