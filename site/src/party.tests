@@ -2,14 +2,23 @@
 import json
 import test_tabs { BrowserTab, css, open_tab }
 import ./rules/edits
-import ./rules/random_edits { example_after }
+import ./rules/random_edits { Step, apply, example_after }
 import ./screens/steps { add_line, add_named, choose, enter }
 
 with test_tabs
 
+const refusal = "Another tab had changed the plan, so your edit wasn't made."
+
+// Another tab saves this plan, and `tab` doesn't hear. Returns what's saved.
+fn miss(tab: BrowserTab, theirs: Plan) -> ignorable Text {
+  text = json.encode(theirs)
+  tab.store(:local, "party-pots", text, is_heard: false)
+  text
+}
+
 test "a change is made to what another tab saved, even if this one never heard" {
   tab = open_tab("/")
-  tab.store(:local, "party-pots", json.encode(example_after([:add_group(7)])), is_heard: false)
+  miss(tab, example_after([:add_group(7)]))
   enter(tab, "Guests in Elders", "20")
   expect tab.has_text(css(".summary"), "507 guests")
 }
@@ -18,8 +27,7 @@ test "a name that another tab has just taken isn't given twice" {
   tab = open_tab("/?screen=kitchen")
   tab.click("Edit Yam")
   theirs =
-    json.encode(example_after([:in_pantry(:yam, :add_measure(:bag)), :add_line(1, :thyme, 1, :kg)]))
-  tab.store(:local, "party-pots", theirs, is_heard: false)
+    miss(tab, example_after([:in_pantry(:yam, :add_measure(:bag)), :add_line(1, :thyme, 1, :kg)]))
   match each(0..3) {
     0 => add_named(tab, "Add a measure", "bag")
     1 => enter(tab, "Name of tuber", "bags")
@@ -34,83 +42,22 @@ test "nor is a pot's" {
   tab = open_tab("/?screen=kitchen")
   var party = example_after([])
   edits.add_pot(edit party, "Drum")
-  tab.store(:local, "party-pots", json.encode(party), is_heard: false)
+  theirs = miss(tab, party)
   if each(true, false) {
     add_named(tab, "Add a pot", "drum")
   } else {
     enter(tab, "Name of Agbada", "Drum")
   }
 
-  expect tab.stored(:local, "party-pots") == json.encode(party)
+  expect tab.stored(:local, "party-pots") == theirs
 }
 
 test "a new party keeps the recipes that another tab saved" {
   tab = open_tab("/")
-  theirs = example_after([:add_line(1, :thyme, 1, :kg)])
-  tab.store(:local, "party-pots", json.encode(theirs), is_heard: false)
+  miss(tab, example_after([:add_line(1, :thyme, 1, :kg)]))
   choose(tab, "New party, same kitchen")
   tab.click("Recipes")
   expect tab.is_visible("Edit Thyme")
-}
-
-// One of each kind of control that saves the plan, in the browser or as a file.
-table Control  | screen: Str {
-  count_guests | "menu"
-  add_dish     | "menu"
-  remove_dish  | "menu"
-  new_party    | "menu"
-  save_file    | "menu"
-  move_dish    | "recipes"
-  add_line     | "recipes"
-  add_pot      | "kitchen"
-  set_price    | "kitchen"
-  tick         | "market"
-  convert      | "market"
-}
-
-// Returns all that's saved afterward.
-fn saved_by(tab: BrowserTab, control: Control) -> (Text?, List<Text>) {
-  match control {
-    :count_guests => enter(tab, "Guests in Elders", "20")
-    :add_dish => add_named(tab, "Add a dish to Soup", "Ewedu")
-    :remove_dish => tab.click("Remove Amala")
-    :new_party => choose(tab, "New party, same kitchen")
-    :save_file => choose(tab, "Save to a file")
-    :move_dish => tab.type("Course", "Sides")
-    :add_line => add_line(tab, "Curry", "1", "kg")
-    :add_pot => add_named(tab, "Add a pot", "Drum")
-    :set_price => {
-      tab.click("Edit Yam")
-      enter(tab, "Price of tuber", "5000")
-    }
-    :tick => tab.click("Bought Yam")
-    :convert => enter(tab, "One handful of Crayfish", "0.03")
-  }
-
-  (tab.stored(:local, "party-pots"), tab.downloads().map(it => it.text()))
-}
-
-test "a tab that missed another's save goes on to save the same as one that heard it" {
-  set_time_limit(120s)
-  control = each(Control.all)
-  theirs = json.encode(example_after([:add_line(1, :thyme, 1, :kg), :add_pot(7)]))
-  awake = open_tab("/?screen={control.screen}", browser: "laptop")
-  awake.store(:local, "party-pots", theirs)
-  asleep = open_tab("/?screen={control.screen}", browser: "phone")
-  asleep.store(:local, "party-pots", theirs, is_heard: false)
-  expect saved_by(asleep, control) == saved_by(awake, control)
-
-  // Only the one that showed her an old plan says so.
-  expect [asleep, awake].map(tab => tab.has_text(css("body"), "Another tab")) == [true, false]
-}
-
-const refusal = "Another tab had changed the plan, so your edit wasn't made."
-
-// Another tab saves this plan, and `tab` doesn't hear. Returns what's saved.
-fn miss(tab: BrowserTab, theirs: Plan) -> ignorable Text {
-  text = json.encode(theirs)
-  tab.store(:local, "party-pots", text, is_heard: false)
-  text
 }
 
 // Salad gets Moi-moi's id, and Drivers gets that of Children.
@@ -193,10 +140,11 @@ test "a line that was refused for Moi-moi isn't added to Salad by a second Enter
 
 type Gesture = click | enter | pick | add | write_line | choose
 
-// Every control that edits something that's in the plan. The dialog is Ponmo's.
-table Edit          | screen: Str | gesture: Gesture | control: Str                   | text: Str {
+// The controls that save the plan, in the browser or as a file. The dialog is Ponmo's.
+table Control       | screen: Str | gesture: Gesture | label: Str                     | text: Str {
   party_name        | "menu"      | :enter           | "Name of the party"            | "Wedding"
   new_party         | "menu"      | :choose          | "New party, same kitchen"      | ""
+  save_file         | "menu"      | :choose          | "Save to a file"               | ""
   serving_hour      | "menu"      | :enter           | "Serving hour"                 | "7 pm"
   clear_hour        | "menu"      | :click           | "Clear the serving hour"       | ""
   new_group         | "menu"      | :add             | "Add guests"                   | "Band"
@@ -226,6 +174,7 @@ table Edit          | screen: Str | gesture: Gesture | control: Str             
   new_line          | "recipes"   | :write_line      | ""                             | "Curry"
   fires             | "kitchen"   | :enter           | "Fires"                        | "7"
   washing           | "kitchen"   | :enter           | "Emptying and washing a pot"   | "7"
+  new_pot           | "kitchen"   | :add             | "Add a pot"                    | "Drum"
   pot_name          | "kitchen"   | :enter           | "Name of Agbada"               | "Wok"
   litres            | "kitchen"   | :enter           | "Litres in Agbada"             | "70"
   fill_line         | "kitchen"   | :enter           | "Fill line of Agbada"          | "70"
@@ -249,6 +198,9 @@ table Edit          | screen: Str | gesture: Gesture | control: Str             
   conversion        | "market"    | :enter           | "One handful of Crayfish"      | "7"
 }
 
+// Those that edit something that's in the plan, and so can find that it has gone.
+const editors = Control.all.filter(it => it is not :save_file | :new_pot)
+
 // The example, with a tick to clear and an ingredient that can be removed.
 fn with_ponmo(take party: Plan) -> Plan {
   party.ingredients[0].ticked_as = "1 bag"
@@ -257,10 +209,10 @@ fn with_ponmo(take party: Plan) -> Plan {
   party
 }
 
-fn open_for(attempt: Edit, shown: Plan, browser: Str = "laptop") -> BrowserTab {
-  is_in_dialog = attempt.screen == "dialog"
+fn open_for(control: Control, shown: Plan, browser: Str = "laptop") -> BrowserTab {
+  is_in_dialog = control.screen == "dialog"
   tab = open_tab(
-    if is_in_dialog { "/?screen=kitchen" } else { "/?screen={attempt.screen}" },
+    if is_in_dialog { "/?screen=kitchen" } else { "/?screen={control.screen}" },
     browser: browser,
   )
   tab.store(:local, "party-pots", json.encode(shown))
@@ -268,15 +220,40 @@ fn open_for(attempt: Edit, shown: Plan, browser: Str = "laptop") -> BrowserTab {
   tab
 }
 
-fn make(tab: BrowserTab, attempt: Edit) {
-  match attempt.gesture {
-    :click => tab.click(attempt.control)
-    :enter => enter(tab, attempt.control, attempt.text)
-    :pick => tab.type(attempt.control, attempt.text)
-    :add => add_named(tab, attempt.control, attempt.text)
-    :write_line => add_line(tab, attempt.text, "1", "kg")
-    :choose => choose(tab, attempt.control)
+fn make(tab: BrowserTab, control: Control) {
+  match control.gesture {
+    :click => tab.click(control.label)
+    :enter => enter(tab, control.label, control.text)
+    :pick => tab.type(control.label, control.text)
+    :add => add_named(tab, control.label, control.text)
+    :write_line => add_line(tab, control.text, "1", "kg")
+    :choose => choose(tab, control.label)
   }
+}
+
+const one_of_each_kind: List<Control> = [
+  :guests, :new_dish, :remove_dish, :new_party, :save_file, :course, :new_line, :new_pot, :price,
+  :tick, :conversion,
+]
+
+fn all_saved(tab: BrowserTab) -> (Text?, List<Text>) {
+  (tab.stored(:local, "party-pots"), tab.downloads().map(it => it.text()))
+}
+
+test "a tab that missed another's save goes on to save the same as one that heard it" {
+  set_time_limit(120s)
+  control = each(one_of_each_kind)
+  shown = with_ponmo(example.party())
+  var theirs = copy shown
+  for step in [Step.add_line(1, :thyme, 1, :kg), :add_pot(7)] { apply(edit theirs, step) }
+  awake = open_for(control, theirs, browser: "phone")
+  asleep = open_for(control, shown)
+  miss(asleep, theirs)
+  for tab in [awake, asleep] { make(tab, control) }
+  expect all_saved(asleep) == all_saved(awake)
+
+  // Only the one that showed her an old plan says so.
+  expect [asleep, awake].map(tab => tab.has_text(css("body"), "Another tab")) == [true, false]
 }
 
 // Each of the plan's ids belongs to something else in this one.
@@ -287,42 +264,42 @@ fn strangers(party: Plan) -> Plan {
 
 test "no control edits anything, or says that it did, once its own thing has gone" {
   set_time_limit(600s)
-  attempt = each(Edit.all)
+  control = each(editors)
   shown = with_ponmo(example.party())
-  tab = open_for(attempt, shown)
+  tab = open_for(control, shown)
   theirs = miss(tab, each(strangers(shown), Plan { title: "Other party", washing: 5 }))
-  make(tab, attempt)
+  make(tab, control)
   expect tab.stored(:local, "party-pots") == theirs
   expect tab.texts(css(".toast")) == ["{refusal} ×"]
 }
 
 test "each control edits what another tab left alone, just as if it had heard" {
   set_time_limit(600s)
-  attempt = each(Edit.all)
+  control = each(editors)
   theirs = with_ponmo(salad_and_drivers())
-  awake = open_for(attempt, theirs, browser: "phone")
-  asleep = open_for(attempt, with_ponmo(example.party()))
+  awake = open_for(control, theirs, browser: "phone")
+  asleep = open_for(control, with_ponmo(example.party()))
   before = miss(asleep, theirs)
-  for tab in [awake, asleep] { make(tab, attempt) }
+  for tab in [awake, asleep] { make(tab, control) }
   expect asleep.stored(:local, "party-pots") == awake.stored(:local, "party-pots")
   expect asleep.stored(:local, "party-pots") != before and not asleep.is_visible(refusal)
 }
 
 test "no edit that she has begun is finished on what takes its thing's place" {
   set_time_limit(600s)
-  attempt = each(Edit.all.filter(it => it.gesture != :choose))
+  control = each(editors.filter(it => it.gesture != :choose))
   shown = with_ponmo(example.party())
-  tab = open_for(attempt, shown)
-  match attempt.gesture {
-    :enter => tab.type(attempt.control, attempt.text)
+  tab = open_for(control, shown)
+  match control.gesture {
+    :enter => tab.type(control.label, control.text)
     :add => {
-      tab.click(attempt.control)
-      tab.type("Name", attempt.text)
+      tab.click(control.label)
+      tab.type("Name", control.text)
     }
     :write_line => for field in ["New ingredient", "New measure", "New amount"] {
       tab.type(field, "7")
     }
-    else => tab.focus(attempt.control)
+    else => tab.focus(control.label)
   }
 
   theirs = json.encode(strangers(shown))
