@@ -11,7 +11,7 @@ test "the example can be cooked, and flags only its handful of crayfish" {
   expect flagged.map(item => item.ingredient.name) == ["Crayfish"]
 }
 
-test "it has the owner's minutes and hours" {
+test "the example has the owner's minutes and hours" {
   expect (party().serving_hour, party().fires, party().washing) == (840, 4, 15)
   expect party().dishes().map(it => "{it.name} {it.recipe.minutes} {it.recipe.keeps}") == [
     "Party jollof 120 4.0", "Fried rice 75 2.0", "Ofada rice 75 4.0", "Pounded yam 60 2.0",
@@ -21,7 +21,7 @@ test "it has the owner's minutes and hours" {
 }
 
 // The owner asks for no earlier than 8:00 am.
-test "its day starts at eight, and nothing waits too long" with test_tabs {
+test "the example's day starts at eight, and nothing waits too long" with test_tabs {
   tab = open_tab("/?screen=cards")
   expect tab.texts(css(".start")) == ["The first starts at 8:00 am."]
   expect tab.count(css(".flag, .too-long")) == 0
@@ -29,7 +29,8 @@ test "its day starts at eight, and nothing waits too long" with test_tabs {
   expect tab.texts(css(".outcome b"))[1] == "₦1,135,200 +"
 }
 
-test "with one fire it starts the day before, and every serving is still on a card" with test_tabs {
+test "with one fire the example starts the day before, and every serving is still on a card"
+    with test_tabs {
   tab = open_tab("/?screen=kitchen")
   enter(tab, "Fires", "1")
   tab.visit("/?screen=cards")
@@ -38,7 +39,7 @@ test "with one fire it starts the day before, and every serving is still on a ca
   expect cooked.sum() == 2141
 }
 
-test "with the hour cleared, it has 15 cards in rounds of 9 and 6" with test_tabs {
+test "with its hour cleared, the example has 15 cards in rounds of 9 and 6" with test_tabs {
   tab = open_tab("/?screen=cards")
   tab.click("Clear the serving hour")
   expect [1, 2, 3].map(round => tab.count(css("[aria-label='Round {round}'] .pot-card")))

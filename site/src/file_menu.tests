@@ -89,7 +89,7 @@ test "a saved plan that can't be read can be saved as a file, unchanged" {
   expect tab.stored(:local, "party-pots") == text
 }
 
-test "that file has the same text after another tab has saved over it" {
+test "an unreadable plan can be saved as a file even after another tab has saved over it" {
   tab = open_tab("/")
   tab.store(:local, "party-pots", "[")
   other = open_tab("/", browser: "other")

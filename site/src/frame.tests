@@ -22,7 +22,7 @@ test "undoing a refused amount doesn't turn 1 bottle into 11" {
   expect tab.texts(css(".outcome b"))[1] == "₦1,135,200 +"
 }
 
-test "nor does undoing run any other two entries together" {
+test "undoing in a field doesn't run a rubbed-out entry and the next one together" {
   (screen, field, typed, allowed) = each<(Str, Str, Str, List<Text>)>(
     ("kitchen", "Fires", "", ["4"]),
     ("recipes", "Amount of Long-grain rice", "6.0", ["5", "6"]),

@@ -38,7 +38,7 @@ test "a name that another tab has just taken isn't given twice" {
   expect tab.has_text(css("body"), "Another tab had changed the plan")
 }
 
-test "nor is a pot's" {
+test "a pot isn't given a name that another tab has just given to one" {
   tab = open_tab("/?screen=kitchen")
   var party = example_after([])
   edits.add_pot(edit party, "Drum")
@@ -84,7 +84,7 @@ test "an edit to what another tab removed doesn't land on what it added" {
   expect tab.is_visible("Remove Salad") and tab.value("Guests in Drivers") == "50"
 }
 
-test "an edit to what it left alone goes through" {
+test "an edit to what another tab left alone goes through" {
   tab = open_tab("/")
   var expected = salad_and_drivers()
   miss(tab, expected)

@@ -25,7 +25,7 @@ test "an amount goes up only if what's bought covers it, and just enough will do
   expect thousandths_on_card(sold_by(1.249), [(1.15, "cup")]) == [1150]
 }
 
-test "the store counts, and trimming comes off it and off what's bought" {
+test "the store helps an amount go up, and trimming comes off it and off what's bought" {
   food = Ingredient { ..sold_by(2), trim_loss: 50 }
   expect thousandths_on_card(Ingredient { ..food, in_store: 0.5 }, [(1.15, "cup")]) == [1250]
   expect thousandths_on_card(Ingredient { ..food, in_store: 0.499 }, [(1.15, "cup")]) == [1150]
@@ -41,11 +41,11 @@ test "a line can have what a later one gives up, but not what a later one in kil
   expect thousandths_on_card(sold_by(2.3), [(1.2, "cup"), (1.1, "kg")]) == [1200, 1100]
 }
 
-test "a line with no conversion isn't limited" {
+test "the list doesn't hold down a line with no conversion" {
   expect thousandths_on_card(sold_by(1.15), [(1.15, "cup"), (1.15, "handful")]) == [1150, 1250]
 }
 
-test "nor is an ingredient with no market measure, unless the store has enough of it" {
+test "an ingredient with no market measure isn't held down, unless the store has enough of it" {
   expect thousandths_on_card(Ingredient { ..flour, in_store: each(0, 1.149) }, [(1.15, "cup")])
     == [1250]
   expect thousandths_on_card(Ingredient { ..flour, in_store: 1.15 }, [(1.15, "cup")]) == [1150]

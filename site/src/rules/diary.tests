@@ -9,7 +9,7 @@ test "a fire is free up to the minute that it's taken, and from the minute that 
   expect diary.vacancy(:pot(1), 1, hour_from(600)) == :free(1)
 }
 
-test "it agrees with a list of every minute that's taken" (wanted: List<(i8, u8)>) {
+test "the diary agrees with a list of every minute that's taken" (wanted: List<(i8, u8)>) {
   var diary = Diary(), taken = Set<(Int, Int)>()
   for (starts, length) in wanted {
     span = Span { starts, minutes: length % 40 + 1 }

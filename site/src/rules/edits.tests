@@ -99,14 +99,14 @@ test "an ingredient that's typed in capitals is added up with its namesake" {
   expect party.ingredients.size == example.party().ingredients.size + 1
 }
 
-test "so is one that's typed in the plural" {
+test "an ingredient that's typed in the plural is added up with its namesake" {
   var party = example.party()
   add_line(edit party, 6, "Chilli", 1, "kg")
   add_line(edit party, 7, "Chillies", 1, "kg")
   expect party.ingredients.size == example.party().ingredients.size + 1
 }
 
-test "a plan that was saved with both spellings still opens" {
+test "a plan that was saved with two spellings of an ingredient still opens" {
   var party = example.party()
   (party.ingredients[0].name, party.ingredients[1].name) =
     each(("Bitter leaf", "BITTER LEAF"), ("Chilli", "Chillies"), ("onion", "onions"))

@@ -295,7 +295,10 @@ type Few = Amount where it <= 15
 type Tenths = Int where 5 <= it <= 400
 
 // The example's pots have room to spare. Here the recipe has none, and the pots are nearly full.
-test "and so are those of a recipe that fills its pot" (written: List<(Thing, Few)>, size: Tenths) {
+test "the cards of a recipe that fills its pot are rounded as the plain model has them" (
+  written: List<(Thing, Few)>,
+  size: Tenths,
+) {
   var party = example_after([])
   party.courses = [Course { id: 1, name: "Main", dishes: [Dish { id: 1, name: "Stew" }] }]
   party.pots = [Pot { id: 1, name: "Pot", litres: plan.Litres.units(size * 5), fill_line: 100 }]

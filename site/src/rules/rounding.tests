@@ -83,12 +83,12 @@ test "an amount goes up only if the whole potful could grow with it, whatever it
   expect thousandths(card(written, fill_ml: 10_416)) == [2400]
 }
 
-test "that goes for pieces too, and an exact fit will do" {
+test "pieces go up only if the pot has room, and an exact fit will do" {
   expect thousandths(card([(2.5, "piece")], :piece, fill_ml: 12_000)) == [3000]
   expect thousandths(card([(2.5, "piece")], :piece, fill_ml: 11_999)) == [2500]
 }
 
-test "one that can't go up goes down, unless that loses more than a twentieth" {
+test "an amount that can't go up goes down, unless that loses more than a twentieth" {
   (written, rounded) = each<(Amount, i128)>(
     (5.2, 5000),
     (3.157, 3000),
@@ -101,14 +101,14 @@ test "one that can't go up goes down, unless that loses more than a twentieth" {
 }
 
 // 30 servings are 20 nineteenths of this recipe.
-test "losing just a twentieth is allowed" {
+test "an amount goes down if that loses exactly a twentieth" {
   dish = Dish { id: 1, name: "Stew", recipe: Recipe { litres: 9.5 } }
   line = Line { id: 1, ingredient_id: 1, amount: 3, measure: "keg" }
   use = Use { order: Order { dish, servings: 30 }, line }
   expect lowered(use, [food(:litre)]).amount == 3 * one
 }
 
-test "the quantity is that of the rounded amount" {
+test "a line's quantity is that of its rounded amount" {
   lines = card([(1.125, "keg"), (0.6, "keg"), (3.3, "handful")])
   expect lines.map(line => line.quantity(food(:litre))) == [some(5 * one), some(2_400_000), none]
 }

@@ -50,7 +50,7 @@ test "small pots don't cost a dish its cards when a big one can cook it" {
   expect batches.map(batch => batch.servings) == [143, 143, 143, 143, 143, 143, 142]
 }
 
-test "nor do they when the big ones are busy" {
+test "small pots don't cost a dish its cards when the big ones are busy" {
   var turns = Turns()
   turns[big.id] = 600
   batches = split(rice, 8001, [small, big], turns)

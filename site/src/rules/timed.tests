@@ -86,7 +86,7 @@ test "small pots aren't used for what the large one has room for" {
   expect found[0].ends_with("3:45 am to 5:15 am")
 }
 
-test "they are used if that lets the dish start later" {
+test "small pots are used if that lets a dish start later" {
   expect described(306, [rice], [large, tiny], 4) == [
     "Rice 1: 300 in Large, fire 1, 12:30 pm to 2:00 pm",
     "Rice 2: 6 in Tiny (no. 1 of 50), fire 2, 12:30 pm to 2:00 pm",

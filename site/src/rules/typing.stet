@@ -36,7 +36,7 @@ test "decimals and fractions are read" {
   expect write_quantity(50) == "50" and write_quantity(0) == "0"
 }
 
-test "what's written reads back" (thousandths: u32) {
+test "a quantity reads back as it's written" (thousandths: u32) {
   quantity = Quantity.units(thousandths)
   expect read_quantity(write_quantity(quantity)) == quantity
 }

@@ -55,7 +55,7 @@ fn room_asked_for(litres: Litres, amounts: [(Amount, Food)]) -> Text? {
   try warning.cut_text("at least ").1
 }
 
-test "the warning gives the least room that would do, rounded up to a tenth of a litre" {
+test "a warning about room gives the least that would do, rounded up to a tenth of a litre" {
   expect room_asked_for(10, [(1, :chicken), (9.3, :water)]) is none
   expect room_asked_for(10, [(1, :chicken), (9.4, :water)]) == "10.1 litres."
   expect room_asked_for(10, [(10, :water), (0.001, :rice)]) == "10.1 litres."

@@ -106,4 +106,6 @@ test "capitals make no difference to a name" {
   expect is_same_word(name.upper_ascii(), name) and is_same_word(name.upper_ascii(), plural(name))
 }
 
-test "nor do they to any other text" (name: Text) { expect is_same_word(name.upper_ascii(), name) }
+test "any text matches itself in capitals" (name: Text) {
+  expect is_same_word(name.upper_ascii(), name)
+}

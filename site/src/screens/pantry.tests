@@ -93,7 +93,7 @@ test "two half bags don't read as two and a half bags" {
   expect to_buy(tab, "Long-grain rice")[0] == "2 × 1/2 bag"
 }
 
-test "nor does the question about one half bag" {
+test "the question about one half bag doesn't read as one and a half bags" {
   tab = open_tab("/?screen=market")
   tab.click("Edit Yam")
   add_named(tab, "Add a measure", "1/2 bag")

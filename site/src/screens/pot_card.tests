@@ -44,7 +44,7 @@ test "the example's jollof can be measured, and its kilos and grams stay" {
   ]
 }
 
-test "so can its dodo and amala, and its day and its list are as they were" {
+test "the example's dodo and amala can be measured, and rounding leaves its day and its list alone" {
   tab = open_tab("/?screen=cards")
   dodo: List<Text> = ["Plantain 54 fingers", "Groundnut oil 2.06 litres 2¾ bottles"]
   expect tab.texts(css("[aria-label^='Dodo'] .lines li")).chunks(2).all(card => card == dodo)
@@ -56,7 +56,7 @@ test "so can its dodo and amala, and its day and its list are as they were" {
   expect tab.texts(css(".outcome b"))[1] == "₦1,135,200 +"
 }
 
-test "cards in rounds are rounded too" {
+test "the example's cards can be measured in rounds" {
   tab = open_tab("/?screen=cards")
   tab.click("Clear the serving hour")
   expect tab.texts(css("[aria-label^='Amala'] .lines li"))
@@ -101,7 +101,7 @@ test "a card has the rounded amount, and what's beside it agrees" {
   expect lines_on(tab, "Rice 1") == ["{ingredient} {shown}"]
 }
 
-test "a measure with no conversion is still scaled, and is flagged" {
+test "a card scales a measure with no conversion, and flags it" {
   tab = open_tab("/?screen=cards")
   expect lines_on(tab, "Efo riro 1").has("Crayfish no conversion 9¼ handfuls")
 }
@@ -182,7 +182,7 @@ test "the cards call for no more stockfish than the list buys" {
   expect to_buy(tab, "Stockfish") == [bought]
 }
 
-test "nor for more rice or beans, when the example has 750 guests" {
+test "the example's cards for 750 guests call for no more rice or beans than the list buys" {
   var saved = example.party()
   guests: List<Guests> = [150, 275, 225, 100]
   for at, count in guests { saved.groups[at].guests = count }

@@ -80,7 +80,7 @@ test "no card has 70 litres of water go in a 60 litre pot" {
   ]
 }
 
-test "nor 70 ltrs of it" {
+test "no card has 70 ltrs of water go in a 60 litre pot" {
   saved = wake([SmallDish { name: "Pepper soup" }], guests: 140, pots: [soup_pot])
   tab = open_plan("/?screen=recipes", saved)
   add_line(tab, "Water", "15", "ltrs")

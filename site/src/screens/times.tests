@@ -54,7 +54,7 @@ test "a potful is marked just when it waits longer than its dish keeps" {
   expect tab.count(css("a[href$='cards'] .flag-count")) == flags.size
 }
 
-test "the flag gives the longest wait" {
+test "a dish's flag for waiting gives its longest wait" {
   pots = [
     Pot { id: 1, name: "Large", litres: 100, fill_line: 100 },
     Pot { id: 2, name: "Tiny", litres: 2, fill_line: 100, count: 50 },

@@ -34,7 +34,7 @@ test "a dish that waits too long has its flag beside the timetable, on paper too
   expect rows(tab, "Fire 1").map(it => it.contains("Waits too long")) == [true, false, false]
 }
 
-test "with no serving hour, it asks for one" {
+test "with no serving hour, the timetable asks for one" {
   tab = open_timetable(wake([rice], guests: 100))
   expect tab.is_disabled("Print")
     and tab.count(css("table")) == 0
