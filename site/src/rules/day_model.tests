@@ -3,8 +3,8 @@ import ./batches { Booking }
 import ./bookings { Day }
 import ./drawn_kitchens { AnyKitchen }
 import ./plan { Dish, Pot, Recipe, Vessel }
-import ./random_edits { Step, example_after }
 import ./potfuls { Potful, in_order }
+import ./random_edits { Step, example_after }
 import ./rounds
 import ./servings { Order }
 import ./timed

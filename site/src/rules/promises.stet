@@ -95,6 +95,7 @@ pub proof fn no_potful_overflows(
     sound_cookings_fit(cookings, pots, ingredients)
   }
 
+  // Times make no difference, since both ways give sound cookings.
   if plan_day(orders, pots, ingredients, day) returns cookings {
     sound_cookings_fit(cookings, pots, ingredients)
   }

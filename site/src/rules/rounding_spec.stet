@@ -1,8 +1,8 @@
 // What rounding.stet and cards.stet have to do, for their claims. None of this is run.
 //
-// A line that `is_measurable` has one of two amounts. It `is_nearest` if it has its nearest figure,
-// and it `is_held_down` if that figure is above it and it has gone without. The other terms say
-// which of those a line may be at each stage:
+// A line always `is_measurable`, and has one of two amounts. It `is_nearest` if it has its nearest
+// figure, and it `is_held_down` if that figure is above it and it has gone without. The other terms
+// say which of those a line may be at each stage:
 // - At first, it `is_lowered`. It's held down whenever its nearest figure is above it.
 // - At last, it `is_rounded`. It's held down only for want of room or of food, and it's above its
 //   share only if there's room.

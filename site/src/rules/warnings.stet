@@ -2,11 +2,11 @@
 import ./batches { max_batches }
 import ./bookings { Day }
 import ./clock
+import ./cookings { Cooking }
 import ./figures
 import ./market { Item }
 import ./plan { Course, Dish, Group, Plan }
 import ./room { Tenths }
-import ./cookings { Cooking }
 import ./servings
 import ./timed
 import ./words { Look }
